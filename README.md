@@ -1,0 +1,3 @@
+# pebbles
+
+A Stet package that fills geological sections with whole symbols. SPEC.md has the brief.
