@@ -1,0 +1,217 @@
+// One-bit pictures, stored and compared 64 pixels at a time.
+
+// A width or a height in pixels. The limit keeps every pixel's position well inside an Int.
+pub type Extent = Int where 0 <= it <= 1 << 30
+
+// The pixels from (x, y) up to but not including (x + width, y + height).
+pub data Rect { x: Int, y: Int, width: Int, height: Int }
+
+pub fn Rect.right(self) -> Int { @x + @width }
+pub fn Rect.bottom(self) -> Int { @y + @height }
+
+// Each pixel is ink or blank. x runs to the right, and y runs down.
+//
+// A word's lowest bit is its leftmost pixel, and bits past the width are always 0. Each row ends
+// with a spare word, so that a stamp can straddle two words anywhere without a branch.
+pub type Bitmap {
+  pub readonly width: Extent,
+  pub readonly height: Extent,
+  stride: Extent,
+  words: List<u64>,
+}
+
+Bitmap is Equal
+
+// The character at this position, counting from 0, is neither ink nor blank.
+pub data BadArt { row: Int, column: Int }
+
+BadArt is Shown {
+  fn text(self) -> Text {
+    "row {@row}, column {@column} of the art isn't '#', '.' or a space"
+  }
+}
+
+// Returns a blank bitmap.
+pub fn Bitmap.new(width: Extent, height: Extent) -> Bitmap {
+  stride = width.ceil_div(64) + 1
+  Bitmap { width, height, stride, words: List.filled(stride * height, u64(0)) }
+}
+
+// Reads a picture with a line for each row, where '#' is ink, and '.' or a space is blank.
+pub fn Bitmap.from_art(art: Str) -> Bitmap fails BadArt {
+  rows = art.lines()
+  var bitmap = Bitmap.new(rows.map(row => row.size).max() else 0, rows.size)
+  for y, row in rows {
+    for x, character in row.bytes {
+      match character {
+        '#' => bitmap.set(x, y)
+        '.' | ' ' => {}
+        else => fail BadArt { row: y, column: x }
+      }
+    }
+  }
+
+  bitmap
+}
+
+// Returns the picture in the form that `from_art` reads.
+pub fn Bitmap.to_art(self) -> Text {
+  var art = ""
+  for y in 0..@height {
+    if y > 0 { art.push('\n') }
+    for x in 0..@width {
+      art.push(if @get(x, y) { '#' } else { '.' })
+    }
+  }
+
+  art
+}
+
+// Returns the rows from the top down, each padded to whole bytes. A byte's highest bit is its
+// leftmost pixel, and 1 is ink.
+pub fn Bitmap.packed_rows(self) -> List<u8> {
+  row_bytes = @width.ceil_div(8)
+  var bytes = List<u8>()
+  bytes.reserve(row_bytes * @height + 8)
+  for y in 0..@height {
+    for word in @row(y) { bytes.put_be64(word.reverse_bits()) }
+    bytes.truncate(row_bytes * (y + 1))
+  }
+
+  bytes
+}
+
+// Returns the contents of a binary PBM file.
+pub fn Bitmap.to_pbm(self) -> List<u8> { concat(["P4\n{@width} {@height}\n", @packed_rows()]) }
+
+// Says whether a pixel is ink. Everything outside the bitmap is blank.
+pub fn Bitmap.get(self, x: Int, y: Int) -> Bool {
+  0 <= x < @width and 0 <= y < @height and ((@words[y * @stride + (x >> 6)] >> (x & 63)) & 1) == 1
+}
+
+// Inks a pixel.
+pub fn Bitmap.set(edit self, x: Int, y: Int) {
+  require 0 <= x < @width, 0 <= y < @height
+
+  @words[y * @stride + (x >> 6)] |= u64(1) << (x & 63)
+}
+
+pub fn Bitmap.ink_count(self) -> Int {
+  var count = 0
+  for word in @words { count += word.count_ones() }
+  count
+}
+
+// Returns a row's words, without the spare one.
+internal fn Bitmap.row(self, y: Int) -> [u64] { @words[y * @stride..(y + 1) * @stride - 1] }
+
+// Says whether `stamp` would lie within the bitmap, with its top left corner at (x, y).
+pub fn Bitmap.encloses(self, stamp: Bitmap, x: Int, y: Int) -> Bool {
+  0 <= x <= @width - stamp.width and 0 <= y <= @height - stamp.height
+}
+
+// Says whether the stamp lies within the bitmap, and all of its ink falls on ink.
+internal fn Bitmap.holds(self, stamp: Bitmap, x: Int, y: Int) -> Bool {
+  @encloses(stamp, x, y) and not @any_under(stamp, x, y, (under, ink) => ink & ~under)
+}
+
+// Says whether any of the stamp's ink falls on ink.
+internal fn Bitmap.overlaps(self, stamp: Bitmap, x: Int, y: Int) -> Bool {
+  require @encloses(stamp, x, y)
+
+  @any_under(stamp, x, y, (under, ink) => ink & under)
+}
+
+// Says whether `select` returns any bits, given a word of the stamp and the pixels under it.
+inline fn Bitmap.any_under(
+  self,
+  stamp: Bitmap,
+  x: Int,
+  y: Int,
+  select: fn(u64, u64) -> u64,
+) -> Bool {
+  shift = x & 63
+  for row in 0..stamp.height {
+    start = (y + row) * @stride + (x >> 6)
+    for column, ink in stamp.row(row) {
+      under = join_words(@words[start + column], @words[start + column + 1], shift)
+      if select(under, ink) != 0 { return true }
+    }
+  }
+
+  false
+}
+
+// Returns the 64 pixels that start `shift` pixels into `left`.
+inline fn join_words(left: u64, right: u64, shift: Int) -> u64 {
+  require 0 <= shift < 64
+
+  (left >> shift) | ((right <<% 1) <<% (63 - shift))
+}
+
+// Adds the stamp's ink, with its top left corner at (x, y). The stamp has to fit.
+pub fn Bitmap.paint(edit self, stamp: Bitmap, x: Int, y: Int) {
+  require @encloses(stamp, x, y)
+
+  @combine(stamp, x, y, (under, ink) => under | ink)
+}
+
+// Blanks the pixels under the stamp's ink.
+internal fn Bitmap.erase(edit self, stamp: Bitmap, x: Int, y: Int) {
+  require @encloses(stamp, x, y)
+
+  @combine(stamp, x, y, (under, ink) => under & ~ink)
+}
+
+// `merge` has to leave a pixel as it is wherever the stamp is blank.
+inline fn Bitmap.combine(edit self, stamp: Bitmap, x: Int, y: Int, merge: fn(u64, u64) -> u64) {
+  shift = x & 63
+  for row in 0..stamp.height {
+    var at = (y + row) * @stride + (x >> 6), previous = u64(0)
+    for ink in stamp.row(row) {
+      @words[at] = merge(@words[at], (ink <<% shift) | spill(previous, shift))
+      previous = ink
+      at += 1
+    }
+
+    @words[at] = merge(@words[at], spill(previous, shift))
+  }
+}
+
+// Returns the pixels that move into the next word, when a word is moved right by `shift` pixels.
+inline fn spill(word: u64, shift: Int) -> u64 {
+  require 0 <= shift < 64
+
+  (word >> 1) >> (63 - shift)
+}
+
+// Inks the part of the rectangle that's within the bitmap.
+internal fn Bitmap.fill(edit self, area: Rect) {
+  left = max(area.x, 0)
+  right = min(area.right(), @width)
+  if left >= right { return }
+  for y in max(area.y, 0)..min(area.bottom(), @height) {
+    for column in left >> 6..=(right - 1) >> 6 {
+      @words[y * @stride + column] |= span_bits(column, left, right)
+    }
+  }
+}
+
+internal fn Bitmap.has_ink_in(self, area: Rect) -> Bool {
+  left = max(area.x, 0)
+  right = min(area.right(), @width)
+  if left >= right { return false }
+  for y in max(area.y, 0)..min(area.bottom(), @height) {
+    for column in left >> 6..=(right - 1) >> 6 {
+      if (@words[y * @stride + column] & span_bits(column, left, right)) != 0 { return true }
+    }
+  }
+
+  false
+}
+
+// Returns the bits of a row's word that are in `left..right`, which has to reach into that word.
+fn span_bits(column: Int, left: Int, right: Int) -> u64 {
+  from_left = u64.max_value() <<% max(left - column * 64, 0)
+  from_left & (u64.max_value() >> max(column * 64 + 64 - right, 0))
+}

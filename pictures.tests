@@ -1,0 +1,44 @@
+// Helpers that make and read pictures a pixel at a time, for tests.
+
+import random
+import ./bitmap { Bitmap }
+
+// Wide enough for three words.
+pub type Width = Int where 0 <= it <= 140
+pub type Height = Int where 0 <= it <= 9
+
+// Returns a bitmap in which about `density` pixels in 255 are ink.
+pub fn speckled(width: Int, height: Int, density: u8, seed: Int) -> Bitmap {
+  var rng = random.new(seed), picture = Bitmap.new(width, height)
+  for y in 0..height {
+    for x in 0..width {
+      if rng.below(255) < density { picture.set(x, y) }
+    }
+  }
+
+  picture
+}
+
+// Returns the position of each pixel of ink.
+pub fn ink_of(picture: Bitmap) -> List<(Int, Int)> {
+  var found = List<(Int, Int)>()
+  for y in 0..picture.height {
+    for x in 0..picture.width {
+      if picture.get(x, y) { found.push((x, y)) }
+    }
+  }
+
+  found
+}
+
+// Builds a bitmap a pixel at a time.
+pub fn plotted(width: Int, height: Int, is_ink: fn(Int, Int) -> Bool) -> Bitmap {
+  var picture = Bitmap.new(width, height)
+  for y in 0..height {
+    for x in 0..width {
+      if is_ink(x, y) { picture.set(x, y) }
+    }
+  }
+
+  picture
+}
