@@ -9,6 +9,19 @@ pub data Rect { x: Int, y: Int, width: Int, height: Int }
 pub fn Rect.right(self) -> Int { @x + @width }
 pub fn Rect.bottom(self) -> Int { @y + @height }
 
+internal fn Rect.grown(self, by: Int) -> Rect {
+  Rect { x: @x - by, y: @y - by, width: @width + 2 * by, height: @height + 2 * by }
+}
+
+// Returns the pixels that are in both rectangles, if there are any.
+internal fn Rect.intersection(self, other: Rect) -> Rect? {
+  x = max(@x, other.x)
+  y = max(@y, other.y)
+  width = min(@right(), other.right()) - x
+  height = min(@bottom(), other.bottom()) - y
+  if width > 0 and height > 0 { Rect { x, y, width, height } } else { none }
+}
+
 // Each pixel is ink or blank. x runs to the right, and y runs down.
 //
 // A word's lowest bit is its leftmost pixel, and bits past the width are always 0. Each row ends
@@ -214,4 +227,48 @@ internal fn Bitmap.has_ink_in(self, area: Rect) -> Bool {
 fn span_bits(column: Int, left: Int, right: Int) -> u64 {
   from_left = u64.max_value() <<% max(left - column * 64, 0)
   from_left & (u64.max_value() >> max(column * 64 + 64 - right, 0))
+}
+
+internal fn Bitmap.flip(edit self, x: Int, y: Int) {
+  require 0 <= x < @width, 0 <= y < @height
+
+  @words[y * @stride + (x >> 6)] ^= u64(1) << (x & 63)
+}
+
+// Inks exactly the pixels that have an odd amount of ink at or before them in their row. That turns
+// the places where a polygon's edges cross each row into the polygon's inside.
+internal fn Bitmap.fill_between_crossings(edit self) {
+  for y in 0..@height {
+    var carry = u64(0)
+    for column in 0..@stride - 1 {
+      var word = @words[y * @stride + column]
+      if word != 0 {
+        for step in 0..6 { word ^= word <<% (1 << step) }
+      }
+
+      word ^= carry
+      carry = 0 -% (word >> 63)
+      @words[y * @stride + column] = word & span_bits(column, 0, @width)
+    }
+  }
+}
+
+// Returns the pixels that are ink along with all eight of their neighbors.
+internal fn Bitmap.shrunk(self) -> Bitmap {
+  var inner = Bitmap.new(@width, @height)
+  for y in 1..@height - 1 {
+    var before = u64(0), word = @stacked(y * @stride)
+    for at in y * @stride..(y + 1) * @stride - 1 {
+      after = @stacked(at + 1)
+      inner.words[at] = word & join_words(before, word, 63) & join_words(word, after, 1)
+      (before, word) = (word, after)
+    }
+  }
+
+  inner
+}
+
+// Returns the pixels of a word that have ink above and below them too.
+inline fn Bitmap.stacked(self, at: Int) -> u64 {
+  @words[at - @stride] & @words[at] & @words[at + @stride]
 }

@@ -54,3 +54,14 @@ test "rectangles are clipped to the bitmap" (width: Width, left: i8, top: i8, si
   sparse = speckled(width, 6, 4, seed)
   expect sparse.has_ink_in(area) == ink_of(sparse).any(((x, y)) => inside.get(x, y))
 }
+
+test "shrinking keeps the pixels that are surrounded by ink" (
+  width: Width,
+  height: Height,
+  seed: Int,
+) {
+  picture = speckled(width, height, 240, seed)
+  expect picture.shrunk() == plotted(width, height, (x, y) => {
+    [-1, 0, 1].all(dx => [-1, 0, 1].all(dy => picture.get(x + dx, y + dy)))
+  })
+}

@@ -1,0 +1,36 @@
+// Slow and obvious geometry, for tests to compare the package with.
+
+import ./region { Point }
+
+pub fn ring(corners: [(Int, Int)]) -> List<Point> {
+  corners.map(((x, y)) => Point { x: F64(x), y: F64(y) })
+}
+
+pub fn box(left: Int, top: Int, right: Int, bottom: Int) -> List<Point> {
+  ring([(left, top), (right, top), (right, bottom), (left, bottom)])
+}
+
+// Says whether a pixel's center is inside a polygon, by counting the edges that are above it.
+pub fn is_inside(polygon: [Point], x: Int, y: Int) -> Bool {
+  (px, py) = (F64(x) + 0.5, F64(y) + 0.5)
+  var above = 0
+  for at, a in polygon {
+    b = polygon[(at + 1) % polygon.size]
+    if (a.x < px) != (b.x < px) and a.y + (b.y - a.y) * (px - a.x) / (b.x - a.x) < py { above += 1 }
+  }
+
+  above % 2 == 1
+}
+
+// Returns how far a pixel's center is from a polygon's nearest edge.
+pub fn distance_to_edge(polygon: [Point], x: Int, y: Int) -> F64 {
+  var nearest = F64.infinity()
+  for at, a in polygon {
+    b = polygon[(at + 1) % polygon.size]
+    (px, py, dx, dy) = (F64(x) + 0.5 - a.x, F64(y) + 0.5 - a.y, b.x - a.x, b.y - a.y)
+    along = if a == b { 0.0 } else { ((px * dx + py * dy) / (dx * dx + dy * dy)).clamp(0.0, 1.0) }
+    nearest = min(nearest, (px - along * dx).hypot(py - along * dy))
+  }
+
+  nearest
+}

@@ -1,0 +1,145 @@
+// Rasterizes a layer's polygon.
+
+import ./bitmap { Bitmap, Rect }
+
+// A position in pixels from the section's top left corner. Pixel (0, 0) has its center at (0.5,
+// 0.5).
+pub data Point { x: F64, y: F64 }
+
+// Up to here, an F64 still places a point to within a thousandth of a pixel.
+const farthest = 1e12
+
+// This is false for a NaN too.
+pub fn Point.is_in_range(self) -> Bool { @x.abs() <= farthest and @y.abs() <= farthest }
+
+internal fn Point.transposed(self) -> Point { Point { x: @y, y: @x } }
+
+// The pixels of one layer. Each bitmap covers `window`, which is a part of the section.
+pub data Region {
+  window: Rect,
+  boundary: Bitmap,  // The lines around the layer and its holes.
+  inside: Bitmap,    // The pixels of the layer that those lines leave blank.
+}
+
+// Returns none if the layer is out of view. The points have to be in range.
+pub fn rasterize(outline: [Point], holes: [List<Point>], view: Rect, line_width: Int) -> Region? {
+  if not comes_into_view(outline, view) { return none }
+  window =
+    try bounds(copy outline + holes.flat_map(hole => hole)).grown(line_width).intersection(view)
+
+  var inside = interior(outline, window), boundary = Bitmap.new(window.width, window.height)
+  pen = Pen { window, view, width: line_width }
+  pen.trace(outline, edit boundary)
+  for hole in holes {
+    area = bounds(hole).intersection(window) else continue
+    cut = interior(hole, area)
+    inside.erase(cut, area.x - window.x, area.y - window.y)
+    boundary.erase(cut, area.x - window.x, area.y - window.y)
+  }
+
+  for hole in holes { pen.trace(hole, edit boundary) }
+  inside.erase(boundary, 0, 0)
+
+  whole = Rect { ..window, x: 0, y: 0 }
+  if not inside.has_ink_in(whole) and not boundary.has_ink_in(whole) { return none }
+  Region { window, boundary, inside }
+}
+
+// Returns where symbols and the gaps around them may go. Two neighbors seldom give their common
+// boundary the same vertices, so this leaves out a pixel that the neighbor's line may stray into.
+pub fn Region.room(self) -> Bitmap { @inside.shrunk() }
+
+// Returns every pixel that belongs to the layer.
+pub fn Region.cover(self) -> Bitmap {
+  var cover = copy @inside
+  cover.paint(@boundary, 0, 0)
+  cover
+}
+
+// A layer that only touches the section's edge from outside isn't in view.
+fn comes_into_view(ring: [Point], view: Rect) -> Bool {
+  ring.any(point => point.x > F64(view.x))
+    and ring.any(point => point.x < F64(view.right()))
+    and ring.any(point => point.y > F64(view.y))
+    and ring.any(point => point.y < F64(view.bottom()))
+}
+
+fn bounds(points: [Point]) -> Rect {
+  var low = points[0], high = points[0]
+  for point in points {
+    low = Point { x: min(low.x, point.x), y: min(low.y, point.y) }
+    high = Point { x: max(high.x, point.x), y: max(high.y, point.y) }
+  }
+
+  (x, y) = (pixel_at(low.x), pixel_at(low.y))
+  Rect { x, y, width: pixel_at(high.x) - x + 1, height: pixel_at(high.y) - y + 1 }
+}
+
+// Returns the pixels of `window` whose centers are inside the ring, by the even-odd rule.
+fn interior(ring: [Point], window: Rect) -> Bitmap {
+  var mask = Bitmap.new(window.width, window.height)
+  each_edge(ring, (from, to) => {
+    each_crossing(from.transposed(), to.transposed(), window.y, window.bottom(), (y, x) => {
+      // A crossing that's left of the window affects its whole row.
+      column = max(first_center_from(x) - window.x, 0)
+      if column < window.width { mask.flip(column, y - window.y) }
+    })
+  })
+
+  mask.fill_between_crossings()
+  mask
+}
+
+// The last point is joined to the first.
+pub fn each_edge(ring: [Point], visit: fn(Point, Point)) {
+  for at, point in ring { visit(point, ring[(at + 1) % ring.size]) }
+}
+
+// Visits each column in `first..end` whose center line the edge crosses, from left to right, with
+// the y of the crossing. An edge gives the same answers whichever way it runs, so that neighbors
+// agree about it.
+pub fn each_crossing(from: Point, to: Point, first: Int, end: Int, visit: fn(Int, F64)) {
+  (left, right) = if from.x < to.x { (from, to) } else { (to, from) }
+  for x in max(first_center_from(left.x), first)..min(first_center_from(right.x), end) {
+    visit(x, left.y + (F64(x) + 0.5 - left.x) * (right.y - left.y) / (right.x - left.x))
+  }
+}
+
+pub fn pixel_at(position: F64) -> Int {
+  position.floor().to_int() else panic("points are checked to be in range")
+}
+
+// Returns the first pixel whose center is at or after the position.
+fn first_center_from(position: F64) -> Int { -pixel_at(0.5 - position) }
+
+// Draws lines with a square nib, on a bitmap that covers `window`.
+data Pen { window: Rect, view: Rect, width: Int }
+
+fn Pen.trace(self, ring: [Point], edit lines: Bitmap) {
+  reach = @window.grown(@width)
+  each_edge(ring, (from, to) => {
+    @dab(from, edit lines)
+    if (to.x - from.x).abs() >= (to.y - from.y).abs() {
+      each_crossing(from, to, reach.x, reach.right(), (x, y) => {
+        @dab(Point { x: F64(x) + 0.5, y }, edit lines)
+      })
+    } else {
+      each_crossing(from.transposed(), to.transposed(), reach.y, reach.bottom(), (y, x) => {
+        @dab(Point { x, y: F64(y) + 0.5 }, edit lines)
+      })
+    }
+  })
+}
+
+fn Pen.dab(self, at: Point, edit lines: Bitmap) {
+  // A line along the section's right or bottom edge would fall just outside it.
+  x = pixel_at(at.x) - Int(at.x == F64(@view.right()))
+  y = pixel_at(at.y) - Int(at.y == F64(@view.bottom()))
+  back = @width / 2
+  lines.fill(Rect {
+    x: x - back - @window.x,
+    y: y - back - @window.y,
+    width: @width,
+    height: @width,
+  })
+}
