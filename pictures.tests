@@ -42,3 +42,28 @@ pub fn plotted(width: Int, height: Int, is_ink: fn(Int, Int) -> Bool) -> Bitmap 
 
   picture
 }
+
+// Splits the ink into groups of pixels that touch, even if only at a corner.
+pub fn pieces_of(picture: Bitmap) -> List<List<(Int, Int)>> {
+  var seen = Bitmap.new(picture.width, picture.height), pieces = List<List<(Int, Int)>>()
+  for (x, y) in ink_of(picture) {
+    if seen.get(x, y) { continue }
+    seen.set(x, y)
+    var piece: List<(Int, Int)> = [(x, y)], done = 0
+    while done < piece.size {
+      (px, py) = piece[done]
+      done += 1
+      for ny in py - 1..=py + 1 {
+        for nx in px - 1..=px + 1 {
+          if not picture.get(nx, ny) or seen.get(nx, ny) { continue }
+          seen.set(nx, ny)
+          piece.push((nx, ny))
+        }
+      }
+    }
+
+    pieces.push(piece)
+  }
+
+  pieces
+}
