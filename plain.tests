@@ -34,3 +34,14 @@ pub fn distance_to_edge(polygon: [Point], x: Int, y: Int) -> F64 {
 
   nearest
 }
+
+// Returns the layer between two curves, with a vertex every `step` pixels.
+pub fn between(width: Int, step: Int, top: fn(F64) -> F64, base: fn(F64) -> F64) -> List<Point> {
+  var points = List<Point>()
+  for x in 0..=width by step { points.push(Point { x: F64(x), y: top(F64(x)) }) }
+  for x in 0..=width by step {
+    points.push(Point { x: F64(width - x), y: base(F64(width - x)) })
+  }
+
+  points
+}

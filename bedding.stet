@@ -1,0 +1,139 @@
+// Works out which way the bedding runs at each place in a layer.
+//
+// It runs along the boundary above and the boundary below, and turns evenly from one to the other
+// in between. So a layer's vertical ends have no effect. Dips are in degrees clockwise, and two
+// dips that differ by 180 are the same.
+
+import ./bitmap { Rect }
+import ./region { Point, each_crossing }
+import ./symbol { Pose, Symbol }
+
+// The boundaries are sampled in columns of this many pixels.
+const column_width = 4
+
+// Edges that are shorter than this are mostly noise from tracing, so their dips are averaged.
+const smoothing_length = 12.0
+
+// Marks are turned in steps of this many degrees, so that only a few poses have to be drawn.
+pub const turn_step = 3
+
+data Crossing { y: F64, dip: F64 }
+
+// Each column's crossings are in order from the top. If the layer is upright, x and y are swapped.
+pub type Bedding { columns: List<List<Crossing>>, is_upright: Bool }
+
+// The other methods count pixels from the top left corner of `window`.
+pub fn Bedding.new(
+  outline: [Point],
+  holes: [List<Point>],
+  window: Rect,
+  is_upright: Bool,
+) -> Bedding {
+  span = if is_upright { window.height } else { window.width }
+  var bedding = Bedding { columns: List.filled(span.ceil_div(column_width), []), is_upright }
+  bedding.add_ring(outline, window)
+  for hole in holes { bedding.add_ring(hole, window) }
+  for edit column in bedding.columns { column.sort_by(crossing => crossing.y) }
+  bedding
+}
+
+fn Bedding.add_ring(edit self, points: [Point], window: Rect) {
+  ring = points.map(point => {
+    moved = Point { x: point.x - F64(window.x), y: point.y - F64(window.y) }
+    if @is_upright { moved.transposed() } else { moved }
+  })
+
+  for at, from in ring {
+    to = ring[(at + 1) % ring.size]
+    var dip: F64? = none
+    each_crossing(in_columns(from), in_columns(to), 0, @columns.size, (column, y) => {
+      known = dip else dip_of_edge(ring, at)
+      dip = known
+      @columns[column].push(Crossing { y, dip: known })
+    })
+  }
+}
+
+fn in_columns(point: Point) -> Point { Point { ..point, x: point.x / F64(column_width) } }
+
+// The edge starts at `ring[at]`, and isn't vertical.
+fn dip_of_edge(ring: [Point], at: Int) -> F64 {
+  next = (at + 1) % ring.size
+  var (from, to) = (ring[at], ring[next])
+  if distance(from, to) < smoothing_length {
+    heading = (to.x - from.x).sign()
+    (from, to) = (walk(ring, at, -1, -heading), walk(ring, next, 1, heading))
+  }
+
+  ((to.y - from.y) / (to.x - from.x)).atan().to_degrees()
+}
+
+// Follows the ring a short way from one vertex, and returns the last vertex that got further in x.
+// It stops where the ring turns back, so that it doesn't go around the end of a thin layer.
+fn walk(ring: [Point], start: Int, step: Int, heading: F64) -> Point {
+  var reached = ring[start], previous = ring[start], length = 0.0
+  for count in 1..ring.size {
+    point = ring[(start + count * step).floor_mod(ring.size)]
+    length += distance(previous, point)
+    progress = (point.x - previous.x) * heading
+    if length > smoothing_length or progress < 0.0 { break }
+    if progress > 0.0 { reached = point }
+    previous = point
+  }
+
+  reached
+}
+
+fn distance(a: Point, b: Point) -> F64 { (b.x - a.x).hypot(b.y - a.y) }
+
+// Returns a dip from -90 to 90, or none if the pixel is beyond an end of the layer.
+pub fn Bedding.dip_at(self, x: Int, y: Int) -> F64? {
+  if @is_upright { normalized(90.0 - try @dip_in_column(y, x)) } else { @dip_in_column(x, y) }
+}
+
+fn Bedding.dip_in_column(self, x: Int, y: Int) -> F64? {
+  crossings = try @columns.get(x.floor_div(column_width))
+  depth = F64(y) + 0.5
+  passed = crossings.partition_point(crossing => crossing.y <= depth)
+  if passed == 0 { return crossings.first()?.dip }
+  above = crossings[passed - 1]
+  below = crossings.get(passed) else return above.dip
+  normalized(
+    above.dip + normalized(below.dip - above.dip) * (depth - above.y) / (below.y - above.y)
+  )
+}
+
+// Brings an angle from -270 to 270 into -90 to 90, by adding or taking away a half turn.
+fn normalized(degrees: F64) -> F64 {
+  if degrees > 90.0 { degrees - 180.0 } else if degrees < -90.0 { degrees + 180.0 } else { degrees }
+}
+
+// Returns the pose in which each half of a mark that's centered on a pixel lies along the bedding.
+// It's turned by at most 180 degrees either way.
+pub fn Bedding.pose_at(self, symbol: Symbol, x: Int, y: Int) -> Pose {
+  // A mark can only be this close to a layer's end if it doesn't fit, so any pose will do.
+  middle = @dip_at(x, y) else return Pose {}
+
+  quarter = F64(symbol.shape.width) / 4.0
+  (cosine, sine) = directions[steps_in(middle) + 90 / turn_step]
+  (dx, dy) = (nearest(quarter * cosine), nearest(quarter * sine))
+  first_half = normalized((@dip_at(x - dx, y - dy) else middle) - middle)
+  second_half = normalized((@dip_at(x + dx, y + dy) else middle) - middle)
+  Pose {
+    degrees: steps_in(middle + (first_half + second_half) / 2.0) * turn_step,
+    sag: nearest((first_half - second_half).to_radians() * quarter)
+      .clamp(-symbol.max_sag(), symbol.max_sag()),
+  }
+}
+
+// The cosine and sine of each step from -90 to 90 degrees.
+const directions: List<(F64, F64)> = List.filled_by(180 / turn_step + 1, step => {
+  angle = F64(step * turn_step - 90).to_radians()
+  (angle.cos(), angle.sin())
+})
+
+fn steps_in(degrees: F64) -> Int { nearest(degrees / F64(turn_step)) }
+
+fn nearest(number: F64) -> Int {
+  number.round_half_even().to_int() else panic("a dip is finite")
+}

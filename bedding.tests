@@ -1,0 +1,67 @@
+import ./plain { between, box, ring }
+
+const window = Rect { x: 0, y: 0, width: 400, height: 400 }
+
+fn bedding_of(outline: [Point]) -> Bedding { Bedding.new(outline, [], window, false) }
+
+fn Bedding.has_dip(self, x: Int, y: Int, degrees: F64, within: F64 = 0.5) -> Bool {
+  @dip_at(x, y) is some(dip) and dip.is_near(degrees, within)
+}
+
+test "a borehole's column is bedded flat, right up to its sides" {
+  expect bedding_of(box(0, 0, 40, 400)).has_dip(each(0, 20, 39), each(1, 200, 398), 0.0)
+}
+
+test "a dipping layer is bedded at its dip, whichever way its outline runs" {
+  degrees = F64(each(-80, -30, 0, 10, 45, 70))
+  slope = degrees.to_radians().tan()
+  outline =
+    between(400, each(1, 400), x => 150.0 + (x - 200.0) * slope, x => 250.0 + (x - 200.0) * slope)
+  expect bedding_of(outline).has_dip(200, 200, degrees)
+  expect bedding_of(outline.reversed()).has_dip(200, 200, degrees)
+}
+
+test "bedding fans out evenly in a wedge" {
+  bedding = bedding_of(ring([(0, 0), (400, 0), (400, 400)]))
+  expect bedding.has_dip(302, 0, 0.0)
+    and bedding.has_dip(302, 151, 22.5)
+    and bedding.has_dip(302, 301, 45.0)
+}
+
+test "bedding follows a lens as it passes over it" {
+  lens = ring([(100, 200), (200, 150), (300, 200)])
+  bedding = Bedding.new(box(0, 0, 400, 400), [lens], window, false)
+  expect bedding.has_dip(150, 173, -26.6, 1.0) and bedding.has_dip(250, 173, 26.6, 1.0)
+  expect bedding.has_dip(50, 173, 0.0) and bedding.has_dip(150, 0, 0.0)
+}
+
+test "a boundary that was traced in whole pixels gives a smooth dip" {
+  bedding = bedding_of(between(400, 1, x => (x / 4.0).round(), x => (x / 4.0).round() + 60.0))
+  for x in 20..380 { expect bedding.has_dip(x, x / 4 + 30, 14.0, 3.0) }
+}
+
+test "the ends of a thin layer don't tilt its bedding" {
+  bedding = bedding_of(between(400, 2, _ => 10.0, _ => 18.0))
+  for x in 0..400 { expect bedding.has_dip(x, 14, 0.0) }
+}
+
+test "an upright layer is bedded along its walls" {
+  dyke = ring([(100, 0), (140, 0), (240, 400), (200, 400)])
+  expect Bedding.new(dyke, [], window, true).has_dip(each(105, 135), 5, 76.0)
+}
+
+test "positions are counted from the window's corner" {
+  wedge = ring([(1000, 500), (1400, 500), (1400, 900)])
+  expect Bedding.new(wedge, [], Rect { ..window, x: 1000, y: 500 }, false).has_dip(302, 151, 22.5)
+}
+
+test "a long mark arches over a crest, sags in a trough and is straight on a limb" {
+  bedding = bedding_of(
+    between(400, 2, x => 100.0 - 40.0 * (x / 40.0).cos(), x => 160.0 - 40.0 * (x / 40.0).cos())
+  )
+
+  // The fold's curvature is 1/40, which takes a mark's ends 5 pixels from its middle.
+  expect bedding.pose_at(Symbol.shale(), 251, 90) is Pose { degrees: -3..=3, sag: -5 }
+  expect bedding.pose_at(Symbol.shale(), 126, 170) is Pose { degrees: -3..=3, sag: 5 }
+  expect bedding.pose_at(Symbol.shale(), 62, 130) == Pose { degrees: 45, sag: 0 }
+}
