@@ -118,6 +118,14 @@ pub fn Bitmap.ink_count(self) -> Int {
 // Returns a row's words, without the spare one.
 internal fn Bitmap.row(self, y: Int) -> [u64] { @words[y * @stride..(y + 1) * @stride - 1] }
 
+// Returns the 64 pixels of a row that start at x. Everything outside the bitmap is blank.
+internal fn Bitmap.word_at(self, x: Int, y: Int) -> u64 {
+  if not (0 <= y < @height and -64 < x < @width) { return 0 }
+  if x < 0 { return @words[y * @stride] <<% -x }
+  at = y * @stride + (x >> 6)
+  join_words(@words[at], @words[at + 1], x & 63)
+}
+
 // Says whether `stamp` would lie within the bitmap, with its top left corner at (x, y).
 pub fn Bitmap.encloses(self, stamp: Bitmap, x: Int, y: Int) -> Bool {
   0 <= x <= @width - stamp.width and 0 <= y <= @height - stamp.height

@@ -65,3 +65,13 @@ test "shrinking keeps the pixels that are surrounded by ink" (
     [-1, 0, 1].all(dx => [-1, 0, 1].all(dy => picture.get(x + dx, y + dy)))
   })
 }
+
+test "a word can be read from anywhere" (width: Width, left: Int, seed: Int) {
+  picture = speckled(width, 2, 128, seed)
+  x = left % 150
+  for y in -1..3 {
+    for bit in 0..64 {
+      expect ((picture.word_at(x, y) >> bit) & 1) == u64(Int(picture.get(x + bit, y)))
+    }
+  }
+}
