@@ -30,7 +30,7 @@ pub data Layer {
   seed: Int = 0,
 }
 
-pub fn Layer.shares(self) -> List<u32> { @mix.map(portion => portion.share) }
+internal fn Layer.shares(self) -> List<u32> { @mix.map(portion => portion.share) }
 
 // The bitmaps cover the region's window, but marks are counted from the section's corner.
 pub data Pattern {
@@ -48,7 +48,7 @@ pub spec fn follows_mix(marks: [List<Mark>], layer: Layer) -> Bool {
 const sparsest = 4
 
 // Returns none if the layer is too thin for its symbols. The layer has to have some share.
-pub fn Layer.pattern(self, region: Region, room: Bitmap, gap: Length) -> Pattern? {
+internal fn Layer.pattern(self, region: Region, room: Bitmap, gap: Length) -> Pattern? {
   claim if result is some(pattern) { follows_mix(pattern.marks, self) }
 
   // Finding the bedding would be wasted on a layer that has no marks to turn.

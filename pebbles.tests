@@ -1,0 +1,140 @@
+import random
+import ./pictures { ink_of, pieces_of }
+import ./plain { box, is_inside, ring }
+import ./scenes { made_of, random_layers, random_mix, scene_height, scene_width }
+
+fn marks_of(fill: Fill) -> List<List<Mark>> {
+  if fill is :symbols(marks) { marks } else { [] }
+}
+
+fn pixels_of(symbol: Symbol, mark: Mark) -> List<(Int, Int)> {
+  sprite = symbol.posed(mark.pose)
+  ink_of(sprite.ink).map(((x, y)) => (mark.x + x - sprite.center_x, mark.y + y - sprite.center_y))
+}
+
+// Looks at the finished picture, a pixel at a time. Each symbol has to be all there and inside its
+// layer, with no other ink within the gap.
+fn expect_whole_and_apart(layers: [Layer], drawing: Drawing, width: Int, height: Int, gap: Int) {
+  var taken = Set<(Int, Int)>()
+  for at, layer in layers {
+    for portion, marks in marks_of(drawing.fills[at]) {
+      for mark in marks {
+        own = Set.of(pixels_of(layer.mix[portion].symbol, mark))
+        expect not taken.has_any(own)
+        taken.add_all(own)
+        for (x, y) in own {
+          expect drawing.section.get(x, y) and gap <= x < width - gap and gap <= y < height - gap
+          expect is_inside(layer.outline, x, y)
+            and not layer.holes.any(hole => is_inside(hole, x, y))
+          for dy in -gap..=gap {
+            for dx in -gap..=gap {
+              if dx * dx + dy * dy < (gap + 1) * (gap + 1) and drawing.section.get(x + dx, y + dy) {
+                expect own.has((x + dx, y + dy))
+              }
+            }
+          }
+        }
+      }
+    }
+  }
+}
+
+type Few = Int where 1 <= it <= 3
+
+test "no symbol is clipped, and none touches anything" (seed: Int, gap: Few, line_width: Few) {
+  set_time_limit(120s)
+  layers = random_layers(seed)
+  drawing = draw(scene_width, scene_height, layers, Style { gap, line_width })
+  expect_whole_and_apart(layers, drawing, scene_width, scene_height, gap)
+}
+
+test "the picture has the proportions that were asked for, when its pieces are counted" (
+  gravel: Few,
+  sand: u8,
+  silt: u8,
+  thickness: u8,
+) {
+  mix: List<Portion> = [
+    Portion { symbol: Symbol.sand(), share: sand },
+    Portion { symbol: Symbol.gravel(), share: u32(gravel) * 30 },
+    Portion { symbol: Symbol.silt(), share: silt },
+  ]
+
+  layer = Layer { name: "Till", outline: box(0, 0, 200, 20 + thickness / 4), mix }
+  sizes = pieces_of(draw(200, 100, [layer]).section).map(piece => piece.size)
+  counts = mix.map(portion => sizes.count(size => size == portion.symbol.shape.ink_count()))
+
+  // The one other piece is the boundary.
+  expect counts.sum() == sizes.size - 1 and counts.sum() > 0
+  whole = F64(gravel * 30 + sand + silt)
+  for at, portion in mix {
+    expect (F64(counts[at]) - F64(counts.sum()) * F64(portion.share) / whole).abs() < 1.0
+  }
+}
+
+test "editing, removing or reordering layers leaves the others as they were" (
+  seed: Int,
+  choice: u8,
+) {
+  set_time_limit(120s)
+  var layers = random_layers(seed), rng = random.new(seed +% 1)
+  var expected = draw(scene_width, scene_height, layers).fills.map(marks_of)
+  at = choice % layers.size
+
+  // Replace the mix, and cut off the layer's left end.
+  layers[at].mix = random_mix(edit rng)
+  layers[at].outline.retain(point => point.x >= 64.0)
+  edited = draw(scene_width, scene_height, layers).fills.map(marks_of)
+  expect layers.size.all_below(other => other == at or edited[other] == expected[other])
+
+  layers.remove(at)
+  expected.remove(at)
+  expect draw(scene_width, scene_height, layers.reversed()).fills.map(marks_of)
+    == expected.reversed()
+}
+
+test "another seed gives another arrangement" {
+  layer = made_of("Sand", box(0, 0, 60, 60), Symbol.sand())
+  expect draw(60, 60, [layer]).section != draw(60, 60, [Layer { ..layer, seed: 1 }]).section
+}
+
+test "a lens needs a hole in the layer around it" {
+  outline = ring([(30, 50), (80, 30), (130, 50), (80, 75)])
+  lens = made_of("Lens", outline, Symbol.gravel())
+  apart = made_of("Apart", box(0, 100, 160, 120), Symbol.sand())
+  clay = made_of("Clay", box(0, 0, 160, 100), Symbol.clay())
+  expect draw(160, 120, [apart, clay, lens]) fails :overlap(1, 2)
+  expect draw(160, 120, [lens, apart, clay]) fails :overlap(0, 2)
+
+  layers = [Layer { ..clay, holes: [outline] }, lens]
+  drawing = draw(160, 120, layers)
+  expect drawing.fills.all(fill => fill is :symbols(_))
+  expect_whole_and_apart(layers, drawing, 160, 120, 2)
+}
+
+test "a bare line through another layer is an overlap, whichever comes first" {
+  sand = made_of("Sand", box(0, 0, 60, 60), Symbol.sand())
+  seam = made_of("Seam", box(0, 30, 60, 30), Symbol.clay())
+  expect draw(60, 60, each([sand, seam], [seam, sand])) fails :overlap(0, 1)
+}
+
+test "a layer that can't be drawn is named" {
+  good = made_of("Sand", box(0, 0, 60, 60), Symbol.sand())
+  expect draw(60, 60, [good, Layer { ..good, outline: [] }]) fails :too_few_points(1)
+  expect draw(60, 60, [Layer { ..good, holes: [ring([(1, 1), (9, 9)])] }]) fails :too_few_points(0)
+  expect draw(60, 60, [Layer { ..good, mix: [] }]) fails :empty_mix(0)
+  expect draw(60, 60, [
+    Layer { ..good, mix: [Portion { symbol: Symbol.sand(), share: 0 }] },
+  ]) fails :empty_mix(0)
+
+  stray = Point { x: 0.0, y: each(F64.nan(), F64.infinity(), -1e13) }
+  expect draw(60, 60, [
+    Layer { ..good, outline: good.outline + [stray] },
+  ]) fails :point_out_of_range(0)
+}
+
+test "a section with nothing in view is blank" {
+  drawing = draw(9, 9, [made_of("Sand", box(20, 0, 60, 60), Symbol.sand())])
+  expect drawing.section == Bitmap.new(9, 9) and drawing.fills == [:out_of_view]
+  expect draw(9, 9, []).section == Bitmap.new(9, 9)
+}

@@ -1,0 +1,72 @@
+// Sections for tests to draw.
+
+import random
+import ./layer { Layer, Portion }
+import ./pictures { speckled }
+import ./plain { between }
+import ./region { Point }
+import ./symbol { Symbol }
+
+pub fn made_of(name: Str, outline: [Point], symbol: Symbol) -> Layer {
+  Layer { name, outline, mix: [Portion { symbol }] }
+}
+
+pub const scene_width = 160
+pub const scene_height = 120
+
+// Returns a stack of folded layers. Some are thin or pinch out, and some run off the section.
+pub fn random_layers(seed: Int) -> List<Layer> {
+  var rng = random.new(seed), layers = List<Layer>()
+  (step, fold, phase) = (4 << rng.below(4), rng.float() * 30.0, rng.float() * 6.0)
+  var left = rng.float() * 30.0 - 10.0, right = rng.float() * 30.0 - 10.0
+  for at in 0..1 + rng.below(5) {
+    (next_left, next_right) =
+      (left + random_thickness(edit rng), right + random_thickness(edit rng))
+    outline = between(
+      scene_width,
+      step,
+      x => left + (right - left) * x / 160.0 + fold * (x / 30.0 + phase).sin(),
+      x => next_left + (next_right - next_left) * x / 160.0 + fold * (x / 30.0 + phase).sin(),
+    )
+
+    layers.push(Layer {
+      name: "Bed {at}",
+      outline,
+      mix: random_mix(edit rng),
+      spacing: 1 + rng.below(10),
+      seed: at,
+    })
+
+    (left, right) = (next_left, next_right)
+  }
+
+  layers
+}
+
+fn random_thickness(edit rng: random.Rng) -> F64 {
+  match rng.below(5) {
+    0 => 0.0
+    1 => rng.float() * 12.0
+    else => rng.float() * 70.0
+  }
+}
+
+pub fn random_mix(edit rng: random.Rng) -> List<Portion> {
+  List.filled_by(1 + rng.below(3), at => {
+    Portion { symbol: random_symbol(edit rng), share: u32(rng.below(10) + Int(at == 0)) }
+  })
+}
+
+fn random_symbol(edit rng: random.Rng) -> Symbol {
+  match rng.below(6) {
+    0 => Symbol.gravel()
+    1 => Symbol.sand()
+    2 => Symbol.clay()
+    3 => Symbol.shale()
+    else => {
+      var shape = speckled(1 + rng.below(9), 1 + rng.below(6), 120, rng.below(1000))
+      shape.set(0, 0)
+      Symbol.new("Fleck", shape, if rng.chance(0.5) { :aligned } else { :scattered })
+    }
+  }
+}
