@@ -1,0 +1,85 @@
+// Draws a river terrace on folded ground, and prints it as a PBM picture.
+
+import pebbles { Bitmap, Layer, Point, Portion, Symbol }
+
+const width = 900
+const height = 480
+
+// Each of these gives a boundary's depth, some way along the section.
+fn surface(x: F64) -> F64 { 50.0 + 14.0 * (x / 150.0).sin() + x / 40.0 }
+fn topsoil_base(x: F64) -> F64 { surface(x) + 6.0 }
+fn terrace_base(x: F64) -> F64 { 105.0 + 65.0 * (-((x - 560.0) / 190.0).powi(2)).exp() }
+fn sand_base(x: F64) -> F64 { 215.0 + 26.0 * (x / 95.0).sin() }
+fn clay_base(x: F64) -> F64 { 325.0 + 42.0 * (x / 95.0 + 0.3).sin() }
+fn seam_base(x: F64) -> F64 { clay_base(x) + 7.0 }
+
+// Returns the outline of what's between two boundaries, from one x to another.
+fn between(left: Int, right: Int, top: fn(F64) -> F64, base: fn(F64) -> F64) -> List<Point> {
+  var upper = List<Point>(), lower = List<Point>()
+  for x in left..=right by 5 {
+    upper.push(Point { x: F64(x), y: top(F64(x)) })
+    lower.push(Point { x: F64(x), y: base(F64(x)) })
+  }
+
+  upper + lower.reversed()
+}
+
+fn lens(left: Int, right: Int, thickness: F64, middle: pure fn(F64) -> F64) -> List<Point> {
+  span = F64(right - left)
+  between(
+    left,
+    right,
+    x => middle(x) - 2.0 * thickness * (x - F64(left)) * (F64(right) - x) / (span * span),
+    x => middle(x) + 2.0 * thickness * (x - F64(left)) * (F64(right) - x) / (span * span),
+  )
+}
+
+fn parts(symbol: Symbol, share: u32) -> Portion { Portion { symbol, share } }
+
+fn main() {
+  roots = Symbol.new("Roots", Bitmap.from_art("#..#..#\n.#.#.#.\n..###..\n...#..."))
+  peat = Symbol.new("Peat", Bitmap.from_art("..#.#..\n..#.#..\n#######"), :aligned)
+  (gravel, sand, silt, clay) = (Symbol.gravel(), Symbol.sand(), Symbol.silt(), Symbol.clay())
+
+  gravel_lens = lens(330, 600, 36.0, x => (sand_base(x) + clay_base(x)) / 2.0)
+  peat_lens = lens(110, 240, 6.0, x => 165.0 + x / 20.0)
+  layers: List<Layer> = [
+    Layer {
+      name: "Topsoil",
+      outline: between(0, width, surface, topsoil_base),
+      mix: [parts(roots, 1)],
+    },
+    Layer {
+      name: "Terrace gravel",
+      outline: between(0, width, topsoil_base, terrace_base),
+      mix: [parts(gravel, 40), parts(sand, 60)],
+      spacing: 6,
+    },
+    Layer {
+      name: "Silty sand",
+      outline: between(0, width, terrace_base, sand_base),
+      holes: [peat_lens],
+      mix: [parts(sand, 85), parts(silt, 15)],
+    },
+    Layer { name: "Peat", outline: peat_lens, mix: [parts(peat, 1)] },
+    Layer {
+      name: "Sandy clay",
+      outline: between(0, width, sand_base, clay_base),
+      holes: [gravel_lens],
+      mix: [parts(clay, 70), parts(sand, 30)],
+    },
+    Layer { name: "Gravel lens", outline: gravel_lens, mix: [parts(gravel, 1)], spacing: 4 },
+    Layer {
+      name: "Pebble bed",
+      outline: between(0, width, clay_base, seam_base),
+      mix: [parts(gravel, 1)],
+    },
+    Layer {
+      name: "Shale",
+      outline: between(0, width, seam_base, _ => F64(height)),
+      mix: [parts(Symbol.shale(), 1)],
+    },
+  ]
+
+  Stdout.write(pebbles.draw(width, height, layers).section.to_pbm())
+}
