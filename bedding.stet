@@ -20,7 +20,7 @@ pub const turn_step = 3
 data Crossing { y: F64, dip: F64 }
 
 // Each column's crossings are in order from the top. If the layer is upright, x and y are swapped.
-pub type Bedding { columns: List<List<Crossing>>, is_upright: Bool }
+pub type Bedding { columns: List<List<Crossing>>, pub readonly is_upright: Bool }
 
 // The other methods count pixels from the top left corner of `window`.
 pub fn Bedding.new(

@@ -34,16 +34,19 @@ pub fn Ground.place(edit self, edit stamps: Stamps, count: Int) -> List<Mark> {
 
 // How many places are tried in a cell with each margin, before going on to the next.
 table tries(margin: Margin) -> Int {
-  :roomy => 8
-  :snug  => 6
+  :roomy => 10
+  :snug  => 12
   :least => 8
 }
 
 // Splits the free ground into `count` cells of equal area, and tries to put one symbol in each.
 fn Ground.guess(edit self, edit stamps: Stamps, count: Int, edit marks: List<Mark>) {
-  cell_side = (@free.ink_count() / count).isqrt()
-  side = max(cell_side / 2, 1)
-  squares = @sample_squares(side, max(cell_side / side, 1))
+  // Cells have the shape of the symbol's halo, since long marks in square cells gather in stacks.
+  halo = stamps.roomy_extent(@bedding)
+  cell_area = @free.ink_count() / count
+  cell_height = (cell_area * halo.height / halo.width).isqrt()
+  side = max(min(cell_height, cell_area.isqrt()) / 2, 1)
+  squares = @sample_squares(side, max(cell_height / side, 1))
   var start = 0
   for cell in 1..=count {
     end = squares.size.mul_div(cell, count, :floor) else panic("it's at most the size")

@@ -65,3 +65,13 @@ test "it only gives up when there's no place left" (seed: Int) {
   expect marks.size < 1000 and marks.size == pieces_of(ground.ink).size
   expect not has_space_for(symbol.shape, room, ground.ink)
 }
+
+test "long marks seldom gather in stacks" {
+  room = speckled(980, 450, 255, 0)
+  bedding = flat_bedding(room)
+  var ground = Ground.new(room, bedding, 0), stamps = Stamps.new(Symbol.shale(), 2, 8)
+  marks = ground.place(edit stamps, 1000)
+  crowded =
+    marks.count(a => marks.any(b => a != b and (a.x - b.x).abs() < 41 and (a.y - b.y).abs() <= 4))
+  expect crowded < 150
+}

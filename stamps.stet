@@ -54,6 +54,17 @@ pub fn Stamps.choose(edit self, bedding: Bedding, x: Int, y: Int) -> Int {
   @made.size - 1
 }
 
+// Returns the box of the symbol and its widest margin on two sides, as it lies in level bedding.
+pub fn Stamps.roomy_extent(self, bedding: Bedding) -> Rect {
+  margin = @margins[Int(Margin.roomy)]
+  (along, across) = (@symbol.shape.width + margin, @symbol.shape.height + margin)
+  if @symbol.kind is :aligned and bedding.is_upright {
+    Rect { x: 0, y: 0, width: across, height: along }
+  } else {
+    Rect { x: 0, y: 0, width: along, height: across }
+  }
+}
+
 fn make_stamp(symbol: Symbol, pose: Pose, margins: [Int]) -> Stamp {
   ink = symbol.posed(pose)
   spans = body_spans(ink)
