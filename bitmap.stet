@@ -218,6 +218,14 @@ internal fn Bitmap.fill(edit self, area: Rect) {
   }
 }
 
+// Draws a line just inside each of the bitmap's edges.
+internal fn Bitmap.frame(edit self, thickness: Int) {
+  @fill(Rect { x: 0, y: 0, width: @width, height: thickness })
+  @fill(Rect { x: 0, y: @height - thickness, width: @width, height: thickness })
+  @fill(Rect { x: 0, y: 0, width: thickness, height: @height })
+  @fill(Rect { x: @width - thickness, y: 0, width: thickness, height: @height })
+}
+
 internal fn Bitmap.has_ink_in(self, area: Rect) -> Bool {
   left = max(area.x, 0)
   right = min(area.right(), @width)
