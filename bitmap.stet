@@ -184,6 +184,23 @@ internal fn Bitmap.erase(edit self, stamp: Bitmap, x: Int, y: Int) {
   @combine(stamp, x, y, (under, ink) => under & ~ink)
 }
 
+// Returns a copy with blank space added at the right and the bottom.
+internal fn Bitmap.enlarged(self, width: Extent, height: Extent) -> Bitmap {
+  var larger = Bitmap.new(width, height)
+  larger.paint(self, 0, 0)
+  larger
+}
+
+// Returns the x of each column that has any ink, from the left.
+internal fn Bitmap.inked_columns(self) -> List<Int> {
+  var merged = Bitmap.new(@width, 1)
+  for y in 0..@height {
+    for column, word in @row(y) { merged.words[column] |= word }
+  }
+
+  List.filled_by(@width, x => x).filter(x => merged.get(x, 0))
+}
+
 // `merge` has to leave a pixel as it is wherever the stamp is blank.
 inline fn Bitmap.combine(edit self, stamp: Bitmap, x: Int, y: Int, merge: fn(u64, u64) -> u64) {
   shift = x & 63

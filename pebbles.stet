@@ -4,8 +4,10 @@ pub module
 
 import parallel
 import ./bitmap
+import ./callouts { Anchor, Planner, anchors_in }
 import ./ground
 import ./layer as layering
+import ./lettering { letters_for }
 import ./region
 import ./sheet { Sheet, Tile, find_clash }
 import ./symbol
@@ -27,15 +29,18 @@ pub type Portion = layering.Portion
 pub type Length = layering.Length
 pub type Style = sheet.Style
 pub type Mark = ground.Mark
+pub type Callout = callouts.Callout
 
 // A section's width or height in pixels.
 pub type Side = Int where 1 <= it <= 1 << 24
 
 // What became of a layer. `symbols` has a list of marks for each portion of its mix.
-pub type Fill = symbols(List<List<Mark>>) | too_thin | out_of_view
+pub type Fill = symbols(List<List<Mark>>) | callout(Callout) | out_of_view
 
 pub data Drawing {
+  // It's the size that was asked for, and more at the right or the bottom if a tag has to go there.
   section: Bitmap,
+
   fills: List<Fill>,  // One for each layer, in the order that they were given.
 }
 
@@ -66,27 +71,27 @@ pub fn draw(width: Side, height: Side, layers: [Layer], style: Style = Style {})
   for at, layer in layers { check(layer, at) }
 
   view = Rect { x: 0, y: 0, width, height }
-  var paper = Sheet.new(view), fills = List<Fill>()
+  var paper = Sheet.new(view), fills = List<Fill>(), thin = List<(Int, List<Anchor>)>()
   for batch in layers.chunks(batch_size) {
     tiles = parallel.map(batch, layer => Tile.of(layer, view, style))
     for drawn in take tiles {
-      tile = take drawn else {
-        fills.push(:out_of_view)
-        continue
-      }
-
-      if paper.clashes_with(tile) {
-        fail :overlap(find_clash(layers, tile, view, style), fills.size)
-      }
-
+      at = fills.size
+      fills.push(:out_of_view)
+      tile = take drawn else continue
+      if paper.clashes_with(tile) { fail :overlap(find_clash(layers, tile, view, style), at) }
       paper.add(tile)
-      fills.push(
-        if take tile.pattern is some(pattern) { :symbols(take pattern.marks) } else { :too_thin }
-      )
+      if tile.pattern is none { thin.push((at, anchors_in(tile, thin.size))) }
+      if take tile.pattern is some(pattern) { fills[at] = :symbols(take pattern.marks) }
     }
   }
 
-  Drawing { section: take paper.ink, fills }
+  // Callouts come last, since they have to keep clear of every layer.
+  var planner = Planner.new(style)
+  for number, (at, anchors) in thin {
+    fills[at] = :callout(planner.add(paper, letters_for(number), anchors))
+  }
+
+  Drawing { section: planner.draw(paper), fills }
 }
 
 fn check(layer: Layer, at: Int) fails Problem {

@@ -8,6 +8,9 @@ pub data Style {
   // The least blank space between a symbol and anything else.
   gap: Length = 2,
   line_width: Length = 1,
+
+  // Letters are 7 pixels high, times this.
+  text_scale: Length = 1,
 }
 
 // One layer, drawn by itself. `cover` and `room` are as in Region.

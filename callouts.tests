@@ -1,0 +1,83 @@
+import ./layer { Layer }
+import ./pebbles { Drawing, draw }
+import ./pictures { plotted }
+import ./plain { box, distance_to_edge, is_inside }
+import ./scenes { made_of, random_layers, scene_height, scene_width }
+import ./symbol { Symbol }
+
+fn callouts_of(drawing: Drawing) -> List<Callout> {
+  drawing.fills.filter_map(fill => if fill is :callout(callout) { some(callout) } else { none })
+}
+
+// Each tag has to be whole, and clear of the others.
+fn expect_legible_tags(drawing: Drawing, scale: Int) {
+  callouts = callouts_of(drawing)
+  for at, callout in callouts {
+    area = callout.tag
+    expect plotted(area.width, area.height, (x, y) => drawing.section.get(area.x + x, area.y + y))
+      == tag(callout.letters, scale)
+    expect callouts[..at].all(other => other.tag.grown(1).intersection(area) is none)
+  }
+}
+
+fn gravel(top: Int, bottom: Int) -> Layer {
+  made_of("Gravel {top}", box(0, top, 400, bottom), Symbol.gravel())
+}
+
+test "thin topsoil is tagged in the sky above it" {
+  drawing = draw(400, 200, [gravel(50, 55), gravel(55, 200)])
+  [callout] = callouts_of(drawing) else panic("one callout")
+  expect callout.letters == "A" and 50 < callout.y < 55 and callout.tag.bottom() < 50
+  expect drawing.section.width == 400 and drawing.section.height == 200
+  for y in callout.tag.bottom()..=callout.y { expect drawing.section.get(callout.x, y) }
+}
+
+test "a deep seam is tagged beside the section, which gets wider" {
+  drawing = draw(400, 400, [gravel(0, 200), gravel(200, 205), gravel(205, 400)])
+  [callout] = callouts_of(drawing) else panic("one callout")
+  expect callout.tag.x > 400 and drawing.section.width == callout.tag.right()
+  for x in callout.x..=callout.tag.x { expect drawing.section.get(x, callout.y) }
+  expect_legible_tags(drawing, 1)
+}
+
+test "a buried lens has a leader that shows between the symbols" {
+  lens = box(180, 120, 220, 125)
+  host = Layer { ..made_of("Sand", box(0, 0, 400, 200), Symbol.sand()), holes: [lens] }
+  drawing = draw(400, 200, [host, made_of("Lens", lens, Symbol.gravel())])
+  [callout] = callouts_of(drawing) else panic("one callout")
+  expect callout.tag.y > 200
+  expect List.filled_by(75, step => 125 + step).count(y => drawing.section.get(callout.x, y)) > 45
+}
+
+test "a section of one pixel has room for its callout" {
+  drawing = draw(1, 1, [gravel(0, 1)])
+  expect callouts_of(drawing).size == 1
+  expect_legible_tags(drawing, 1)
+}
+
+test "each of a stack of laminae gets a tag of its own" {
+  drawing = draw(400, 180, List.filled_by(60, at => gravel(at * 3, at * 3 + 3)))
+  expect Set.of(callouts_of(drawing).map(callout => callout.letters)).size == 60
+  expect_legible_tags(drawing, 1)
+}
+
+type Few = Int where 1 <= it <= 3
+
+test "a layer in view has symbols, or else a tag that points at it" (seed: Int, text_scale: Few) {
+  layers = random_layers(seed)
+  drawing = draw(scene_width, scene_height, layers, Style { text_scale })
+  expect_legible_tags(drawing, text_scale)
+  for at, layer in layers {
+    match drawing.fills[at] {
+      :symbols(marks) => expect marks.any(list => not list.is_empty())
+      :out_of_view => {
+        expect plotted(40, 30, (x, y) => is_inside(layer.outline, x * 4, y * 4)).ink_count() == 0
+      }
+      :callout(Callout { x, y, tag: area, .. }) => {
+        expect drawing.section.get(x, y)
+        expect is_inside(layer.outline, x, y) or distance_to_edge(layer.outline, x, y) < 1.0
+        expect area.x <= x < area.right() or area.y <= y < area.bottom()
+      }
+    }
+  }
+}
