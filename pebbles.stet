@@ -7,7 +7,7 @@ import ./bitmap
 import ./callouts { Anchor, Planner, anchors_in }
 import ./ground
 import ./layer as layering
-import ./lettering { letters_for }
+import ./legend { Draft }
 import ./region
 import ./sheet { Sheet, Tile, find_clash }
 import ./symbol
@@ -30,6 +30,8 @@ pub type Length = layering.Length
 pub type Style = sheet.Style
 pub type Mark = ground.Mark
 pub type Callout = callouts.Callout
+pub type Legend = legend.Legend
+pub type Entry = legend.Entry
 
 // A section's width or height in pixels.
 pub type Side = Int where 1 <= it <= 1 << 24
@@ -41,6 +43,7 @@ pub data Drawing {
   // It's the size that was asked for, and more at the right or the bottom if a tag has to go there.
   section: Bitmap,
 
+  legend: Legend,
   fills: List<Fill>,  // One for each layer, in the order that they were given.
 }
 
@@ -65,13 +68,16 @@ Problem is Shown {
 // This many layers are drawn side by side, which limits how many tiles are in memory.
 const batch_size = 16
 
+// A layer that's waiting for its callout, and its row in the legend.
+data Thin { at: Int, row: Int, anchors: List<Anchor> }
+
 // Draws a section. The same arguments always give the same drawing.
 pub fn draw(width: Side, height: Side, layers: [Layer], style: Style = Style {}) -> Drawing
     fails Problem {
   for at, layer in layers { check(layer, at) }
 
   view = Rect { x: 0, y: 0, width, height }
-  var paper = Sheet.new(view), fills = List<Fill>(), thin = List<(Int, List<Anchor>)>()
+  var paper = Sheet.new(view), key = Draft.new(style), fills = List<Fill>(), thin = List<Thin>()
   for batch in layers.chunks(batch_size) {
     tiles = parallel.map(batch, layer => Tile.of(layer, view, style))
     for drawn in take tiles {
@@ -80,18 +86,22 @@ pub fn draw(width: Side, height: Side, layers: [Layer], style: Style = Style {})
       tile = take drawn else continue
       if paper.clashes_with(tile) { fail :overlap(find_clash(layers, tile, view, style), at) }
       paper.add(tile)
-      if tile.pattern is none { thin.push((at, anchors_in(tile, thin.size))) }
+      row = key.add(layers, at)
+      if tile.pattern is none {
+        thin.push(Thin { at, row, anchors: anchors_in(tile, thin.size) })
+      }
+
       if take tile.pattern is some(pattern) { fills[at] = :symbols(take pattern.marks) }
     }
   }
 
   // Callouts come last, since they have to keep clear of every layer.
   var planner = Planner.new(style)
-  for number, (at, anchors) in thin {
-    fills[at] = :callout(planner.add(paper, letters_for(number), anchors))
+  for layer in thin {
+    fills[layer.at] = :callout(planner.add(paper, key.letter(layer.row), layer.anchors))
   }
 
-  Drawing { section: planner.draw(paper), fills }
+  Drawing { section: planner.draw(paper), legend: key.finish(layers), fills }
 }
 
 fn check(layer: Layer, at: Int) fails Problem {

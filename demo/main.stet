@@ -1,4 +1,4 @@
-// Draws a river terrace on folded ground, and prints it as a PBM picture.
+// Draws a river terrace on folded ground, and prints it with its legend as a PBM picture.
 
 import pebbles { Bitmap, Layer, Point, Portion, Symbol }
 
@@ -81,5 +81,15 @@ fn main() {
     },
   ]
 
-  Stdout.write(pebbles.draw(width, height, layers).section.to_pbm())
+  drawing = pebbles.draw(width, height, layers)
+  (section, legend) = (drawing.section, drawing.legend.picture)
+
+  margin = 20
+  var page = Bitmap.new(
+    section.width + legend.width + 3 * margin,
+    max(section.height, legend.height) + 2 * margin,
+  )
+  page.paint(section, margin, margin)
+  page.paint(legend, section.width + 2 * margin, page.height - margin - legend.height)
+  Stdout.write(page.to_pbm())
 }

@@ -1,0 +1,79 @@
+import ./layer { Portion }
+import ./pebbles { draw }
+import ./pictures { pieces_of, speckled }
+import ./plain { box }
+import ./scenes { made_of, random_layers, scene_height, scene_width }
+import ./symbol { Symbol }
+
+expect [(1, 3), (2, 3), (1, 100), (1, 101), (100, 101), (7, 7)].map(
+  ((share, whole)) => percentage(share, whole)
+) == ["33%", "67%", "1%", "<1%", ">99%", "100%"]
+
+// Says whether `part` is somewhere in the picture, with no extra ink in its box.
+fn shows(picture: Bitmap, part: Bitmap) -> Bool {
+  var blank = speckled(part.width, part.height, 255, 0)
+  blank.erase(part, 0, 0)
+  picture.height.any_below(
+    y => picture.width.any_below(
+      x => picture.holds(part, x, y) and not picture.overlaps(blank, x, y)
+    )
+  )
+}
+
+test "layers of one material share a row and a letter, and one that's out of view has none" {
+  layers = [
+    made_of("Gravel", box(0, 0, 99, 30), Symbol.gravel()),
+    made_of("Clay", box(0, 30, 99, 33), Symbol.clay()),
+    made_of("Gravel", box(0, 33, 99, 36), Symbol.gravel()),
+    made_of("Clay", box(0, 36, 99, 39), Symbol.clay()),
+    made_of("Clay", box(0, 39, 99, 80), Symbol.shale()),
+    made_of("Bedrock", box(0, 80, 99, 99), Symbol.silt()),
+  ]
+
+  entries = draw(99, 80, layers).legend.entries
+  expect entries.map(entry => "{entry.name} {entry.layers} {entry.letters else "-"}")
+    == ["Gravel [0, 2] B", "Clay [1, 3] A", "Clay [4] -"]
+}
+
+test "a swatch has the layer's symbols in proportion, and the caption has even a rare one" {
+  mix: List<Portion> = [
+    Portion { symbol: Symbol.sand(), share: 750 },
+    Portion { symbol: Symbol.gravel(), share: 249 },
+    Portion { symbol: Symbol.silt(), share: 1 },
+    Portion { symbol: Symbol.shale(), share: 0 },
+  ]
+
+  legend = draw(99, 3, [Layer { name: "Till", outline: box(0, 0, 99, 3), mix }]).legend
+  sizes = pieces_of(legend.entries[0].swatch).map(piece => piece.size)
+  (dots, ovals) = (sizes.count(size => size == 4), sizes.count(size => size == 24))
+  expect dots + ovals == sizes.size - 1 and ovals >= 3 and (dots - 3 * ovals).abs() < 4
+
+  for text in ["Till", "Sand 75%", "Gravel 25%", "Silt <1%"] {
+    expect shows(legend.picture, lettered(text, 1))
+  }
+
+  expect shows(legend.picture, Symbol.silt().shape)
+    and not shows(legend.picture, lettered("Shale", 1))
+}
+
+test "a swatch grows to hold a large symbol, or to make room for wide lines" {
+  boulder = Symbol.new("Boulder", speckled(each(3, 150), 90, 255, 0))
+  style = each(Style {}, Style { gap: 40 }, Style { line_width: 300 })
+  expect shows(swatch(made_of("Scree", [], boulder), style), boulder.shape)
+}
+
+test "every layer in view is in the legend once, with the letters of its callout" (seed: Int) {
+  set_time_limit(120s)
+  layers = random_layers(seed)
+  drawing = draw(scene_width, scene_height, layers)
+  legend = drawing.legend
+  for at, fill in drawing.fills {
+    entries = legend.entries.filter(entry => entry.layers.has(at))
+    expect entries.size == Int(fill is not :out_of_view)
+    for entry in entries {
+      expect entry.name == layers[at].name and shows(legend.picture, entry.swatch)
+      expect entry.letters == if fill is :callout(callout) { some(callout.letters) } else { none }
+      if entry.letters is some(letters) { expect shows(legend.picture, tag(letters, 1)) }
+    }
+  }
+}
