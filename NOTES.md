@@ -3,8 +3,8 @@
 ## Open questions
 - **What if two layers overlap?** The spec doesn't say. Letting one cover the other would clip or
   move the other's symbols, so the section is refused. A lens goes in a hole in the layer around it.
-- **How thin is too thin?** Here, a layer is too thin if one of its symbols fits nowhere in it, or if
-  it takes under a quarter of the symbols that its area calls for, as a seam with one bulge does.
+- **How thin is too thin?** Here, a layer is too thin if one of its symbols fits nowhere in it, or
+  by itself fits under a quarter as often as the layer's area calls for, as in a seam with one bulge.
 - **Are proportions by number or by area?** By number, since the spec speaks of symbol counts.
 
 ## Rules that must always hold

@@ -44,9 +44,6 @@ pub spec fn follows_mix(marks: [List<Mark>], layer: Layer) -> Bool {
     and marks.any(list => list.size > 0)
 }
 
-// A layer that takes less than one in this many of the symbols that it should would look blank.
-const sparsest = 4
-
 // Returns none if the layer is too thin for its symbols. The layer has to have some share.
 internal fn Layer.pattern(self, region: Region, room: Bitmap, gap: Length) -> Pattern? {
   claim if result is some(pattern) { follows_mix(pattern.marks, self) }
@@ -59,17 +56,11 @@ internal fn Layer.pattern(self, region: Region, room: Bitmap, gap: Length) -> Pa
   }
 
   var stamps = @mix.map(portion => Stamps.new(portion.symbol, gap, @spacing))
-  for at, portion in @mix {
-    if portion.share == 0 { continue }
-    var empty = Ground.new(room, bedding, @seed)
-    if empty.place(edit stamps[at], 1).is_empty() { return none }
-  }
-
   shares = @shares()
-  order = @largest_first()
+  order = @hardest_first()
   wanted = @symbols_wanted(region.inside.ink_count(), gap)
   var total = wanted
-  while total > 0 and total * sparsest >= wanted {
+  loop {
     counts = apportion(total, shares)
     var ground = Ground.new(room, bedding, @seed)
     var marks = List.filled(counts.size, List<Mark>()), last = 0
@@ -79,6 +70,16 @@ internal fn Layer.pattern(self, region: Region, room: Bitmap, gap: Length) -> Pa
       if marks[at].size < counts[at] { break }
     }
 
+    // Symbols can crowd each other out of a layer of any thickness, so each is judged by itself.
+    if total == wanted {
+      for at in order {
+        least = fewest_that_will_do(counts[at], shares[at])
+        if marks[at].size >= least { continue }
+        var empty = Ground.new(room, bedding, @seed)
+        if empty.place(edit stamps[at], least).size < least { return none }
+      }
+    }
+
     if marks.map(list => list.size) == counts {
       var bodies = copy room
       bodies.erase(ground.free, 0, 0)
@@ -86,32 +87,46 @@ internal fn Layer.pattern(self, region: Region, room: Bitmap, gap: Length) -> Pa
     }
 
     // Start again with a little less than the last symbol had room for. It may have been crowded
-    // out by larger ones, so don't give up more than a quarter at once.
+    // out, so don't give up more than a quarter at once. This ends, since any one symbol fits.
     supported = marks[last].size * sum_of(shares) / shares[last]
-    total = max(supported * 15 / 16, total * 3 / 4)
+    total = max(supported - supported / 16, max(total * 3 / 4, 1))
+  }
+}
+
+// With under a quarter of the symbols that it should have, a layer would look blank.
+fn fewest_that_will_do(count: Int, share: u32) -> Int {
+  if share == 0 { 0 } else { max(count.ceil_div(4), 1) }
+}
+
+// Averages a measure of the symbols' widths and heights, by their shares.
+fn Layer.mean(self, measure: fn(Int, Int) -> Int) -> F64 {
+  var sum = 0.0
+  for Portion { symbol, share } in @mix {
+    sum += F64(share) * F64(measure(symbol.shape.width, symbol.shape.height))
   }
 
-  none
+  sum / F64(sum_of(@shares()))
 }
 
 // Each symbol is allowed its own box, and the spacing on two sides of that.
 fn Layer.symbols_wanted(self, area: Int, gap: Length) -> Int {
   apart = max(@spacing, gap)
-  var weighted = 0.0
-  for portion in @mix {
-    shape = portion.symbol.shape
-    weighted += F64(portion.share) * F64((shape.width + apart) * (shape.height + apart))
-  }
+  boxes = @mean((width, height) => (width + apart) * (height + apart))
 
-  count = (F64(area) * F64(sum_of(@shares())) / weighted).to_int() else panic("it's under the area")
+  // Wide symbols and tall ones get in each other's way, so together they need more than that.
+  crossed = @mean((width, _) => width + apart) * @mean((_, height) => height + apart)
+  count = (F64(area) / max(boxes, crossed)).to_int() else panic("it's less than the area")
   max(count, @mix.count(portion => portion.share > 0))
 }
 
-// Small symbols can go between large ones, but would leave no room for them if they went first.
-fn Layer.largest_first(self) -> List<Int> {
+// Small symbols can go between large ones, but would leave no room for them if they went first. A
+// symbol is judged by the area in which it would hit an average one.
+fn Layer.hardest_first(self) -> List<Int> {
+  (mean_width, mean_height) = (@mean((width, _) => width), @mean((_, height) => height))
   List.filled_by(@mix.size, at => at).sorted_by(at => {
     shape = @mix[at].symbol.shape
-    -(shape.width + @spacing) * (shape.height + @spacing)
+    -(F64(shape.width + 2 * @spacing) + mean_width)
+      * (F64(shape.height + 2 * @spacing) + mean_height)
   })
 }
 

@@ -65,3 +65,12 @@ test "a thick layer is filled, however tightly it's asked to be packed" (
     expect (F64(counts[at]) - F64(counts.sum()) * F64(share) / whole).abs() < 1.0
   }
 }
+
+test "symbols that get in each other's way don't make a thick layer too thin" {
+  level = Symbol.new("Level", Bitmap.from_art("#".repeat(100)))
+  plumb = Symbol.new("Plumb", Bitmap.from_art("#\n".repeat(100)))
+  mix = [(level, u32(each(1, 99))), (plumb, u32(1))]
+  counts =
+    counts_of(Layer { ..layer_of(box(0, 0, 600, 600), mix), spacing: 1 }) else panic("filled")
+  expect counts.sum() >= 40
+}
