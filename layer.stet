@@ -108,15 +108,20 @@ fn Layer.mean(self, measure: fn(Int, Int) -> Int) -> F64 {
   sum / F64(sum_of(@shares()))
 }
 
-// Each symbol is allowed its own box, and the spacing on two sides of that.
 fn Layer.symbols_wanted(self, area: Int, gap: Length) -> Int {
-  apart = max(@spacing, gap)
-  boxes = @mean((width, height) => (width + apart) * (height + apart))
+  // Boxes that are placed at random jam when they cover a little over half of the ground. Asking
+  // for more than that is slow, and looks no denser.
+  allowance = max(@area_per_symbol(@spacing), 2.0 * @area_per_symbol(gap))
+  count = (F64(area) / allowance).to_int() else panic("it's less than the area")
+  max(count, @mix.count(portion => portion.share > 0))
+}
+
+// Each symbol is allowed its own box, and a margin on two sides of that.
+fn Layer.area_per_symbol(self, margin: Length) -> F64 {
+  boxes = @mean((width, height) => (width + margin) * (height + margin))
 
   // Wide symbols and tall ones get in each other's way, so together they need more than that.
-  crossed = @mean((width, _) => width + apart) * @mean((_, height) => height + apart)
-  count = (F64(area) / max(boxes, crossed)).to_int() else panic("it's less than the area")
-  max(count, @mix.count(portion => portion.share > 0))
+  max(boxes, @mean((width, _) => width + margin) * @mean((_, height) => height + margin))
 }
 
 // Small symbols can go between large ones, but would leave no room for them if they went first. A
