@@ -108,22 +108,28 @@ fn normalized(degrees: F64) -> F64 {
   if degrees > 90.0 { degrees - 180.0 } else if degrees < -90.0 { degrees + 180.0 } else { degrees }
 }
 
-// Returns the pose in which each half of a mark that's centered on a pixel lies along the bedding.
-// It's turned by at most 180 degrees either way.
+// Returns the pose in which a mark that's centered on a pixel lies along the bedding. It's turned
+// by at most 90 degrees either way.
 pub fn Bedding.pose_at(self, symbol: Symbol, x: Int, y: Int) -> Pose {
   // A mark can only be this close to a layer's end if it doesn't fit, so any pose will do.
   middle = @dip_at(x, y) else return Pose {}
 
+  steps = nearest(middle / F64(turn_step))
   quarter = F64(symbol.shape.width) / 4.0
-  (cosine, sine) = directions[steps_in(middle) + 90 / turn_step]
+  (cosine, sine) = directions[steps + 90 / turn_step]
   (dx, dy) = (nearest(quarter * cosine), nearest(quarter * sine))
-  first_half = normalized((@dip_at(x - dx, y - dy) else middle) - middle)
-  second_half = normalized((@dip_at(x + dx, y + dy) else middle) - middle)
-  Pose {
-    degrees: steps_in(middle + (first_half + second_half) / 2.0) * turn_step,
-    sag: nearest((first_half - second_half).to_radians() * quarter)
-      .clamp(-symbol.max_sag(), symbol.max_sag()),
-  }
+  first_bend = normalized((@dip_at(x - dx, y - dy) else middle) - middle)
+  second_bend = normalized(middle - (@dip_at(x + dx, y + dy) else middle))
+
+  sag = nearest(smooth_bend(first_bend, second_bend).to_radians() * quarter)
+  Pose { degrees: steps * turn_step, sag: sag.clamp(-symbol.max_sag(), symbol.max_sag()) }
+}
+
+// Adds up the bends in a mark's two halves. A fold bends them about alike. A corner only bends one,
+// and following that would make a hook, so neither counts for more than three times the other.
+fn smooth_bend(first: F64, second: F64) -> F64 {
+  if first * second <= 0.0 { return 0.0 }
+  min((first + second).abs(), 4.0 * min(first.abs(), second.abs())).copysign(first)
 }
 
 // The cosine and sine of each step from -90 to 90 degrees.
@@ -131,8 +137,6 @@ const directions: List<(F64, F64)> = List.filled_by(180 / turn_step + 1, step =>
   angle = F64(step * turn_step - 90).to_radians()
   (angle.cos(), angle.sin())
 })
-
-fn steps_in(degrees: F64) -> Int { nearest(degrees / F64(turn_step)) }
 
 fn nearest(number: F64) -> Int {
   number.round_half_even().to_int() else panic("a dip is finite")

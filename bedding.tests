@@ -65,3 +65,8 @@ test "a long mark arches over a crest, sags in a trough and is straight on a lim
   expect bedding.pose_at(Symbol.shale(), 126, 170) is Pose { degrees: -3..=3, sag: 5 }
   expect bedding.pose_at(Symbol.shale(), 62, 130) == Pose { degrees: 45, sag: 0 }
 }
+
+test "a mark stays straight where a fault meets the top of its layer" {
+  bedding = bedding_of(ring([(0, 0), (200, 0), (280, 150), (0, 150)]))
+  for x in 180..200 { expect bedding.pose_at(Symbol.shale(), x, 40) == Pose {} }
+}

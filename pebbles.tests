@@ -1,6 +1,6 @@
 import random
 import ./pictures { ink_of, pieces_of }
-import ./plain { box, is_inside, ring }
+import ./plain { between, box, is_inside, ring }
 import ./scenes { made_of, random_layers, random_mix, scene_height, scene_width }
 
 fn marks_of(fill: Fill) -> List<List<Mark>> {
@@ -137,4 +137,22 @@ test "a section with nothing in view is blank" {
   drawing = draw(9, 9, [made_of("Sand", box(20, 0, 60, 60), Symbol.sand())])
   expect drawing.section == Bitmap.new(9, 9) and drawing.fills == [:out_of_view]
   expect draw(9, 9, []).section == Bitmap.new(9, 9)
+}
+
+test "the marks in a drawing lie along a fold, and curve with it" {
+  outline =
+    between(600, 3, x => 90.0 + 40.0 * (x / 60.0).sin(), x => 190.0 + 40.0 * (x / 60.0).sin())
+  symbol = each(Symbol.clay(), Symbol.shale())
+  drawing = draw(600, 240, [made_of("Fold", outline, symbol)])
+  expect_whole_and_apart([made_of("Fold", outline, symbol)], drawing, 600, 240, 2)
+  marks = marks_of(drawing.fills[0])[0]
+  expect marks.size > 100
+
+  // A mark has to stay at one depth below the fold. A straight stroke would stray by over 2 pixels.
+  for mark in marks {
+    for (x, y) in pixels_of(symbol, mark) {
+      rise = 40.0 * (((F64(x) + 0.5) / 60.0).sin() - ((F64(mark.x) + 0.5) / 60.0).sin())
+      expect (F64(y - mark.y) - rise).abs() < 2.0
+    }
+  }
 }

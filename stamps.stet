@@ -27,7 +27,7 @@ pub type Stamps {
   pub readonly made: List<Stamp>,
 }
 
-const turn_count = 360 / turn_step + 1
+const turn_count = 180 / turn_step + 1
 
 pub fn Stamps.new(symbol: Symbol, gap: Int, spacing: Int) -> Stamps {
   pose_count = if symbol.kind is :aligned { turn_count * (2 * symbol.max_sag() + 1) } else { 1 }
@@ -45,7 +45,7 @@ pub fn Stamps.choose(edit self, bedding: Bedding, x: Int, y: Int) -> Int {
   var pose = Pose {}, slot = 0
   if @symbol.kind is :aligned {
     pose = bedding.pose_at(@symbol, x, y)
-    slot = (pose.sag + @symbol.max_sag()) * turn_count + (pose.degrees + 180) / turn_step
+    slot = (pose.sag + @symbol.max_sag()) * turn_count + (pose.degrees + 90) / turn_step
   }
 
   if @slots[slot] is some(known) { return known }
