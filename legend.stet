@@ -1,7 +1,7 @@
 // The key to a section, with a row for each material that's in view.
 
 import ./bitmap { Bitmap, Rect }
-import ./layer { Layer }
+import ./layer { Layer, Portion }
 import ./lettering { lettered, letters_for, tag }
 import ./region { Point }
 import ./shares { sum_of }
@@ -18,90 +18,102 @@ pub data Entry {
 // `picture` shows all the entries. They're also given apart, for setting in a font of your own.
 pub data Legend { picture: Bitmap, entries: List<Entry> }
 
-// Gathers the entries while a section is drawn.
+// An entry that has no swatch yet.
+data Row { layers: List<Int>, letters: Text? = none }
+
+// Gathers the rows while a section is drawn.
 pub type Draft {
-  style: Style,
-  entries: List<Entry> = [],
+  rows: List<Row> = [],
   by_name: Map<Text, List<Int>> = Map(),
   letters_used: Size = 0,
 }
 
-pub fn Draft.new(style: Style) -> Draft { Draft { style } }
+pub fn Draft.new() -> Draft { Draft {} }
 
-// Lists `layers[at]`, and returns the position of its entry.
+// Lists `layers[at]`, and returns the position of its row.
 pub fn Draft.add(edit self, layers: [Layer], at: Int) -> Int {
   layer = layers[at]
   edit namesakes = @by_name.get_or_insert(layer.name, [])
   for row in namesakes {
-    first = layers[@entries[row].layers[0]]
+    first = layers[@rows[row].layers[0]]
     if first.mix == layer.mix and first.spacing == layer.spacing {
-      @entries[row].layers.push(at)
+      @rows[row].layers.push(at)
       return row
     }
   }
 
-  namesakes.push(@entries.size)
-  @entries.push(Entry {
-    name: layer.name,
-    layers: [at],
-    letters: none,
-    swatch: swatch(layer, @style),
-  })
-
-  @entries.size - 1
+  namesakes.push(@rows.size)
+  @rows.push(Row { layers: [at] })
+  @rows.size - 1
 }
 
-// Returns an entry's letters, and gives it the next ones if it has none yet.
+// Returns a row's letters, and gives it the next ones if it has none yet.
 pub fn Draft.letter(edit self, row: Int) -> Text {
-  if @entries[row].letters is some(letters) { return letters }
+  if @rows[row].letters is some(letters) { return letters }
   letters = letters_for(@letters_used)
   @letters_used += 1
-  @entries[row].letters = letters
+  @rows[row].letters = letters
   letters
 }
 
-pub fn Draft.finish(take self, layers: [Layer]) -> Legend {
-  scale = @style.text_scale
-  tags = @entries.map(entry => if entry.letters is some(letters) {
-    tag(letters, scale)
-  } else {
-    Bitmap.new(0, 0)
+pub fn Draft.finish(self, layers: [Layer], style: Style) -> Legend {
+  // The swatches look best if they're all as wide as each other.
+  width = @rows.map(row => swatch_size(layers[row.layers[0]], style).0).max() else 0
+  entries = @rows.map(row => {
+    layer = layers[row.layers[0]]
+    Entry {
+      name: layer.name,
+      layers: row.layers,
+      letters: row.letters,
+      swatch: swatch(layer, width, style),
+    }
   })
 
-  tag_width = tags.map(picture => picture.width).max() else 0
-  swatch_width = @entries.map(entry => entry.swatch.width).max() else 0
-  space = max(8 * scale, @style.gap)
+  Legend { picture: lay_out(entries, layers, style), entries }
+}
 
-  var rows = List<Bitmap>()
-  for at, entry in @entries {
+fn lay_out(entries: [Entry], layers: [Layer], style: Style) -> Bitmap {
+  blank = Bitmap.new(0, 0)
+  tags =
+    entries.map(entry => entry.letters.map(letters => tag(letters, style.text_scale)) else blank)
+  tag_width = tags.map(picture => picture.width).max() else 0
+  swatch_width = entries.map(entry => entry.swatch.width).max() else 0
+  space = max(8 * style.text_scale, style.gap)
+
+  var lines = List<Bitmap>()
+  for at, entry in entries {
     columns = [
       widened(tags[at], tag_width),
       widened(entry.swatch, swatch_width),
-      caption(layers[entry.layers[0]], @style),
+      caption(layers[entry.layers[0]], style),
     ]
-    rows.push(side_by_side(columns, space))
+    lines.push(side_by_side(columns, space))
   }
 
-  Legend { picture: stacked(rows, space), entries: take @entries }
+  stacked(lines, space)
+}
+
+// Returns a width and a height that leave room for a few of the largest symbol.
+fn swatch_size(layer: Layer, style: Style) -> (Int, Int) {
+  apart = max(layer.spacing, style.gap)
+  var width = 72 * style.text_scale, height = 36 * style.text_scale
+  for Portion { symbol, share } in layer.mix {
+    if share == 0 { continue }
+    width = max(width, (symbol.shape.width + apart) * 5 / 2)
+    height = max(height, (symbol.shape.height + apart) * 5 / 2)
+  }
+
+  (width, height)
 }
 
 // Fills a box just as the layer itself would be filled, if it were level and thick enough.
-fn swatch(layer: Layer, style: Style) -> Bitmap {
-  apart = max(layer.spacing, style.gap)
-  var width = 72 * style.text_scale, height = 36 * style.text_scale
-  for portion in layer.mix {
-    if portion.share == 0 { continue }
-    width = max(width, 2 * (portion.symbol.shape.width + apart))
-    height = max(height, 2 * (portion.symbol.shape.height + apart))
-  }
-
+fn swatch(layer: Layer, least_width: Int, style: Style) -> Bitmap {
+  var view = Rect { x: 0, y: 0, width: least_width, height: swatch_size(layer, style).1 }
+  var sample = Layer { name: "", outline: [], mix: layer.mix, spacing: layer.spacing }
   loop {
-    (right, bottom) = (F64(width), F64(height))
-    outline =
-      [(0.0, 0.0), (right, 0.0), (right, bottom), (0.0, bottom)].map(((x, y)) => Point { x, y })
-    sample = Layer { name: "", outline, mix: layer.mix, spacing: layer.spacing }
-    tile =
-      Tile.of(sample, Rect { x: 0, y: 0, width, height }, style) else panic("it fills the view")
+    corners = [(0, 0), (view.width, 0), (view.width, view.height), (0, view.height)]
+    sample.outline = corners.map(((x, y)) => Point { x: F64(x), y: F64(y) })
+    tile = Tile.of(sample, view, style) else panic("it fills the view")
     if tile.pattern is some(pattern) {
       var picture = copy tile.region.boundary
       picture.paint(pattern.ink, 0, 0)
@@ -109,7 +121,7 @@ fn swatch(layer: Layer, style: Style) -> Bitmap {
     }
 
     // Wide lines and gaps can leave too little room.
-    (width, height) = (width * 3 / 2, height * 3 / 2)
+    view = Rect { ..view, width: view.width * 3 / 2, height: view.height * 3 / 2 }
   }
 }
 

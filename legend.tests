@@ -1,4 +1,3 @@
-import ./layer { Portion }
 import ./pebbles { draw }
 import ./pictures { pieces_of, speckled }
 import ./plain { box }
@@ -33,6 +32,7 @@ test "layers of one material share a row and a letter, and one that's out of vie
   entries = draw(99, 80, layers).legend.entries
   expect entries.map(entry => "{entry.name} {entry.layers} {entry.letters else "-"}")
     == ["Gravel [0, 2] B", "Clay [1, 3] A", "Clay [4] -"]
+  expect entries.all(entry => entry.swatch.width == entries[0].swatch.width)
 }
 
 test "a swatch has the layer's symbols in proportion, and the caption has even a rare one" {
@@ -59,7 +59,7 @@ test "a swatch has the layer's symbols in proportion, and the caption has even a
 test "a swatch grows to hold a large symbol, or to make room for wide lines" {
   boulder = Symbol.new("Boulder", speckled(each(3, 150), 90, 255, 0))
   style = each(Style {}, Style { gap: 40 }, Style { line_width: 300 })
-  expect shows(swatch(made_of("Scree", [], boulder), style), boulder.shape)
+  expect shows(swatch(made_of("Scree", [], boulder), 72, style), boulder.shape)
 }
 
 test "every layer in view is in the legend once, with the letters of its callout" (seed: Int) {

@@ -77,7 +77,7 @@ pub fn draw(width: Side, height: Side, layers: [Layer], style: Style = Style {})
   for at, layer in layers { check(layer, at) }
 
   view = Rect { x: 0, y: 0, width, height }
-  var paper = Sheet.new(view), key = Draft.new(style), fills = List<Fill>(), thin = List<Thin>()
+  var paper = Sheet.new(view), key = Draft.new(), fills = List<Fill>(), thin = List<Thin>()
   for batch in layers.chunks(batch_size) {
     tiles = parallel.map(batch, layer => Tile.of(layer, view, style))
     for drawn in take tiles {
@@ -101,7 +101,7 @@ pub fn draw(width: Side, height: Side, layers: [Layer], style: Style = Style {})
     fills[layer.at] = :callout(planner.add(paper, key.letter(layer.row), layer.anchors))
   }
 
-  Drawing { section: planner.draw(paper), legend: key.finish(layers), fills }
+  Drawing { section: planner.draw(paper), legend: key.finish(layers, style), fills }
 }
 
 fn check(layer: Layer, at: Int) fails Problem {
