@@ -39,13 +39,16 @@ pub data Pattern {
   bodies: Bitmap,
 }
 
+// Says that there are some marks, and that each symbol's count is within one of its share of them.
 pub spec fn follows_mix(marks: [List<Mark>], layer: Layer) -> Bool {
-  are_in_proportion(marks.map(list => list.size), layer.shares())
-    and marks.any(list => list.size > 0)
+  counts = marks.map(list => list.size)
+  counts.sum() > 0 and are_in_proportion(counts, layer.shares())
 }
 
-// Returns none if the layer is too thin for its symbols. The layer has to have some share.
+// Returns none if the layer is too thin for its symbols.
 internal fn Layer.pattern(self, region: Region, room: Bitmap, gap: Length) -> Pattern? {
+  require @mix.any(portion => portion.share > 0)
+
   claim if result is some(pattern) { follows_mix(pattern.marks, self) }
 
   // Finding the bedding would be wasted on a layer that has no marks to turn.
@@ -61,6 +64,8 @@ internal fn Layer.pattern(self, region: Region, room: Bitmap, gap: Length) -> Pa
   wanted = @symbols_wanted(region.inside.ink_count(), gap)
   var total = wanted
   loop {
+    invariant total > 0
+
     counts = apportion(total, shares)
     var ground = Ground.new(room, bedding, @seed)
     var marks = List.filled(counts.size, List<Mark>()), last = 0
@@ -109,6 +114,8 @@ fn Layer.mean(self, measure: fn(Int, Int) -> Int) -> F64 {
 }
 
 fn Layer.symbols_wanted(self, area: Int, gap: Length) -> Int {
+  claim result >= @mix.count(portion => portion.share > 0)
+
   // Boxes that are placed at random jam when they cover a little over half of the ground. Asking
   // for more than that is slow, and looks no denser.
   allowance = max(@area_per_symbol(@spacing), 2.0 * @area_per_symbol(gap))
@@ -136,5 +143,7 @@ fn Layer.hardest_first(self) -> List<Int> {
 }
 
 fn moved(marks: [List<Mark>], window: Rect) -> List<List<Mark>> {
+  claim result.map(list => list.size) == marks.map(list => list.size)
+
   marks.map(list => list.map(mark => Mark { ..mark, x: mark.x + window.x, y: mark.y + window.y }))
 }
