@@ -6,7 +6,7 @@ import parallel
 import ./bitmap
 import ./callouts { Anchor, Planner, anchors_in }
 import ./ground
-import ./layer as layering
+import ./layer as layering { follows_mix }
 import ./legend { Draft }
 import ./region
 import ./sheet { Sheet, Tile, find_clash }
@@ -65,43 +65,102 @@ Problem is Shown {
   }
 }
 
-// This many layers are drawn side by side, which limits how many tiles are in memory.
-const batch_size = 16
-
-// A layer that's waiting for its callout, and its row in the legend.
-data Thin { at: Int, row: Int, anchors: List<Anchor> }
-
 // Draws a section. The same arguments always give the same drawing.
 pub fn draw(width: Side, height: Side, layers: [Layer], style: Style = Style {}) -> Drawing
     fails Problem {
-  for at, layer in layers { check(layer, at) }
-
-  view = Rect { x: 0, y: 0, width, height }
-  var paper = Sheet.new(view), key = Draft.new(), fills = List<Fill>(), thin = List<Thin>()
-  for batch in layers.chunks(batch_size) {
-    tiles = parallel.map(batch, layer => Tile.of(layer, view, style))
-    for drawn in take tiles {
-      at = fills.size
-      fills.push(:out_of_view)
-      tile = take drawn else continue
-      if paper.clashes_with(tile) { fail :overlap(find_clash(layers, tile, view, style), at) }
-      paper.add(tile)
-      row = key.add(layers, at)
-      if tile.pattern is none {
-        thin.push(Thin { at, row, anchors: anchors_in(tile, thin.size) })
-      }
-
-      if take tile.pattern is some(pattern) { fills[at] = :symbols(take pattern.marks) }
+  // Each layer gets what it would if there were no others.
+  claim if succeeds {
+    result.fills.size == layers.size and every at in 0..layers.size {
+      is_fill_of(result.fills[at], Tile.of(layers[at], Rect { x: 0, y: 0, width, height }, style))
     }
   }
 
+  claim if succeeds {
+    every at in 0..layers.size {
+      if result.fills[at] is :symbols(marks) { follows_mix(marks, layers[at]) }
+    }
+  }
+
+  for at, layer in layers { check(layer, at) }
+
+  view = Rect { x: 0, y: 0, width, height }
+  var paper = Sheet.new(view), key = Draft.new()
+  outcomes = Job { layers, view, style }.lay_down(edit paper, edit key)
+
   // Callouts come last, since they have to keep clear of every layer.
-  var planner = Planner.new(style)
-  for layer in thin {
-    fills[layer.at] = :callout(planner.add(paper, key.letter(layer.row), layer.anchors))
+  var planner = Planner.new(style), fills = List<Fill>()
+  for outcome in take outcomes {
+    fills.push(match take outcome {
+      :filled(marks) => :symbols(marks)
+      :too_thin(row, anchors) => :callout(planner.add(paper, key.letter(row), anchors))
+      :hidden => :out_of_view
+    })
   }
 
   Drawing { section: planner.draw(paper), legend: key.finish(layers, style), fills }
+}
+
+spec fn is_fill_of(fill: Fill, tile: Tile?) -> Bool {
+  drawn = tile else return fill is :out_of_view
+  pattern = drawn.pattern else return fill is :callout(_)
+  fill is :symbols(marks) and marks == pattern.marks
+}
+
+// A Fill before there are any callouts. `too_thin` has the layer's row in the legend.
+type Outcome = filled(List<List<Mark>>) | too_thin(Int, List<Anchor>) | hidden
+
+spec fn is_outcome_of(outcome: Outcome, tile: Tile?) -> Bool {
+  drawn = tile else return outcome is :hidden
+  pattern = drawn.pattern else return outcome is :too_thin(_, _)
+  outcome is :filled(marks) and marks == pattern.marks
+}
+
+data Job { layers: [Layer], view: Rect, style: Style }
+
+// This many layers are drawn side by side, which limits how many tiles are in memory.
+const batch_size = 16
+
+// Draws each layer by itself, and adds it to the sheet and the legend.
+fn Job.lay_down(self, edit paper: Sheet, edit key: Draft) -> List<Outcome> fails Problem {
+  claim if succeeds {
+    result.size == @layers.size and every at in 0..result.size {
+      is_outcome_of(result[at], Tile.of(@layers[at], @view, @style))
+    }
+  }
+
+  var outcomes = List<Outcome>()
+  while outcomes.size < @layers.size {
+    invariant outcomes.size <= @layers.size
+    invariant every at in 0..outcomes.size {
+      is_outcome_of(outcomes[at], Tile.of(@layers[at], @view, @style))
+    }
+
+    start = outcomes.size
+    batch = @layers[start..].first_items(batch_size)
+    tiles = parallel.map(batch, layer => Tile.of(layer, @view, @style))
+    for offset, tile in tiles {
+      invariant outcomes.size == start + offset
+      invariant every at in 0..outcomes.size {
+        is_outcome_of(outcomes[at], Tile.of(@layers[at], @view, @style))
+      }
+
+      outcomes.push(@add(tile, start + offset, edit paper, edit key))
+    }
+  }
+
+  outcomes
+}
+
+fn Job.add(self, drawn: Tile?, at: Int, edit paper: Sheet, edit key: Draft) -> Outcome
+    fails Problem {
+  claim if succeeds { is_outcome_of(result, drawn) }
+
+  tile = drawn else return :hidden
+  if paper.clashes_with(tile) { fail :overlap(find_clash(@layers, tile, @view, @style), at) }
+  paper.add(tile)
+  row = key.add(@layers, at)
+  pattern = tile.pattern else return :too_thin(row, anchors_in(tile, at))
+  :filled(pattern.marks)
 }
 
 fn check(layer: Layer, at: Int) fails Problem {
