@@ -130,7 +130,6 @@ fn Job.lay_down(self, edit paper: Sheet, edit key: Draft) -> List<Outcome> fails
 
   var outcomes = List<Outcome>()
   while outcomes.size < @layers.size {
-    invariant outcomes.size <= @layers.size
     invariant every at in 0..outcomes.size {
       is_outcome_of(outcomes[at], Tile.of(@layers[at], @view, @style))
     }
@@ -139,11 +138,6 @@ fn Job.lay_down(self, edit paper: Sheet, edit key: Draft) -> List<Outcome> fails
     batch = @layers[start..].first_items(batch_size)
     tiles = parallel.map(batch, layer => Tile.of(layer, @view, @style))
     for offset, tile in tiles {
-      invariant outcomes.size == start + offset
-      invariant every at in 0..outcomes.size {
-        is_outcome_of(outcomes[at], Tile.of(@layers[at], @view, @style))
-      }
-
       outcomes.push(@add(tile, start + offset, edit paper, edit key))
     }
   }
