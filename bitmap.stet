@@ -94,6 +94,21 @@ pub fn Bitmap.packed_rows(self) -> List<u8> {
   bytes
 }
 
+// Reads the form that `packed_rows` returns, or returns none if there's the wrong number of bytes.
+pub fn Bitmap.from_packed_rows(width: Extent, height: Extent, bytes: [u8]) -> Bitmap? {
+  row_bytes = width.ceil_div(8)
+  if bytes.size != row_bytes * height { return none }
+  var bitmap = Bitmap.new(width, height)
+  for y in 0..height {
+    for at, byte in bytes[y * row_bytes..(y + 1) * row_bytes] {
+      pixels = u64(byte.reverse_bits()) << (at % 8 * 8)
+      bitmap.words[y * bitmap.stride + at / 8] |= pixels & span_bits(at / 8, 0, width)
+    }
+  }
+
+  bitmap
+}
+
 // Returns the contents of a binary PBM file.
 pub fn Bitmap.to_pbm(self) -> List<u8> { concat(["P4\n{@width} {@height}\n", @packed_rows()]) }
 

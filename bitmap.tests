@@ -75,3 +75,11 @@ test "a word can be read from anywhere" (width: Width, left: Int, seed: Int) {
     }
   }
 }
+
+expect Bitmap.from_packed_rows(3, 2, [0xbf, 0x40])?.ink_count() == 3
+expect Bitmap.from_packed_rows(9, 1, [0xff]) is none
+
+test "packed rows read back the same" (width: Width, height: Height, seed: Int) {
+  picture = speckled(width, height, 128, seed)
+  expect Bitmap.from_packed_rows(width, height, picture.packed_rows()) == picture
+}
