@@ -15,3 +15,28 @@
 5. When I edit, add, remove or reorder a layer, the symbols in the others stay where they were.
 6. Bedding marks follow the top and the base of their layer.
 7. The legend shows every layer that's in the picture, with the same symbols and letters.
+
+## Other rules
+- A section is at most 2^24 pixels each way, a coordinate is within 1e12 of 0, and a spacing or a
+  number in the style is from 1 to 1,024.
+- An outline that crosses itself is filled by the even-odd rule.
+- Neighbors may overlap by a sliver, as when only one has a vertex on their common boundary. Layers
+  are refused once one reaches more than a pixel past the other's line.
+- A symbol stays a pixel further from its layer's line, and from the section's edge, than the gap.
+- Nothing is drawn in a symbol's hollows.
+- A symbol whose share is 0 is left out of the layer and the legend, and needn't fit.
+- Symbols cover at most about half of a layer, counting their gaps, however small the spacing.
+- If one symbol runs out of room, the layer gets fewer of them all, to keep the proportions.
+- A layer that's too thin has no symbols at all. One that pinches out is just blank at its tip.
+- A mark's dip goes evenly from that of the boundary above it to that of the one below, holes
+  included. Vertical ends are ignored, but a sloping fault counts as a boundary. With `is_upright`,
+  the boundaries to the left and right are used instead, which also suits an overturned hinge.
+- Marks turn in steps of 3 degrees, and their ends bend by at most 45 degrees.
+- A callout's tag goes in blank space, and the section grows to the right or downward if that makes
+  a clearer callout. Its leader is broken where it passes a symbol.
+- Callouts can move, and their letters can change, when another layer is edited.
+- Layers with the same name, mix and spacing share a row of the legend and a letter. Rows are in the
+  order of the layers, and letters run from A to Z and then from AA, in the order of the thin ones.
+- A layer that's wholly outside the section has no callout, and isn't in the legend.
+- The legend is lettered in capitals. A character that its font lacks, such as an accented letter,
+  is drawn as a box. `legend.entries` has the names as they were given.
