@@ -151,6 +151,20 @@ internal fn Bitmap.holds(self, stamp: Bitmap, x: Int, y: Int) -> Bool {
   @encloses(stamp, x, y) and not @any_under(stamp, x, y, (under, ink) => ink & ~under)
 }
 
+// Returns the last blank pixel under the stamp's ink, in reading order.
+internal fn Bitmap.last_blank_under(self, stamp: Bitmap, x: Int, y: Int) -> (Int, Int)? {
+  require @encloses(stamp, x, y)
+
+  for row in reverse 0..stamp.height {
+    for column, ink in reverse stamp.row(row) {
+      blank = ink & ~@word_at(x + column * 64, y + row)
+      if blank != 0 { return (x + column * 64 + blank.bit_width() - 1, y + row) }
+    }
+  }
+
+  none
+}
+
 // Says whether any of the stamp's ink falls on ink.
 internal fn Bitmap.overlaps(self, stamp: Bitmap, x: Int, y: Int) -> Bool {
   require @encloses(stamp, x, y)

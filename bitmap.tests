@@ -26,6 +26,8 @@ test "a stamp is tested and drawn by words as it would be by pixels, at every of
   for left in 0..=192 - width {
     expect ground.holds(stamp, left, 1) == ink.all(((x, y)) => ground.get(left + x, 1 + y))
     expect ground.overlaps(stamp, left, 1) == ink.any(((x, y)) => ground.get(left + x, 1 + y))
+    blanks = ink.map(((x, y)) => (left + x, 1 + y)).filter(((x, y)) => not ground.get(x, y))
+    expect ground.last_blank_under(stamp, left, 1) == blanks.last()
 
     var painted = copy ground, erased = copy ground
     painted.paint(stamp, left, 1)

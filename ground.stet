@@ -144,12 +144,21 @@ fn Ground.search(edit self, edit stamps: Stamps, count: Int, edit marks: List<Ma
 }
 
 fn Ground.search_in(edit self, edit stamps: Stamps, tile: Corner) -> Mark? {
+  // A pixel that's in the way at one place is usually in the way at the next, and is far quicker to
+  // test than a whole halo.
+  var obstacle: (Int, Int)? = none
   for y in Int(tile.y)..Int(tile.y) + tile_height {
     var centers = @free.word_at(tile.x, y)
     while centers != 0 {
       x = Int(tile.x) + centers.trailing_zeros()
-      if @try_at(edit stamps, x, y, :least) is some(mark) { return mark }
       centers &= centers - 1
+      chosen = stamps.choose(@bedding, x, y)
+      halo = stamps.made[chosen].halos[Int(Margin.least)]
+      (left, top) = (x - halo.center_x, y - halo.center_y)
+      if obstacle is some(pixel) and halo.ink.get(pixel.0 - left, pixel.1 - top) { continue }
+      if not @free.encloses(halo.ink, left, top) { continue }
+      obstacle = @free.last_blank_under(halo.ink, left, top)
+      if obstacle is none { return @try_at(edit stamps, x, y, :least) }
     }
   }
 
