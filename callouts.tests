@@ -2,12 +2,9 @@ import ./layer { Layer }
 import ./pebbles { Drawing, draw }
 import ./pictures { plotted }
 import ./plain { box, distance_to_edge, is_inside }
-import ./scenes { made_of, random_layers, scene_height, scene_width }
+import ./reading { callouts_of, flaws_in }
+import ./scenes { borehole, made_of, random_layers, scene_height, scene_width }
 import ./symbol { Symbol }
-
-fn callouts_of(drawing: Drawing) -> List<Callout> {
-  drawing.fills.filter_map(fill => if fill is :callout(callout) { some(callout) } else { none })
-}
 
 // Each tag has to be whole, and clear of the others.
 fn expect_legible_tags(drawing: Drawing, scale: Int) {
@@ -59,6 +56,14 @@ test "each of a stack of laminae gets a tag of its own" {
   drawing = draw(400, 180, List.filled_by(60, at => gravel(at * 3, at * 3 + 3)))
   expect Set.of(callouts_of(drawing).map(callout => callout.letters)).size == 60
   expect_legible_tags(drawing, 1)
+}
+
+test "ten thin beds of a narrow log each have a leader of their own" {
+  layers = borehole(60, [0, 40, 45, 50, 55, 60, 65, 70, 75, 80, 85, 90, 130])
+  callouts = callouts_of(draw(60, 130, layers))
+  expect callouts.map(callout => callout.letters).join("") == "ABCDEFGHIJ"
+  for at, callout in callouts { expect 40 + 5 * at < callout.y < 45 + 5 * at }
+  expect flaws_in(60, 130, layers) == []
 }
 
 type Few = Int where 1 <= it <= 3

@@ -3,12 +3,19 @@
 import random
 import ./layer { Layer, Portion }
 import ./pictures { speckled }
-import ./plain { between }
+import ./plain { between, box }
 import ./region { Point }
 import ./symbol { Symbol }
 
 pub fn made_of(name: Str, outline: [Point], symbol: Symbol) -> Layer {
   Layer { name, outline, mix: [Portion { symbol }] }
+}
+
+// Returns a log of gravel beds, with a boundary at each depth.
+pub fn borehole(width: Int, depths: [Int]) -> List<Layer> {
+  List.filled_by(depths.size - 1, at => {
+    made_of("Bed {at}", box(0, depths[at], width, depths[at + 1]), Symbol.gravel())
+  })
 }
 
 pub const scene_width = 160
