@@ -1,9 +1,12 @@
+import random
 import ./layer { Layer }
 import ./pebbles { Drawing, draw }
 import ./pictures { plotted }
 import ./plain { box, distance_to_edge, is_inside }
 import ./reading { callouts_of, flaws_in }
-import ./scenes { borehole, made_of, random_layers, scene_height, scene_width }
+import ./scenes {
+  borehole, made_of, random_depths, random_layers, scene_height, scene_width, style_at,
+}
 import ./symbol { Symbol }
 
 // Each tag has to be whole, and clear of the others.
@@ -85,4 +88,17 @@ test "a layer in view has symbols, or else a tag that points at it" (seed: Int, 
       }
     }
   }
+}
+
+test "each callout of a log can be followed, with or without paper around the log" (
+  seed: Int,
+  scale: Few,
+  paper: u8,
+) {
+  set_time_limit(120s)
+  var rng = random.new(seed)
+  (width, depths) = (30 + rng.below(60), random_depths(edit rng))
+  height = depths[depths.size - 1]
+  layers = borehole(width, depths, scale)
+  expect flaws_in(width * scale + paper, height * scale + paper, layers, style_at(scale)) == []
 }

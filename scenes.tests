@@ -2,20 +2,42 @@
 
 import random
 import ./layer { Layer, Portion }
-import ./pictures { speckled }
+import ./pictures { plotted, speckled }
 import ./plain { between, box }
 import ./region { Point }
+import ./sheet { Style }
 import ./symbol { Symbol }
 
 pub fn made_of(name: Str, outline: [Point], symbol: Symbol) -> Layer {
   Layer { name, outline, mix: [Portion { symbol }] }
 }
 
-// Returns a log of gravel beds, with a boundary at each depth.
-pub fn borehole(width: Int, depths: [Int]) -> List<Layer> {
+// Returns a log of gravel beds, with a boundary at each depth, and everything `scale` times as
+// large.
+pub fn borehole(width: Int, depths: [Int], scale: Int = 1) -> List<Layer> {
+  oval = Symbol.gravel().shape
+  shape = plotted(oval.width * scale, oval.height * scale, (x, y) => oval.get(x / scale, y / scale))
+  gravel = Symbol.new("Gravel", shape, :scattered) catch _ { panic("it has ink") }
   List.filled_by(depths.size - 1, at => {
-    made_of("Bed {at}", box(0, depths[at], width, depths[at + 1]), Symbol.gravel())
+    outline = box(0, depths[at] * scale, width * scale, depths[at + 1] * scale)
+    Layer { ..made_of("Bed {at}", outline, gravel), spacing: 8 * scale }
   })
+}
+
+pub fn style_at(scale: Int) -> Style {
+  Style { gap: 2 * scale, line_width: scale, text_scale: scale }
+}
+
+// Returns the boundaries of 8 to 16 beds, of which a few, most or all are thin.
+pub fn random_depths(edit rng: random.Rng) -> List<Int> {
+  var depths: List<Int> = [0], depth = 0
+  thin_share = 0.3 + rng.float()
+  for _ in 0..8 + rng.below(9) {
+    depth += if rng.chance(thin_share) { 4 + rng.below(6) } else { 10 + rng.below(40) }
+    depths.push(depth)
+  }
+
+  depths
 }
 
 pub const scene_width = 160
