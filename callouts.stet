@@ -5,13 +5,14 @@
 
 import ./bitmap { Bitmap, Rect }
 import ./lettering { tag }
+import ./margin { Margin }
+import ./router { Anchor, Heading, Leg, Route, Router }
 import ./sheet { Sheet, Style, Tile }
 
-// The leader runs straight from the pixel (x, y), which is in the layer, to the tag.
+// The dot is at the pixel (x, y), which is in the layer. Its leader may bend on the way to the tag.
 pub data Callout { letters: Text, x: Int, y: Int, tag: Rect }
 
-// A place that a leader could point at, and how thick the layer is there.
-pub data Anchor { x: Int, y: Int, thickness: Int }
+pub data ThinLayer { letters: Text, anchors: List<Anchor> }
 
 const anchor_count = 24
 
@@ -36,142 +37,90 @@ pub fn anchors_in(tile: Tile, number: Int) -> List<Anchor> {
   })
 }
 
-// A level leader is easily taken for bedding, so its length counts for more.
-table Heading | dx: Int | dy: Int | cost_per_pixel: Int {
-  up          | 0       | -1      | 1
-  down        | 0       | 1       | 1
-  right       | 1       | 0       | 3
-  left        | -1      | 0       | 3
+// The part of a leader that's in the margin. It moves sideways by `shift`, just after its start.
+data Tail { leg: Leg, shift: Int }
+
+data Plan { callout: Callout, route: Route, tail: Tail? }
+
+// Returns a callout for each layer, and the finished section. That's larger than the sheet if some
+// tags are outside it.
+pub fn add_callouts(
+  take sheet: Sheet,
+  layers: [ThinLayer],
+  style: Style,
+) -> (List<Callout>, Bitmap) {
+  if layers.is_empty() { return ([], take sheet.ink) }
+  plans = plan_all(sheet, layers, style)
+  (plans.map(plan => plan.callout), finish(sheet, plans, style))
 }
 
-// What else makes a callout harder to read, each in pixels of leader.
-const hidden_pixel_cost = 3
-const pinched_anchor_cost = 200
-const crossing_cost = 1 << 40
+fn plan_all(sheet: Sheet, layers: [ThinLayer], style: Style) -> List<Plan> {
+  tags = layers.map(layer => tag(layer.letters, style.text_scale))
+  var router = Router.new(sheet, style), routes = List<Route>()
+  for at, layer in layers { routes.push(router.add(layer.anchors, tags[at])) }
 
-data Plan { callout: Callout, leader: Rect, cost: Int }
-
-// `taken` has the tags and leaders that are planned so far. It grows as they leave the section.
-pub type Planner { style: Style, plans: List<Plan> = [], taken: Bitmap = Bitmap.new(0, 0) }
-
-pub fn Planner.new(style: Style) -> Planner { Planner { style } }
-
-// Chooses the clearest callout. There always is one, since the picture can grow downward.
-pub fn Planner.add(edit self, sheet: Sheet, letters: Str, anchors: [Anchor]) -> Callout {
-  size = tag(letters, @style.text_scale)
-  thickest = anchors.map(anchor => anchor.thickness).max() else panic("a layer in view has pixels")
-  var best: Plan? = none
-  for anchor in anchors {
-    base_cost = if anchor.thickness * 3 < thickest * 2 {
-      pinched_anchor_cost * @style.text_scale
-    } else {
-      0
-    }
-
-    for heading in Heading.all {
-      limit = best?.cost else Int.max_value()
-      (leader, area) = @reach_blank(sheet, anchor, heading, size, limit - base_cost) else continue
-      var cost = base_cost + max(leader.width, leader.height) * heading.cost_per_pixel
-      if @taken.has_ink_in(leader.grown(@style.gap)) { cost += crossing_cost }
-      if cost < limit { cost += hidden_pixel_cost * @hidden_length(sheet, leader) }
-      if cost < limit {
-        best = Plan {
-          callout: Callout { letters, x: anchor.x, y: anchor.y, tag: area },
-          leader,
-          cost,
-        }
-      }
-    }
+  var in_margins = line_up(routes, tags, :right, sheet.extent.height, style)
+  for at, ending in line_up(routes, tags, :down, sheet.extent.width, style) {
+    in_margins[at] = ending
   }
 
-  plan = best else panic("there's blank space below the section")
-  @take_up(plan.leader)
-  @take_up(plan.callout.tag)
-  @plans.push(plan)
-  plan.callout
+  List.filled_by(layers.size, at => {
+    route = routes[at]
+    ending = in_margins.get(at)
+    area = route.tag else ending?.tag else panic("a route ends at its tag or in a margin")
+    callout = Callout { letters: layers[at].letters, x: route.leg.x, y: route.leg.y, tag: area }
+    Plan { callout, route, tail: ending?.tail }
+  })
 }
 
-// Returns the shortest leader to a blank place for the tag, and that place. Returns none if it
-// would cost more than `limit`, or would leave the picture at the top or the left.
-fn Planner.reach_blank(
-  self,
-  sheet: Sheet,
-  anchor: Anchor,
+data Ending { tail: Tail, tag: Rect }
+
+// Finishes the routes that go into one margin, and returns them by their positions.
+fn line_up(
+  routes: [Route],
+  tags: [Bitmap],
   heading: Heading,
-  size: Bitmap,
-  limit: Int,
-) -> (Rect, Rect)? {
-  nib = Rect {
-    x: anchor.x - @style.line_width / 2,
-    y: anchor.y - @style.line_width / 2,
-    width: @style.line_width,
-    height: @style.line_width,
+  length: Int,
+  style: Style,
+) -> Map<Int, Ending> {
+  is_level = heading is :right
+  var arrivals = List<(Int, Int)>(), tag_size = 0
+  for at, Route { leg, tag: area } in routes {
+    if area is not none or leg.heading != heading { continue }
+    arrivals.push((if is_level { leg.y } else { leg.x }, at))
+    tag_size = max(tag_size, if is_level { tags[at].height } else { tags[at].width })
   }
 
-  clearance = max(@style.gap, 3 * @style.text_scale)
+  arrivals.sort()
+  pitch = max(tag_size, 2 * style.line_width) + style.clearance()
+  slots = Margin { length, tag_size, pitch }.slots(arrivals.map(((entry, _)) => entry))
+  var endings = Map<Int, Ending>()
+  for order, (entry, at) in arrivals {
+    (slot, leg, width, height) = (slots[order], routes[at].leg, tags[at].width, tags[at].height)
+    (x, y) = leg.at(leg.length)
 
-  // A tag beside the top or the left edge slides along it, to stay in the picture.
-  (centered_x, centered_y) = (max(anchor.x - size.width / 2, 0), max(anchor.y - size.height / 2, 0))
-  var length = size.height
-  while length * heading.cost_per_pixel < limit {
-    (x, y) = match heading {
-      :up => (centered_x, anchor.y - length - size.height + 1)
-      :down => (centered_x, anchor.y + length)
-      :right => (anchor.x + length, centered_y)
-      :left => (anchor.x - length - size.width + 1, centered_y)
+    // A leader that would meet its tag near the middle looks better without a kink.
+    is_near = (slot.middle - entry).abs() <= tag_size / 4 - style.line_width / 2
+    tail = Tail {
+      leg: Leg { x, y, heading, length: slot.depth + 2 * style.clearance() },
+      shift: if is_near { 0 } else { slot.middle - entry },
     }
 
-    if x < 0 or y < 0 { return none }
-    area = Rect { x, y, width: size.width, height: size.height }
-    around = area.grown(clearance)
-    if not sheet.cover.has_ink_in(around) and not @taken.has_ink_in(around) {
-      return (swept(nib, heading.dx * length, heading.dy * length), area)
-    }
-
-    length += clearance
-  }
-
-  none
-}
-
-// Returns what a rectangle passes over, as it moves along one axis.
-fn swept(area: Rect, dx: Int, dy: Int) -> Rect {
-  Rect {
-    x: area.x + min(dx, 0),
-    y: area.y + min(dy, 0),
-    width: area.width + dx.abs(),
-    height: area.height + dy.abs(),
-  }
-}
-
-// Returns how much of a leader's length would be hidden by symbols.
-fn Planner.hidden_length(self, sheet: Sheet, leader: Rect) -> Int {
-  var hidden = 0
-  for step in 0..max(leader.width, leader.height) {
-    slice = if leader.height > leader.width {
-      Rect { ..leader, y: leader.y + step, height: 1 }
+    area = if is_level {
+      Rect { x: x + tail.leg.length, y: slot.middle - height / 2, width, height }
     } else {
-      Rect { ..leader, x: leader.x + step, width: 1 }
+      Rect { x: slot.middle - width / 2, y: y + tail.leg.length, width, height }
     }
 
-    hidden += Int(sheet.bodies.has_ink_in(slice.grown(@style.gap)))
+    endings[at] = Ending { tail, tag: area }
   }
 
-  hidden
+  endings
 }
 
-fn Planner.take_up(edit self, area: Rect) {
-  // Growing by more than is needed saves copying it for every tag.
-  (width, height) = (max(area.right(), @taken.width), max(area.bottom(), @taken.height))
-  if width > @taken.width { @taken = @taken.enlarged(width + width / 8, @taken.height) }
-  if height > @taken.height { @taken = @taken.enlarged(@taken.width, height + height / 8) }
-  @taken.fill(area)
-}
-
-// Returns the finished section, which is larger than the sheet if some tags are outside it.
-pub fn Planner.draw(self, take sheet: Sheet) -> Bitmap {
+fn finish(take sheet: Sheet, plans: [Plan], style: Style) -> Bitmap {
   var (width, height) = (Int(sheet.ink.width), Int(sheet.ink.height))
-  for plan in @plans {
+  for plan in plans {
     width = max(width, plan.callout.tag.right())
     height = max(height, plan.callout.tag.bottom())
   }
@@ -181,21 +130,25 @@ pub fn Planner.draw(self, take sheet: Sheet) -> Bitmap {
     section = section.enlarged(width, height)
   }
 
-  for plan in @plans {
-    dot = Rect { x: plan.callout.x, y: plan.callout.y, width: 1, height: 1 }.grown(
-      @style.line_width
-    )
-    draw_behind(sheet.bodies, plan.leader, @style.gap, edit section)
-    draw_behind(sheet.bodies, dot, @style.gap, edit section)
+  for Plan { callout, route, tail } in plans {
+    draw_behind(sheet.bodies, style.dot_at(callout.x, callout.y), style.gap, edit section)
+    draw_behind(sheet.bodies, route.leg.area(style), style.gap, edit section)
+    Tail { leg, shift } = tail else continue
+    for step in 0..=leg.length {
+      (x, y) = leg.at(step)
+      aside = shift.sign() * (step - style.clearance()).clamp(0, shift.abs())
+      pen = style.pen_at(x + aside * leg.heading.dy, y + aside * leg.heading.dx)
+      draw_behind(sheet.bodies, pen, style.gap, edit section)
+    }
   }
 
   // If a leader had to cross a tag, the tag is on top.
-  for plan in @plans {
+  for plan in plans {
     Callout { letters, tag: area, .. } = plan.callout
     var backing = Bitmap.new(area.width, area.height)
     backing.fill(Rect { ..area, x: 0, y: 0 })
     section.erase(backing, area.x, area.y)
-    section.paint(tag(letters, @style.text_scale), area.x, area.y)
+    section.paint(tag(letters, style.text_scale), area.x, area.y)
   }
 
   section

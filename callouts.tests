@@ -75,16 +75,16 @@ test "a layer in view has symbols, or else a tag that points at it" (seed: Int, 
   layers = random_layers(seed)
   drawing = draw(scene_width, scene_height, layers, Style { text_scale })
   expect_legible_tags(drawing, text_scale)
+  expect flaws_in(scene_width, scene_height, layers, Style { text_scale }) == []
   for at, layer in layers {
     match drawing.fills[at] {
       :symbols(marks) => expect marks.any(list => not list.is_empty())
       :out_of_view => {
         expect plotted(40, 30, (x, y) => is_inside(layer.outline, x * 4, y * 4)).ink_count() == 0
       }
-      :callout(Callout { x, y, tag: area, .. }) => {
+      :callout(Callout { x, y, .. }) => {
         expect drawing.section.get(x, y)
         expect is_inside(layer.outline, x, y) or distance_to_edge(layer.outline, x, y) < 1.0
-        expect area.x <= x < area.right() or area.y <= y < area.bottom()
       }
     }
   }

@@ -4,11 +4,12 @@ pub module
 
 import parallel
 import ./bitmap
-import ./callouts { Anchor, Planner, anchors_in }
+import ./callouts { ThinLayer, add_callouts, anchors_in }
 import ./ground
 import ./layer as layering { follows_mix }
 import ./legend { Draft }
 import ./region
+import ./router { Anchor }
 import ./sheet { Sheet, Tile, find_clash }
 import ./symbol
 
@@ -88,16 +89,27 @@ pub fn draw(width: Side, height: Side, layers: [Layer], style: Style = Style {})
   outcomes = Job { layers, view, style }.lay_down(edit paper, edit key)
 
   // Callouts come last, since they have to keep clear of every layer.
-  var planner = Planner.new(style), fills = List<Fill>()
+  var thin = List<ThinLayer>()
+  for outcome in outcomes {
+    if outcome is :too_thin(row, anchors) {
+      thin.push(ThinLayer { letters: key.letter(row), anchors })
+    }
+  }
+
+  (planned, section) = add_callouts(paper, thin, style)
+  var fills = List<Fill>(), used = 0
   for outcome in take outcomes {
     fills.push(match take outcome {
       :filled(marks) => :symbols(marks)
-      :too_thin(row, anchors) => :callout(planner.add(paper, key.letter(row), anchors))
+      :too_thin(_, _) => {
+        used += 1
+        :callout(planned[used - 1])
+      }
       :hidden => :out_of_view
     })
   }
 
-  Drawing { section: planner.draw(paper), legend: key.finish(layers, style), fills }
+  Drawing { section, legend: key.finish(layers, style), fills }
 }
 
 spec fn is_fill_of(fill: Fill, tile: Tile?) -> Bool {

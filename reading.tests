@@ -36,7 +36,7 @@ pub fn flaws_in(width: Int, height: Int, layers: [Layer], style: Style = Style {
     for other_at, other in callouts {
       if other_at == at { continue }
       if touches(pens, other.tag) { flaws.push("{name}'s leader touches {other.letters}'s tag") }
-      if touches(pens + [page.dot_of(callout)], page.dot_of(other)) {
+      if touches(pens, page.dot_of(other)) or touches([page.dot_of(callout)], page.dot_of(other)) {
         flaws.push("{name} touches {other.letters}'s dot")
       }
 

@@ -13,6 +13,21 @@ pub data Style {
   text_scale: Length = 1,
 }
 
+// These are the measures of a callout.
+internal fn Style.pen_at(self, x: Int, y: Int) -> Rect {
+  Rect { x: x - @line_width / 2, y: y - @line_width / 2, width: @line_width, height: @line_width }
+}
+
+internal fn Style.dot_at(self, x: Int, y: Int) -> Rect {
+  Rect { x, y, width: 1, height: 1 }.grown(@line_width)
+}
+
+// The blank between two callouts. It's enough to keep two leaders apart when they slant.
+internal fn Style.leeway(self) -> Int { @line_width + 1 }
+
+// The blank around a tag.
+internal fn Style.clearance(self) -> Int { max(@gap, max(3 * @text_scale, 2 * @line_width + 1)) }
+
 // One layer, drawn by itself. `cover` and `room` are as in Region.
 pub data Tile { region: Region, cover: Bitmap, room: Bitmap, pattern: Pattern? }
 
@@ -23,8 +38,9 @@ pub fn Tile.of(layer: Layer, view: Rect, style: Style) -> Tile? {
   Tile { cover: region.cover(), pattern: layer.pattern(region, room, style.gap), region, room }
 }
 
-// Each bitmap is the size of the section, and has the pixels of all the tiles so far.
-pub data Sheet { ink: Bitmap, cover: Bitmap, room: Bitmap, bodies: Bitmap }
+// Each bitmap is the size of the section, and has the pixels of all the tiles so far. `extent`
+// reaches from the section's top left corner to the right and the bottom of those tiles.
+pub data Sheet { ink: Bitmap, cover: Bitmap, room: Bitmap, bodies: Bitmap, extent: Rect }
 
 pub fn Sheet.new(view: Rect) -> Sheet {
   Sheet {
@@ -32,6 +48,7 @@ pub fn Sheet.new(view: Rect) -> Sheet {
     cover: Bitmap.new(view.width, view.height),
     room: Bitmap.new(view.width, view.height),
     bodies: Bitmap.new(view.width, view.height),
+    extent: Rect { ..view, width: 0, height: 0 },
   }
 }
 
@@ -43,6 +60,8 @@ pub fn Sheet.clashes_with(self, tile: Tile) -> Bool {
 
 pub fn Sheet.add(edit self, tile: Tile) {
   Rect { x, y, .. } = tile.region.window
+  @extent.width = max(@extent.width, tile.region.window.right())
+  @extent.height = max(@extent.height, tile.region.window.bottom())
   @ink.paint(tile.region.boundary, x, y)
   @cover.paint(tile.cover, x, y)
   @room.paint(tile.room, x, y)
