@@ -61,12 +61,45 @@ test "each of a stack of laminae gets a tag of its own" {
   expect_legible_tags(drawing, 1)
 }
 
+// The beds at these positions have to get the letters from A, and callouts that can be followed.
+fn expect_clear_log(width: Int, depths: [Int], thin: [Int], scale: Int = 1) {
+  (layers, style) = (borehole(width, depths, scale), style_at(scale))
+  height = depths[depths.size - 1]
+  drawing = draw(width * scale, height * scale, layers, style)
+  callouts = callouts_of(drawing)
+  expect callouts.size == thin.size
+  for at, bed in thin {
+    expect callouts[at].letters == "ABCDEFGHIJ"[at..at + 1]
+    expect depths[bed] * scale < callouts[at].y < depths[bed + 1] * scale
+  }
+
+  expect_legible_tags(drawing, scale)
+  expect flaws_in(width * scale, height * scale, layers, style) == []
+}
+
 test "ten thin beds of a narrow log each have a leader of their own" {
-  layers = borehole(60, [0, 40, 45, 50, 55, 60, 65, 70, 75, 80, 85, 90, 130])
-  callouts = callouts_of(draw(60, 130, layers))
-  expect callouts.map(callout => callout.letters).join("") == "ABCDEFGHIJ"
-  for at, callout in callouts { expect 40 + 5 * at < callout.y < 45 + 5 * at }
-  expect flaws_in(60, 130, layers) == []
+  depths = [0, 40, 45, 50, 55, 60, 65, 70, 75, 80, 85, 90, 130]
+  expect_clear_log(60, depths, [1, 2, 3, 4, 5, 6, 7, 8, 9, 10])
+}
+
+test "the leaders of two thin beds keep off the sides of the log, and move no symbols" {
+  depths = [0, 100, 106, 112, 200]
+  expect_clear_log(100, depths, [1, 2])
+
+  // How many symbols each thick bed has always had, and the sums of their positions.
+  fills = draw(100, 200, borehole(100, depths)).fills
+  marks = fills.filter_map(fill => if fill is :symbols(lists) { some(lists[0]) } else { none })
+  expect marks.map(list => (list.size, list.sum(mark => mark.x), list.sum(mark => mark.y)))
+    == [(34, 1625, 1719), (29, 1434, 4514)]
+}
+
+test "seven thin beds of a long log can be followed, on a screen and in print" {
+  depths = [0, 8, 60, 66, 72, 150, 156, 240, 244, 249, 255, 400]
+  expect_clear_log(60, depths, [0, 2, 3, 5, 7, 8, 9], each(1, 3))
+}
+
+test "a leader doesn't run down a bed that has no room beside it" {
+  expect_clear_log(60, [0, 100, 103, 200], [1])
 }
 
 type Few = Int where 1 <= it <= 3

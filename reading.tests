@@ -19,9 +19,11 @@ pub fn callouts_of(drawing: Drawing) -> List<Callout> {
 pub fn flaws_in(width: Int, height: Int, layers: [Layer], style: Style = Style {}) -> List<Text> {
   drawing = pebbles.draw(width, height, layers, style) catch problem { return ["{problem}"] }
   view = Rect { x: 0, y: 0, width, height }
-  var sheet = Sheet.new(view)
+  var sheet = Sheet.new(view), lines = Bitmap.new(width, height)
   for layer in layers {
-    if Tile.of(layer, view, style) is some(tile) { sheet.add(tile) }
+    tile = Tile.of(layer, view, style) else continue
+    sheet.add(tile)
+    lines.paint(tile.region.boundary, tile.region.window.x, tile.region.window.y)
   }
 
   page = Page { picture: drawing.section, bodies: sheet.bodies, style }
@@ -31,6 +33,7 @@ pub fn flaws_in(width: Int, height: Int, layers: [Layer], style: Style = Style {
   for at, callout in callouts {
     name = callout.letters
     if leaders[at].is_empty() { flaws.push("{name}'s tag doesn't lead to its dot") }
+    if not page.only_crosses(leaders[at], lines) { flaws.push("{name}'s leader runs along a line") }
     pens = leaders[at].map(step => page.pen_at(step.x, step.y))
     var others = Bitmap.new(page.picture.width, page.picture.height)
     for other_at, other in callouts {
