@@ -4,8 +4,9 @@ import ./pebbles { Drawing, draw }
 import ./pictures { plotted }
 import ./plain { box, distance_to_edge, is_inside }
 import ./reading { callouts_of, flaws_in }
+import ./region { Point }
 import ./scenes {
-  borehole, made_of, random_depths, random_layers, scene_height, scene_width, style_at,
+  borehole, made_of, random_depths, random_layers, scene_height, scene_width, style_at, warped,
 }
 import ./symbol { Symbol }
 
@@ -134,4 +135,16 @@ test "each callout of a log can be followed, with or without paper around the lo
   height = depths[depths.size - 1]
   layers = borehole(width, depths, scale)
   expect flaws_in(width * scale + paper, height * scale + paper, layers, style_at(scale)) == []
+}
+
+test "each callout of a log can be followed, however its beds dip" (seed: Int, scale: Few) {
+  set_time_limit(120s)
+  var rng = random.new(seed)
+  (dip, depths) = (rng.below(81) - 40, random_depths(edit rng))
+  layers = warped(borehole(60, depths, scale), point => {
+    Point { ..point, y: point.y + F64(max(-dip, 0) * scale) + point.x * F64(dip) / 60.0 }
+  })
+
+  height = depths[depths.size - 1] + dip.abs()
+  expect flaws_in(60 * scale, height * scale, layers, style_at(scale)) == []
 }

@@ -3,6 +3,7 @@
 import ./bitmap { Bitmap, Rect }
 import ./layer { Layer }
 import ./pebbles { Callout, Drawing }
+import ./plain { is_inside }
 import ./sheet { Sheet, Style, Tile }
 
 // The middle of the pen at one point of a leader, and the way that it was moving.
@@ -19,17 +20,19 @@ pub fn callouts_of(drawing: Drawing) -> List<Callout> {
 pub fn flaws_in(width: Int, height: Int, layers: [Layer], style: Style = Style {}) -> List<Text> {
   drawing = pebbles.draw(width, height, layers, style) catch problem { return ["{problem}"] }
   view = Rect { x: 0, y: 0, width, height }
-  var sheet = Sheet.new(view), lines = Bitmap.new(width, height)
-  for layer in layers {
+  var sheet = Sheet.new(view), lines = Bitmap.new(width, height), flaws = List<Text>()
+  for at, layer in layers {
     tile = Tile.of(layer, view, style) else continue
     sheet.add(tile)
     lines.paint(tile.region.boundary, tile.region.window.x, tile.region.window.y)
+    if drawing.fills[at] is :callout(callout) and not is_well_inside(callout, layer, tile) {
+      flaws.push("{callout.letters}'s dot isn't inside its layer")
+    }
   }
 
   page = Page { picture: drawing.section, bodies: sheet.bodies, style }
   callouts = callouts_of(drawing)
   leaders = callouts.map(callout => page.follow(callout) else [])
-  var flaws = List<Text>()
   for at, callout in callouts {
     name = callout.letters
     if leaders[at].is_empty() { flaws.push("{name}'s tag doesn't lead to its dot") }
@@ -52,6 +55,15 @@ pub fn flaws_in(width: Int, height: Int, layers: [Layer], style: Style = Style {
   }
 
   flaws
+}
+
+// A dot can only be on its layer's line if the layer is nothing but line.
+fn is_well_inside(callout: Callout, layer: Layer, tile: Tile) -> Bool {
+  (x, y) = (callout.x - tile.region.window.x, callout.y - tile.region.window.y)
+  if tile.region.inside.ink_count() == 0 { return tile.region.boundary.get(x, y) }
+  is_inside(layer.outline, callout.x, callout.y)
+    and not layer.holes.any(hole => is_inside(hole, callout.x, callout.y))
+    and not tile.region.boundary.get(x, y)
 }
 
 fn square(x: Int, y: Int) -> Rect { Rect { x, y, width: 1, height: 1 } }

@@ -24,6 +24,11 @@ pub fn borehole(width: Int, depths: [Int], scale: Int = 1) -> List<Layer> {
   })
 }
 
+// Returns the layers with each of their points moved.
+pub fn warped(layers: [Layer], move: fn(Point) -> Point) -> List<Layer> {
+  layers.map(layer => Layer { ..layer, outline: layer.outline.map(point => move(point)) })
+}
+
 pub fn style_at(scale: Int) -> Style {
   Style { gap: 2 * scale, line_width: scale, text_scale: scale }
 }
