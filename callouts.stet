@@ -6,7 +6,7 @@
 import ./bitmap { Bitmap, Rect }
 import ./lettering { tag }
 import ./margin { Margin }
-import ./router { Anchor, Heading, Leg, Route, Router }
+import ./router { Anchor, Heading, Leg, Request, Route, find_routes }
 import ./sheet { Sheet, Style, Tile }
 
 // The dot is at the pixel (x, y), which is in the layer. Its leader may bend on the way to the tag.
@@ -18,23 +18,46 @@ const anchor_count = 24
 
 // Returns places all along a layer, from its middle outward. Each `number` gives other places, so
 // that the leaders of a stack of thin layers can run side by side.
-pub fn anchors_in(tile: Tile, number: Int) -> List<Anchor> {
-  columns = tile.cover.inked_columns()
+pub fn anchors_in(tile: Tile, number: Int, line_width: Int) -> List<Anchor> {
+  // A dot on a line could mean the layer on either side, but some layers are nothing but line.
+  is_all_line = tile.region.inside.ink_count() == 0
+  shape = if is_all_line { tile.cover } else { tile.region.inside }
+  columns = shape.inked_columns()
+  half = (columns.size - 1) / 2
+
+  // A dot just clears the end of the layer at `least_inset`, and looks better from `good_inset`.
+  (least_inset, good_inset) = (min(line_width + 1, half), min(5 * line_width, half))
   offset = number * 618 % 1000
-  var picks =
-    List.filled_by(anchor_count, at => columns.size * (at * 1000 + offset) / (anchor_count * 1000))
-  inset = min(6, (columns.size - 1) / 2)
-  picks.extend([inset, columns.size - 1 - inset])
-  picks.sort_by(pick => (2 * pick - columns.size).abs())
-  picks.map(pick => {
-    x = columns[pick]
-    var top = 0
-    while not tile.cover.get(x, top) { top += 1 }
-    var bottom = top
-    while tile.cover.get(x, bottom) { bottom += 1 }
-    window = tile.region.window
-    Anchor { x: window.x + x, y: window.y + (top + bottom) / 2, thickness: bottom - top }
+  var picks = List.filled_by(anchor_count, at => {
+    least_inset + (columns.size - 2 * least_inset) * (at * 1000 + offset) / (anchor_count * 1000)
   })
+
+  for inset in [least_inset, good_inset] { picks.extend([inset, columns.size - 1 - inset]) }
+  picks.sort_by(pick => ((2 * pick - columns.size).abs(), pick))
+  picks.dedup()
+  spans = picks.map(pick => first_run_in(shape, columns[pick]))
+  thickest = spans.map(((top, end)) => end - top).max() else panic("there are picks")
+  List.filled_by(picks.size, at => {
+    (pick, (top, end)) = (picks[at], spans[at])
+    is_near_end = min(pick, columns.size - 1 - pick) < good_inset
+
+    // The line at a layer's base is drawn just outside it.
+    middle = (top + end - Int(is_all_line)) / 2
+    Anchor {
+      x: tile.region.window.x + columns[pick],
+      y: tile.region.window.y + middle,
+      is_pinched: is_near_end or (end - top) * 3 < thickest * 2,
+    }
+  })
+}
+
+// Returns where a column's first run of ink starts and ends. There has to be one.
+fn first_run_in(shape: Bitmap, x: Int) -> (Int, Int) {
+  var top = 0
+  while not shape.get(x, top) { top += 1 }
+  var end = top
+  while shape.get(x, end) { end += 1 }
+  (top, end)
 }
 
 // The part of a leader that's in the margin. It moves sideways by `shift`, just after its start.
@@ -56,8 +79,9 @@ pub fn add_callouts(
 
 fn plan_all(sheet: Sheet, layers: [ThinLayer], style: Style) -> List<Plan> {
   tags = layers.map(layer => tag(layer.letters, style.text_scale))
-  var router = Router.new(sheet, style), routes = List<Route>()
-  for at, layer in layers { routes.push(router.add(layer.anchors, tags[at])) }
+  requests =
+    List.filled_by(layers.size, at => Request { anchors: layers[at].anchors, tag: tags[at] })
+  routes = find_routes(sheet, requests, style)
 
   var in_margins = line_up(routes, tags, :right, sheet.extent.height, style)
   for at, ending in line_up(routes, tags, :down, sheet.extent.width, style) {
@@ -85,7 +109,7 @@ fn line_up(
 ) -> Map<Int, Ending> {
   is_level = heading is :right
   var arrivals = List<(Int, Int)>(), tag_size = 0
-  for at, Route { leg, tag: area } in routes {
+  for at, Route { leg, tag: area, .. } in routes {
     if area is not none or leg.heading != heading { continue }
     arrivals.push((if is_level { leg.y } else { leg.x }, at))
     tag_size = max(tag_size, if is_level { tags[at].height } else { tags[at].width })

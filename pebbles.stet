@@ -165,7 +165,7 @@ fn Job.add(self, drawn: Tile?, at: Int, edit paper: Sheet, edit key: Draft) -> O
   if paper.clashes_with(tile) { fail :overlap(find_clash(@layers, tile, @view, @style), at) }
   paper.add(tile)
   row = key.add(@layers, at)
-  pattern = tile.pattern else return :too_thin(row, anchors_in(tile, at))
+  pattern = tile.pattern else return :too_thin(row, anchors_in(tile, at, @style.line_width))
   :filled(pattern.marks)
 }
 

@@ -1,4 +1,5 @@
-// Finds each leader a way out from among the layers, that keeps clear of the other callouts.
+// Finds each leader a way out from among the layers, that keeps clear of the other callouts and
+// only meets a line to cross it.
 //
 // A way ends at a blank place for the tag, or at the margin to the right of the layers or below
 // them. The margin always has room, so its tags are placed afterward.
@@ -6,8 +7,8 @@
 import ./bitmap { Bitmap, Rect }
 import ./sheet { Sheet, Style }
 
-// A place that a leader could point at, and how thick the layer is there.
-pub data Anchor { x: Int, y: Int, thickness: Int }
+// A place that a leader could point at, and whether the layer has less room there than elsewhere.
+pub data Anchor { x: Int, y: Int, is_pinched: Bool }
 
 // A level leader is easily taken for bedding, so its length counts for more.
 pub table Heading | dx: Int | dy: Int | cost_per_pixel: Int {
@@ -35,23 +36,50 @@ pub fn Leg.area(self, style: Style) -> Rect {
   Rect { ..pen, width: pen.width + (end_x - @x).abs(), height: pen.height + (end_y - @y).abs() }
 }
 
-// Returns a cut through the leg, with `beside` more pixels on each side.
-fn Leg.across(self, step: Int, beside: Int, style: Style) -> Rect {
-  (x, y) = @at(step)
+// Returns a cut through the leg's end, with `beside` more pixels on each side.
+fn Leg.across(self, beside: Int, style: Style) -> Rect {
+  (x, y) = @at(@length)
   around = style.pen_at(x, y).grown(beside)
   if @heading.dx == 0 { Rect { ..around, y, height: 1 } } else { Rect { ..around, x, width: 1 } }
 }
 
 // The dot is at the start of the leg. If there's no tag yet, the leg ends at the margin.
-pub data Route { leg: Leg, tag: Rect? }
+pub data Route { leg: Leg, tag: Rect?, is_crowded: Bool = false }
 
-// `level` has what a level leader has to keep clear of, which is the other level ones and all the
-// dots and tags. `upright` is the same for an upright one.
-pub type Router { sheet: read Sheet, style: Style, level: Bitmap, upright: Bitmap }
+pub data Request { anchors: [Anchor], tag: Bitmap }
 
-pub fn Router.new(sheet: Sheet, style: Style) -> Router {
-  blank = Bitmap.new(sheet.extent.width, sheet.extent.height)
-  Router { sheet, style, level: blank, upright: blank }
+// Each attempt takes about as long as the first, and later ones seldom help.
+const attempts = 6
+
+// Returns a route for each request. If some are crowded out, it starts again with those first.
+pub fn find_routes(sheet: Sheet, requests: [Request], style: Style) -> List<Route> {
+  var order = List.filled_by(requests.size, at => at), best = List<Route>()
+  for attempt in 0..attempts {
+    blank = Bitmap.new(sheet.extent.width, sheet.extent.height)
+    var router = Router { sheet, style, is_frugal: attempt > 0, level: blank, upright: blank }
+    found = Map.of(order, at => (at, router.add(requests[at].anchors, requests[at].tag)))
+    routes = List.filled_by(requests.size, at => found[at])
+    if attempt == 0 or crowded_count(routes) < crowded_count(best) { best = routes }
+    if crowded_count(best) == 0 { break }
+    order.sort_by(at => not routes[at].is_crowded)
+  }
+
+  best
+}
+
+fn crowded_count(routes: [Route]) -> Int { routes.count(route => route.is_crowded) }
+
+data Router {
+  sheet: read Sheet,
+  style: Style,
+
+  // Whether to take the shortest way even from a pinched anchor, to leave room for other leaders.
+  is_frugal: Bool,
+
+  // What a level leader has to keep clear of, which is the other level ones and all the dots and
+  // tags, and the same for an upright one.
+  level: Bitmap,
+  upright: Bitmap,
 }
 
 fn Router.in_the_way(self, heading: Heading) -> read Bitmap {
@@ -63,7 +91,7 @@ fn Router.crossable(self, heading: Heading) -> read Bitmap {
 }
 
 // Chooses the clearest way for a tag like this one, and keeps later ones off it.
-pub fn Router.add(edit self, anchors: [Anchor], tag: Bitmap) -> Route {
+fn Router.add(edit self, anchors: [Anchor], tag: Bitmap) -> Route {
   route = @clearest(anchors, tag) else @last_resort(anchors)
   leg = route.leg
   edit taken = if leg.heading.dx == 0 { @upright } else { @level }
@@ -79,11 +107,10 @@ fn Router.take_up(edit self, area: Rect) {
 }
 
 fn Router.clearest(self, anchors: [Anchor], tag: Bitmap) -> Route? {
-  thickest = anchors.map(anchor => anchor.thickness).max() else panic("a layer in view has pixels")
   var starts = List<(Leg, Int)>()
-  for Anchor { x, y, thickness } in anchors {
+  for Anchor { x, y, is_pinched } in anchors {
     if @is_taken(@style.dot_at(x, y).grown(@style.leeway())) { continue }
-    cost = if thickness * 3 < thickest * 2 { pinched_anchor_cost * @style.text_scale } else { 0 }
+    cost = if is_pinched and not @is_frugal { pinched_anchor_cost * @style.text_scale } else { 0 }
     for heading in Heading.all { starts.push((Leg { x, y, heading }, cost)) }
   }
 
@@ -114,7 +141,7 @@ fn Router.last_resort(self, anchors: [Anchor]) -> Route {
     (is_in_the_way, leg.length)
   }) else panic("there's a margin to the right of every anchor")
 
-  Route { leg, tag: none }
+  Route { leg, tag: none, is_crowded: true }
 }
 
 // Returns the leg as long as it would have to be to reach the margin, if it's headed there.
@@ -129,14 +156,11 @@ fn Router.to_margin(self, leg: Leg) -> Leg? {
 // Lengthens a leg until it reaches the margin or a place for the tag. Returns none if something is
 // in its way, or it would cost more than `limit`.
 fn Router.follow(self, start: Leg, tag: Bitmap, limit: Int) -> Route? {
-  var leg = start, next_try = max(tag.height, @style.clearance())
+  var leg = start, next_try = max(tag.height, @style.clearance()), contact = Contact {}
   while leg.length * leg.heading.cost_per_pixel < limit {
     (x, y) = leg.at(leg.length)
     if x < 0 or y < 0 { return none }
-    if @in_the_way(leg.heading).has_ink_in(leg.across(leg.length, @style.leeway(), @style)) {
-      return none
-    }
-
+    if not @can_end(leg, edit contact) { return none }
     if x == @sheet.extent.right() or y == @sheet.extent.bottom() { return Route { leg, tag: none } }
     if leg.length == next_try {
       if @place_for(tag, leg) is some(area) { return Route { leg, tag: area } }
@@ -147,6 +171,32 @@ fn Router.follow(self, start: Leg, tag: Bitmap, limit: Int) -> Route? {
   }
 
   none
+}
+
+// How many steps in a row have had a line on or beside them, and which sides it's been on.
+data Contact { steps: Int = 0, is_before: Bool = false, is_after: Bool = false }
+
+// Says whether the leg's last step is clear, given its contact with lines up to there.
+fn Router.can_end(self, leg: Leg, edit contact: Contact) -> Bool {
+  if @in_the_way(leg.heading).has_ink_in(leg.across(@style.leeway(), @style)) { return false }
+  cut = leg.across(1, @style)
+  if not @sheet.has_line_in(cut) {
+    // A line that was only on one side was grazed and not crossed, unless the dot is against it.
+    is_at_dot = leg.length - contact.steps <= @style.line_width + 1
+    was_grazed = contact.steps > 0 and not (contact.is_before and contact.is_after or is_at_dot)
+    contact = Contact {}
+    return not was_grazed
+  }
+
+  contact.steps += 1
+  contact.is_before = contact.is_before or @sheet.has_line_in(Rect { ..cut, width: 1, height: 1 })
+  contact.is_after = contact.is_after
+    or @sheet.has_line_in(Rect { x: cut.right() - 1, y: cut.bottom() - 1, width: 1, height: 1 })
+
+  // That's long enough to cross a line at about 30 degrees. Crossing a leader at the same time
+  // would make a blot.
+  contact.steps <= 3 * @style.line_width + 2
+    and not @crossable(leg.heading).has_ink_in(cut.grown(1))
 }
 
 // Returns where the tag would be at the end of the leg, if that's blank and not in the margin.
@@ -182,7 +232,7 @@ fn Router.cost_of(self, route: Route, tag: Bitmap) -> Int {
 
   if @crossable(leg.heading).has_ink_in(leg.area(@style)) { cost += crossing_cost }
   for step in 0..=leg.length {
-    if @sheet.bodies.has_ink_in(leg.across(step, 0, @style).grown(@style.gap)) {
+    if @sheet.bodies.has_ink_in(Leg { ..leg, length: step }.across(0, @style).grown(@style.gap)) {
       cost += hidden_pixel_cost
     }
   }
