@@ -103,6 +103,18 @@ test "a leader doesn't run down a bed that has no room beside it" {
   expect_clear_log(60, [0, 100, 103, 200], [1])
 }
 
+// Returns sand, with a thin lens of gravel in each hole.
+fn lenses_in_sand(holes: [List<Point>]) -> List<Layer> {
+  host = Layer { ..made_of("Sand", box(0, 0, 200, 160), Symbol.sand()), holes }
+  [host] + List.filled_by(holes.size, at => made_of("Lens {at}", holes[at], Symbol.gravel()))
+}
+
+test "a leader bends around the lenses that are below it and beside it" {
+  corners = [(20, 20), (60, 20), (20, 60), (60, 60)]
+  layers = lenses_in_sand(corners.map(((x, y)) => box(x, y, x + 6, y + 6)))
+  expect flaws_in(200, 160, layers) == []
+}
+
 type Few = Int where 1 <= it <= 3
 
 test "a layer in view has symbols, or else a tag that points at it" (seed: Int, text_scale: Few) {
