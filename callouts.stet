@@ -92,7 +92,13 @@ fn plan_all(sheet: Sheet, layers: [ThinLayer], style: Style) -> List<Plan> {
     route = routes[at]
     ending = in_margins.get(at)
     area = route.tag else ending?.tag else panic("a route ends at its tag or in a margin")
-    callout = Callout { letters: layers[at].letters, x: route.leg.x, y: route.leg.y, tag: area }
+    callout = Callout {
+      letters: layers[at].letters,
+      x: route.anchor.x,
+      y: route.anchor.y,
+      tag: area,
+    }
+
     Plan { callout, route, tail: ending?.tail }
   })
 }
@@ -156,7 +162,10 @@ fn finish(take sheet: Sheet, plans: [Plan], style: Style) -> Bitmap {
 
   for Plan { callout, route, tail } in plans {
     draw_behind(sheet.bodies, style.dot_at(callout.x, callout.y), style.gap, edit section)
-    draw_behind(sheet.bodies, route.leg.area(style), style.gap, edit section)
+    for leg in route.legs() {
+      draw_behind(sheet.bodies, leg.area(style), style.gap, edit section)
+    }
+
     Tail { leg, shift } = tail else continue
     for step in 0..=leg.length {
       (x, y) = leg.at(step)

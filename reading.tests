@@ -116,6 +116,10 @@ fn Page.follow(self, callout: Callout) -> List<Step>? {
     [step] = ways.filter(way => @shows(@pen_at(way.x, way.y))) else return none
     steps.push(step)
     if (step.x, step.y) == (callout.x, callout.y) { return steps }
+
+    // A dot can be so near the top or the left that the pen hangs over the edge.
+    is_at_edge = step.x + step.dx < after or step.y + step.dy < after
+    if is_at_edge and touches([square(step.x, step.y)], @dot_of(callout)) { return steps }
     ahead = Step { ..step, x: step.x + step.dx, y: step.y + step.dy }
     ways = if @shows(@pen_at(ahead.x, ahead.y)) { [ahead] } else { turns_from(step) }
   }

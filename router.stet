@@ -43,13 +43,29 @@ fn Leg.across(self, beside: Int, style: Style) -> Rect {
   if @heading.dx == 0 { Rect { ..around, y, height: 1 } } else { Rect { ..around, x, width: 1 } }
 }
 
-// The dot is at the start of the leg. If there's no tag yet, the leg ends at the margin.
-pub data Route { leg: Leg, tag: Rect?, is_crowded: Bool = false }
+// `leg` is the last one, and `earlier` has any before it, from the dot. If there's no tag yet, the
+// route ends at the margin.
+pub data Route {
+  anchor: Anchor,
+  earlier: List<Leg> = [],
+  leg: Leg,
+  tag: Rect? = none,
+  is_crowded: Bool = false,
+}
+
+pub fn Route.legs(self) -> List<Leg> { @earlier + [@leg] }
+
+fn straight_from(anchor: Anchor) -> List<Route> {
+  Heading.all.map(heading => Route { anchor, leg: Leg { x: anchor.x, y: anchor.y, heading } })
+}
 
 pub data Request { anchors: [Anchor], tag: Bitmap }
 
 // Each attempt takes about as long as the first, and later ones seldom help.
 const attempts = 6
+
+// A leader with more bends than this would be hard to follow.
+const most_bends = 3
 
 // Returns a route for each request. If some are crowded out, it starts again with those first.
 pub fn find_routes(sheet: Sheet, requests: [Request], style: Style) -> List<Route> {
@@ -93,10 +109,12 @@ fn Router.crossable(self, heading: Heading) -> read Bitmap {
 // Chooses the clearest way for a tag like this one, and keeps later ones off it.
 fn Router.add(edit self, anchors: [Anchor], tag: Bitmap) -> Route {
   route = @clearest(anchors, tag) else @last_resort(anchors)
-  leg = route.leg
-  edit taken = if leg.heading.dx == 0 { @upright } else { @level }
-  taken.fill(leg.area(@style))
-  @take_up(@style.dot_at(leg.x, leg.y))
+  for leg in route.legs() {
+    edit taken = if leg.heading.dx == 0 { @upright } else { @level }
+    taken.fill(leg.area(@style))
+  }
+
+  @take_up(@style.dot_at(route.anchor.x, route.anchor.y))
   if route.tag is some(area) { @take_up(area) }
   route
 }
@@ -106,42 +124,74 @@ fn Router.take_up(edit self, area: Rect) {
   @upright.fill(area)
 }
 
+// Returns the cheapest of the clear ways that have the fewest bends.
 fn Router.clearest(self, anchors: [Anchor], tag: Bitmap) -> Route? {
-  var starts = List<(Leg, Int)>()
-  for Anchor { x, y, is_pinched } in anchors {
-    if @is_taken(@style.dot_at(x, y).grown(@style.leeway())) { continue }
-    cost = if is_pinched and not @is_frugal { pinched_anchor_cost * @style.text_scale } else { 0 }
-    for heading in Heading.all { starts.push((Leg { x, y, heading }, cost)) }
+  var starts = anchors
+    .filter(anchor => not @is_taken(@style.dot_at(anchor.x, anchor.y).grown(@style.leeway())))
+    .flat_map(anchor => straight_from(anchor))
+  for _ in 0..=most_bends {
+    // Finding a short way early saves following the others far.
+    var priced = starts.map(start => (@cost_so_far(start), start))
+    priced.sort_by(((cost, start)) => {
+      @to_margin(start.leg).map(whole => cost + @length_cost(whole, tag)) else Int.max_value()
+    })
+
+    var best: Route? = none, limit = Int.max_value(), blocked = List<Route>()
+    for (base_cost, start) in priced {
+      match @follow(start, tag, limit - base_cost) {
+        :arrived(route) => {
+          cost = base_cost + @last_leg_cost(route, tag)
+          if cost < limit { (best, limit) = (route, cost) }
+        }
+        :stopped(leg) => blocked.push(Route { ..start, leg })
+      }
+    }
+
+    if best is not none { return best }
+    starts = blocked.flat_map(route => @turns_from(route))
   }
 
-  // Finding a short way early saves following the others far.
-  starts.sort_by(((leg, cost)) => {
-    @to_margin(leg).map(whole => cost + @length_cost(whole, tag)) else Int.max_value()
+  none
+}
+
+// Returns the ways to go on from a route that's blocked.
+fn Router.turns_from(self, route: Route) -> List<Route> {
+  var leg = route.leg
+  leg.length -= 1
+  while not @can_bend(leg) {
+    if leg.length <= 0 { return [] }
+    leg.length -= 1
+  }
+
+  (x, y) = leg.at(leg.length)
+  Heading.all.filter(heading => (heading.dx == 0) != (leg.heading.dx == 0)).map(heading => {
+    Route { anchor: route.anchor, earlier: route.earlier + [leg], leg: Leg { x, y, heading } }
   })
+}
 
-  var best: Route? = none, limit = Int.max_value()
-  for (start, base_cost) in starts {
-    route = @follow(start, tag, limit - base_cost) else continue
-    cost = base_cost + @cost_of(route, tag)
-    if cost < limit { (best, limit) = (route, cost) }
-  }
-
-  best
+// A bend has to be in plain sight, and far enough along to be told from the dot or the last bend.
+fn Router.can_bend(self, leg: Leg) -> Bool {
+  (x, y) = leg.at(leg.length)
+  around = @style.pen_at(x, y).grown(@style.leeway())
+  leg.length >= @style.clearance() + @style.leeway()
+    and around.intersection(@sheet.extent) == around
+    and not @sheet.bodies.has_ink_in(around.grown(@style.gap))
+    and not @sheet.ink.has_ink_in(around)
+    and not @is_taken(around)
 }
 
 // If there's no clear way, this goes straight to the margin, past other callouts if it can.
 fn Router.last_resort(self, anchors: [Anchor]) -> Route {
-  legs = anchors.flat_map(anchor => {
-    Heading.all.filter_map(heading => @to_margin(Leg { x: anchor.x, y: anchor.y, heading }))
+  routes = anchors.flat_map(anchor => straight_from(anchor)).filter_map(route => {
+    Route { ..route, leg: try @to_margin(route.leg), is_crowded: true }
   })
 
-  leg = legs.min_by(leg => {
+  routes.min_by(route => {
+    leg = route.leg
     is_in_the_way = @is_taken(@style.dot_at(leg.x, leg.y).grown(1))
       or @in_the_way(leg.heading).has_ink_in(leg.area(@style).grown(1))
     (is_in_the_way, leg.length)
   }) else panic("there's a margin to the right of every anchor")
-
-  Route { leg, tag: none, is_crowded: true }
 }
 
 // Returns the leg as long as it would have to be to reach the margin, if it's headed there.
@@ -153,24 +203,40 @@ fn Router.to_margin(self, leg: Leg) -> Leg? {
   }
 }
 
-// Lengthens a leg until it reaches the margin or a place for the tag. Returns none if something is
-// in its way, or it would cost more than `limit`.
-fn Router.follow(self, start: Leg, tag: Bitmap, limit: Int) -> Route? {
-  var leg = start, next_try = max(tag.height, @style.clearance()), contact = Contact {}
+// `stopped` has the last leg, as far as the step that it couldn't take.
+type Progress = arrived(Route) | stopped(Leg)
+
+// Lengthens the last leg until it reaches the margin or a place for the tag. It stops if something
+// is in its way, or it would cost more than `limit`.
+fn Router.follow(self, start: Route, tag: Bitmap, limit: Int) -> Progress {
+  own = start.earlier.map(leg => leg.area(@style).grown(@style.clearance()))
+  var leg = start.leg, next_try = max(tag.height, @style.clearance()), contact = Contact {}
   while leg.length * leg.heading.cost_per_pixel < limit {
     (x, y) = leg.at(leg.length)
-    if x < 0 or y < 0 { return none }
-    if not @can_end(leg, edit contact) { return none }
-    if x == @sheet.extent.right() or y == @sheet.extent.bottom() { return Route { leg, tag: none } }
+    if x < 0 or y < 0 or not @can_end(leg, edit contact) { break }
+
+    // It mustn't loop back to where it was before its last bend.
+    if own.size > 1 and meets(@style.pen_at(x, y), own[..own.size - 1]) { break }
+    if x == @sheet.extent.right() or y == @sheet.extent.bottom() {
+      return :arrived(Route { ..start, leg })
+    }
+
     if leg.length == next_try {
-      if @place_for(tag, leg) is some(area) { return Route { leg, tag: area } }
+      if @place_for(tag, leg) is some(area) and not meets(area, own) {
+        return :arrived(Route { ..start, leg, tag: area })
+      }
+
       next_try += @style.clearance()
     }
 
     leg.length += 1
   }
 
-  none
+  :stopped(leg)
+}
+
+fn meets(area: Rect, others: [Rect]) -> Bool {
+  others.any(other => other.intersection(area) is not none)
 }
 
 // How many steps in a row have had a line on or beside them, and which sides it's been on.
@@ -222,14 +288,25 @@ fn Router.is_taken(self, area: Rect) -> Bool {
   @level.has_ink_in(area) or @upright.has_ink_in(area)
 }
 
-fn Router.cost_of(self, route: Route, tag: Bitmap) -> Int {
-  leg = route.leg
-  var cost = if route.tag is none {
-    @length_cost(leg, tag)
-  } else {
-    leg.length * leg.heading.cost_per_pixel
-  }
+// Returns the cost of all but the last leg.
+fn Router.cost_so_far(self, route: Route) -> Int {
+  Int(route.anchor.is_pinched and not @is_frugal) * pinched_anchor_cost * @style.text_scale
+    + route.earlier.sum(leg => leg.length * leg.heading.cost_per_pixel + @clutter_cost(leg))
+}
 
+fn Router.last_leg_cost(self, route: Route, tag: Bitmap) -> Int {
+  leg = route.leg
+  @clutter_cost(leg)
+    + if route.tag is none {
+      @length_cost(leg, tag)
+    } else {
+      leg.length * leg.heading.cost_per_pixel
+    }
+}
+
+// Returns the cost of the leaders that a leg crosses and the symbols that hide it.
+fn Router.clutter_cost(self, leg: Leg) -> Int {
+  var cost = 0
   if @crossable(leg.heading).has_ink_in(leg.area(@style)) { cost += crossing_cost }
   for step in 0..=leg.length {
     if @sheet.bodies.has_ink_in(Leg { ..leg, length: step }.across(0, @style).grown(@style.gap)) {
