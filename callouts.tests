@@ -2,7 +2,7 @@ import random
 import ./layer { Layer }
 import ./pebbles { Drawing, draw }
 import ./pictures { plotted }
-import ./plain { box, distance_to_edge, is_inside }
+import ./plain { box, distance_to_edge, is_inside, ring }
 import ./reading { callouts_of, flaws_in }
 import ./region { Point }
 import ./scenes {
@@ -115,6 +115,19 @@ test "a leader bends around the lenses that are below it and beside it" {
   expect flaws_in(200, 160, layers) == []
 }
 
+test "a leader doesn't run down the side from a bed whose lines only part at its end" {
+  wedge = ring([(0, 30), (60, 30), (4, 31), (0, 33)])
+  below = ring([(0, 33), (4, 31), (60, 30), (60, 200), (0, 200)])
+  layers =
+    [box(0, 0, 60, 30), wedge, below].map(outline => made_of("Bed", outline, Symbol.gravel()))
+  expect flaws_in(60, 200, layers) == []
+}
+
+test "the dots of narrow dykes are at different depths, so that they don't touch" {
+  layers = warped(borehole(200, [0, 40, 44, 49, 53]), point => point.transposed())
+  expect flaws_in(53, 200, layers) == []
+}
+
 type Few = Int where 1 <= it <= 3
 
 test "a layer in view has symbols, or else a tag that points at it" (seed: Int, text_scale: Few) {
@@ -136,17 +149,24 @@ test "a layer in view has symbols, or else a tag that points at it" (seed: Int, 
   }
 }
 
-test "each callout of a log can be followed, with or without paper around the log" (
+test "each callout of a log can be followed, either way up, and with or without paper around it" (
   seed: Int,
   scale: Few,
   paper: u8,
+  is_on_its_side: Bool,
 ) {
   set_time_limit(120s)
   var rng = random.new(seed)
   (width, depths) = (30 + rng.below(60), random_depths(edit rng))
   height = depths[depths.size - 1]
-  layers = borehole(width, depths, scale)
-  expect flaws_in(width * scale + paper, height * scale + paper, layers, style_at(scale)) == []
+  var layers = borehole(width, depths, scale)
+  var size = (width * scale + paper, height * scale + paper)
+  if is_on_its_side {
+    layers = warped(layers, point => point.transposed())
+    size = (size.1, size.0)
+  }
+
+  expect flaws_in(size.0, size.1, layers, style_at(scale)) == []
 }
 
 test "each callout of a log can be followed, however its beds dip" (seed: Int, scale: Few) {
