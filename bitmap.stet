@@ -230,6 +230,11 @@ internal fn Bitmap.inked_columns(self) -> List<Int> {
   List.filled_by(@width, x => x).filter(x => merged.get(x, 0))
 }
 
+// Returns the y of each row that has any ink, from the top.
+internal fn Bitmap.inked_rows(self) -> List<Int> {
+  List.filled_by(@height, y => y).filter(y => @row(y).any(word => word != 0))
+}
+
 // `merge` has to leave a pixel as it is wherever the stamp is blank.
 inline fn Bitmap.combine(edit self, stamp: Bitmap, x: Int, y: Int, merge: fn(u64, u64) -> u64) {
   shift = x & 63

@@ -3,62 +3,17 @@
 // A callout never moves a symbol, since that would let one layer rearrange another. So its tag goes
 // where there's no layer, and its leader is broken wherever it would come near a symbol.
 
+import ./anchors { Anchor }
 import ./bitmap { Bitmap, Rect }
 import ./lettering { tag }
 import ./margin { Margin }
-import ./router { Anchor, Heading, Leg, Request, Route, find_routes }
-import ./sheet { Sheet, Style, Tile }
+import ./router { Heading, Leg, Request, Route, find_routes }
+import ./sheet { Sheet, Style }
 
 // The dot is at the pixel (x, y), which is in the layer. Its leader may bend on the way to the tag.
 pub data Callout { letters: Text, x: Int, y: Int, tag: Rect }
 
 pub data ThinLayer { letters: Text, anchors: List<Anchor> }
-
-const anchor_count = 24
-
-// Returns places all along a layer, from its middle outward. Each `number` gives other places, so
-// that the leaders of a stack of thin layers can run side by side.
-pub fn anchors_in(tile: Tile, number: Int, line_width: Int) -> List<Anchor> {
-  // A dot on a line could mean the layer on either side, but some layers are nothing but line.
-  is_all_line = tile.region.inside.ink_count() == 0
-  shape = if is_all_line { tile.cover } else { tile.region.inside }
-  columns = shape.inked_columns()
-  half = (columns.size - 1) / 2
-
-  // A dot just clears the end of the layer at `least_inset`, and looks better from `good_inset`.
-  (least_inset, good_inset) = (min(line_width + 1, half), min(5 * line_width, half))
-  offset = number * 618 % 1000
-  var picks = List.filled_by(anchor_count, at => {
-    least_inset + (columns.size - 2 * least_inset) * (at * 1000 + offset) / (anchor_count * 1000)
-  })
-
-  for inset in [least_inset, good_inset] { picks.extend([inset, columns.size - 1 - inset]) }
-  picks.sort_by(pick => ((2 * pick - columns.size).abs(), pick))
-  picks.dedup()
-  spans = picks.map(pick => first_run_in(shape, columns[pick]))
-  thickest = spans.map(((top, end)) => end - top).max() else panic("there are picks")
-  List.filled_by(picks.size, at => {
-    (pick, (top, end)) = (picks[at], spans[at])
-    is_near_end = min(pick, columns.size - 1 - pick) < good_inset
-
-    // The line at a layer's base is drawn just outside it.
-    middle = (top + end - Int(is_all_line)) / 2
-    Anchor {
-      x: tile.region.window.x + columns[pick],
-      y: tile.region.window.y + middle,
-      is_pinched: is_near_end or (end - top) * 3 < thickest * 2,
-    }
-  })
-}
-
-// Returns where a column's first run of ink starts and ends. There has to be one.
-fn first_run_in(shape: Bitmap, x: Int) -> (Int, Int) {
-  var top = 0
-  while not shape.get(x, top) { top += 1 }
-  var end = top
-  while shape.get(x, end) { end += 1 }
-  (top, end)
-}
 
 // The part of a leader that's in the margin. It moves sideways by `shift`, just after its start.
 data Tail { leg: Leg, shift: Int }

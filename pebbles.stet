@@ -3,13 +3,13 @@
 pub module
 
 import parallel
+import ./anchors { Anchor, anchors_in }
 import ./bitmap
-import ./callouts { ThinLayer, add_callouts, anchors_in }
+import ./callouts { ThinLayer, add_callouts }
 import ./ground
 import ./layer as layering { follows_mix }
 import ./legend { Draft }
 import ./region
-import ./router { Anchor }
 import ./sheet { Sheet, Tile, find_clash }
 import ./symbol
 

@@ -3,6 +3,7 @@
 import ./bitmap { Bitmap, Rect }
 import ./layer { Layer }
 import ./pebbles { Callout, Drawing }
+import ./pictures { ink_of }
 import ./plain { is_inside }
 import ./sheet { Sheet, Style, Tile }
 
@@ -25,7 +26,7 @@ pub fn flaws_in(width: Int, height: Int, layers: [Layer], style: Style = Style {
     tile = Tile.of(layer, view, style) else continue
     sheet.add(tile)
     lines.paint(tile.region.boundary, tile.region.window.x, tile.region.window.y)
-    if drawing.fills[at] is :callout(callout) and not is_well_inside(callout, layer, tile) {
+    if drawing.fills[at] is :callout(callout) and not is_well_inside(callout, layer, tile, style) {
       flaws.push("{callout.letters}'s dot isn't inside its layer")
     }
   }
@@ -57,10 +58,13 @@ pub fn flaws_in(width: Int, height: Int, layers: [Layer], style: Style = Style {
   flaws
 }
 
-// A dot can only be on its layer's line if the layer is nothing but line.
-fn is_well_inside(callout: Callout, layer: Layer, tile: Tile) -> Bool {
+// A dot can only be on its layer's line if no stretch between the lines is longer than a dot
+// and a pixel more.
+fn is_well_inside(callout: Callout, layer: Layer, tile: Tile, style: Style) -> Bool {
   (x, y) = (callout.x - tile.region.window.x, callout.y - tile.region.window.y)
-  if tile.region.inside.ink_count() == 0 { return tile.region.boundary.get(x, y) }
+  inside = ink_of(tile.region.inside)
+  length = max(Set.of(inside.map(pixel => pixel.0)).size, Set.of(inside.map(pixel => pixel.1)).size)
+  if length <= 2 * style.line_width + 2 { return tile.cover.get(x, y) }
   is_inside(layer.outline, callout.x, callout.y)
     and not layer.holes.any(hole => is_inside(hole, callout.x, callout.y))
     and not tile.region.boundary.get(x, y)

@@ -4,11 +4,9 @@
 // A way ends at a blank place for the tag, or at the margin to the right of the layers or below
 // them. The margin always has room, so its tags are placed afterward.
 
+import ./anchors { Anchor }
 import ./bitmap { Bitmap, Rect }
 import ./sheet { Sheet, Style }
-
-// A place that a leader could point at, and whether the layer has less room there than elsewhere.
-pub data Anchor { x: Int, y: Int, is_pinched: Bool }
 
 // A level leader is easily taken for bedding, so its length counts for more.
 pub table Heading | dx: Int | dy: Int | cost_per_pixel: Int {

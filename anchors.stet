@@ -1,0 +1,72 @@
+// Chooses the places in a thin layer where its callout's dot could go.
+
+import ./bitmap { Bitmap }
+import ./sheet { Tile }
+
+// A place that a leader could point at, and whether the layer has less room there than elsewhere.
+pub data Anchor { x: Int, y: Int, is_pinched: Bool }
+
+const anchor_count = 24
+
+// Returns places all along a layer, from its middle outward. Each `number` gives other places, so
+// that the leaders of a stack of thin layers can run side by side.
+pub fn anchors_in(tile: Tile, number: Int, line_width: Int) -> List<Anchor> {
+  // A dot just clears the end of a layer at `clear`, and looks better from `roomy`.
+  (clear, roomy) = (line_width + 1, 5 * line_width)
+
+  // A dot on a line could mean the layer on either side, but some layers are little else.
+  inside = Strip.of(tile.region.inside)
+  is_mostly_line = inside.places.size <= 2 * clear
+  strip = if is_mostly_line { Strip.of(tile.cover) } else { inside }
+
+  length = strip.places.size
+  (least_inset, good_inset) = (min(clear, (length - 1) / 2), min(roomy, (length - 1) / 2))
+  offset = number * 618 % 1000
+  var picks = List.filled_by(anchor_count, at => {
+    least_inset + (length - 2 * least_inset) * (at * 1000 + offset) / (anchor_count * 1000)
+  })
+
+  for inset in [least_inset, good_inset] { picks.extend([inset, length - 1 - inset]) }
+  picks.sort_by(pick => ((2 * pick - length).abs(), pick))
+  picks.dedup()
+  runs = picks.map(pick => strip.first_run_at(strip.places[pick]))
+  thickest = runs.map(((start, end)) => end - start).max() else panic("there are picks")
+  List.filled_by(picks.size, at => {
+    (pick, (start, end)) = (picks[at], runs[at])
+
+    // The line at a layer's base is drawn just outside it.
+    (x, y) = strip.pixel(strip.places[pick], (start + end - Int(is_mostly_line)) / 2)
+    Anchor {
+      x: tile.region.window.x + x,
+      y: tile.region.window.y + y,
+      is_pinched: min(pick, length - 1 - pick) < good_inset or (end - start) * 3 < thickest * 2,
+    }
+  })
+}
+
+// A shape that's measured along its length. `places` has its columns, or its rows if it's tall.
+data Strip { shape: read Bitmap, is_tall: Bool, places: List<Int> }
+
+fn Strip.of(shape: Bitmap) -> Strip {
+  (columns, rows) = (shape.inked_columns(), shape.inked_rows())
+  is_tall = rows.size > columns.size
+  Strip { shape, is_tall, places: if is_tall { rows } else { columns } }
+}
+
+fn Strip.pixel(self, along: Int, across: Int) -> (Int, Int) {
+  if @is_tall { (across, along) } else { (along, across) }
+}
+
+fn Strip.has(self, along: Int, across: Int) -> Bool {
+  (x, y) = @pixel(along, across)
+  @shape.get(x, y)
+}
+
+// Returns where the first run of ink across one of the places starts and ends.
+fn Strip.first_run_at(self, along: Int) -> (Int, Int) {
+  var start = 0
+  while not @has(along, start) { start += 1 }
+  var end = start
+  while @has(along, end) { end += 1 }
+  (start, end)
+}
