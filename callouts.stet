@@ -11,7 +11,15 @@ import ./router { Heading, Leg, Request, Route, find_routes }
 import ./sheet { Sheet, Style }
 
 // The dot is at the pixel (x, y), which is in the layer. Its leader may bend on the way to the tag.
-pub data Callout { letters: Text, x: Int, y: Int, tag: Rect }
+pub data Callout {
+  letters: Text,
+  x: Int,
+  y: Int,
+  tag: Rect,
+
+  // There was no clear way out, so the leader may run along a line or touch other callouts.
+  is_crowded: Bool = false,
+}
 
 pub data ThinLayer { letters: Text, anchors: List<Anchor> }
 
@@ -52,6 +60,7 @@ fn plan_all(sheet: Sheet, layers: [ThinLayer], style: Style) -> List<Plan> {
       x: route.anchor.x,
       y: route.anchor.y,
       tag: area,
+      is_crowded: route.is_crowded,
     }
 
     Plan { callout, route, tail: ending?.tail }
@@ -105,9 +114,10 @@ fn line_up(
 
 fn finish(take sheet: Sheet, plans: [Plan], style: Style) -> Bitmap {
   var (width, height) = (Int(sheet.ink.width), Int(sheet.ink.height))
-  for plan in plans {
-    width = max(width, plan.callout.tag.right())
-    height = max(height, plan.callout.tag.bottom())
+  for Plan { callout, .. } in plans {
+    for area in [callout.tag, style.dot_at(callout.x, callout.y)] {
+      (width, height) = (max(width, area.right()), max(height, area.bottom()))
+    }
   }
 
   var section = take sheet.ink

@@ -6,7 +6,8 @@ import ./plain { box, distance_to_edge, is_inside, ring }
 import ./reading { callouts_of, flaws_in }
 import ./region { Point }
 import ./scenes {
-  borehole, made_of, random_depths, random_layers, scene_height, scene_width, style_at, warped,
+  borehole, made_of, random_depths, random_layers, scene_height, scene_width, style_at,
+  tangled_layers, warped,
 }
 import ./symbol { Symbol }
 
@@ -128,13 +129,37 @@ test "the dots of narrow dykes are at different depths, so that they don't touch
   expect flaws_in(53, 200, layers) == []
 }
 
+test "beds too crowded for clear leaders still get their tags, and are said to be crowded" {
+  drawing = draw(12, 200, borehole(12, List.filled_by(101, at => 2 * at)))
+  expect callouts_of(drawing).size == 100
+    and callouts_of(drawing).any(callout => callout.is_crowded)
+  expect_legible_tags(drawing, 1)
+}
+
+// Only a crowded callout excuses a flaw, and nothing excuses a tag that isn't whole.
+fn expect_clear_or_crowded(width: Int, height: Int, layers: [Layer], style: Style) {
+  drawing = draw(width, height, layers, style)
+  expect_legible_tags(drawing, style.text_scale)
+  if callouts_of(drawing).any(callout => callout.is_crowded) { return }
+  expect flaws_in(width, height, layers, style) == []
+}
+
+test "folded sections have room for their callouts" {
+  expect flaws_in(scene_width, scene_height, random_layers(each(0..300))) == []
+}
+
+test "a callout isn't cut in half by the edge of the picture" {
+  style = Style { line_width: 2, text_scale: 2 }
+  expect_clear_or_crowded(scene_width, scene_height, random_layers(each(4387, 5998)), style)
+  expect_clear_or_crowded(100, 100, tangled_layers(4725)[..1], Style { line_width: 3 })
+}
+
 type Few = Int where 1 <= it <= 3
 
 test "a layer in view has symbols, or else a tag that points at it" (seed: Int, text_scale: Few) {
   layers = random_layers(seed)
   drawing = draw(scene_width, scene_height, layers, Style { text_scale })
-  expect_legible_tags(drawing, text_scale)
-  expect flaws_in(scene_width, scene_height, layers, Style { text_scale }) == []
+  expect_clear_or_crowded(scene_width, scene_height, layers, Style { text_scale })
   for at, layer in layers {
     match drawing.fills[at] {
       :symbols(marks) => expect marks.any(list => not list.is_empty())
@@ -179,4 +204,17 @@ test "each callout of a log can be followed, however its beds dip" (seed: Int, s
 
   height = depths[depths.size - 1] + dip.abs()
   expect flaws_in(60 * scale, height * scale, layers, style_at(scale)) == []
+}
+
+test "in any style, callouts can be followed unless one is said to be crowded" (
+  seed: Int,
+  gap: Few,
+  line_width: Few,
+  text_scale: Few,
+) {
+  set_time_limit(120s)
+  var rng = random.new(seed)
+  style = Style { gap, line_width, text_scale }
+  expect_clear_or_crowded(100, 100, tangled_layers(seed)[..1], style)
+  expect_clear_or_crowded(60, 300, borehole(60, random_depths(edit rng)), style)
 }

@@ -1,7 +1,7 @@
 import random
 import ./pictures { ink_of, pieces_of }
 import ./plain { between, box, is_inside, ring }
-import ./scenes { made_of, random_layers, random_mix, scene_height, scene_width }
+import ./scenes { made_of, random_layers, random_mix, scene_height, scene_width, tangled_layers }
 
 fn marks_of(fill: Fill) -> List<List<Mark>> {
   if fill is :symbols(marks) { marks } else { [] }
@@ -157,38 +157,13 @@ test "the marks in a drawing lie along a fold, and curve with it" {
   }
 }
 
-// Most points are near the section, often on a pixel's edge or center, and a few are far away.
-fn odd_ring(edit rng: random.Rng) -> List<Point> {
-  List.filled_by(3 + rng.below(6), _ => Point {
-    x: odd_position(edit rng),
-    y: odd_position(edit rng),
-  })
-}
-
-fn odd_position(edit rng: random.Rng) -> F64 {
-  match rng.below(20) {
-    0 => (rng.float() - 0.5) * 2e12
-    1 => rng.float() * 1e-300
-    2..=9 => F64(rng.below(5) * 25) + F64(rng.below(2)) / 2.0
-    else => rng.float() * 140.0 - 20.0
-  }
-}
-
 test "tangled outlines and stray holes are drawn by the rules, or refused as overlaps" (
   seed: Int,
   gap: Few,
   line_width: Few,
 ) {
   set_time_limit(120s)
-  var rng = random.new(seed)
-  layers = List.filled_by(1 + rng.below(2), _ => Layer {
-    name: "Odd",
-    outline: odd_ring(edit rng),
-    holes: List.filled_by(rng.below(3), _ => odd_ring(edit rng)),
-    mix: random_mix(edit rng),
-    is_upright: rng.chance(0.5),
-  })
-
+  layers = tangled_layers(seed)
   drawing = draw(100, 100, layers, Style { gap, line_width }) catch problem {
     expect problem == :overlap(0, 1)
     return

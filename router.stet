@@ -211,7 +211,7 @@ fn Router.follow(self, start: Route, tag: Bitmap, limit: Int) -> Progress {
   var leg = start.leg, next_try = max(tag.height, @style.clearance()), contact = Contact {}
   while leg.length * leg.heading.cost_per_pixel < limit {
     (x, y) = leg.at(leg.length)
-    if x < 0 or y < 0 or not @can_end(leg, edit contact) { break }
+    if not @can_end(leg, edit contact) { break }
 
     // It mustn't loop back to where it was before its last bend.
     if own.size > 1 and meets(@style.pen_at(x, y), own[..own.size - 1]) { break }
@@ -243,7 +243,10 @@ data Contact { steps: Int = 0, is_before: Bool = false, is_after: Bool = false }
 // Says whether the leg's last step is clear, given its contact with lines up to there.
 fn Router.can_end(self, leg: Leg, edit contact: Contact) -> Bool {
   if @in_the_way(leg.heading).has_ink_in(leg.across(@style.leeway(), @style)) { return false }
+
+  // The picture can't grow upward or to the left, to give a leader its blank sides.
   cut = leg.across(1, @style)
+  if cut.x < 0 or cut.y < 0 { return false }
   if not @sheet.has_line_in(cut) {
     // A line that was only on one side was grazed and not crossed, unless the dot is against it.
     is_at_dot = leg.length - contact.steps <= @style.line_width + 1

@@ -104,3 +104,32 @@ fn random_symbol(edit rng: random.Rng) -> Symbol {
     }
   }
 }
+
+// Returns one or two layers around a section of 100 by 100. Two will often overlap.
+pub fn tangled_layers(seed: Int) -> List<Layer> {
+  var rng = random.new(seed)
+  List.filled_by(1 + rng.below(2), _ => Layer {
+    name: "Odd",
+    outline: odd_ring(edit rng),
+    holes: List.filled_by(rng.below(3), _ => odd_ring(edit rng)),
+    mix: random_mix(edit rng),
+    is_upright: rng.chance(0.5),
+  })
+}
+
+// Most points are near the section, often on a pixel's edge or center, and a few are far away.
+fn odd_ring(edit rng: random.Rng) -> List<Point> {
+  List.filled_by(3 + rng.below(6), _ => Point {
+    x: odd_position(edit rng),
+    y: odd_position(edit rng),
+  })
+}
+
+fn odd_position(edit rng: random.Rng) -> F64 {
+  match rng.below(20) {
+    0 => (rng.float() - 0.5) * 2e12
+    1 => rng.float() * 1e-300
+    2..=9 => F64(rng.below(5) * 25) + F64(rng.below(2)) / 2.0
+    else => rng.float() * 140.0 - 20.0
+  }
+}
