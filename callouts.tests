@@ -116,6 +116,15 @@ test "a leader bends around the lenses that are below it and beside it" {
   expect flaws_in(200, 160, layers) == []
 }
 
+test "a leader leaves a place for the dot of each lens that it passes" {
+  holes = List.filled_by(16, at => {
+    (x, y) = (20 + at % 4 * 36, 20 + at / 4 * 30)
+    box(x, y, x + 6, y + 6)
+  })
+
+  expect flaws_in(200, 160, lenses_in_sand(holes)) == []
+}
+
 test "a leader doesn't run down the side from a bed whose lines only part at its end" {
   wedge = ring([(0, 30), (60, 30), (4, 31), (0, 33)])
   below = ring([(0, 33), (4, 31), (60, 30), (60, 200), (0, 200)])
@@ -217,4 +226,15 @@ test "in any style, callouts can be followed unless one is said to be crowded" (
   style = Style { gap, line_width, text_scale }
   expect_clear_or_crowded(100, 100, tangled_layers(seed)[..1], style)
   expect_clear_or_crowded(60, 300, borehole(60, random_depths(edit rng)), style)
+}
+
+test "the callouts of a cluster of lenses can be followed unless one is crowded" (seed: Int) {
+  set_time_limit(120s)
+  var rng = random.new(seed)
+  holes = List.filled_by(1 + rng.below(12), at => {
+    (x, y) = (10 + at % 4 * 30 + rng.below(4), 10 + at / 4 * 24 + rng.below(4))
+    box(x, y, x + 4 + rng.below(18), y + 4 + rng.below(3))
+  })
+
+  expect_clear_or_crowded(200, 160, lenses_in_sand(holes), Style {})
 }
