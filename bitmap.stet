@@ -258,13 +258,19 @@ inline fn spill(word: u64, shift: Int) -> u64 {
 }
 
 // Inks the part of the rectangle that's within the bitmap.
-internal fn Bitmap.fill(edit self, area: Rect) {
+internal fn Bitmap.fill(edit self, area: Rect) { @change(area, (word, bits) => word | bits) }
+
+// Blanks the part of the rectangle that's within the bitmap.
+internal fn Bitmap.clear(edit self, area: Rect) { @change(area, (word, bits) => word & ~bits) }
+
+inline fn Bitmap.change(edit self, area: Rect, merge: fn(u64, u64) -> u64) {
   left = max(area.x, 0)
   right = min(area.right(), @width)
   if left >= right { return }
   for y in max(area.y, 0)..min(area.bottom(), @height) {
     for column in left >> 6..=(right - 1) >> 6 {
-      @words[y * @stride + column] |= span_bits(column, left, right)
+      at = y * @stride + column
+      @words[at] = merge(@words[at], span_bits(column, left, right))
     }
   }
 }

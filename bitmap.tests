@@ -55,6 +55,10 @@ test "rectangles are clipped to the bitmap" (width: Width, left: i8, top: i8, si
 
   sparse = speckled(width, 6, 4, seed)
   expect sparse.has_ink_in(area) == ink_of(sparse).any(((x, y)) => inside.get(x, y))
+
+  var cleared = copy sparse
+  cleared.clear(area)
+  expect cleared == plotted(width, 6, (x, y) => sparse.get(x, y) and not inside.get(x, y))
 }
 
 test "shrinking keeps the pixels that are surrounded by ink" (

@@ -143,9 +143,7 @@ fn finish(take sheet: Sheet, plans: [Plan], style: Style) -> Bitmap {
   // If a leader had to cross a tag, the tag is on top.
   for plan in plans {
     Callout { letters, tag: area, .. } = plan.callout
-    var backing = Bitmap.new(area.width, area.height)
-    backing.fill(Rect { ..area, x: 0, y: 0 })
-    section.erase(backing, area.x, area.y)
+    section.clear(area)
     section.paint(tag(letters, style.text_scale), area.x, area.y)
   }
 

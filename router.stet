@@ -69,8 +69,8 @@ const most_bends = 3
 pub fn find_routes(sheet: Sheet, requests: [Request], style: Style) -> List<Route> {
   var order = List.filled_by(requests.size, at => at), best = List<Route>()
   for attempt in 0..attempts {
-    blank = Bitmap.new(sheet.extent.width, sheet.extent.height)
-    var router = Router { sheet, style, is_frugal: attempt > 0, level: blank, upright: blank }
+    var router = Router.new(sheet, style)
+    if attempt > 0 { router.make_frugal(requests) }
     found = Map.of(order, at => (at, router.add(requests[at].anchors, requests[at].tag)))
     routes = List.filled_by(requests.size, at => found[at])
     if attempt == 0 or crowded_count(routes) < crowded_count(best) { best = routes }
@@ -88,12 +88,30 @@ data Router {
   style: Style,
 
   // Whether to take the shortest way even from a pinched anchor, to leave room for other leaders.
-  is_frugal: Bool,
+  is_frugal: Bool = false,
+
+  // A place for the dot of each layer whose turn hasn't come, if the router is frugal.
+  held: Bitmap = Bitmap.new(0, 0),
 
   // What a level leader has to keep clear of, which is the other level ones and all the dots and
   // tags, and the same for an upright one.
   level: Bitmap,
   upright: Bitmap,
+}
+
+fn Router.new(sheet: Sheet, style: Style) -> Router {
+  blank = Bitmap.new(sheet.extent.width, sheet.extent.height)
+  Router { sheet, style, level: blank, upright: blank }
+}
+
+fn Router.make_frugal(edit self, requests: [Request]) {
+  @is_frugal = true
+  @held = Bitmap.new(@sheet.extent.width, @sheet.extent.height)
+  for request in requests { @held.fill(@place_to_hold(request.anchors)) }
+}
+
+fn Router.place_to_hold(self, anchors: [Anchor]) -> Rect {
+  @style.dot_at(anchors[0].x, anchors[0].y)
 }
 
 fn Router.in_the_way(self, heading: Heading) -> read Bitmap {
@@ -106,6 +124,7 @@ fn Router.crossable(self, heading: Heading) -> read Bitmap {
 
 // Chooses the clearest way for a tag like this one, and keeps later ones off it.
 fn Router.add(edit self, anchors: [Anchor], tag: Bitmap) -> Route {
+  @held.clear(@place_to_hold(anchors))
   route = @clearest(anchors, tag) else @last_resort(anchors)
   for leg in route.legs() {
     edit taken = if leg.heading.dx == 0 { @upright } else { @level }
@@ -242,7 +261,8 @@ data Contact { steps: Int = 0, is_before: Bool = false, is_after: Bool = false }
 
 // Says whether the leg's last step is clear, given its contact with lines up to there.
 fn Router.can_end(self, leg: Leg, edit contact: Contact) -> Bool {
-  if @in_the_way(leg.heading).has_ink_in(leg.across(@style.leeway(), @style)) { return false }
+  berth = leg.across(@style.leeway(), @style)
+  if @in_the_way(leg.heading).has_ink_in(berth) or @held.has_ink_in(berth) { return false }
 
   // The picture can't grow upward or to the left, to give a leader its blank sides.
   cut = leg.across(1, @style)
