@@ -132,11 +132,14 @@ fn finish(take sheet: Sheet, plans: [Plan], style: Style) -> Bitmap {
     }
 
     Tail { leg, shift } = tail else continue
-    for step in 0..=leg.length {
+
+    // Only the straight start of a tail is near enough to the layers to pass a symbol.
+    start = Leg { ..leg, length: style.clearance() }
+    draw_behind(sheet.bodies, start.area(style), style.gap, edit section)
+    for step in start.length..=leg.length {
       (x, y) = leg.at(step)
-      aside = shift.sign() * (step - style.clearance()).clamp(0, shift.abs())
-      pen = style.pen_at(x + aside * leg.heading.dy, y + aside * leg.heading.dx)
-      draw_behind(sheet.bodies, pen, style.gap, edit section)
+      aside = shift.sign() * min(step - start.length, shift.abs())
+      section.fill(style.pen_at(x + aside * leg.heading.dy, y + aside * leg.heading.dx))
     }
   }
 

@@ -62,6 +62,9 @@ pub data Request { anchors: [Anchor], tag: Bitmap }
 // Each attempt takes about as long as the first, and later ones seldom help.
 const attempts = 6
 
+// If a second attempt leaves more callouts crowded than this, another order won't clear them.
+const most_worth_retrying = 8
+
 // A leader with more bends than this would be hard to follow.
 const most_bends = 3
 
@@ -74,7 +77,8 @@ pub fn find_routes(sheet: Sheet, requests: [Request], style: Style) -> List<Rout
     found = Map.of(order, at => (at, router.add(requests[at].anchors, requests[at].tag)))
     routes = List.filled_by(requests.size, at => found[at])
     if attempt == 0 or crowded_count(routes) < crowded_count(best) { best = routes }
-    if crowded_count(best) == 0 { break }
+    left = crowded_count(best)
+    if left == 0 or attempt > 0 and left > most_worth_retrying { break }
     order.sort_by(at => not routes[at].is_crowded)
   }
 
@@ -85,6 +89,7 @@ fn crowded_count(routes: [Route]) -> Int { routes.count(route => route.is_crowde
 
 data Router {
   sheet: read Sheet,
+  lines: Bitmap,
   style: Style,
 
   // Whether to take the shortest way even from a pinched anchor, to leave room for other leaders.
@@ -101,7 +106,7 @@ data Router {
 
 fn Router.new(sheet: Sheet, style: Style) -> Router {
   blank = Bitmap.new(sheet.extent.width, sheet.extent.height)
-  Router { sheet, style, level: blank, upright: blank }
+  Router { sheet, lines: sheet.lines(), style, level: blank, upright: blank }
 }
 
 fn Router.make_frugal(edit self, requests: [Request]) {
@@ -267,7 +272,7 @@ fn Router.can_end(self, leg: Leg, edit contact: Contact) -> Bool {
   // The picture can't grow upward or to the left, to give a leader its blank sides.
   cut = leg.across(1, @style)
   if cut.x < 0 or cut.y < 0 { return false }
-  if not @sheet.has_line_in(cut) {
+  if not @lines.has_ink_in(cut) {
     // A line that was only on one side was grazed and not crossed, unless the dot is against it.
     is_at_dot = leg.length - contact.steps <= @style.line_width + 1
     was_grazed = contact.steps > 0 and not (contact.is_before and contact.is_after or is_at_dot)
@@ -276,9 +281,9 @@ fn Router.can_end(self, leg: Leg, edit contact: Contact) -> Bool {
   }
 
   contact.steps += 1
-  contact.is_before = contact.is_before or @sheet.has_line_in(Rect { ..cut, width: 1, height: 1 })
+  contact.is_before = contact.is_before or @lines.has_ink_in(Rect { ..cut, width: 1, height: 1 })
   contact.is_after = contact.is_after
-    or @sheet.has_line_in(Rect { x: cut.right() - 1, y: cut.bottom() - 1, width: 1, height: 1 })
+    or @lines.has_ink_in(Rect { x: cut.right() - 1, y: cut.bottom() - 1, width: 1, height: 1 })
 
   // That's long enough to cross a line at about 30 degrees. Crossing a leader at the same time
   // would make a blot.

@@ -71,16 +71,11 @@ pub fn Sheet.add(edit self, tile: Tile) {
   }
 }
 
-// Says whether a layer's line is in the area.
-pub fn Sheet.has_line_in(self, area: Rect) -> Bool {
-  if not @ink.has_ink_in(area) { return false }
-  for y in area.y..area.bottom() {
-    for x in area.x..area.right() {
-      if @ink.get(x, y) and not @bodies.get(x, y) { return true }
-    }
-  }
-
-  false
+// Returns the ink without the symbols.
+pub fn Sheet.lines(self) -> Bitmap {
+  var lines = copy @ink
+  lines.erase(@bodies, 0, 0)
+  lines
 }
 
 // Returns the position of the first layer that clashes with the tile. There has to be one.
