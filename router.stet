@@ -155,31 +155,36 @@ fn Router.clearest(self, anchors: [Anchor], tag: Bitmap) -> Route? {
     // Finding a short way early saves following the others far.
     var priced = starts.map(start => (@cost_so_far(start), start))
     priced.sort_by(((cost, start)) => {
-      @to_margin(start.leg).map(whole => cost + @length_cost(whole, tag)) else Int.max_value()
+      @to_margin(start.leg).map(whole => cost + @margin_cost(whole, tag)) else Int.max_value()
     })
 
-    var best: Route? = none, limit = Int.max_value(), blocked = List<Route>()
+    var best: Route? = none, limit = Int.max_value()
     for (base_cost, start) in priced {
-      match @follow(start, tag, limit - base_cost) {
-        :arrived(route) => {
-          cost = base_cost + @last_leg_cost(route, tag)
-          if cost < limit { (best, limit) = (route, cost) }
-        }
-        :stopped(leg) => blocked.push(Route { ..start, leg })
+      route = @extended(start, tag, limit - base_cost) else continue
+
+      // These go from the quickest test to the slowest.
+      var cost = base_cost + @last_length_cost(route, tag)
+      if cost >= limit or @in_the_way(route.leg.heading).has_ink_in(route.leg.area(@style)) {
+        continue
       }
+
+      cost += @cost_of_crossing(route.leg)
+      if cost < limit { cost += @cost_of_gaps(route.leg) }
+      if cost < limit and @clear_length(route) >= route.leg.length { (best, limit) = (route, cost) }
     }
 
     if best is not none { return best }
-    starts = blocked.flat_map(route => @turns_from(route))
+    starts = starts.flat_map(start => @turns_from(start))
   }
 
   none
 }
 
-// Returns the ways to go on from a route that's blocked.
+// Returns the ways to go on, from the last open place before a leg is blocked.
 fn Router.turns_from(self, route: Route) -> List<Route> {
-  var leg = route.leg
-  leg.length -= 1
+  // One that's headed up or left is blocked by the picture's edge, if not before.
+  whole = @to_margin(route.leg) else Leg { ..route.leg, length: max(route.leg.x, route.leg.y) }
+  var leg = Leg { ..whole, length: @clear_length(Route { ..route, leg: whole }) }
   while not @can_bend(leg) {
     if leg.length <= 0 { return [] }
     leg.length -= 1
@@ -225,36 +230,39 @@ fn Router.to_margin(self, leg: Leg) -> Leg? {
   }
 }
 
-// `stopped` has the last leg, as far as the step that it couldn't take.
-type Progress = arrived(Route) | stopped(Leg)
-
-// Lengthens the last leg until it reaches the margin or a place for the tag. It stops if something
-// is in its way, or it would cost more than `limit`.
-fn Router.follow(self, start: Route, tag: Bitmap, limit: Int) -> Progress {
-  own = start.earlier.map(leg => leg.area(@style).grown(@style.clearance()))
-  var leg = start.leg, next_try = max(tag.height, @style.clearance()), contact = Contact {}
-  while leg.length * leg.heading.cost_per_pixel < limit {
+// Lengthens the last leg until it reaches a place for the tag or the margin, whatever is in its
+// way. Returns none if it never would, or would cost more than `limit`.
+fn Router.extended(self, start: Route, tag: Bitmap, limit: Int) -> Route? {
+  whole = @to_margin(start.leg)
+  own = start.surroundings(@style)
+  var leg = Leg { ..start.leg, length: max(tag.height, @style.clearance()) }
+  loop {
+    if whole is some(last) and leg.length >= last.length { return Route { ..start, leg: last } }
     (x, y) = leg.at(leg.length)
-    if not @can_end(leg, edit contact) { break }
-
-    // It mustn't loop back to where it was before its last bend.
-    if own.size > 1 and meets(@style.pen_at(x, y), own[..own.size - 1]) { break }
-    if x == @sheet.extent.right() or y == @sheet.extent.bottom() {
-      return :arrived(Route { ..start, leg })
+    if x < 0 or y < 0 or leg.length * leg.heading.cost_per_pixel >= limit { return none }
+    if @place_for(tag, leg) is some(area) and not meets(area, own) {
+      return Route { ..start, leg, tag: area }
     }
 
-    if leg.length == next_try {
-      if @place_for(tag, leg) is some(area) and not meets(area, own) {
-        return :arrived(Route { ..start, leg, tag: area })
-      }
+    leg.length += @style.clearance()
+  }
+}
 
-      next_try += @style.clearance()
-    }
-
+// Returns how much of the last leg is clear, or -1 if even its start isn't.
+fn Router.clear_length(self, route: Route) -> Int {
+  // It mustn't loop back to where it was before its last bend.
+  own = route.surroundings(@style).first_items(max(route.earlier.size - 1, 0))
+  var leg = Leg { ..route.leg, length: 0 }, contact = Contact {}
+  while leg.length <= route.leg.length {
+    if not @can_end(leg, edit contact) or meets(leg.across(0, @style), own) { break }
     leg.length += 1
   }
 
-  :stopped(leg)
+  leg.length - 1
+}
+
+fn Route.surroundings(self, style: Style) -> List<Rect> {
+  @earlier.map(leg => leg.area(style).grown(style.clearance()))
 }
 
 fn meets(area: Rect, others: [Rect]) -> Bool {
@@ -294,6 +302,7 @@ fn Router.can_end(self, leg: Leg, edit contact: Contact) -> Bool {
 // Returns where the tag would be at the end of the leg, if that's blank and not in the margin.
 fn Router.place_for(self, tag: Bitmap, leg: Leg) -> Rect? {
   (end_x, end_y) = leg.at(leg.length)
+  if @sheet.cover.get(end_x, end_y) { return none }
 
   // A tag beside the top or the left edge slides along it, to stay in the picture.
   (centered_x, centered_y) = (max(end_x - tag.width / 2, 0), max(end_y - tag.height / 2, 0))
@@ -317,33 +326,34 @@ fn Router.is_taken(self, area: Rect) -> Bool {
 // Returns the cost of all but the last leg.
 fn Router.cost_so_far(self, route: Route) -> Int {
   Int(route.anchor.is_pinched and not @is_frugal) * pinched_anchor_cost * @style.text_scale
-    + route.earlier.sum(leg => leg.length * leg.heading.cost_per_pixel + @clutter_cost(leg))
+    + route.earlier.sum(
+      leg => leg.length * leg.heading.cost_per_pixel + @cost_of_crossing(leg) + @cost_of_gaps(leg)
+    )
 }
 
-fn Router.last_leg_cost(self, route: Route, tag: Bitmap) -> Int {
+fn Router.last_length_cost(self, route: Route, tag: Bitmap) -> Int {
   leg = route.leg
-  @clutter_cost(leg)
-    + if route.tag is none {
-      @length_cost(leg, tag)
-    } else {
-      leg.length * leg.heading.cost_per_pixel
-    }
+  if route.tag is none { @margin_cost(leg, tag) } else { leg.length * leg.heading.cost_per_pixel }
 }
 
-// Returns the cost of the leaders that a leg crosses and the symbols that hide it.
-fn Router.clutter_cost(self, leg: Leg) -> Int {
-  var cost = 0
-  if @crossable(leg.heading).has_ink_in(leg.area(@style)) { cost += crossing_cost }
-  for step in 0..=leg.length {
-    if @sheet.bodies.has_ink_in(Leg { ..leg, length: step }.across(0, @style).grown(@style.gap)) {
-      cost += hidden_pixel_cost
-    }
+fn Router.cost_of_crossing(self, leg: Leg) -> Int {
+  if @crossable(leg.heading).has_ink_in(leg.area(@style)) { crossing_cost } else { 0 }
+}
+
+// Estimates the cost of the parts of a leg that would be hidden by symbols. Each is longer than the
+// stride, so none is missed.
+fn Router.cost_of_gaps(self, leg: Leg) -> Int {
+  stride = 2 * @style.gap
+  var hidden = 0
+  for sample in 0..=leg.length / stride {
+    cut = Leg { ..leg, length: sample * stride }.across(0, @style)
+    if @sheet.bodies.has_ink_in(cut.grown(@style.gap)) { hidden += stride }
   }
 
-  cost
+  hidden * hidden_pixel_cost
 }
 
 // A leg that reaches the margin goes on a little further. It's no better for being very short.
-fn Router.length_cost(self, leg: Leg, tag: Bitmap) -> Int {
+fn Router.margin_cost(self, leg: Leg, tag: Bitmap) -> Int {
   max(leg.length + 2 * @style.clearance(), tag.height) * leg.heading.cost_per_pixel
 }
