@@ -138,6 +138,12 @@ test "the dots of narrow dykes are at different depths, so that they don't touch
   expect flaws_in(53, 200, layers) == []
 }
 
+test "a log has room for as many thin beds as the README says" {
+  (thickness, count) = each((2, 20), (3, 20), (4, 100), (5, 100))
+  depths = [0] + List.filled_by(count + 1, at => 40 + at * thickness) + [80 + count * thickness]
+  expect flaws_in(60, 80 + count * thickness, borehole(60, depths)) == []
+}
+
 test "beds too crowded for clear leaders still get their tags, and are said to be crowded" {
   drawing = draw(12, 200, borehole(12, List.filled_by(101, at => 2 * at)))
   expect callouts_of(drawing).size == 100

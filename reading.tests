@@ -32,6 +32,10 @@ pub fn flaws_in(width: Int, height: Int, layers: [Layer], style: Style = Style {
   }
 
   page = Page { picture: drawing.section, bodies: sheet.bodies, style }
+  if ink_of(page.picture).any(((x, y)) => not sheet.ink.get(x, y) and page.is_by_symbol(x, y)) {
+    flaws.push("a callout touches a symbol")
+  }
+
   callouts = callouts_of(drawing)
   leaders = callouts.map(callout => page.follow(callout) else [])
   for at, callout in callouts {
@@ -94,9 +98,11 @@ fn Page.pen_at(self, x: Int, y: Int) -> Rect {
 
 // Says whether each pixel is ink, or has a reason not to be.
 fn Page.shows(self, area: Rect) -> Bool {
-  pixels_in(area).all(((x, y)) => {
-    @picture.get(x, y) or @bodies.has_ink_in(square(x, y).grown(@style.gap))
-  })
+  pixels_in(area).all(((x, y)) => @picture.get(x, y) or @is_by_symbol(x, y))
+}
+
+fn Page.is_by_symbol(self, x: Int, y: Int) -> Bool {
+  @bodies.has_ink_in(square(x, y).grown(@style.gap))
 }
 
 // Returns the way from the tag to its dot, or none unless exactly one line leaves the tag, and that
