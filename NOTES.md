@@ -1,11 +1,7 @@
 # Notes
 
 ## Open questions
-- **What if two layers overlap?** The spec doesn't say. Letting one cover the other would clip or
-  move the other's symbols, so the section is refused. A lens goes in a hole in the layer around it.
-- **How thin is too thin?** Here, a layer is too thin if one of its symbols fits nowhere in it, or
-  by itself fits under a quarter as often as the layer's area calls for, as in a seam with one bulge.
-- **Are proportions by number or by area?** By number, since the spec speaks of symbol counts.
+None.
 
 ## Rules that must always hold
 1. Every symbol is whole, and lies inside its own layer.
@@ -15,8 +11,15 @@
 5. When I edit, add, remove or reorder a layer, the symbols in the others stay where they were.
 6. Bedding marks follow the top and the base of their layer.
 7. The legend shows every layer that's in the picture, with the same symbols and letters.
+8. From the picture alone, I can follow each tag's leader to one dot, in the layer that the tag
+   names. A leader may cross a line or another leader, but doesn't run along either, or touch another
+   callout's tag or dot. The one exception is the limit on crowding in README.md.
 
 ## Other rules
+- Overlapping layers are refused, since one would clip or move the other's symbols.
+- A layer is too thin if one of its symbols fits nowhere in it, or by itself fits under a quarter as
+  often as the layer's area calls for, as in a seam with one bulge.
+- Proportions are by count, and not by area.
 - A section is at most 2^24 pixels each way, a coordinate is within 1e12 of 0, and a spacing or a
   number in the style is from 1 to 1,024.
 - An outline that crosses itself is filled by the even-odd rule.
@@ -34,6 +37,11 @@
 - Marks turn in steps of 3 degrees, and their ends bend by at most 45 degrees.
 - A callout's tag goes in blank space, and the section grows to the right or downward if that makes
   a clearer callout. Its leader is broken where it passes a symbol.
+- Among the layers, a leader is level or upright, and only bends if it has no straight way out. To
+  the right of the layers and below them, tags are lined up, and leaders slant to reach them.
+- A leader has at least a pixel of blank on each side, except at its dot and at a crossing. A
+  crossing lasts at most three line widths and two pixels, so it's at about 30 degrees or more.
+- A dot's middle is between its layer's lines, unless they leave hardly a dot's length of room.
 - Callouts can move, and their letters can change, when another layer is edited.
 - Layers with the same name, mix and spacing share a row of the legend and a letter. Rows are in the
   order of the layers, and letters run from A to Z and then from AA, in the order of the thin ones.

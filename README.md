@@ -54,11 +54,35 @@ For a fuller picture, with folds, lenses, callouts and the legend, build the dem
 
 NOTES.md has the finer rules.
 
+## Callouts and crowding
+
+A `Callout` has its `letters`, its dot at `x` and `y`, and its `tag`. You can follow the leader from
+the tag to the dot: it may bend, and cross a line or another leader, but it doesn't run along either
+or touch another callout's tag or dot. The section grows to the right or downward to hold the tags.
+
+There's always room for a tag, so the limit is on getting a leader out from among the layers. It
+needs a level or upright way with at most three bends, each in an open spot between the symbols, and
+it has to stay a line width and a pixel away from other dots, tags and parallel leaders. With lines
+of one pixel, on a log that's 60 wide:
+- Level beds of 4 pixels or more have room to leave by the right side, even a hundred in a row.
+- Of thinner beds in a row, only every second or third can. The rest leave by the bottom, and each
+  takes up 4 pixels of the width. So twenty beds of 2 or 3 pixels fit, and thirty don't.
+
+Heavier lines need more room in proportion. Tight clusters of tiny lenses, logs that are close side
+by side, and layers that are only a few pixels in view can also be crowded. The search doesn't try
+every way, so there it sometimes misses one that exists.
+
+Past the limit, the section is still drawn, and every tag is whole. A callout that found no way has
+`is_crowded` set. Its leader goes straight out, and may run along a line or spoil other callouts.
+
 ## Speed
 
 bench/main.stet draws A0 sheets at 300 dpi, which have 139 million pixels. On four cores, 40 folded
-layers with 850,000 symbols take 0.3 s, and 1,000 layers that all need callouts take 5 s. Layers are
+layers with 850,000 symbols take 0.3 s, and 1,000 layers that all need callouts take 1.5 s. Layers are
 drawn in parallel.
+
+A long run of thin beds makes a large picture, since their tags fan out both ways. A log of 1,000
+beds that are 5 pixels thick grows to 11,000 by 16,000 pixels, and one of 5,000 takes 550 MB.
 
 ## What's proved and what's tested
 
@@ -74,6 +98,7 @@ time:
 - The picture shows each symbol in `fills` whole, inside its layer, and clear of all other ink.
 - Marks follow the boundaries, and don't come apart when they're turned or bent.
 - Thin layers get callouts and thick ones don't, and the legend matches the section.
+- In a drawing with no crowded callout, each tag's leader can be followed to its own dot.
 - Good layers are accepted, and bad or overlapping ones are refused.
 
 Indexes and arithmetic are checked at run time.

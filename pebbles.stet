@@ -41,7 +41,7 @@ pub type Side = Int where 1 <= it <= 1 << 24
 pub type Fill = symbols(List<List<Mark>>) | callout(Callout) | out_of_view
 
 pub data Drawing {
-  // It's the size that was asked for, and more at the right or the bottom if a tag has to go there.
+  // It's the size that was asked for, and more at the right or the bottom if callouts go there.
   section: Bitmap,
 
   legend: Legend,
