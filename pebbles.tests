@@ -1,16 +1,8 @@
 import random
-import ./pictures { ink_of, pieces_of }
-import ./plain { between, box, is_inside, ring }
+import ./drafting { is_in_layer, marks_of, pixels_of }
+import ./pictures { pieces_of }
+import ./plain { between, box, ring }
 import ./scenes { made_of, random_layers, random_mix, scene_height, scene_width, tangled_layers }
-
-fn marks_of(fill: Fill) -> List<List<Mark>> {
-  if fill is :symbols(marks) { marks } else { [] }
-}
-
-fn pixels_of(symbol: Symbol, mark: Mark) -> List<(Int, Int)> {
-  sprite = symbol.posed(mark.pose)
-  ink_of(sprite.ink).map(((x, y)) => (mark.x + x - sprite.center_x, mark.y + y - sprite.center_y))
-}
 
 // Looks at the finished picture, a pixel at a time. Each symbol has to be all there and inside its
 // layer, with no other ink within the gap.
@@ -24,8 +16,7 @@ fn expect_whole_and_apart(layers: [Layer], drawing: Drawing, width: Int, height:
         taken.add_all(own)
         for (x, y) in own {
           expect drawing.section.get(x, y) and gap <= x < width - gap and gap <= y < height - gap
-          expect is_inside(layer.outline, x, y)
-            and not layer.holes.any(hole => is_inside(hole, x, y))
+          expect is_in_layer(layer, x, y)
           for dy in -gap..=gap {
             for dx in -gap..=gap {
               if dx * dx + dy * dy < (gap + 1) * (gap + 1) and drawing.section.get(x + dx, y + dy) {

@@ -1,11 +1,11 @@
 // Follows each callout through the finished picture, a pixel at a time, as its reader would.
 
 import ./bitmap { Bitmap, Rect }
+import ./drafting { Underlay, is_in_layer, lines_of }
 import ./layer { Layer }
 import ./pebbles { Callout, Drawing }
-import ./pictures { ink_of }
-import ./plain { is_inside }
-import ./sheet { Sheet, Style, Tile }
+import ./pictures { ink_of, plotted }
+import ./sheet { Style }
 
 // The middle of the pen at one point of a leader, and the way that it was moving.
 data Step { x: Int, y: Int, dx: Int, dy: Int }
@@ -20,21 +20,19 @@ pub fn callouts_of(drawing: Drawing) -> List<Callout> {
 // Returns whatever would keep a reader from following each tag to its own dot.
 pub fn flaws_in(width: Int, height: Int, layers: [Layer], style: Style = Style {}) -> List<Text> {
   drawing = pebbles.draw(width, height, layers, style) catch problem { return ["{problem}"] }
-  view = Rect { x: 0, y: 0, width, height }
-  var sheet = Sheet.new(view), lines = Bitmap.new(width, height), flaws = List<Text>()
-  for at, layer in layers {
-    tile = Tile.of(layer, view, style) else continue
-    sheet.add(tile)
-    lines.paint(tile.region.boundary, tile.region.window.x, tile.region.window.y)
-    if drawing.fills[at] is :callout(callout) and not is_well_inside(callout, layer, tile, style) {
+  Underlay { lines, symbols, bodies } =
+    Underlay.of(layers, drawing.fills, width, height, style.line_width)
+  var flaws = List<Text>()
+  for at, fill in drawing.fills {
+    if fill is :callout(callout) and not is_well_inside(callout, layers[at], width, height, style) {
       flaws.push("{callout.letters}'s dot isn't inside its layer")
     }
   }
 
-  page = Page { picture: drawing.section, bodies: sheet.bodies, style }
-  if ink_of(page.picture).any(((x, y)) => not sheet.ink.get(x, y) and page.is_by_symbol(x, y)) {
-    flaws.push("a callout touches a symbol")
-  }
+  page = Page { picture: drawing.section, bodies, style }
+  if ink_of(lines).any(((x, y)) => not page.picture.get(x, y)) { flaws.push("a line is broken") }
+  added = ink_of(page.picture).filter(((x, y)) => not lines.get(x, y) and not symbols.get(x, y))
+  if added.any(((x, y)) => page.is_by_symbol(x, y)) { flaws.push("a callout touches a symbol") }
 
   callouts = callouts_of(drawing)
   leaders = callouts.map(callout => page.follow(callout) else [])
@@ -59,19 +57,28 @@ pub fn flaws_in(width: Int, height: Int, layers: [Layer], style: Style = Style {
     }
   }
 
+  var explained = Bitmap.new(page.picture.width, page.picture.height)
+  for at, callout in callouts {
+    explained.fill(callout.tag)
+    explained.fill(page.dot_of(callout))
+    for step in leaders[at] {
+      explained.fill(page.pen_at(step.x, step.y).grown(style.line_width))
+    }
+  }
+
+  if added.any(((x, y)) => not explained.get(x, y)) { flaws.push("there's stray ink") }
   flaws
 }
 
 // A dot can only be on its layer's line if no stretch between the lines is longer than a dot
 // and a pixel more.
-fn is_well_inside(callout: Callout, layer: Layer, tile: Tile, style: Style) -> Bool {
-  (x, y) = (callout.x - tile.region.window.x, callout.y - tile.region.window.y)
-  inside = ink_of(tile.region.inside)
+fn is_well_inside(callout: Callout, layer: Layer, width: Int, height: Int, style: Style) -> Bool {
+  lines = Set.of(lines_of(layer, width, height, style.line_width))
+  if not lines.has((callout.x, callout.y)) { return is_in_layer(layer, callout.x, callout.y) }
+  inside =
+    ink_of(plotted(width, height, (x, y) => is_in_layer(layer, x, y) and not lines.has((x, y))))
   length = max(Set.of(inside.map(pixel => pixel.0)).size, Set.of(inside.map(pixel => pixel.1)).size)
-  if length <= 2 * style.line_width + 2 { return tile.cover.get(x, y) }
-  is_inside(layer.outline, callout.x, callout.y)
-    and not layer.holes.any(hole => is_inside(hole, callout.x, callout.y))
-    and not tile.region.boundary.get(x, y)
+  length <= 2 * style.line_width + 2
 }
 
 fn square(x: Int, y: Int) -> Rect { Rect { x, y, width: 1, height: 1 } }

@@ -1,0 +1,116 @@
+// Works out where a drawing's lines and symbols should be, a pixel at a time. It uses none of the
+// code that rasterizes layers or puts them together, so a slip there can't change it too.
+
+import ./bitmap { Bitmap }
+import ./ground { Mark }
+import ./layer { Layer }
+import ./pebbles { Fill }
+import ./pictures { ink_of }
+import ./plain { is_inside }
+import ./region { Point }
+import ./symbol { Symbol }
+
+pub fn marks_of(fill: Fill) -> List<List<Mark>> {
+  if fill is :symbols(marks) { marks } else { [] }
+}
+
+pub fn pixels_of(symbol: Symbol, mark: Mark) -> List<(Int, Int)> {
+  sprite = symbol.posed(mark.pose)
+  ink_of(sprite.ink).map(((x, y)) => (mark.x + x - sprite.center_x, mark.y + y - sprite.center_y))
+}
+
+// Returns a symbol with its hollows filled from side to side, and its center. A row that has no ink
+// is like the one above it.
+pub fn body_of(symbol: Symbol, mark: Mark) -> List<(Int, Int)> {
+  ink = pixels_of(symbol, mark)
+  rows = ink.map(pixel => pixel.1) + [mark.y]
+  var body = List<(Int, Int)>(), columns: List<Int> = [mark.x]
+  for y in least(rows)..=greatest(rows) {
+    if ink.any(pixel => pixel.1 == y) {
+      columns = ink.filter(pixel => pixel.1 == y).map(pixel => pixel.0)
+    }
+
+    if y == mark.y { columns.push(mark.x) }
+    for x in least(columns)..=greatest(columns) { body.push((x, y)) }
+  }
+
+  body
+}
+
+fn least(numbers: [Int]) -> Int { numbers.min() else panic("there are some") }
+fn greatest(numbers: [Int]) -> Int { numbers.max() else panic("there are some") }
+
+pub fn is_in_layer(layer: Layer, x: Int, y: Int) -> Bool {
+  is_inside(layer.outline, x, y) and not layer.holes.any(hole => is_inside(hole, x, y))
+}
+
+// Returns a layer's lines, on a section of this size. A hole takes away any outline that's in it.
+pub fn lines_of(layer: Layer, width: Int, height: Int, line_width: Int) -> List<(Int, Int)> {
+  outline = traced(layer.outline, width, height, line_width)
+    .filter(((x, y)) => not layer.holes.any(hole => is_inside(hole, x, y)))
+  outline + layer.holes.flat_map(hole => traced(hole, width, height, line_width))
+}
+
+// Puts a square pen on each corner, and on each edge at every pixel along its longer direction.
+fn traced(ring: [Point], width: Int, height: Int, line_width: Int) -> List<(Int, Int)> {
+  var stops = ring.map(point => (point.x, point.y))
+  for at, a in ring {
+    b = ring[(at + 1) % ring.size]
+    if (b.x - a.x).abs() >= (b.y - a.y).abs() {
+      stops += stops_between((a.x, a.y), (b.x, b.y), -line_width, width + line_width)
+    } else {
+      stops += stops_between((a.y, a.x), (b.y, b.x), -line_width, height + line_width)
+        .map(((y, x)) => (x, y))
+    }
+  }
+
+  var pixels = List<(Int, Int)>()
+  for (x, y) in stops {
+    (left, top) = (pixel_for(x, width) - line_width / 2, pixel_for(y, height) - line_width / 2)
+    for row in max(top, 0)..min(top + line_width, height) {
+      for column in max(left, 0)..min(left + line_width, width) { pixels.push((column, row)) }
+    }
+  }
+
+  pixels
+}
+
+// Returns where an edge passes the middles of the pixels `first..end`, by its first coordinate.
+fn stops_between(a: (F64, F64), b: (F64, F64), first: Int, end: Int) -> List<(F64, F64)> {
+  (low, high) = if a.0 < b.0 { (a, b) } else { (b, a) }
+  List
+    .filled_by(end - first, at => F64(first + at) + 0.5)
+    .filter(along => low.0 <= along < high.0)
+    .map(along => (along, low.1 + (along - low.0) * (high.1 - low.1) / (high.0 - low.0)))
+}
+
+// A line along the section's far edge is drawn just inside it.
+fn pixel_for(position: F64, size: Int) -> Int {
+  if position == F64(size) { size - 1 } else { position.floor().to_int() else panic("in range") }
+}
+
+// What a section should have before any callout is added.
+pub data Underlay { lines: Bitmap, symbols: Bitmap, bodies: Bitmap }
+
+pub fn Underlay.of(
+  layers: [Layer],
+  fills: [Fill],
+  width: Int,
+  height: Int,
+  line_width: Int,
+) -> Underlay {
+  blank = Bitmap.new(width, height)
+  var underlay = Underlay { lines: blank, symbols: blank, bodies: blank }
+  for at, layer in layers {
+    if fills[at] is :out_of_view { continue }
+    for (x, y) in lines_of(layer, width, height, line_width) { underlay.lines.set(x, y) }
+    for portion, marks in marks_of(fills[at]) {
+      for mark in marks {
+        for (x, y) in pixels_of(layer.mix[portion].symbol, mark) { underlay.symbols.set(x, y) }
+        for (x, y) in body_of(layer.mix[portion].symbol, mark) { underlay.bodies.set(x, y) }
+      }
+    }
+  }
+
+  underlay
+}
