@@ -3,7 +3,7 @@ import ./layer { Layer }
 import ./pebbles { Drawing, draw }
 import ./pictures { plotted }
 import ./plain { box, distance_to_edge, is_inside, ring }
-import ./reading { callouts_of, flaws_in }
+import ./reading { callouts_of, flaws_in, unexcused_flaws }
 import ./region { Point }
 import ./scenes {
   borehole, made_of, random_depths, random_layers, scene_height, scene_width, style_at,
@@ -110,6 +110,13 @@ fn lenses_in_sand(holes: [List<Point>]) -> List<Layer> {
   [host] + List.filled_by(holes.size, at => made_of("Lens {at}", holes[at], Symbol.gravel()))
 }
 
+fn random_lenses(edit rng: random.Rng) -> List<Layer> {
+  lenses_in_sand(List.filled_by(1 + rng.below(12), at => {
+    (x, y) = (10 + at % 4 * 30 + rng.below(4), 10 + at / 4 * 24 + rng.below(4))
+    box(x, y, x + 4 + rng.below(18), y + 4 + rng.below(3))
+  }))
+}
+
 test "a leader bends around the lenses that are below it and beside it" {
   corners = [(20, 20), (60, 20), (20, 60), (60, 60)]
   layers = lenses_in_sand(corners.map(((x, y)) => box(x, y, x + 6, y + 6)))
@@ -151,12 +158,32 @@ test "beds too crowded for clear leaders still get their tags, and are said to b
   expect_legible_tags(drawing, 1)
 }
 
-// Only a crowded callout excuses a flaw, and nothing excuses a tag that isn't whole.
-fn expect_clear_or_crowded(width: Int, height: Int, layers: [Layer], style: Style) {
+// Nothing excuses a tag that isn't whole. Returns how many callouts are crowded.
+fn checked_crowding(width: Int, height: Int, layers: [Layer], style: Style) -> Int {
   drawing = draw(width, height, layers, style)
   expect_legible_tags(drawing, style.text_scale)
-  if callouts_of(drawing).any(callout => callout.is_crowded) { return }
-  expect flaws_in(width, height, layers, style) == []
+  expect unexcused_flaws(drawing, width, height, layers, style) == []
+  callouts_of(drawing).count(callout => callout.is_crowded)
+}
+
+fn expect_clear_or_crowded(width: Int, height: Int, layers: [Layer], style: Style) {
+  _ = checked_crowding(width, height, layers, style)
+}
+
+test "no more callouts are given up as crowded than have been so far" {
+  set_time_limit(120s)
+  var logs = [0, 0, 0], tangles = 0, clusters = 0
+  for seed in 0..90 {
+    var rng = random.new(seed)
+    style = Style { line_width: 1 + seed % 3, gap: 1 + seed / 3 % 3, text_scale: 1 + seed / 9 % 3 }
+    logs[seed % 3] += checked_crowding(60, 300, borehole(60, random_depths(edit rng)), style)
+    tangles += checked_crowding(100, 100, tangled_layers(seed)[..1], style)
+    clusters += checked_crowding(200, 160, random_lenses(edit rng), style)
+  }
+
+  // The logs are counted by the width of their lines. Lower these if the search gets better.
+  expect logs[0] == 0 and logs[1] <= 3 and logs[2] <= 69
+  expect tangles == 0 and clusters <= 106
 }
 
 test "folded sections have room for their callouts" {
@@ -237,10 +264,5 @@ test "in any style, callouts can be followed unless one is said to be crowded" (
 test "the callouts of a cluster of lenses can be followed unless one is crowded" (seed: Int) {
   set_time_limit(120s)
   var rng = random.new(seed)
-  holes = List.filled_by(1 + rng.below(12), at => {
-    (x, y) = (10 + at % 4 * 30 + rng.below(4), 10 + at / 4 * 24 + rng.below(4))
-    box(x, y, x + 4 + rng.below(18), y + 4 + rng.below(3))
-  })
-
-  expect_clear_or_crowded(200, 160, lenses_in_sand(holes), Style {})
+  expect_clear_or_crowded(200, 160, random_lenses(edit rng), Style {})
 }

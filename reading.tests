@@ -10,64 +10,189 @@ import ./sheet { Style }
 // The middle of the pen at one point of a leader, and the way that it was moving.
 data Step { x: Int, y: Int, dx: Int, dy: Int }
 
-// `bodies` has the symbols, near which a leader isn't drawn.
-data Page { picture: Bitmap, bodies: Bitmap, style: Style }
+// `bodies` has the symbols, near which a leader isn't drawn. `added` has the ink that's neither a
+// line nor a symbol.
+data Page { picture: Bitmap, lines: Bitmap, bodies: Bitmap, added: Bitmap, style: Style }
+
+// As much of a callout's leader as a reader could follow from its tag, and what that covers. If the
+// callout is crowded, `areas` has everywhere that its leader may be.
+data Leader { callout: Callout, steps: List<Step>, is_whole: Bool, areas: List<Rect> }
 
 pub fn callouts_of(drawing: Drawing) -> List<Callout> {
   drawing.fills.filter_map(fill => if fill is :callout(callout) { some(callout) } else { none })
 }
 
-// Returns whatever would keep a reader from following each tag to its own dot.
+// Returns whatever would keep a reader from following each tag to its own dot, or make the caller
+// think that they couldn't.
 pub fn flaws_in(width: Int, height: Int, layers: [Layer], style: Style = Style {}) -> List<Text> {
   drawing = pebbles.draw(width, height, layers, style) catch problem { return ["{problem}"] }
+  crowded = callouts_of(drawing).filter(callout => callout.is_crowded)
+  unexcused_flaws(drawing, width, height, layers, style)
+    + crowded.map(callout => "{callout.letters} is crowded")
+}
+
+// A crowded callout is only excused if something is in its way, and only excuses another leader
+// that it comes near.
+pub fn unexcused_flaws(
+  drawing: Drawing,
+  width: Int,
+  height: Int,
+  layers: [Layer],
+  style: Style,
+) -> List<Text> {
   Underlay { lines, symbols, bodies } =
     Underlay.of(layers, drawing.fills, width, height, style.line_width)
+  picture = drawing.section
+  added = plotted(picture.width, picture.height, (x, y) => {
+    picture.get(x, y) and not lines.get(x, y) and not symbols.get(x, y)
+  })
+
+  page = Page { picture, lines, bodies, added, style }
   var flaws = List<Text>()
+  if ink_of(lines).any(((x, y)) => not picture.get(x, y)) { flaws.push("a line is broken") }
+  if ink_of(added).any(((x, y)) => page.is_by_symbol(x, y)) {
+    flaws.push("a callout touches a symbol")
+  }
+
   for at, fill in drawing.fills {
     if fill is :callout(callout) and not is_well_inside(callout, layers[at], width, height, style) {
       flaws.push("{callout.letters}'s dot isn't inside its layer")
     }
   }
 
-  page = Page { picture: drawing.section, bodies, style }
-  if ink_of(lines).any(((x, y)) => not page.picture.get(x, y)) { flaws.push("a line is broken") }
-  added = ink_of(page.picture).filter(((x, y)) => not lines.get(x, y) and not symbols.get(x, y))
-  if added.any(((x, y)) => page.is_by_symbol(x, y)) { flaws.push("a callout touches a symbol") }
+  corner = corner_of(layers, drawing, width, height)
+  leaders = callouts_of(drawing).map(callout => page.leader_of(callout, corner, drawing))
+  for at, leader in leaders {
+    others = leaders[..at] + leaders[at + 1..]
+    flaws += if leader.callout.is_crowded {
+      page.flaws_of_crowded(leader, others, corner)
+    } else {
+      page.flaws_of_clear(leader, others)
+    }
+  }
 
-  callouts = callouts_of(drawing)
-  leaders = callouts.map(callout => page.follow(callout) else [])
-  for at, callout in callouts {
-    name = callout.letters
-    if leaders[at].is_empty() { flaws.push("{name}'s tag doesn't lead to its dot") }
-    if not page.only_crosses(leaders[at], lines) { flaws.push("{name}'s leader runs along a line") }
-    pens = leaders[at].map(step => page.pen_at(step.x, step.y))
-    var others = Bitmap.new(page.picture.width, page.picture.height)
-    for other_at, other in callouts {
-      if other_at == at { continue }
-      if touches(pens, other.tag) { flaws.push("{name}'s leader touches {other.letters}'s tag") }
-      if touches(pens, page.dot_of(other)) or touches([page.dot_of(callout)], page.dot_of(other)) {
+  if leaders.all(leader => leader.is_whole) and page.has_stray_ink(leaders) {
+    flaws.push("there's stray ink")
+  }
+
+  flaws
+}
+
+fn Page.leader_of(self, callout: Callout, corner: (Int, Int), drawing: Drawing) -> Leader {
+  if not callout.is_crowded {
+    (steps, is_whole) = @follow(callout)
+    return Leader { callout, steps, is_whole, areas: @pens_along(steps) }
+  }
+
+  // It goes straight out, under any tags, and then slants to its own.
+  (tag, tags) = (callout.tag, callouts_of(drawing).map(other => other.tag))
+  var areas = List<Rect>()
+  for way in ways_out(callout, corner) {
+    (last, pens) = (way[way.size - 1], @pens_along(way))
+    is_past_layers = if last.dy == 0 { tag.x > last.x } else { tag.y > last.y }
+    if is_past_layers and pens.all(pen => @shows(pen) or tags.any(area => touches([pen], area))) {
+      areas += pens + [around_both(square(last.x, last.y), tag)]
+    }
+  }
+
+  Leader { callout, steps: [], is_whole: not areas.is_empty(), areas }
+}
+
+fn Page.flaws_of_clear(self, leader: Leader, others: [Leader]) -> List<Text> {
+  (name, dot) = (leader.callout.letters, @dot_of(leader.callout))
+  var flaws = List<Text>()
+  if not @only_crosses(leader.steps, @lines) { flaws.push("{name}'s leader runs along a line") }
+
+  var clear = Bitmap.new(@picture.width, @picture.height), crowded = copy clear
+  for Leader { callout: other, areas, .. } in others {
+    if touches(leader.areas, other.tag) {
+      flaws.push("{name}'s leader touches {other.letters}'s tag")
+    }
+
+    if other.is_crowded {
+      for area in areas + [@dot_of(other)] { crowded.fill(area.grown(@style.line_width + 1)) }
+    } else {
+      for area in areas { clear.fill(area) }
+      if touches(leader.areas + [dot], @dot_of(other)) {
         flaws.push("{name} touches {other.letters}'s dot")
       }
-
-      for step in leaders[other_at] { others.fill(page.pen_at(step.x, step.y)) }
-    }
-
-    if not page.only_crosses(leaders[at], others) {
-      flaws.push("{name}'s leader runs along another")
     }
   }
 
-  var explained = Bitmap.new(page.picture.width, page.picture.height)
-  for at, callout in callouts {
-    explained.fill(callout.tag)
-    explained.fill(page.dot_of(callout))
-    for step in leaders[at] {
-      explained.fill(page.pen_at(step.x, step.y).grown(style.line_width))
-    }
-  }
-
-  if added.any(((x, y)) => not explained.get(x, y)) { flaws.push("there's stray ink") }
+  if not @only_crosses(leader.steps, clear) { flaws.push("{name}'s leader runs along another") }
+  is_spoiled = (leader.areas + [leader.callout.tag]).any(area => crowded.has_ink_in(area))
+  if not leader.is_whole and not is_spoiled { flaws.push("{name}'s tag doesn't lead to its dot") }
   flaws
+}
+
+fn Page.flaws_of_crowded(self, leader: Leader, others: [Leader], corner: (Int, Int)) -> List<Text> {
+  callout = leader.callout
+  if not leader.is_whole { return ["{callout.letters} has no leader"] }
+
+  var taken = copy @added
+  for area in leader.areas + [@dot_of(callout)] { taken.clear(area) }
+  for other in others {
+    for area in other.areas + [@dot_of(other.callout), other.callout.tag] { taken.fill(area) }
+  }
+
+  berth = @style.line_width + 1
+  has_way_out = ways_out(callout, corner).any(way => {
+    (@pens_along(way) + [@dot_of(callout)]).all(area => not taken.has_ink_in(area.grown(berth)))
+      and @crosses_lines_squarely(way)
+  })
+
+  if has_way_out {
+    ["{callout.letters} is said to be crowded, and has a way out"]
+  } else {
+    []
+  }
+}
+
+// Says whether a straight way has blank on both sides, but where a line passes from one to the
+// other.
+fn Page.crosses_lines_squarely(self, way: [Step]) -> Bool {
+  @across(way[0]).x >= 0
+    and @across(way[0]).y >= 0
+    and @only_crosses(way, @lines)
+    and way.map(step => @across(step)).split_where(cut => not @lines.has_ink_in(cut)).all(run => {
+      run.is_empty()
+        or run.any(cut => @lines.get(cut.x, cut.y))
+          and run.any(cut => @lines.get(cut.right() - 1, cut.bottom() - 1))
+    })
+}
+
+// Returns the pixel that's just to the right of all the layers in view, and just below them.
+fn corner_of(layers: [Layer], drawing: Drawing, width: Int, height: Int) -> (Int, Int) {
+  var corner = (0, 0)
+  for at, layer in layers {
+    if drawing.fills[at] is :out_of_view { continue }
+    for point in layer.outline + layer.holes.flat_map(hole => hole) {
+      corner.0 = max(corner.0, (point.x + 1.0).to_int_clamped(0, width))
+      corner.1 = max(corner.1, (point.y + 1.0).to_int_clamped(0, height))
+    }
+  }
+
+  corner
+}
+
+// Returns the straight ways from a dot to the right of the layers, and to below them.
+fn ways_out(callout: Callout, corner: (Int, Int)) -> List<List<Step>> {
+  Callout { x, y, .. } = callout
+  [
+    List.filled_by(max(corner.0 - x, 0) + 1, at => Step { x: x + at, y, dx: 1, dy: 0 }),
+    List.filled_by(max(corner.1 - y, 0) + 1, at => Step { x, y: y + at, dx: 0, dy: 1 }),
+  ]
+}
+
+fn Page.has_stray_ink(self, leaders: [Leader]) -> Bool {
+  var stray = copy @added
+  for Leader { callout, areas, .. } in leaders {
+    stray.clear(callout.tag)
+    stray.clear(@dot_of(callout))
+    for area in areas { stray.clear(area.grown(@style.line_width)) }
+  }
+
+  stray.ink_count() > 0
 }
 
 // A dot can only be on its layer's line if no stretch between the lines is longer than a dot
@@ -90,6 +215,11 @@ fn pixels_in(area: Rect) -> List<(Int, Int)> {
   )
 }
 
+fn around_both(a: Rect, b: Rect) -> Rect {
+  (x, y) = (min(a.x, b.x), min(a.y, b.y))
+  Rect { x, y, width: max(a.right(), b.right()) - x, height: max(a.bottom(), b.bottom()) - y }
+}
+
 fn touches(areas: [Rect], other: Rect) -> Bool {
   areas.any(area => area.grown(1).intersection(other) is not none)
 }
@@ -103,6 +233,8 @@ fn Page.pen_at(self, x: Int, y: Int) -> Rect {
   Rect { x: x - width / 2, y: y - width / 2, width, height: width }
 }
 
+fn Page.pens_along(self, steps: [Step]) -> List<Rect> { steps.map(step => @pen_at(step.x, step.y)) }
+
 // Says whether each pixel is ink, or has a reason not to be.
 fn Page.shows(self, area: Rect) -> Bool {
   pixels_in(area).all(((x, y)) => @picture.get(x, y) or @is_by_symbol(x, y))
@@ -112,9 +244,10 @@ fn Page.is_by_symbol(self, x: Int, y: Int) -> Bool {
   @bodies.has_ink_in(square(x, y).grown(@style.gap))
 }
 
-// Returns the way from the tag to its dot, or none unless exactly one line leaves the tag, and that
-// has no forks. A reader goes straight on wherever they can, as at a crossing or a symbol.
-fn Page.follow(self, callout: Callout) -> List<Step>? {
+// Returns the way from the tag, and whether it got to the dot. It only does if exactly one line
+// leaves the tag, and that has no forks. A reader goes straight on wherever they can, as at a
+// crossing or a symbol.
+fn Page.follow(self, callout: Callout) -> (List<Step>, Bool) {
   (area, width) = (callout.tag, Int(@style.line_width))
   (before, after) = (width - width / 2, width / 2)
   var ways = List<Step>()
@@ -130,18 +263,18 @@ fn Page.follow(self, callout: Callout) -> List<Step>? {
 
   var steps = List<Step>()
   while steps.size < 4 * (@picture.width + @picture.height) {
-    [step] = ways.filter(way => @shows(@pen_at(way.x, way.y))) else return none
+    [step] = ways.filter(way => @shows(@pen_at(way.x, way.y))) else break
     steps.push(step)
-    if (step.x, step.y) == (callout.x, callout.y) { return steps }
+    if (step.x, step.y) == (callout.x, callout.y) { return (steps, true) }
 
     // A dot can be so near the top or the left that the pen hangs over the edge.
     is_at_edge = step.x + step.dx < after or step.y + step.dy < after
-    if is_at_edge and touches([square(step.x, step.y)], @dot_of(callout)) { return steps }
+    if is_at_edge and touches([square(step.x, step.y)], @dot_of(callout)) { return (steps, true) }
     ahead = Step { ..step, x: step.x + step.dx, y: step.y + step.dy }
     ways = if @shows(@pen_at(ahead.x, ahead.y)) { [ahead] } else { turns_from(step) }
   }
 
-  none
+  (steps, false)
 }
 
 // Returns the steps that turn by 45 or 90 degrees.
