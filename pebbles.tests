@@ -2,7 +2,11 @@ import random
 import ./drafting { is_in_layer, marks_of, pixels_of }
 import ./pictures { pieces_of }
 import ./plain { between, box, ring }
-import ./scenes { made_of, random_layers, random_mix, scene_height, scene_width, tangled_layers }
+import ./reading { unexcused_flaws }
+import ./scenes {
+  made_of, mosaic_height, mosaic_width, random_mosaic, random_layers, random_mix, scene_height,
+  scene_width, tangled_layers,
+}
 
 // Looks at the finished picture, a pixel at a time. Each symbol has to be all there and inside its
 // layer, with no other ink within the gap.
@@ -39,6 +43,44 @@ test "no symbol is clipped, and none touches anything" (seed: Int, gap: Few, lin
   expect_whole_and_apart(layers, drawing, scene_width, scene_height, gap)
 }
 
+type Gap = Int where 1 <= it <= 8
+
+test "a section of many layers keeps every rule, in any style" (
+  seed: Int,
+  gap: Gap,
+  line_width: Few,
+  text_scale: Few,
+) {
+  set_time_limit(120s)
+  (layers, style) = (random_mosaic(seed), Style { gap, line_width, text_scale })
+  drawing = draw(mosaic_width, mosaic_height, layers, style)
+  expect_whole_and_apart(layers, drawing, mosaic_width, mosaic_height, gap)
+  expect unexcused_flaws(drawing, mosaic_width, mosaic_height, layers, style) == []
+}
+
+test "each of many layers has the symbols that it has alone, in any style" (
+  seed: Int,
+  gap: Gap,
+  line_width: Few,
+  text_scale: Few,
+) {
+  set_time_limit(120s)
+  (layers, style) = (random_mosaic(seed), Style { gap, line_width, text_scale })
+  together = draw(mosaic_width, mosaic_height, layers, style).fills
+  for at, layer in layers {
+    alone = draw(mosaic_width, mosaic_height, [layer], style).fills[0]
+    expect if alone is :callout(_) { together[at] is :callout(_) } else { together[at] == alone }
+  }
+}
+
+test "an overlap is refused, and both layers named, whichever batches they're in" {
+  (first, second) = each((0, 15), (15, 16), (3, 39), (16, 32))
+  var layers =
+    List.filled_by(40, at => made_of("Bed", box(0, at * 20, 40, at * 20 + 20), Symbol.sand()))
+  layers[second].outline = layers[first].outline
+  expect draw(40, 800, layers) fails :overlap(first, second)
+}
+
 test "the picture has the proportions that were asked for, when its pieces are counted" (
   gravel: Few,
   sand: u8,
@@ -66,21 +108,25 @@ test "the picture has the proportions that were asked for, when its pieces are c
 test "editing, removing or reordering layers leaves the others as they were" (
   seed: Int,
   choice: u8,
+  gap: Few,
+  line_width: Few,
+  text_scale: Few,
 ) {
   set_time_limit(120s)
+  style = Style { gap, line_width, text_scale }
   var layers = random_layers(seed), rng = random.new(seed +% 1)
-  var expected = draw(scene_width, scene_height, layers).fills.map(marks_of)
+  var expected = draw(scene_width, scene_height, layers, style).fills.map(marks_of)
   at = choice % layers.size
 
   // Replace the mix, and cut off the layer's left end.
   layers[at].mix = random_mix(edit rng)
   layers[at].outline.retain(point => point.x >= 64.0)
-  edited = draw(scene_width, scene_height, layers).fills.map(marks_of)
+  edited = draw(scene_width, scene_height, layers, style).fills.map(marks_of)
   expect layers.size.all_below(other => other == at or edited[other] == expected[other])
 
   layers.remove(at)
   expected.remove(at)
-  expect draw(scene_width, scene_height, layers.reversed()).fills.map(marks_of)
+  expect draw(scene_width, scene_height, layers.reversed(), style).fills.map(marks_of)
     == expected.reversed()
 }
 

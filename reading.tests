@@ -84,11 +84,12 @@ fn Page.leader_of(self, callout: Callout, corner: (Int, Int), drawing: Drawing) 
     return Leader { callout, steps, is_whole, areas: @pens_along(steps) }
   }
 
-  // It goes straight out, under any tags, and then slants to its own.
+  // It goes straight out, under any tags or along the paper's edge, and then slants to its own tag.
+  paper = Rect { x: 0, y: 0, width: @picture.width, height: @picture.height }
   (tag, tags) = (callout.tag, callouts_of(drawing).map(other => other.tag))
   var areas = List<Rect>()
   for way in ways_out(callout, corner) {
-    (last, pens) = (way[way.size - 1], @pens_along(way))
+    (last, pens) = (way[way.size - 1], @pens_along(way).filter_map(pen => pen.intersection(paper)))
     is_past_layers = if last.dy == 0 { tag.x > last.x } else { tag.y > last.y }
     if is_past_layers and pens.all(pen => @shows(pen) or tags.any(area => touches([pen], area))) {
       areas += pens + [around_both(square(last.x, last.y), tag)]

@@ -77,6 +77,46 @@ pub fn random_layers(seed: Int) -> List<Layer> {
   layers
 }
 
+pub const mosaic_width = 400
+pub const mosaic_height = 300
+
+// Returns 17 to 50 layers in any order, which is more than one batch. They're faulted blocks, some
+// of them thin or upright, and some with a lens. Their names and mixes are often the same.
+pub fn random_mosaic(seed: Int) -> List<Layer> {
+  var rng = random.new(seed), layers = List<Layer>()
+  (columns, count) = (2 + rng.below(4), 17 + rng.below(33))
+  (dip, hade) = (rng.float() * 0.6 - 0.3, rng.float() * 0.6 - 0.3)
+  mixes = List.filled_by(4, _ => random_mix(edit rng))
+  width = mosaic_width / columns
+  var depths = List.filled(columns, 0)
+  while layers.size < count {
+    column = depths.find_min_by(depth => depth) else panic("there are columns")
+    (left, top) = (column * width, depths[column])
+    depths[column] += if rng.chance(0.2) { 3 + rng.below(8) } else { 20 + rng.below(60) }
+    outline = box(left, top, left + width, depths[column])
+    lens = box(left + 10, top + 15, left + 20 + rng.below(50), top + 19 + rng.below(20))
+    holes = if depths[column] - top > 50 and rng.chance(0.5) { [lens] } else { List<List<Point>>() }
+    for at, ring in [outline] + holes {
+      layers.push(Layer {
+        name: "Unit {rng.below(6)}",
+        outline: sheared(ring, dip, hade),
+        holes: if at == 0 { holes.map(hole => sheared(hole, dip, hade)) } else { [] },
+        mix: if rng.chance(0.7) { mixes[rng.below(4)] } else { random_mix(edit rng) },
+        spacing: 4 << rng.below(2),
+        is_upright: rng.chance(0.2),
+        seed: rng.below(3),
+      })
+    }
+  }
+
+  rng.shuffle(edit layers)
+  layers
+}
+
+fn sheared(ring: [Point], dip: F64, hade: F64) -> List<Point> {
+  ring.map(point => Point { x: point.x + point.y * hade, y: point.y + point.x * dip })
+}
+
 fn random_thickness(edit rng: random.Rng) -> F64 {
   match rng.below(5) {
     0 => 0.0
