@@ -6,8 +6,8 @@ import ./plain { box, distance_to_edge, is_inside, ring }
 import ./reading { callouts_of, flaws_in, unexcused_flaws }
 import ./region { Point }
 import ./scenes {
-  borehole, made_of, random_depths, random_layers, scene_height, scene_width, style_at,
-  tangled_layers, warped,
+  borehole, made_of, mosaic_height, mosaic_width, random_depths, random_layers, random_mosaic,
+  scene_height, scene_width, style_at, tangled_layers, warped,
 }
 import ./symbol { Symbol }
 
@@ -146,7 +146,7 @@ test "the dots of narrow dykes are at different depths, so that they don't touch
 }
 
 test "a log has room for as many thin beds as the README says" {
-  (thickness, count) = each((2, 20), (3, 20), (4, 100), (5, 100))
+  (thickness, count) = if each(true, false) { (each(2, 3), each(1..21)) } else { (each(4, 5), 100) }
   depths = [0] + List.filled_by(count + 1, at => 40 + at * thickness) + [80 + count * thickness]
   expect flaws_in(60, 80 + count * thickness, borehole(60, depths)) == []
 }
@@ -182,8 +182,13 @@ test "no more callouts are given up as crowded than have been so far" {
   }
 
   // The logs are counted by the width of their lines. Lower these if the search gets better.
-  expect logs[0] == 0 and logs[1] <= 3 and logs[2] <= 69
-  expect tangles == 0 and clusters <= 106
+  expect logs[0] == 0 and logs[1] <= 3 and logs[2] <= 61
+  expect tangles == 0 and clusters <= 89
+}
+
+test "a place that was held for another dot doesn't make a callout crowded" {
+  style = Style { gap: 6, line_width: 3 }
+  expect_clear_or_crowded(mosaic_width, mosaic_height, random_mosaic(3), style)
 }
 
 test "folded sections have room for their callouts" {

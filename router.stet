@@ -49,6 +49,9 @@ pub data Route {
   leg: Leg,
   tag: Rect? = none,
   is_crowded: Bool = false,
+
+  // It may have crowded out a later callout, so it should go earlier next time.
+  is_over_held_place: Bool = false,
 }
 
 pub fn Route.legs(self) -> List<Leg> { @earlier + [@leg] }
@@ -79,7 +82,7 @@ pub fn find_routes(sheet: Sheet, requests: [Request], style: Style) -> List<Rout
     if attempt == 0 or crowded_count(routes) < crowded_count(best) { best = routes }
     left = crowded_count(best)
     if left == 0 or attempt > 0 and left > most_worth_retrying { break }
-    order.sort_by(at => not routes[at].is_crowded)
+    order.sort_by(at => not (routes[at].is_crowded or routes[at].is_over_held_place))
   }
 
   best
@@ -130,7 +133,9 @@ fn Router.crossable(self, heading: Heading) -> read Bitmap {
 // Chooses the clearest way for a tag like this one, and keeps later ones off it.
 fn Router.add(edit self, anchors: [Anchor], tag: Bitmap) -> Route {
   @held.clear(@place_to_hold(anchors))
-  route = @clearest(anchors, tag) else @last_resort(anchors)
+  route = @clearest(anchors, tag, most_bends)
+    else @over_held_places(anchors, tag)
+    else @last_resort(anchors)
   for leg in route.legs() {
     edit taken = if leg.heading.dx == 0 { @upright } else { @level }
     taken.fill(leg.area(@style))
@@ -147,11 +152,11 @@ fn Router.take_up(edit self, area: Rect) {
 }
 
 // Returns the cheapest of the clear ways that have the fewest bends.
-fn Router.clearest(self, anchors: [Anchor], tag: Bitmap) -> Route? {
+fn Router.clearest(self, anchors: [Anchor], tag: Bitmap, bends: Int) -> Route? {
   var starts = anchors
     .filter(anchor => not @is_taken(@style.dot_at(anchor.x, anchor.y).grown(@style.leeway())))
     .flat_map(anchor => straight_from(anchor))
-  for _ in 0..=most_bends {
+  for _ in 0..=bends {
     // Finding a short way early saves following the others far.
     var priced = starts.map(start => (@cost_so_far(start), start))
     priced.sort_by(((cost, start)) => {
@@ -205,6 +210,15 @@ fn Router.can_bend(self, leg: Leg) -> Bool {
     and not @sheet.bodies.has_ink_in(around.grown(@style.gap))
     and not @sheet.ink.has_ink_in(around)
     and not @is_taken(around)
+}
+
+// A layer whose place is taken may well have another, so that's better than giving up on this one.
+fn Router.over_held_places(edit self, anchors: [Anchor], tag: Bitmap) -> Route? {
+  if not @is_frugal { return none }
+  held = replace(edit @held, Bitmap.new(0, 0))
+  route = @clearest(anchors, tag, bends: 0)
+  @held = held
+  Route { ..try route, is_over_held_place: true }
 }
 
 // If there's no clear way, this goes straight to the margin, past other callouts if it can.
