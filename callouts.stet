@@ -9,6 +9,7 @@ import ./lettering { tag }
 import ./margin { Margin }
 import ./router { Heading, Leg, Request, Route, find_routes }
 import ./sheet { Sheet, Style }
+import ./stamps { halo_reach }
 
 // The dot is at the pixel (x, y), which is in the layer. Its leader may bend on the way to the tag.
 pub data Callout {
@@ -126,7 +127,7 @@ fn finish(take sheet: Sheet, plans: [Plan], style: Style) -> Bitmap {
   }
 
   for Plan { callout, route, tail } in plans {
-    draw_behind(sheet.bodies, style.dot_at(callout.x, callout.y), style.gap, edit section)
+    draw_dot(sheet.bodies, style.dot_at(callout.x, callout.y), style.gap, edit section)
     for leg in route.legs() {
       draw_behind(sheet.bodies, leg.area(style), style.gap, edit section)
     }
@@ -161,4 +162,25 @@ fn draw_behind(bodies: Bitmap, area: Rect, gap: Int, edit section: Bitmap) {
       if not bodies.has_ink_in(pixel.grown(gap)) { section.fill(pixel) }
     }
   }
+}
+
+// A leader keeps out of a square around each pixel of a symbol, whose corners can reach into the
+// next layer and would hide a dot there. So a dot only keeps out of the symbol's halo.
+fn draw_dot(bodies: Bitmap, area: Rect, gap: Int, edit section: Bitmap) {
+  for y in area.y..area.bottom() {
+    for x in area.x..area.right() {
+      if not is_in_halo(bodies, x, y, gap) { section.fill(Rect { x, y, width: 1, height: 1 }) }
+    }
+  }
+}
+
+fn is_in_halo(bodies: Bitmap, x: Int, y: Int, gap: Int) -> Bool {
+  for dy in -gap..=gap {
+    reach = halo_reach(gap, dy)
+    if bodies.has_ink_in(Rect { x: x - reach, y: y + dy, width: 2 * reach + 1, height: 1 }) {
+      return true
+    }
+  }
+
+  false
 }

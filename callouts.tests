@@ -191,6 +191,12 @@ test "a place that was held for another dot doesn't make a callout crowded" {
   expect_clear_or_crowded(mosaic_width, mosaic_height, random_mosaic(3), style)
 }
 
+test "a lens's dot shows, however wide the gaps around the symbols near it" {
+  layers = lenses_in_sand([box(98, 78, 102, 82)])
+  host = Layer { ..layers[0], seed: each(0..20), spacing: 1 }
+  expect flaws_in(200, 160, [host, layers[1]], Style { gap: each(6, 12, 24) }) == []
+}
+
 test "folded sections have room for their callouts" {
   expect flaws_in(scene_width, scene_height, random_layers(each(0..300))) == []
 }

@@ -50,13 +50,21 @@ pub fn unexcused_flaws(
   page = Page { picture, lines, bodies, added, style }
   var flaws = List<Text>()
   if ink_of(lines).any(((x, y)) => not picture.get(x, y)) { flaws.push("a line is broken") }
-  if ink_of(added).any(((x, y)) => page.is_by_symbol(x, y)) {
+  dots = callouts_of(drawing).map(callout => page.dot_of(callout))
+  if ink_of(added)
+      .any(((x, y)) => page.is_by_symbol(x, y) and not dots.any(dot => has_pixel(dot, x, y))) {
     flaws.push("a callout touches a symbol")
   }
 
   for at, fill in drawing.fills {
     if fill is :callout(callout) and not is_well_inside(callout, layers[at], width, height, style) {
       flaws.push("{callout.letters}'s dot isn't inside its layer")
+    }
+  }
+
+  for callout in callouts_of(drawing) {
+    if not page.has_dot(callout) {
+      flaws.push("{callout.letters}'s dot is hidden, or too near a symbol")
     }
   }
 
@@ -216,6 +224,10 @@ fn pixels_in(area: Rect) -> List<(Int, Int)> {
   )
 }
 
+fn has_pixel(area: Rect, x: Int, y: Int) -> Bool {
+  area.x <= x < area.right() and area.y <= y < area.bottom()
+}
+
 fn around_both(a: Rect, b: Rect) -> Rect {
   (x, y) = (min(a.x, b.x), min(a.y, b.y))
   Rect { x, y, width: max(a.right(), b.right()) - x, height: max(a.bottom(), b.bottom()) - y }
@@ -243,6 +255,18 @@ fn Page.shows(self, area: Rect) -> Bool {
 
 fn Page.is_by_symbol(self, x: Int, y: Int) -> Bool {
   @bodies.has_ink_in(square(x, y).grown(@style.gap))
+}
+
+// A dot has its middle, and all else that's on the paper and not within the gap of a symbol.
+fn Page.has_dot(self, callout: Callout) -> Bool {
+  @picture.get(callout.x, callout.y) and pixels_in(@dot_of(callout)).all(((x, y)) => {
+    is_in_gap = pixels_in(square(x, y).grown(@style.gap)).any(((near_x, near_y)) => {
+      @bodies.get(near_x, near_y)
+        and (near_x - x).pow(2) + (near_y - y).pow(2) < (@style.gap + 1).pow(2)
+    })
+
+    if is_in_gap { not @added.get(x, y) } else { x < 0 or y < 0 or @picture.get(x, y) }
+  })
 }
 
 // Returns the way from the tag, and whether it got to the dot. It only does if exactly one line

@@ -100,7 +100,7 @@ fn body_spans(sprite: Sprite) -> List<Span> {
 fn halo(sprite: Sprite, spans: [Span], margin: Int) -> Sprite {
   var ink = Bitmap.new(sprite.ink.width + 2 * margin, sprite.ink.height + 2 * margin)
   for dy in -margin..=margin {
-    reach = ((margin + 1) * (margin + 1) - dy * dy - 1).isqrt()
+    reach = halo_reach(margin, dy)
     for y, span in spans {
       width = span.last - span.first + 1 + 2 * reach
       ink.fill(Rect { x: margin + span.first - reach, y: margin + y + dy, width, height: 1 })
@@ -108,4 +108,9 @@ fn halo(sprite: Sprite, spans: [Span], margin: Int) -> Sprite {
   }
 
   Sprite { ink, center_x: sprite.center_x + margin, center_y: sprite.center_y + margin }
+}
+
+// Returns how far a pixel's halo goes to each side, in the row that's `dy` below it.
+pub fn halo_reach(margin: Int, dy: Int) -> Int {
+  ((margin + 1) * (margin + 1) - dy * dy - 1).isqrt()
 }
