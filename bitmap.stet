@@ -9,6 +9,25 @@ pub data Rect { x: Int, y: Int, width: Int, height: Int }
 pub fn Rect.right(self) -> Int { @x + @width }
 pub fn Rect.bottom(self) -> Int { @y + @height }
 
+// A position, for claims. Those here say what a function does to each pixel, and not to each word.
+internal spec data Pixel { x: Int, y: Int }
+
+// Returns the same pixel, counted from a corner at (x, y).
+internal spec fn Pixel.from(self, x: Int, y: Int) -> Pixel { Pixel { x: @x - x, y: @y - y } }
+
+spec fn Pixel.is_in_word(self, column: Int, y: Int) -> Bool {
+  @y == y and 0 <= @x - 64 * column < 64
+}
+
+// Says that the pixel comes before a word, in reading order.
+spec fn Pixel.is_before(self, column: Int, y: Int) -> Bool {
+  @y < y or @y == y and @x < 64 * column
+}
+
+internal spec fn Rect.has(self, pixel: Pixel) -> Bool {
+  @x <= pixel.x < @x + @width and @y <= pixel.y < @y + @height
+}
+
 internal fn Rect.grown(self, by: Int) -> Rect {
   Rect { x: @x - by, y: @y - by, width: @width + 2 * by, height: @height + 2 * by }
 }
@@ -32,8 +51,63 @@ pub type Bitmap {
   stride: Extent,
   words: List<u64>,
 }
+  claim @stride == (@width + 63) / 64 + 1 and @words.size == @stride * @height
 
 Bitmap is Equal
+
+// Says that a pixel is ink, as `get` does.
+internal spec fn Bitmap.has(self, pixel: Pixel) -> Bool {
+  opaque
+
+  claim if result { @spans(pixel) }
+
+  @spans(pixel) and has_bit(@word(pixel.x / 64, pixel.y), pixel.x % 64)
+}
+
+internal spec fn Bitmap.spans(self, pixel: Pixel) -> Bool {
+  0 <= pixel.x < @width and 0 <= pixel.y < @height
+}
+
+internal spec fn Bitmap.is_sized_like(self, other: Bitmap) -> Bool {
+  @width == other.width and @height == other.height
+}
+
+spec fn Bitmap.word(self, column: Int, y: Int) -> u64 {
+  opaque
+  if 0 <= column < @stride and 0 <= y < @height {
+    @words.get(y * @stride + column) else 0
+  } else {
+    0
+  }
+}
+
+inline fn Bitmap.load(self, column: Int, y: Int) -> u64 {
+  proved require 0 <= column < @stride and 0 <= y < @height
+  claim result == @word(column, y)
+
+  @words[y * @stride + column]
+}
+
+inline fn Bitmap.store(edit self, column: Int, y: Int, word: u64) {
+  proved require 0 <= column < @stride and 0 <= y < @height
+  claim @is_sized_like(old self) and @word(column, y) == word
+  claim every other: Pixel {
+    if (other.x, other.y) != (column, y) {
+      @word(other.x, other.y) == (old self).word(other.x, other.y)
+    }
+  }
+
+  claim every pixel: Pixel {
+    @has(pixel)
+      == if pixel.is_in_word(column, y) {
+        pixel.x < @width and has_bit(word, pixel.x - 64 * column)
+      } else {
+        (old self).has(pixel)
+      }
+  }
+
+  @words[y * @stride + column] = word
+}
 
 // The character at this position, counting from 0, is neither ink nor blank.
 pub data BadArt { row: Int, column: Int }
@@ -46,6 +120,9 @@ BadArt is Shown {
 
 // Returns a blank bitmap.
 pub fn Bitmap.new(width: Extent, height: Extent) -> Bitmap {
+  claim result.width == width and result.height == height
+  claim every pixel: Pixel { not result.has(pixel) }
+
   stride = width.ceil_div(64) + 1
   Bitmap { width, height, stride, words: List.filled(stride * height, u64(0)) }
 }
@@ -114,14 +191,21 @@ pub fn Bitmap.to_pbm(self) -> List<u8> { concat(["P4\n{@width} {@height}\n", @pa
 
 // Says whether a pixel is ink. Everything outside the bitmap is blank.
 pub fn Bitmap.get(self, x: Int, y: Int) -> Bool {
-  0 <= x < @width and 0 <= y < @height and ((@words[y * @stride + (x >> 6)] >> (x & 63)) & 1) == 1
+  claim result == @has(Pixel { x, y })
+
+  0 <= x < @width and 0 <= y < @height and ((@load(x >> 6, y) >> (x & 63)) & 1) == 1
 }
 
 // Inks a pixel.
 pub fn Bitmap.set(edit self, x: Int, y: Int) {
   require 0 <= x < @width, 0 <= y < @height
 
-  @words[y * @stride + (x >> 6)] |= u64(1) << (x & 63)
+  claim @is_sized_like(old self)
+  claim every pixel: Pixel {
+    @has(pixel) == ((old self).has(pixel) or pixel == Pixel { x, y })
+  }
+
+  @put(x >> 6, y, u64(1) << (x & 63), true)
 }
 
 pub fn Bitmap.ink_count(self) -> Int {
@@ -258,21 +342,78 @@ inline fn spill(word: u64, shift: Int) -> u64 {
 }
 
 // Inks the part of the rectangle that's within the bitmap.
-internal fn Bitmap.fill(edit self, area: Rect) { @change(area, (word, bits) => word | bits) }
+internal fn Bitmap.fill(edit self, area: Rect) {
+  claim @is_sized_like(old self)
+  claim every pixel: Pixel {
+    @has(pixel) == ((old self).has(pixel) or area.has(pixel) and @spans(pixel))
+  }
+
+  @change(area, true)
+}
 
 // Blanks the part of the rectangle that's within the bitmap.
-internal fn Bitmap.clear(edit self, area: Rect) { @change(area, (word, bits) => word & ~bits) }
+internal fn Bitmap.clear(edit self, area: Rect) {
+  claim @is_sized_like(old self)
+  claim every pixel: Pixel {
+    @has(pixel) == ((old self).has(pixel) and not area.has(pixel))
+  }
 
-inline fn Bitmap.change(edit self, area: Rect, merge: fn(u64, u64) -> u64) {
+  @change(area, false)
+}
+
+inline fn Bitmap.change(edit self, area: Rect, to_ink: Bool) {
+  claim @is_sized_like(old self)
+  claim every pixel: Pixel {
+    @has(pixel) == if area.has(pixel) and @spans(pixel) { to_ink } else { (old self).has(pixel) }
+  }
+
   left = max(area.x, 0)
   right = min(area.right(), @width)
   if left >= right { return }
   for y in max(area.y, 0)..min(area.bottom(), @height) {
-    for column in left >> 6..=(right - 1) >> 6 {
-      at = y * @stride + column
-      @words[at] = merge(@words[at], span_bits(column, left, right))
+    invariant @is_sized_like(old self)
+    invariant every pixel: Pixel {
+      @has(pixel)
+        == if area.has(pixel) and @spans(pixel) and pixel.y < y {
+          to_ink
+        } else {
+          (old self).has(pixel)
+        }
+    }
+
+    for column in left >> 6..((right - 1) >> 6) + 1 {
+      invariant @is_sized_like(old self)
+      invariant every pixel: Pixel {
+        @has(pixel)
+          == if area.has(pixel) and @spans(pixel) and pixel.is_before(column, y) {
+            to_ink
+          } else {
+            (old self).has(pixel)
+          }
+      }
+
+      @put(column, y, span_bits(column, left, right), to_ink)
     }
   }
+}
+
+// Inks or blanks some of the pixels in a word.
+inline fn Bitmap.put(edit self, column: Int, y: Int, bits: u64, to_ink: Bool) {
+  proved require 0 <= column < @stride and 0 <= y < @height
+  claim @is_sized_like(old self)
+  claim every pixel: Pixel {
+    @has(pixel)
+      == if pixel.is_in_word(column, y)
+          and pixel.x < @width
+          and has_bit(bits, pixel.x - 64 * column) {
+            to_ink
+          } else {
+            (old self).has(pixel)
+          }
+  }
+
+  word = @load(column, y)
+  @store(column, y, if to_ink { word | bits } else { word & ~bits })
 }
 
 // Draws a line just inside each of the bitmap's edges.
@@ -284,12 +425,33 @@ internal fn Bitmap.frame(edit self, thickness: Int) {
 }
 
 internal fn Bitmap.has_ink_in(self, area: Rect) -> Bool {
+  claim result == any pixel: Pixel { area.has(pixel) and @has(pixel) }
+
   left = max(area.x, 0)
   right = min(area.right(), @width)
   if left >= right { return false }
   for y in max(area.y, 0)..min(area.bottom(), @height) {
-    for column in left >> 6..=(right - 1) >> 6 {
-      if (@words[y * @stride + column] & span_bits(column, left, right)) != 0 { return true }
+    invariant every pixel: Pixel {
+      if area.has(pixel) and pixel.y < y { not @has(pixel) }
+    }
+
+    for column in left >> 6..((right - 1) >> 6) + 1 {
+      invariant every pixel: Pixel {
+        if area.has(pixel) and pixel.is_before(column, y) { not @has(pixel) }
+      }
+
+      found = @load(column, y) & span_bits(column, left, right)
+      prove every pixel: Pixel {
+        if pixel.is_in_word(column, y) {
+          has_bit(found, pixel.x - 64 * column) == (area.has(pixel) and @has(pixel))
+        }
+      }
+
+      if found != 0 {
+        spec first = Pixel { x: 64 * column + found.trailing_zeros(), y }
+        prove area.has(first) and @has(first)
+        return true
+      }
     }
   }
 
@@ -298,6 +460,9 @@ internal fn Bitmap.has_ink_in(self, area: Rect) -> Bool {
 
 // Returns the bits of a row's word that are in `left..right`, which has to reach into that word.
 fn span_bits(column: Int, left: Int, right: Int) -> u64 {
+  proved require left < column * 64 + 64 and column * 64 < right
+  claim every k in 0..64 { has_bit(result, k) == (left <= column * 64 + k < right) }
+
   from_left = u64.max_value() <<% max(left - column * 64, 0)
   from_left & (u64.max_value() >> max(column * 64 + 64 - right, 0))
 }
