@@ -52,6 +52,9 @@ pub type Bitmap {
   words: List<u64>,
 }
   claim @stride == (@width + 63) / 64 + 1 and @words.size == @stride * @height
+  claim every pixel: Pixel {
+    if pixel.x >= @width { not has_bit(@word(pixel.x / 64, pixel.y), pixel.x % 64) }
+  }
 
 Bitmap is Equal
 
@@ -81,15 +84,41 @@ spec fn Bitmap.word(self, column: Int, y: Int) -> u64 {
   }
 }
 
+// Says that a word has the 64 pixels that start at (x, y).
+spec fn Bitmap.reads_as(self, word: u64, x: Int, y: Int) -> Bool {
+  every k in 0..64 { has_bit(word, k) == @has(Pixel { x: x + k, y }) }
+}
+
+// Says that a word for this column has no bits past the width.
+spec fn Bitmap.has_room_for(self, word: u64, column: Int) -> Bool {
+  every k in 0..64 {
+    if has_bit(word, k) { 64 * column + k < @width }
+  }
+}
+
+proof fn word_has_pixels(bitmap: Bitmap, column: Int, y: Int) {
+  claim bitmap.reads_as(bitmap.word(column, y), 64 * column, y)
+
+  prove every k in 0..64 {
+    has_bit(bitmap.word(column, y), k) == bitmap.has(Pixel { x: 64 * column + k, y })
+  } by {
+    pixel = Pixel { x: 64 * column + k, y }
+    prove if column >= 0 { pixel.x / 64 == column and pixel.x % 64 == k }
+    unfold bitmap.has(pixel)
+  }
+}
+
 inline fn Bitmap.load(self, column: Int, y: Int) -> u64 {
   proved require 0 <= column < @stride and 0 <= y < @height
-  claim result == @word(column, y)
+  claim result == @word(column, y) and @reads_as(result, 64 * column, y)
 
+  proof word_has_pixels(self, column, y)
   @words[y * @stride + column]
 }
 
 inline fn Bitmap.store(edit self, column: Int, y: Int, word: u64) {
   proved require 0 <= column < @stride and 0 <= y < @height
+  proved require @has_room_for(word, column)
   claim @is_sized_like(old self) and @word(column, y) == word
   claim every other: Pixel {
     if (other.x, other.y) != (column, y) {
@@ -100,7 +129,7 @@ inline fn Bitmap.store(edit self, column: Int, y: Int, word: u64) {
   claim every pixel: Pixel {
     @has(pixel)
       == if pixel.is_in_word(column, y) {
-        pixel.x < @width and has_bit(word, pixel.x - 64 * column)
+        has_bit(word, pixel.x - 64 * column)
       } else {
         (old self).has(pixel)
       }
@@ -179,7 +208,7 @@ pub fn Bitmap.from_packed_rows(width: Extent, height: Extent, bytes: [u8]) -> Bi
   for y in 0..height {
     for at, byte in bytes[y * row_bytes..(y + 1) * row_bytes] {
       pixels = u64(byte.reverse_bits()) << (at % 8 * 8)
-      bitmap.words[y * bitmap.stride + at / 8] |= pixels & span_bits(at / 8, 0, width)
+      bitmap.put(at / 8, y, pixels & span_bits(at / 8, 0, width), true)
     }
   }
 
@@ -215,7 +244,13 @@ pub fn Bitmap.ink_count(self) -> Int {
 }
 
 // Returns a row's words, without the spare one.
-internal fn Bitmap.row(self, y: Int) -> [u64] { @words[y * @stride..(y + 1) * @stride - 1] }
+internal fn Bitmap.row(self, y: Int) -> [u64] {
+  proved require 0 <= y < @height
+  claim result.size == @stride - 1
+  claim every column in 0..result.size { result[column] == @word(column, y) }
+
+  @words[y * @stride..(y + 1) * @stride - 1]
+}
 
 // Returns the 64 pixels of a row that start at x. Everything outside the bitmap is blank.
 internal fn Bitmap.word_at(self, x: Int, y: Int) -> u64 {
@@ -230,9 +265,19 @@ pub fn Bitmap.encloses(self, stamp: Bitmap, x: Int, y: Int) -> Bool {
   0 <= x <= @width - stamp.width and 0 <= y <= @height - stamp.height
 }
 
+// Says that the stamp has ink at a pixel, with its top left corner at (x, y).
+internal spec fn Bitmap.has_at(self, x: Int, y: Int, pixel: Pixel) -> Bool {
+  @has(pixel.from(x, y))
+}
+
 // Says whether the stamp lies within the bitmap, and all of its ink falls on ink.
 internal fn Bitmap.holds(self, stamp: Bitmap, x: Int, y: Int) -> Bool {
-  @encloses(stamp, x, y) and not @any_under(stamp, x, y, (under, ink) => ink & ~under)
+  claim result
+    == (@encloses(stamp, x, y) and every pixel: Pixel {
+      if stamp.has_at(x, y, pixel) { @has(pixel) }
+    })
+
+  @encloses(stamp, x, y) and not @any_under(stamp, x, y, is_ink: false)
 }
 
 // Returns the last blank pixel under the stamp's ink, in reading order.
@@ -253,32 +298,66 @@ internal fn Bitmap.last_blank_under(self, stamp: Bitmap, x: Int, y: Int) -> (Int
 internal fn Bitmap.overlaps(self, stamp: Bitmap, x: Int, y: Int) -> Bool {
   require @encloses(stamp, x, y)
 
-  @any_under(stamp, x, y, (under, ink) => ink & under)
+  claim result == any pixel: Pixel { stamp.has_at(x, y, pixel) and @has(pixel) }
+
+  @any_under(stamp, x, y, is_ink: true)
 }
 
-// Says whether `select` returns any bits, given a word of the stamp and the pixels under it.
-inline fn Bitmap.any_under(
-  self,
-  stamp: Bitmap,
-  x: Int,
-  y: Int,
-  select: fn(u64, u64) -> u64,
-) -> Bool {
-  shift = x & 63
+// Says whether any pixel under the stamp's ink is ink, or else whether any is blank.
+inline fn Bitmap.any_under(self, stamp: Bitmap, x: Int, y: Int, is_ink: Bool) -> Bool {
+  proved require @encloses(stamp, x, y)
+  claim result == any pixel: Pixel { stamp.has_at(x, y, pixel) and @has(pixel) == is_ink }
+
+  (first, shift) = (x >> 6, x & 63)
   for row in 0..stamp.height {
-    start = (y + row) * @stride + (x >> 6)
+    invariant every pixel: Pixel {
+      if stamp.has_at(x, y, pixel) and pixel.y < y + row { @has(pixel) != is_ink }
+    }
+
     for column, ink in stamp.row(row) {
-      under = join_words(@words[start + column], @words[start + column + 1], shift)
-      if select(under, ink) != 0 { return true }
+      invariant every pixel: Pixel {
+        if stamp.has_at(x, y, pixel) and pixel.from(x, y).is_before(column, row) {
+          @has(pixel) != is_ink
+        }
+      }
+
+      under = @straddling(first + column, shift, y + row)
+      found = ink & if is_ink { under } else { ~under }
+      proof word_has_pixels(stamp, column, row)
+      prove every pixel: Pixel {
+        if pixel.from(x, y).is_in_word(column, row) {
+          has_bit(found, pixel.x - x - 64 * column)
+            == (stamp.has_at(x, y, pixel) and @has(pixel) == is_ink)
+        }
+      }
+
+      if found != 0 {
+        spec pixel = Pixel { x: x + 64 * column + found.trailing_zeros(), y: y + row }
+        prove stamp.has_at(x, y, pixel) and @has(pixel) == is_ink
+        return true
+      }
     }
   }
 
   false
 }
 
+// Returns the 64 pixels that start `shift` pixels into a word.
+inline fn Bitmap.straddling(self, column: Int, shift: Int, y: Int) -> u64 {
+  proved require 0 <= column < @stride - 1 and 0 <= shift < 64 and 0 <= y < @height
+  claim @reads_as(result, 64 * column + shift, y)
+
+  join_words(@load(column, y), @load(column + 1, y), shift)
+}
+
 // Returns the 64 pixels that start `shift` pixels into `left`.
 inline fn join_words(left: u64, right: u64, shift: Int) -> u64 {
   require 0 <= shift < 64
+
+  claim every k in 0..64 {
+    has_bit(result, k)
+      == if k + shift < 64 { has_bit(left, k + shift) } else { has_bit(right, k + shift - 64) }
+  }
 
   (left >> shift) | ((right <<% 1) <<% (63 - shift))
 }
@@ -287,18 +366,31 @@ inline fn join_words(left: u64, right: u64, shift: Int) -> u64 {
 pub fn Bitmap.paint(edit self, stamp: Bitmap, x: Int, y: Int) {
   require @encloses(stamp, x, y)
 
-  @combine(stamp, x, y, (under, ink) => under | ink)
+  claim @is_sized_like(old self) and @encloses(stamp, x, y)
+  claim every pixel: Pixel {
+    @has(pixel) == ((old self).has(pixel) or stamp.has_at(x, y, pixel))
+  }
+
+  @combine(stamp, x, y, to_ink: true)
 }
 
 // Blanks the pixels under the stamp's ink.
 internal fn Bitmap.erase(edit self, stamp: Bitmap, x: Int, y: Int) {
   require @encloses(stamp, x, y)
 
-  @combine(stamp, x, y, (under, ink) => under & ~ink)
+  claim @is_sized_like(old self)
+  claim every pixel: Pixel {
+    @has(pixel) == ((old self).has(pixel) and not stamp.has_at(x, y, pixel))
+  }
+
+  @combine(stamp, x, y, to_ink: false)
 }
 
 // Returns a copy with blank space added at the right and the bottom.
 internal fn Bitmap.enlarged(self, width: Extent, height: Extent) -> Bitmap {
+  claim result.width == width and result.height == height
+  claim every pixel: Pixel { result.has(pixel) == @has(pixel) }
+
   var larger = Bitmap.new(width, height)
   larger.paint(self, 0, 0)
   larger
@@ -308,7 +400,7 @@ internal fn Bitmap.enlarged(self, width: Extent, height: Extent) -> Bitmap {
 internal fn Bitmap.inked_columns(self) -> List<Int> {
   var merged = Bitmap.new(@width, 1)
   for y in 0..@height {
-    for column, word in @row(y) { merged.words[column] |= word }
+    for column in 0..@stride - 1 { merged.put(column, 0, @load(column, y), to_ink: true) }
   }
 
   List.filled_by(@width, x => x).filter(x => merged.get(x, 0))
@@ -319,26 +411,64 @@ internal fn Bitmap.inked_rows(self) -> List<Int> {
   List.filled_by(@height, y => y).filter(y => @row(y).any(word => word != 0))
 }
 
-// `merge` has to leave a pixel as it is wherever the stamp is blank.
-inline fn Bitmap.combine(edit self, stamp: Bitmap, x: Int, y: Int, merge: fn(u64, u64) -> u64) {
-  shift = x & 63
+// Inks or blanks the pixels under the stamp's ink.
+inline fn Bitmap.combine(edit self, stamp: Bitmap, x: Int, y: Int, to_ink: Bool) {
+  proved require @encloses(stamp, x, y)
+  claim @is_sized_like(old self)
+  claim every pixel: Pixel {
+    @has(pixel) == if stamp.has_at(x, y, pixel) { to_ink } else { (old self).has(pixel) }
+  }
+
+  (first, shift) = (x >> 6, x & 63)
   for row in 0..stamp.height {
-    var at = (y + row) * @stride + (x >> 6), previous = u64(0)
-    for ink in stamp.row(row) {
-      @words[at] = merge(@words[at], (ink <<% shift) | spill(previous, shift))
-      previous = ink
-      at += 1
+    invariant @is_sized_like(old self)
+    invariant every pixel: Pixel {
+      @has(pixel)
+        == if stamp.has_at(x, y, pixel) and pixel.y < y + row {
+          to_ink
+        } else {
+          (old self).has(pixel)
+        }
     }
 
-    @words[at] = merge(@words[at], spill(previous, shift))
+    var previous = u64(0)
+    for column, ink in stamp.row(row) {
+      invariant @is_sized_like(old self) and previous == stamp.word(column - 1, row)
+      invariant every pixel: Pixel {
+        @has(pixel)
+          == if stamp.has_at(x, y, pixel) and pixel.is_before(first + column, y + row) {
+            to_ink
+          } else {
+            (old self).has(pixel)
+          }
+      }
+
+      proof word_has_pixels(stamp, column - 1, row)
+      proof word_has_pixels(stamp, column, row)
+      bits = moved_right(previous, ink, shift)
+      prove stamp.reads_as(bits, 64 * column - shift, row)
+      @put(first + column, y + row, bits, to_ink)
+      previous = ink
+    }
+
+    last = stamp.stride - 1
+    proof word_has_pixels(stamp, last - 1, row)
+    spilled = moved_right(previous, 0, shift)
+    prove stamp.reads_as(spilled, 64 * last - shift, row)
+    @put(first + last, y + row, spilled, to_ink)
   }
 }
 
-// Returns the pixels that move into the next word, when a word is moved right by `shift` pixels.
-inline fn spill(word: u64, shift: Int) -> u64 {
+// Moves a word right by `shift` pixels, and fills the gap from the word before it.
+inline fn moved_right(previous: u64, word: u64, shift: Int) -> u64 {
   require 0 <= shift < 64
 
-  (word >> 1) >> (63 - shift)
+  claim every k in 0..64 {
+    has_bit(result, k)
+      == if k >= shift { has_bit(word, k - shift) } else { has_bit(previous, k - shift + 64) }
+  }
+
+  (word <<% shift) | ((previous >> 1) >> (63 - shift))
 }
 
 // Inks the part of the rectangle that's within the bitmap.
@@ -400,16 +530,15 @@ inline fn Bitmap.change(edit self, area: Rect, to_ink: Bool) {
 // Inks or blanks some of the pixels in a word.
 inline fn Bitmap.put(edit self, column: Int, y: Int, bits: u64, to_ink: Bool) {
   proved require 0 <= column < @stride and 0 <= y < @height
+  proved require @has_room_for(bits, column)
   claim @is_sized_like(old self)
   claim every pixel: Pixel {
     @has(pixel)
-      == if pixel.is_in_word(column, y)
-          and pixel.x < @width
-          and has_bit(bits, pixel.x - 64 * column) {
-            to_ink
-          } else {
-            (old self).has(pixel)
-          }
+      == if pixel.is_in_word(column, y) and has_bit(bits, pixel.x - 64 * column) {
+        to_ink
+      } else {
+        (old self).has(pixel)
+      }
   }
 
   word = @load(column, y)
@@ -470,35 +599,57 @@ fn span_bits(column: Int, left: Int, right: Int) -> u64 {
 internal fn Bitmap.flip(edit self, x: Int, y: Int) {
   require 0 <= x < @width, 0 <= y < @height
 
-  @words[y * @stride + (x >> 6)] ^= u64(1) << (x & 63)
+  claim @is_sized_like(old self)
+
+  @put(x >> 6, y, u64(1) << (x & 63), to_ink: not @get(x, y))
 }
 
 // Inks exactly the pixels that have an odd amount of ink at or before them in their row. That turns
 // the places where a polygon's edges cross each row into the polygon's inside.
 internal fn Bitmap.fill_between_crossings(edit self) {
+  claim @is_sized_like(old self)
+
   for y in 0..@height {
     var carry = u64(0)
     for column in 0..@stride - 1 {
-      var word = @words[y * @stride + column]
+      var word = @load(column, y)
       if word != 0 {
         for step in 0..6 { word ^= word <<% (1 << step) }
       }
 
       word ^= carry
       carry = 0 -% (word >> 63)
-      @words[y * @stride + column] = word & span_bits(column, 0, @width)
+      @store(column, y, word & span_bits(column, 0, @width))
     }
   }
 }
 
 // Returns the pixels that are ink along with all eight of their neighbors.
 internal fn Bitmap.shrunk(self) -> Bitmap {
+  claim result.is_sized_like(self)
+  claim every pixel: Pixel { result.has(pixel) == @surrounds(pixel) }
+
   var inner = Bitmap.new(@width, @height)
   for y in 1..@height - 1 {
-    var before = u64(0), word = @stacked(y * @stride)
-    for at in y * @stride..(y + 1) * @stride - 1 {
-      after = @stacked(at + 1)
-      inner.words[at] = word & join_words(before, word, 63) & join_words(word, after, 1)
+    invariant inner.is_sized_like(self)
+    invariant every pixel: Pixel { inner.has(pixel) == (pixel.y < y and @surrounds(pixel)) }
+
+    var before = u64(0), word = @stacked(0, y)
+    for column in 0..@stride - 1 {
+      invariant inner.is_sized_like(self)
+        and @is_stacked(before, column - 1, y)
+        and @is_stacked(word, column, y)
+      invariant every pixel: Pixel {
+        inner.has(pixel) == (pixel.is_before(column, y) and @surrounds(pixel))
+      }
+
+      after = @stacked(column + 1, y)
+      kept = word & join_words(before, word, 63) & join_words(word, after, 1)
+      prove every k in 0..64 {
+        has_bit(kept, k) == @surrounds(Pixel { x: 64 * column + k, y })
+      }
+
+      inner.store(column, y, kept)
       (before, word) = (word, after)
     }
   }
@@ -506,7 +657,25 @@ internal fn Bitmap.shrunk(self) -> Bitmap {
   inner
 }
 
+internal spec fn Bitmap.surrounds(self, pixel: Pixel) -> Bool {
+  @has_stack(pixel.x - 1, pixel.y)
+    and @has_stack(pixel.x, pixel.y)
+    and @has_stack(pixel.x + 1, pixel.y)
+}
+
+// Says that a pixel is ink, and so are those above and below it.
+spec fn Bitmap.has_stack(self, x: Int, y: Int) -> Bool {
+  @has(Pixel { x, y: y - 1 }) and @has(Pixel { x, y }) and @has(Pixel { x, y: y + 1 })
+}
+
+spec fn Bitmap.is_stacked(self, word: u64, column: Int, y: Int) -> Bool {
+  every k in 0..64 { has_bit(word, k) == @has_stack(64 * column + k, y) }
+}
+
 // Returns the pixels of a word that have ink above and below them too.
-inline fn Bitmap.stacked(self, at: Int) -> u64 {
-  @words[at - @stride] & @words[at] & @words[at + @stride]
+inline fn Bitmap.stacked(self, column: Int, y: Int) -> u64 {
+  proved require 0 <= column < @stride and 1 <= y < @height - 1
+  claim @is_stacked(result, column, y)
+
+  @load(column, y - 1) & @load(column, y) & @load(column, y + 1)
 }
