@@ -1,7 +1,8 @@
 // The masks that say how much room a symbol needs, made once for each pose that a layer uses.
 
 import ./bedding { Bedding, turn_step }
-import ./bitmap { Bitmap, Rect }
+import ./bitmap { Bitmap, Pixel, Rect }
+import ./clearance { has_offset, is_halo_of, is_near, near_when_moved, wider_halo_will_do }
 import ./symbol { Pose, Sprite, Symbol }
 
 // A symbol is first tried with plenty of room around it, which spreads the symbols evenly.
@@ -19,17 +20,34 @@ pub data Stamp {
   halos: List<Sprite>,
 }
 
+// Says that the stamp shows the symbol in its pose, and that its masks cover what they should.
+internal spec fn Stamp.is_of(self, symbol: Symbol, gap: Int) -> Bool {
+  opaque
+  symbol.sprite_in(@pose) == @ink
+    and (every pixel: Pixel {
+      if @ink.ink.has(pixel) { @body.ink.has(pixel) }
+    })
+    and every halo in @halos { is_halo_of(halo, @ink, gap) }
+}
+
 // `slots` has an entry for each pose, which is its position in `made`.
 pub type Stamps {
   pub readonly symbol: Symbol,
+  pub readonly gap: Int,
   margins: List<Int>,
   slots: List<u32?>,
   pub readonly made: List<Stamp>,
 }
+  claim @gap >= 1 and every margin in @margins { margin >= @gap }
+  claim every stamp in @made { stamp.is_of(@symbol, @gap) }
 
 const turn_count = 180 / turn_step + 1
 
 pub fn Stamps.new(symbol: Symbol, gap: Int, spacing: Int) -> Stamps {
+  require gap >= 1
+
+  claim result.symbol == symbol and result.gap == gap
+
   pose_count = if symbol.kind is :aligned { turn_count * (2 * symbol.max_sag() + 1) } else { 1 }
   margins = Margin.all.map(margin => match margin {
     :roomy => max(spacing * 3 / 4, gap)
@@ -37,11 +55,13 @@ pub fn Stamps.new(symbol: Symbol, gap: Int, spacing: Int) -> Stamps {
     :least => gap
   })
 
-  Stamps { symbol, margins, slots: List.filled(pose_count, none), made: [] }
+  Stamps { symbol, gap, margins, slots: List.filled(pose_count, none), made: [] }
 }
 
 // Returns the position in `made` of the stamp to use at a pixel.
 pub fn Stamps.choose(edit self, bedding: Bedding, x: Int, y: Int) -> Int {
+  claim @symbol == old @symbol and @gap == old @gap
+
   var pose = Pose {}, slot = 0
   if @symbol.kind is :aligned {
     pose = bedding.pose_at(@symbol, x, y)
@@ -66,21 +86,51 @@ pub fn Stamps.roomy_extent(self, bedding: Bedding) -> Rect {
 }
 
 fn make_stamp(symbol: Symbol, pose: Pose, margins: [Int]) -> Stamp {
-  ink = symbol.posed(pose)
+  proved require every margin in margins { margin >= 0 }
+  claim every gap: Size {
+    if every margin in margins { margin >= gap } { result.is_of(symbol, gap) }
+  }
+
+  ink = symbol.sprite_in(pose) else panic("a pose's sag is clamped")
   spans = body_spans(ink)
   halos = margins.map(margin => halo(ink, spans, margin))
+  prove every at in 0..margins.size {
+    every gap in 0..=margins[at] { is_halo_of(halos[at], ink, gap) }
+  } by {
+    wider_halo_will_do(halos[at], ink, margins[at])
+  }
+
   Stamp { pose, ink, body: halo(ink, spans, 0), halos }
 }
 
 // The first and the last pixel of the body in one row.
 data Span { first: Int, last: Int }
 
+spec fn spans_cover(spans: [Span], ink: Bitmap) -> Bool {
+  every pixel: Pixel {
+    if ink.has(pixel) and pixel.y < spans.size {
+      spans[pixel.y].first <= pixel.x <= spans[pixel.y].last
+    }
+  }
+}
+
 fn body_spans(sprite: Sprite) -> List<Span> {
+  claim result.size == sprite.ink.height and spans_cover(result, sprite.ink)
+
   var spans = List<Span>(), span = Span { first: sprite.center_x, last: sprite.center_x }
   for y in 0..sprite.ink.height {
+    invariant spans.size == y and spans_cover(spans, sprite.ink)
+
     // A blank row, as in the middle of "=", is as wide as the row above it.
     var is_first = true
     for x in 0..sprite.ink.width {
+      invariant is_first or span.first < x
+      invariant every pixel: Pixel {
+        if sprite.ink.has(pixel) and pixel.y == y and pixel.x < x {
+          not is_first and span.first <= pixel.x <= span.last
+        }
+      }
+
       if not sprite.ink.get(x, y) { continue }
       span = Span { first: if is_first { x } else { span.first }, last: x }
       is_first = false
@@ -98,19 +148,67 @@ fn body_spans(sprite: Sprite) -> List<Span> {
 
 // Returns the pixels that are less than `margin` + 1 from the body, center to center.
 fn halo(sprite: Sprite, spans: [Span], margin: Int) -> Sprite {
+  proved require margin >= 0 and spans.size == sprite.ink.height and spans_cover(spans, sprite.ink)
+  claim is_halo_of(result, sprite, margin)
+  claim if margin == 0 {
+    every pixel: Pixel {
+      if sprite.ink.has(pixel) { result.ink.has(pixel) }
+    }
+  }
+
   var ink = Bitmap.new(sprite.ink.width + 2 * margin, sprite.ink.height + 2 * margin)
-  for dy in -margin..=margin {
+  spec blank = ink
+  for dy in -margin..margin + 1 {
+    invariant ink.is_sized_like(blank)
+    invariant every own: Pixel {
+      every pixel: Pixel {
+        if sprite.ink.has(own) and is_near(own, pixel, margin) and pixel.y - own.y < dy {
+          ink.has_at(-margin, -margin, pixel)
+        }
+      }
+    }
+
     reach = halo_reach(margin, dy)
     for y, span in spans {
+      invariant ink.is_sized_like(blank)
+      invariant every own: Pixel {
+        every pixel: Pixel {
+          if sprite.ink.has(own)
+              and is_near(own, pixel, margin)
+              and (pixel.y - own.y < dy or pixel.y - own.y == dy and own.y < y) {
+            ink.has_at(-margin, -margin, pixel)
+          }
+        }
+      }
+
       width = span.last - span.first + 1 + 2 * reach
       ink.fill(Rect { x: margin + span.first - reach, y: margin + y + dy, width, height: 1 })
     }
   }
 
-  Sprite { ink, center_x: sprite.center_x + margin, center_y: sprite.center_y + margin }
+  grown = Sprite { ink, center_x: sprite.center_x + margin, center_y: sprite.center_y + margin }
+  prove every own: Pixel {
+    every pixel: Pixel {
+      if has_offset(sprite, own) and is_near(own, pixel, margin) { has_offset(grown, pixel) }
+    }
+  } by {
+    near_when_moved(own, pixel, -sprite.center_x, -sprite.center_y, margin)
+  }
+
+  prove every pixel: Pixel {
+    if sprite.ink.has(pixel) { is_near(pixel, pixel, margin) }
+  }
+
+  grown
 }
 
 // Returns how far a pixel's halo goes to each side, in the row that's `dy` below it.
 pub fn halo_reach(margin: Int, dy: Int) -> Int {
+  claim every a: Pixel {
+    every b: Pixel {
+      if is_near(a, b, margin) and b.y - a.y == dy { -result <= b.x - a.x <= result }
+    }
+  }
+
   ((margin + 1) * (margin + 1) - dy * dy - 1).isqrt()
 }

@@ -59,6 +59,11 @@ pub fn Symbol.posed(self, pose: Pose) -> Sprite {
   Sprite { ink, center_x: -corner.0, center_y: -corner.1 }
 }
 
+// This is `posed`, in a form that a claim can use for any pose.
+internal fn Symbol.sprite_in(self, pose: Pose) -> Sprite? {
+  if -@max_sag() <= pose.sag <= @max_sag() { @posed(pose) } else { none }
+}
+
 type Pixel = (Int, Int)
 
 // Maps a symbol's pixels to their offsets from its center in some pose.
