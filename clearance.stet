@@ -1,6 +1,6 @@
 // What it means for a symbol to be whole and to touch nothing, in the words that the claims use.
 
-import ./bitmap { Pixel }
+import ./bitmap { Bitmap, Pixel }
 import ./symbol { Sprite }
 
 // Says that two pixels are less than `gap` + 1 apart, center to center. With any gap, that includes
@@ -27,6 +27,83 @@ internal spec fn is_halo_of(halo: Sprite, sprite: Sprite, gap: Int) -> Bool {
     every pixel: Pixel {
       if has_offset(sprite, own) and is_near(own, pixel, gap) { has_offset(halo, pixel) }
     }
+  }
+}
+
+// A sprite with its center at (x, y).
+internal spec data Figure { sprite: Sprite?, x: Int, y: Int }
+
+internal spec fn Figure.has(self, pixel: Pixel) -> Bool {
+  @sprite is some(sprite) and has_offset(sprite, pixel.from(@x, @y))
+}
+
+// Returns the same figure, counted from a corner at (x, y).
+internal spec fn Figure.from(self, x: Int, y: Int) -> Figure {
+  Figure { ..self, x: @x - x, y: @y - y }
+}
+
+// Says that a pixel is in the figure, or within the gap of it.
+internal spec fn Figure.reaches(self, pixel: Pixel, gap: Int) -> Bool {
+  opaque
+
+  claim if gap >= 0 and @has(pixel) { result }
+
+  any own: Pixel { @has(own) and is_near(own, pixel, gap) }
+}
+
+// Says that the picture has all of the figure, and no other ink within the gap.
+internal spec fn Figure.is_clear_in(self, picture: Bitmap, gap: Int) -> Bool {
+  @sprite is not none and every pixel: Pixel {
+    if @reaches(pixel, gap) { picture.has(pixel) == @has(pixel) }
+  }
+}
+
+// Says that the figure and its gap are all on the ink of a mask.
+internal spec fn Figure.is_within(self, mask: Bitmap, gap: Int) -> Bool {
+  every pixel: Pixel {
+    if @reaches(pixel, gap) { mask.has(pixel) }
+  }
+}
+
+// Says that no pixel of the other figure is in this one, or within the gap of it.
+internal spec fn Figure.is_apart_from(self, other: Figure, gap: Int) -> Bool {
+  opaque
+  every pixel: Pixel {
+    if other.has(pixel) { not @reaches(pixel, gap) }
+  }
+}
+
+internal proof fn apart_both_ways(a: Figure, b: Figure, gap: Int) {
+  require a.is_apart_from(b, gap)
+  claim b.is_apart_from(a, gap)
+
+  prove every one: Pixel {
+    every other: Pixel { is_near(one, other, gap) == is_near(other, one, gap) }
+  } by {
+    near_both_ways(one, other, gap)
+  }
+}
+
+proof fn near_both_ways(a: Pixel, b: Pixel, gap: Int) {
+  claim is_near(a, b, gap) == is_near(b, a, gap)
+}
+
+internal proof fn halo_has_reach(halo: Sprite, sprite: Sprite, x: Int, y: Int, gap: Int) {
+  require is_halo_of(halo, sprite, gap)
+  claim every pixel: Pixel {
+    if Figure { sprite, x, y }.reaches(pixel, gap) {
+      halo.ink.has_at(x - halo.center_x, y - halo.center_y, pixel)
+    }
+  }
+
+  prove every own: Pixel {
+    every pixel: Pixel {
+      if Figure { sprite, x, y }.has(own) and is_near(own, pixel, gap) {
+        has_offset(halo, pixel.from(x, y))
+      }
+    }
+  } by {
+    near_when_moved(own, pixel, x, y, gap)
   }
 }
 

@@ -2,33 +2,144 @@
 
 import random
 import ./bedding { Bedding }
-import ./bitmap { Bitmap, Rect }
+import ./bitmap { Bitmap, Pixel, Rect }
+import ./clearance { Figure, apart_both_ways, halo_has_reach }
 import ./stamps { Margin, Stamps }
-import ./symbol { Pose }
+import ./symbol { Pose, Symbol }
 
 // One symbol in the picture. (x, y) is the pixel that its sprite's center is on.
 pub data Mark { x: Int, y: Int, pose: Pose }
 
+internal spec fn Mark.figure(self, symbol: Symbol) -> Figure {
+  Figure { sprite: symbol.sprite_in(@pose), x: @x, y: @y }
+}
+
 // A layer that's being filled. `free` has the pixels of its room that no symbol's body covers.
 pub data Ground { free: Bitmap, ink: Bitmap, bedding: read Bedding, rng: random.Rng }
 
+// The two masks of a Ground at one moment.
+internal spec data Masks { free: Bitmap, ink: Bitmap }
+
+internal spec fn Ground.masks(self) -> Masks { Masks { free: @free, ink: @ink } }
+
+// Says that none of the ink is on free ground.
+internal spec fn Masks.are_sound(self) -> Bool {
+  @free.is_sized_like(@ink) and every pixel: Pixel { not (@ink.has(pixel) and @free.has(pixel)) }
+}
+
+// Says that these masks are the earlier ones with the marks added. Each mark's gap was all free
+// ground, and it has no other mark in it.
+internal spec fn Masks.added(
+  self,
+  marks: [Mark],
+  symbol: Symbol,
+  gap: Int,
+  earlier: Masks,
+) -> Bool {
+  opaque
+
+  claim if result { @are_sound() }
+
+  @are_sound()
+    and @free.is_sized_like(earlier.free)
+    and (every pixel: Pixel {
+      if @free.has(pixel) { earlier.free.has(pixel) }
+    })
+    and (every pixel: Pixel {
+      @ink.has(pixel)
+        == (earlier.ink.has(pixel) or any mark in marks { mark.figure(symbol).has(pixel) })
+    })
+    and (every mark in marks {
+      mark.figure(symbol).sprite is not none and mark.figure(symbol).is_within(earlier.free, gap)
+    })
+    and every i in 0..marks.size {
+      every j in 0..marks.size {
+        if i != j {
+          marks[i].figure(symbol).is_apart_from(marks[j].figure(symbol), gap)
+        }
+      }
+    }
+}
+
+internal proof fn nothing_added(masks: Masks, symbol: Symbol, gap: Int) {
+  require masks.are_sound()
+  claim masks.added([], symbol, gap, masks)
+}
+
+// A figure that's drawn already is apart from one whose gap is all free.
+internal proof fn drawn_is_apart_from_free(drawn: Figure, next: Figure, masks: Masks, gap: Int) {
+  require masks.are_sound(), next.is_within(masks.free, gap)
+  require every pixel: Pixel {
+    if drawn.has(pixel) { masks.ink.has(pixel) }
+  }
+
+  claim drawn.is_apart_from(next, gap) and next.is_apart_from(drawn, gap)
+
+  apart_both_ways(next, drawn, gap)
+}
+
+proof fn more_added(
+  start: Masks,
+  first: [Mark],
+  middle: Masks,
+  second: [Mark],
+  end: Masks,
+  symbol: Symbol,
+  gap: Int,
+) {
+  require middle.added(first, symbol, gap, start), end.added(second, symbol, gap, middle)
+  claim end.added(first + second, symbol, gap, start)
+
+  unfold middle.added(first, symbol, gap, start)
+  unfold end.added(second, symbol, gap, middle)
+  prove every a in first {
+    every b in second {
+      a.figure(symbol).is_apart_from(b.figure(symbol), gap)
+        and b.figure(symbol).is_apart_from(a.figure(symbol), gap)
+    }
+  } by {
+    drawn_is_apart_from_free(a.figure(symbol), b.figure(symbol), middle, gap)
+  }
+
+  unfold end.added(first + second, symbol, gap, start)
+}
+
 pub fn Ground.new(room: Bitmap, bedding: Bedding, seed: Int) -> Ground {
+  claim result.masks().are_sound() and result.free == room
+  claim every pixel: Pixel { not result.ink.has(pixel) }
+
   Ground { free: room, ink: Bitmap.new(room.width, room.height), bedding, rng: random.new(seed) }
 }
 
 // Draws `count` of a symbol, or fewer if there's no place left for another.
 pub fn Ground.place(edit self, edit stamps: Stamps, count: Int) -> List<Mark> {
+  proved require @masks().are_sound()
+  claim stamps.symbol == old stamps.symbol and stamps.gap == old stamps.gap
+  claim @masks().added(result, stamps.symbol, stamps.gap, (old self).masks())
+
   var marks = List<Mark>()
   marks.reserve(count)
+  proof nothing_added(@masks(), stamps.symbol, stamps.gap)
 
   // Guessing is quick and looks best, so it goes on for as long as it finds most of the places.
   while marks.size < count {
+    invariant @masks().added(marks, stamps.symbol, stamps.gap, (old self).masks())
+
     missing = count - marks.size
-    @guess(edit stamps, missing, edit marks)
+    spec before = @masks()
+    found = @guess(edit stamps, missing)
+    proof more_added((old self).masks(), marks, before, found, @masks(), stamps.symbol, stamps.gap)
+    marks += found
     if (count - marks.size) * 2 > missing { break }
   }
 
-  if marks.size < count { @search(edit stamps, count, edit marks) }
+  if marks.size < count {
+    spec before = @masks()
+    found = @search(edit stamps, count - marks.size)
+    proof more_added((old self).masks(), marks, before, found, @masks(), stamps.symbol, stamps.gap)
+    marks += found
+  }
+
   marks
 }
 
@@ -40,22 +151,42 @@ table tries(margin: Margin) -> Int {
 }
 
 // Splits the free ground into `count` cells of equal area, and tries to put one symbol in each.
-fn Ground.guess(edit self, edit stamps: Stamps, count: Int, edit marks: List<Mark>) {
+fn Ground.guess(edit self, edit stamps: Stamps, count: Int) -> List<Mark> {
+  proved require @masks().are_sound()
+  claim stamps.symbol == old stamps.symbol and stamps.gap == old stamps.gap
+  claim @masks().added(result, stamps.symbol, stamps.gap, (old self).masks())
+
   // Cells have the shape of the symbol's halo, since long marks in square cells gather in stacks.
   halo = stamps.roomy_extent(@bedding)
   cell_area = @free.ink_count() / count
   cell_height = (cell_area * halo.height / halo.width).isqrt()
   side = max(min(cell_height, cell_area.isqrt()) / 2, 1)
   squares = @sample_squares(side, max(cell_height / side, 1))
-  var start = 0
-  for cell in 1..=count {
+  var marks = List<Mark>(), start = 0
+  marks.reserve(count)
+  proof nothing_added(@masks(), stamps.symbol, stamps.gap)
+  for cell in 1..count + 1 {
+    invariant @masks().added(marks, stamps.symbol, stamps.gap, (old self).masks())
+
+    spec before = @masks()
     end = squares.size.mul_div(cell, count, :floor) else panic("it's at most the size")
     if start < end and @guess_in(edit stamps, squares[start..end], side) is some(mark) {
+      proof more_added(
+        (old self).masks(),
+        marks,
+        before,
+        [mark],
+        @masks(),
+        stamps.symbol,
+        stamps.gap,
+      )
       marks.push(mark)
     }
 
     start = end
   }
+
+  marks
 }
 
 // A top left corner.
@@ -89,6 +220,14 @@ fn Ground.sample_squares(edit self, side: Int, band_rows: Int) -> List<Corner> {
 inline fn pick(bits: u64, limit: Int) -> Int { (Int(bits & 0xf_ffff) * limit) >> 20 }
 
 fn Ground.guess_in(edit self, edit stamps: Stamps, squares: [Corner], side: Int) -> Mark? {
+  proved require @masks().are_sound()
+  claim stamps.symbol == old stamps.symbol and stamps.gap == old stamps.gap
+  claim if result is some(mark) {
+    @masks().added([mark], stamps.symbol, stamps.gap, (old self).masks())
+  } else {
+    @masks() == (old self).masks()
+  }
+
   for margin in Margin.all {
     for _ in 0..tries(margin) {
       bits = @rng.next()
@@ -103,11 +242,21 @@ fn Ground.guess_in(edit self, edit stamps: Stamps, squares: [Corner], side: Int)
 
 // Draws the symbol at a pixel, if it has this margin there. Nothing else draws a symbol.
 fn Ground.try_at(edit self, edit stamps: Stamps, x: Int, y: Int, margin: Margin) -> Mark? {
+  proved require @masks().are_sound()
+  claim stamps.symbol == old stamps.symbol and stamps.gap == old stamps.gap
+  claim if result is some(mark) {
+    @masks().added([mark], stamps.symbol, stamps.gap, (old self).masks())
+  } else {
+    @masks() == (old self).masks()
+  }
+
   chosen = stamps.choose(@bedding, x, y)
   stamp = stamps.made[chosen]
   halo = stamp.halos[Int(margin)]
   if not @free.holds(halo.ink, x - halo.center_x, y - halo.center_y) { return none }
 
+  proof unfold stamp.is_of(stamps.symbol, stamps.gap)
+  proof halo_has_reach(halo, stamp.ink, x, y, stamps.gap)
   (left, top) = (x - stamp.ink.center_x, y - stamp.ink.center_y)
   @free.erase(stamp.body.ink, left, top)
   @ink.paint(stamp.ink.ink, left, top)
@@ -117,9 +266,13 @@ fn Ground.try_at(edit self, edit stamps: Stamps, x: Int, y: Int, margin: Margin)
 // A tile is one word wide.
 const tile_height = 16
 
-// Tries every free pixel, until there are `count` marks. Tiles take turns in a random order, so
+// Tries every free pixel, until it has drawn `count` marks. Tiles take turns in a random order, so
 // that the symbols don't gather at one end.
-fn Ground.search(edit self, edit stamps: Stamps, count: Int, edit marks: List<Mark>) {
+fn Ground.search(edit self, edit stamps: Stamps, count: Int) -> List<Mark> {
+  proved require @masks().are_sound()
+  claim stamps.symbol == old stamps.symbol and stamps.gap == old stamps.gap
+  claim @masks().added(result, stamps.symbol, stamps.gap, (old self).masks())
+
   var tiles = List<Corner>()
   for y in 0..@free.height by tile_height {
     for x in 0..@free.width by 64 {
@@ -130,20 +283,46 @@ fn Ground.search(edit self, edit stamps: Stamps, count: Int, edit marks: List<Ma
   }
 
   @rng.shuffle(edit tiles)
+  var marks = List<Mark>()
+  proof nothing_added(@masks(), stamps.symbol, stamps.gap)
   while not tiles.is_empty() {
+    invariant @masks().added(marks, stamps.symbol, stamps.gap, (old self).masks())
+
     var unfinished = List<Corner>()
     for tile in tiles {
+      invariant @masks().added(marks, stamps.symbol, stamps.gap, (old self).masks())
+
+      spec before = @masks()
       mark = @search_in(edit stamps, tile) else continue
+      proof more_added(
+        (old self).masks(),
+        marks,
+        before,
+        [mark],
+        @masks(),
+        stamps.symbol,
+        stamps.gap,
+      )
       marks.push(mark)
-      if marks.size == count { return }
+      if marks.size == count { return marks }
       unfinished.push(tile)
     }
 
     tiles = unfinished
   }
+
+  marks
 }
 
 fn Ground.search_in(edit self, edit stamps: Stamps, tile: Corner) -> Mark? {
+  proved require @masks().are_sound()
+  claim stamps.symbol == old stamps.symbol and stamps.gap == old stamps.gap
+  claim if result is some(mark) {
+    @masks().added([mark], stamps.symbol, stamps.gap, (old self).masks())
+  } else {
+    @masks() == (old self).masks()
+  }
+
   // A pixel that's in the way at one place is usually in the way at the next, and is far quicker to
   // test than a whole halo.
   var obstacle: (Int, Int)? = none
