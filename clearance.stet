@@ -73,6 +73,32 @@ internal spec fn Figure.is_apart_from(self, other: Figure, gap: Int) -> Bool {
   }
 }
 
+internal proof fn reach_when_moved(figure: Figure, x: Int, y: Int, gap: Int) {
+  claim every pixel: Pixel { figure.from(x, y).has(pixel.from(x, y)) == figure.has(pixel) }
+  claim every pixel: Pixel {
+    if figure.reaches(pixel, gap) { figure.from(x, y).reaches(pixel.from(x, y), gap) }
+  }
+
+  prove every own: Pixel {
+    every pixel: Pixel {
+      if figure.has(own) and is_near(own, pixel, gap) {
+        figure.from(x, y).reaches(pixel.from(x, y), gap)
+      }
+    }
+  } by {
+    near_when_moved(own, pixel, x, y, gap)
+    prove figure.from(x, y).has(own.from(x, y)) == figure.has(own)
+  }
+}
+
+internal proof fn apart_when_moved(a: Figure, b: Figure, x: Int, y: Int, gap: Int) {
+  require a.from(x, y).is_apart_from(b.from(x, y), gap)
+  claim a.is_apart_from(b, gap)
+
+  reach_when_moved(a, x, y, gap)
+  reach_when_moved(b, x, y, gap)
+}
+
 internal proof fn apart_both_ways(a: Figure, b: Figure, gap: Int) {
   require a.is_apart_from(b, gap)
   claim b.is_apart_from(a, gap)

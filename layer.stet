@@ -1,8 +1,11 @@
 // A layer as the caller describes it, and its pattern, which depends on no other layer.
 
+part proofs/layer
+
 import ./bedding { Bedding }
-import ./bitmap { Bitmap, Rect }
-import ./ground { Ground, Mark }
+import ./bitmap { Bitmap, Pixel, Rect }
+import ./clearance { Figure, apart_when_moved, reach_when_moved }
+import ./ground { Ground, Mark, Masks, drawn_is_apart_from_free }
 import ./region { Point, Region }
 import ./shares { apportion, are_in_proportion, sum_of }
 import ./stamps { Stamps }
@@ -45,11 +48,49 @@ pub spec fn follows_mix(marks: [List<Mark>], layer: Layer) -> Bool {
   counts.sum() > 0 and are_in_proportion(counts, layer.shares())
 }
 
+// Says that no two of a layer's marks are within the gap of each other.
+internal spec fn are_apart(marks: [List<Mark>], mix: [Portion], gap: Int) -> Bool {
+  opaque
+  marks.size == mix.size and every portion, list in marks {
+    every at, mark in list {
+      every other_portion, other_list in marks {
+        every other_at, other in other_list {
+          (portion == other_portion and at == other_at)
+            or mark.figure(mix[portion].symbol)
+              .is_apart_from(other.figure(mix[other_portion].symbol), gap)
+        }
+      }
+    }
+  }
+}
+
+// Says that each mark and its gap are in the room, where the ink is that mark's and no other.
+internal spec fn Pattern.is_drawn(
+  self,
+  mix: [Portion],
+  room: Bitmap,
+  window: Rect,
+  gap: Int,
+) -> Bool {
+  are_apart(@marks, mix, gap)
+    and (every pixel: Pixel {
+      if @ink.has(pixel) { @bodies.has(pixel) and room.has(pixel) }
+    })
+    and @marks.size == mix.size
+    and every portion, list in @marks {
+      every mark in list {
+        figure = mark.figure(mix[portion].symbol).from(window.x, window.y)
+        figure.is_clear_in(@ink, gap) and figure.is_within(room, gap)
+      }
+    }
+}
+
 // Returns none if the layer is too thin for its symbols.
 internal fn Layer.pattern(self, region: Region, room: Bitmap, gap: Length) -> Pattern? {
   require @mix.any(portion => portion.share > 0)
 
   claim if result is some(pattern) { follows_mix(pattern.marks, self) }
+  claim if result is some(pattern) { pattern.is_drawn(@mix, room, region.window, gap) }
 
   // Finding the bedding would be wasted on a layer that has no marks to turn.
   bedding = if @mix.any(portion => portion.symbol.kind is :aligned) {
@@ -64,20 +105,29 @@ internal fn Layer.pattern(self, region: Region, room: Bitmap, gap: Length) -> Pa
   wanted = @symbols_wanted(region.inside.ink_count(), gap)
   var total = wanted
   loop {
-    invariant total > 0
+    invariant total > 0 and are_stamps_of(stamps, @mix, gap)
 
     counts = apportion(total, shares)
     var ground = Ground.new(room, bedding, @seed)
     var marks = List.filled(counts.size, List<Mark>()), last = 0
+    proof nothing_laid_out(marks, @mix, ground.masks(), room, gap)
     for at in order {
+      invariant are_stamps_of(stamps, @mix, gap)
+        and is_laid_out(marks, @mix, ground.masks(), room, gap)
+
       last = at
-      marks[at] = ground.place(edit stamps[at], counts[at])
+      spec before = ground.masks()
+      placed = ground.place(edit stamps[at], counts[at])
+      proof more_laid_out(marks, @mix, before, at, placed, ground.masks(), room, gap)
+      marks[at] = placed
       if marks[at].size < counts[at] { break }
     }
 
     // Symbols can crowd each other out of a layer of any thickness, so each is judged by itself.
     if total == wanted {
       for at in order {
+        invariant are_stamps_of(stamps, @mix, gap)
+
         least = fewest_that_will_do(counts[at], shares[at])
         if marks[at].size >= least { continue }
         var empty = Ground.new(room, bedding, @seed)
@@ -88,7 +138,9 @@ internal fn Layer.pattern(self, region: Region, room: Bitmap, gap: Length) -> Pa
     if marks.map(list => list.size) == counts {
       var bodies = copy room
       bodies.erase(ground.free, 0, 0)
-      return Pattern { marks: moved(marks, region.window), ink: take ground.ink, bodies }
+      shown = moved(marks, region.window)
+      proof laid_out_when_moved(marks, shown, @mix, ground.masks(), room, region.window, gap)
+      return Pattern { marks: shown, ink: take ground.ink, bodies }
     }
 
     // Start again with a little less than the last symbol had room for. It may have been crowded
@@ -144,6 +196,7 @@ fn Layer.hardest_first(self) -> List<Int> {
 
 fn moved(marks: [List<Mark>], window: Rect) -> List<List<Mark>> {
   claim result.map(list => list.size) == marks.map(list => list.size)
+  claim are_moved(result, marks, window)
 
   marks.map(list => list.map(mark => Mark { ..mark, x: mark.x + window.x, y: mark.y + window.y }))
 }
