@@ -1,6 +1,6 @@
 // Rasterizes a layer's polygon.
 
-import ./bitmap { Bitmap, Rect }
+import ./bitmap { Bitmap, Pixel, Rect }
 
 // A position in pixels from the section's top left corner. Pixel (0, 0) has its center at (0.5,
 // 0.5).
@@ -21,8 +21,17 @@ pub data Region {
   inside: Bitmap,    // The pixels of the layer that those lines leave blank.
 }
 
+internal spec fn Region.is_sound(self) -> Bool {
+  @inside.width == @window.width
+    and @inside.height == @window.height
+    and @boundary.is_sized_like(@inside)
+    and every pixel: Pixel { not (@inside.has(pixel) and @boundary.has(pixel)) }
+}
+
 // Returns none if the layer is out of view. The points have to be in range.
 pub fn rasterize(outline: [Point], holes: [List<Point>], view: Rect, line_width: Int) -> Region? {
+  claim if result is some(region) { region.is_sound() }
+
   if not comes_into_view(outline, view) { return none }
   window =
     try bounds(copy outline + holes.flat_map(hole => hole)).grown(line_width).intersection(view)
@@ -47,10 +56,21 @@ pub fn rasterize(outline: [Point], holes: [List<Point>], view: Rect, line_width:
 
 // Returns where symbols and the gaps around them may go. Two neighbors seldom give their common
 // boundary the same vertices, so this leaves out a pixel that the neighbor's line may stray into.
-pub fn Region.room(self) -> Bitmap { @inside.shrunk() }
+pub fn Region.room(self) -> Bitmap {
+  claim result.is_sized_like(@inside)
+  claim every pixel: Pixel {
+    if result.has(pixel) { @inside.has(pixel) }
+  }
+
+  @inside.shrunk()
+}
 
 // Returns every pixel that belongs to the layer.
 pub fn Region.cover(self) -> Bitmap {
+  claim every pixel: Pixel {
+    result.has(pixel) == (@inside.has(pixel) or @boundary.has(pixel))
+  }
+
   var cover = copy @inside
   cover.paint(@boundary, 0, 0)
   cover
@@ -77,6 +97,8 @@ fn bounds(points: [Point]) -> Rect {
 
 // Returns the pixels of `window` whose centers are inside the ring, by the even-odd rule.
 fn interior(ring: [Point], window: Rect) -> Bitmap {
+  claim result.width == window.width and result.height == window.height
+
   var mask = Bitmap.new(window.width, window.height)
   each_edge(ring, (from, to) => {
     each_crossing(from.transposed(), to.transposed(), window.y, window.bottom(), (y, x) => {
@@ -116,6 +138,8 @@ fn first_center_from(position: F64) -> Int { -pixel_at(0.5 - position) }
 data Pen { window: Rect, view: Rect, width: Int }
 
 fn Pen.trace(self, ring: [Point], edit lines: Bitmap) {
+  claim lines.is_sized_like(old lines)
+
   reach = @window.grown(@width)
   each_edge(ring, (from, to) => {
     @dab(from, edit lines)

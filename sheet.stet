@@ -1,6 +1,6 @@
 // Puts finished layers together, and refuses those that would spoil each other's symbols.
 
-import ./bitmap { Bitmap, Rect }
+import ./bitmap { Bitmap, Pixel, Rect }
 import ./layer { Layer, Length, Pattern }
 import ./region { Region, rasterize }
 
@@ -31,8 +31,36 @@ internal fn Style.clearance(self) -> Int { max(@gap, max(3 * @text_scale, 2 * @l
 // One layer, drawn by itself. `cover` and `room` are as in Region.
 pub data Tile { region: Region, cover: Bitmap, room: Bitmap, pattern: Pattern? }
 
+// Says that one of the tile's bitmaps has a pixel, counted from the section's corner.
+internal spec fn Tile.has(self, bitmap: Bitmap, pixel: Pixel) -> Bool {
+  bitmap.has_at(@region.window.x, @region.window.y, pixel)
+}
+
+// Says that the tile's bitmaps are nested as they should be.
+internal spec fn Tile.is_sound(self) -> Bool {
+  opaque
+  @region.is_sound() and every pixel: Pixel {
+    @cover.has(pixel) == (@region.inside.has(pixel) or @region.boundary.has(pixel))
+      and (if @room.has(pixel) { @region.inside.has(pixel) })
+      and (if @pattern is some(pattern) and pattern.ink.has(pixel) {
+        pattern.bodies.has(pixel) and @room.has(pixel)
+      })
+  }
+}
+
+// Says that no pixel of the other layer, or of its lines, is in this one's room.
+internal spec fn Tile.keeps_out(self, other: Tile) -> Bool {
+  opaque
+  every pixel: Pixel { not (@has(@room, pixel) and other.has(other.cover, pixel)) }
+}
+
 // Returns none if the layer is out of view. It's given no other layer, so none can affect it.
 pub fn Tile.of(layer: Layer, view: Rect, style: Style) -> Tile? {
+  claim if result is some(tile) { tile.is_sound() }
+  claim if result is some(tile) and tile.pattern is some(pattern) {
+    pattern.is_drawn(layer.mix, tile.room, tile.region.window, style.gap)
+  }
+
   region = try rasterize(layer.outline, layer.holes, view, style.line_width)
   room = region.room()
   Tile { cover: region.cover(), pattern: layer.pattern(region, room, style.gap), region, room }
@@ -42,7 +70,27 @@ pub fn Tile.of(layer: Layer, view: Rect, style: Style) -> Tile? {
 // reaches from the section's top left corner to the right and the bottom of those tiles.
 pub data Sheet { ink: Bitmap, cover: Bitmap, room: Bitmap, bodies: Bitmap, extent: Rect }
 
+internal spec fn Sheet.is_sound(self) -> Bool {
+  @extent.x == 0 and @extent.y == 0 and every pixel: Pixel {
+    (if @ink.has(pixel) { @cover.has(pixel) }) and (if @cover.has(pixel) { @extent.has(pixel) })
+  }
+}
+
+// Says that the sheet has the tile, and that the only ink in the tile's room is its own.
+internal spec fn Sheet.shows(self, tile: Tile) -> Bool {
+  opaque
+  every pixel: Pixel {
+    is_symbol = tile.pattern is some(pattern) and tile.has(pattern.ink, pixel)
+    (if tile.has(tile.cover, pixel) { @cover.has(pixel) })
+      and (if tile.has(tile.region.boundary, pixel) { @ink.has(pixel) })
+      and (if tile.has(tile.room, pixel) { @room.has(pixel) and @ink.has(pixel) == is_symbol })
+      and (if is_symbol { @bodies.has(pixel) })
+  }
+}
+
 pub fn Sheet.new(view: Rect) -> Sheet {
+  claim if view.x == 0 and view.y == 0 { result.is_sound() }
+
   Sheet {
     ink: Bitmap.new(view.width, view.height),
     cover: Bitmap.new(view.width, view.height),
@@ -52,13 +100,34 @@ pub fn Sheet.new(view: Rect) -> Sheet {
   }
 }
 
+internal spec fn Sheet.has_place_for(self, tile: Tile) -> Bool {
+  every pixel: Pixel {
+    not (@room.has(pixel) and tile.has(tile.cover, pixel))
+      and not (@cover.has(pixel) and tile.has(tile.room, pixel))
+  }
+}
+
 // Says whether the tile reaches into another layer's room, or another layer reaches into its room.
 pub fn Sheet.clashes_with(self, tile: Tile) -> Bool {
+  claim result == not @has_place_for(tile)
+
   Rect { x, y, .. } = tile.region.window
   @room.overlaps(tile.cover, x, y) or @cover.overlaps(tile.room, x, y)
 }
 
 pub fn Sheet.add(edit self, tile: Tile) {
+  spec fits = (old self).is_sound() and tile.is_sound() and (old self).has_place_for(tile)
+
+  claim if fits { @is_sound() and @shows(tile) }
+  claim if fits {
+    every other: Tile {
+      if (old self).shows(other) {
+        @shows(other) and other.keeps_out(tile) and tile.keeps_out(other)
+      }
+    }
+  }
+
+  proof unfold tile.is_sound()
   Rect { x, y, .. } = tile.region.window
   @extent.width = max(@extent.width, tile.region.window.right())
   @extent.height = max(@extent.height, tile.region.window.bottom())
