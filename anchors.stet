@@ -1,6 +1,6 @@
 // Chooses the places in a thin layer where its callout's dot could go.
 
-import ./bitmap { Bitmap }
+import ./bitmap { Bitmap, Pixel }
 import ./sheet { Tile }
 
 // A place that a leader could point at, and whether the layer has less room there than elsewhere.
@@ -11,6 +11,12 @@ const anchor_count = 24
 // Returns places all along a layer, from its middle outward. Each `number` gives other places, so
 // that the leaders of a stack of thin layers can run side by side.
 pub fn anchors_in(tile: Tile, number: Int, line_width: Int) -> List<Anchor> {
+  claim if tile.is_sound() {
+    every anchor in result { tile.has(tile.cover, Pixel { x: anchor.x, y: anchor.y }) }
+  }
+
+  proof unfold tile.is_sound()
+
   // A dot just clears the end of a layer at `clear`, and looks better from `roomy`.
   (clear, roomy) = (line_width + 1, 5 * line_width)
 
@@ -18,6 +24,11 @@ pub fn anchors_in(tile: Tile, number: Int, line_width: Int) -> List<Anchor> {
   inside = Strip.of(tile.region.inside)
   is_mostly_line = inside.places.size <= 2 * clear
   strip = if is_mostly_line { Strip.of(tile.cover) } else { inside }
+  prove if tile.is_sound() {
+    every pixel: Pixel {
+      if strip.shape.has(pixel) { tile.cover.has(pixel) }
+    }
+  }
 
   length = strip.places.size
   (least_inset, good_inset) = (min(clear, (length - 1) / 2), min(roomy, (length - 1) / 2))
@@ -30,12 +41,11 @@ pub fn anchors_in(tile: Tile, number: Int, line_width: Int) -> List<Anchor> {
   picks.sort_by(pick => ((2 * pick - length).abs(), pick))
   picks.dedup()
   runs = picks.map(pick => strip.first_run_at(strip.places[pick]))
+  prove every at, run in runs { strip.is_run(strip.places[picks[at]], run.0, run.1) }
   thickest = runs.map(((start, end)) => end - start).max() else panic("there are picks")
   List.filled_by(picks.size, at => {
     (pick, (start, end)) = (picks[at], runs[at])
-
-    // The line at a layer's base is drawn just outside it.
-    (x, y) = strip.pixel(strip.places[pick], (start + end - Int(is_mostly_line)) / 2)
+    (x, y) = strip.middle_of(strip.places[pick], start, end, is_mostly_line)
     Anchor {
       x: tile.region.window.x + x,
       y: tile.region.window.y + y,
@@ -48,6 +58,8 @@ pub fn anchors_in(tile: Tile, number: Int, line_width: Int) -> List<Anchor> {
 data Strip { shape: read Bitmap, is_tall: Bool, places: List<Int> }
 
 fn Strip.of(shape: Bitmap) -> Strip {
+  claim result.shape == shape
+
   (columns, rows) = (shape.inked_columns(), shape.inked_rows())
   is_tall = rows.size > columns.size
   Strip { shape, is_tall, places: if is_tall { rows } else { columns } }
@@ -62,11 +74,41 @@ fn Strip.has(self, along: Int, across: Int) -> Bool {
   @shape.get(x, y)
 }
 
+spec fn Strip.is_run(self, along: Int, start: Int, end: Int) -> Bool {
+  opaque
+  0 <= start < end and every across in start..end { @is_ink(along, across) }
+}
+
+spec fn Strip.is_ink(self, along: Int, across: Int) -> Bool {
+  if @is_tall {
+    @shape.has(Pixel { x: across, y: along })
+  } else {
+    @shape.has(Pixel { x: along, y: across })
+  }
+}
+
+fn Strip.middle_of(self, along: Int, start: Int, end: Int, has_lines: Bool) -> (Int, Int) {
+  claim if @is_run(along, start, end) { @shape.has(Pixel { x: result.0, y: result.1 }) }
+
+  // The line at a layer's base is drawn just outside it.
+  across = (start + end - Int(has_lines)) / 2
+  proof unfold @is_run(along, start, end)
+  prove if @is_run(along, start, end) { start <= across < end and @is_ink(along, across) }
+  @pixel(along, across)
+}
+
 // Returns where the first run of ink across one of the places starts and ends.
 fn Strip.first_run_at(self, along: Int) -> (Int, Int) {
+  claim @is_run(along, result.0, result.1)
+
   var start = 0
   while not @has(along, start) { start += 1 }
   var end = start
-  while @has(along, end) { end += 1 }
+  while @has(along, end) {
+    invariant every across in start..end { @is_ink(along, across) }
+
+    end += 1
+  }
+
   (start, end)
 }

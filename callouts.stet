@@ -4,10 +4,11 @@
 // where there's no layer, and its leader is broken wherever it would come near a symbol.
 
 import ./anchors { Anchor }
-import ./bitmap { Bitmap, Rect }
+import ./bitmap { Bitmap, Pixel, Rect }
+import ./clearance { is_near, near_both_ways }
 import ./lettering { tag }
 import ./margin { Margin }
-import ./router { Heading, Leg, Request, Route, find_routes }
+import ./router { Heading, Leg, Request, Route, find_routes, is_place_for }
 import ./sheet { Sheet, Style }
 import ./stamps { halo_reach }
 
@@ -29,6 +30,28 @@ data Tail { leg: Leg, shift: Int }
 
 data Plan { callout: Callout, route: Route, tail: Tail? }
 
+// Says that a callout has a layer's letters, and that its dot is at one of that layer's anchors.
+internal spec fn Callout.is_for(self, layer: ThinLayer) -> Bool {
+  @letters == layer.letters and any anchor in layer.anchors { anchor.x == @x and anchor.y == @y }
+}
+
+// Says that a pixel is more than the gap from every body.
+internal spec fn is_far_from(bodies: Bitmap, pixel: Pixel, gap: Int) -> Bool {
+  opaque
+  every own: Pixel { not (bodies.has(own) and is_near(own, pixel, gap)) }
+}
+
+// Says that the section has all of the sheet's ink, and no more where there are symbols.
+internal spec fn spares(section: Bitmap, sheet: Sheet, gap: Int) -> Bool {
+  every pixel: Pixel {
+    if sheet.ink.has(pixel) {
+      section.has(pixel)
+    } else {
+      not section.has(pixel) or not sheet.cover.has(pixel) or is_far_from(sheet.bodies, pixel, gap)
+    }
+  }
+}
+
 // Returns a callout for each layer, and the finished section. That's larger than the sheet if some
 // tags are outside it.
 pub fn add_callouts(
@@ -36,19 +59,40 @@ pub fn add_callouts(
   layers: [ThinLayer],
   style: Style,
 ) -> (List<Callout>, Bitmap) {
+  claim result.0.size == layers.size and every at, layer in layers { result.0[at].is_for(layer) }
+  claim if (old sheet).is_sound() { spares(result.1, old sheet, style.gap) }
+
   if layers.is_empty() { return ([], take sheet.ink) }
   plans = plan_all(sheet, layers, style)
   (plans.map(plan => plan.callout), finish(sheet, plans, style))
 }
 
+// Says that a plan's tag and its tail cover no layer.
+spec fn Plan.is_harmless(self, sheet: Sheet, style: Style) -> Bool {
+  is_place_for(tag(@callout.letters, style.text_scale), @callout.tag, sheet)
+    and if @tail is some(tail) { tail.starts_at_margin(sheet.extent) }
+}
+
+spec fn Tail.starts_at_margin(self, extent: Rect) -> Bool {
+  Leg { ..@leg, length: 0 }.ends_at_margin(extent)
+}
+
 fn plan_all(sheet: Sheet, layers: [ThinLayer], style: Style) -> List<Plan> {
+  claim result.size == layers.size
+    and every at, layer in layers { result[at].callout.is_for(layer) }
+  claim if sheet.is_sound() {
+    every plan in result { plan.is_harmless(sheet, style) }
+  }
+
   tags = layers.map(layer => tag(layer.letters, style.text_scale))
   requests =
     List.filled_by(layers.size, at => Request { anchors: layers[at].anchors, tag: tags[at] })
   routes = find_routes(sheet, requests, style)
 
-  var in_margins = line_up(routes, tags, :right, sheet.extent.height, style)
-  for at, ending in line_up(routes, tags, :down, sheet.extent.width, style) {
+  var in_margins = line_up(routes, tags, :right, sheet, style)
+  for at, ending in line_up(routes, tags, :down, sheet, style) {
+    invariant are_in_margins(in_margins, tags, sheet)
+
     in_margins[at] = ending
   }
 
@@ -70,17 +114,34 @@ fn plan_all(sheet: Sheet, layers: [ThinLayer], style: Style) -> List<Plan> {
 
 data Ending { tail: Tail, tag: Rect }
 
+spec fn are_in_margins(endings: Map<Int, Ending>, tags: [Bitmap], sheet: Sheet) -> Bool {
+  every at, ending in endings {
+    0 <= at < tags.size
+      and ending.tail.starts_at_margin(sheet.extent)
+      and if sheet.is_sound() { is_place_for(tags[at], ending.tag, sheet) }
+  }
+}
+
 // Finishes the routes that go into one margin, and returns them by their positions.
 fn line_up(
   routes: [Route],
   tags: [Bitmap],
   heading: Heading,
-  length: Int,
+  sheet: Sheet,
   style: Style,
 ) -> Map<Int, Ending> {
+  proved require every route in routes {
+    route.tag is not none or route.leg.ends_at_margin(sheet.extent)
+  }
+
+  claim are_in_margins(result, tags, sheet)
+
   is_level = heading is :right
+  length = if is_level { sheet.extent.height } else { sheet.extent.width }
   var arrivals = List<(Int, Int)>(), tag_size = 0
   for at, Route { leg, tag: area, .. } in routes {
+    invariant every arrival in arrivals { arrives(routes, arrival.1, heading) }
+
     if area is not none or leg.heading != heading { continue }
     arrivals.push((if is_level { leg.y } else { leg.x }, at))
     tag_size = max(tag_size, if is_level { tags[at].height } else { tags[at].width })
@@ -91,6 +152,9 @@ fn line_up(
   slots = Margin { length, tag_size, pitch }.slots(arrivals.map(((entry, _)) => entry))
   var endings = Map<Int, Ending>()
   for order, (entry, at) in arrivals {
+    invariant are_in_margins(endings, tags, sheet)
+
+    prove arrives(routes, at, heading)
     (slot, leg, width, height) = (slots[order], routes[at].leg, tags[at].width, tags[at].height)
     (x, y) = leg.at(leg.length)
 
@@ -107,13 +171,26 @@ fn line_up(
       Rect { x: slot.middle - width / 2, y: y + tail.leg.length, width, height }
     }
 
+    proof unfold is_place_for(tags[at], area, sheet)
     endings[at] = Ending { tail, tag: area }
   }
 
   endings
 }
 
+spec fn arrives(routes: [Route], at: Int, heading: Heading) -> Bool {
+  0 <= at < routes.size and routes[at].tag is none and routes[at].leg.heading == heading
+}
+
 fn finish(take sheet: Sheet, plans: [Plan], style: Style) -> Bitmap {
+  spec before = old sheet
+
+  proved require if sheet.is_sound() {
+    every plan in plans { plan.is_harmless(sheet, style) }
+  }
+
+  claim if before.is_sound() { spares(result, before, style.gap) }
+
   var (width, height) = (Int(sheet.ink.width), Int(sheet.ink.height))
   for Plan { callout, .. } in plans {
     for area in [callout.tag, style.dot_at(callout.x, callout.y)] {
@@ -127,8 +204,12 @@ fn finish(take sheet: Sheet, plans: [Plan], style: Style) -> Bitmap {
   }
 
   for Plan { callout, route, tail } in plans {
+    invariant if before.is_sound() { spares(section, before, style.gap) }
+
     draw_dot(sheet.bodies, style.dot_at(callout.x, callout.y), style.gap, edit section)
     for leg in route.legs() {
+      invariant if before.is_sound() { spares(section, before, style.gap) }
+
       draw_behind(sheet.bodies, leg.area(style), style.gap, edit section)
     }
 
@@ -138,6 +219,8 @@ fn finish(take sheet: Sheet, plans: [Plan], style: Style) -> Bitmap {
     start = Leg { ..leg, length: style.clearance() }
     draw_behind(sheet.bodies, start.area(style), style.gap, edit section)
     for step in start.length..=leg.length {
+      invariant if before.is_sound() { spares(section, before, style.gap) }
+
       (x, y) = leg.at(step)
       aside = shift.sign() * min(step - start.length, shift.abs())
       section.fill(style.pen_at(x + aside * leg.heading.dy, y + aside * leg.heading.dx))
@@ -146,7 +229,10 @@ fn finish(take sheet: Sheet, plans: [Plan], style: Style) -> Bitmap {
 
   // If a leader had to cross a tag, the tag is on top.
   for plan in plans {
+    invariant if before.is_sound() { spares(section, before, style.gap) }
+
     Callout { letters, tag: area, .. } = plan.callout
+    proof unfold is_place_for(tag(letters, style.text_scale), area, before)
     section.clear(area)
     section.paint(tag(letters, style.text_scale), area.x, area.y)
   }
@@ -154,19 +240,37 @@ fn finish(take sheet: Sheet, plans: [Plan], style: Style) -> Bitmap {
   section
 }
 
+// Says that ink was only added, and none within the gap of a body.
+spec fn is_added_behind(section: Bitmap, earlier: Bitmap, bodies: Bitmap, gap: Int) -> Bool {
+  every pixel: Pixel {
+    if earlier.has(pixel) {
+      section.has(pixel)
+    } else {
+      not section.has(pixel) or is_far_from(bodies, pixel, gap)
+    }
+  }
+}
+
 // Inks the pixels of a rectangle that are clear of every symbol.
-fn draw_behind(bodies: Bitmap, area: Rect, gap: Int, edit section: Bitmap) {
+fn draw_behind(bodies: Bitmap, area: Rect, gap: Size, edit section: Bitmap) {
+  claim is_added_behind(section, old section, bodies, gap)
+
   for y in area.y..area.bottom() {
     for x in area.x..area.right() {
       pixel = Rect { x, y, width: 1, height: 1 }
-      if not bodies.has_ink_in(pixel.grown(gap)) { section.fill(pixel) }
+      if not bodies.has_ink_in(pixel.grown(gap)) {
+        prove is_far_from(bodies, Pixel { x, y }, gap)
+        section.fill(pixel)
+      }
     }
   }
 }
 
 // A leader keeps out of a square around each pixel of a symbol, whose corners can reach into the
 // next layer and would hide a dot there. So a dot only keeps out of the symbol's halo.
-fn draw_dot(bodies: Bitmap, area: Rect, gap: Int, edit section: Bitmap) {
+fn draw_dot(bodies: Bitmap, area: Rect, gap: Size, edit section: Bitmap) {
+  claim is_added_behind(section, old section, bodies, gap)
+
   for y in area.y..area.bottom() {
     for x in area.x..area.right() {
       if not is_in_halo(bodies, x, y, gap) { section.fill(Rect { x, y, width: 1, height: 1 }) }
@@ -174,12 +278,22 @@ fn draw_dot(bodies: Bitmap, area: Rect, gap: Int, edit section: Bitmap) {
   }
 }
 
-fn is_in_halo(bodies: Bitmap, x: Int, y: Int, gap: Int) -> Bool {
-  for dy in -gap..=gap {
+fn is_in_halo(bodies: Bitmap, x: Int, y: Int, gap: Size) -> Bool {
+  claim result or is_far_from(bodies, Pixel { x, y }, gap)
+
+  for dy in -gap..gap + 1 {
+    invariant every own: Pixel {
+      not (bodies.has(own) and is_near(Pixel { x, y }, own, gap) and own.y < y + dy)
+    }
+
     reach = halo_reach(gap, dy)
     if bodies.has_ink_in(Rect { x: x - reach, y: y + dy, width: 2 * reach + 1, height: 1 }) {
       return true
     }
+  }
+
+  prove every own: Pixel { not (bodies.has(own) and is_near(own, Pixel { x, y }, gap)) } by {
+    near_both_ways(own, Pixel { x, y }, gap)
   }
 
   false

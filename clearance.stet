@@ -110,7 +110,7 @@ internal proof fn apart_both_ways(a: Figure, b: Figure, gap: Int) {
   }
 }
 
-proof fn near_both_ways(a: Pixel, b: Pixel, gap: Int) {
+internal proof fn near_both_ways(a: Pixel, b: Pixel, gap: Int) {
   claim is_near(a, b, gap) == is_near(b, a, gap)
 }
 

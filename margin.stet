@@ -17,6 +17,8 @@ data Bunch { count: Int, pull: Int }
 pub fn Margin.slots(self, entries: [Int]) -> List<Slot> {
   require entries.is_sorted()
 
+  claim every slot in result { slot.depth >= 0 }
+
   var slots = List<Slot>()
   for bunch in @bunches(entries) {
     middles = List.filled_by(bunch.count, at => @start_of(bunch) + at * @pitch)

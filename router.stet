@@ -5,7 +5,7 @@
 // them. The margin always has room, so its tags are placed afterward.
 
 import ./anchors { Anchor }
-import ./bitmap { Bitmap, Rect }
+import ./bitmap { Bitmap, Pixel, Rect }
 import ./sheet { Sheet, Style }
 
 // A level leader is easily taken for bedding, so its length counts for more.
@@ -54,13 +54,46 @@ pub data Route {
   is_over_held_place: Bool = false,
 }
 
+// Says that a route starts at one of the anchors, and ends where its tag would cover no layer.
+internal spec fn Route.serves(self, anchors: [Anchor], tag: Bitmap, sheet: Sheet) -> Bool {
+  anchors.has(@anchor)
+    and if @tag is some(area) {
+      is_place_for(tag, area, sheet)
+    } else {
+      @leg.ends_at_margin(sheet.extent)
+    }
+}
+
+internal spec fn is_place_for(tag: Bitmap, area: Rect, sheet: Sheet) -> Bool {
+  opaque
+  area.width == tag.width
+    and area.height == tag.height
+    and every pixel: Pixel { not (area.has(pixel) and sheet.cover.has(pixel)) }
+}
+
+internal spec fn Leg.ends_at_margin(self, extent: Rect) -> Bool {
+  @heading is :right and @x + @length == extent.x + extent.width
+    or @heading is :down and @y + @length == extent.y + extent.height
+}
+
+spec fn are_starts(routes: [Route], anchors: [Anchor]) -> Bool {
+  every route in routes { anchors.has(route.anchor) and route.tag is none }
+}
+
 pub fn Route.legs(self) -> List<Leg> { @earlier + [@leg] }
 
 fn straight_from(anchor: Anchor) -> List<Route> {
+  claim every route in result { route.anchor == anchor and route.tag is none }
+
   Heading.all.map(heading => Route { anchor, leg: Leg { x: anchor.x, y: anchor.y, heading } })
 }
 
 pub data Request { anchors: [Anchor], tag: Bitmap }
+
+internal spec fn serve_all(routes: [Route], requests: [Request], sheet: Sheet) -> Bool {
+  routes.size == requests.size
+    and every at, request in requests { routes[at].serves(request.anchors, request.tag, sheet) }
+}
 
 // Each attempt takes about as long as the first, and later ones seldom help.
 const attempts = 6
@@ -73,11 +106,24 @@ const most_bends = 3
 
 // Returns a route for each request. If some are crowded out, it starts again with those first.
 pub fn find_routes(sheet: Sheet, requests: [Request], style: Style) -> List<Route> {
+  claim serve_all(result, requests, sheet)
+
   var order = List.filled_by(requests.size, at => at), best = List<Route>()
   for attempt in 0..attempts {
+    invariant attempt == 0 or serve_all(best, requests, sheet)
+
     var router = Router.new(sheet, style)
     if attempt > 0 { router.make_frugal(requests) }
-    found = Map.of(order, at => (at, router.add(requests[at].anchors, requests[at].tag)))
+    var found = Map<Int, Route>()
+    for at in order {
+      invariant router.sheet == sheet
+      invariant every key, route in found {
+        0 <= key < requests.size and route.serves(requests[key].anchors, requests[key].tag, sheet)
+      }
+
+      found[at] = router.add(requests[at].anchors, requests[at].tag)
+    }
+
     routes = List.filled_by(requests.size, at => found[at])
     if attempt == 0 or crowded_count(routes) < crowded_count(best) { best = routes }
     left = crowded_count(best)
@@ -132,6 +178,8 @@ fn Router.crossable(self, heading: Heading) -> read Bitmap {
 
 // Chooses the clearest way for a tag like this one, and keeps later ones off it.
 fn Router.add(edit self, anchors: [Anchor], tag: Bitmap) -> Route {
+  claim @sheet == old @sheet and result.serves(anchors, tag, @sheet)
+
   @held.clear(@place_to_hold(anchors))
   route = @clearest(anchors, tag, most_bends)
     else @over_held_places(anchors, tag)
@@ -153,10 +201,14 @@ fn Router.take_up(edit self, area: Rect) {
 
 // Returns the cheapest of the clear ways that have the fewest bends.
 fn Router.clearest(self, anchors: [Anchor], tag: Bitmap, bends: Int) -> Route? {
+  claim if result is some(route) { route.serves(anchors, tag, @sheet) }
+
   var starts = anchors
     .filter(anchor => not @is_taken(@style.dot_at(anchor.x, anchor.y).grown(@style.leeway())))
     .flat_map(anchor => straight_from(anchor))
   for _ in 0..=bends {
+    invariant are_starts(starts, anchors)
+
     // Finding a short way early saves following the others far.
     var priced = starts.map(start => (@cost_so_far(start), start))
     priced.sort_by(((cost, start)) => {
@@ -165,6 +217,8 @@ fn Router.clearest(self, anchors: [Anchor], tag: Bitmap, bends: Int) -> Route? {
 
     var best: Route? = none, limit = Int.max_value()
     for (base_cost, start) in priced {
+      invariant if best is some(found) { found.serves(anchors, tag, @sheet) }
+
       route = @extended(start, tag, limit - base_cost) else continue
 
       // These go from the quickest test to the slowest.
@@ -187,6 +241,8 @@ fn Router.clearest(self, anchors: [Anchor], tag: Bitmap, bends: Int) -> Route? {
 
 // Returns the ways to go on, from the last open place before a leg is blocked.
 fn Router.turns_from(self, route: Route) -> List<Route> {
+  claim every turn in result { turn.anchor == route.anchor and turn.tag is none }
+
   // One that's headed up or left is blocked by the picture's edge, if not before.
   whole = @to_margin(route.leg) else Leg { ..route.leg, length: max(route.leg.x, route.leg.y) }
   var leg = Leg { ..whole, length: @clear_length(Route { ..route, leg: whole }) }
@@ -214,6 +270,9 @@ fn Router.can_bend(self, leg: Leg) -> Bool {
 
 // A layer whose place is taken may well have another, so that's better than giving up on this one.
 fn Router.over_held_places(edit self, anchors: [Anchor], tag: Bitmap) -> Route? {
+  claim @sheet == old @sheet
+  claim if result is some(route) { route.serves(anchors, tag, @sheet) }
+
   if not @is_frugal { return none }
   held = replace(edit @held, Bitmap.new(0, 0))
   route = @clearest(anchors, tag, bends: 0)
@@ -223,6 +282,10 @@ fn Router.over_held_places(edit self, anchors: [Anchor], tag: Bitmap) -> Route? 
 
 // If there's no clear way, this goes straight to the margin, past other callouts if it can.
 fn Router.last_resort(self, anchors: [Anchor]) -> Route {
+  claim anchors.has(result.anchor)
+    and result.tag is none
+    and result.leg.ends_at_margin(@sheet.extent)
+
   routes = anchors.flat_map(anchor => straight_from(anchor)).filter_map(route => {
     Route { ..route, leg: try @to_margin(route.leg), is_crowded: true }
   })
@@ -237,6 +300,8 @@ fn Router.last_resort(self, anchors: [Anchor]) -> Route {
 
 // Returns the leg as long as it would have to be to reach the margin, if it's headed there.
 fn Router.to_margin(self, leg: Leg) -> Leg? {
+  claim if result is some(whole) { whole.ends_at_margin(@sheet.extent) }
+
   match leg.heading {
     :right => Leg { ..leg, length: @sheet.extent.right() - leg.x }
     :down => Leg { ..leg, length: @sheet.extent.bottom() - leg.y }
@@ -247,6 +312,8 @@ fn Router.to_margin(self, leg: Leg) -> Leg? {
 // Lengthens the last leg until it reaches a place for the tag or the margin, whatever is in its
 // way. Returns none if it never would, or would cost more than `limit`.
 fn Router.extended(self, start: Route, tag: Bitmap, limit: Int) -> Route? {
+  claim if result is some(route) and start.tag is none { route.serves([start.anchor], tag, @sheet) }
+
   whole = @to_margin(start.leg)
   own = start.surroundings(@style)
   var leg = Leg { ..start.leg, length: max(tag.height, @style.clearance()) }
@@ -315,6 +382,8 @@ fn Router.can_end(self, leg: Leg, edit contact: Contact) -> Bool {
 
 // Returns where the tag would be at the end of the leg, if that's blank and not in the margin.
 fn Router.place_for(self, tag: Bitmap, leg: Leg) -> Rect? {
+  claim if result is some(area) { is_place_for(tag, area, @sheet) }
+
   (end_x, end_y) = leg.at(leg.length)
   if @sheet.cover.get(end_x, end_y) { return none }
 
