@@ -2,12 +2,15 @@
 
 pub module
 
+part proofs/pebbles
+
 import parallel
 import ./anchors { Anchor, anchors_in }
-import ./bitmap
-import ./callouts { ThinLayer, add_callouts }
+import ./bitmap { Pixel }
+import ./callouts { ThinLayer, add_callouts, is_far_from, spares }
+import ./clearance { Figure, reach_when_moved }
 import ./ground
-import ./layer as layering { follows_mix }
+import ./layer as layering { are_apart, follows_mix }
 import ./legend { Draft }
 import ./region
 import ./sheet { Sheet, Tile, find_clash }
@@ -69,16 +72,45 @@ Problem is Shown {
 // Draws a section. The same arguments always give the same drawing.
 pub fn draw(width: Side, height: Side, layers: [Layer], style: Style = Style {}) -> Drawing
     fails Problem {
+  spec page = Rect { x: 0, y: 0, width, height }
+
   // Each layer gets what it would if there were no others.
   claim if succeeds {
     result.fills.size == layers.size and every at in 0..layers.size {
-      is_fill_of(result.fills[at], Tile.of(layers[at], Rect { x: 0, y: 0, width, height }, style))
+      is_fill_of(result.fills[at], Tile.of(layers[at], page, style))
     }
   }
 
   claim if succeeds {
     every at in 0..layers.size {
       if result.fills[at] is :symbols(marks) { follows_mix(marks, layers[at]) }
+    }
+  }
+
+  // The picture has each symbol whole and inside its layer, with no other ink within the gap.
+  claim if succeeds {
+    every at in 0..layers.size {
+      if result.fills[at] is :symbols(marks) {
+        are_shown(marks, layers[at], Tile.of(layers[at], page, style), result.section, style.gap)
+      }
+    }
+  }
+
+  // No other layer comes within the gap of a symbol, even where its ink would be hidden under it.
+  claim if succeeds {
+    every at in 0..layers.size {
+      every other in 0..layers.size {
+        if other != at and result.fills[at] is :symbols(marks) {
+          are_clear_of(marks, layers[at], Tile.of(layers[other], page, style), style.gap)
+        }
+      }
+    }
+  }
+
+  // No line is broken.
+  claim if succeeds {
+    every at in 0..layers.size {
+      has_lines_of(result.section, Tile.of(layers[at], page, style))
     }
   }
 
@@ -96,7 +128,9 @@ pub fn draw(width: Side, height: Side, layers: [Layer], style: Style = Style {})
     }
   }
 
+  spec laid = paper
   (planned, section) = add_callouts(paper, thin, style)
+  proof picture_is_right(Job { layers, view, style }, outcomes, laid, section)
   var fills = List<Fill>(), used = 0
   for outcome in take outcomes {
     fills.push(match take outcome {
@@ -118,6 +152,52 @@ spec fn is_fill_of(fill: Fill, tile: Tile?) -> Bool {
   fill is :symbols(marks) and marks == pattern.marks
 }
 
+spec fn are_shown(
+  marks: [List<Mark>],
+  layer: Layer,
+  drawn: Tile?,
+  section: Bitmap,
+  gap: Int,
+) -> Bool {
+  opaque
+  tile = drawn else return false
+  marks.size == layer.mix.size
+    and are_apart(marks, layer.mix, gap)
+    and every portion, list in marks {
+      every mark in list {
+        figure = mark.figure(layer.mix[portion].symbol)
+        figure.is_clear_in(section, gap) and every pixel: Pixel {
+          if figure.reaches(pixel, gap) { tile.has(tile.region.inside, pixel) }
+        }
+      }
+    }
+}
+
+spec fn are_clear_of(marks: [List<Mark>], layer: Layer, other: Tile?, gap: Int) -> Bool {
+  opaque
+  tile = other else return true
+  marks.size == layer.mix.size and every portion, list in marks {
+    every mark in list {
+      every pixel: Pixel {
+        not (mark.figure(layer.mix[portion].symbol).reaches(pixel, gap) and belongs_to(pixel, tile))
+      }
+    }
+  }
+}
+
+// Says that a pixel is between a layer's lines, or on one.
+spec fn belongs_to(pixel: Pixel, tile: Tile) -> Bool {
+  tile.has(tile.region.inside, pixel) or tile.has(tile.region.boundary, pixel)
+}
+
+spec fn has_lines_of(section: Bitmap, drawn: Tile?) -> Bool {
+  opaque
+  tile = drawn else return true
+  every pixel: Pixel {
+    if tile.has(tile.region.boundary, pixel) { section.has(pixel) }
+  }
+}
+
 // A Fill before there are any callouts. `too_thin` has the layer's row in the legend.
 type Outcome = filled(List<List<Mark>>) | too_thin(Int, List<Anchor>) | hidden
 
@@ -134,6 +214,8 @@ const batch_size = 16
 
 // Draws each layer by itself, and adds it to the sheet and the legend.
 fn Job.lay_down(self, edit paper: Sheet, edit key: Draft) -> List<Outcome> fails Problem {
+  proved require paper.is_sound()
+  claim if succeeds { paper.is_sound() and @is_on(paper, @layers.size) }
   claim if succeeds {
     result.size == @layers.size and every at in 0..result.size {
       is_outcome_of(result[at], Tile.of(@layers[at], @view, @style))
@@ -142,6 +224,7 @@ fn Job.lay_down(self, edit paper: Sheet, edit key: Draft) -> List<Outcome> fails
 
   var outcomes = List<Outcome>()
   while outcomes.size < @layers.size {
+    invariant paper.is_sound() and outcomes.size <= @layers.size and @is_on(paper, outcomes.size)
     invariant every at in 0..outcomes.size {
       is_outcome_of(outcomes[at], Tile.of(@layers[at], @view, @style))
     }
@@ -150,6 +233,13 @@ fn Job.lay_down(self, edit paper: Sheet, edit key: Draft) -> List<Outcome> fails
     batch = @layers[start..].first_items(batch_size)
     tiles = parallel.map(batch, layer => Tile.of(layer, @view, @style))
     for offset, tile in tiles {
+      invariant outcomes.size == start + offset
+        and paper.is_sound()
+        and @is_on(paper, start + offset)
+      invariant every at in 0..outcomes.size {
+        is_outcome_of(outcomes[at], Tile.of(@layers[at], @view, @style))
+      }
+
       outcomes.push(@add(tile, start + offset, edit paper, edit key))
     }
   }
@@ -159,6 +249,9 @@ fn Job.lay_down(self, edit paper: Sheet, edit key: Draft) -> List<Outcome> fails
 
 fn Job.add(self, drawn: Tile?, at: Int, edit paper: Sheet, edit key: Draft) -> Outcome
     fails Problem {
+  proved require paper.is_sound() and 0 <= at < @layers.size and @is_on(paper, at)
+  proved require identical(drawn, Tile.of(@layers[at], @view, @style))
+  claim if succeeds { paper.is_sound() and @is_on(paper, at + 1) }
   claim if succeeds { is_outcome_of(result, drawn) }
 
   tile = drawn else return :hidden

@@ -1,0 +1,156 @@
+// The steps from each layer's own pattern to the finished picture.
+
+part of pebbles
+
+spec fn Job.tile(self, at: Int) -> Tile? {
+  require 0 <= at < @layers.size
+
+  Tile.of(@layers[at], @view, @style)
+}
+
+// Says that the sheet shows the first `count` layers, and that none reaches into another's room.
+spec fn Job.is_on(self, paper: Sheet, count: Int) -> Bool {
+  opaque
+  count <= @layers.size and every at in 0..count {
+    if @tile(at) is some(tile) {
+      paper.shows(tile) and every other in 0..count {
+        if other != at and @tile(other) is some(neighbor) { tile.keeps_out(neighbor) }
+      }
+    }
+  }
+}
+
+proof fn picture_is_right(job: Job, outcomes: [Outcome], paper: Sheet, section: Bitmap) {
+  spec (count, gap) = (job.layers.size, job.style.gap)
+
+  require outcomes.size == count, every at in 0..count { is_outcome_of(outcomes[at], job.tile(at)) }
+  require job.is_on(paper, count), spares(section, paper, gap)
+
+  claim every at in 0..count {
+    if outcomes[at] is :filled(marks) {
+      are_shown(marks, job.layers[at], job.tile(at), section, gap)
+    }
+  } by {
+    symbols_are_shown(outcomes[at], job.layers[at], job.tile(at), paper, section, gap)
+  }
+
+  claim every at in 0..count {
+    every other in 0..count {
+      if other != at and outcomes[at] is :filled(marks) {
+        are_clear_of(marks, job.layers[at], job.tile(other), gap)
+      }
+    }
+  } by {
+    symbols_are_clear(outcomes[at], job.layers[at], job.tile(at), job.tile(other), gap)
+  }
+
+  claim every at in 0..count { has_lines_of(section, job.tile(at)) }
+
+  unfold job.is_on(paper, count)
+}
+
+spec fn is_tile_for(drawn: Tile?, layer: Layer, gap: Int) -> Bool {
+  tile = drawn else return true
+  tile.is_sound()
+    and if tile.pattern is some(pattern) {
+      pattern.is_drawn(layer.mix, tile.room, tile.region.window, gap)
+    }
+}
+
+proof fn figure_is_shown(figure: Figure, tile: Tile, paper: Sheet, section: Bitmap, gap: Int) {
+  spec local = figure.from(tile.region.window.x, tile.region.window.y)
+
+  require gap >= 0, tile.is_sound(), paper.shows(tile), spares(section, paper, gap)
+  require tile.pattern is some(pattern) and local.is_clear_in(pattern.ink, gap)
+  require local.is_within(tile.room, gap)
+
+  claim figure.is_clear_in(section, gap)
+  claim every pixel: Pixel {
+    if figure.reaches(pixel, gap) { tile.has(tile.region.inside, pixel) }
+  }
+
+  reach_when_moved(figure, tile.region.window.x, tile.region.window.y, gap)
+  unfold tile.is_sound()
+  unfold paper.shows(tile)
+  prove every pixel: Pixel {
+    if figure.reaches(pixel, gap) {
+      tile.has(tile.room, pixel)
+        and paper.cover.has(pixel)
+        and paper.ink.has(pixel) == figure.has(pixel)
+    }
+  }
+
+  prove every own: Pixel {
+    if figure.has(own) { figure.reaches(own, gap) and paper.bodies.has(own) }
+  }
+
+  prove every pixel: Pixel {
+    if figure.reaches(pixel, gap) { not is_far_from(paper.bodies, pixel, gap) }
+  } by {
+    unfold figure.reaches(pixel, gap)
+    unfold is_far_from(paper.bodies, pixel, gap)
+  }
+}
+
+proof fn symbols_are_shown(
+  outcome: Outcome,
+  layer: Layer,
+  drawn: Tile?,
+  paper: Sheet,
+  section: Bitmap,
+  gap: Int,
+) {
+  require gap >= 0,
+    is_outcome_of(outcome, drawn),
+    is_tile_for(drawn, layer, gap),
+    spares(section, paper, gap)
+  require if drawn is some(tile) { paper.shows(tile) }
+  claim if outcome is :filled(marks) { are_shown(marks, layer, drawn, section, gap) }
+
+  if drawn is some(tile) and tile.pattern is some(pattern) {
+    prove every portion, list in pattern.marks {
+      every mark in list {
+        figure = mark.figure(layer.mix[portion].symbol)
+        figure.is_clear_in(section, gap) and every pixel: Pixel {
+          if figure.reaches(pixel, gap) { tile.has(tile.region.inside, pixel) }
+        }
+      }
+    } by {
+      figure_is_shown(mark.figure(layer.mix[portion].symbol), tile, paper, section, gap)
+    }
+
+    unfold are_shown(pattern.marks, layer, drawn, section, gap)
+  }
+}
+
+proof fn symbols_are_clear(outcome: Outcome, layer: Layer, drawn: Tile?, other: Tile?, gap: Int) {
+  require is_outcome_of(outcome, drawn), is_tile_for(drawn, layer, gap)
+  require if drawn is some(tile) and other is some(neighbor) {
+    tile.keeps_out(neighbor) and neighbor.is_sound()
+  }
+
+  claim if outcome is :filled(marks) { are_clear_of(marks, layer, other, gap) }
+
+  if drawn is some(tile) and tile.pattern is some(pattern) and other is some(neighbor) {
+    unfold tile.keeps_out(neighbor)
+    unfold neighbor.is_sound()
+    prove every portion, list in pattern.marks {
+      every mark in list {
+        every pixel: Pixel {
+          if mark.figure(layer.mix[portion].symbol).reaches(pixel, gap) {
+            tile.has(tile.room, pixel)
+          }
+        }
+      }
+    } by {
+      reach_when_moved(
+        mark.figure(layer.mix[portion].symbol),
+        tile.region.window.x,
+        tile.region.window.y,
+        gap,
+      )
+    }
+
+    unfold are_clear_of(pattern.marks, layer, other, gap)
+  }
+}
