@@ -2,7 +2,7 @@
 
 import ./bitmap { Bitmap, Rect }
 import ./layer { Layer, Portion }
-import ./lettering { lettered, letters_for, tag }
+import ./lettering { lettered, letters_for, number_for, tag }
 import ./region { Point }
 import ./shares { sum_of }
 import ./sheet { Style, Tile }
@@ -18,6 +18,11 @@ pub data Entry {
 // `picture` shows all the entries. They're also given apart, for setting in a font of your own.
 pub data Legend { picture: Bitmap, entries: List<Entry> }
 
+// Says that two layers can share a row.
+internal spec fn are_alike(a: Layer, b: Layer) -> Bool {
+  a.name == b.name and a.mix == b.mix and a.spacing == b.spacing
+}
+
 // An entry that has no swatch yet.
 data Row { layers: List<Int>, letters: Text? = none }
 
@@ -27,11 +32,58 @@ pub type Draft {
   by_name: Map<Text, List<Int>> = Map(),
   letters_used: Size = 0,
 }
+  claim every row in @rows {
+    if row.letters is some(letters) { number_for(letters.bytes) <= @letters_used }
+  }
+  claim every at, row in @rows {
+    every other in 0..at { row.letters is none or row.letters != @rows[other].letters }
+  }
 
-pub fn Draft.new() -> Draft { Draft {} }
+// Says that a row lists the layer at this position.
+internal spec fn Draft.lists(self, row: Int, at: Int) -> Bool {
+  0 <= row < @rows.size and @rows[row].layers.has(at)
+}
+
+internal spec fn Draft.letters_of(self, row: Int) -> Text? {
+  if 0 <= row < @rows.size { @rows[row].letters } else { none }
+}
+
+internal spec fn Draft.is_blank(self) -> Bool { @rows.is_empty() and @by_name.is_empty() }
+
+// Says that each row has layers that are alike, from among the first `count`.
+internal spec fn Draft.is_for(self, layers: [Layer], count: Int) -> Bool {
+  opaque
+  count <= layers.size
+    and (every row in @rows {
+      row.layers.size > 0 and every at in row.layers { 0 <= at < count }
+    })
+    and (every row in @rows {
+      every at in row.layers { are_alike(layers[at], layers[row.layers[0]]) }
+    })
+    and every name, namesakes in @by_name {
+      every row in namesakes {
+        0 <= row < @rows.size and layers[@rows[row].layers[0]].name == name
+      }
+    }
+}
+
+pub fn Draft.new() -> Draft {
+  claim result.is_blank()
+
+  Draft {}
+}
 
 // Lists `layers[at]`, and returns the position of its row.
 pub fn Draft.add(edit self, layers: [Layer], at: Int) -> Int {
+  proved require @is_for(layers, at)
+  claim @is_for(layers, at + 1)
+  claim every row: Int {
+    every other: Int {
+      @lists(row, other) == ((old self).lists(row, other) or row == result and other == at)
+    }
+  }
+
+  proof unfold @is_for(layers, at)
   layer = layers[at]
   edit namesakes = @by_name.get_or_insert(layer.name, [])
   for row in namesakes {
@@ -47,8 +99,23 @@ pub fn Draft.add(edit self, layers: [Layer], at: Int) -> Int {
   @rows.size - 1
 }
 
+// Says that only the letters differ.
+internal spec fn Draft.has_rows_of(self, other: Draft) -> Bool {
+  @rows.size == other.rows.size
+    and identical(@by_name, other.by_name)
+    and every at, row in @rows { row.layers == other.rows[at].layers }
+}
+
 // Returns a row's letters, and gives it the next ones if it has none yet.
 pub fn Draft.letter(edit self, row: Int) -> Text {
+  claim @letters_of(row) == some(result)
+  claim every other: Int {
+    other == row or @letters_of(other) == (old self).letters_of(other)
+  }
+
+  claim (old self).letters_of(row) is none or (old self).letters_of(row) == some(result)
+  claim @has_rows_of(old self)
+
   if @rows[row].letters is some(letters) { return letters }
   letters = letters_for(@letters_used)
   @letters_used += 1
@@ -56,7 +123,19 @@ pub fn Draft.letter(edit self, row: Int) -> Text {
   letters
 }
 
+internal spec fn Draft.has_entries(self, entries: [Entry], layers: [Layer]) -> Bool {
+  entries.size == @rows.size and every at, entry in entries {
+    entry.layers == @rows[at].layers
+      and entry.letters == @rows[at].letters
+      and entry.layers.size > 0
+      and 0 <= entry.layers[0] < layers.size
+      and entry.name == layers[entry.layers[0]].name
+  }
+}
+
 pub fn Draft.finish(self, layers: [Layer], style: Style) -> Legend {
+  claim @has_entries(result.entries, layers)
+
   // The swatches look best if they're all as wide as each other.
   width = @rows.map(row => swatch_size(layers[row.layers[0]], style).0).max() else 0
   entries = @rows.map(row => {

@@ -73,11 +73,28 @@ pub fn tag(letters: Str, scale: Int) -> Bitmap {
 
 // Counts from 0 as A to Z, and then AA, AB and so on.
 pub fn letters_for(number: Size) -> Text {
+  claim number_for(result.bytes) == number + 1
+
   var letters = "", left = number + 1
   while left > 0 {
+    invariant left >= 0 and spelled(left) + letters.bytes == spelled(number + 1)
+
     letters = "{Char(u8('A' + (left - 1) % 26))}{letters}"
     left = (left - 1) / 26
   }
 
+  prove letters.bytes == spelled(number + 1)
   letters
+}
+
+// Reads letters back as a number from 1, which shows that no two numbers have the same ones.
+pub spec fn number_for(letters: [u8]) -> Int {
+  last = letters.last() else return 0
+  number_for(letters[..letters.size - 1]) * 26 + Int(last) - Int('A') + 1
+}
+
+spec fn spelled(number: Int) -> [u8] {
+  claim if number >= 0 { number_for(result) == number }
+
+  if number <= 0 { [] } else { spelled((number - 1) / 26) + [u8('A' + (number - 1) % 26)] }
 }

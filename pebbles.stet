@@ -11,7 +11,7 @@ import ./callouts { ThinLayer, add_callouts, is_far_from, spares }
 import ./clearance { Figure, reach_when_moved }
 import ./ground
 import ./layer as layering { are_apart, follows_mix }
-import ./legend { Draft }
+import ./legend { Draft, are_alike }
 import ./region
 import ./sheet { Sheet, Tile, find_clash }
 import ./symbol
@@ -114,36 +114,101 @@ pub fn draw(width: Side, height: Side, layers: [Layer], style: Style = Style {})
     }
   }
 
+  // A callout's dot is in its own layer, or on that layer's line.
+  claim if succeeds {
+    every at in 0..layers.size {
+      if result.fills[at] is :callout(callout) {
+        Tile.of(layers[at], page, style) is some(tile)
+          and belongs_to(Pixel { x: callout.x, y: callout.y }, tile)
+      }
+    }
+  }
+
+  claim if succeeds { is_key_to(result.legend.entries, layers, result.fills) }
+
   for at, layer in layers { check(layer, at) }
 
   view = Rect { x: 0, y: 0, width, height }
   var paper = Sheet.new(view), key = Draft.new()
-  outcomes = Job { layers, view, style }.lay_down(edit paper, edit key)
+  job = Job { layers, view, style }
+  outcomes = job.lay_down(edit paper, edit key)
 
   // Callouts come last, since they have to keep clear of every layer.
+  spec (laid, unlettered) = (paper, key)
+  thin = thin_layers(outcomes, edit key)
+  (callouts, section) = add_callouts(paper, thin, style)
+  proof picture_is_right(job, outcomes, laid, section)
+  spec known = outcomes
+  fills = fills_from(outcomes, callouts)
+  legend = key.finish(layers, style)
+  proof callouts_are_right(known, thin, callouts, fills, key)
+  proof dots_are_right(job, known, fills, key)
+  proof legend_is_right(layers, known, fills, unlettered, key, legend.entries)
+  Drawing { section, legend, fills }
+}
+
+// Gives letters to the rows of the layers that are too thin, and returns those layers in order.
+fn thin_layers(outcomes: [Outcome], edit key: Draft) -> List<ThinLayer> {
+  claim key.has_rows_of(old key) and are_thin_ones(result, outcomes, key)
+
   var thin = List<ThinLayer>()
-  for outcome in outcomes {
+  for at, outcome in outcomes {
+    invariant key.has_rows_of(old key) and are_thin_ones(thin, outcomes[..at], key)
+
     if outcome is :too_thin(row, anchors) {
       thin.push(ThinLayer { letters: key.letter(row), anchors })
     }
   }
 
-  spec laid = paper
-  (planned, section) = add_callouts(paper, thin, style)
-  proof picture_is_right(Job { layers, view, style }, outcomes, laid, section)
+  thin
+}
+
+// There's a callout for each layer that's too thin, in order.
+fn fills_from(take outcomes: List<Outcome>, callouts: [Callout]) -> List<Fill> {
+  claim result.size == (old outcomes).size and are_fills_from(result, old outcomes, callouts)
+
   var fills = List<Fill>(), used = 0
-  for outcome in take outcomes {
+  for at, outcome in take outcomes {
+    invariant fills.size == at and used == thin_before(old outcomes, at)
+    invariant are_fills_from(fills, old outcomes, callouts)
+
     fills.push(match take outcome {
       :filled(marks) => :symbols(marks)
       :too_thin(_, _) => {
         used += 1
-        :callout(planned[used - 1])
+        :callout(callouts[used - 1])
       }
       :hidden => :out_of_view
     })
   }
 
-  Drawing { section, legend: key.finish(layers, style), fills }
+  fills
+}
+
+// Says that each layer in view is in one row of the legend, which has its name and any letters that
+// its callout has. Layers only share a row if they're alike, and no two rows have the same letters.
+spec fn is_key_to(entries: [Entry], layers: [Layer], fills: [Fill]) -> Bool {
+  opaque
+  fills.size == layers.size
+    and (every at, fill in fills {
+      (fill is not :out_of_view) == any entry in entries { entry.layers.has(at) }
+    })
+    and (every entry in entries {
+      entry.layers.size > 0 and every at in entry.layers { 0 <= at < layers.size }
+    })
+    and (every entry in entries {
+      every at in entry.layers {
+        entry.name == layers[at].name
+          and are_alike(layers[at], layers[entry.layers[0]])
+          and if fills[at] is :callout(callout) { entry.letters == some(callout.letters) }
+      }
+    })
+    and every row, entry in entries {
+      every other in 0..row {
+        (entry.letters is none or entry.letters != entries[other].letters)
+          and every at in entry.layers { not entries[other].layers.has(at) }
+      }
+    }
 }
 
 spec fn is_fill_of(fill: Fill, tile: Tile?) -> Bool {
@@ -203,7 +268,10 @@ type Outcome = filled(List<List<Mark>>) | too_thin(Int, List<Anchor>) | hidden
 
 spec fn is_outcome_of(outcome: Outcome, tile: Tile?) -> Bool {
   drawn = tile else return outcome is :hidden
-  pattern = drawn.pattern else return outcome is :too_thin(_, _)
+  pattern = drawn.pattern
+    else return outcome is :too_thin(_, anchors)
+      and every anchor in anchors { drawn.has(drawn.cover, Pixel { x: anchor.x, y: anchor.y }) }
+
   outcome is :filled(marks) and marks == pattern.marks
 }
 
@@ -214,7 +282,8 @@ const batch_size = 16
 
 // Draws each layer by itself, and adds it to the sheet and the legend.
 fn Job.lay_down(self, edit paper: Sheet, edit key: Draft) -> List<Outcome> fails Problem {
-  proved require paper.is_sound()
+  proved require paper.is_sound() and key.is_blank()
+  claim if succeeds { are_listed(result, @layers, key) }
   claim if succeeds { paper.is_sound() and @is_on(paper, @layers.size) }
   claim if succeeds {
     result.size == @layers.size and every at in 0..result.size {
@@ -225,6 +294,7 @@ fn Job.lay_down(self, edit paper: Sheet, edit key: Draft) -> List<Outcome> fails
   var outcomes = List<Outcome>()
   while outcomes.size < @layers.size {
     invariant paper.is_sound() and outcomes.size <= @layers.size and @is_on(paper, outcomes.size)
+    invariant are_listed(outcomes, @layers, key)
     invariant every at in 0..outcomes.size {
       is_outcome_of(outcomes[at], Tile.of(@layers[at], @view, @style))
     }
@@ -236,11 +306,15 @@ fn Job.lay_down(self, edit paper: Sheet, edit key: Draft) -> List<Outcome> fails
       invariant outcomes.size == start + offset
         and paper.is_sound()
         and @is_on(paper, start + offset)
+      invariant are_listed(outcomes, @layers, key)
       invariant every at in 0..outcomes.size {
         is_outcome_of(outcomes[at], Tile.of(@layers[at], @view, @style))
       }
 
-      outcomes.push(@add(tile, start + offset, edit paper, edit key))
+      spec earlier = key
+      outcome = @add(tile, start + offset, edit paper, edit key)
+      proof one_more_listed(outcomes, outcome, @layers, earlier, key)
+      outcomes.push(outcome)
     }
   }
 
@@ -251,6 +325,11 @@ fn Job.add(self, drawn: Tile?, at: Int, edit paper: Sheet, edit key: Draft) -> O
     fails Problem {
   proved require paper.is_sound() and 0 <= at < @layers.size and @is_on(paper, at)
   proved require identical(drawn, Tile.of(@layers[at], @view, @style))
+  proved require key.is_for(@layers, at)
+  claim if succeeds {
+    key.is_for(@layers, at + 1) and is_listing(result, at, old key, key)
+  }
+
   claim if succeeds { paper.is_sound() and @is_on(paper, at + 1) }
   claim if succeeds { is_outcome_of(result, drawn) }
 

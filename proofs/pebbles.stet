@@ -154,3 +154,127 @@ proof fn symbols_are_clear(outcome: Outcome, layer: Layer, drawn: Tile?, other: 
     unfold are_clear_of(pattern.marks, layer, other, gap)
   }
 }
+
+// Says that each of these layers is in one row if it's in view, and that a thin one knows which.
+spec fn are_listed(outcomes: [Outcome], layers: [Layer], key: Draft) -> Bool {
+  key.is_for(layers, outcomes.size)
+    and every at, outcome in outcomes { is_listed(outcome, at, key) }
+}
+
+spec fn is_listed(outcome: Outcome, at: Int, key: Draft) -> Bool {
+  (outcome is not :hidden) == (any row: Int { key.lists(row, at) })
+    and (if outcome is :too_thin(row, _) { key.lists(row, at) })
+    and every row: Int {
+      every other: Int {
+        if key.lists(row, at) and key.lists(other, at) { row == other }
+      }
+    }
+}
+
+spec fn is_listing(outcome: Outcome, at: Int, earlier: Draft, key: Draft) -> Bool {
+  is_listed(outcome, at, key) and every row: Int {
+    every other: Int {
+      other == at or key.lists(row, other) == earlier.lists(row, other)
+    }
+  }
+}
+
+proof fn one_more_listed(
+  outcomes: [Outcome],
+  outcome: Outcome,
+  layers: [Layer],
+  earlier: Draft,
+  key: Draft,
+) {
+  require outcomes.size < 1 << 60,
+    are_listed(outcomes, layers, earlier),
+    key.is_for(layers, outcomes.size + 1)
+  require is_listing(outcome, outcomes.size, earlier, key)
+  claim are_listed(outcomes + [outcome], layers, key)
+}
+
+// Returns how many of the layers before this position are too thin.
+spec fn thin_before(outcomes: [Outcome], at: Int) -> Int {
+  require 0 <= at <= outcomes.size
+
+  outcomes[..at].count(outcome => outcome is :too_thin(_, _))
+}
+
+spec fn are_thin_ones(thin: [ThinLayer], outcomes: [Outcome], key: Draft) -> Bool {
+  thin.size == thin_before(outcomes, outcomes.size) and every at, outcome in outcomes {
+    if outcome is :too_thin(row, anchors) {
+      thin.get(thin_before(outcomes, at)) is some(layer)
+        and layer.anchors == anchors
+        and key.letters_of(row) == some(layer.letters)
+    }
+  }
+}
+
+spec fn are_fills_from(fills: [Fill], outcomes: [Outcome], callouts: [Callout]) -> Bool {
+  fills.size <= outcomes.size and every at, fill in fills {
+    match outcomes[at] {
+      :filled(marks) => fill is :symbols(own) and own == marks
+      :too_thin(_, _) =>
+        fill is :callout(callout) and callouts.get(thin_before(outcomes, at)) == some(callout)
+      :hidden => fill is :out_of_view
+    }
+  }
+}
+
+// Says that each thin layer's callout has one of its anchors and the letters of its row.
+spec fn have_own_callouts(outcomes: [Outcome], fills: [Fill], key: Draft) -> Bool {
+  fills.size == outcomes.size and every at, fill in fills {
+    (fill is :out_of_view) == (outcomes[at] is :hidden)
+      and if fill is :callout(callout) {
+        outcomes[at] is :too_thin(row, anchors)
+          and key.letters_of(row) == some(callout.letters)
+          and any anchor in anchors { anchor.x == callout.x and anchor.y == callout.y }
+      }
+  }
+}
+
+proof fn callouts_are_right(
+  outcomes: [Outcome],
+  thin: [ThinLayer],
+  callouts: [Callout],
+  fills: [Fill],
+  key: Draft,
+) {
+  require are_thin_ones(thin, outcomes, key),
+    fills.size == outcomes.size,
+    are_fills_from(fills, outcomes, callouts)
+  require callouts.size == thin.size, every at, layer in thin { callouts[at].is_for(layer) }
+  claim have_own_callouts(outcomes, fills, key)
+}
+
+proof fn dots_are_right(job: Job, outcomes: [Outcome], fills: [Fill], key: Draft) {
+  require outcomes.size == job.layers.size, have_own_callouts(outcomes, fills, key)
+  require every at in 0..outcomes.size { is_outcome_of(outcomes[at], job.tile(at)) }
+  claim every at, fill in fills {
+    if fill is :callout(callout) {
+      job.tile(at) is some(tile) and belongs_to(Pixel { x: callout.x, y: callout.y }, tile)
+    }
+  }
+}
+
+proof fn legend_is_right(
+  layers: [Layer],
+  outcomes: [Outcome],
+  fills: [Fill],
+  unlettered: Draft,
+  key: Draft,
+  entries: [Entry],
+) {
+  require outcomes.size == layers.size,
+    are_listed(outcomes, layers, unlettered),
+    key.has_rows_of(unlettered)
+  require have_own_callouts(outcomes, fills, key), key.has_entries(entries, layers)
+  claim is_key_to(entries, layers, fills)
+
+  unfold unlettered.is_for(layers, outcomes.size)
+  prove every row in 0..entries.size {
+    every at: Int { entries[row].layers.has(at) == unlettered.lists(row, at) }
+  }
+
+  unfold is_key_to(entries, layers, fills)
+}
