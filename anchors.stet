@@ -101,10 +101,18 @@ fn Strip.middle_of(self, along: Int, start: Int, end: Int, has_lines: Bool) -> (
 fn Strip.first_run_at(self, along: Int) -> (Int, Int) {
   claim @is_run(along, result.0, result.1)
 
+  breadth = if @is_tall { @shape.width } else { @shape.height }
   var start = 0
-  while not @has(along, start) { start += 1 }
+  while not @has(along, start) {
+    decreases breadth - start
+
+    start += 1
+    if start >= breadth { panic("each of the places has ink") }
+  }
+
   var end = start
   while @has(along, end) {
+    decreases breadth - end
     invariant every across in start..end { @is_ink(along, across) }
 
     end += 1

@@ -59,6 +59,7 @@ pub fn add_callouts(
   layers: [ThinLayer],
   style: Style,
 ) -> (List<Callout>, Bitmap) {
+  claim terminates
   claim result.0.size == layers.size and every at, layer in layers { result.0[at].is_for(layer) }
   claim if (old sheet).is_sound() { spares(result.1, old sheet, style.gap) }
 

@@ -114,6 +114,7 @@ pub fn Ground.new(room: Bitmap, bedding: Bedding, seed: Int) -> Ground {
 // Draws `count` of a symbol, or fewer if there's no place left for another.
 pub fn Ground.place(edit self, edit stamps: Stamps, count: Int) -> List<Mark> {
   proved require @masks().are_sound()
+  claim result.size <= max(count, 0)
   claim stamps.symbol == old stamps.symbol and stamps.gap == old stamps.gap
   claim @masks().added(result, stamps.symbol, stamps.gap, (old self).masks())
 
@@ -123,6 +124,7 @@ pub fn Ground.place(edit self, edit stamps: Stamps, count: Int) -> List<Mark> {
 
   // Guessing is quick and looks best, so it goes on for as long as it finds most of the places.
   while marks.size < count {
+    decreases count - marks.size
     invariant @masks().added(marks, stamps.symbol, stamps.gap, (old self).masks())
 
     missing = count - marks.size
@@ -153,6 +155,7 @@ table tries(margin: Margin) -> Int {
 // Splits the free ground into `count` cells of equal area, and tries to put one symbol in each.
 fn Ground.guess(edit self, edit stamps: Stamps, count: Int) -> List<Mark> {
   proved require @masks().are_sound()
+  claim result.size <= max(count, 0)
   claim stamps.symbol == old stamps.symbol and stamps.gap == old stamps.gap
   claim @masks().added(result, stamps.symbol, stamps.gap, (old self).masks())
 
@@ -270,6 +273,8 @@ const tile_height = 16
 // that the symbols don't gather at one end.
 fn Ground.search(edit self, edit stamps: Stamps, count: Int) -> List<Mark> {
   proved require @masks().are_sound()
+  proved require count > 0
+  claim result.size <= count
   claim stamps.symbol == old stamps.symbol and stamps.gap == old stamps.gap
   claim @masks().added(result, stamps.symbol, stamps.gap, (old self).masks())
 
@@ -286,10 +291,14 @@ fn Ground.search(edit self, edit stamps: Stamps, count: Int) -> List<Mark> {
   var marks = List<Mark>()
   proof nothing_added(@masks(), stamps.symbol, stamps.gap)
   while not tiles.is_empty() {
+    decreases (count - marks.size, tiles.size)
+    invariant marks.size < count
     invariant @masks().added(marks, stamps.symbol, stamps.gap, (old self).masks())
 
     var unfinished = List<Corner>()
+    spec drawn = marks.size
     for tile in tiles {
+      invariant marks.size == drawn + unfinished.size and marks.size < count
       invariant @masks().added(marks, stamps.symbol, stamps.gap, (old self).masks())
 
       spec before = @masks()

@@ -89,6 +89,7 @@ internal spec fn Pattern.is_drawn(
 internal fn Layer.pattern(self, region: Region, room: Bitmap, gap: Length) -> Pattern? {
   require @mix.any(portion => portion.share > 0)
 
+  claim terminates
   claim if result is some(pattern) { follows_mix(pattern.marks, self) }
   claim if result is some(pattern) { pattern.is_drawn(@mix, room, region.window, gap) }
 
@@ -105,13 +106,15 @@ internal fn Layer.pattern(self, region: Region, room: Bitmap, gap: Length) -> Pa
   wanted = @symbols_wanted(region.inside.ink_count(), gap)
   var total = wanted
   loop {
+    decreases total
     invariant total > 0 and are_stamps_of(stamps, @mix, gap)
 
     counts = apportion(total, shares)
     var ground = Ground.new(room, bedding, @seed)
     var marks = List.filled(counts.size, List<Mark>()), last = 0
     proof nothing_laid_out(marks, @mix, ground.masks(), room, gap)
-    for at in order {
+    for done, at in order {
+      invariant every earlier in order[..done] { marks[earlier].size == counts[earlier] }
       invariant are_stamps_of(stamps, @mix, gap)
         and is_laid_out(marks, @mix, ground.masks(), room, gap)
 
@@ -143,9 +146,13 @@ internal fn Layer.pattern(self, region: Region, room: Bitmap, gap: Length) -> Pa
       return Pattern { marks: shown, ink: take ground.ink, bodies }
     }
 
+    if total == 1 { panic("each symbol has been seen to fit by itself") }
+
     // Start again with a little less than the last symbol had room for. It may have been crowded
-    // out, so don't give up more than a quarter at once. This ends, since any one symbol fits.
+    // out, so don't give up more than a quarter at once.
+    prove marks[last].size < counts[last]
     supported = marks[last].size * sum_of(shares) / shares[last]
+    prove 0 <= supported < total
     total = max(supported - supported / 16, max(total * 3 / 4, 1))
   }
 }
@@ -186,6 +193,8 @@ fn Layer.area_per_symbol(self, margin: Length) -> F64 {
 // Small symbols can go between large ones, but would leave no room for them if they went first. A
 // symbol is judged by the area in which it would hit an average one.
 fn Layer.hardest_first(self) -> List<Int> {
+  claim is_permutation(result, range_list(0, @mix.size))
+
   (mean_width, mean_height) = (@mean((width, _) => width), @mean((_, height) => height))
   List.filled_by(@mix.size, at => at).sorted_by(at => {
     shape = @mix[at].symbol.shape

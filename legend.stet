@@ -134,6 +134,7 @@ internal spec fn Draft.has_entries(self, entries: [Entry], layers: [Layer]) -> B
 }
 
 pub fn Draft.finish(self, layers: [Layer], style: Style) -> Legend {
+  claim terminates
   claim @has_entries(result.entries, layers)
 
   // The swatches look best if they're all as wide as each other.
@@ -185,11 +186,16 @@ fn swatch_size(layer: Layer, style: Style) -> (Int, Int) {
   (width, height)
 }
 
+// The widest lines and gaps need about ten of these.
+const most_enlargements = 16
+
 // Fills a box just as the layer itself would be filled, if it were level and thick enough.
 fn swatch(layer: Layer, least_width: Int, style: Style) -> Bitmap {
+  claim terminates
+
   var view = Rect { x: 0, y: 0, width: least_width, height: swatch_size(layer, style).1 }
   var sample = Layer { name: "", outline: [], mix: layer.mix, spacing: layer.spacing }
-  loop {
+  for _ in 0..=most_enlargements {
     corners = [(0, 0), (view.width, 0), (view.width, view.height), (0, view.height)]
     sample.outline = corners.map(((x, y)) => Point { x: F64(x), y: F64(y) })
     tile = Tile.of(sample, view, style) else panic("it fills the view")
@@ -202,6 +208,8 @@ fn swatch(layer: Layer, least_width: Int, style: Style) -> Bitmap {
     // Wide lines and gaps can leave too little room.
     view = Rect { ..view, width: view.width * 3 / 2, height: view.height * 3 / 2 }
   }
+
+  panic("a box that's 600 times as wide and high has room for any style")
 }
 
 // The layer's name, and under it each symbol with its name and its share. So a symbol is shown even

@@ -62,6 +62,16 @@ test "a swatch grows to hold a large symbol, or to make room for wide lines" {
   expect shows(swatch(made_of("Scree", [], boulder), 72, style), boulder.shape)
 }
 
+test "a swatch is found with the widest lines, with a huge gap, and for a mix of very many symbols" {
+  set_time_limit(120s)
+  (gap, line_width, rare) = each((1, 1024, 0), (256, 1, 0), (2, 1, 500))
+  common = Portion { symbol: Symbol.gravel(), share: 1_000_000 }
+  mix = [common] + List.filled(rare, Portion { symbol: Symbol.sand() })
+  picture =
+    swatch(Layer { name: "Till", outline: [], mix, spacing: 1 }, 72, Style { gap, line_width })
+  expect shows(picture, common.symbol.shape)
+}
+
 test "every layer in view is in the legend once, with the letters of its callout" (seed: Int) {
   set_time_limit(120s)
   layers = random_layers(seed)

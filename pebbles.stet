@@ -149,6 +149,7 @@ pub fn draw(width: Side, height: Side, layers: [Layer], style: Style = Style {})
 
 // Gives letters to the rows of the layers that are too thin, and returns those layers in order.
 fn thin_layers(outcomes: [Outcome], edit key: Draft) -> List<ThinLayer> {
+  claim terminates
   claim key.has_rows_of(old key) and are_thin_ones(result, outcomes, key)
 
   var thin = List<ThinLayer>()
@@ -293,6 +294,7 @@ fn Job.lay_down(self, edit paper: Sheet, edit key: Draft) -> List<Outcome> fails
 
   var outcomes = List<Outcome>()
   while outcomes.size < @layers.size {
+    decreases @layers.size - outcomes.size
     invariant paper.is_sound() and outcomes.size <= @layers.size and @is_on(paper, outcomes.size)
     invariant are_listed(outcomes, @layers, key)
     invariant every at in 0..outcomes.size {
@@ -326,6 +328,7 @@ fn Job.add(self, drawn: Tile?, at: Int, edit paper: Sheet, edit key: Draft) -> O
   proved require paper.is_sound() and 0 <= at < @layers.size and @is_on(paper, at)
   proved require identical(drawn, Tile.of(@layers[at], @view, @style))
   proved require key.is_for(@layers, at)
+  claim terminates
   claim if succeeds {
     key.is_for(@layers, at + 1) and is_listing(result, at, old key, key)
   }

@@ -56,6 +56,7 @@ internal spec fn Tile.keeps_out(self, other: Tile) -> Bool {
 
 // Returns none if the layer is out of view. It's given no other layer, so none can affect it.
 pub fn Tile.of(layer: Layer, view: Rect, style: Style) -> Tile? {
+  claim terminates
   claim if result is some(tile) { tile.is_sound() }
   claim if result is some(tile) and tile.pattern is some(pattern) {
     pattern.is_drawn(layer.mix, tile.room, tile.region.window, style.gap)
