@@ -103,7 +103,10 @@ internal fn Layer.pattern(self, region: Region, room: Bitmap, gap: Length) -> Pa
   var stamps = @mix.map(portion => Stamps.new(portion.symbol, gap, @spacing))
   shares = @shares()
   order = @hardest_first()
-  wanted = @symbols_wanted(region.inside.ink_count(), gap)
+  due = @symbols_due(region.inside.ink_count(), gap)
+
+  // A small layer still tries for as many symbols as its mix has, but isn't judged by that.
+  wanted = max(due, @mix.count(portion => portion.share > 0))
   var total = wanted
   loop {
     decreases total
@@ -128,10 +131,11 @@ internal fn Layer.pattern(self, region: Region, room: Bitmap, gap: Length) -> Pa
 
     // Symbols can crowd each other out of a layer of any thickness, so each is judged by itself.
     if total == wanted {
+      counts_due = apportion(due, shares)
       for at in order {
         invariant are_stamps_of(stamps, @mix, gap)
 
-        least = fewest_that_will_do(counts[at], shares[at])
+        least = fewest_that_will_do(counts_due[at], shares[at])
         if marks[at].size >= least { continue }
         var empty = Ground.new(room, bedding, @seed)
         if empty.place(edit stamps[at], least).size < least { return none }
@@ -172,14 +176,12 @@ fn Layer.mean(self, measure: fn(Int, Int) -> Int) -> F64 {
   sum / F64(sum_of(@shares()))
 }
 
-fn Layer.symbols_wanted(self, area: Int, gap: Length) -> Int {
-  claim result >= @mix.count(portion => portion.share > 0)
-
+// Returns how many symbols an area calls for.
+fn Layer.symbols_due(self, area: Int, gap: Length) -> Size {
   // Boxes that are placed at random jam when they cover a little over half of the ground. Asking
   // for more than that is slow, and looks no denser.
   allowance = max(@area_per_symbol(@spacing), 2.0 * @area_per_symbol(gap))
-  count = (F64(area) / allowance).to_int() else panic("it's less than the area")
-  max(count, @mix.count(portion => portion.share > 0))
+  (F64(area) / allowance).to_int() else panic("it's less than the area")
 }
 
 // Each symbol is allowed its own box, and a margin on two sides of that.

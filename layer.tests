@@ -32,6 +32,12 @@ test "a rare symbol that doesn't fit makes a layer too thin, unless its share is
   expect counts_of(layer_of(seam, [(Symbol.sand(), 9999), (Symbol.gravel(), 0)])) is some([_, 0])
 }
 
+test "a small layer isn't too thin just because its mix has many traces" {
+  traces = List.filled(each(0..12), (Symbol.sand(), u32(1)))
+  expect counts_of(layer_of(box(0, 0, 22, 18), [(Symbol.gravel(), u32(1000))] + traces))
+    is some([1, ..])
+}
+
 test "a long seam with one bulge is too thin, though the bulge alone isn't" {
   expect counts_of(layer_of(box(0, 0, 30, 20), [(Symbol.gravel(), 1)])) is not none
   seam = ring([(0, 0), (1900, 0), (1900, 8), (30, 8), (30, 20), (0, 20)])
