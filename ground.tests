@@ -1,5 +1,5 @@
 import ./pictures { ink_of, pieces_of, plotted, speckled }
-import ./plain { box }
+import ./plain { box, ring }
 import ./symbol { Symbol }
 
 fn flat_bedding(room: Bitmap) -> Bedding {
@@ -64,6 +64,21 @@ test "it only gives up when there's no place left" (seed: Int) {
   marks = ground.place(edit stamps, 1000)
   expect marks.size < 1000 and marks.size == pieces_of(ground.ink).size
   expect not has_space_for(symbol.shape, room, ground.ink)
+}
+
+// Layer.pattern relies on this when it's down to one symbol.
+test "a turned mark is placed if it fits anywhere, whatever the seed" (seed: Int, density: u8) {
+  room = speckled(90, 40, 200 + density % 50, seed)
+  window = Rect { x: 0, y: 0, width: 90, height: 40 }
+  bedding = Bedding.new(ring([(0, 0), (45, -40), (90, 0), (90, 60), (0, 40)]), [], window, false)
+  var ground = Ground.new(room, bedding, seed), stamps = Stamps.new(Symbol.clay(), 1, 8)
+  fits = ink_of(room).any(((x, y)) => {
+    chosen = stamps.choose(bedding, x, y)
+    halo = stamps.made[chosen].halos[Int(Margin.least)]
+    ink_of(halo.ink).all(((dx, dy)) => room.get(x + dx - halo.center_x, y + dy - halo.center_y))
+  })
+
+  expect ground.place(edit stamps, 1).size == Int(fits)
 }
 
 test "long marks seldom gather in stacks" {

@@ -44,6 +44,13 @@ test "a long seam with one bulge is too thin, though the bulge alone isn't" {
   expect counts_of(layer_of(seam, [(Symbol.gravel(), 1)])) is none
 }
 
+test "a seam with room for one pebble is too thin once its area calls for more than four" {
+  // Each pebble is allowed 19 by 15 pixels, and these have 4.4 and 5.6 times that.
+  (length, counts) = each((150, some(1)), (200, none))
+  seam = ring([(0, 0), (length, 0), (length, 8), (22, 8), (22, 18), (0, 18)])
+  expect counts_of(layer_of(seam, [(Symbol.gravel(), 1)]))?.sum() == counts
+}
+
 test "proportions hold when the pebbles only fit in the thick end of a wedge" {
   wedge = ring([(0, 0), (900, 0), (0, 22)])
   counts =

@@ -1,7 +1,7 @@
 import random
 import ./drafting { is_in_layer, marks_of, pixels_of }
 import ./pictures { pieces_of }
-import ./plain { between, box, ring }
+import ./plain { between, box, dip_between, ring }
 import ./reading { unexcused_flaws }
 import ./scenes {
   made_of, mosaic_height, mosaic_width, random_mosaic, random_layers, random_mix, scene_height,
@@ -191,6 +191,38 @@ test "the marks in a drawing lie along a fold, and curve with it" {
       rise = 40.0 * (((F64(x) + 0.5) / 60.0).sin() - ((F64(mark.x) + 0.5) / 60.0).sin())
       expect (F64(y - mark.y) - rise).abs() < 2.0
     }
+  }
+}
+
+test "marks follow their layer and its lens, among other symbols, anywhere and either way up" (
+  seed: Int,
+  is_upright: Bool,
+) {
+  set_time_limit(120s)
+  var rng = random.new(seed)
+  (left, top) = (rng.below(100) - 30, rng.below(100) - 30)
+  upper = List.filled_by(6, at => (left + at * 40, top + rng.below(30)))
+  lower = List.filled_by(6, at => (left + 200 - at * 40, top + 120 + rng.below(30)))
+  lens = [(left + 50, top + 80), (left + 100, top + 55), (left + 150, top + 80)]
+  rings = [ring(upper + lower), ring(lens)]
+  drawn =
+    rings.map(points => points.map(point => if is_upright { point.transposed() } else { point }))
+  mix: List<Portion> = [Portion { symbol: Symbol.sand() }, Portion { symbol: Symbol.clay() }]
+  layer = Layer { name: "Clay", outline: drawn[0], holes: [drawn[1]], mix, is_upright }
+
+  [dots, dashes] = marks_of(draw(280, 280, [layer]).fills[0]) else panic("it's thick")
+  expect dots.all(mark => mark.pose == Pose {}) and dashes.size > 20
+  for Mark { x, y, pose } in dashes {
+    (along, across, degrees) = if is_upright {
+      (y, x, 90 - pose.degrees)
+    } else {
+      (x, y, pose.degrees)
+    }
+
+    // The dip may be taken from up to 2 pixels to one side, and is rounded to a step of 3 degrees.
+    dips =
+      [-1, 0, 1, 2].filter_map(aside => dip_between(rings, F64(along + aside), F64(across) + 0.5))
+    expect dips.any(dip => dip.is_near(F64((degrees + 90) % 180 - 90), 1.501))
   }
 }
 

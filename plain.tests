@@ -35,6 +35,24 @@ pub fn distance_to_edge(polygon: [Point], x: Int, y: Int) -> F64 {
   nearest
 }
 
+// Returns the dip in degrees at a point, going evenly from the edge above it to the edge below.
+pub fn dip_between(rings: [List<Point>], x: F64, y: F64) -> F64? {
+  var crossings = List<(F64, F64)>()
+  for polygon in rings {
+    for at, a in polygon {
+      b = polygon[(at + 1) % polygon.size]
+      if (a.x <= x) == (b.x <= x) { continue }
+      slope = (b.y - a.y) / (b.x - a.x)
+      crossings.push((a.y + slope * (x - a.x), slope.atan().to_degrees()))
+    }
+  }
+
+  // Of two edges that start at one point, the one that dips more goes on below the other.
+  (top, top_dip) = try crossings.filter(edge => edge.0 <= y).max_by(edge => edge)
+  (base, base_dip) = try crossings.filter(edge => edge.0 > y).min_by(edge => edge)
+  top_dip + (base_dip - top_dip) * (y - top) / (base - top)
+}
+
 // Returns the layer between two curves, with a vertex every `step` pixels.
 pub fn between(width: Int, step: Int, top: fn(F64) -> F64, base: fn(F64) -> F64) -> List<Point> {
   var points = List<Point>()

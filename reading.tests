@@ -111,6 +111,7 @@ fn Page.flaws_of_clear(self, leader: Leader, others: [Leader]) -> List<Text> {
   (name, dot) = (leader.callout.letters, @dot_of(leader.callout))
   var flaws = List<Text>()
   if not @only_crosses(leader.steps, @lines) { flaws.push("{name}'s leader runs along a line") }
+  if bends_in(leader.steps) > 3 { flaws.push("{name}'s leader has too many bends") }
 
   var clear = Bitmap.new(@picture.width, @picture.height), crowded = copy clear
   for Leader { callout: other, areas, .. } in others {
@@ -132,6 +133,13 @@ fn Page.flaws_of_clear(self, leader: Leader, others: [Leader]) -> List<Text> {
   is_spoiled = (leader.areas + [leader.callout.tag]).any(area => crowded.has_ink_in(area))
   if not leader.is_whole and not is_spoiled { flaws.push("{name}'s tag doesn't lead to its dot") }
   flaws
+}
+
+// Counts the right angles, and not the slants in the margin.
+fn bends_in(steps: [Step]) -> Int {
+  List
+    .filled_by(max(steps.size - 1, 0), at => (steps[at], steps[at + 1]))
+    .count(((a, b)) => a.dx * b.dx + a.dy * b.dy == 0)
 }
 
 fn Page.flaws_of_crowded(self, leader: Leader, others: [Leader], corner: (Int, Int)) -> List<Text> {
