@@ -33,7 +33,10 @@ pub fn Bedding.new(
   var bedding = Bedding { columns: List.filled(span.ceil_div(column_width), []), is_upright }
   bedding.add_ring(outline, window)
   for hole in holes { bedding.add_ring(hole, window) }
-  for edit column in bedding.columns { column.sort_by(crossing => crossing.y) }
+
+  // Of two edges that start at one point, the one that dips more goes on below the other.
+  for edit column in bedding.columns { column.sort_by(crossing => (crossing.y, crossing.dip)) }
+
   bedding
 }
 

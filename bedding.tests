@@ -35,6 +35,13 @@ test "bedding follows a lens as it passes over it" {
   expect bedding.has_dip(50, 173, 0.0) and bedding.has_dip(150, 0, 0.0)
 }
 
+test "bedding follows the nearer face at the tip of a lens, whichever way its outline runs" {
+  lens = ring([(102, 200), (200, 150), (300, 200)])
+  bedding =
+    Bedding.new(box(0, 0, 400, 400), [each(lens, [lens[0], lens[2], lens[1]])], window, false)
+  expect bedding.has_dip(103, 197, -27.0) and bedding.has_dip(103, 203, 0.0)
+}
+
 test "a boundary that was traced in whole pixels gives a smooth dip" {
   bedding = bedding_of(between(400, 1, x => (x / 4.0).round(), x => (x / 4.0).round() + 60.0))
   for x in 20..380 { expect bedding.has_dip(x, x / 4 + 30, 14.0, 3.0) }
