@@ -1,7 +1,9 @@
 import ./pebbles { draw }
-import ./pictures { pieces_of, speckled }
+import ./pictures { pieces_of, plotted, speckled }
 import ./plain { box }
-import ./scenes { made_of, random_layers, scene_height, scene_width }
+import ./scenes {
+  made_of, mosaic_height, mosaic_width, random_mosaic, random_layers, scene_height, scene_width,
+}
 import ./symbol { Symbol }
 
 expect [(1, 3), (2, 3), (1, 100), (1, 101), (100, 101), (7, 7)].map(
@@ -86,4 +88,59 @@ test "every layer in view is in the legend once, with the letters of its callout
       if entry.letters is some(letters) { expect shows(legend.picture, tag(letters, 1)) }
     }
   }
+}
+
+fn cut_out(picture: Bitmap, area: Rect) -> Bitmap {
+  plotted(area.width, area.height, (x, y) => picture.get(area.x + x, area.y + y))
+}
+
+// Returns where a swatch is, at or below `top`.
+fn find_swatch(picture: Bitmap, sample: Bitmap, top: Int) -> Rect? {
+  for y in top..picture.height {
+    for x in 0..picture.width {
+      area = Rect { x, y, width: sample.width, height: sample.height }
+      if picture.holds(sample, x, y) and cut_out(picture, area) == sample { return area }
+    }
+  }
+
+  none
+}
+
+type Few = Int where 1 <= it <= 3
+
+test "each row of the legend shows its own layers' letters, pattern, name and symbols" (
+  seed: Int,
+  gap: Few,
+  line_width: Few,
+  text_scale: Few,
+) {
+  set_time_limit(120s)
+  (layers, style) = (random_mosaic(seed)[..8], Style { gap, line_width, text_scale })
+  drawing = draw(mosaic_width, mosaic_height, layers, style)
+  picture = drawing.legend.picture
+  var top = 0
+  for Entry { layers: listed, letters, swatch: sample, .. } in drawing.legend.entries {
+    expect (letters is not none) == listed.any(at => drawing.fills[at] is :callout(_))
+    Layer { name, mix, spacing, .. } = layers[listed[listed.size - 1]]
+    level = Layer { name, mix, spacing, outline: box(0, 0, sample.width, sample.height) }
+    expect sample == draw(sample.width, sample.height, [level], style).section
+
+    area = find_swatch(picture, sample, top) else panic("the rows are in order")
+    top = area.bottom()
+    left = cut_out(picture, Rect { ..area, x: 0, width: area.x })
+    expect if letters is some(text) {
+      shows(left, tag(text, text_scale))
+    } else {
+      left.ink_count() == 0
+    }
+
+    right = cut_out(picture, Rect { ..area, x: area.right(), width: picture.width - area.right() })
+    expect shows(right, lettered(name, text_scale))
+    for Portion { symbol, share } in mix {
+      expect share == 0
+        or shows(right, symbol.shape) and shows(right, lettered(symbol.name, text_scale))
+    }
+  }
+
+  expect top == picture.height
 }
