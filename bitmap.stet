@@ -85,7 +85,7 @@ spec fn Bitmap.word(self, column: Int, y: Int) -> u64 {
 }
 
 // Says that a word has the 64 pixels that start at (x, y).
-spec fn Bitmap.reads_as(self, word: u64, x: Int, y: Int) -> Bool {
+internal spec fn Bitmap.reads_as(self, word: u64, x: Int, y: Int) -> Bool {
   every k in 0..64 { has_bit(word, k) == @has(Pixel { x: x + k, y }) }
 }
 
@@ -254,10 +254,10 @@ internal fn Bitmap.row(self, y: Int) -> [u64] {
 
 // Returns the 64 pixels of a row that start at x. Everything outside the bitmap is blank.
 internal fn Bitmap.word_at(self, x: Int, y: Int) -> u64 {
+  claim @reads_as(result, x, y)
+
   if not (0 <= y < @height and -64 < x < @width) { return 0 }
-  if x < 0 { return @words[y * @stride] <<% -x }
-  at = y * @stride + (x >> 6)
-  join_words(@words[at], @words[at + 1], x & 63)
+  if x < 0 { join_words(0, @load(0, y), x + 64) } else { @straddling(x >> 6, x & 63, y) }
 }
 
 // Says whether `stamp` would lie within the bitmap, with its top left corner at (x, y).
@@ -284,10 +284,38 @@ internal fn Bitmap.holds(self, stamp: Bitmap, x: Int, y: Int) -> Bool {
 internal fn Bitmap.last_blank_under(self, stamp: Bitmap, x: Int, y: Int) -> (Int, Int)? {
   require @encloses(stamp, x, y)
 
+  claim if result is some(blank) {
+    stamp.has_at(x, y, Pixel { x: blank.0, y: blank.1 })
+      and not @has(Pixel { x: blank.0, y: blank.1 })
+  } else {
+    every pixel: Pixel {
+      if stamp.has_at(x, y, pixel) { @has(pixel) }
+    }
+  }
+
   for row in reverse 0..stamp.height {
+    invariant every pixel: Pixel {
+      if stamp.has_at(x, y, pixel) and pixel.y >= y + row { @has(pixel) }
+    }
+
     for column, ink in reverse stamp.row(row) {
+      invariant every pixel: Pixel {
+        if stamp.has_at(x, y, pixel) and not pixel.from(x, y).is_before(column, row) { @has(pixel) }
+      }
+
       blank = ink & ~@word_at(x + column * 64, y + row)
-      if blank != 0 { return (x + column * 64 + blank.bit_width() - 1, y + row) }
+      proof word_has_pixels(stamp, column, row)
+      prove every pixel: Pixel {
+        if pixel.from(x, y).is_in_word(column, row) {
+          has_bit(blank, pixel.x - x - 64 * column)
+            == (stamp.has_at(x, y, pixel) and not @has(pixel))
+        }
+      }
+
+      if blank != 0 {
+        prove has_bit(blank, blank.bit_width() - 1)
+        return (x + column * 64 + blank.bit_width() - 1, y + row)
+      }
     }
   }
 
@@ -608,20 +636,65 @@ internal fn Bitmap.flip(edit self, x: Int, y: Int) {
 // the places where a polygon's edges cross each row into the polygon's inside.
 internal fn Bitmap.fill_between_crossings(edit self) {
   claim @is_sized_like(old self)
+  claim every pixel: Pixel {
+    @has(pixel) == (@spans(pixel) and (old self).is_odd_up_to(pixel.x, pixel.y))
+  }
 
+  spec crossings = self
   for y in 0..@height {
+    invariant @is_sized_like(crossings)
+    invariant every pixel: Pixel {
+      @has(pixel)
+        == if pixel.y < y {
+          @spans(pixel) and crossings.is_odd_up_to(pixel.x, pixel.y)
+        } else {
+          crossings.has(pixel)
+        }
+    }
+
     var carry = u64(0)
     for column in 0..@stride - 1 {
-      var word = @load(column, y)
-      if word != 0 {
-        for step in 0..6 { word ^= word <<% (1 << step) }
+      invariant @is_sized_like(crossings)
+        and carry == if crossings.is_odd_up_to(64 * column - 1, y) { u64.max_value() } else { 0 }
+      invariant every pixel: Pixel {
+        @has(pixel)
+          == if pixel.is_before(column, y) {
+            @spans(pixel) and crossings.is_odd_up_to(pixel.x, pixel.y)
+          } else {
+            crossings.has(pixel)
+          }
       }
 
-      word ^= carry
+      word = running_parity(@load(column, y), carry)
+      prove crossings.reads_as(@word(column, y), 64 * column, y)
+      prove every k in 0..64 {
+        has_bit(word, k) == crossings.is_odd_up_to(64 * column + k, y)
+      }
+
       carry = 0 -% (word >> 63)
       @store(column, y, word & span_bits(column, 0, @width))
     }
   }
+}
+
+internal spec fn Bitmap.is_odd_up_to(self, x: Int, y: Int) -> Bool {
+  x >= 0 and @is_odd_up_to(x - 1, y) != @has(Pixel { x, y })
+}
+
+// Flips each bit if the one before it ends up set. `carry` has the bit before the first, 64 times.
+inline fn running_parity(word: u64, carry: u64) -> u64 {
+  proved require carry == 0 or carry == u64.max_value()
+  claim has_bit(result, 0) == ((carry != 0) != has_bit(word, 0))
+  claim every k in 1..64 {
+    has_bit(result, k) == (has_bit(result, k - 1) != has_bit(word, k))
+  } by bits
+
+  var parity = word
+  if word != 0 {
+    for step in 0..6 { parity ^= parity <<% (1 << step) }
+  }
+
+  parity ^ carry
 }
 
 // Returns the pixels that are ink along with all eight of their neighbors.
