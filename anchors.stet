@@ -15,8 +15,6 @@ pub fn anchors_in(tile: Tile, number: Int, line_width: Int) -> List<Anchor> {
     every anchor in result { tile.has(tile.cover, Pixel { x: anchor.x, y: anchor.y }) }
   }
 
-  proof unfold tile.is_sound()
-
   // A dot just clears the end of a layer at `clear`, and looks better from `roomy`.
   (clear, roomy) = (line_width + 1, 5 * line_width)
 
@@ -24,11 +22,6 @@ pub fn anchors_in(tile: Tile, number: Int, line_width: Int) -> List<Anchor> {
   inside = Strip.of(tile.region.inside)
   is_mostly_line = inside.places.size <= 2 * clear
   strip = if is_mostly_line { Strip.of(tile.cover) } else { inside }
-  prove if tile.is_sound() {
-    every pixel: Pixel {
-      if strip.shape.has(pixel) { tile.cover.has(pixel) }
-    }
-  }
 
   length = strip.places.size
   (least_inset, good_inset) = (min(clear, (length - 1) / 2), min(roomy, (length - 1) / 2))
@@ -41,7 +34,6 @@ pub fn anchors_in(tile: Tile, number: Int, line_width: Int) -> List<Anchor> {
   picks.sort_by(pick => ((2 * pick - length).abs(), pick))
   picks.dedup()
   runs = picks.map(pick => strip.first_run_at(strip.places[pick]))
-  prove every at, run in runs { strip.is_run(strip.places[picks[at]], run.0, run.1) }
   thickest = runs.map(((start, end)) => end - start).max() else panic("there are picks")
   List.filled_by(picks.size, at => {
     (pick, (start, end)) = (picks[at], runs[at])
@@ -92,8 +84,6 @@ fn Strip.middle_of(self, along: Int, start: Int, end: Int, has_lines: Bool) -> (
 
   // The line at a layer's base is drawn just outside it.
   across = (start + end - Int(has_lines)) / 2
-  proof unfold @is_run(along, start, end)
-  prove if @is_run(along, start, end) { start <= across < end and @is_ink(along, across) }
   @pixel(along, across)
 }
 
@@ -113,7 +103,6 @@ fn Strip.first_run_at(self, along: Int) -> (Int, Int) {
   var end = start
   while @has(along, end) {
     decreases breadth - end
-    invariant every across in start..end { @is_ink(along, across) }
 
     end += 1
   }

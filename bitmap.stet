@@ -98,21 +98,12 @@ spec fn Bitmap.has_room_for(self, word: u64, column: Int) -> Bool {
 
 proof fn word_has_pixels(bitmap: Bitmap, column: Int, y: Int) {
   claim bitmap.reads_as(bitmap.word(column, y), 64 * column, y)
-
-  prove every k in 0..64 {
-    has_bit(bitmap.word(column, y), k) == bitmap.has(Pixel { x: 64 * column + k, y })
-  } by {
-    pixel = Pixel { x: 64 * column + k, y }
-    prove if column >= 0 { pixel.x / 64 == column and pixel.x % 64 == k }
-    unfold bitmap.has(pixel)
-  }
 }
 
 inline fn Bitmap.load(self, column: Int, y: Int) -> u64 {
   proved require 0 <= column < @stride and 0 <= y < @height
   claim result == @word(column, y) and @reads_as(result, 64 * column, y)
 
-  proof word_has_pixels(self, column, y)
   @words[y * @stride + column]
 }
 
@@ -305,12 +296,6 @@ internal fn Bitmap.last_blank_under(self, stamp: Bitmap, x: Int, y: Int) -> (Int
 
       blank = ink & ~@word_at(x + column * 64, y + row)
       proof word_has_pixels(stamp, column, row)
-      prove every pixel: Pixel {
-        if pixel.from(x, y).is_in_word(column, row) {
-          has_bit(blank, pixel.x - x - 64 * column)
-            == (stamp.has_at(x, y, pixel) and not @has(pixel))
-        }
-      }
 
       if blank != 0 {
         prove has_bit(blank, blank.bit_width() - 1)
@@ -338,10 +323,6 @@ inline fn Bitmap.any_under(self, stamp: Bitmap, x: Int, y: Int, is_ink: Bool) ->
 
   (first, shift) = (x >> 6, x & 63)
   for row in 0..stamp.height {
-    invariant every pixel: Pixel {
-      if stamp.has_at(x, y, pixel) and pixel.y < y + row { @has(pixel) != is_ink }
-    }
-
     for column, ink in stamp.row(row) {
       invariant every pixel: Pixel {
         if stamp.has_at(x, y, pixel) and pixel.from(x, y).is_before(column, row) {
@@ -359,11 +340,7 @@ inline fn Bitmap.any_under(self, stamp: Bitmap, x: Int, y: Int, is_ink: Bool) ->
         }
       }
 
-      if found != 0 {
-        spec pixel = Pixel { x: x + 64 * column + found.trailing_zeros(), y: y + row }
-        prove stamp.has_at(x, y, pixel) and @has(pixel) == is_ink
-        return true
-      }
+      if found != 0 { return true }
     }
   }
 
@@ -449,16 +426,6 @@ inline fn Bitmap.combine(edit self, stamp: Bitmap, x: Int, y: Int, to_ink: Bool)
 
   (first, shift) = (x >> 6, x & 63)
   for row in 0..stamp.height {
-    invariant @is_sized_like(old self)
-    invariant every pixel: Pixel {
-      @has(pixel)
-        == if stamp.has_at(x, y, pixel) and pixel.y < y + row {
-          to_ink
-        } else {
-          (old self).has(pixel)
-        }
-    }
-
     var previous = u64(0)
     for column, ink in stamp.row(row) {
       invariant @is_sized_like(old self) and previous == stamp.word(column - 1, row)
@@ -529,18 +496,7 @@ inline fn Bitmap.change(edit self, area: Rect, to_ink: Bool) {
   right = min(area.right(), @width)
   if left >= right { return }
   for y in max(area.y, 0)..min(area.bottom(), @height) {
-    invariant @is_sized_like(old self)
-    invariant every pixel: Pixel {
-      @has(pixel)
-        == if area.has(pixel) and @spans(pixel) and pixel.y < y {
-          to_ink
-        } else {
-          (old self).has(pixel)
-        }
-    }
-
     for column in left >> 6..((right - 1) >> 6) + 1 {
-      invariant @is_sized_like(old self)
       invariant every pixel: Pixel {
         @has(pixel)
           == if area.has(pixel) and @spans(pixel) and pixel.is_before(column, y) {
@@ -588,27 +544,14 @@ internal fn Bitmap.has_ink_in(self, area: Rect) -> Bool {
   right = min(area.right(), @width)
   if left >= right { return false }
   for y in max(area.y, 0)..min(area.bottom(), @height) {
-    invariant every pixel: Pixel {
-      if area.has(pixel) and pixel.y < y { not @has(pixel) }
-    }
-
     for column in left >> 6..((right - 1) >> 6) + 1 {
       invariant every pixel: Pixel {
         if area.has(pixel) and pixel.is_before(column, y) { not @has(pixel) }
       }
 
       found = @load(column, y) & span_bits(column, left, right)
-      prove every pixel: Pixel {
-        if pixel.is_in_word(column, y) {
-          has_bit(found, pixel.x - 64 * column) == (area.has(pixel) and @has(pixel))
-        }
-      }
 
-      if found != 0 {
-        spec first = Pixel { x: 64 * column + found.trailing_zeros(), y }
-        prove area.has(first) and @has(first)
-        return true
-      }
+      if found != 0 { return true }
     }
   }
 
@@ -642,16 +585,6 @@ internal fn Bitmap.fill_between_crossings(edit self) {
 
   spec crossings = self
   for y in 0..@height {
-    invariant @is_sized_like(crossings)
-    invariant every pixel: Pixel {
-      @has(pixel)
-        == if pixel.y < y {
-          @spans(pixel) and crossings.is_odd_up_to(pixel.x, pixel.y)
-        } else {
-          crossings.has(pixel)
-        }
-    }
-
     var carry = u64(0)
     for column in 0..@stride - 1 {
       invariant @is_sized_like(crossings)
@@ -666,7 +599,6 @@ internal fn Bitmap.fill_between_crossings(edit self) {
       }
 
       word = running_parity(@load(column, y), carry)
-      prove crossings.reads_as(@word(column, y), 64 * column, y)
       prove every k in 0..64 {
         has_bit(word, k) == crossings.is_odd_up_to(64 * column + k, y)
       }
@@ -704,9 +636,6 @@ internal fn Bitmap.shrunk(self) -> Bitmap {
 
   var inner = Bitmap.new(@width, @height)
   for y in 1..@height - 1 {
-    invariant inner.is_sized_like(self)
-    invariant every pixel: Pixel { inner.has(pixel) == (pixel.y < y and @surrounds(pixel)) }
-
     var before = u64(0), word = @stacked(0, y)
     for column in 0..@stride - 1 {
       invariant inner.is_sized_like(self)
@@ -718,9 +647,6 @@ internal fn Bitmap.shrunk(self) -> Bitmap {
 
       after = @stacked(column + 1, y)
       kept = word & join_words(before, word, 63) & join_words(word, after, 1)
-      prove every k in 0..64 {
-        has_bit(kept, k) == @surrounds(Pixel { x: 64 * column + k, y })
-      }
 
       inner.store(column, y, kept)
       (before, word) = (word, after)

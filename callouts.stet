@@ -5,7 +5,7 @@
 
 import ./anchors { Anchor }
 import ./bitmap { Bitmap, Pixel, Rect }
-import ./clearance { is_near, near_both_ways }
+import ./clearance { is_near }
 import ./lettering { tag }
 import ./margin { Margin }
 import ./router { Heading, Leg, Request, Route, find_routes, is_place_for }
@@ -153,8 +153,6 @@ fn line_up(
   slots = Margin { length, tag_size, pitch }.slots(arrivals.map(((entry, _)) => entry))
   var endings = Map<Int, Ending>()
   for order, (entry, at) in arrivals {
-    invariant are_in_margins(endings, tags, sheet)
-
     prove arrives(routes, at, heading)
     (slot, leg, width, height) = (slots[order], routes[at].leg, tags[at].width, tags[at].height)
     (x, y) = leg.at(leg.length)
@@ -172,7 +170,6 @@ fn line_up(
       Rect { x: slot.middle - width / 2, y: y + tail.leg.length, width, height }
     }
 
-    proof unfold is_place_for(tags[at], area, sheet)
     endings[at] = Ending { tail, tag: area }
   }
 
@@ -209,8 +206,6 @@ fn finish(take sheet: Sheet, plans: [Plan], style: Style) -> Bitmap {
 
     draw_dot(sheet.bodies, style.dot_at(callout.x, callout.y), style.gap, edit section)
     for leg in route.legs() {
-      invariant if before.is_sound() { spares(section, before, style.gap) }
-
       draw_behind(sheet.bodies, leg.area(style), style.gap, edit section)
     }
 
@@ -220,8 +215,6 @@ fn finish(take sheet: Sheet, plans: [Plan], style: Style) -> Bitmap {
     start = Leg { ..leg, length: style.clearance() }
     draw_behind(sheet.bodies, start.area(style), style.gap, edit section)
     for step in start.length..=leg.length {
-      invariant if before.is_sound() { spares(section, before, style.gap) }
-
       (x, y) = leg.at(step)
       aside = shift.sign() * min(step - start.length, shift.abs())
       section.fill(style.pen_at(x + aside * leg.heading.dy, y + aside * leg.heading.dx))
@@ -230,8 +223,6 @@ fn finish(take sheet: Sheet, plans: [Plan], style: Style) -> Bitmap {
 
   // If a leader had to cross a tag, the tag is on top.
   for plan in plans {
-    invariant if before.is_sound() { spares(section, before, style.gap) }
-
     Callout { letters, tag: area, .. } = plan.callout
     proof unfold is_place_for(tag(letters, style.text_scale), area, before)
     section.clear(area)
@@ -259,10 +250,7 @@ fn draw_behind(bodies: Bitmap, area: Rect, gap: Size, edit section: Bitmap) {
   for y in area.y..area.bottom() {
     for x in area.x..area.right() {
       pixel = Rect { x, y, width: 1, height: 1 }
-      if not bodies.has_ink_in(pixel.grown(gap)) {
-        prove is_far_from(bodies, Pixel { x, y }, gap)
-        section.fill(pixel)
-      }
+      if not bodies.has_ink_in(pixel.grown(gap)) { section.fill(pixel) }
     }
   }
 }
@@ -291,10 +279,6 @@ fn is_in_halo(bodies: Bitmap, x: Int, y: Int, gap: Size) -> Bool {
     if bodies.has_ink_in(Rect { x: x - reach, y: y + dy, width: 2 * reach + 1, height: 1 }) {
       return true
     }
-  }
-
-  prove every own: Pixel { not (bodies.has(own) and is_near(own, Pixel { x, y }, gap)) } by {
-    near_both_ways(own, Pixel { x, y }, gap)
   }
 
   false

@@ -78,17 +78,6 @@ internal proof fn reach_when_moved(figure: Figure, x: Int, y: Int, gap: Int) {
   claim every pixel: Pixel {
     if figure.reaches(pixel, gap) { figure.from(x, y).reaches(pixel.from(x, y), gap) }
   }
-
-  prove every own: Pixel {
-    every pixel: Pixel {
-      if figure.has(own) and is_near(own, pixel, gap) {
-        figure.from(x, y).reaches(pixel.from(x, y), gap)
-      }
-    }
-  } by {
-    near_when_moved(own, pixel, x, y, gap)
-    prove figure.from(x, y).has(own.from(x, y)) == figure.has(own)
-  }
 }
 
 internal proof fn apart_when_moved(a: Figure, b: Figure, x: Int, y: Int, gap: Int) {
@@ -96,22 +85,11 @@ internal proof fn apart_when_moved(a: Figure, b: Figure, x: Int, y: Int, gap: In
   claim a.is_apart_from(b, gap)
 
   reach_when_moved(a, x, y, gap)
-  reach_when_moved(b, x, y, gap)
 }
 
 internal proof fn apart_both_ways(a: Figure, b: Figure, gap: Int) {
   require a.is_apart_from(b, gap)
   claim b.is_apart_from(a, gap)
-
-  prove every one: Pixel {
-    every other: Pixel { is_near(one, other, gap) == is_near(other, one, gap) }
-  } by {
-    near_both_ways(one, other, gap)
-  }
-}
-
-internal proof fn near_both_ways(a: Pixel, b: Pixel, gap: Int) {
-  claim is_near(a, b, gap) == is_near(b, a, gap)
 }
 
 internal proof fn halo_has_reach(halo: Sprite, sprite: Sprite, x: Int, y: Int, gap: Int) {
@@ -137,22 +115,7 @@ internal proof fn near_when_moved(a: Pixel, b: Pixel, x: Int, y: Int, gap: Int) 
   claim is_near(a.from(x, y), b.from(x, y), gap) == is_near(a, b, gap)
 }
 
-proof fn near_with_wider_gap(a: Pixel, b: Pixel, gap: Int, wider: Int) {
-  require 0 <= gap <= wider
-  claim if is_near(a, b, gap) { is_near(a, b, wider) }
-}
-
 internal proof fn wider_halo_will_do(halo: Sprite, sprite: Sprite, margin: Int) {
   require is_halo_of(halo, sprite, margin)
   claim every gap in 0..=margin { is_halo_of(halo, sprite, gap) }
-
-  prove every gap in 0..=margin {
-    every own: Pixel {
-      every pixel: Pixel {
-        if is_near(own, pixel, gap) { is_near(own, pixel, margin) }
-      }
-    }
-  } by {
-    near_with_wider_gap(own, pixel, gap, margin)
-  }
 }

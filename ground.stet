@@ -61,11 +61,6 @@ internal spec fn Masks.added(
     }
 }
 
-internal proof fn nothing_added(masks: Masks, symbol: Symbol, gap: Int) {
-  require masks.are_sound()
-  claim masks.added([], symbol, gap, masks)
-}
-
 // A figure that's drawn already is apart from one whose gap is all free.
 internal proof fn drawn_is_apart_from_free(drawn: Figure, next: Figure, masks: Masks, gap: Int) {
   require masks.are_sound(), next.is_within(masks.free, gap)
@@ -90,8 +85,6 @@ proof fn more_added(
   require middle.added(first, symbol, gap, start), end.added(second, symbol, gap, middle)
   claim end.added(first + second, symbol, gap, start)
 
-  unfold middle.added(first, symbol, gap, start)
-  unfold end.added(second, symbol, gap, middle)
   prove every a in first {
     every b in second {
       a.figure(symbol).is_apart_from(b.figure(symbol), gap)
@@ -100,8 +93,6 @@ proof fn more_added(
   } by {
     drawn_is_apart_from_free(a.figure(symbol), b.figure(symbol), middle, gap)
   }
-
-  unfold end.added(first + second, symbol, gap, start)
 }
 
 pub fn Ground.new(room: Bitmap, bedding: Bedding, seed: Int) -> Ground {
@@ -120,12 +111,10 @@ pub fn Ground.place(edit self, edit stamps: Stamps, count: Int) -> List<Mark> {
 
   var marks = List<Mark>()
   marks.reserve(count)
-  proof nothing_added(@masks(), stamps.symbol, stamps.gap)
 
   // Guessing is quick and looks best, so it goes on for as long as it finds most of the places.
   while marks.size < count {
     decreases count - marks.size
-    invariant @masks().added(marks, stamps.symbol, stamps.gap, (old self).masks())
 
     missing = count - marks.size
     spec before = @masks()
@@ -167,10 +156,7 @@ fn Ground.guess(edit self, edit stamps: Stamps, count: Int) -> List<Mark> {
   squares = @sample_squares(side, max(cell_height / side, 1))
   var marks = List<Mark>(), start = 0
   marks.reserve(count)
-  proof nothing_added(@masks(), stamps.symbol, stamps.gap)
   for cell in 1..count + 1 {
-    invariant @masks().added(marks, stamps.symbol, stamps.gap, (old self).masks())
-
     spec before = @masks()
     end = squares.size.mul_div(cell, count, :floor) else panic("it's at most the size")
     if start < end and @guess_in(edit stamps, squares[start..end], side) is some(mark) {
@@ -289,18 +275,13 @@ fn Ground.search(edit self, edit stamps: Stamps, count: Int) -> List<Mark> {
 
   @rng.shuffle(edit tiles)
   var marks = List<Mark>()
-  proof nothing_added(@masks(), stamps.symbol, stamps.gap)
   while not tiles.is_empty() {
     decreases (count - marks.size, tiles.size)
     invariant marks.size < count
     invariant @masks().added(marks, stamps.symbol, stamps.gap, (old self).masks())
 
     var unfinished = List<Corner>()
-    spec drawn = marks.size
     for tile in tiles {
-      invariant marks.size == drawn + unfinished.size and marks.size < count
-      invariant @masks().added(marks, stamps.symbol, stamps.gap, (old self).masks())
-
       spec before = @masks()
       mark = @search_in(edit stamps, tile) else continue
       proof more_added(

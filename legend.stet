@@ -83,7 +83,6 @@ pub fn Draft.add(edit self, layers: [Layer], at: Int) -> Int {
     }
   }
 
-  proof unfold @is_for(layers, at)
   layer = layers[at]
   edit namesakes = @by_name.get_or_insert(layer.name, [])
   for row in namesakes {

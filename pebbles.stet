@@ -124,6 +124,7 @@ pub fn draw(width: Side, height: Side, layers: [Layer], style: Style = Style {})
     }
   }
 
+  // The legend lists each layer in view once, under its name and the letters of its callout.
   claim if succeeds { is_key_to(result.legend.entries, layers, result.fills) }
 
   for at, layer in layers { check(layer, at) }
@@ -141,8 +142,6 @@ pub fn draw(width: Side, height: Side, layers: [Layer], style: Style = Style {})
   spec known = outcomes
   fills = fills_from(outcomes, callouts)
   legend = key.finish(layers, style)
-  proof callouts_are_right(known, thin, callouts, fills, key)
-  proof dots_are_right(job, known, fills, key)
   proof legend_is_right(layers, known, fills, unlettered, key, legend.entries)
   Drawing { section, legend, fills }
 }
@@ -153,9 +152,7 @@ fn thin_layers(outcomes: [Outcome], edit key: Draft) -> List<ThinLayer> {
   claim key.has_rows_of(old key) and are_thin_ones(result, outcomes, key)
 
   var thin = List<ThinLayer>()
-  for at, outcome in outcomes {
-    invariant key.has_rows_of(old key) and are_thin_ones(thin, outcomes[..at], key)
-
+  for outcome in outcomes {
     if outcome is :too_thin(row, anchors) {
       thin.push(ThinLayer { letters: key.letter(row), anchors })
     }
@@ -171,7 +168,6 @@ fn fills_from(take outcomes: List<Outcome>, callouts: [Callout]) -> List<Fill> {
   var fills = List<Fill>(), used = 0
   for at, outcome in take outcomes {
     invariant fills.size == at and used == thin_before(old outcomes, at)
-    invariant are_fills_from(fills, old outcomes, callouts)
 
     fills.push(match take outcome {
       :filled(marks) => :symbols(marks)
@@ -295,11 +291,6 @@ fn Job.lay_down(self, edit paper: Sheet, edit key: Draft) -> List<Outcome> fails
   var outcomes = List<Outcome>()
   while outcomes.size < @layers.size {
     decreases @layers.size - outcomes.size
-    invariant paper.is_sound() and outcomes.size <= @layers.size and @is_on(paper, outcomes.size)
-    invariant are_listed(outcomes, @layers, key)
-    invariant every at in 0..outcomes.size {
-      is_outcome_of(outcomes[at], Tile.of(@layers[at], @view, @style))
-    }
 
     start = outcomes.size
     batch = @layers[start..].first_items(batch_size)
@@ -313,9 +304,7 @@ fn Job.lay_down(self, edit paper: Sheet, edit key: Draft) -> List<Outcome> fails
         is_outcome_of(outcomes[at], Tile.of(@layers[at], @view, @style))
       }
 
-      spec earlier = key
       outcome = @add(tile, start + offset, edit paper, edit key)
-      proof one_more_listed(outcomes, outcome, @layers, earlier, key)
       outcomes.push(outcome)
     }
   }

@@ -116,7 +116,6 @@ pub fn find_routes(sheet: Sheet, requests: [Request], style: Style) -> List<Rout
     if attempt > 0 { router.make_frugal(requests) }
     var found = Map<Int, Route>()
     for at in order {
-      invariant router.sheet == sheet
       invariant every key, route in found {
         0 <= key < requests.size and route.serves(requests[key].anchors, requests[key].tag, sheet)
       }
@@ -217,8 +216,6 @@ fn Router.clearest(self, anchors: [Anchor], tag: Bitmap, bends: Int) -> Route? {
 
     var best: Route? = none, limit = Int.max_value()
     for (base_cost, start) in priced {
-      invariant if best is some(found) { found.serves(anchors, tag, @sheet) }
-
       route = @extended(start, tag, limit - base_cost) else continue
 
       // These go from the quickest test to the slowest.

@@ -128,7 +128,6 @@ pub fn Sheet.add(edit self, tile: Tile) {
     }
   }
 
-  proof unfold tile.is_sound()
   Rect { x, y, .. } = tile.region.window
   @extent.width = max(@extent.width, tile.region.window.right())
   @extent.height = max(@extent.height, tile.region.window.bottom())

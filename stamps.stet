@@ -157,9 +157,7 @@ fn halo(sprite: Sprite, spans: [Span], margin: Int) -> Sprite {
   }
 
   var ink = Bitmap.new(sprite.ink.width + 2 * margin, sprite.ink.height + 2 * margin)
-  spec blank = ink
   for dy in -margin..margin + 1 {
-    invariant ink.is_sized_like(blank)
     invariant every own: Pixel {
       every pixel: Pixel {
         if sprite.ink.has(own) and is_near(own, pixel, margin) and pixel.y - own.y < dy {
@@ -170,7 +168,6 @@ fn halo(sprite: Sprite, spans: [Span], margin: Int) -> Sprite {
 
     reach = halo_reach(margin, dy)
     for y, span in spans {
-      invariant ink.is_sized_like(blank)
       invariant every own: Pixel {
         every pixel: Pixel {
           if sprite.ink.has(own)
@@ -193,10 +190,6 @@ fn halo(sprite: Sprite, spans: [Span], margin: Int) -> Sprite {
     }
   } by {
     near_when_moved(own, pixel, -sprite.center_x, -sprite.center_y, margin)
-  }
-
-  prove every pixel: Pixel {
-    if sprite.ink.has(pixel) { is_near(pixel, pixel, margin) }
   }
 
   grown

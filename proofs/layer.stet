@@ -70,23 +70,12 @@ proof fn earlier_mark_stands(
   }
 
   unfold after.added(placed, symbol, gap, before)
-  unfold stands(figure, before.ink, room, gap)
   prove every mark in placed {
     figure.is_apart_from(mark.figure(symbol), gap)
       and mark.figure(symbol).is_apart_from(figure, gap)
   } by {
     drawn_is_apart_from_free(figure, mark.figure(symbol), before, gap)
   }
-
-  prove every mark in placed {
-    every pixel: Pixel {
-      not (figure.reaches(pixel, gap) and mark.figure(symbol).has(pixel))
-    }
-  } by {
-    unfold figure.is_apart_from(mark.figure(symbol), gap)
-  }
-
-  unfold stands(figure, after.ink, room, gap)
 }
 
 proof fn new_mark_stands(
@@ -109,7 +98,6 @@ proof fn new_mark_stands(
   claim stands(placed[at].figure(symbol), after.ink, room, gap)
 
   figure = placed[at].figure(symbol)
-  unfold after.added(placed, symbol, gap, before)
   prove every other in 0..placed.size {
     every pixel: Pixel {
       other == at or not (figure.reaches(pixel, gap) and placed[other].figure(symbol).has(pixel))
@@ -117,8 +105,6 @@ proof fn new_mark_stands(
   } by {
     unfold figure.is_apart_from(placed[other].figure(symbol), gap)
   }
-
-  unfold stands(figure, after.ink, room, gap)
 }
 
 proof fn more_laid_out(
@@ -136,8 +122,6 @@ proof fn more_laid_out(
   claim is_laid_out(marks.with_item_at(at, placed), mix, after, room, gap)
 
   symbol = mix[at].symbol
-  next = marks.with_item_at(at, placed)
-  unfold is_laid_out(marks, mix, before, room, gap)
   prove every portion, list in marks {
     every mark in list {
       figure = mark.figure(mix[portion].symbol)
@@ -155,22 +139,6 @@ proof fn more_laid_out(
   } by {
     new_mark_stands(new, before, placed, symbol, after, room, gap)
   }
-
-  unfold after.added(placed, symbol, gap, before)
-  prove are_apart(next, mix, gap) by {
-    unfold are_apart(marks, mix, gap)
-    unfold are_apart(next, mix, gap)
-  }
-
-  prove every mark in placed {
-    every pixel: Pixel {
-      if mark.figure(symbol).has(pixel) { room.has(pixel) }
-    }
-  } by {
-    prove if mark.figure(symbol).has(pixel) { mark.figure(symbol).reaches(pixel, gap) }
-  }
-
-  unfold is_laid_out(next, mix, after, room, gap)
 }
 
 spec fn are_moved(shown: [List<Mark>], marks: [List<Mark>], window: Rect) -> Bool {
@@ -204,15 +172,6 @@ proof fn laid_out_when_moved(
     }
   }
 
-  unfold is_laid_out(marks, mix, masks, room, gap)
-  prove every portion, list in shown {
-    every at, mark in list {
-      mark.figure(mix[portion].symbol).from(window.x, window.y)
-        == marks[portion][at].figure(mix[portion].symbol)
-    }
-  }
-
-  unfold are_apart(marks, mix, gap)
   prove every portion, list in shown {
     every at, mark in list {
       every other_portion, other_list in shown {

@@ -45,8 +45,6 @@ proof fn picture_is_right(job: Job, outcomes: [Outcome], paper: Sheet, section: 
   }
 
   claim every at in 0..count { has_lines_of(section, job.tile(at)) }
-
-  unfold job.is_on(paper, count)
 }
 
 spec fn is_tile_for(drawn: Tile?, layer: Layer, gap: Int) -> Bool {
@@ -70,7 +68,6 @@ proof fn figure_is_shown(figure: Figure, tile: Tile, paper: Sheet, section: Bitm
   }
 
   reach_when_moved(figure, tile.region.window.x, tile.region.window.y, gap)
-  unfold tile.is_sound()
   unfold paper.shows(tile)
   prove every pixel: Pixel {
     if figure.reaches(pixel, gap) {
@@ -82,13 +79,6 @@ proof fn figure_is_shown(figure: Figure, tile: Tile, paper: Sheet, section: Bitm
 
   prove every own: Pixel {
     if figure.has(own) { figure.reaches(own, gap) and paper.bodies.has(own) }
-  }
-
-  prove every pixel: Pixel {
-    if figure.reaches(pixel, gap) { not is_far_from(paper.bodies, pixel, gap) }
-  } by {
-    unfold figure.reaches(pixel, gap)
-    unfold is_far_from(paper.bodies, pixel, gap)
   }
 }
 
@@ -118,8 +108,6 @@ proof fn symbols_are_shown(
     } by {
       figure_is_shown(mark.figure(layer.mix[portion].symbol), tile, paper, section, gap)
     }
-
-    unfold are_shown(pattern.marks, layer, drawn, section, gap)
   }
 }
 
@@ -132,8 +120,6 @@ proof fn symbols_are_clear(outcome: Outcome, layer: Layer, drawn: Tile?, other: 
   claim if outcome is :filled(marks) { are_clear_of(marks, layer, other, gap) }
 
   if drawn is some(tile) and tile.pattern is some(pattern) and other is some(neighbor) {
-    unfold tile.keeps_out(neighbor)
-    unfold neighbor.is_sound()
     prove every portion, list in pattern.marks {
       every mark in list {
         every pixel: Pixel {
@@ -150,8 +136,6 @@ proof fn symbols_are_clear(outcome: Outcome, layer: Layer, drawn: Tile?, other: 
         gap,
       )
     }
-
-    unfold are_clear_of(pattern.marks, layer, other, gap)
   }
 }
 
@@ -177,20 +161,6 @@ spec fn is_listing(outcome: Outcome, at: Int, earlier: Draft, key: Draft) -> Boo
       other == at or key.lists(row, other) == earlier.lists(row, other)
     }
   }
-}
-
-proof fn one_more_listed(
-  outcomes: [Outcome],
-  outcome: Outcome,
-  layers: [Layer],
-  earlier: Draft,
-  key: Draft,
-) {
-  require outcomes.size < 1 << 60,
-    are_listed(outcomes, layers, earlier),
-    key.is_for(layers, outcomes.size + 1)
-  require is_listing(outcome, outcomes.size, earlier, key)
-  claim are_listed(outcomes + [outcome], layers, key)
 }
 
 // Returns how many of the layers before this position are too thin.
@@ -233,30 +203,6 @@ spec fn have_own_callouts(outcomes: [Outcome], fills: [Fill], key: Draft) -> Boo
   }
 }
 
-proof fn callouts_are_right(
-  outcomes: [Outcome],
-  thin: [ThinLayer],
-  callouts: [Callout],
-  fills: [Fill],
-  key: Draft,
-) {
-  require are_thin_ones(thin, outcomes, key),
-    fills.size == outcomes.size,
-    are_fills_from(fills, outcomes, callouts)
-  require callouts.size == thin.size, every at, layer in thin { callouts[at].is_for(layer) }
-  claim have_own_callouts(outcomes, fills, key)
-}
-
-proof fn dots_are_right(job: Job, outcomes: [Outcome], fills: [Fill], key: Draft) {
-  require outcomes.size == job.layers.size, have_own_callouts(outcomes, fills, key)
-  require every at in 0..outcomes.size { is_outcome_of(outcomes[at], job.tile(at)) }
-  claim every at, fill in fills {
-    if fill is :callout(callout) {
-      job.tile(at) is some(tile) and belongs_to(Pixel { x: callout.x, y: callout.y }, tile)
-    }
-  }
-}
-
 proof fn legend_is_right(
   layers: [Layer],
   outcomes: [Outcome],
@@ -270,11 +216,4 @@ proof fn legend_is_right(
     key.has_rows_of(unlettered)
   require have_own_callouts(outcomes, fills, key), key.has_entries(entries, layers)
   claim is_key_to(entries, layers, fills)
-
-  unfold unlettered.is_for(layers, outcomes.size)
-  prove every row in 0..entries.size {
-    every at: Int { entries[row].layers.has(at) == unlettered.lists(row, at) }
-  }
-
-  unfold is_key_to(entries, layers, fills)
 }
