@@ -101,6 +101,10 @@ const attempts = 6
 // If a second attempt leaves more callouts crowded than this, another order won't clear them.
 const most_worth_retrying = 8
 
+// Once an attempt has given up on this many callouts, a second search for each only doubles its
+// time.
+const most_worth_a_second_search = 50
+
 // A leader with more bends than this would be hard to follow.
 const most_bends = 3
 
@@ -146,6 +150,8 @@ data Router {
   // A place for the dot of each layer whose turn hasn't come, if the router is frugal.
   held: Bitmap = Bitmap.new(0, 0),
 
+  given_up: Size = 0,
+
   // What a level leader has to keep clear of, which is the other level ones and all the dots and
   // tags, and the same for an upright one.
   level: Bitmap,
@@ -183,6 +189,7 @@ fn Router.add(edit self, anchors: [Anchor], tag: Bitmap) -> Route {
   route = @clearest(anchors, tag, most_bends)
     else @over_held_places(anchors, tag)
     else @last_resort(anchors)
+  if route.is_crowded { @given_up += 1 }
   for leg in route.legs() {
     edit taken = if leg.heading.dx == 0 { @upright } else { @level }
     taken.fill(leg.area(@style))
@@ -270,7 +277,7 @@ fn Router.over_held_places(edit self, anchors: [Anchor], tag: Bitmap) -> Route? 
   claim @sheet == old @sheet
   claim if result is some(route) { route.serves(anchors, tag, @sheet) }
 
-  if not @is_frugal { return none }
+  if not @is_frugal or @given_up >= most_worth_a_second_search { return none }
   held = replace(edit @held, Bitmap.new(0, 0))
   route = @clearest(anchors, tag, bends: 0)
   @held = held
