@@ -107,7 +107,10 @@ pub fn Underlay.of(
     for portion, marks in marks_of(fills[at]) {
       for mark in marks {
         for (x, y) in pixels_of(layer.mix[portion].symbol, mark) { underlay.symbols.set(x, y) }
-        for (x, y) in body_of(layer.mix[portion].symbol, mark) { underlay.bodies.set(x, y) }
+        for (x, y) in body_of(layer.mix[portion].symbol, mark) {
+          expect not underlay.bodies.get(x, y)  // No symbol is in another's hollow.
+          underlay.bodies.set(x, y)
+        }
       }
     }
   }
