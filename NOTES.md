@@ -41,7 +41,8 @@ None.
   the right of the layers and below them, tags are lined up, and leaders slant to reach them.
 - A leader has at least a pixel of blank on each side, except at its dot and at a crossing. A
   crossing lasts at most three line widths and two pixels, so it's at about 30 degrees or more.
-- A dot's middle is between its layer's lines, unless they leave hardly a dot's length of room.
+- A dot's middle is between its layer's lines, unless they leave hardly a dot's length of room. It
+  always shows, though the dot's edge is cut away where it's within the gap of a symbol.
 - Callouts can move, and their letters can change, when another layer is edited.
 - Layers with the same name, mix and spacing share a row of the legend and a letter. Rows are in the
   order of the layers, and letters run from A to Z and then from AA, in the order of the thin ones.

@@ -86,19 +86,38 @@ beds that are 5 pixels thick grows to 11,000 by 16,000 pixels, and one of 5,000 
 
 ## What's proved and what's tested
 
-These are proved of every drawing that `draw` returns, and are about its `fills`:
+These are proved of every drawing that `draw` returns. The claims are at the top of that function.
+- The finished picture has every pixel of each symbol in `fills`, and no other ink within the gap
+  around it. That gap is all inside the symbol's own layer, and has no other symbol, layer or line
+  in it. No layer's line is broken.
+- A layer with symbols has at least one, and each count in `fills` differs by less than one from its
+  exact share of the layer's total. The placing tests its own counts on every call, and starts again
+  with fewer symbols if they don't match.
 - A layer's symbols, their positions and their poses depend only on that layer, the section's size
   and the style. So does whether it gets a callout.
-- A layer with symbols has at least one, and each count differs by less than one from its exact
-  share of the layer's total. The placing tests its own counts on every call, and starts again with
-  fewer symbols if they don't match. That it comes to an end is only tested.
+- A layer in view that has no symbols has a callout, whose `x` and `y` are in that layer or on its
+  line.
+- Each layer in view is in just one of `legend.entries`, which has its name and its callout's
+  letters. Layers only share an entry if they have the same mix and spacing, and no two entries have
+  the same letters.
 
-The rest is only tested, mostly on generated sections, against plain code that works a pixel at a
-time:
-- The picture shows each symbol in `fills` whole, inside its layer, and clear of all other ink.
+It's also proved that testing, painting, erasing, filling and shrinking a bitmap by words does the
+right thing to each pixel, and that filling a layer, adding the callouts and making the legend can't
+go on for ever. That allows a panic, and three things are checked at run time, which only a bug could
+break: a symbol that fitted once fits again by itself, a swatch fits after at most 16 enlargements,
+and a dot's column or row has some of its layer in it. So are indexes and arithmetic.
+
+The proofs take a layer's pixels as the package rasterizes them, and a symbol's as `Symbol.posed`
+gives them. Those and the rest are only tested, mostly on generated sections of up to 50 layers,
+against plain code that works a pixel at a time:
+- A layer's pixels and lines are where its polygon says, and a layer that's in view is seen to be.
 - Marks follow the boundaries, and don't come apart when they're turned or bent.
-- Thin layers get callouts and thick ones don't, and the legend matches the section.
-- In a drawing with no crowded callout, each tag's leader can be followed to its own dot.
+- Thin layers get callouts and thick ones don't.
+- A callout's dot and tag show in the picture, and the tag's leader can be followed to that dot,
+  unless the callout is crowded or a crowded one comes near it.
+- A crowded callout has no clear, straight way from its dot to the right or downward, unless over 50
+  are crowded. How many are crowded is limited on a fixed set of 270 sections.
+- The picture has no ink but lines, symbols and callouts, and none in a symbol's hollows.
+- Each row of the legend's picture has its own tag, swatch, name and symbols.
 - Good layers are accepted, and bad or overlapping ones are refused.
-
-Indexes and arithmetic are checked at run time.
+- Bitmaps are read and written correctly as art, packed rows and PBM.
