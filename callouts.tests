@@ -51,6 +51,13 @@ test "a buried lens has a leader that shows between the symbols" {
   expect List.filled_by(75, step => 125 + step).count(y => drawing.section.get(callout.x, y)) > 45
 }
 
+test "a parting that a dyke cuts has its dot on the parting, and not on the dyke's wall" {
+  dyke = box(40, 0, 60, 300)
+  parting = Layer { ..made_of("Parting", box(0, 40, 100, 41), Symbol.clay()), holes: [dyke] }
+  drawing = draw(100, 300, [parting, made_of("Dyke", dyke, Symbol.sand())])
+  expect callouts_of(drawing) is [Callout { y: 40..=41, .. }]
+}
+
 test "a section of one pixel has room for its callout" {
   drawing = draw(1, 1, [gravel(0, 1)])
   expect callouts_of(drawing).size == 1

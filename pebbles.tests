@@ -149,6 +149,27 @@ test "a lens needs a hole in the layer around it" {
   expect_whole_and_apart(layers, drawing, 160, 120, 2)
 }
 
+test "a dyke can cut through a lens and the layer around it" {
+  (dyke, lens) = (box(140, 0, 170, 200), box(60, 80, 250, 120))
+  layers = [
+    Layer { ..made_of("Sand", box(0, 0, 300, 200), Symbol.sand()), holes: [lens, dyke] },
+    Layer { ..made_of("Lens", lens, Symbol.clay()), holes: [dyke] },
+    made_of("Dyke", dyke, Symbol.gravel()),
+  ]
+
+  drawing = draw(300, 200, layers)
+  expect drawing.fills.all(fill => fill is :symbols(_))
+  expect_whole_and_apart(layers, drawing, 300, 200, 2)
+}
+
+test "a pit that's cut from above the ground leaves no line in the sky" {
+  pit = box(100, 20, 200, 100)
+  ground = Layer { ..made_of("Sand", box(0, 60, 300, 200), Symbol.sand()), holes: [pit] }
+  section = draw(300, 200, [ground]).section
+  expect not section.has_ink_in(Rect { x: 0, y: 0, width: 300, height: 60 })
+  for y in 60..=100 { expect section.get(100, y) and section.get(200, y) }
+}
+
 test "a bare line through another layer is an overlap, whichever comes first" {
   sand = made_of("Sand", box(0, 0, 60, 60), Symbol.sand())
   seam = made_of("Seam", box(0, 30, 60, 30), Symbol.clay())
