@@ -44,11 +44,17 @@ pub fn is_in_layer(layer: Layer, x: Int, y: Int) -> Bool {
   is_inside(layer.outline, x, y) and not layer.holes.any(hole => is_inside(hole, x, y))
 }
 
-// Returns a layer's lines, on a section of this size. A hole takes away any outline that's in it.
+// Returns a layer's lines, on a section of this size. None goes outside the outline or into a hole.
 pub fn lines_of(layer: Layer, width: Int, height: Int, line_width: Int) -> List<(Int, Int)> {
-  outline = traced(layer.outline, width, height, line_width)
-    .filter(((x, y)) => not layer.holes.any(hole => is_inside(hole, x, y)))
-  outline + layer.holes.flat_map(hole => traced(hole, width, height, line_width))
+  of_holes = layer.holes.map(hole => traced(hole, width, height, line_width))
+  var lines = traced(layer.outline, width, height, line_width)
+    + of_holes.flat_map(line => line.filter(((x, y)) => is_inside(layer.outline, x, y)))
+  for at, hole in layer.holes {
+    own = Set.of(of_holes[at])
+    lines.retain(((x, y)) => own.has((x, y)) or not is_inside(hole, x, y))
+  }
+
+  lines
 }
 
 // Puts a square pen on each corner, and on each edge at every pixel along its longer direction.

@@ -183,7 +183,7 @@ fn corner_of(layers: [Layer], drawing: Drawing, width: Int, height: Int) -> (Int
   var corner = (0, 0)
   for at, layer in layers {
     if drawing.fills[at] is :out_of_view { continue }
-    for point in layer.outline + layer.holes.flat_map(hole => hole) {
+    for point in layer.outline {
       corner.0 = max(corner.0, (point.x + 1.0).to_int_clamped(0, width))
       corner.1 = max(corner.1, (point.y + 1.0).to_int_clamped(0, height))
     }

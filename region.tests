@@ -53,19 +53,26 @@ fn random_ring(edit rng: random.Rng) -> List<Point> {
 
 test "any polygon, even a tangled one, has the pixels that plain geometry gives" (seed: Int) {
   var rng = random.new(seed)
-  (outline, hole) = (random_ring(edit rng), random_ring(edit rng))
+  rings = List.filled_by(2 + rng.below(2), _ => random_ring(edit rng))
   view = view_of(140, 30)
-  region = rasterize(outline, [hole], view, 1) else return
+  region = rasterize(rings[0], rings[1..], view, 1) else return
   inside = in_view(region.inside, region, view)
   boundary = in_view(region.boundary, region, view)
   for y in 0..30 {
     for x in 0..140 {
+      // A pixel is left out by the outline if it's outside it, and by a hole if it's inside.
+      distances = rings.map(points => distance_to_edge(points, x, y))
+      left_out_by =
+        List.filled_by(rings.size, at => at).filter(at => is_inside(rings[at], x, y) != (at == 0))
       if boundary.get(x, y) {
         expect not inside.get(x, y)
-        expect min(distance_to_edge(outline, x, y), distance_to_edge(hole, x, y)) < 0.71
+        expect distances.any(distance => distance < 0.71)
+        expect left_out_by.all(at => distances[at] < 0.71)
       } else {
-        expect inside.get(x, y) == (is_inside(outline, x, y) and not is_inside(hole, x, y))
-        expect distance_to_edge(hole, x, y) > 0.1
+        expect inside.get(x, y) == left_out_by.is_empty()
+        for at, distance in distances {
+          expect distance > 0.1 or left_out_by.any(other => other != at)
+        }
       }
     }
   }
