@@ -23,6 +23,7 @@ None.
 - A section is at most 2^24 pixels each way, a coordinate is within 1e12 of 0, and a spacing or a
   number in the style is from 1 to 1,024.
 - An outline that crosses itself is filled by the even-odd rule.
+- A hole may reach outside its layer, or into another hole. Its line is only drawn beside the layer.
 - Neighbors may overlap by a sliver, as when only one has a vertex on their common boundary. Layers
   are refused once one reaches more than a pixel past the other's line.
 - A symbol stays a pixel further from its layer's line, and from the section's edge, than the gap.

@@ -33,24 +33,20 @@ pub fn rasterize(outline: [Point], holes: [List<Point>], view: Rect, line_width:
   claim if result is some(region) { region.is_sound() }
 
   if not comes_into_view(outline, view) { return none }
-  window =
-    try bounds(copy outline + holes.flat_map(hole => hole)).grown(line_width).intersection(view)
+  window = try bounds(outline).grown(line_width).intersection(view)
+  var Footprint { inside, cover } = Pen { window, view, width: line_width }.footprint(outline)
 
-  var inside = interior(outline, window), boundary = Bitmap.new(window.width, window.height)
-  pen = Pen { window, view, width: line_width }
-  pen.trace(outline, edit boundary)
+  // A hole only takes pixels away, so its line is left just where the layer is beside it.
   for hole in holes {
-    area = bounds(hole).intersection(window) else continue
-    cut = interior(hole, area)
-    inside.erase(cut, area.x - window.x, area.y - window.y)
-    boundary.erase(cut, area.x - window.x, area.y - window.y)
+    area = bounds(hole).grown(line_width).intersection(window) else continue
+    cut = Pen { window: area, view, width: line_width }.footprint(hole)
+    inside.erase(cut.cover, area.x - window.x, area.y - window.y)
+    cover.erase(cut.inside, area.x - window.x, area.y - window.y)
   }
 
-  for hole in holes { pen.trace(hole, edit boundary) }
-  inside.erase(boundary, 0, 0)
-
-  whole = Rect { ..window, x: 0, y: 0 }
-  if not inside.has_ink_in(whole) and not boundary.has_ink_in(whole) { return none }
+  if not cover.has_ink_in(Rect { ..window, x: 0, y: 0 }) { return none }
+  var boundary = cover
+  boundary.erase(inside, 0, 0)
   Region { window, boundary, inside }
 }
 
@@ -136,6 +132,20 @@ fn first_center_from(position: F64) -> Int { -pixel_at(0.5 - position) }
 
 // Draws lines with a square nib, on a bitmap that covers `window`.
 data Pen { window: Rect, view: Rect, width: Int }
+
+// The pixels that are within a ring's line, and those along with the line itself.
+data Footprint { inside: Bitmap, cover: Bitmap }
+
+fn Pen.footprint(self, ring: [Point]) -> Footprint {
+  claim result.inside.width == @window.width and result.inside.height == @window.height
+  claim result.cover.is_sized_like(result.inside)
+
+  var inside = interior(ring, @window), cover = Bitmap.new(@window.width, @window.height)
+  @trace(ring, edit cover)
+  inside.erase(cover, 0, 0)
+  cover.paint(inside, 0, 0)
+  Footprint { inside, cover }
+}
 
 fn Pen.trace(self, ring: [Point], edit lines: Bitmap) {
   claim lines.is_sized_like(old lines)
