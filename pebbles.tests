@@ -197,6 +197,21 @@ test "a section with nothing in view is blank" {
   expect draw(9, 9, []).section == Bitmap.new(9, 9)
 }
 
+test "a layer that only touches the section from outside has no callout or row in the legend" {
+  sand = made_of("Sand", box(0, 0, 300, 200), Symbol.sand())
+
+  // One passes under the section and rises beside it, and the other is all around it.
+  below = ring([(0, 200), (300, 200), (400, 150), (400, 300), (0, 300)])
+  around = Layer {
+    ..made_of("Clay", box(-50, -50, 400, 300), Symbol.clay()),
+    holes: [sand.outline],
+  }
+
+  drawing = draw(300, 200, [sand, each(made_of("Clay", below, Symbol.clay()), around)])
+  expect drawing.fills[1] is :out_of_view
+  expect drawing.legend.entries.map(entry => entry.name) == ["Sand"]
+}
+
 test "the marks in a drawing lie along a fold, and curve with it" {
   outline =
     between(600, 3, x => 90.0 + 40.0 * (x / 60.0).sin(), x => 190.0 + 40.0 * (x / 60.0).sin())
