@@ -39,6 +39,29 @@ test "a layer that's outside the section has no pixels" {
   expect rasterize(outline, [], view_of(9, 7), 1) is none
 }
 
+// Its corners are on a grid of 20 pixels, so its edges often run along those of a section of 40 by
+// 40, or through its corners.
+fn ring_on_grid(edit rng: random.Rng) -> List<Point> {
+  ring(List.filled_by(3 + rng.below(3), _ => (20 * rng.below(7) - 40, 20 * rng.below(7) - 40)))
+}
+
+// Says whether an edge comes among the pixels of that section, and doesn't just touch its border.
+fn enters_section(points: [Point]) -> Bool {
+  38.any_below(y => 38.any_below(x => distance_to_edge(points, x + 1, y + 1) < 0.71))
+}
+
+test "a layer is in view exactly when some of it is past the section's border" (seed: Int) {
+  var rng = random.new(seed)
+  (view, line_width) = (view_of(40, 40), 1 + rng.below(6))
+  for _ in 0..10 {
+    points = ring_on_grid(edit rng)
+    (enters, has_middle) = (enters_section(points), is_inside(points, 20, 20))
+    expect (rasterize(points, [], view, line_width) is not none) == (enters or has_middle)
+    expect (rasterize(box(-99, -99, 99, 99), [points], view, line_width) is not none)
+      == (enters or not has_middle)
+  }
+}
+
 test "a layer that's far larger than the section is clipped to it" {
   far = 1_000_000_000_000
   region = rasterize(box(-far, -far, far, far), [], view_of(70, 7), 3) else panic("in view")
