@@ -47,6 +47,7 @@ None.
 - Callouts can move, and their letters can change, when another layer is edited.
 - Layers with the same name, mix and spacing share a row of the legend and a letter. Rows are in the
   order of the layers, and letters run from A to Z and then from AA, in the order of the thin ones.
-- A layer that's wholly outside the section has no callout, and isn't in the legend.
+- A layer that's outside the section, or only touches its edge, has no line or callout, and isn't in
+  the legend.
 - The legend is lettered in capitals. A character that its font lacks, such as an accented letter,
   is drawn as a box. `legend.entries` has the names as they were given.

@@ -1,5 +1,6 @@
 // Rasterizes a layer's polygon.
 
+import arrays
 import ./bitmap { Bitmap, Pixel, Rect }
 
 // A position in pixels from the section's top left corner. Pixel (0, 0) has its center at (0.5,
@@ -32,7 +33,8 @@ internal spec fn Region.is_sound(self) -> Bool {
 pub fn rasterize(outline: [Point], holes: [List<Point>], view: Rect, line_width: Int) -> Region? {
   claim if result is some(region) { region.is_sound() }
 
-  if not comes_into_view(outline, view) { return none }
+  if enclosed_by(outline, view) is :nothing { return none }
+  if holes.any(hole => enclosed_by(hole, view) is :everything) { return none }
   window = try bounds(outline).grown(line_width).intersection(view)
   var Footprint { inside, cover } = Pen { window, view, width: line_width }.footprint(outline)
 
@@ -72,12 +74,34 @@ pub fn Region.cover(self) -> Bitmap {
   cover
 }
 
-// A layer that only touches the section's edge from outside isn't in view.
-fn comes_into_view(ring: [Point], view: Rect) -> Bool {
-  ring.any(point => point.x > F64(view.x))
-    and ring.any(point => point.x < F64(view.right()))
-    and ring.any(point => point.y > F64(view.y))
-    and ring.any(point => point.y < F64(view.bottom()))
+// How much of the section is inside a ring. A ring that only touches the border doesn't divide it,
+// though its line would be drawn there.
+type Enclosed = nothing | a_part | everything
+
+fn enclosed_by(ring: [Point], view: Rect) -> Enclosed {
+  if ring.size.any_below(at => enters(ring[at], ring[(at + 1) % ring.size], view)) {
+    return :a_part
+  }
+
+  if interior(ring, Rect { ..view, width: 1, height: 1 }).get(0, 0) {
+    :everything
+  } else {
+    :nothing
+  }
+}
+
+// Says whether an edge gets past the section's border.
+fn enters(from: Point, to: Point, view: Rect) -> Bool {
+  (left, right, top, bottom) = (F64(view.x), F64(view.right()), F64(view.y), F64(view.bottom()))
+  if max(from.x, to.x) <= left or min(from.x, to.x) >= right { return false }
+  if max(from.y, to.y) <= top or min(from.y, to.y) >= bottom { return false }
+
+  // It could still pass by a corner, with the whole section on one side of it.
+  sides = arrays.map(
+    [(left, top), (right, top), (left, bottom), (right, bottom)],
+    ((x, y)) => (to.x - from.x) * (y - from.y) - (to.y - from.y) * (x - from.x),
+  )
+  from == to or sides.any(side => side < 0.0) and sides.any(side => side > 0.0)
 }
 
 fn bounds(points: [Point]) -> Rect {
