@@ -230,6 +230,15 @@ test "the marks in a drawing lie along a fold, and curve with it" {
   }
 }
 
+test "no mark is tilted by a step of one pixel in a traced boundary" {
+  // It drops a pixel in every 21, which is under 3 degrees.
+  top = List.filled_by(28, at => (at / 2 * 21 + at % 2 * 20, 10 + at / 2))
+  outline = ring(top + top.reversed().map(((x, y)) => (x, y + 160)))
+  marks = marks_of(draw(300, 200, [made_of("Clay", outline, Symbol.clay())]).fills[0])[0]
+  expect marks.size > 200
+  for mark in marks { expect 0 <= mark.pose.degrees <= 6 }
+}
+
 test "marks follow their layer and its lens, among other symbols, anywhere and either way up" (
   seed: Int,
   is_upright: Bool,
