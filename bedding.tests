@@ -47,6 +47,34 @@ test "a boundary that was traced in whole pixels gives a smooth dip" {
   for x in 20..380 { expect bedding.has_dip(x, x / 4 + 30, 14.0, 3.0) }
 }
 
+// Leaves out each vertex that's in line with those on either side.
+fn corners_of(points: [Point]) -> List<Point> {
+  List.filled_by(points.size, at => at).filter_map(at => {
+    (a, b, c) =
+      (points[(at - 1).floor_mod(points.size)], points[at], points[(at + 1) % points.size])
+    if (b.x - a.x) * (c.y - b.y) == (b.y - a.y) * (c.x - b.x) { none } else { some(b) }
+  })
+}
+
+test "a traced boundary gives its dip at any slope, with every pixel's vertex or just the corners" {
+  degrees = F64(each(-60..61))
+  slope = degrees.to_radians().tan()
+  traced = between(400, 1, x => (x * slope).round(), x => (x * slope).round() + 60.0)
+  bedding = bedding_of(each(traced, corners_of(traced), corners_of(traced).reversed()))
+  for x in 20..380 {
+    expect bedding.has_dip(x, nearest(F64(x) * slope) + 30, degrees, 5.0)
+  }
+}
+
+test "an end that's nearly vertical doesn't tilt the bedding beside it" {
+  outline = between(400, each(1, 5, 400), _ => 10.0, _ => 200.0)
+  lean = each(0.01, 1.0)
+  bedding = bedding_of(outline.map(point => Point { ..point, x: point.x + lean * point.y / 200.0 }))
+  for x in 0..400 {
+    expect bedding.has_dip(x, 20, 0.0) and bedding.has_dip(x, 190, 0.0)
+  }
+}
+
 test "the ends of a thin layer don't tilt its bedding" {
   bedding = bedding_of(between(400, 2, _ => 10.0, _ => 18.0))
   for x in 0..400 { expect bedding.has_dip(x, 14, 0.0) }
