@@ -35,6 +35,8 @@ None.
 - A mark's dip goes evenly from that of the boundary above it to that of the one below, holes
   included. Vertical ends are ignored, but a sloping fault counts as a boundary. With `is_upright`,
   the boundaries to the left and right are used instead, which also suits an overturned hinge.
+- An edge of under 12 pixels, such as a step in a traced boundary, takes its dip from the 12 pixels of
+  boundary on each side too.
 - Marks turn in steps of 3 degrees, and their ends bend by at most 45 degrees.
 - A callout's tag goes in blank space, and the section grows to the right or downward if that makes
   a clearer callout. Its leader is broken where it passes a symbol.

@@ -14,6 +14,10 @@ const column_width = 4
 // Edges that are shorter than this are mostly noise from tracing, so their dips are averaged.
 const smoothing_length = 12.0
 
+// A long edge that's steeper than this is taken for an end or a fault, and isn't averaged with the
+// short ones beside it.
+const steepest_smoothed = 65.0
+
 // Marks are turned in steps of this many degrees, so that only a few poses have to be drawn.
 pub const turn_step = 3
 
@@ -68,23 +72,36 @@ fn dip_of_edge(ring: [Point], at: Int) -> F64 {
     (from, to) = (walk(ring, at, -1, -heading), walk(ring, next, 1, heading))
   }
 
-  ((to.y - from.y) / (to.x - from.x)).atan().to_degrees()
+  dip_along(from, to)
 }
 
-// Follows the ring a short way from one vertex, and returns the last vertex that got further in x.
+fn dip_along(a: Point, b: Point) -> F64 { ((b.y - a.y) / (b.x - a.x)).atan().to_degrees() }
+
+// Follows the ring a short way from one vertex, and returns the last point that got further in x.
 // It stops where the ring turns back, so that it doesn't go around the end of a thin layer.
 fn walk(ring: [Point], start: Int, step: Int, heading: F64) -> Point {
   var reached = ring[start], previous = ring[start], length = 0.0
   for count in 1..ring.size {
     point = ring[(start + count * step).floor_mod(ring.size)]
-    length += distance(previous, point)
-    progress = (point.x - previous.x) * heading
+    (span, progress) = (distance(previous, point), (point.x - previous.x) * heading)
+
+    // A step between two long edges has no vertex within reach to be averaged with.
+    is_long = span >= smoothing_length
+    if is_long and progress > 0.0 and dip_along(previous, point).abs() <= steepest_smoothed {
+      return part_way(previous, point, (smoothing_length - length) / span)
+    }
+
+    length += span
     if length > smoothing_length or progress < 0.0 { break }
     if progress > 0.0 { reached = point }
     previous = point
   }
 
   reached
+}
+
+fn part_way(from: Point, to: Point, part: F64) -> Point {
+  Point { x: from.x + (to.x - from.x) * part, y: from.y + (to.y - from.y) * part }
 }
 
 fn distance(a: Point, b: Point) -> F64 { (b.x - a.x).hypot(b.y - a.y) }
