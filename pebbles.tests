@@ -130,6 +130,16 @@ test "editing, removing or reordering layers leaves the others as they were" (
     == expected.reversed()
 }
 
+test "no sand is drawn inside a shell that opens to the side" {
+  rim = "#".repeat(20)
+  shell = Symbol.new("Shell", Bitmap.from_art("{rim}\n{"#\n".repeat(18)}{rim}"))
+  mix: List<Portion> = [Portion { symbol: shell }, Portion { symbol: Symbol.sand(), share: 8 }]
+  drawing = draw(300, 200, [Layer { name: "Shelly sand", outline: box(0, 0, 300, 200), mix }])
+  for Mark { x, y, .. } in marks_of(drawing.fills[0])[0] {
+    expect not drawing.section.has_ink_in(Rect { x: x - 9, y: y - 9, width: 19, height: 18 })
+  }
+}
+
 test "another seed gives another arrangement" {
   layer = made_of("Sand", box(0, 0, 60, 60), Symbol.sand())
   expect draw(60, 60, [layer]).section != draw(60, 60, [Layer { ..layer, seed: 1 }]).section
