@@ -19,10 +19,15 @@ pub fn pixels_of(symbol: Symbol, mark: Mark) -> List<(Int, Int)> {
   ink_of(sprite.ink).map(((x, y)) => (mark.x + x - sprite.center_x, mark.y + y - sprite.center_y))
 }
 
-// Returns a symbol with its hollows filled from side to side, and its center. A row that has no ink
-// is like the one above it.
+// Returns a symbol with its hollows filled from top to bottom and then from side to side, and its
+// center. A row that's still blank is like the one above it.
 pub fn body_of(symbol: Symbol, mark: Mark) -> List<(Int, Int)> {
-  ink = pixels_of(symbol, mark)
+  var ink = List<(Int, Int)>()
+  for x, column in pixels_of(symbol, mark).group_by(pixel => pixel.0) {
+    depths = column.map(pixel => pixel.1)
+    for y in least(depths)..=greatest(depths) { ink.push((x, y)) }
+  }
+
   rows = ink.map(pixel => pixel.1) + [mark.y]
   var body = List<(Int, Int)>(), columns: List<Int> = [mark.x]
   for y in least(rows)..=greatest(rows) {

@@ -32,6 +32,25 @@ test "a halo is everything near the body, which covers the ink and the center" (
     == Sprite { ink: near, center_x: body.center_x + margin, center_y: body.center_y + margin }
 }
 
+test "a body has each pixel that's between two of its symbol's, whichever way the hollow opens" (
+  width: Side,
+  height: Side,
+  degrees: i8,
+  seed: Int,
+) {
+  symbol = Symbol.new("Test", speckled(width, height, 60, seed)) catch _ { return }
+  stamp = make_stamp(symbol, Pose { degrees }, [1])
+  ink = ink_of(stamp.ink.ink)
+  for (left, top) in ink {
+    for (right, bottom) in ink {
+      if left != right and top != bottom { continue }
+      for y in top..=bottom {
+        for x in left..=right { expect stamp.body.ink.get(x, y) }
+      }
+    }
+  }
+}
+
 test "each pose is made once, and only aligned symbols have more than one" {
   window = Rect { x: 0, y: 0, width: 100, height: 100 }
   bedding =
