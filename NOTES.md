@@ -27,7 +27,7 @@ None.
 - Neighbors may overlap by a sliver, as when only one has a vertex on their common boundary. Layers
   are refused once one reaches more than a pixel past the other's line.
 - A symbol stays a pixel further from its layer's line, and from the section's edge, than the gap.
-- Nothing is drawn in a symbol's hollows.
+- Nothing is drawn in a symbol's hollows. Those have its ink to the left and right, or above and below.
 - A symbol whose share is 0 is left out of the layer and the legend, and needn't fit.
 - Symbols cover at most about half of a layer, counting their gaps, however small the spacing.
 - If one symbol runs out of room, the layer gets fewer of them all, to keep the proportions.

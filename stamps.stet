@@ -92,7 +92,7 @@ fn make_stamp(symbol: Symbol, pose: Pose, margins: [Int]) -> Stamp {
   }
 
   ink = symbol.sprite_in(pose) else panic("a pose's sag is clamped")
-  spans = body_spans(ink)
+  spans = body_spans(Sprite { ..ink, ink: with_columns_filled(ink.ink) })
   halos = margins.map(margin => halo(ink, spans, margin))
   prove every at in 0..margins.size {
     every gap in 0..=margins[at] { is_halo_of(halos[at], ink, gap) }
@@ -101,6 +101,26 @@ fn make_stamp(symbol: Symbol, pose: Pose, margins: [Int]) -> Stamp {
   }
 
   Stamp { pose, ink, body: halo(ink, spans, 0), halos }
+}
+
+// Fills the hollows that open to the left or the right, which no row has ink on both sides of.
+fn with_columns_filled(shape: Bitmap) -> Bitmap {
+  claim result.is_sized_like(shape)
+  claim every pixel: Pixel {
+    if shape.has(pixel) { result.has(pixel) }
+  }
+
+  var filled = copy shape
+  for x in 0..shape.width {
+    var top = shape.height, bottom = 0
+    for y in 0..shape.height {
+      if shape.get(x, y) { (top, bottom) = (min(top, y), y) }
+    }
+
+    filled.fill(Rect { x, y: top, width: 1, height: bottom - top })
+  }
+
+  filled
 }
 
 // The first and the last pixel of the body in one row.
@@ -121,7 +141,7 @@ fn body_spans(sprite: Sprite) -> List<Span> {
   for y in 0..sprite.ink.height {
     invariant spans.size == y and spans_cover(spans, sprite.ink)
 
-    // A blank row, as in the middle of "=", is as wide as the row above it.
+    // A blank row, as between two dots on a slant, is as wide as the row above it.
     var is_first = true
     for x in 0..sprite.ink.width {
       invariant is_first or span.first < x
