@@ -1,7 +1,25 @@
 # Notes
 
 ## Open questions
-None.
+1. **May a leader come inside a symbol's gap?** Today it can't, and no symbol makes way for it (rule
+   5), so rule 8 can fail without `is_crowded` being set. Through 133 pixels of sand, 105 of a leader
+   show with a gap of 2, 40 with a gap of 4, and 9 with a gap of 8. It could keep just a pixel from
+   symbols, or symbols could be dropped from its path.
+2. **Should marks ignore a sloping fault?** Today it counts as a top or a base, so level beds that a
+   fault cuts at 60 degrees have marks tilted by up to 57. The same goes for a sloping dyke's hole.
+   To ignore it, a layer would have to say which of its edges are faults.
+3. **Should the thin part of a thick layer get a callout?** Today a layer is judged as a whole, so a
+   long thin arm, or a thin piece that a fault cuts off, can be blank and unlabeled. A thin layer in
+   several pieces has one callout. Each piece could be judged by itself.
+4. **Should moving a lens leave the far symbols of its host alone?** Today a hole or a shared
+   boundary is part of each layer that has it, and a change rearranges that whole layer. Moving a
+   hole by 5 pixels moved 482 of 583 dots. Keeping them would take another way of placing symbols.
+5. **Should very thin layers be refused if they overlap?** Today two that are each under the line
+   width and 3 pixels thick can cross, or be the same bed twice, and each gets a callout.
+6. **Does the legend need more than ASCII?** Today other letters are boxes, so "Löss" and "Läss" look
+   the same in its picture, and a name in Cyrillic can't be read.
+7. **Are hundreds of buried lenses, or thousands of thin beds, real uses?** They take far longer than
+   other sections of their size. README.md has the figures.
 
 ## Rules that must always hold
 1. Every symbol is whole, and lies inside its own layer.
@@ -13,7 +31,7 @@ None.
 7. The legend shows every layer that's in the picture, with the same symbols and letters.
 8. From the picture alone, I can follow each tag's leader to one dot, in the layer that the tag
    names. A leader may cross a line or another leader, but doesn't run along either, or touch another
-   callout's tag or dot. The one exception is the limit on crowding in README.md.
+   callout's tag or dot. The exceptions are the limit on crowding in README.md, and question 1.
 
 ## Other rules
 - Overlapping layers are refused, since one would clip or move the other's symbols.
@@ -23,11 +41,13 @@ None.
 - A section is at most 2^24 pixels each way, a coordinate is within 1e12 of 0, and a spacing or a
   number in the style is from 1 to 1,024.
 - An outline that crosses itself is filled by the even-odd rule.
-- A hole may reach outside its layer, or into another hole. Its line is only drawn beside the layer.
+- A hole may reach outside its layer, or into another hole. Its line is only drawn beside the layer,
+  or where it runs along the outline.
 - Neighbors may overlap by a sliver, as when only one has a vertex on their common boundary. Layers
-  are refused once one reaches more than a pixel past the other's line.
+  are refused once one reaches more than a pixel past the other's line, and more than a pixel short
+  of its far line.
 - A symbol stays a pixel further from its layer's line, and from the section's edge, than the gap.
-- Nothing is drawn in a symbol's hollows. Those have its ink to the left and right, or above and below.
+- Nothing is drawn in a symbol's hollows, which have its ink on both sides, or above and below.
 - A symbol whose share is 0 is left out of the layer and the legend, and needn't fit.
 - Symbols cover at most about half of a layer, counting their gaps, however small the spacing.
 - If one symbol runs out of room, the layer gets fewer of them all, to keep the proportions.
@@ -35,8 +55,8 @@ None.
 - A mark's dip goes evenly from that of the boundary above it to that of the one below, holes
   included. Vertical ends are ignored, but a sloping fault counts as a boundary. With `is_upright`,
   the boundaries to the left and right are used instead, which also suits an overturned hinge.
-- An edge of under 12 pixels, such as a step in a traced boundary, takes its dip from the 12 pixels of
-  boundary on each side too.
+- An edge of under 12 pixels, such as a step in a traced boundary, takes its dip from up to 12
+  pixels of boundary on each side too.
 - Marks turn in steps of 3 degrees, and their ends bend by at most 45 degrees.
 - A callout's tag goes in blank space, and the section grows to the right or downward if that makes
   a clearer callout. Its leader is broken where it passes a symbol.

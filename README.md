@@ -37,7 +37,9 @@ fn main() {
 ```
 
 Coordinates are pixels from the top left corner, with y running down. Layers may run off the
-section, but mustn't overlap, so a lens needs a hole of the same shape in the layer around it.
+section, but mustn't overlap, so a lens needs a hole of the same shape in the layer around it. A
+hole may reach outside its layer, so a dyke can be the same hole in each bed that it cuts. Moving a
+hole or a shared boundary edits each layer that has it, and rearranges their symbols.
 
 For a fuller picture, with folds, lenses, callouts and the legend, build the demo:
 
@@ -59,6 +61,10 @@ NOTES.md has the finer rules.
 A `Callout` has its `letters`, its dot at `x` and `y`, and its `tag`. You can follow the leader from
 the tag to the dot: it may bend, and cross a line or another leader, but it doesn't run along either
 or touch another callout's tag or dot. The section grows to the right or downward to hold the tags.
+
+A leader is broken wherever it comes within the gap of a symbol. Where the symbols are close for
+their gap, as in sand with a `gap` of 4 and the usual `spacing`, most of it is hidden, and nothing
+tells you so. If you raise the gap, raise the spacing too.
 
 There's always room for a tag, so the limit is on getting a leader out from among the layers. It
 needs a level or upright way with at most three bends, each in an open spot between the symbols, and
@@ -82,7 +88,9 @@ layers with 850,000 symbols take 0.3 s, and 1,000 layers that all need callouts 
 drawn in parallel.
 
 A long run of thin beds makes a large picture, since their tags fan out both ways. A log of 1,000
-beds that are 5 pixels thick grows to 11,000 by 16,000 pixels, and one of 5,000 takes 550 MB.
+beds that are 5 pixels thick grows to 11,000 by 16,000 pixels, and one of 10,000 takes 2.2 GB
+and half a minute. Buried lenses that need callouts are slow too: 400 in a section that's 4,000
+pixels square take 3 s, and 900 in one of 9,000 take 20 s.
 
 ## What's proved and what's tested
 
@@ -110,14 +118,15 @@ and a dot's column or row has some of its layer in it. So are indexes and arithm
 The proofs take a layer's pixels as the package rasterizes them, and a symbol's as `Symbol.posed`
 gives them. Those and the rest are only tested, mostly on generated sections of up to 50 layers,
 against plain code that works a pixel at a time:
-- A layer's pixels and lines are where its polygon says, and a layer that's in view is seen to be.
+- A layer's pixels and lines are where its outline and holes say, and so is whether it's in view.
 - Marks follow the boundaries, and don't come apart when they're turned or bent.
 - Thin layers get callouts and thick ones don't.
 - A callout's dot and tag show in the picture, and the tag's leader can be followed to that dot,
-  unless the callout is crowded or a crowded one comes near it.
+  unless the callout is crowded or a crowded one comes near it. The test goes straight on where
+  symbols hide the leader, however far that is, which a person may not be able to do.
 - A crowded callout has no clear, straight way from its dot to the right or downward, unless over 50
   are crowded. How many are crowded is limited on a fixed set of 270 sections.
 - The picture has no ink but lines, symbols and callouts, and none in a symbol's hollows.
 - Each row of the legend's picture has its own tag, swatch, name and symbols.
-- Good layers are accepted, and bad or overlapping ones are refused.
+- Good layers are accepted, and bad or overlapping ones are refused, unless both are very thin.
 - Bitmaps are read and written correctly as art, packed rows and PBM.
