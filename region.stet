@@ -1,6 +1,5 @@
 // Rasterizes a layer's polygon.
 
-import arrays
 import ./bitmap { Bitmap, Pixel, Rect }
 
 // A position in pixels from the section's top left corner. Pixel (0, 0) has its center at (0.5,
@@ -97,10 +96,8 @@ fn enters(from: Point, to: Point, view: Rect) -> Bool {
   if max(from.y, to.y) <= top or min(from.y, to.y) >= bottom { return false }
 
   // It could still pass by a corner, with the whole section on one side of it.
-  sides = arrays.map(
-    [(left, top), (right, top), (left, bottom), (right, bottom)],
-    ((x, y)) => (to.x - from.x) * (y - from.y) - (to.y - from.y) * (x - from.x),
-  )
+  corners = [(left, top), (right, top), (left, bottom), (right, bottom)]
+  sides = corners.map(((x, y)) => (to.x - from.x) * (y - from.y) - (to.y - from.y) * (x - from.x))
   from == to or sides.any(side => side < 0.0) and sides.any(side => side > 0.0)
 }
 
