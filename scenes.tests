@@ -12,12 +12,17 @@ pub fn made_of(name: Str, outline: [Point], symbol: Symbol) -> Layer {
   Layer { name, outline, mix: [Portion { symbol }] }
 }
 
+pub fn magnified(symbol: Symbol, scale: Int) -> Symbol {
+  Symbol { name, shape, kind } = symbol
+  larger =
+    plotted(shape.width * scale, shape.height * scale, (x, y) => shape.get(x / scale, y / scale))
+  Symbol.new(name, larger, kind) catch _ { panic("it has ink") }
+}
+
 // Returns a log of gravel beds, with a boundary at each depth, and everything `scale` times as
 // large.
 pub fn borehole(width: Int, depths: [Int], scale: Int = 1) -> List<Layer> {
-  oval = Symbol.gravel().shape
-  shape = plotted(oval.width * scale, oval.height * scale, (x, y) => oval.get(x / scale, y / scale))
-  gravel = Symbol.new("Gravel", shape, :scattered) catch _ { panic("it has ink") }
+  gravel = magnified(Symbol.gravel(), scale)
   List.filled_by(depths.size - 1, at => {
     outline = box(0, depths[at] * scale, width * scale, depths[at + 1] * scale)
     Layer { ..made_of("Bed {at}", outline, gravel), spacing: 8 * scale }
