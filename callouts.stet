@@ -21,6 +21,9 @@ pub data Callout {
 
   // There was no clear way out, so the leader may run along a line or touch other callouts.
   is_crowded: Bool = false,
+
+  // No way out was found on which at least half of the leader shows.
+  is_hidden: Bool = false,
 }
 
 pub data ThinLayer { letters: Text, anchors: List<Anchor> }

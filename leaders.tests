@@ -1,12 +1,14 @@
 // How much of a leader shows among the symbols that it passes.
 
+import random
+import ./bitmap { Rect }
 import ./drafting { Underlay, marks_of }
 import ./layer { Layer }
 import ./pebbles { draw }
 import ./pictures { ink_of }
 import ./plain { box }
-import ./reading { callouts_of }
-import ./scenes { made_of, magnified }
+import ./reading { callouts_of, has_ink_near, unexcused_flaws }
+import ./scenes { made_of, magnified, random_mix }
 import ./sheet { Style }
 import ./symbol { Symbol }
 
@@ -25,7 +27,9 @@ test "most of a leader shows through sand with a wide gap, on a screen and in pr
   (layers, side) = (buried_lens(scale), 300 * scale)
   drawing = draw(side, side, layers, Style { gap, line_width: scale, text_scale: scale })
   [callout] = callouts_of(drawing) else panic("one callout")
-  expect callout.letters == "A" and not callout.is_crowded and callout.tag.y > side
+  expect callout.letters == "A"
+    and not (callout.is_crowded or callout.is_hidden)
+    and callout.tag.y > side
 
   Underlay { lines, symbols, .. } = Underlay.of(layers, drawing.fills, side, side, scale)
   way = List.filled_by(side - callout.y, step => callout.y + step)
@@ -34,13 +38,7 @@ test "most of a leader shows through sand with a wide gap, on a screen and in pr
 
   // There's a line width of blank between each grain and the leader.
   for (x, y) in ink_of(drawing.section) {
-    if symbols.get(x, y) or lines.get(x, y) { continue }
-    for near_y in y - scale..=y + scale {
-      for near_x in x - scale..=x + scale {
-        expect not symbols.get(near_x, near_y)
-          or (near_x - x).pow(2) + (near_y - y).pow(2) >= (scale + 1).pow(2)
-      }
-    }
+    expect symbols.get(x, y) or lines.get(x, y) or not has_ink_near(symbols, x, y, scale)
   }
 }
 
@@ -49,4 +47,40 @@ test "no grain makes way for a leader" {
   (gap, grains) = each((4, (885, 132_804, 133_613)), (8, (442, 66_354, 65_430)))
   marks = marks_of(draw(300, 300, buried_lens(1), Style { gap }).fills[0])[0]
   expect (marks.size, marks.sum(mark => mark.x), marks.sum(mark => mark.y)) == grains
+}
+
+type Few = Int where 1 <= it <= 4
+type Gap = Int where 1 <= it <= 8
+
+test "half of a leader shows among any symbols, unless it can't and the callout says so" (
+  seed: Int,
+  gap: Gap,
+  line_width: Few,
+  spacing: Gap,
+) {
+  set_time_limit(120s)
+  var rng = random.new(seed)
+  (left, top, side) = (10 + rng.below(80), 10 + rng.below(80), 160)
+  lens = box(left, top, left + 5 + rng.below(40), top + 6)
+  mix = random_mix(edit rng)
+  layers = [
+    Layer { name: "Host", outline: box(0, 0, side, side), holes: [lens], mix, spacing },
+    made_of("Lens", lens, Symbol.gravel()),
+  ]
+
+  style = Style { gap, line_width }
+  drawing = draw(side, side, layers, style)
+  expect unexcused_flaws(drawing, side, side, layers, style) == []
+
+  // It mustn't give up while half of the way straight down from its dot is well clear of the
+  // symbols.
+  bodies = Underlay.of(layers, drawing.fills, side, side, line_width).bodies
+  for callout in callouts_of(drawing).filter(callout => callout.is_hidden) {
+    down = List.filled_by(side - callout.y, step => {
+      Rect { x: callout.x - line_width / 2, y: callout.y + step, width: line_width, height: 1 }
+    })
+
+    broken = down.count(cut => bodies.has_ink_in(cut.grown(min(line_width, gap))))
+    expect 2 * broken > down.size or callout.is_crowded
+  }
 }

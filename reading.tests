@@ -10,13 +10,23 @@ import ./sheet { Style }
 // The middle of the pen at one point of a leader, and the way that it was moving.
 data Step { x: Int, y: Int, dx: Int, dy: Int }
 
-// `bodies` has the symbols, near which a leader isn't drawn. `added` has the ink that's neither a
-// line nor a symbol.
-data Page { picture: Bitmap, lines: Bitmap, bodies: Bitmap, added: Bitmap, style: Style }
+// `bodies` has the symbols with their hollows. `added` has the ink that's neither a line nor a
+// symbol.
+data Page {
+  picture: Bitmap,
+  lines: Bitmap,
+  symbols: Bitmap,
+  bodies: Bitmap,
+  added: Bitmap,
+  style: Style,
+}
 
 // As much of a callout's leader as a reader could follow from its tag, and what that covers. If the
-// callout is crowded, `areas` has everywhere that its leader may be.
-data Leader { callout: Callout, steps: List<Step>, is_whole: Bool, areas: List<Rect> }
+// callout is crowded, `areas` has everywhere that its leader may be. `courses` has each way that it
+// may take, with a step for every pixel from its dot to its tag.
+data Leader { callout: Callout, steps: List<Step>, areas: List<Rect>, courses: List<List<Step>> }
+
+fn Leader.is_whole(self) -> Bool { not @courses.is_empty() }
 
 pub fn callouts_of(drawing: Drawing) -> List<Callout> {
   drawing.fills.filter_map(fill => if fill is :callout(callout) { some(callout) } else { none })
@@ -27,8 +37,10 @@ pub fn callouts_of(drawing: Drawing) -> List<Callout> {
 pub fn flaws_in(width: Int, height: Int, layers: [Layer], style: Style = Style {}) -> List<Text> {
   drawing = pebbles.draw(width, height, layers, style) catch problem { return ["{problem}"] }
   crowded = callouts_of(drawing).filter(callout => callout.is_crowded)
+  hidden = callouts_of(drawing).filter(callout => callout.is_hidden)
   unexcused_flaws(drawing, width, height, layers, style)
     + crowded.map(callout => "{callout.letters} is crowded")
+    + hidden.map(callout => "{callout.letters} is hidden")
 }
 
 // A crowded callout is only excused if something is in its way, and only excuses another leader
@@ -47,12 +59,10 @@ pub fn unexcused_flaws(
     picture.get(x, y) and not lines.get(x, y) and not symbols.get(x, y)
   })
 
-  page = Page { picture, lines, bodies, added, style }
+  page = Page { picture, lines, symbols, bodies, added, style }
   var flaws = List<Text>()
   if ink_of(lines).any(((x, y)) => not picture.get(x, y)) { flaws.push("a line is broken") }
-  dots = callouts_of(drawing).map(callout => page.dot_of(callout))
-  if ink_of(added)
-      .any(((x, y)) => page.is_by_symbol(x, y) and not dots.any(dot => has_pixel(dot, x, y))) {
+  if ink_of(added).any(((x, y)) => page.is_by_symbol(x, y)) {
     flaws.push("a callout touches a symbol")
   }
 
@@ -63,9 +73,7 @@ pub fn unexcused_flaws(
   }
 
   for callout in callouts_of(drawing) {
-    if not page.has_dot(callout) {
-      flaws.push("{callout.letters}'s dot is hidden, or too near a symbol")
-    }
+    if not page.has_dot(callout) { flaws.push("{callout.letters}'s dot is hidden") }
   }
 
   corner = corner_of(layers, drawing, width, height)
@@ -77,10 +85,17 @@ pub fn unexcused_flaws(
     } else {
       page.flaws_of_clear(leader, others)
     }
+
+    Callout { letters, is_hidden, .. } = leader.callout
+    tags = others.map(other => other.callout.tag)
+    if leader.is_whole() and leader.courses.all(way => page.shows_half(way, tags) == is_hidden) {
+      flaws.push("{letters} is wrong about whether half of its leader shows")
+    }
   }
 
-  if leaders.all(leader => leader.is_whole) and page.has_stray_ink(leaders) {
-    flaws.push("there's stray ink")
+  if leaders.all(leader => leader.is_whole()) {
+    if page.has_stray_ink(leaders) { flaws.push("there's stray ink") }
+    if page.has_more_in_gaps_than(leaders) { flaws.push("a dot or a tag is in a symbol's gap") }
   }
 
   flaws
@@ -89,22 +104,65 @@ pub fn unexcused_flaws(
 fn Page.leader_of(self, callout: Callout, corner: (Int, Int), drawing: Drawing) -> Leader {
   if not callout.is_crowded {
     (steps, is_whole) = @follow(callout)
-    return Leader { callout, steps, is_whole, areas: @pens_along(steps) }
+    courses = if is_whole { [course_of(steps, callout)] } else { List<List<Step>>() }
+    return Leader { callout, steps, areas: @pens_along(steps), courses }
   }
 
   // It goes straight out, under any tags or along the paper's edge, and then slants to its own tag.
   paper = Rect { x: 0, y: 0, width: @picture.width, height: @picture.height }
   (tag, tags) = (callout.tag, callouts_of(drawing).map(other => other.tag))
-  var areas = List<Rect>()
+  var areas = List<Rect>(), courses = List<List<Step>>()
   for way in ways_out(callout, corner) {
     (last, pens) = (way[way.size - 1], @pens_along(way).filter_map(pen => pen.intersection(paper)))
     is_past_layers = if last.dy == 0 { tag.x > last.x } else { tag.y > last.y }
     if is_past_layers and pens.all(pen => @shows(pen) or tags.any(area => touches([pen], area))) {
       areas += pens + [around_both(square(last.x, last.y), tag)]
+      courses.push(onward(way[0], if last.dy == 0 { tag.x - callout.x } else { tag.y - callout.y }))
     }
   }
 
-  Leader { callout, steps: [], is_whole: not areas.is_empty(), areas }
+  Leader { callout, steps: [], areas, courses }
+}
+
+// Returns some steps in a straight line, of which this is the first.
+fn onward(step: Step, count: Int) -> List<Step> {
+  List.filled_by(count, at => Step { ..step, x: step.x + at * step.dx, y: step.y + at * step.dy })
+}
+
+// Adds the steps at each end of a leader where the pen would overlap the tag or the paper's edge.
+fn course_of(steps: [Step], callout: Callout) -> List<Step> {
+  var first = steps[0]
+  while not has_pixel(callout.tag, first.x - first.dx, first.y - first.dy) {
+    first = Step { ..first, x: first.x - first.dx, y: first.y - first.dy }
+  }
+
+  last = steps[steps.size - 1]
+  onward(first, distance(steps[0], first.x, first.y))
+    + steps[..steps.size - 1]
+    + onward(last, distance(last, callout.x, callout.y) + 1)
+}
+
+fn distance(step: Step, x: Int, y: Int) -> Int { max((step.x - x).abs(), (step.y - y).abs()) }
+
+// Says whether at least half of the steps have their whole width clear of symbols and other tags.
+fn Page.shows_half(self, course: [Step], tags: [Rect]) -> Bool {
+  shown = course.count(step => {
+    pixels_in(@across(step, beside: 0))
+      .all(((x, y)) => not @is_by_symbol(x, y) and not tags.any(tag => has_pixel(tag, x, y)))
+  })
+
+  2 * shown >= course.size
+}
+
+fn Page.has_more_in_gaps_than(self, leaders: [Leader]) -> Bool {
+  var rest = copy @added
+  for leader in leaders {
+    for course in leader.courses {
+      for pen in @pens_along(course) { rest.clear(pen) }
+    }
+  }
+
+  ink_of(rest).any(((x, y)) => has_ink_near(@bodies, x, y, @style.gap))
 }
 
 fn Page.flaws_of_clear(self, leader: Leader, others: [Leader]) -> List<Text> {
@@ -131,7 +189,7 @@ fn Page.flaws_of_clear(self, leader: Leader, others: [Leader]) -> List<Text> {
 
   if not @only_crosses(leader.steps, clear) { flaws.push("{name}'s leader runs along another") }
   is_spoiled = (leader.areas + [leader.callout.tag]).any(area => crowded.has_ink_in(area))
-  if not leader.is_whole and not is_spoiled { flaws.push("{name}'s tag doesn't lead to its dot") }
+  if not leader.is_whole() and not is_spoiled { flaws.push("{name}'s tag doesn't lead to its dot") }
   flaws
 }
 
@@ -144,7 +202,7 @@ fn bends_in(steps: [Step]) -> Int {
 
 fn Page.flaws_of_crowded(self, leader: Leader, others: [Leader], corner: (Int, Int)) -> List<Text> {
   callout = leader.callout
-  if not leader.is_whole { return ["{callout.letters} has no leader"] }
+  if not leader.is_whole() { return ["{callout.letters} has no leader"] }
 
   var taken = copy @added
   for area in leader.areas + [@dot_of(callout)] { taken.clear(area) }
@@ -261,19 +319,23 @@ fn Page.shows(self, area: Rect) -> Bool {
   pixels_in(area).all(((x, y)) => @picture.get(x, y) or @is_by_symbol(x, y))
 }
 
+// Says whether even a leader has to leave this pixel blank.
 fn Page.is_by_symbol(self, x: Int, y: Int) -> Bool {
-  @bodies.has_ink_in(square(x, y).grown(@style.gap))
+  @bodies.get(x, y) or has_ink_near(@symbols, x, y, min(@style.line_width, @style.gap))
+}
+
+// Says whether inking a pixel would leave less than this much blank to some of the ink.
+pub fn has_ink_near(ink: Bitmap, x: Int, y: Int, blank: Int) -> Bool {
+  around = square(x, y).grown(blank)
+  ink.has_ink_in(around) and pixels_in(around).any(((near_x, near_y)) => {
+    ink.get(near_x, near_y) and (near_x - x).pow(2) + (near_y - y).pow(2) < (blank + 1).pow(2)
+  })
 }
 
 // A dot has its middle, and all else that's on the paper and not within the gap of a symbol.
 fn Page.has_dot(self, callout: Callout) -> Bool {
   @picture.get(callout.x, callout.y) and pixels_in(@dot_of(callout)).all(((x, y)) => {
-    is_in_gap = pixels_in(square(x, y).grown(@style.gap)).any(((near_x, near_y)) => {
-      @bodies.get(near_x, near_y)
-        and (near_x - x).pow(2) + (near_y - y).pow(2) < (@style.gap + 1).pow(2)
-    })
-
-    if is_in_gap { not @added.get(x, y) } else { x < 0 or y < 0 or @picture.get(x, y) }
+    x < 0 or y < 0 or @picture.get(x, y) or has_ink_near(@bodies, x, y, @style.gap)
   })
 }
 
@@ -324,9 +386,9 @@ fn Page.only_crosses(self, leader: [Step], ink: Bitmap) -> Bool {
   leader.split_where(step => not ink.has_ink_in(@across(step))).all(run => run.size <= longest)
 }
 
-// Returns a cut through the leader, with a pixel more on each side.
-fn Page.across(self, step: Step) -> Rect {
-  around = @pen_at(step.x, step.y).grown(1)
+// Returns a cut through the leader, with `beside` more pixels on each side.
+fn Page.across(self, step: Step, beside: Int = 1) -> Rect {
+  around = @pen_at(step.x, step.y).grown(beside)
   if step.dy == 0 {
     Rect { ..around, x: step.x, width: 1 }
   } else if step.dx == 0 {
