@@ -1,24 +1,20 @@
 # Notes
 
 ## Open questions
-1. **May a leader come inside a symbol's gap?** Today it can't, and no symbol makes way for it (rule
-   5), so rule 8 can fail without `is_crowded` being set. Through 133 pixels of sand, 105 of a leader
-   show with a gap of 2, 40 with a gap of 4, and 9 with a gap of 8. It could keep just a pixel from
-   symbols, or symbols could be dropped from its path.
-2. **Should marks ignore a sloping fault?** Today it counts as a top or a base, so level beds that a
+1. **Should marks ignore a sloping fault?** Today it counts as a top or a base, so level beds that a
    fault cuts at 60 degrees have marks tilted by up to 57. The same goes for a sloping dyke's hole.
    To ignore it, a layer would have to say which of its edges are faults.
-3. **Should the thin part of a thick layer get a callout?** Today a layer is judged as a whole, so a
+2. **Should the thin part of a thick layer get a callout?** Today a layer is judged as a whole, so a
    long thin arm, or a thin piece that a fault cuts off, can be blank and unlabeled. A thin layer in
    several pieces has one callout. Each piece could be judged by itself.
-4. **Should moving a lens leave the far symbols of its host alone?** Today a hole or a shared
+3. **Should moving a lens leave the far symbols of its host alone?** Today a hole or a shared
    boundary is part of each layer that has it, and a change rearranges that whole layer. Moving a
    hole by 5 pixels moved 482 of 583 dots. Keeping them would take another way of placing symbols.
-5. **Should very thin layers be refused if they overlap?** Today two that are each under the line
+4. **Should very thin layers be refused if they overlap?** Today two that are each under the line
    width and 3 pixels thick can cross, or be the same bed twice, and each gets a callout.
-6. **Does the legend need more than ASCII?** Today other letters are boxes, so "Löss" and "Läss" look
+5. **Does the legend need more than ASCII?** Today other letters are boxes, so "Löss" and "Läss" look
    the same in its picture, and a name in Cyrillic can't be read.
-7. **Are hundreds of buried lenses, or thousands of thin beds, real uses?** They take far longer than
+6. **Are hundreds of buried lenses, or thousands of thin beds, real uses?** They take far longer than
    other sections of their size. README.md has the figures.
 
 ## Rules that must always hold
@@ -31,7 +27,8 @@
 7. The legend shows every layer that's in the picture, with the same symbols and letters.
 8. From the picture alone, I can follow each tag's leader to one dot, in the layer that the tag
    names. A leader may cross a line or another leader, but doesn't run along either, or touch another
-   callout's tag or dot. The exceptions are the limit on crowding in README.md, and question 1.
+   callout's tag or dot. The exception is the limit on crowding in README.md.
+9. At least half of each leader shows, or I'm told that it doesn't, and no callout moves a symbol.
 
 ## Other rules
 - Overlapping layers are refused, since one would clip or move the other's symbols.
@@ -59,9 +56,12 @@
   pixels of boundary on each side too.
 - Marks turn in steps of 3 degrees, and their ends bend by at most 45 degrees.
 - A callout's tag goes in blank space, and the section grows to the right or downward if that makes
-  a clearer callout. Its leader is broken where it passes a symbol.
-- Among the layers, a leader is level or upright, and only bends if it has no straight way out. To
-  the right of the layers and below them, tags are lined up, and leaders slant to reach them.
+  a clearer callout.
+- Among the layers, a leader is level or upright, and only bends if it has no straight way out of
+  which half shows. To the right of the layers and below them, tags are lined up, and leaders slant
+  to reach them.
+- A callout would sooner be hidden than crowded. A leader isn't lengthened to make half of it show,
+  nor bent for that once most of it has been hidden. What's under another tag counts as hidden.
 - A leader has at least a pixel of blank on each side, except at its dot and at a crossing. A
   crossing lasts at most three line widths and two pixels, so it's at about 30 degrees or more.
 - A dot's middle is between its layer's lines, unless they leave hardly a dot's length of room. It

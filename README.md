@@ -50,21 +50,25 @@ For a fuller picture, with folds, lenses, callouts and the legend, build the dem
 | `draw(width, height, layers, style)` | Returns a `Drawing`, or fails with a `Problem` that names the layer. The style is optional. |
 | `Layer` | `name`, `outline` and `mix`, and optionally `holes`, `spacing` (8 pixels), `seed`, and `is_upright` for a dyke. |
 | `Symbol.new(name, bitmap, kind)` | Your own symbol, `:scattered` or `:aligned`. `gravel()`, `sand()`, `silt()`, `clay()` and `shale()` are ready made. |
-| `Style` | `gap` (2 pixels) is the least space around a symbol. For print, raise it, `line_width` and `text_scale`, and use larger symbols. |
-| `Drawing` | `section`, `legend`, and `fills`, which has each layer's `:symbols` with their positions and poses, its `:callout`, or `:out_of_view`. |
+| `Style` | `gap` (2 pixels) is the least space between a symbol and anything but a leader. For print, raise it, `line_width` and `text_scale`, and use larger symbols. |
+| `Drawing` | `section`, `legend`, `callouts`, and `fills`, which has each layer's `:symbols` with their positions and poses, its `:callout`, or `:out_of_view`. |
 | `Bitmap` | In by `from_art`, `from_packed_rows` or `set`. Out by `to_pbm`, `packed_rows`, `to_art` or `get`. `paint` puts one on another. |
 
 NOTES.md has the finer rules.
 
 ## Callouts and crowding
 
-A `Callout` has its `letters`, its dot at `x` and `y`, and its `tag`. You can follow the leader from
-the tag to the dot: it may bend, and cross a line or another leader, but it doesn't run along either
-or touch another callout's tag or dot. The section grows to the right or downward to hold the tags.
+A `Callout` has its `letters`, its dot at `x` and `y`, its `tag`, and the `legs` of its leader. You
+can follow the leader from the tag to the dot: it may bend, and cross a line or another leader, but
+it doesn't run along either or touch another callout's tag or dot. The section grows to the right or
+downward to hold the tags.
 
-A leader is broken wherever it comes within the gap of a symbol. Where the symbols are close for
-their gap, as in sand with a `gap` of 4 and the usual `spacing`, most of it is hidden, and nothing
-tells you so. If you raise the gap, raise the spacing too.
+A leader may come inside a symbol's gap. It's only broken in a symbol's hollows, and where it would
+leave less than a line width of blank to a symbol, or less than the gap if that's smaller. At least
+half of its length, from the dot to the tag, shows at its full width. If no such way is found, the
+callout has `is_hidden` set, and keeps its other rules. That happens where the symbols are close for
+the width of the lines, as with single pixels at a `spacing` of 1, or the ready-made sand with a
+`line_width` and a `gap` of 4. Wider spacing or thinner lines will cure it.
 
 There's always room for a tag, so the limit is on getting a leader out from among the layers. It
 needs a level or upright way with at most three bends, each in an open spot between the symbols, and
@@ -96,8 +100,9 @@ pixels square take 3 s, and 900 in one of 9,000 take 20 s.
 
 These are proved of every drawing that `draw` returns. The claims are at the top of that function.
 - The finished picture has every pixel of each symbol in `fills`, and no other ink within the gap
-  around it. That gap is all inside the symbol's own layer, and has no other symbol, layer or line
-  in it. No layer's line is broken.
+  around it, except on the `legs` of a leader. Even those stay a line width away, or the gap if
+  that's smaller. The gap is all inside the symbol's own layer, and has no other symbol, layer or
+  line in it. No layer's line is broken.
 - A layer with symbols has at least one, and each count in `fills` differs by less than one from its
   exact share of the layer's total. The placing tests its own counts on every call, and starts again
   with fewer symbols if they don't match.
@@ -122,8 +127,10 @@ against plain code that works a pixel at a time:
 - Marks follow the boundaries, and don't come apart when they're turned or bent.
 - Thin layers get callouts and thick ones don't.
 - A callout's dot and tag show in the picture, and the tag's leader can be followed to that dot,
-  unless the callout is crowded or a crowded one comes near it. The test goes straight on where
-  symbols hide the leader, however far that is, which a person may not be able to do.
+  unless the callout is crowded or a crowded one comes near it. Its `legs` are on that leader,
+  which is only broken where it has to be.
+- A callout is hidden exactly when less than half of its leader shows. A lone one isn't hidden if
+  half of the way straight down from its dot is clear.
 - A crowded callout has no clear, straight way from its dot to the right or downward, unless over 50
   are crowded. How many are crowded is limited on a fixed set of 270 sections.
 - The picture has no ink but lines, symbols and callouts, and none in a symbol's hollows.

@@ -1,16 +1,15 @@
 // Points a lettered tag at each layer that's too thin for its symbols.
 //
 // A callout never moves a symbol, since that would let one layer rearrange another. So its tag goes
-// where there's no layer, and its leader is broken wherever it would come near a symbol.
+// where there's no layer, and its leader is broken wherever it would all but touch a symbol.
 
 import ./anchors { Anchor }
 import ./bitmap { Bitmap, Pixel, Rect }
-import ./clearance { is_near }
 import ./lettering { tag }
 import ./margin { Margin }
-import ./router { Heading, Leg, Request, Route, find_routes, is_place_for }
+import ./obstacles { breaks_leader, is_far_from, is_within_gap }
+import ./router { Heading, Leg, Request, Route, find_routes, is_mostly_hidden, is_place_for, meets }
 import ./sheet { Sheet, Style }
-import ./stamps { halo_reach }
 
 // The dot is at the pixel (x, y), which is in the layer. Its leader may bend on the way to the tag.
 pub data Callout {
@@ -18,6 +17,9 @@ pub data Callout {
   x: Int,
   y: Int,
   tag: Rect,
+
+  // The straight parts of the leader, with their breaks, from the dot to the tag or the margin.
+  legs: List<Rect> = [],
 
   // There was no clear way out, so the leader may run along a line or touch other callouts.
   is_crowded: Bool = false,
@@ -31,26 +33,31 @@ pub data ThinLayer { letters: Text, anchors: List<Anchor> }
 // The part of a leader that's in the margin. It moves sideways by `shift`, just after its start.
 data Tail { leg: Leg, shift: Int }
 
-data Plan { callout: Callout, route: Route, tail: Tail? }
+data Plan { callout: Callout, tail: Tail? }
 
 // Says that a callout has a layer's letters, and that its dot is at one of that layer's anchors.
 internal spec fn Callout.is_for(self, layer: ThinLayer) -> Bool {
   @letters == layer.letters and any anchor in layer.anchors { anchor.x == @x and anchor.y == @y }
 }
 
-// Says that a pixel is more than the gap from every body.
-internal spec fn is_far_from(bodies: Bitmap, pixel: Pixel, gap: Int) -> Bool {
+internal spec fn is_on_a_leader(callouts: [Callout], pixel: Pixel) -> Bool {
   opaque
-  every own: Pixel { not (bodies.has(own) and is_near(own, pixel, gap)) }
+  any callout in callouts {
+    any leg in callout.legs { leg.has(pixel) }
+  }
 }
 
-// Says that the section has all of the sheet's ink, and no more where there are symbols.
-internal spec fn spares(section: Bitmap, sheet: Sheet, gap: Int) -> Bool {
+// Says that the section has all of the sheet's ink, and no more within the gap of a symbol, except
+// for leaders that keep their own gap.
+internal spec fn spares(section: Bitmap, sheet: Sheet, callouts: [Callout], style: Style) -> Bool {
   every pixel: Pixel {
     if sheet.ink.has(pixel) {
       section.has(pixel)
     } else {
-      not section.has(pixel) or not sheet.cover.has(pixel) or is_far_from(sheet.bodies, pixel, gap)
+      not section.has(pixel)
+        or not sheet.cover.has(pixel)
+        or is_far_from(sheet.bodies, pixel, style.gap)
+        or is_on_a_leader(callouts, pixel) and is_far_from(sheet.symbols, pixel, style.leader_gap())
     }
   }
 }
@@ -64,7 +71,7 @@ pub fn add_callouts(
 ) -> (List<Callout>, Bitmap) {
   claim terminates
   claim result.0.size == layers.size and every at, layer in layers { result.0[at].is_for(layer) }
-  claim if (old sheet).is_sound() { spares(result.1, old sheet, style.gap) }
+  claim if (old sheet).is_sound() { spares(result.1, old sheet, result.0, style) }
 
   if layers.is_empty() { return ([], take sheet.ink) }
   plans = plan_all(sheet, layers, style)
@@ -100,19 +107,26 @@ fn plan_all(sheet: Sheet, layers: [ThinLayer], style: Style) -> List<Plan> {
     in_margins[at] = ending
   }
 
+  inner_tags = routes.filter_map(route => route.tag)
   List.filled_by(layers.size, at => {
     route = routes[at]
     ending = in_margins.get(at)
     area = route.tag else ending?.tag else panic("a route ends at its tag or in a margin")
+    tail_length = ending?.tail.leg.length else 0
+
+    // Only a crowded leader goes under a tag, and it has just one leg.
+    crossed = inner_tags.filter(other => route.is_crowded and meets(other, [route.leg.area(style)]))
     callout = Callout {
       letters: layers[at].letters,
       x: route.anchor.x,
       y: route.anchor.y,
       tag: area,
+      legs: route.legs().map(leg => leg.area(style)),
       is_crowded: route.is_crowded,
+      is_hidden: is_mostly_hidden(route.legs(), tail_length, crossed, sheet, style),
     }
 
-    Plan { callout, route, tail: ending?.tail }
+    Plan { callout, tail: ending?.tail }
   })
 }
 
@@ -163,7 +177,7 @@ fn line_up(
     // A leader that would meet its tag near the middle looks better without a kink.
     is_near = (slot.middle - entry).abs() <= tag_size / 4 - style.line_width / 2
     tail = Tail {
-      leg: Leg { x, y, heading, length: slot.depth + 2 * style.clearance() },
+      leg: Leg { x, y, heading, length: slot.depth + style.least_tail() },
       shift: if is_near { 0 } else { slot.middle - entry },
     }
 
@@ -185,12 +199,13 @@ spec fn arrives(routes: [Route], at: Int, heading: Heading) -> Bool {
 
 fn finish(take sheet: Sheet, plans: [Plan], style: Style) -> Bitmap {
   spec before = old sheet
+  spec callouts = plans.map(plan => plan.callout)
 
   proved require if sheet.is_sound() {
     every plan in plans { plan.is_harmless(sheet, style) }
   }
 
-  claim if before.is_sound() { spares(result, before, style.gap) }
+  claim if before.is_sound() { spares(result, before, callouts, style) }
 
   var (width, height) = (Int(sheet.ink.width), Int(sheet.ink.height))
   for Plan { callout, .. } in plans {
@@ -199,18 +214,16 @@ fn finish(take sheet: Sheet, plans: [Plan], style: Style) -> Bitmap {
     }
   }
 
-  var section = take sheet.ink
+  var section = replace(edit sheet.ink, Bitmap.new(0, 0))
   if (width, height) != (section.width, section.height) {
     section = section.enlarged(width, height)
   }
 
-  for Plan { callout, route, tail } in plans {
-    invariant if before.is_sound() { spares(section, before, style.gap) }
+  for Plan { callout, tail } in plans {
+    invariant if before.is_sound() { spares(section, before, callouts, style) }
 
-    draw_dot(sheet.bodies, style.dot_at(callout.x, callout.y), style.gap, edit section)
-    for leg in route.legs() {
-      draw_behind(sheet.bodies, leg.area(style), style.gap, edit section)
-    }
+    draw_behind(sheet.bodies, style.dot_at(callout.x, callout.y), style.gap, edit section)
+    for leg in callout.legs { draw_leg(sheet, leg, style, edit section) }
 
     Tail { leg, shift } = tail else continue
 
@@ -246,43 +259,32 @@ spec fn is_added_behind(section: Bitmap, earlier: Bitmap, bodies: Bitmap, gap: I
   }
 }
 
-// Inks the pixels of a rectangle that are clear of every symbol.
+// Inks the pixels of a rectangle that are outside the gap of every symbol.
 fn draw_behind(bodies: Bitmap, area: Rect, gap: Size, edit section: Bitmap) {
   claim is_added_behind(section, old section, bodies, gap)
 
   for y in area.y..area.bottom() {
     for x in area.x..area.right() {
       pixel = Rect { x, y, width: 1, height: 1 }
-      if not bodies.has_ink_in(pixel.grown(gap)) { section.fill(pixel) }
+      if not is_within_gap(bodies, pixel, gap) { section.fill(pixel) }
     }
   }
 }
 
-// A leader keeps out of a square around each pixel of a symbol, whose corners can reach into the
-// next layer and would hide a dot there. So a dot only keeps out of the symbol's halo.
-fn draw_dot(bodies: Bitmap, area: Rect, gap: Size, edit section: Bitmap) {
-  claim is_added_behind(section, old section, bodies, gap)
+fn draw_leg(sheet: Sheet, area: Rect, style: Style, edit section: Bitmap) {
+  claim every pixel: Pixel {
+    if (old section).has(pixel) {
+      section.has(pixel)
+    } else {
+      not section.has(pixel)
+        or area.has(pixel) and is_far_from(sheet.symbols, pixel, style.leader_gap())
+    }
+  }
 
   for y in area.y..area.bottom() {
     for x in area.x..area.right() {
-      if not is_in_halo(bodies, x, y, gap) { section.fill(Rect { x, y, width: 1, height: 1 }) }
+      pixel = Rect { x, y, width: 1, height: 1 }
+      if not breaks_leader(sheet, pixel, style) { section.fill(pixel) }
     }
   }
-}
-
-fn is_in_halo(bodies: Bitmap, x: Int, y: Int, gap: Size) -> Bool {
-  claim result or is_far_from(bodies, Pixel { x, y }, gap)
-
-  for dy in -gap..gap + 1 {
-    invariant every own: Pixel {
-      not (bodies.has(own) and is_near(Pixel { x, y }, own, gap) and own.y < y + dy)
-    }
-
-    reach = halo_reach(gap, dy)
-    if bodies.has_ink_in(Rect { x: x - reach, y: y + dy, width: 2 * reach + 1, height: 1 }) {
-      return true
-    }
-  }
-
-  false
 }

@@ -80,6 +80,15 @@ internal proof fn reach_when_moved(figure: Figure, x: Int, y: Int, gap: Int) {
   }
 }
 
+internal proof fn narrower_gap_reaches_less(figure: Figure, narrow: Int, wide: Int) {
+  require 0 <= narrow <= wide
+  claim every pixel: Pixel {
+    if figure.reaches(pixel, narrow) { figure.reaches(pixel, wide) }
+  }
+
+  prove (narrow + 1) * (narrow + 1) <= (wide + 1) * (wide + 1)
+}
+
 internal proof fn apart_when_moved(a: Figure, b: Figure, x: Int, y: Int, gap: Int) {
   require a.from(x, y).is_apart_from(b.from(x, y), gap)
   claim a.is_apart_from(b, gap)

@@ -1,13 +1,14 @@
 // How much of a leader shows among the symbols that it passes.
 
 import random
-import ./bitmap { Rect }
+import ./bitmap { Bitmap, Rect }
 import ./drafting { Underlay, marks_of }
 import ./layer { Layer }
+import ./lettering { tag }
 import ./pebbles { draw }
-import ./pictures { ink_of }
-import ./plain { box }
-import ./reading { callouts_of, has_ink_near, unexcused_flaws }
+import ./pictures { ink_of, plotted }
+import ./plain { box, ring }
+import ./reading { callouts_of, flaws_in, has_ink_near, unexcused_flaws }
 import ./scenes { made_of, magnified, random_mix }
 import ./sheet { Style }
 import ./symbol { Symbol }
@@ -47,6 +48,34 @@ test "no grain makes way for a leader" {
   (gap, grains) = each((4, (885, 132_804, 133_613)), (8, (442, 66_354, 65_430)))
   marks = marks_of(draw(300, 300, buried_lens(1), Style { gap }).fills[0])[0]
   expect (marks.size, marks.sum(mark => mark.x), marks.sum(mark => mark.y)) == grains
+}
+
+test "a callout says that it's hidden if the symbols leave no way for its leader" {
+  lens = box(430, 447, 470, 453)
+  dust = made_of("Dust", box(0, 0, 900, 900), Symbol.new("Dust", Bitmap.from_art("#")))
+  layers = [Layer { ..dust, holes: [lens], spacing: 1 }, made_of("Lens", lens, Symbol.gravel())]
+  drawing = draw(900, 900, layers, Style { gap: 1 })
+  [callout] = drawing.callouts else panic("one callout")
+  expect callout.is_hidden and not callout.is_crowded
+
+  area = callout.tag
+  expect plotted(area.width, area.height, (x, y) => drawing.section.get(area.x + x, area.y + y))
+    == tag("A", 1)
+}
+
+test "a leader bends if symbols would hide it on every straight way out" {
+  // The lens is in a passage through the dust, which runs to the left and then down.
+  lens = box(100, 47, 140, 53)
+  passage = ring([(0, 20), (160, 20), (160, 80), (40, 80), (40, 400), (0, 400)])
+  dust = made_of("Dust", box(0, 0, 400, 400), Symbol.new("Dust", Bitmap.from_art("#")))
+  layers = [
+    Layer { ..dust, holes: [passage], spacing: 1 },
+    Layer { ..made_of("Sand", passage, Symbol.sand()), holes: [lens] },
+    made_of("Lens", lens, Symbol.gravel()),
+  ]
+
+  expect flaws_in(400, 400, layers, Style { gap: 1 }) == []
+  expect draw(400, 400, layers, Style { gap: 1 }).callouts[0].legs.size > 1
 }
 
 type Few = Int where 1 <= it <= 4

@@ -7,11 +7,12 @@ part proofs/pebbles
 import parallel
 import ./anchors { Anchor, anchors_in }
 import ./bitmap { Pixel }
-import ./callouts { ThinLayer, add_callouts, is_far_from, spares }
-import ./clearance { Figure, reach_when_moved }
+import ./callouts { ThinLayer, add_callouts, is_on_a_leader, spares }
+import ./clearance { Figure, narrower_gap_reaches_less, reach_when_moved }
 import ./ground
 import ./layer as layering { are_apart, follows_mix }
 import ./legend { Draft, are_alike }
+import ./obstacles { is_far_from }
 import ./region
 import ./sheet { Sheet, Tile, find_clash }
 import ./symbol
@@ -48,7 +49,8 @@ pub data Drawing {
   section: Bitmap,
 
   legend: Legend,
-  fills: List<Fill>,  // One for each layer, in the order that they were given.
+  fills: List<Fill>,        // One for each layer, in the order that they were given.
+  callouts: List<Callout>,  // All of them, in the order of their layers.
 }
 
 // Each number is a layer's position in the list, from 0.
@@ -87,11 +89,19 @@ pub fn draw(width: Side, height: Side, layers: [Layer], style: Style = Style {})
     }
   }
 
-  // The picture has each symbol whole and inside its layer, with no other ink within the gap.
+  // The picture has each symbol whole and inside its layer, with no other ink within the gap but
+  // leaders, which keep a gap of their own.
   claim if succeeds {
     every at in 0..layers.size {
       if result.fills[at] is :symbols(marks) {
-        are_shown(marks, layers[at], Tile.of(layers[at], page, style), result.section, style.gap)
+        are_shown(
+          marks,
+          layers[at],
+          Tile.of(layers[at], page, style),
+          result.section,
+          result.callouts,
+          style,
+        )
       }
     }
   }
@@ -138,12 +148,12 @@ pub fn draw(width: Side, height: Side, layers: [Layer], style: Style = Style {})
   spec (laid, unlettered) = (paper, key)
   thin = thin_layers(outcomes, edit key)
   (callouts, section) = add_callouts(paper, thin, style)
-  proof picture_is_right(job, outcomes, laid, section)
+  proof picture_is_right(job, outcomes, laid, section, callouts)
   spec known = outcomes
   fills = fills_from(outcomes, callouts)
   legend = key.finish(layers, style)
   proof legend_is_right(layers, known, fills, unlettered, key, legend.entries)
-  Drawing { section, legend, fills }
+  Drawing { section, legend, fills, callouts }
 }
 
 // Gives letters to the rows of the layers that are too thin, and returns those layers in order.
@@ -219,20 +229,33 @@ spec fn are_shown(
   layer: Layer,
   drawn: Tile?,
   section: Bitmap,
-  gap: Int,
+  callouts: [Callout],
+  style: Style,
 ) -> Bool {
   opaque
   tile = drawn else return false
   marks.size == layer.mix.size
-    and are_apart(marks, layer.mix, gap)
+    and are_apart(marks, layer.mix, style.gap)
     and every portion, list in marks {
       every mark in list {
-        figure = mark.figure(layer.mix[portion].symbol)
-        figure.is_clear_in(section, gap) and every pixel: Pixel {
-          if figure.reaches(pixel, gap) { tile.has(tile.region.inside, pixel) }
-        }
+        is_shown(mark.figure(layer.mix[portion].symbol), tile, section, callouts, style)
       }
     }
+}
+
+spec fn is_shown(
+  figure: Figure,
+  tile: Tile,
+  section: Bitmap,
+  callouts: [Callout],
+  style: Style,
+) -> Bool {
+  figure.is_clear_in(section, min(style.line_width, style.gap)) and every pixel: Pixel {
+    if figure.reaches(pixel, style.gap) {
+      tile.has(tile.region.inside, pixel)
+        and (section.has(pixel) == figure.has(pixel) or is_on_a_leader(callouts, pixel))
+    }
+  }
 }
 
 spec fn are_clear_of(marks: [List<Mark>], layer: Layer, other: Tile?, gap: Int) -> Bool {

@@ -2,15 +2,22 @@ import random
 import ./drafting { is_in_layer, marks_of, pixels_of }
 import ./pictures { pieces_of }
 import ./plain { between, box, dip_between, ring }
-import ./reading { unexcused_flaws }
+import ./reading { has_pixel, unexcused_flaws }
 import ./scenes {
   made_of, mosaic_height, mosaic_width, random_mosaic, random_layers, random_mix, scene_height,
   scene_width, tangled_layers,
 }
 
 // Looks at the finished picture, a pixel at a time. Each symbol has to be all there and inside its
-// layer, with no other ink within the gap.
-fn expect_whole_and_apart(layers: [Layer], drawing: Drawing, width: Int, height: Int, gap: Int) {
+// layer, with no other ink within the gap but a leader, and that at least a line width away.
+fn expect_whole_and_apart(
+  layers: [Layer],
+  drawing: Drawing,
+  width: Int,
+  height: Int,
+  style: Style = Style {},
+) {
+  (gap, legs) = (Int(style.gap), drawing.callouts.flat_map(callout => callout.legs))
   var taken = Set<(Int, Int)>()
   for at, layer in layers {
     for portion, marks in marks_of(drawing.fills[at]) {
@@ -25,6 +32,8 @@ fn expect_whole_and_apart(layers: [Layer], drawing: Drawing, width: Int, height:
             for dx in -gap..=gap {
               if dx * dx + dy * dy < (gap + 1) * (gap + 1) and drawing.section.get(x + dx, y + dy) {
                 expect own.has((x + dx, y + dy))
+                  or dx * dx + dy * dy >= (style.line_width + 1).pow(2)
+                    and legs.any(leg => has_pixel(leg, x + dx, y + dy))
               }
             }
           }
@@ -40,7 +49,7 @@ test "no symbol is clipped, and none touches anything" (seed: Int, gap: Few, lin
   set_time_limit(120s)
   layers = random_layers(seed)
   drawing = draw(scene_width, scene_height, layers, Style { gap, line_width })
-  expect_whole_and_apart(layers, drawing, scene_width, scene_height, gap)
+  expect_whole_and_apart(layers, drawing, scene_width, scene_height, Style { gap, line_width })
 }
 
 type Gap = Int where 1 <= it <= 8
@@ -54,7 +63,7 @@ test "a section of many layers keeps every rule, in any style" (
   set_time_limit(120s)
   (layers, style) = (random_mosaic(seed), Style { gap, line_width, text_scale })
   drawing = draw(mosaic_width, mosaic_height, layers, style)
-  expect_whole_and_apart(layers, drawing, mosaic_width, mosaic_height, gap)
+  expect_whole_and_apart(layers, drawing, mosaic_width, mosaic_height, style)
   expect unexcused_flaws(drawing, mosaic_width, mosaic_height, layers, style) == []
 }
 
@@ -156,7 +165,7 @@ test "a lens needs a hole in the layer around it" {
   layers = [Layer { ..clay, holes: [outline] }, lens]
   drawing = draw(160, 120, layers)
   expect drawing.fills.all(fill => fill is :symbols(_))
-  expect_whole_and_apart(layers, drawing, 160, 120, 2)
+  expect_whole_and_apart(layers, drawing, 160, 120)
 }
 
 test "a dyke can cut through a lens and the layer around it" {
@@ -169,7 +178,7 @@ test "a dyke can cut through a lens and the layer around it" {
 
   drawing = draw(300, 200, layers)
   expect drawing.fills.all(fill => fill is :symbols(_))
-  expect_whole_and_apart(layers, drawing, 300, 200, 2)
+  expect_whole_and_apart(layers, drawing, 300, 200)
 }
 
 test "a pit that's cut from above the ground leaves no line in the sky" {
@@ -227,7 +236,7 @@ test "the marks in a drawing lie along a fold, and curve with it" {
     between(600, 3, x => 90.0 + 40.0 * (x / 60.0).sin(), x => 190.0 + 40.0 * (x / 60.0).sin())
   symbol = each(Symbol.clay(), Symbol.shale())
   drawing = draw(600, 240, [made_of("Fold", outline, symbol)])
-  expect_whole_and_apart([made_of("Fold", outline, symbol)], drawing, 600, 240, 2)
+  expect_whole_and_apart([made_of("Fold", outline, symbol)], drawing, 600, 240)
   marks = marks_of(drawing.fills[0])[0]
   expect marks.size > 100
 
@@ -293,5 +302,5 @@ test "tangled outlines and stray holes are drawn by the rules, or refused as ove
     return
   }
 
-  expect_whole_and_apart(layers, drawing, 100, 100, gap)
+  expect_whole_and_apart(layers, drawing, 100, 100, Style { gap, line_width })
 }

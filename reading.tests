@@ -91,6 +91,10 @@ pub fn unexcused_flaws(
     if leader.is_whole() and leader.courses.all(way => page.shows_half(way, tags) == is_hidden) {
       flaws.push("{letters} is wrong about whether half of its leader shows")
     }
+
+    if leader.is_whole() and not leader.courses.any(way => page.has_legs(way, leader.callout)) {
+      flaws.push("{letters}'s legs aren't where its leader is")
+    }
   }
 
   if leaders.all(leader => leader.is_whole()) {
@@ -152,6 +156,14 @@ fn Page.shows_half(self, course: [Step], tags: [Rect]) -> Bool {
   })
 
   2 * shown >= course.size
+}
+
+// Says whether the pen passes over all of the legs, outside the callout's own tag.
+fn Page.has_legs(self, course: [Step], callout: Callout) -> Bool {
+  passed = Set.of(@pens_along(course).flat_map(pen => pixels_in(pen)))
+  callout.legs
+    .flat_map(leg => pixels_in(leg))
+    .all(((x, y)) => { passed.has((x, y)) or has_pixel(callout.tag, x, y) })
 }
 
 fn Page.has_more_in_gaps_than(self, leaders: [Leader]) -> Bool {
@@ -290,7 +302,7 @@ fn pixels_in(area: Rect) -> List<(Int, Int)> {
   )
 }
 
-fn has_pixel(area: Rect, x: Int, y: Int) -> Bool {
+pub fn has_pixel(area: Rect, x: Int, y: Int) -> Bool {
   area.x <= x < area.right() and area.y <= y < area.bottom()
 }
 

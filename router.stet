@@ -1,11 +1,12 @@
 // Finds each leader a way out from among the layers, that keeps clear of the other callouts and
-// only meets a line to cross it.
+// only meets a line to cross it. If it can, it finds one where at least half of the leader shows.
 //
 // A way ends at a blank place for the tag, or at the margin to the right of the layers or below
 // them. The margin always has room, so its tags are placed afterward.
 
 import ./anchors { Anchor }
 import ./bitmap { Bitmap, Pixel, Rect }
+import ./obstacles { breaks_leader }
 import ./sheet { Sheet, Style }
 
 // A level leader is easily taken for bedding, so its length counts for more.
@@ -20,6 +21,7 @@ pub table Heading | dx: Int | dy: Int | cost_per_pixel: Int {
 const hidden_pixel_cost = 3
 const pinched_anchor_cost = 200
 const crossing_cost = 1 << 40
+const hidden_leader_cost = 1 << 50
 
 // A straight part of a leader, which starts at the pixel (x, y).
 pub data Leg { x: Int, y: Int, heading: Heading, length: Int = 0 }
@@ -39,6 +41,27 @@ fn Leg.across(self, beside: Int, style: Style) -> Rect {
   (x, y) = @at(@length)
   around = style.pen_at(x, y).grown(beside)
   if @heading.dx == 0 { Rect { ..around, y, height: 1 } } else { Rect { ..around, x, width: 1 } }
+}
+
+// Says whether less than half of a leader's length would show at its full width, for the symbols
+// and these tags. Its tail is in the margin, where it all shows.
+pub fn is_mostly_hidden(
+  legs: [Leg],
+  tail_length: Int,
+  tags: [Rect],
+  sheet: Sheet,
+  style: Style,
+) -> Bool {
+  var may_hide = (legs.sum(leg => leg.length) + tail_length) / 2
+  for leg in legs {
+    for length in 0..leg.length {
+      cut = Leg { ..leg, length }.across(0, style)
+      if breaks_leader(sheet, cut, style) or meets(cut, tags) { may_hide -= 1 }
+      if may_hide < 0 { return true }
+    }
+  }
+
+  false
 }
 
 // `leg` is the last one, and `earlier` has any before it, from the dot. If there's no tag yet, the
@@ -205,15 +228,18 @@ fn Router.take_up(edit self, area: Rect) {
   @upright.fill(area)
 }
 
-// Returns the cheapest of the clear ways that have the fewest bends.
+// Returns the cheapest of the clear ways that have the fewest bends. It's only a mostly hidden one
+// if they all are.
 fn Router.clearest(self, anchors: [Anchor], tag: Bitmap, bends: Int) -> Route? {
   claim if result is some(route) { route.serves(anchors, tag, @sheet) }
 
   var starts = anchors
     .filter(anchor => not @is_taken(@style.dot_at(anchor.x, anchor.y).grown(@style.leeway())))
     .flat_map(anchor => straight_from(anchor))
+  var fallback: Route? = none
   for _ in 0..=bends {
     invariant are_starts(starts, anchors)
+    invariant if fallback is some(route) { route.serves(anchors, tag, @sheet) }
 
     // Finding a short way early saves following the others far.
     var priced = starts.map(start => (@cost_so_far(start), start))
@@ -221,7 +247,8 @@ fn Router.clearest(self, anchors: [Anchor], tag: Bitmap, bends: Int) -> Route? {
       @to_margin(start.leg).map(whole => cost + @margin_cost(whole, tag)) else Int.max_value()
     })
 
-    var best: Route? = none, limit = Int.max_value()
+    var best: Route? = none
+    var limit = if fallback is none { Int.max_value() } else { hidden_leader_cost }
     for (base_cost, start) in priced {
       route = @extended(start, tag, limit - base_cost) else continue
 
@@ -233,18 +260,20 @@ fn Router.clearest(self, anchors: [Anchor], tag: Bitmap, bends: Int) -> Route? {
 
       cost += @cost_of_crossing(route.leg)
       if cost < limit { cost += @cost_of_gaps(route.leg) }
+      if cost < limit and @hides(route) { cost += hidden_leader_cost }
       if cost < limit and @clear_length(route) >= route.leg.length { (best, limit) = (route, cost) }
     }
 
-    if best is not none { return best }
-    starts = starts.flat_map(start => @turns_from(start))
+    if best is not none and limit < hidden_leader_cost { return best }
+    if fallback is none { fallback = best }
+    starts = starts.flat_map(start => @turns_from(start, must_show: fallback is not none))
   }
 
-  none
+  fallback
 }
 
 // Returns the ways to go on, from the last open place before a leg is blocked.
-fn Router.turns_from(self, route: Route) -> List<Route> {
+fn Router.turns_from(self, route: Route, must_show: Bool) -> List<Route> {
   claim every turn in result { turn.anchor == route.anchor and turn.tag is none }
 
   // One that's headed up or left is blocked by the picture's edge, if not before.
@@ -255,9 +284,12 @@ fn Router.turns_from(self, route: Route) -> List<Route> {
     leg.length -= 1
   }
 
+  // A detour is no help to a leader that's been lost before it gets there.
+  earlier = route.earlier + [leg]
+  if must_show and is_mostly_hidden(earlier, 0, [], @sheet, @style) { return [] }
   (x, y) = leg.at(leg.length)
   Heading.all.filter(heading => (heading.dx == 0) != (leg.heading.dx == 0)).map(heading => {
-    Route { anchor: route.anchor, earlier: route.earlier + [leg], leg: Leg { x, y, heading } }
+    Route { anchor: route.anchor, earlier, leg: Leg { x, y, heading } }
   })
 }
 
@@ -267,7 +299,7 @@ fn Router.can_bend(self, leg: Leg) -> Bool {
   around = @style.pen_at(x, y).grown(@style.leeway())
   leg.length >= @style.clearance() + @style.leeway()
     and around.intersection(@sheet.extent) == around
-    and not @sheet.bodies.has_ink_in(around.grown(@style.gap))
+    and not breaks_leader(@sheet, around, @style)
     and not @sheet.ink.has_ink_in(around)
     and not @is_taken(around)
 }
@@ -298,7 +330,7 @@ fn Router.last_resort(self, anchors: [Anchor]) -> Route {
     leg = route.leg
     is_in_the_way = @is_taken(@style.dot_at(leg.x, leg.y).grown(1))
       or @in_the_way(leg.heading).has_ink_in(leg.area(@style).grown(1))
-    (is_in_the_way, leg.length)
+    (is_in_the_way, @hides(route), leg.length)
   }) else panic("there's a margin to the right of every anchor")
 }
 
@@ -350,7 +382,7 @@ fn Route.surroundings(self, style: Style) -> List<Rect> {
   @earlier.map(leg => leg.area(style).grown(style.clearance()))
 }
 
-fn meets(area: Rect, others: [Rect]) -> Bool {
+pub fn meets(area: Rect, others: [Rect]) -> Bool {
   others.any(other => other.intersection(area) is not none)
 }
 
@@ -427,20 +459,26 @@ fn Router.cost_of_crossing(self, leg: Leg) -> Int {
   if @crossable(leg.heading).has_ink_in(leg.area(@style)) { crossing_cost } else { 0 }
 }
 
-// Estimates the cost of the parts of a leg that would be hidden by symbols. Each is longer than the
-// stride, so none is missed.
+// Estimates the cost of the parts of a leg that would be hidden by symbols. Hardly any is shorter
+// than the stride, so few are missed.
 fn Router.cost_of_gaps(self, leg: Leg) -> Int {
-  stride = 2 * @style.gap
+  stride = 2 * @style.leader_gap() + 1
   var hidden = 0
   for sample in 0..=leg.length / stride {
     cut = Leg { ..leg, length: sample * stride }.across(0, @style)
-    if @sheet.bodies.has_ink_in(cut.grown(@style.gap)) { hidden += stride }
+    if @sheet.bodies.has_ink_in(cut.grown(@style.leader_gap())) { hidden += stride }
   }
 
   hidden * hidden_pixel_cost
 }
 
+// It isn't known yet how long a leader's tail will be, so this allows for the shortest.
+fn Router.hides(self, route: Route) -> Bool {
+  tail_length = if route.tag is none { @style.least_tail() } else { 0 }
+  is_mostly_hidden(route.legs(), tail_length, [], @sheet, @style)
+}
+
 // A leg that reaches the margin goes on a little further. It's no better for being very short.
 fn Router.margin_cost(self, leg: Leg, tag: Bitmap) -> Int {
-  max(leg.length + 2 * @style.clearance(), tag.height) * leg.heading.cost_per_pixel
+  max(leg.length + @style.least_tail(), tag.height) * leg.heading.cost_per_pixel
 }

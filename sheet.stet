@@ -5,7 +5,7 @@ import ./layer { Layer, Length, Pattern }
 import ./region { Region, rasterize }
 
 pub data Style {
-  // The least blank space between a symbol and anything else.
+  // The least blank space between a symbol and anything else, except a callout's leader.
   gap: Length = 2,
   line_width: Length = 1,
 
@@ -22,11 +22,17 @@ internal fn Style.dot_at(self, x: Int, y: Int) -> Rect {
   Rect { x, y, width: 1, height: 1 }.grown(@line_width)
 }
 
+// The blank between a leader and a symbol.
+internal fn Style.leader_gap(self) -> Size { min(@line_width, @gap) }
+
 // The blank between two callouts. It's enough to keep two leaders apart when they slant.
 internal fn Style.leeway(self) -> Int { @line_width + 1 }
 
 // The blank around a tag.
 internal fn Style.clearance(self) -> Int { max(@gap, max(3 * @text_scale, 2 * @line_width + 1)) }
+
+// A leader that reaches the margin goes on at least this far to its tag.
+internal fn Style.least_tail(self) -> Int { 2 * @clearance() }
 
 // One layer, drawn by itself. `cover` and `room` are as in Region.
 pub data Tile { region: Region, cover: Bitmap, room: Bitmap, pattern: Pattern? }
@@ -69,7 +75,14 @@ pub fn Tile.of(layer: Layer, view: Rect, style: Style) -> Tile? {
 
 // Each bitmap is the size of the section, and has the pixels of all the tiles so far. `extent`
 // reaches from the section's top left corner to the right and the bottom of those tiles.
-pub data Sheet { ink: Bitmap, cover: Bitmap, room: Bitmap, bodies: Bitmap, extent: Rect }
+pub data Sheet {
+  ink: Bitmap,
+  cover: Bitmap,
+  room: Bitmap,
+  symbols: Bitmap,
+  bodies: Bitmap,
+  extent: Rect,
+}
 
 internal spec fn Sheet.is_sound(self) -> Bool {
   @extent.x == 0 and @extent.y == 0 and every pixel: Pixel {
@@ -85,7 +98,7 @@ internal spec fn Sheet.shows(self, tile: Tile) -> Bool {
     (if tile.has(tile.cover, pixel) { @cover.has(pixel) })
       and (if tile.has(tile.region.boundary, pixel) { @ink.has(pixel) })
       and (if tile.has(tile.room, pixel) { @room.has(pixel) and @ink.has(pixel) == is_symbol })
-      and (if is_symbol { @bodies.has(pixel) })
+      and (if is_symbol { @symbols.has(pixel) and @bodies.has(pixel) })
   }
 }
 
@@ -96,6 +109,7 @@ pub fn Sheet.new(view: Rect) -> Sheet {
     ink: Bitmap.new(view.width, view.height),
     cover: Bitmap.new(view.width, view.height),
     room: Bitmap.new(view.width, view.height),
+    symbols: Bitmap.new(view.width, view.height),
     bodies: Bitmap.new(view.width, view.height),
     extent: Rect { ..view, width: 0, height: 0 },
   }
@@ -136,6 +150,7 @@ pub fn Sheet.add(edit self, tile: Tile) {
   @room.paint(tile.room, x, y)
   if tile.pattern is some(pattern) {
     @ink.paint(pattern.ink, x, y)
+    @symbols.paint(pattern.ink, x, y)
     @bodies.paint(pattern.bodies, x, y)
   }
 }

@@ -20,18 +20,32 @@ spec fn Job.is_on(self, paper: Sheet, count: Int) -> Bool {
   }
 }
 
-proof fn picture_is_right(job: Job, outcomes: [Outcome], paper: Sheet, section: Bitmap) {
+proof fn picture_is_right(
+  job: Job,
+  outcomes: [Outcome],
+  paper: Sheet,
+  section: Bitmap,
+  callouts: [Callout],
+) {
   spec (count, gap) = (job.layers.size, job.style.gap)
 
   require outcomes.size == count, every at in 0..count { is_outcome_of(outcomes[at], job.tile(at)) }
-  require job.is_on(paper, count), spares(section, paper, gap)
+  require job.is_on(paper, count), spares(section, paper, callouts, job.style)
 
   claim every at in 0..count {
     if outcomes[at] is :filled(marks) {
-      are_shown(marks, job.layers[at], job.tile(at), section, gap)
+      are_shown(marks, job.layers[at], job.tile(at), section, callouts, job.style)
     }
   } by {
-    symbols_are_shown(outcomes[at], job.layers[at], job.tile(at), paper, section, gap)
+    symbols_are_shown(
+      outcomes[at],
+      job.layers[at],
+      job.tile(at),
+      paper,
+      section,
+      callouts,
+      job.style,
+    )
   }
 
   claim every at in 0..count {
@@ -55,17 +69,22 @@ spec fn is_tile_for(drawn: Tile?, layer: Layer, gap: Int) -> Bool {
     }
 }
 
-proof fn figure_is_shown(figure: Figure, tile: Tile, paper: Sheet, section: Bitmap, gap: Int) {
+proof fn figure_is_shown(
+  figure: Figure,
+  tile: Tile,
+  paper: Sheet,
+  section: Bitmap,
+  callouts: [Callout],
+  style: Style,
+) {
+  spec gap = style.gap
   spec local = figure.from(tile.region.window.x, tile.region.window.y)
 
-  require gap >= 0, tile.is_sound(), paper.shows(tile), spares(section, paper, gap)
+  require tile.is_sound(), paper.shows(tile), spares(section, paper, callouts, style)
   require tile.pattern is some(pattern) and local.is_clear_in(pattern.ink, gap)
   require local.is_within(tile.room, gap)
 
-  claim figure.is_clear_in(section, gap)
-  claim every pixel: Pixel {
-    if figure.reaches(pixel, gap) { tile.has(tile.region.inside, pixel) }
-  }
+  claim is_shown(figure, tile, section, callouts, style)
 
   reach_when_moved(figure, tile.region.window.x, tile.region.window.y, gap)
   unfold paper.shows(tile)
@@ -78,8 +97,12 @@ proof fn figure_is_shown(figure: Figure, tile: Tile, paper: Sheet, section: Bitm
   }
 
   prove every own: Pixel {
-    if figure.has(own) { figure.reaches(own, gap) and paper.bodies.has(own) }
+    if figure.has(own) {
+      figure.reaches(own, gap) and paper.symbols.has(own) and paper.bodies.has(own)
+    }
   }
+
+  narrower_gap_reaches_less(figure, style.leader_gap(), gap)
 }
 
 proof fn symbols_are_shown(
@@ -88,25 +111,22 @@ proof fn symbols_are_shown(
   drawn: Tile?,
   paper: Sheet,
   section: Bitmap,
-  gap: Int,
+  callouts: [Callout],
+  style: Style,
 ) {
-  require gap >= 0,
-    is_outcome_of(outcome, drawn),
-    is_tile_for(drawn, layer, gap),
-    spares(section, paper, gap)
+  require is_outcome_of(outcome, drawn),
+    is_tile_for(drawn, layer, style.gap),
+    spares(section, paper, callouts, style)
   require if drawn is some(tile) { paper.shows(tile) }
-  claim if outcome is :filled(marks) { are_shown(marks, layer, drawn, section, gap) }
+  claim if outcome is :filled(marks) { are_shown(marks, layer, drawn, section, callouts, style) }
 
   if drawn is some(tile) and tile.pattern is some(pattern) {
     prove every portion, list in pattern.marks {
       every mark in list {
-        figure = mark.figure(layer.mix[portion].symbol)
-        figure.is_clear_in(section, gap) and every pixel: Pixel {
-          if figure.reaches(pixel, gap) { tile.has(tile.region.inside, pixel) }
-        }
+        is_shown(mark.figure(layer.mix[portion].symbol), tile, section, callouts, style)
       }
     } by {
-      figure_is_shown(mark.figure(layer.mix[portion].symbol), tile, paper, section, gap)
+      figure_is_shown(mark.figure(layer.mix[portion].symbol), tile, paper, section, callouts, style)
     }
   }
 }
