@@ -43,8 +43,8 @@ pub fn plotted(width: Int, height: Int, is_ink: fn(Int, Int) -> Bool) -> Bitmap 
   picture
 }
 
-// Splits the ink into groups of pixels that touch, even if only at a corner.
-pub fn pieces_of(picture: Bitmap) -> List<List<(Int, Int)>> {
+// Splits the ink into groups of pixels that touch, side to side or else even at a corner.
+pub fn pieces_of(picture: Bitmap, joins_corners: Bool = true) -> List<List<(Int, Int)>> {
   var seen = Bitmap.new(picture.width, picture.height), pieces = List<List<(Int, Int)>>()
   for (x, y) in ink_of(picture) {
     if seen.get(x, y) { continue }
@@ -55,6 +55,7 @@ pub fn pieces_of(picture: Bitmap) -> List<List<(Int, Int)>> {
       done += 1
       for ny in py - 1..=py + 1 {
         for nx in px - 1..=px + 1 {
+          if nx != px and ny != py and not joins_corners { continue }
           if not picture.get(nx, ny) or seen.get(nx, ny) { continue }
           seen.set(nx, ny)
           piece.push((nx, ny))

@@ -1,10 +1,13 @@
-import ./drafting { marks_of }
+import random
+import ./drafting { Underlay, is_in_layer, marks_of }
 import ./layer { Layer }
 import ./pebbles { draw }
+import ./pictures { pieces_of, plotted }
 import ./plain { box, ring }
-import ./reading { flaws_in }
+import ./reading { flaws_in, unexcused_flaws }
 import ./region { Point }
-import ./scenes { made_of }
+import ./scenes { made_of, random_mix, tangled_layers }
+import ./sheet { Style }
 import ./symbol { Symbol }
 
 // Returns gravel, and a dyke of silt that cuts it.
@@ -56,4 +59,62 @@ test "a layer that pinches out gets a callout where it comes back" {
 test "a cut-off piece that's smaller than a tag gets no callout" {
   drawing = draw(240, 200, cut_by_dyke(wedge(240)))
   expect marks_of(drawing.fills[0])[0].size == 23 and drawing.callouts.is_empty()
+}
+
+test "a piece needs as many pixels as a tag has, at any scale" {
+  (text_scale, pixels) = each((1, 168), (1, 169), (2, 675), (2, 676))
+
+  // The arm has one row of pixels between its lines, and runs out of view.
+  outline = ring([(0, 0), (60, 0), (60, 50), (999, 50), (999, 52), (0, 52)])
+  layer = Layer { ..made_of("Gravel", outline, Symbol.gravel()), holes: [box(70, 0, 79, 60)] }
+  drawing = draw(80 + pixels, 60, [layer], Style { text_scale })
+  expect drawing.callouts.size == Int(pixels is 169 | 676)
+}
+
+// Looks at each space between the lines of a layer that's drawn alone, a pixel at a time.
+fn expect_labeled_pieces(width: Int, height: Int, layer: Layer, style: Style) {
+  drawing = draw(width, height, [layer], style)
+  if drawing.fills[0] is :out_of_view { return }
+  Underlay { lines, symbols, .. } =
+    Underlay.of([layer], drawing.fills, width, height, style.line_width)
+  spaces = plotted(width, height, (x, y) => is_in_layer(layer, x, y) and not lines.get(x, y))
+  bare = pieces_of(spaces, joins_corners: false).filter(piece => {
+    piece.size >= 169 * style.text_scale.pow(2) and not piece.any(((x, y)) => symbols.get(x, y))
+  })
+
+  for piece in bare {
+    expect drawing.callouts.count(callout => piece.has((callout.x, callout.y))) == 1
+  }
+
+  expect drawing.callouts.size == max(bare.size, Int(symbols.ink_count() == 0))
+  expect drawing.callouts.all(callout => callout.letters == "A")
+  expect unexcused_flaws(drawing, width, height, [layer], style) == []
+}
+
+// Returns a bed that swells, pinches out and leaves a section of 200 by 80, and has dykes in it.
+fn broken_bed(edit rng: random.Rng) -> Layer {
+  top = List.filled_by(7, at => (at * 40 - 20, rng.below(70) - 15))
+  base = top.map(((x, y)) => (x, y + [0, 3, 9, 14, 50][rng.below(5)]))
+  holes = List.filled_by(rng.below(4), _ => {
+    (x, lean, width) = (rng.below(200), rng.below(81) - 40, rng.below(12))
+    ring([(x, -9), (x + width, -9), (x + width + lean, 99), (x + lean, 99)])
+  })
+
+  Layer { name: "Bed", outline: ring(top + base.reversed()), holes, mix: random_mix(edit rng) }
+}
+
+type Few = Int where 1 <= it <= 2
+type Weight = Int where 1 <= it <= 8
+
+test "each piece that's as large as a tag has either symbols or one dot" (
+  seed: Int,
+  line_width: Weight,
+  text_scale: Few,
+) {
+  set_time_limit(120s)
+  var rng = random.new(seed)
+  style = Style { line_width, text_scale }
+  expect_labeled_pieces(200, 80, broken_bed(edit rng), Style { text_scale })
+  expect_labeled_pieces(200, 80, broken_bed(edit rng), style)
+  expect_labeled_pieces(100, 100, tangled_layers(seed)[0], style)
 }
