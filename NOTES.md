@@ -4,17 +4,14 @@
 1. **Should marks ignore a sloping fault?** Today it counts as a top or a base, so level beds that a
    fault cuts at 60 degrees have marks tilted by up to 57. The same goes for a sloping dyke's hole.
    To ignore it, a layer would have to say which of its edges are faults.
-2. **Should the thin part of a thick layer get a callout?** Today a layer is judged as a whole, so a
-   long thin arm, or a thin piece that a fault cuts off, can be blank and unlabeled. A thin layer in
-   several pieces has one callout. Each piece could be judged by itself.
-3. **Should moving a lens leave the far symbols of its host alone?** Today a hole or a shared
+2. **Should moving a lens leave the far symbols of its host alone?** Today a hole or a shared
    boundary is part of each layer that has it, and a change rearranges that whole layer. Moving a
    hole by 5 pixels moved 482 of 583 dots. Keeping them would take another way of placing symbols.
-4. **Should very thin layers be refused if they overlap?** Today two that are each under the line
+3. **Should very thin layers be refused if they overlap?** Today two that are each under the line
    width and 3 pixels thick can cross, or be the same bed twice, and each gets a callout.
-5. **Does the legend need more than ASCII?** Today other letters are boxes, so "Löss" and "Läss" look
+4. **Does the legend need more than ASCII?** Today other letters are boxes, so "Löss" and "Läss" look
    the same in its picture, and a name in Cyrillic can't be read.
-6. **Are hundreds of buried lenses, or thousands of thin beds, real uses?** They take far longer than
+5. **Are hundreds of buried lenses, or thousands of thin beds, real uses?** They take far longer than
    other sections of their size. README.md has the figures.
 
 ## Rules that must always hold
@@ -29,6 +26,8 @@
    names. A leader may cross a line or another leader, but doesn't run along either, or touch another
    callout's tag or dot. The exception is the limit on crowding in README.md.
 9. At least half of each leader shows, or I'm told that it doesn't, and no callout moves a symbol.
+10. Every piece of a layer that's as large as a tag has a symbol or a callout's dot in it.
+11. Whether a piece gets a callout doesn't depend on any other layer.
 
 ## Other rules
 - Overlapping layers are refused, since one would clip or move the other's symbols.
@@ -64,11 +63,14 @@
   nor bent for that once most of it has been hidden. What's under another tag counts as hidden.
 - A leader has at least a pixel of blank on each side, except at its dot and at a crossing. A
   crossing lasts at most three line widths and two pixels, so it's at about 30 degrees or more.
-- A dot's middle is between its layer's lines, unless they leave hardly a dot's length of room. It
-  always shows, though the dot's edge is cut away where it's within the gap of a symbol.
+- A piece that's left without a symbol by chance, as with a wide spacing, gets a callout too.
+- A dot's middle is between its layer's lines, unless the layer has no piece as large as a tag, and
+  hardly a dot's length of room. It always shows, though the dot's edge is cut away where it's within
+  the gap of a symbol.
 - Callouts can move, and their letters can change, when another layer is edited.
 - Layers with the same name, mix and spacing share a row of the legend and a letter. Rows are in the
-  order of the layers, and letters run from A to Z and then from AA, in the order of the thin ones.
+  order of the layers, and letters run from A to Z and then from AA, in the order of the layers
+  that have callouts.
 - A layer that's outside the section, or only touches its edge, has no line or callout, and isn't in
   the legend.
 - The legend is lettered in capitals. A character that its font lacks, such as an accented letter,

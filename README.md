@@ -5,7 +5,8 @@ and dashes for clay. You give it each layer's polygon and the proportions of its
 returns a one-bit section and a legend to match.
 
 Every symbol is whole, and touches nothing. Bedding marks turn and bend with their layer. A layer
-that's too thin gets a lettered callout, and editing one layer never moves the symbols in another.
+that's too thin gets a lettered callout, as does a blank piece of one, and editing one layer never
+moves the symbols in another.
 
 ## Using it
 
@@ -51,17 +52,27 @@ For a fuller picture, with folds, lenses, callouts and the legend, build the dem
 | `Layer` | `name`, `outline` and `mix`, and optionally `holes`, `spacing` (8 pixels), `seed`, and `is_upright` for a dyke. |
 | `Symbol.new(name, bitmap, kind)` | Your own symbol, `:scattered` or `:aligned`. `gravel()`, `sand()`, `silt()`, `clay()` and `shale()` are ready made. |
 | `Style` | `gap` (2 pixels) is the least space between a symbol and anything but a leader. For print, raise it, `line_width` and `text_scale`, and use larger symbols. |
-| `Drawing` | `section`, `legend`, `callouts`, and `fills`, which has each layer's `:symbols` with their positions and poses, its `:callout`, or `:out_of_view`. |
+| `Drawing` | `section`, `legend`, all the `callouts`, and `fills`, which has each layer's `:symbols` with their positions and poses, or else its first `:callout`, or `:out_of_view`. |
 | `Bitmap` | In by `from_art`, `from_packed_rows` or `set`. Out by `to_pbm`, `packed_rows`, `to_art` or `get`. `paint` puts one on another. |
 
 NOTES.md has the finer rules.
 
 ## Callouts and crowding
 
-A `Callout` has its `letters`, its dot at `x` and `y`, its `tag`, and the `legs` of its leader. You
-can follow the leader from the tag to the dot: it may bend, and cross a line or another leader, but
-it doesn't run along either or touch another callout's tag or dot. The section grows to the right or
-downward to hold the tags.
+Holes, the section's edge and pinching out can split a layer into pieces. A piece is a space in view
+between the layer's own lines, whose pixels join side to side.
+- Each piece with no symbol gets one callout, if it has as many pixels as a tag of one letter. That's
+  169, times the square of `text_scale`.
+- A smaller piece stays blank, except that a layer with no symbols always has at least one callout.
+- A thin arm of a piece that has symbols stays blank, since the eye can follow it.
+
+So a layer may have both symbols and callouts, or several callouts, which share its letters. Look
+for them in `drawing.callouts`, since `fills` doesn't have them all.
+
+A `Callout` has its `layer`, its `letters`, its dot at `x` and `y`, its `tag`, and the `legs` of its
+leader. You can follow the leader from the tag to the dot: it may bend, and cross a line or another
+leader, but it doesn't run along either or touch another callout's tag or dot. The section grows to
+the right or downward to hold the tags.
 
 A leader may come inside a symbol's gap. It's only broken in a symbol's hollows, and where it would
 leave less than a line width of blank to a symbol, or less than the gap if that's smaller. At least
@@ -107,10 +118,12 @@ These are proved of every drawing that `draw` returns. The claims are at the top
   exact share of the layer's total. The placing tests its own counts on every call, and starts again
   with fewer symbols if they don't match.
 - A layer's symbols, their positions and their poses depend only on that layer, the section's size
-  and the style. So does whether it gets a callout.
-- A layer in view that has no symbols has a callout, whose `x` and `y` are in that layer or on its
-  line.
-- Each layer in view is in just one of `legend.entries`, which has its name and its callout's
+  and the style. So does how many callouts it gets, and which of its pieces get one.
+- A layer in view that has no symbols has a callout. Each callout's `x` and `y` are in its layer or
+  on that layer's line.
+- Each blank piece that was found has a callout's `x` and `y` in it, and a layer has as many callouts
+  as such pieces, or one if it has no symbols and no such piece. Finding them is only tested.
+- Each layer in view is in just one of `legend.entries`, which has its name and its callouts'
   letters. Layers only share an entry if they have the same mix and spacing, and no two entries have
   the same letters.
 
@@ -125,7 +138,8 @@ gives them. Those and the rest are only tested, mostly on generated sections of 
 against plain code that works a pixel at a time:
 - A layer's pixels and lines are where its outline and holes say, and so is whether it's in view.
 - Marks follow the boundaries, and don't come apart when they're turned or bent.
-- Thin layers get callouts and thick ones don't.
+- Thin layers get no symbols, and thick ones do.
+- The pieces that get a callout are just those that have no symbol and are as large as a tag.
 - A callout's dot and tag show in the picture, and the tag's leader can be followed to that dot,
   unless the callout is crowded or a crowded one comes near it. Its `legs` are on that leader,
   which is only broken where it has to be.

@@ -1,4 +1,4 @@
-// Chooses the places in a thin layer where its callout's dot could go.
+// Chooses the places in a layer where its callouts' dots could go.
 
 import ./bitmap { Bitmap, Pixel }
 import ./sheet { Tile }
@@ -8,21 +8,54 @@ pub data Anchor { x: Int, y: Int, is_pinched: Bool }
 
 const anchor_count = 24
 
-// Returns places all along a layer, from its middle outward. Each `number` gives other places, so
+internal spec fn Anchor.pixel(self) -> Pixel { Pixel { x: @x, y: @y } }
+
+// Returns the anchors for each callout that a layer needs. Each `number` gives other places, so
 // that the leaders of a stack of thin layers can run side by side.
-pub fn anchors_in(tile: Tile, number: Int, line_width: Int) -> List<Anchor> {
-  claim if tile.is_sound() {
-    every anchor in result { tile.has(tile.cover, Pixel { x: anchor.x, y: anchor.y }) }
+pub fn anchors_in(tile: Tile, number: Int, line_width: Int) -> List<List<Anchor>> {
+  claim result.size == tile.callouts_due()
+  claim every at, piece in tile.blank_pieces {
+    every anchor in result[at] { tile.has_in(piece, anchor.pixel()) }
   }
 
-  // A dot just clears the end of a layer at `clear`, and looks better from `roomy`.
-  (clear, roomy) = (line_width + 1, 5 * line_width)
+  claim if tile.is_sound() {
+    every anchors in result {
+      every anchor in anchors { tile.has(tile.cover, anchor.pixel()) }
+    }
+  }
 
-  // A dot on a line could mean the layer on either side, but some layers are little else.
-  inside = Strip.of(tile.region.inside)
-  is_mostly_line = inside.places.size <= 2 * clear
-  strip = if is_mostly_line { Strip.of(tile.cover) } else { inside }
+  window = tile.region.window
+  if tile.pattern is none and tile.blank_pieces.is_empty() {
+    // A dot on a line could mean the layer on either side, but some layers are little else.
+    inside = Strip.of(tile.region.inside)
+    is_mostly_line = inside.places.size <= 2 * clear_inset(line_width)
+    strip = if is_mostly_line { Strip.of(tile.cover) } else { inside }
+    return [anchors_along(strip, window.x, window.y, is_mostly_line, number, line_width)]
+  }
 
+  List.filled_by(tile.blank_pieces.size, at => {
+    (shape, x, y) = tile.blank_pieces[at].plot()
+    anchors_along(Strip.of(shape), window.x + x, window.y + y, false, number + at, line_width)
+  })
+}
+
+// A dot just clears the end of a strip when it's this far along.
+fn clear_inset(line_width: Int) -> Int { line_width + 1 }
+
+// Returns places all along a strip whose top left corner is at (left, top), from its middle
+// outward.
+fn anchors_along(
+  strip: Strip,
+  left: Int,
+  top: Int,
+  has_lines: Bool,
+  number: Int,
+  line_width: Int,
+) -> List<Anchor> {
+  claim every anchor in result { strip.shape.has_at(left, top, anchor.pixel()) }
+
+  // A dot looks better from `roomy`.
+  (clear, roomy) = (clear_inset(line_width), 5 * line_width)
   length = strip.places.size
   (least_inset, good_inset) = (min(clear, (length - 1) / 2), min(roomy, (length - 1) / 2))
   offset = number * 618 % 1000
@@ -37,10 +70,10 @@ pub fn anchors_in(tile: Tile, number: Int, line_width: Int) -> List<Anchor> {
   thickest = runs.map(((start, end)) => end - start).max() else panic("there are picks")
   List.filled_by(picks.size, at => {
     (pick, (start, end)) = (picks[at], runs[at])
-    (x, y) = strip.middle_of(strip.places[pick], start, end, is_mostly_line)
+    (x, y) = strip.middle_of(strip.places[pick], start, end, has_lines)
     Anchor {
-      x: tile.region.window.x + x,
-      y: tile.region.window.y + y,
+      x: left + x,
+      y: top + y,
       is_pinched: min(pick, length - 1 - pick) < good_inset or (end - start) * 3 < thickest * 2,
     }
   })

@@ -251,6 +251,36 @@ internal fn Bitmap.word_at(self, x: Int, y: Int) -> u64 {
   if x < 0 { join_words(0, @load(0, y), x + 64) } else { @straddling(x >> 6, x & 63, y) }
 }
 
+// Returns where the ink, or else the blank, that starts at x in a row ends. If it reaches the
+// right edge, the answer is at least the width.
+internal fn Bitmap.run_end(self, x: Int, y: Int, is_ink: Bool) -> Int {
+  claim result >= x and (result >= @width or @has(Pixel { x: result, y }) != is_ink)
+  claim every pixel: Pixel {
+    if pixel.y == y and x <= pixel.x < result { @has(pixel) == is_ink }
+  }
+
+  var end = x
+  while end < @width {
+    decreases @width - end
+    invariant end >= x and every pixel: Pixel {
+      if pixel.y == y and x <= pixel.x < end { @has(pixel) == is_ink }
+    }
+
+    word = @word_at(end, y)
+    others = if is_ink { ~word } else { word }
+    prove every pixel: Pixel {
+      if pixel.y == y and 0 <= pixel.x - end < 64 {
+        has_bit(others, pixel.x - end) == (@has(pixel) != is_ink)
+      }
+    }
+
+    if others != 0 { return end + others.trailing_zeros() }
+    end += 64
+  }
+
+  end
+}
+
 // Says whether `stamp` would lie within the bitmap, with its top left corner at (x, y).
 pub fn Bitmap.encloses(self, stamp: Bitmap, x: Int, y: Int) -> Bool {
   0 <= x <= @width - stamp.width and 0 <= y <= @height - stamp.height

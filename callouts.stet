@@ -1,4 +1,4 @@
-// Points a lettered tag at each layer that's too thin for its symbols.
+// Points a lettered tag at each layer, or piece of one, that has no symbols.
 //
 // A callout never moves a symbol, since that would let one layer rearrange another. So its tag goes
 // where there's no layer, and its leader is broken wherever it would all but touch a symbol.
@@ -13,6 +13,7 @@ import ./sheet { Sheet, Style }
 
 // The dot is at the pixel (x, y), which is in the layer. Its leader may bend on the way to the tag.
 pub data Callout {
+  layer: Int,  // Its position in the list that was drawn.
   letters: Text,
   x: Int,
   y: Int,
@@ -28,16 +29,21 @@ pub data Callout {
   is_hidden: Bool = false,
 }
 
-pub data ThinLayer { letters: Text, anchors: List<Anchor> }
+internal spec fn Callout.dot(self) -> Pixel { Pixel { x: @x, y: @y } }
+
+// What one callout has to point at.
+pub data Target { layer: Int, letters: Text, anchors: List<Anchor> }
 
 // The part of a leader that's in the margin. It moves sideways by `shift`, just after its start.
 data Tail { leg: Leg, shift: Int }
 
 data Plan { callout: Callout, tail: Tail? }
 
-// Says that a callout has a layer's letters, and that its dot is at one of that layer's anchors.
-internal spec fn Callout.is_for(self, layer: ThinLayer) -> Bool {
-  @letters == layer.letters and any anchor in layer.anchors { anchor.x == @x and anchor.y == @y }
+// Says that a callout has a target's layer and letters, and that its dot is at one of the anchors.
+internal spec fn Callout.is_for(self, target: Target) -> Bool {
+  @layer == target.layer
+    and @letters == target.letters
+    and any anchor in target.anchors { anchor.x == @x and anchor.y == @y }
 }
 
 internal spec fn is_on_a_leader(callouts: [Callout], pixel: Pixel) -> Bool {
@@ -62,19 +68,16 @@ internal spec fn spares(section: Bitmap, sheet: Sheet, callouts: [Callout], styl
   }
 }
 
-// Returns a callout for each layer, and the finished section. That's larger than the sheet if some
+// Returns a callout for each target, and the finished section. That's larger than the sheet if some
 // tags are outside it.
-pub fn add_callouts(
-  take sheet: Sheet,
-  layers: [ThinLayer],
-  style: Style,
-) -> (List<Callout>, Bitmap) {
+pub fn add_callouts(take sheet: Sheet, targets: [Target], style: Style) -> (List<Callout>, Bitmap) {
   claim terminates
-  claim result.0.size == layers.size and every at, layer in layers { result.0[at].is_for(layer) }
+  claim result.0.size == targets.size
+    and every at, target in targets { result.0[at].is_for(target) }
   claim if (old sheet).is_sound() { spares(result.1, old sheet, result.0, style) }
 
-  if layers.is_empty() { return ([], take sheet.ink) }
-  plans = plan_all(sheet, layers, style)
+  if targets.is_empty() { return ([], take sheet.ink) }
+  plans = plan_all(sheet, targets, style)
   (plans.map(plan => plan.callout), finish(sheet, plans, style))
 }
 
@@ -88,16 +91,16 @@ spec fn Tail.starts_at_margin(self, extent: Rect) -> Bool {
   Leg { ..@leg, length: 0 }.ends_at_margin(extent)
 }
 
-fn plan_all(sheet: Sheet, layers: [ThinLayer], style: Style) -> List<Plan> {
-  claim result.size == layers.size
-    and every at, layer in layers { result[at].callout.is_for(layer) }
+fn plan_all(sheet: Sheet, targets: [Target], style: Style) -> List<Plan> {
+  claim result.size == targets.size
+    and every at, target in targets { result[at].callout.is_for(target) }
   claim if sheet.is_sound() {
     every plan in result { plan.is_harmless(sheet, style) }
   }
 
-  tags = layers.map(layer => tag(layer.letters, style.text_scale))
+  tags = targets.map(target => tag(target.letters, style.text_scale))
   requests =
-    List.filled_by(layers.size, at => Request { anchors: layers[at].anchors, tag: tags[at] })
+    List.filled_by(targets.size, at => Request { anchors: targets[at].anchors, tag: tags[at] })
   routes = find_routes(sheet, requests, style)
 
   var in_margins = line_up(routes, tags, :right, sheet, style)
@@ -108,7 +111,7 @@ fn plan_all(sheet: Sheet, layers: [ThinLayer], style: Style) -> List<Plan> {
   }
 
   inner_tags = routes.filter_map(route => route.tag)
-  List.filled_by(layers.size, at => {
+  List.filled_by(targets.size, at => {
     route = routes[at]
     ending = in_margins.get(at)
     area = route.tag else ending?.tag else panic("a route ends at its tag or in a margin")
@@ -117,7 +120,8 @@ fn plan_all(sheet: Sheet, layers: [ThinLayer], style: Style) -> List<Plan> {
     // Only a crowded leader goes under a tag, and it has just one leg.
     crossed = inner_tags.filter(other => route.is_crowded and meets(other, [route.leg.area(style)]))
     callout = Callout {
-      letters: layers[at].letters,
+      layer: targets[at].layer,
+      letters: targets[at].letters,
       x: route.anchor.x,
       y: route.anchor.y,
       tag: area,

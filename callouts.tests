@@ -3,7 +3,7 @@ import ./layer { Layer }
 import ./pebbles { Drawing, draw }
 import ./pictures { plotted }
 import ./plain { box, distance_to_edge, is_inside, ring }
-import ./reading { callouts_of, flaws_in, unexcused_flaws }
+import ./reading { flaws_in, unexcused_flaws }
 import ./region { Point }
 import ./scenes {
   borehole, made_of, mosaic_height, mosaic_width, random_depths, random_layers, random_mosaic,
@@ -13,7 +13,7 @@ import ./symbol { Symbol }
 
 // Each tag has to be whole, and clear of the others.
 fn expect_legible_tags(drawing: Drawing, scale: Int) {
-  callouts = callouts_of(drawing)
+  callouts = drawing.callouts
   for at, callout in callouts {
     area = callout.tag
     expect plotted(area.width, area.height, (x, y) => drawing.section.get(area.x + x, area.y + y))
@@ -28,7 +28,7 @@ fn gravel(top: Int, bottom: Int) -> Layer {
 
 test "thin topsoil is tagged in the sky above it" {
   drawing = draw(400, 200, [gravel(50, 55), gravel(55, 200)])
-  [callout] = callouts_of(drawing) else panic("one callout")
+  [callout] = drawing.callouts else panic("one callout")
   expect callout.letters == "A" and 50 < callout.y < 55 and callout.tag.bottom() < 50
   expect drawing.section.width == 400 and drawing.section.height == 200
   for y in callout.tag.bottom()..=callout.y { expect drawing.section.get(callout.x, y) }
@@ -36,7 +36,7 @@ test "thin topsoil is tagged in the sky above it" {
 
 test "a deep seam is tagged beside the section, which gets wider" {
   drawing = draw(400, 400, [gravel(0, 200), gravel(200, 205), gravel(205, 400)])
-  [callout] = callouts_of(drawing) else panic("one callout")
+  [callout] = drawing.callouts else panic("one callout")
   expect callout.tag.x > 400 and drawing.section.width == callout.tag.right()
   for x in callout.x..=callout.tag.x { expect drawing.section.get(x, callout.y) }
   expect_legible_tags(drawing, 1)
@@ -46,7 +46,7 @@ test "a buried lens has a leader that shows between the symbols" {
   lens = box(180, 120, 220, 125)
   host = Layer { ..made_of("Sand", box(0, 0, 400, 200), Symbol.sand()), holes: [lens] }
   drawing = draw(400, 200, [host, made_of("Lens", lens, Symbol.gravel())])
-  [callout] = callouts_of(drawing) else panic("one callout")
+  [callout] = drawing.callouts else panic("one callout")
   expect callout.tag.y > 200
   expect List.filled_by(75, step => 125 + step).count(y => drawing.section.get(callout.x, y)) > 45
 }
@@ -55,18 +55,18 @@ test "a parting that a dyke cuts has its dot on the parting, and not on the dyke
   dyke = box(40, 0, 60, 300)
   parting = Layer { ..made_of("Parting", box(0, 40, 100, 41), Symbol.clay()), holes: [dyke] }
   drawing = draw(100, 300, [parting, made_of("Dyke", dyke, Symbol.sand())])
-  expect callouts_of(drawing) is [Callout { y: 40..=41, .. }]
+  expect drawing.callouts is [Callout { y: 40..=41, .. }]
 }
 
 test "a section of one pixel has room for its callout" {
   drawing = draw(1, 1, [gravel(0, 1)])
-  expect callouts_of(drawing).size == 1
+  expect drawing.callouts.size == 1
   expect_legible_tags(drawing, 1)
 }
 
 test "each of a stack of laminae gets a tag of its own" {
   drawing = draw(400, 180, List.filled_by(60, at => gravel(at * 3, at * 3 + 3)))
-  expect Set.of(callouts_of(drawing).map(callout => callout.letters)).size == 60
+  expect Set.of(drawing.callouts.map(callout => callout.letters)).size == 60
   expect_legible_tags(drawing, 1)
 }
 
@@ -75,7 +75,7 @@ fn expect_clear_log(width: Int, depths: [Int], thin: [Int], scale: Int = 1) {
   (layers, style) = (borehole(width, depths, scale), style_at(scale))
   height = depths[depths.size - 1]
   drawing = draw(width * scale, height * scale, layers, style)
-  callouts = callouts_of(drawing)
+  callouts = drawing.callouts
   expect callouts.size == thin.size
   for at, bed in thin {
     expect callouts[at].letters == "ABCDEFGHIJ"[at..at + 1]
@@ -160,8 +160,7 @@ test "a log has room for as many thin beds as the README says" {
 
 test "beds too crowded for clear leaders still get their tags, and are said to be crowded" {
   drawing = draw(12, 200, borehole(12, List.filled_by(101, at => 2 * at)))
-  expect callouts_of(drawing).size == 100
-    and callouts_of(drawing).any(callout => callout.is_crowded)
+  expect drawing.callouts.size == 100 and drawing.callouts.any(callout => callout.is_crowded)
   expect_legible_tags(drawing, 1)
 }
 
@@ -170,7 +169,7 @@ fn checked_crowding(width: Int, height: Int, layers: [Layer], style: Style) -> I
   drawing = draw(width, height, layers, style)
   expect_legible_tags(drawing, style.text_scale)
   expect unexcused_flaws(drawing, width, height, layers, style) == []
-  callouts_of(drawing).count(callout => callout.is_crowded)
+  drawing.callouts.count(callout => callout.is_crowded)
 }
 
 fn expect_clear_or_crowded(width: Int, height: Int, layers: [Layer], style: Style) {

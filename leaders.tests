@@ -8,7 +8,7 @@ import ./lettering { tag }
 import ./pebbles { draw }
 import ./pictures { ink_of, plotted }
 import ./plain { box, ring }
-import ./reading { callouts_of, flaws_in, has_ink_near, unexcused_flaws }
+import ./reading { flaws_in, has_ink_near, unexcused_flaws }
 import ./scenes { made_of, magnified, random_mix }
 import ./sheet { Style }
 import ./symbol { Symbol }
@@ -27,7 +27,7 @@ test "most of a leader shows through sand with a wide gap, on a screen and in pr
   (scale, gap) = each((1, 4), (1, 8), (3, 12))
   (layers, side) = (buried_lens(scale), 300 * scale)
   drawing = draw(side, side, layers, Style { gap, line_width: scale, text_scale: scale })
-  [callout] = callouts_of(drawing) else panic("one callout")
+  [callout] = drawing.callouts else panic("one callout")
   expect callout.letters == "A"
     and not (callout.is_crowded or callout.is_hidden)
     and callout.tag.y > side
@@ -104,7 +104,7 @@ test "half of a leader shows among any symbols, unless it can't and the callout 
   // It mustn't give up while half of the way straight down from its dot is well clear of the
   // symbols.
   bodies = Underlay.of(layers, drawing.fills, side, side, line_width).bodies
-  for callout in callouts_of(drawing).filter(callout => callout.is_hidden) {
+  for callout in drawing.callouts.filter(callout => callout.is_hidden) {
     down = List.filled_by(side - callout.y, step => {
       Rect { x: callout.x - line_width / 2, y: callout.y + step, width: line_width, height: 1 }
     })

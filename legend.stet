@@ -83,6 +83,8 @@ pub fn Draft.add(edit self, layers: [Layer], at: Int) -> Int {
     }
   }
 
+  claim every row: Int { @letters_of(row) == (old self).letters_of(row) }
+
   layer = layers[at]
   edit namesakes = @by_name.get_or_insert(layer.name, [])
   for row in namesakes {

@@ -74,7 +74,7 @@ test "a swatch is found with the widest lines, with a huge gap, and for a mix of
   expect shows(picture, common.symbol.shape)
 }
 
-test "every layer in view is in the legend once, with the letters of its callout" (seed: Int) {
+test "every layer in view is in the legend once, with the letters of its callouts" (seed: Int) {
   set_time_limit(120s)
   layers = random_layers(seed)
   drawing = draw(scene_width, scene_height, layers)
@@ -84,7 +84,10 @@ test "every layer in view is in the legend once, with the letters of its callout
     expect entries.size == Int(fill is not :out_of_view)
     for entry in entries {
       expect entry.name == layers[at].name and shows(legend.picture, entry.swatch)
-      expect entry.letters == if fill is :callout(callout) { some(callout.letters) } else { none }
+      own = drawing.callouts.filter(callout => callout.layer == at)
+      expect entry.letters == own.first()?.letters
+      expect own.all(callout => entry.letters == some(callout.letters))
+      if fill is :callout(first) { expect first == own[0] }
       if entry.letters is some(letters) { expect shows(legend.picture, tag(letters, 1)) }
     }
   }
@@ -120,7 +123,7 @@ test "each row of the legend shows its own layers' letters, pattern, name and sy
   picture = drawing.legend.picture
   var top = 0
   for Entry { layers: listed, letters, swatch: sample, .. } in drawing.legend.entries {
-    expect (letters is not none) == listed.any(at => drawing.fills[at] is :callout(_))
+    expect (letters is not none) == drawing.callouts.any(callout => listed.has(callout.layer))
     Layer { name, mix, spacing, .. } = layers[listed[listed.size - 1]]
     level = Layer { name, mix, spacing, outline: box(0, 0, sample.width, sample.height) }
     expect sample == draw(sample.width, sample.height, [level], style).section

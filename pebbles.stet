@@ -5,14 +5,15 @@ pub module
 part proofs/pebbles
 
 import parallel
-import ./anchors { Anchor, anchors_in }
+import ./anchors { anchors_in }
 import ./bitmap { Pixel }
-import ./callouts { ThinLayer, add_callouts, is_on_a_leader, spares }
+import ./callouts { Target, add_callouts, is_on_a_leader, spares }
 import ./clearance { Figure, narrower_gap_reaches_less, reach_when_moved }
 import ./ground
 import ./layer as layering { are_apart, follows_mix }
 import ./legend { Draft, are_alike }
 import ./obstacles { is_far_from }
+import ./pieces { Piece }
 import ./region
 import ./sheet { Sheet, Tile, find_clash }
 import ./symbol
@@ -41,7 +42,8 @@ pub type Entry = legend.Entry
 // A section's width or height in pixels.
 pub type Side = Int where 1 <= it <= 1 << 24
 
-// What became of a layer. `symbols` has a list of marks for each portion of its mix.
+// What became of a layer. `symbols` has a list of marks for each portion of its mix. A layer with
+// none has a `callout`, which is its first. Either kind may have others in `Drawing.callouts`.
 pub type Fill = symbols(List<List<Mark>>) | callout(Callout) | out_of_view
 
 pub data Drawing {
@@ -126,65 +128,56 @@ pub fn draw(width: Side, height: Side, layers: [Layer], style: Style = Style {})
 
   // A callout's dot is in its own layer, or on that layer's line.
   claim if succeeds {
-    every at in 0..layers.size {
-      if result.fills[at] is :callout(callout) {
-        Tile.of(layers[at], page, style) is some(tile)
-          and belongs_to(Pixel { x: callout.x, y: callout.y }, tile)
-      }
+    every callout in result.callouts {
+      0 <= callout.layer < layers.size
+        and Tile.of(layers[callout.layer], page, style) is some(tile)
+        and belongs_to(callout.dot(), tile)
     }
   }
 
-  // The legend lists each layer in view once, under its name and the letters of its callout.
-  claim if succeeds { is_key_to(result.legend.entries, layers, result.fills) }
+  // A layer has the callouts that its own tile calls for, with a dot in each blank piece.
+  claim if succeeds {
+    every at in 0..layers.size {
+      has_callouts(at, Tile.of(layers[at], page, style), result.callouts)
+        and if result.fills[at] is :callout(callout) {
+          callout.layer == at and result.callouts.has(callout)
+        }
+    }
+  }
+
+  // The legend lists each layer in view once, under its name and the letters of its callouts.
+  claim if succeeds {
+    is_key_to(result.legend.entries, layers, result.fills, result.callouts)
+  }
 
   for at, layer in layers { check(layer, at) }
 
   view = Rect { x: 0, y: 0, width, height }
-  var paper = Sheet.new(view), key = Draft.new()
+  var paper = Sheet.new(view), key = Draft.new(), targets = List<Target>()
   job = Job { layers, view, style }
-  outcomes = job.lay_down(edit paper, edit key)
+  outcomes = job.lay_down(edit paper, edit key, edit targets)
 
   // Callouts come last, since they have to keep clear of every layer.
-  spec (laid, unlettered) = (paper, key)
-  thin = thin_layers(outcomes, edit key)
-  (callouts, section) = add_callouts(paper, thin, style)
+  spec (laid, known) = (paper, outcomes)
+  (callouts, section) = add_callouts(paper, targets, style)
   proof picture_is_right(job, outcomes, laid, section, callouts)
-  spec known = outcomes
+  proof callouts_are_right(job, targets, callouts)
   fills = fills_from(outcomes, callouts)
   legend = key.finish(layers, style)
-  proof legend_is_right(layers, known, fills, unlettered, key, legend.entries)
+  proof legend_is_right(layers, known, fills, targets, callouts, key, legend.entries)
   Drawing { section, legend, fills, callouts }
 }
 
-// Gives letters to the rows of the layers that are too thin, and returns those layers in order.
-fn thin_layers(outcomes: [Outcome], edit key: Draft) -> List<ThinLayer> {
-  claim terminates
-  claim key.has_rows_of(old key) and are_thin_ones(result, outcomes, key)
-
-  var thin = List<ThinLayer>()
-  for outcome in outcomes {
-    if outcome is :too_thin(row, anchors) {
-      thin.push(ThinLayer { letters: key.letter(row), anchors })
-    }
-  }
-
-  thin
-}
-
-// There's a callout for each layer that's too thin, in order.
 fn fills_from(take outcomes: List<Outcome>, callouts: [Callout]) -> List<Fill> {
   claim result.size == (old outcomes).size and are_fills_from(result, old outcomes, callouts)
 
-  var fills = List<Fill>(), used = 0
+  var fills = List<Fill>()
   for at, outcome in take outcomes {
-    invariant fills.size == at and used == thin_before(old outcomes, at)
+    invariant fills.size == at
 
     fills.push(match take outcome {
       :filled(marks) => :symbols(marks)
-      :too_thin(_, _) => {
-        used += 1
-        :callout(callouts[used - 1])
-      }
+      :too_thin(first) => :callout(callouts[first])
       :hidden => :out_of_view
     })
   }
@@ -192,9 +185,18 @@ fn fills_from(take outcomes: List<Outcome>, callouts: [Callout]) -> List<Fill> {
   fills
 }
 
+spec fn has_callouts(at: Int, drawn: Tile?, callouts: [Callout]) -> Bool {
+  opaque
+  count = callouts.count(callout => callout.layer == at)
+  tile = drawn else return count == 0
+  count == tile.callouts_due() and every piece in tile.blank_pieces {
+    any callout in callouts { callout.layer == at and tile.has_in(piece, callout.dot()) }
+  }
+}
+
 // Says that each layer in view is in one row of the legend, which has its name and any letters that
-// its callout has. Layers only share a row if they're alike, and no two rows have the same letters.
-spec fn is_key_to(entries: [Entry], layers: [Layer], fills: [Fill]) -> Bool {
+// its callouts have. Layers only share a row if they're alike, and no two rows share letters.
+spec fn is_key_to(entries: [Entry], layers: [Layer], fills: [Fill], callouts: [Callout]) -> Bool {
   opaque
   fills.size == layers.size
     and (every at, fill in fills {
@@ -207,7 +209,9 @@ spec fn is_key_to(entries: [Entry], layers: [Layer], fills: [Fill]) -> Bool {
       every at in entry.layers {
         entry.name == layers[at].name
           and are_alike(layers[at], layers[entry.layers[0]])
-          and if fills[at] is :callout(callout) { entry.letters == some(callout.letters) }
+          and every callout in callouts {
+            callout.layer != at or entry.letters == some(callout.letters)
+          }
       }
     })
     and every row, entry in entries {
@@ -283,15 +287,12 @@ spec fn has_lines_of(section: Bitmap, drawn: Tile?) -> Bool {
   }
 }
 
-// A Fill before there are any callouts. `too_thin` has the layer's row in the legend.
-type Outcome = filled(List<List<Mark>>) | too_thin(Int, List<Anchor>) | hidden
+// A Fill before there are any callouts. `too_thin` has the position of the layer's first target.
+type Outcome = filled(List<List<Mark>>) | too_thin(Int) | hidden
 
 spec fn is_outcome_of(outcome: Outcome, tile: Tile?) -> Bool {
   drawn = tile else return outcome is :hidden
-  pattern = drawn.pattern
-    else return outcome is :too_thin(_, anchors)
-      and every anchor in anchors { drawn.has(drawn.cover, Pixel { x: anchor.x, y: anchor.y }) }
-
+  pattern = drawn.pattern else return outcome is :too_thin(_)
   outcome is :filled(marks) and marks == pattern.marks
 }
 
@@ -300,10 +301,22 @@ data Job { layers: [Layer], view: Rect, style: Style }
 // This many layers are drawn side by side, which limits how many tiles are in memory.
 const batch_size = 16
 
-// Draws each layer by itself, and adds it to the sheet and the legend.
-fn Job.lay_down(self, edit paper: Sheet, edit key: Draft) -> List<Outcome> fails Problem {
-  proved require paper.is_sound() and key.is_blank()
-  claim if succeeds { are_listed(result, @layers, key) }
+// Draws each layer by itself, and adds it to the sheet, the legend and the callouts' targets.
+fn Job.lay_down(
+  self,
+  edit paper: Sheet,
+  edit key: Draft,
+  edit targets: List<Target>,
+) -> List<Outcome> fails Problem {
+  proved require paper.is_sound() and key.is_blank() and targets.is_empty()
+  claim if succeeds {
+    are_listed(result, @layers, key) and are_lettered(targets, key)
+  }
+
+  claim if succeeds {
+    @are_aimed(targets, @layers.size) and have_first_targets(result, targets)
+  }
+
   claim if succeeds { paper.is_sound() and @is_on(paper, @layers.size) }
   claim if succeeds {
     result.size == @layers.size and every at in 0..result.size {
@@ -322,12 +335,13 @@ fn Job.lay_down(self, edit paper: Sheet, edit key: Draft) -> List<Outcome> fails
       invariant outcomes.size == start + offset
         and paper.is_sound()
         and @is_on(paper, start + offset)
-      invariant are_listed(outcomes, @layers, key)
+      invariant are_listed(outcomes, @layers, key) and are_lettered(targets, key)
+      invariant @are_aimed(targets, start + offset) and have_first_targets(outcomes, targets)
       invariant every at in 0..outcomes.size {
         is_outcome_of(outcomes[at], Tile.of(@layers[at], @view, @style))
       }
 
-      outcome = @add(tile, start + offset, edit paper, edit key)
+      outcome = @add(tile, start + offset, edit paper, edit key, edit targets)
       outcomes.push(outcome)
     }
   }
@@ -335,24 +349,46 @@ fn Job.lay_down(self, edit paper: Sheet, edit key: Draft) -> List<Outcome> fails
   outcomes
 }
 
-fn Job.add(self, drawn: Tile?, at: Int, edit paper: Sheet, edit key: Draft) -> Outcome
-    fails Problem {
+fn Job.add(
+  self,
+  drawn: Tile?,
+  at: Int,
+  edit paper: Sheet,
+  edit key: Draft,
+  edit targets: List<Target>,
+) -> Outcome fails Problem {
   proved require paper.is_sound() and 0 <= at < @layers.size and @is_on(paper, at)
   proved require identical(drawn, Tile.of(@layers[at], @view, @style))
-  proved require key.is_for(@layers, at)
+  proved require key.is_for(@layers, at) and are_lettered(targets, key) and @are_aimed(targets, at)
   claim terminates
   claim if succeeds {
     key.is_for(@layers, at + 1) and is_listing(result, at, old key, key)
   }
 
   claim if succeeds { paper.is_sound() and @is_on(paper, at + 1) }
-  claim if succeeds { is_outcome_of(result, drawn) }
+  claim if succeeds {
+    is_outcome_of(result, drawn) and has_first_target(result, at, targets)
+  }
 
+  claim if succeeds { are_lettered(targets, key) and @are_aimed(targets, at + 1) }
+  claim targets.size >= (old targets).size
+    and every earlier, target in old targets { targets[earlier] == target }
+
+  proof if drawn is none { more_aimed(self, at, drawn, targets, []) }
   tile = drawn else return :hidden
   if paper.clashes_with(tile) { fail :overlap(find_clash(@layers, tile, @view, @style), at) }
   paper.add(tile)
   row = key.add(@layers, at)
-  pattern = tile.pattern else return :too_thin(row, anchors_in(tile, at, @style.line_width))
+  first = targets.size
+  places = anchors_in(tile, at, @style.line_width)
+  if not places.is_empty() {
+    letters = key.letter(row)
+    targets += places.map(anchors => Target { layer: at, letters, anchors })
+  }
+
+  proof more_aimed(self, at, drawn, old targets, targets[first..])
+
+  pattern = tile.pattern else return :too_thin(first)
   :filled(pattern.marks)
 }
 

@@ -67,7 +67,7 @@ test "a section of many layers keeps every rule, in any style" (
   expect unexcused_flaws(drawing, mosaic_width, mosaic_height, layers, style) == []
 }
 
-test "each of many layers has the symbols that it has alone, in any style" (
+test "each of many layers has the symbols and as many callouts as it has alone, in any style" (
   seed: Int,
   gap: Gap,
   line_width: Few,
@@ -75,10 +75,12 @@ test "each of many layers has the symbols that it has alone, in any style" (
 ) {
   set_time_limit(120s)
   (layers, style) = (random_mosaic(seed), Style { gap, line_width, text_scale })
-  together = draw(mosaic_width, mosaic_height, layers, style).fills
+  together = draw(mosaic_width, mosaic_height, layers, style)
   for at, layer in layers {
-    alone = draw(mosaic_width, mosaic_height, [layer], style).fills[0]
-    expect if alone is :callout(_) { together[at] is :callout(_) } else { together[at] == alone }
+    alone = draw(mosaic_width, mosaic_height, [layer], style)
+    (fill, own) = (together.fills[at], alone.fills[0])
+    expect if own is :callout(_) { fill is :callout(_) } else { fill == own }
+    expect together.callouts.count(callout => callout.layer == at) == alone.callouts.size
   }
 }
 

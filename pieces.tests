@@ -2,13 +2,28 @@ import random
 import ./drafting { Underlay, is_in_layer, marks_of }
 import ./layer { Layer }
 import ./pebbles { draw }
-import ./pictures { pieces_of, plotted }
+import ./pictures { Height, Width, pieces_of, plotted, speckled }
 import ./plain { box, ring }
 import ./reading { flaws_in, unexcused_flaws }
 import ./region { Point }
 import ./scenes { made_of, random_mix, tangled_layers }
 import ./sheet { Style }
 import ./symbol { Symbol }
+
+test "pieces are found by runs as they would be by pixels" (
+  width: Width,
+  height: Height,
+  density: u8,
+  seed: Int,
+) {
+  shape = speckled(width, height * 3, density, seed)
+  found = pieces_in(shape).map(piece => {
+    piece.runs.flat_map(run => List.filled_by(run.width, at => (run.x + at, run.y)))
+  })
+
+  expect found
+    == pieces_of(shape, joins_corners: false).map(piece => piece.sorted_by(((x, y)) => (y, x)))
+}
 
 // Returns gravel, and a dyke of silt that cuts it.
 fn cut_by_dyke(outline: [Point]) -> List<Layer> {
@@ -59,6 +74,13 @@ test "a layer that pinches out gets a callout where it comes back" {
 test "a cut-off piece that's smaller than a tag gets no callout" {
   drawing = draw(240, 200, cut_by_dyke(wedge(240)))
   expect marks_of(drawing.fills[0])[0].size == 23 and drawing.callouts.is_empty()
+}
+
+test "letters run in the order of the layers that have callouts, with or without symbols" {
+  seams = [20, 180].map(top => made_of("Seam {top}", box(0, top, 150, top + 6), Symbol.gravel()))
+  drawing = draw(400, 200, [seams[0]] + cut_by_dyke(wedge(400)) + [seams[1]])
+  expect drawing.callouts.map(callout => (callout.layer, callout.letters))
+    == [(0, "A"), (1, "B"), (3, "C")]
 }
 
 test "a piece needs as many pixels as a tag has, at any scale" {

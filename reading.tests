@@ -28,16 +28,12 @@ data Leader { callout: Callout, steps: List<Step>, areas: List<Rect>, courses: L
 
 fn Leader.is_whole(self) -> Bool { not @courses.is_empty() }
 
-pub fn callouts_of(drawing: Drawing) -> List<Callout> {
-  drawing.fills.filter_map(fill => if fill is :callout(callout) { some(callout) } else { none })
-}
-
 // Returns whatever would keep a reader from following each tag to its own dot, or make the caller
 // think that they couldn't.
 pub fn flaws_in(width: Int, height: Int, layers: [Layer], style: Style = Style {}) -> List<Text> {
   drawing = pebbles.draw(width, height, layers, style) catch problem { return ["{problem}"] }
-  crowded = callouts_of(drawing).filter(callout => callout.is_crowded)
-  hidden = callouts_of(drawing).filter(callout => callout.is_hidden)
+  crowded = drawing.callouts.filter(callout => callout.is_crowded)
+  hidden = drawing.callouts.filter(callout => callout.is_hidden)
   unexcused_flaws(drawing, width, height, layers, style)
     + crowded.map(callout => "{callout.letters} is crowded")
     + hidden.map(callout => "{callout.letters} is hidden")
@@ -66,18 +62,16 @@ pub fn unexcused_flaws(
     flaws.push("a callout touches a symbol")
   }
 
-  for at, fill in drawing.fills {
-    if fill is :callout(callout) and not is_well_inside(callout, layers[at], width, height, style) {
+  for callout in drawing.callouts {
+    if not is_well_inside(callout, layers[callout.layer], width, height, style) {
       flaws.push("{callout.letters}'s dot isn't inside its layer")
     }
-  }
 
-  for callout in callouts_of(drawing) {
     if not page.has_dot(callout) { flaws.push("{callout.letters}'s dot is hidden") }
   }
 
   corner = corner_of(layers, drawing, width, height)
-  leaders = callouts_of(drawing).map(callout => page.leader_of(callout, corner, drawing))
+  leaders = drawing.callouts.map(callout => page.leader_of(callout, corner, drawing))
   for at, leader in leaders {
     others = leaders[..at] + leaders[at + 1..]
     flaws += if leader.callout.is_crowded {
@@ -114,7 +108,7 @@ fn Page.leader_of(self, callout: Callout, corner: (Int, Int), drawing: Drawing) 
 
   // It goes straight out, under any tags or along the paper's edge, and then slants to its own tag.
   paper = Rect { x: 0, y: 0, width: @picture.width, height: @picture.height }
-  (tag, tags) = (callout.tag, callouts_of(drawing).map(other => other.tag))
+  (tag, tags) = (callout.tag, drawing.callouts.map(other => other.tag))
   var areas = List<Rect>(), courses = List<List<Step>>()
   for way in ways_out(callout, corner) {
     (last, pens) = (way[way.size - 1], @pens_along(way).filter_map(pen => pen.intersection(paper)))

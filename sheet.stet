@@ -2,6 +2,8 @@
 
 import ./bitmap { Bitmap, Pixel, Rect }
 import ./layer { Layer, Length, Pattern }
+import ./lettering { tag }
+import ./pieces { Piece, pieces_in }
 import ./region { Region, rasterize }
 
 pub data Style {
@@ -35,23 +37,43 @@ internal fn Style.clearance(self) -> Int { max(@gap, max(3 * @text_scale, 2 * @l
 internal fn Style.least_tail(self) -> Int { 2 * @clearance() }
 
 // One layer, drawn by itself. `cover` and `room` are as in Region.
-pub data Tile { region: Region, cover: Bitmap, room: Bitmap, pattern: Pattern? }
+pub data Tile {
+  region: Region,
+  cover: Bitmap,
+  room: Bitmap,
+  pattern: Pattern?,
+
+  // The pieces of the region's inside that have no symbol, and are at least as large as a tag.
+  blank_pieces: List<Piece> = [],
+}
+
+// A layer with no symbols needs one, even if all of its pieces are small.
+internal spec fn Tile.callouts_due(self) -> Int { max(@blank_pieces.size, Int(@pattern is none)) }
+
+// The pixels in a tag of one letter, at a text scale of 1.
+const tag_area: Int = tag("A", 1).width * tag("A", 1).height
 
 // Says that one of the tile's bitmaps has a pixel, counted from the section's corner.
 internal spec fn Tile.has(self, bitmap: Bitmap, pixel: Pixel) -> Bool {
   bitmap.has_at(@region.window.x, @region.window.y, pixel)
 }
 
+internal spec fn Tile.has_in(self, piece: Piece, pixel: Pixel) -> Bool {
+  piece.has(pixel.from(@region.window.x, @region.window.y))
+}
+
 // Says that the tile's bitmaps are nested as they should be.
 internal spec fn Tile.is_sound(self) -> Bool {
   opaque
-  @region.is_sound() and every pixel: Pixel {
-    @cover.has(pixel) == (@region.inside.has(pixel) or @region.boundary.has(pixel))
-      and (if @room.has(pixel) { @region.inside.has(pixel) })
-      and (if @pattern is some(pattern) and pattern.ink.has(pixel) {
-        pattern.bodies.has(pixel) and @room.has(pixel)
-      })
-  }
+  @region.is_sound()
+    and (every piece in @blank_pieces { piece.is_in(@region.inside) })
+    and every pixel: Pixel {
+      @cover.has(pixel) == (@region.inside.has(pixel) or @region.boundary.has(pixel))
+        and (if @room.has(pixel) { @region.inside.has(pixel) })
+        and (if @pattern is some(pattern) and pattern.ink.has(pixel) {
+          pattern.bodies.has(pixel) and @room.has(pixel)
+        })
+    }
 }
 
 // Says that no pixel of the other layer, or of its lines, is in this one's room.
@@ -70,7 +92,14 @@ pub fn Tile.of(layer: Layer, view: Rect, style: Style) -> Tile? {
 
   region = try rasterize(layer.outline, layer.holes, view, style.line_width)
   room = region.room()
-  Tile { cover: region.cover(), pattern: layer.pattern(region, room, style.gap), region, room }
+  pattern = layer.pattern(region, room, style.gap)
+  var blank_pieces = pieces_in(region.inside)
+  blank_pieces.retain(piece => {
+    piece.size() >= tag_area * style.text_scale * style.text_scale
+      and not (pattern is some(drawn) and piece.has_any(drawn.ink))
+  })
+
+  Tile { cover: region.cover(), pattern, region, room, blank_pieces }
 }
 
 // Each bitmap is the size of the section, and has the pixels of all the tiles so far. `extent`

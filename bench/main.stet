@@ -46,7 +46,7 @@ fn time(name: Str, layers: [Layer]) {
     0
   })
 
-  callouts = drawing.fills.count(fill => fill is :callout(_))
+  callouts = drawing.callouts.size
   Console.print(
     "{name}: {symbols.with_commas()} symbols and {callouts} callouts in {elapsed.ms()} ms"
   )

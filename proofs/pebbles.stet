@@ -159,20 +159,18 @@ proof fn symbols_are_clear(outcome: Outcome, layer: Layer, drawn: Tile?, other: 
   }
 }
 
-// Says that each of these layers is in one row if it's in view, and that a thin one knows which.
+// Says that each of these layers is in one row if it's in view.
 spec fn are_listed(outcomes: [Outcome], layers: [Layer], key: Draft) -> Bool {
   key.is_for(layers, outcomes.size)
     and every at, outcome in outcomes { is_listed(outcome, at, key) }
 }
 
 spec fn is_listed(outcome: Outcome, at: Int, key: Draft) -> Bool {
-  (outcome is not :hidden) == (any row: Int { key.lists(row, at) })
-    and (if outcome is :too_thin(row, _) { key.lists(row, at) })
-    and every row: Int {
-      every other: Int {
-        if key.lists(row, at) and key.lists(other, at) { row == other }
-      }
+  (outcome is not :hidden) == (any row: Int { key.lists(row, at) }) and every row: Int {
+    every other: Int {
+      if key.lists(row, at) and key.lists(other, at) { row == other }
     }
+  }
 }
 
 spec fn is_listing(outcome: Outcome, at: Int, earlier: Draft, key: Draft) -> Bool {
@@ -183,43 +181,94 @@ spec fn is_listing(outcome: Outcome, at: Int, earlier: Draft, key: Draft) -> Boo
   }
 }
 
-// Returns how many of the layers before this position are too thin.
-spec fn thin_before(outcomes: [Outcome], at: Int) -> Int {
-  require 0 <= at <= outcomes.size
-
-  outcomes[..at].count(outcome => outcome is :too_thin(_, _))
-}
-
-spec fn are_thin_ones(thin: [ThinLayer], outcomes: [Outcome], key: Draft) -> Bool {
-  thin.size == thin_before(outcomes, outcomes.size) and every at, outcome in outcomes {
-    if outcome is :too_thin(row, anchors) {
-      thin.get(thin_before(outcomes, at)) is some(layer)
-        and layer.anchors == anchors
-        and key.letters_of(row) == some(layer.letters)
+// Says that each target has the letters of its layer's row.
+spec fn are_lettered(targets: [Target], key: Draft) -> Bool {
+  every target in targets {
+    any row: Int {
+      key.lists(row, target.layer) and key.letters_of(row) == some(target.letters)
     }
   }
+}
+
+// Says that the targets are those of the first `count` layers.
+spec fn Job.are_aimed(self, targets: [Target], count: Int) -> Bool {
+  opaque
+  count <= @layers.size
+    and (every target in targets {
+      0 <= target.layer < count and is_within(target, @tile(target.layer))
+    })
+    and every at in 0..count { has_targets(at, @tile(at), targets) }
+}
+
+spec fn is_within(target: Target, drawn: Tile?) -> Bool {
+  opaque
+  drawn is some(tile) and every anchor in target.anchors { belongs_to(anchor.pixel(), tile) }
+}
+
+spec fn is_aimed_at(target: Target, piece: Piece, tile: Tile) -> Bool {
+  every anchor in target.anchors { tile.has_in(piece, anchor.pixel()) }
+}
+
+spec fn has_targets(at: Int, drawn: Tile?, targets: [Target]) -> Bool {
+  opaque
+  count = targets.count(target => target.layer == at)
+  tile = drawn else return count == 0
+  count == tile.callouts_due() and every piece in tile.blank_pieces {
+    any target in targets { target.layer == at and is_aimed_at(target, piece, tile) }
+  }
+}
+
+proof fn more_aimed(job: Job, at: Int, drawn: Tile?, earlier: [Target], added: [Target]) {
+  require 0 <= at < job.layers.size, identical(drawn, job.tile(at)), job.are_aimed(earlier, at)
+  require every target in added { target.layer == at and is_within(target, drawn) }
+  require if drawn is some(tile) {
+    added.size == tile.callouts_due()
+      and every index, piece in tile.blank_pieces { is_aimed_at(added[index], piece, tile) }
+  } else {
+    added.size == 0
+  }
+
+  claim job.are_aimed(earlier + added, at + 1)
+
+  prove earlier.count(target => target.layer == at) == 0
+  prove added.count(target => target.layer == at) == added.size
+  prove has_targets(at, drawn, earlier + added)
+  prove every other in 0..at { has_targets(other, job.tile(other), earlier + added) } by {
+    prove added.count(target => target.layer == other) == 0
+    prove has_targets(other, job.tile(other), earlier)
+  }
+}
+
+spec fn has_first_target(outcome: Outcome, at: Int, targets: [Target]) -> Bool {
+  if outcome is :too_thin(first) { 0 <= first < targets.size and targets[first].layer == at }
+}
+
+spec fn have_first_targets(outcomes: [Outcome], targets: [Target]) -> Bool {
+  every at, outcome in outcomes { has_first_target(outcome, at, targets) }
+}
+
+spec fn are_for(callouts: [Callout], targets: [Target]) -> Bool {
+  callouts.size == targets.size and every at, target in targets { callouts[at].is_for(target) }
+}
+
+proof fn callouts_are_right(job: Job, targets: [Target], callouts: [Callout]) {
+  require job.are_aimed(targets, job.layers.size), are_for(callouts, targets)
+  claim every callout in callouts {
+    0 <= callout.layer < job.layers.size
+      and job.tile(callout.layer) is some(tile)
+      and belongs_to(callout.dot(), tile)
+  }
+
+  claim every at in 0..job.layers.size { has_callouts(at, job.tile(at), callouts) }
 }
 
 spec fn are_fills_from(fills: [Fill], outcomes: [Outcome], callouts: [Callout]) -> Bool {
   fills.size <= outcomes.size and every at, fill in fills {
     match outcomes[at] {
       :filled(marks) => fill is :symbols(own) and own == marks
-      :too_thin(_, _) =>
-        fill is :callout(callout) and callouts.get(thin_before(outcomes, at)) == some(callout)
+      :too_thin(first) => fill is :callout(callout) and callouts.get(first) == some(callout)
       :hidden => fill is :out_of_view
     }
-  }
-}
-
-// Says that each thin layer's callout has one of its anchors and the letters of its row.
-spec fn have_own_callouts(outcomes: [Outcome], fills: [Fill], key: Draft) -> Bool {
-  fills.size == outcomes.size and every at, fill in fills {
-    (fill is :out_of_view) == (outcomes[at] is :hidden)
-      and if fill is :callout(callout) {
-        outcomes[at] is :too_thin(row, anchors)
-          and key.letters_of(row) == some(callout.letters)
-          and any anchor in anchors { anchor.x == callout.x and anchor.y == callout.y }
-      }
   }
 }
 
@@ -227,13 +276,13 @@ proof fn legend_is_right(
   layers: [Layer],
   outcomes: [Outcome],
   fills: [Fill],
-  unlettered: Draft,
+  targets: [Target],
+  callouts: [Callout],
   key: Draft,
   entries: [Entry],
 ) {
-  require outcomes.size == layers.size,
-    are_listed(outcomes, layers, unlettered),
-    key.has_rows_of(unlettered)
-  require have_own_callouts(outcomes, fills, key), key.has_entries(entries, layers)
-  claim is_key_to(entries, layers, fills)
+  require outcomes.size == layers.size, are_listed(outcomes, layers, key)
+  require fills.size == layers.size, are_fills_from(fills, outcomes, callouts)
+  require are_lettered(targets, key), are_for(callouts, targets), key.has_entries(entries, layers)
+  claim is_key_to(entries, layers, fills, callouts)
 }
