@@ -93,6 +93,29 @@ test "every layer in view is in the legend once, with the letters of its callout
   }
 }
 
+fn legend_for(name: Str) -> Legend {
+  draw(60, 60, [made_of(name, box(0, 0, 60, 60), Symbol.sand())]).legend
+}
+
+test "names that differ by an accent look different, and a dash is a hyphen" {
+  expect Set.of(["Löss", "Läss", "Loss"].map(name => legend_for(name).picture.to_art())).size == 3
+  expect legend_for("Löss").picture == legend_for("LÖSS").picture
+  expect legend_for("Sand 2–6 mm, 30°").picture == legend_for("Sand 2-6 mm, 30°").picture
+}
+
+test "ordinary names have no mark for a missing character" {
+  name = each("Löss", "Läss", "LÖSS", "Sand 2–6 mm, 30°", "Argile à silex", "Clay [BH1]")
+  picture = legend_for(name).picture
+  expect shows(picture, lettered(name, 1)) and not shows(picture, lettered("Г", 1))
+}
+
+test "a name in Cyrillic is a mark for each letter, and its entry has it as it was given" {
+  legend = legend_for("Глина")
+  mark = lettered("Г", 1)
+  expect shows(legend.picture, side_by_side(List.filled(5, mark), 1))
+  expect legend.entries[0].name == "Глина"
+}
+
 fn cut_out(picture: Bitmap, area: Rect) -> Bitmap {
   plotted(area.width, area.height, (x, y) => picture.get(area.x + x, area.y + y))
 }
