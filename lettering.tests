@@ -1,4 +1,5 @@
-import ./pictures { plotted }
+import unicode
+import ./pictures { ink_of, plotted }
 
 expect [0, 1, 25, 26, 27, 701, 702].map(number => letters_for(number))
   == ["A", "B", "Z", "AA", "AB", "ZZ", "AAA"]
@@ -17,9 +18,50 @@ test "small letters are drawn as capitals, and an unknown character as a box" {
     """
 }
 
-test "no two characters look the same" {
-  glyphs = (characters + "~").char_list().map(character => lettered("{character}", 1).to_art())
-  expect Set.of(glyphs).size == characters.size + 1
+fn art_of(character: Char) -> Text { lettered("{character}", 1).to_art() }
+
+fn is_promised(character: Char) -> Bool {
+  Int(character) is 0x20..=0x7e
+    or character is '°' | '–' | '—'
+    or Int(character) <= 0xff and unicode.is_letter(character)
+}
+
+// Returns Latin-1, the alphabets and punctuation after it, and the last characters of Unicode.
+fn some_characters() -> List<Char> {
+  (List.filled_by(0x2200, code => code) + [0xfffd, 0x1f600, 0x10ffff]).filter_map(
+    code => Char.of(u32(code))
+  )
+}
+
+test "printable ASCII, the degree sign, dashes and Latin-1's letters are lettered, and no others" {
+  mark = art_of('Г')
+  for character in some_characters() {
+    expect (character, art_of(character) != mark) == (character, is_promised(character))
+  }
+}
+
+test "two characters only look the same if they have one capital, or are both dashes" {
+  var looks = Map<Char, Text>()
+  for character in some_characters().filter(character => is_promised(character)) {
+    capital = if character is '–' | '—' { '-' } else { unicode.upper_char(character) }
+    expect looks.get_or_insert(capital, art_of(character)) == art_of(character)
+  }
+
+  expect Set.of(looks.values()).size == looks.size
+}
+
+test "the mark for a missing character differs from each letter and digit in a third of its pixels" {
+  mark = lettered("Г", 1)
+  for character in "ABCDEFGHIJKLMNOPQRSTUVWXYZ0123456789ÆÐÞß".chars {
+    glyph = lettered("{character}", 1)
+    expect plotted(5, 7, (x, y) => glyph.get(x, y) != mark.get(x, y)).ink_count() >= 12
+  }
+}
+
+test "the characters that have always been lettered are as they were" {
+  line = lettered("ABCDEFGHIJKLMNOPQRSTUVWXYZ0123456789 .,:;'-+/()%<>=&?_#", 1)
+  expect (line.width, line.height, ink_of(line).sum(((x, y)) => (x * 7 + y).pow(2)))
+    == (329, 7, 985_203_296)
 }
 
 test "a tag is scaled as a whole" {
