@@ -9,9 +9,7 @@
    hole by 5 pixels moved 482 of 583 dots. Keeping them would take another way of placing symbols.
 3. **Should very thin layers be refused if they overlap?** Today two that are each under the line
    width and 3 pixels thick can cross, or be the same bed twice, and each gets a callout.
-4. **Does the legend need more than ASCII?** Today other letters are boxes, so "Löss" and "Läss" look
-   the same in its picture, and a name in Cyrillic can't be read.
-5. **Are hundreds of buried lenses, or thousands of thin beds, real uses?** They take far longer than
+4. **Are hundreds of buried lenses, or thousands of thin beds, real uses?** They take far longer than
    other sections of their size. README.md has the figures.
 
 ## Rules that must always hold
@@ -73,5 +71,4 @@
   that have callouts.
 - A layer that's outside the section, or only touches its edge, has no line or callout, and isn't in
   the legend.
-- The legend is lettered in capitals. A character that its font lacks, such as an accented letter,
-  is drawn as a box. `legend.entries` has the names as they were given.
+- A line of the legend that has accents is taller, by 3 pixels each way times the text scale.

@@ -96,6 +96,14 @@ every way, so there it sometimes misses one that exists.
 Past the limit, the section is still drawn, and every tag is whole. A callout that found no way has
 `is_crowded` set. Its leader goes straight out, and may run along a line or spoil other callouts.
 
+## Lettering
+
+The legend's picture is lettered in capitals. It has all of printable ASCII, the degree sign, and the
+letters of Latin-1 with their accents, of which ß, µ, ª and º keep their own shapes. An en or em dash
+is drawn as a hyphen. Any other character is drawn as a solid block, and that includes an accent
+that's given as a separate character. `legend.entries` has the names as they were given, for setting
+in a font of your own.
+
 ## Speed
 
 bench/main.stet draws A0 sheets at 300 dpi, which have 139 million pixels. On four cores, 40 folded
@@ -149,5 +157,6 @@ against plain code that works a pixel at a time:
   are crowded. How many are crowded is limited on a fixed set of 270 sections.
 - The picture has no ink but lines, symbols and callouts, and none in a symbol's hollows.
 - Each row of the legend's picture has its own tag, swatch, name and symbols.
+- The characters that are lettered are those listed above, and different capitals look different.
 - Good layers are accepted, and bad or overlapping ones are refused, unless both are very thin.
 - Bitmaps are read and written correctly as art, packed rows and PBM.

@@ -2,8 +2,9 @@
 
 import ./bitmap { Bitmap, Rect }
 
-// The characters in `font`, in order. After them is a box, which stands for any other.
-const characters = "ABCDEFGHIJKLMNOPQRSTUVWXYZ0123456789 .,:;'-+/()%<>=&?_#"
+// The characters in `font`, in order. After them is a solid block, which stands for any other.
+const characters: List<Char> =
+  "ABCDEFGHIJKLMNOPQRSTUVWXYZ0123456789 .,:;'-+/()%<>=&?_#!\"$*@[\\]^`\{|}~°ÆÐÞßµªº".char_list()
 
 const font_art = """
   .###. ####. .###. ####. ##### ##### .###. #...# .###. ..### #...# #.... #...# #...#
@@ -30,13 +31,29 @@ const font_art = """
   .#... ....# ...#. #...# #...# .#... #...# ...#. ..... .##.. ..#.. .##.. ..#.. .....
   ##### ####. ...#. .###. .###. .#... .###. .##.. ..... .##.. .#... ..... .#... .....
 
-  ..... ..... ....# ...#. .#... ##... ...#. .#... ..... .##.. .###. ..... .#.#. #####
-  ..... ..#.. ....# ..#.. ..#.. ##..# ..#.. ..#.. ..... #..#. #...# ..... .#.#. #...#
-  ..... ..#.. ...#. .#... ...#. ...#. .#... ...#. ##### #.#.. ....# ..... ##### #...#
-  .###. ##### ..#.. .#... ...#. ..#.. #.... ....# ..... .#... ...#. ..... .#.#. #...#
-  ..... ..#.. .#... .#... ...#. .#... .#... ...#. ##### #.#.# ..#.. ..... ##### #...#
-  ..... ..#.. #.... ..#.. ..#.. #..## ..#.. ..#.. ..... #..#. ..... ..... .#.#. #...#
-  ..... ..... #.... ...#. .#... ...## ...#. .#... ..... .##.# ..#.. ##### .#.#. #####
+  ..... ..... ....# ...#. .#... ##... ...#. .#... ..... .##.. .###. ..... .#.#. ..#..
+  ..... ..#.. ....# ..#.. ..#.. ##..# ..#.. ..#.. ..... #..#. #...# ..... .#.#. ..#..
+  ..... ..#.. ...#. .#... ...#. ...#. .#... ...#. ##### #.#.. ....# ..... ##### ..#..
+  .###. ##### ..#.. .#... ...#. ..#.. #.... ....# ..... .#... ...#. ..... .#.#. ..#..
+  ..... ..#.. .#... .#... ...#. .#... .#... ...#. ##### #.#.# ..#.. ..... ##### ..#..
+  ..... ..#.. #.... ..#.. ..#.. #..## ..#.. ..#.. ..... #..#. ..... ..... .#.#. .....
+  ..... ..... #.... ...#. .#... ...## ...#. .#... ..... .##.# ..#.. ##### .#.#. ..#..
+
+  .#.#. ..#.. ..... .###. .###. #.... .###. ..#.. .#... ...## ..#.. ##... ..... .##..
+  .#.#. .#### ..#.. #...# .#... #.... ...#. .#.#. ..#.. ..#.. ..#.. ..#.. ..... #..#.
+  .#.#. #.#.. #.#.# #.### .#... .#... ...#. #...# ...#. ..#.. ..#.. ..#.. .#... #..#.
+  ..... .###. .###. #.#.# .#... ..#.. ...#. ..... ..... .#... ..#.. ...#. #.#.# .##..
+  ..... ..#.# #.#.# #.### .#... ...#. ...#. ..... ..... ..#.. ..#.. ..#.. ...#. .....
+  ..... ####. ..#.. #.... .#... ....# ...#. ..... ..... ..#.. ..#.. ..#.. ..... .....
+  ..... ..#.. ..... .###. .###. ....# .###. ..... ..... ...## ..#.. ##... ..... .....
+
+  .#### .###. #.... .##.. ..... .###. .##.. #####
+  #.#.. .#..# ####. #..#. #..#. #..#. #..#. #####
+  #.#.. .#..# #...# #..#. #..#. #..#. #..#. #####
+  ##### ###.# #...# #.#.. #..#. .#### .##.. #####
+  #.#.. .#..# #...# #..#. #..#. ..... ..... #####
+  #.#.. .#..# ####. #...# ###.# ##### ####. #####
+  #.### .###. #.... #.##. #.... ..... ..... #####
   """
 
 const font: Bitmap = Bitmap.from_art(font_art) catch _ { panic("the font is well formed") }
@@ -44,16 +61,74 @@ const glyphs_per_row = 14
 const glyph_width = 5
 const glyph_height = 7
 
-// Returns a line of text, in which each of the font's pixels is `scale` pixels wide.
+// Each of the `letters` is drawn as its `plain` one, with the accent on top of that.
+table Accent | letters: Str | plain: Str {
+  grave      | "ÀÈÌÒÙ"      | "AEIOU"
+  acute      | "ÁÉÍÓÚÝ"     | "AEIOUY"
+  circumflex | "ÂÊÎÔÛ"      | "AEIOU"
+  tilde      | "ÃÑÕ"        | "ANO"
+  diaeresis  | "ÄËÏÖÜÿ"     | "AEIOUY"
+  ring       | "Å"          | "A"
+  cedilla    | "Ç"          | "C"
+  stroke     | "Ø"          | "O"
+}
+
+// The accents, in the same order. They have `accent_room` more rows above a letter, and below it.
+const accent_art = """
+  .#... ...#. ..#.. .##.# ..... ..#.. ..... .....
+  ..#.. ..#.. .#.#. #.##. .#.#. .#.#. ..... .....
+  ..... ..... ..... ..... ..... ..#.. ..... ....#
+  ..... ..... ..... ..... ..... ..... ..... ...#.
+  ..... ..... ..... ..... ..... ..... ..... ...#.
+  ..... ..... ..... ..... ..... ..... ..... ..#..
+  ..... ..... ..... ..... ..... ..... ..... ..#..
+  ..... ..... ..... ..... ..... ..... ..... ..#..
+  ..... ..... ..... ..... ..... ..... ..... .#...
+  ..... ..... ..... ..... ..... ..... ..... .#...
+  ..... ..... ..... ..... ..... ..... ..#.. #....
+  ..... ..... ..... ..... ..... ..... ...#. .....
+  ..... ..... ..... ..... ..... ..... .##.. .....
+  """
+
+const accents: Bitmap = Bitmap.from_art(accent_art) catch _ { panic("the accents are well formed") }
+const accent_room = 3
+
+// `position` is that of a letter in the font.
+data Glyph { position: Int, accent: Accent? = none }
+
+fn Glyph.of(character: Char) -> Glyph {
+  capital = match character {
+    'a'..='z' | 'à'..='ö' | 'ø'..='þ' => Char(u8(Int(character) - 32))
+    '–' | '—' => '-'
+    else => character
+  }
+
+  for accent in Accent.all {
+    at = accent.letters.char_list().find(capital) else continue
+    return Glyph { position: position_of(Char(accent.plain[at])), accent }
+  }
+
+  Glyph { position: position_of(capital) }
+}
+
+fn position_of(character: Char) -> Int { characters.find(character) else characters.size }
+
+// Returns a line of text, in which each of the font's pixels is `scale` pixels wide. One that has
+// accents is taller both ways, so that its letters are still in its middle.
 pub fn lettered(text: Str, scale: Int) -> Bitmap {
+  glyphs = text.char_list().map(character => Glyph.of(character))
+  room = if glyphs.any(glyph => glyph.accent is not none) { accent_room } else { 0 }
   advance = glyph_width + 1
-  var line = Bitmap.new(max(text.char_count() * advance - 1, 0) * scale, glyph_height * scale)
-  for at, character in text.upper_ascii().char_list() {
-    glyph = characters.bytes.find_where(known => Char(known) == character) else characters.size
-    (left, top) = (glyph % glyphs_per_row * advance, glyph / glyphs_per_row * (glyph_height + 1))
-    for y in 0..glyph_height {
+  var line =
+    Bitmap.new(max(glyphs.size * advance - 1, 0) * scale, (glyph_height + 2 * room) * scale)
+  for at, Glyph { position, accent } in glyphs {
+    (left, top) =
+      (position % glyphs_per_row * advance, position / glyphs_per_row * (glyph_height + 1))
+    for y in 0..glyph_height + 2 * room {
       for x in 0..glyph_width {
-        if not font.get(left + x, top + y) { continue }
+        is_ink = 0 <= y - room < glyph_height and font.get(left + x, top + y - room)
+          or accent is some(own) and accents.get(Int(own) * advance + x, y)
+        if not is_ink { continue }
         line.fill(Rect { x: (at * advance + x) * scale, y: y * scale, width: scale, height: scale })
       }
     }

@@ -6,15 +6,33 @@ expect [0, 1, 25, 26, 27, 701, 702].map(number => letters_for(number))
 
 expect lettered("", 1).width == 0
 
-test "small letters are drawn as capitals, and an unknown character as a box" {
-  expect lettered("lö5%", 1).to_art() == """
+test "small letters are drawn as capitals, and an unknown character as a block" {
+  expect lettered("lя5%", 1).to_art() == """
     #.....#####.#####.##...
-    #.....#...#.#.....##..#
-    #.....#...#.####.....#.
-    #.....#...#.....#...#..
-    #.....#...#.....#..#...
-    #.....#...#.#...#.#..##
+    #.....#####.#.....##..#
+    #.....#####.####.....#.
+    #.....#####.....#...#..
+    #.....#####.....#..#...
+    #.....#####.#...#.#..##
     #####.#####..###.....##
+    """
+}
+
+test "accents go above and below letters of the usual size" {
+  expect lettered("çöé", 1).to_art() == """
+    ...............#.
+    .......#.#....#..
+    .................
+    .###...###..#####
+    #...#.#...#.#....
+    #.....#...#.#....
+    #.....#...#.####.
+    #.....#...#.#....
+    #...#.#...#.#....
+    .###...###..#####
+    ..#..............
+    ...#.............
+    .##..............
     """
 }
 
@@ -50,6 +68,19 @@ test "two characters only look the same if they have one capital, or are both da
   expect Set.of(looks.values()).size == looks.size
 }
 
+test "an accented letter is its own plain letter, with the same accent as its kin" {
+  var marks = Map<Char, Bitmap>()
+  for character in some_characters().filter(character => is_promised(character)) {
+    [plain, accent] = unicode.nfd("{character}").char_list() else continue
+    var mark = lettered("{character}", 1)
+    expect mark.holds(lettered("{plain}", 1), 0, 3)
+    mark.erase(lettered("{plain}", 1), 0, 3)
+    expect marks.get_or_insert(accent, mark) == mark
+  }
+
+  expect marks.size == 7
+}
+
 test "the mark for a missing character differs from each letter and digit in a third of its pixels" {
   mark = lettered("Г", 1)
   for character in "ABCDEFGHIJKLMNOPQRSTUVWXYZ0123456789ÆÐÞß".chars {
@@ -64,7 +95,7 @@ test "the characters that have always been lettered are as they were" {
     == (329, 7, 985_203_296)
 }
 
-test "a tag is scaled as a whole" {
-  (small, large) = (tag("AB", 1), tag("AB", 3))
+test "a tag is scaled as a whole, and so is a line with accents" {
+  (small, large) = each((tag("AB", 1), tag("AB", 3)), (lettered("Søç", 1), lettered("Søç", 3)))
   expect large == plotted(small.width * 3, small.height * 3, (x, y) => small.get(x / 3, y / 3))
 }
