@@ -260,8 +260,9 @@ fn Router.clearest(self, anchors: [Anchor], tag: Bitmap, bends: Int) -> Route? {
 
       cost += @cost_of_crossing(route.leg)
       if cost < limit { cost += @cost_of_gaps(route.leg) }
-      if cost < limit and @hides(route) { cost += hidden_leader_cost }
-      if cost < limit and @clear_length(route) >= route.leg.length { (best, limit) = (route, cost) }
+      if cost >= limit or @clear_length(route) < route.leg.length { continue }
+      if @hides(route) { cost += hidden_leader_cost }
+      if cost < limit { (best, limit) = (route, cost) }
     }
 
     if best is not none and limit < hidden_leader_cost { return best }
@@ -316,7 +317,8 @@ fn Router.over_held_places(edit self, anchors: [Anchor], tag: Bitmap) -> Route? 
   Route { ..try route, is_over_held_place: true }
 }
 
-// If there's no clear way, this goes straight to the margin, past other callouts if it can.
+// If there's no clear way, this goes straight to the margin, past other callouts if it can, and
+// then where half of it shows.
 fn Router.last_resort(self, anchors: [Anchor]) -> Route {
   claim anchors.has(result.anchor)
     and result.tag is none
@@ -326,12 +328,18 @@ fn Router.last_resort(self, anchors: [Anchor]) -> Route {
     Route { ..route, leg: try @to_margin(route.leg), is_crowded: true }
   })
 
-  routes.min_by(route => {
+  // Measuring what shows is slow, so that's only done for a way that would otherwise be the best.
+  var best = 0, lowest = (true, true, Int.max_value())
+  for at, route in routes {
     leg = route.leg
     is_in_the_way = @is_taken(@style.dot_at(leg.x, leg.y).grown(1))
       or @in_the_way(leg.heading).has_ink_in(leg.area(@style).grown(1))
-    (is_in_the_way, @hides(route), leg.length)
-  }) else panic("there's a margin to the right of every anchor")
+    if (is_in_the_way, false, leg.length) >= lowest { continue }
+    rank = (is_in_the_way, @hides(route), leg.length)
+    if rank < lowest { (best, lowest) = (at, rank) }
+  }
+
+  routes.get(best) else panic("there's a margin to the right of every anchor")
 }
 
 // Returns the leg as long as it would have to be to reach the margin, if it's headed there.
