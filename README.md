@@ -87,7 +87,8 @@ it has to stay a line width and a pixel away from other dots, tags and parallel 
 of one pixel, on a log that's 60 wide:
 - Level beds of 4 pixels or more have room to leave by the right side, even a hundred in a row.
 - Of thinner beds in a row, only every second or third can. The rest leave by the bottom, and each
-  takes up 4 pixels of the width. So twenty beds of 2 or 3 pixels fit, and thirty don't.
+  takes up 4 pixels of the width. So twenty beds of 2 or 3 pixels fit, and thirty don't. Near that
+  limit it depends on where the symbols lie, so a log of under twenty is sometimes crowded too.
 
 Heavier lines need more room in proportion. Tight clusters of tiny lenses, logs that are close side
 by side, and layers that are only a few pixels in view can also be crowded. The search doesn't try

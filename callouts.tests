@@ -1,5 +1,5 @@
 import random
-import ./layer { Layer }
+import ./layer { Layer, Portion }
 import ./pebbles { Drawing, draw }
 import ./pictures { plotted }
 import ./plain { box, distance_to_edge, is_inside, ring }
@@ -156,6 +156,12 @@ test "a log has room for as many thin beds as the README says" {
   (thickness, count) = if each(true, false) { (each(2, 3), each(1..21)) } else { (each(4, 5), 100) }
   depths = [0] + List.filled_by(count + 1, at => 40 + at * thickness) + [80 + count * thickness]
   expect flaws_in(60, 80 + count * thickness, borehole(60, depths)) == []
+}
+
+test "a log of silt that only just has room isn't crowded" {
+  depths = [0] + List.filled_by(20, at => 40 + 2 * at) + [98]
+  mix: List<Portion> = [Portion { symbol: Symbol.silt() }]
+  expect flaws_in(60, 98, borehole(60, depths).map(bed => Layer { ..bed, mix, seed: 4 })) == []
 }
 
 test "beds too crowded for clear leaders still get their tags, and are said to be crowded" {

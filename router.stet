@@ -300,7 +300,7 @@ fn Router.can_bend(self, leg: Leg) -> Bool {
   around = @style.pen_at(x, y).grown(@style.leeway())
   leg.length >= @style.clearance() + @style.leeway()
     and around.intersection(@sheet.extent) == around
-    and not breaks_leader(@sheet, around, @style)
+    and not @sheet.bodies.has_ink_in(around.grown(@style.gap))
     and not @sheet.ink.has_ink_in(around)
     and not @is_taken(around)
 }
@@ -467,14 +467,14 @@ fn Router.cost_of_crossing(self, leg: Leg) -> Int {
   if @crossable(leg.heading).has_ink_in(leg.area(@style)) { crossing_cost } else { 0 }
 }
 
-// Estimates the cost of the parts of a leg that would be hidden by symbols. Hardly any is shorter
-// than the stride, so few are missed.
+// Estimates the cost of the parts of a leg that are in the gaps of symbols, where it's broken or
+// hard to pick out. Each is longer than the stride, so none is missed.
 fn Router.cost_of_gaps(self, leg: Leg) -> Int {
-  stride = 2 * @style.leader_gap() + 1
+  stride = 2 * @style.gap
   var hidden = 0
   for sample in 0..=leg.length / stride {
     cut = Leg { ..leg, length: sample * stride }.across(0, @style)
-    if @sheet.bodies.has_ink_in(cut.grown(@style.leader_gap())) { hidden += stride }
+    if @sheet.bodies.has_ink_in(cut.grown(@style.gap)) { hidden += stride }
   }
 
   hidden * hidden_pixel_cost
