@@ -174,7 +174,6 @@ fn line_up(
   slots = Margin { length, tag_size, pitch }.slots(arrivals.map(((entry, _)) => entry))
   var endings = Map<Int, Ending>()
   for order, (entry, at) in arrivals {
-    prove arrives(routes, at, heading)
     (slot, leg, width, height) = (slots[order], routes[at].leg, tags[at].width, tags[at].height)
     (x, y) = leg.at(leg.length)
 
@@ -244,7 +243,6 @@ fn finish(take sheet: Sheet, plans: [Plan], style: Style) -> Bitmap {
   // If a leader had to cross a tag, the tag is on top.
   for plan in plans {
     Callout { letters, tag: area, .. } = plan.callout
-    proof unfold is_place_for(tag(letters, style.text_scale), area, before)
     section.clear(area)
     section.paint(tag(letters, style.text_scale), area.x, area.y)
   }

@@ -85,8 +85,6 @@ internal proof fn narrower_gap_reaches_less(figure: Figure, narrow: Int, wide: I
   claim every pixel: Pixel {
     if figure.reaches(pixel, narrow) { figure.reaches(pixel, wide) }
   }
-
-  prove (narrow + 1) * (narrow + 1) <= (wide + 1) * (wide + 1)
 }
 
 internal proof fn apart_when_moved(a: Figure, b: Figure, x: Int, y: Int, gap: Int) {

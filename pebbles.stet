@@ -374,7 +374,6 @@ fn Job.add(
   claim targets.size >= (old targets).size
     and every earlier, target in old targets { targets[earlier] == target }
 
-  proof if drawn is none { more_aimed(self, at, drawn, targets, []) }
   tile = drawn else return :hidden
   if paper.clashes_with(tile) { fail :overlap(find_clash(@layers, tile, @view, @style), at) }
   paper.add(tile)

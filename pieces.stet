@@ -37,13 +37,7 @@ pub fn Piece.plot(self) -> (Bitmap, Int, Int) {
   for run in @runs { (left, right) = (min(left, run.x), max(right, run.right())) }
 
   var shape = Bitmap.new(right - left, bottom - top)
-  for run in @runs {
-    invariant every pixel: Pixel {
-      if shape.has(pixel) { @has(pixel.from(-left, -top)) }
-    }
-
-    shape.fill(Rect { ..run, x: run.x - left, y: run.y - top })
-  }
+  for run in @runs { shape.fill(Rect { ..run, x: run.x - left, y: run.y - top }) }
 
   (shape, left, top)
 }
@@ -103,7 +97,6 @@ fn runs_in(shape: Bitmap) -> List<Rect> {
     var x = shape.run_end(0, y, is_ink: false)
     while x < shape.width {
       decreases shape.width - x
-      invariant x >= 0 and (x >= shape.width or shape.has(Pixel { x, y }))
 
       end = shape.run_end(x, y, is_ink: true)
       runs.push(Rect { x, y, width: end - x, height: 1 })

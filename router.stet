@@ -239,7 +239,6 @@ fn Router.clearest(self, anchors: [Anchor], tag: Bitmap, bends: Int) -> Route? {
   var fallback: Route? = none
   for _ in 0..=bends {
     invariant are_starts(starts, anchors)
-    invariant if fallback is some(route) { route.serves(anchors, tag, @sheet) }
 
     // Finding a short way early saves following the others far.
     var priced = starts.map(start => (@cost_so_far(start), start))

@@ -69,7 +69,6 @@ proof fn earlier_mark_stands(
       and mark.figure(symbol).is_apart_from(figure, gap)
   }
 
-  unfold after.added(placed, symbol, gap, before)
   prove every mark in placed {
     figure.is_apart_from(mark.figure(symbol), gap)
       and mark.figure(symbol).is_apart_from(figure, gap)

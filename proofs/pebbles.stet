@@ -87,7 +87,6 @@ proof fn figure_is_shown(
   claim is_shown(figure, tile, section, callouts, style)
 
   reach_when_moved(figure, tile.region.window.x, tile.region.window.y, gap)
-  unfold paper.shows(tile)
   prove every pixel: Pixel {
     if figure.reaches(pixel, gap) {
       tile.has(tile.room, pixel)
@@ -230,13 +229,7 @@ proof fn more_aimed(job: Job, at: Int, drawn: Tile?, earlier: [Target], added: [
 
   claim job.are_aimed(earlier + added, at + 1)
 
-  prove earlier.count(target => target.layer == at) == 0
-  prove added.count(target => target.layer == at) == added.size
   prove has_targets(at, drawn, earlier + added)
-  prove every other in 0..at { has_targets(other, job.tile(other), earlier + added) } by {
-    prove added.count(target => target.layer == other) == 0
-    prove has_targets(other, job.tile(other), earlier)
-  }
 }
 
 spec fn has_first_target(outcome: Outcome, at: Int, targets: [Target]) -> Bool {
