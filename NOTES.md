@@ -1,16 +1,9 @@
 # Notes
 
 ## Open questions
-1. **Should marks ignore a sloping fault?** Today it counts as a top or a base, so level beds that a
-   fault cuts at 60 degrees have marks tilted by up to 57. The same goes for a sloping dyke's hole.
-   To ignore it, a layer would have to say which of its edges are faults.
-2. **Should moving a lens leave the far symbols of its host alone?** Today a hole or a shared
-   boundary is part of each layer that has it, and a change rearranges that whole layer. Moving a
-   hole by 5 pixels moved 482 of 583 dots. Keeping them would take another way of placing symbols.
-3. **Should very thin layers be refused if they overlap?** Today two that are each under the line
-   width and 3 pixels thick can cross, or be the same bed twice, and each gets a callout.
-4. **Are hundreds of buried lenses, or thousands of thin beds, real uses?** They take far longer than
-   other sections of their size. README.md has the figures.
+1. **Should a log of up to twenty very thin beds always have room?** Today it usually does. Of 1,200
+   logs with 12 to 20 beds of 2 or 3 pixels, 69 have a crowded callout. Letting leaders bend inside a
+   symbol's gap cured over half of those, but crowded a few that have room today.
 
 ## Rules that must always hold
 1. Every symbol is whole, and lies inside its own layer.
@@ -39,7 +32,8 @@
   or where it runs along the outline.
 - Neighbors may overlap by a sliver, as when only one has a vertex on their common boundary. Layers
   are refused once one reaches more than a pixel past the other's line, and more than a pixel short
-  of its far line.
+  of its far line. So two that are each under the line width and 3 pixels thick may cross, or be the
+  same bed twice, and each gets its callouts.
 - A symbol stays a pixel further from its layer's line, and from the section's edge, than the gap.
 - Nothing is drawn in a symbol's hollows, which have its ink on both sides, or above and below.
 - A symbol whose share is 0 is left out of the layer and the legend, and needn't fit.
@@ -47,8 +41,9 @@
 - If one symbol runs out of room, the layer gets fewer of them all, to keep the proportions.
 - A layer that's too thin has no symbols at all. One that pinches out is just blank at its tip.
 - A mark's dip goes evenly from that of the boundary above it to that of the one below, holes
-  included. Vertical ends are ignored, but a sloping fault counts as a boundary. With `is_upright`,
-  the boundaries to the left and right are used instead, which also suits an overturned hinge.
+  included. Vertical ends are ignored, but a sloping fault or dyke counts as a boundary. With
+  `is_upright`, the boundaries to the left and right are used instead, which also suits an overturned
+  hinge.
 - An edge of under 12 pixels, such as a step in a traced boundary, takes its dip from up to 12
   pixels of boundary on each side too.
 - Marks turn in steps of 3 degrees, and their ends bend by at most 45 degrees.

@@ -82,9 +82,9 @@ the width of the lines, as with single pixels at a `spacing` of 1, or the ready-
 `line_width` and a `gap` of 4. Wider spacing or thinner lines will cure it.
 
 There's always room for a tag, so the limit is on getting a leader out from among the layers. It
-needs a level or upright way with at most three bends, each in an open spot between the symbols, and
-it has to stay a line width and a pixel away from other dots, tags and parallel leaders. With lines
-of one pixel, on a log that's 60 wide:
+needs a level or upright way with at most three bends, each in an open spot outside the symbols'
+gaps, and it has to stay a line width and a pixel away from other dots, tags and parallel leaders.
+With lines of one pixel, on a log that's 60 wide:
 - Level beds of 4 pixels or more have room to leave by the right side, even a hundred in a row.
 - Of thinner beds in a row, only every second or third can. The rest leave by the bottom, and each
   takes up 4 pixels of the width. So twenty beds of 2 or 3 pixels fit, and thirty don't. Near that
@@ -108,13 +108,14 @@ in a font of your own.
 ## Speed
 
 bench/main.stet draws A0 sheets at 300 dpi, which have 139 million pixels. On four cores, 40 folded
-layers with 850,000 symbols take 0.3 s, and 1,000 layers that all need callouts take 1.5 s. Layers are
-drawn in parallel.
+layers with 850,000 symbols take 0.6 s, and 1,000 thin ones that need 1,178 callouts take 7 s. Layers
+are drawn in parallel.
 
 A long run of thin beds makes a large picture, since their tags fan out both ways. A log of 1,000
 beds that are 5 pixels thick grows to 11,000 by 16,000 pixels, and one of 10,000 takes 2.2 GB
 and half a minute. Buried lenses that need callouts are slow too: 400 in a section that's 4,000
-pixels square take 3 s, and 900 in one of 9,000 take 20 s.
+pixels square take 3 s, and 900 in one of 9,000 take 20 s. A hidden leader is only accepted after
+the other ways have been measured, which takes about 0.05 s for one that's 2,000 pixels long.
 
 ## What's proved and what's tested
 
