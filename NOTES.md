@@ -1,27 +1,35 @@
 # Notes
 
 ## Open questions
-1. **Should a log of up to twenty very thin beds always have room?** Today it usually does. Of 1,200
-   logs with 12 to 20 beds of 2 or 3 pixels, 69 have a crowded callout. Letting leaders bend inside a
-   symbol's gap cured over half of those, but crowded a few that have room today.
+1. **Is "within a line width of a cut" measured from the cut's middle, or from its ink?** Today it's
+   from the middle, by the style's line width. So a boundary that's 1.4 pixels from a fault's middle
+   still steers marks, though the fault's wider line hides it.
 
 ## Rules that must always hold
 1. Every symbol is whole, and lies inside its own layer.
-2. No symbol touches another symbol, a boundary or a callout.
+2. No symbol touches another symbol, a boundary or a callout, or comes within the gap of a cut.
 3. A layer's count of each symbol is within one of the proportion that I asked for.
 4. A layer that's too thin for its symbols gets a lettered callout, and is never just left blank.
 5. When I edit, add, remove or reorder a layer, the symbols in the others stay where they were.
-6. Bedding marks follow the top and the base of their layer.
-7. The legend shows every layer that's in the picture, with the same symbols and letters.
+6. Bedding marks follow the top and the base of their layer, except where those are cuts, or the
+   layer has its own dip.
+7. The legend shows every layer that's in the picture, with the same symbols and letters. It ends
+   with a row for faults if any is in view.
 8. From the picture alone, I can follow each tag's leader to one dot, in the layer that the tag
    names. A leader may cross a line or another leader, but doesn't run along either, or touch another
    callout's tag or dot. The exception is the limit on crowding in README.md.
 9. At least half of each leader shows, or I'm told that it doesn't, and no callout moves a symbol.
 10. Every piece of a layer that's as large as a tag has a symbol or a callout's dot in it.
 11. Whether a piece gets a callout doesn't depend on any other layer.
+12. Where all that steers a piece has one dip, its marks lie straight at that dip, to the nearest 3
+    degrees, however the cuts run, unless the layer has its own.
+13. Adding, moving or removing a cut never moves symbols in a layer that's over a line width from its
+    ink.
+14. The order of the cuts, and the direction of each, change nothing.
 
 ## Other rules
-- Overlapping layers are refused, since one would clip or move the other's symbols.
+- Overlapping layers are refused, since one would clip or move the other's symbols. That's so even
+  where a cut's line would hide the overlap.
 - A layer is too thin if one of its symbols fits nowhere in it, or by itself fits under a quarter as
   often as the layer's area calls for, as in a seam with one bulge.
 - Proportions are by count, and not by area.
@@ -41,11 +49,20 @@
 - If one symbol runs out of room, the layer gets fewer of them all, to keep the proportions.
 - A layer that's too thin has no symbols at all. One that pinches out is just blank at its tip.
 - A mark's dip goes evenly from that of the boundary above it to that of the one below, holes
-  included. Vertical ends are ignored, but a sloping fault or dyke counts as a boundary. With
-  `is_upright`, the boundaries to the left and right are used instead, which also suits an overturned
-  hinge.
-- An edge of under 12 pixels, such as a step in a traced boundary, takes its dip from up to 12
-  pixels of boundary on each side too.
+  included. Vertical ends are ignored, but a sloping end or dyke steers marks unless a cut runs along
+  it. With `is_upright`, the boundaries to the left and right are used instead, which also suits an
+  overturned hinge.
+- Marks look up and down in columns of 4 pixels. One that nothing steers takes the dip at the nearest
+  depth in the nearest steered column of its piece, which is the left one if two are as near.
+- A boundary that runs along an erosion surface steers at the surface's dip. One that only meets it at
+  an angle keeps its own, so a level bed stays level over the lip of a channel.
+- An erosion surface runs along a fault or a limit wherever it's within a line width of one.
+- An edge of under 12 pixels, such as a step in a traced boundary or erosion surface, takes its dip
+  from up to 12 pixels on each side too, but not from along a cut or beyond one.
+- A cut is in view if any of its ink is in the section, even if its middle is just outside. It isn't
+  drawn in the space that's added for callouts.
+- A cut's line counts as a line of each layer that it passes through, for symbols, pieces, dots and
+  leaders. No tag touches it.
 - Marks turn in steps of 3 degrees, and their ends bend by at most 45 degrees.
 - A callout's tag goes in blank space, and the section grows to the right or downward if that makes
   a clearer callout.
@@ -55,7 +72,8 @@
 - A callout would sooner be hidden than crowded. A leader isn't lengthened to make half of it show,
   nor bent for that once most of it has been hidden. What's under another tag counts as hidden.
 - A leader has at least a pixel of blank on each side, except at its dot and at a crossing. A
-  crossing lasts at most three line widths and two pixels, so it's at about 30 degrees or more.
+  crossing lasts at most three widths of the line that's crossed and two pixels, so it's at about 30
+  degrees or more.
 - A piece that's left without a symbol by chance, as with a wide spacing, gets a callout too.
 - A dot's middle is between its layer's lines, unless the layer has no piece as large as a tag, and
   hardly a dot's length of room. It always shows, though the dot's edge is cut away where it's within
