@@ -24,7 +24,16 @@ pub const turn_step = 3
 data Crossing { y: F64, dip: F64 }
 
 // Each column's crossings are in order from the top. If the layer is upright, x and y are swapped.
-pub type Bedding { columns: List<List<Crossing>>, pub readonly is_upright: Bool }
+pub type Bedding {
+  columns: List<List<Crossing>>,
+  pub readonly is_upright: Bool,
+  even_dip: F64? = none,
+}
+
+// Returns bedding that has the same dip everywhere.
+pub fn Bedding.even(dip: F64) -> Bedding {
+  Bedding { columns: [], is_upright: dip.abs() > 45.0, even_dip: dip }
+}
 
 // The other methods count pixels from the top left corner of `window`.
 pub fn Bedding.new(
@@ -108,6 +117,7 @@ fn distance(a: Point, b: Point) -> F64 { (b.x - a.x).hypot(b.y - a.y) }
 
 // Returns a dip from -90 to 90, or none if the pixel is beyond an end of the layer.
 pub fn Bedding.dip_at(self, x: Int, y: Int) -> F64? {
+  if @even_dip is some(dip) { return dip }
   if @is_upright { normalized(90.0 - try @dip_in_column(y, x)) } else { @dip_in_column(x, y) }
 }
 

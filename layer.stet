@@ -31,6 +31,30 @@ pub data Layer {
 
   // Another seed gives another arrangement.
   seed: Int = 0,
+
+  // If there's one, all the marks lie straight at it. Set it by `with_dip`.
+  dip: Dip? = none,
+}
+
+// It's from -90 to 90, and positive down to the right.
+pub type Dip { pub readonly degrees: F64 }
+
+Dip is Equal
+
+pub data BadDip { name: Text, degrees: F64 }
+
+BadDip is Shown {
+  fn text(self) -> Text {
+    "layer {@name} has a dip of {@degrees}, which isn't from -90 to 90"
+  }
+}
+
+// Returns the layer with all of its marks straight at this dip, whatever its boundaries and cuts.
+pub fn Layer.with_dip(take self, degrees: F64) -> Layer fails BadDip {
+  claim succeeds == (-90.0 <= degrees <= 90.0)
+
+  if not (-90.0 <= degrees <= 90.0) { fail BadDip { name: @name, degrees } }
+  Layer { ..self, dip: Dip { degrees } }
 }
 
 internal fn Layer.shares(self) -> List<u32> { @mix.map(portion => portion.share) }
@@ -93,13 +117,7 @@ internal fn Layer.pattern(self, region: Region, room: Bitmap, gap: Length) -> Pa
   claim if result is some(pattern) { follows_mix(pattern.marks, self) }
   claim if result is some(pattern) { pattern.is_drawn(@mix, room, region.window, gap) }
 
-  // Finding the bedding would be wasted on a layer that has no marks to turn.
-  bedding = if @mix.any(portion => portion.symbol.kind is :aligned) {
-    Bedding.new(@outline, @holes, region.window, @is_upright)
-  } else {
-    Bedding.new([], [], region.window, false)
-  }
-
+  bedding = @bedding(region)
   var stamps = @mix.map(portion => Stamps.new(portion.symbol, gap, @spacing))
   shares = @shares()
   order = @hardest_first()
@@ -159,6 +177,13 @@ internal fn Layer.pattern(self, region: Region, room: Bitmap, gap: Length) -> Pa
     prove 0 <= supported < total
     total = max(supported - supported / 16, max(total * 3 / 4, 1))
   }
+}
+
+fn Layer.bedding(self, region: Region) -> Bedding {
+  // Finding the bedding would be wasted on a layer that has no marks to turn.
+  if @mix.all(portion => portion.symbol.kind is :scattered) { return Bedding.even(0.0) }
+  if @dip is some(dip) { return Bedding.even(dip.degrees) }
+  Bedding.new(@outline, @holes, region.window, @is_upright)
 }
 
 // With under a quarter of the symbols that it should have, a layer would look blank.

@@ -32,6 +32,8 @@ pub type Sprite = symbol.Sprite
 pub type Point = region.Point
 pub type Layer = layering.Layer
 pub type Portion = layering.Portion
+pub type Dip = layering.Dip
+pub type BadDip = layering.BadDip
 pub type Length = layering.Length
 pub type Style = sheet.Style
 pub type Mark = ground.Mark

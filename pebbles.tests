@@ -212,6 +212,22 @@ test "a layer that can't be drawn is named" {
   ]) fails :point_out_of_range(0)
 }
 
+// Callers match on Problem, so one more case would stop their programs from building.
+fn layer_at_fault(problem: Problem) -> Int {
+  match problem {
+    :too_few_points(at) | :point_out_of_range(at) | :empty_mix(at) | :overlap(_, at) => at
+  }
+}
+
+test "a caller that handles each of the four problems has handled all that draw can fail with" {
+  _ = draw(9, 9, [made_of("Sand", [], Symbol.sand())]) catch problem {
+    expect layer_at_fault(problem) == 0
+    return
+  }
+
+  panic("it has no outline")
+}
+
 test "a section with nothing in view is blank" {
   drawing = draw(9, 9, [made_of("Sand", box(20, 0, 60, 60), Symbol.sand())])
   expect drawing.section == Bitmap.new(9, 9) and drawing.fills == [:out_of_view]
