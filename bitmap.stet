@@ -431,6 +431,32 @@ internal fn Bitmap.enlarged(self, width: Extent, height: Extent) -> Bitmap {
   larger
 }
 
+// Returns the pixels of an area, which may reach outside the bitmap.
+internal fn Bitmap.cropped(self, area: Rect) -> Bitmap {
+  claim result.width == area.width and result.height == area.height
+  claim every pixel: Pixel {
+    result.has(pixel) == (result.spans(pixel) and @has(pixel.from(-area.x, -area.y)))
+  }
+
+  var piece = Bitmap.new(area.width, area.height)
+  for y in 0..piece.height {
+    for column in 0..piece.stride - 1 {
+      invariant piece.width == area.width and piece.height == area.height
+      invariant every pixel: Pixel {
+        piece.has(pixel)
+          == (pixel.is_before(column, y)
+            and piece.spans(pixel)
+            and @has(pixel.from(-area.x, -area.y)))
+      }
+
+      word = @word_at(area.x + 64 * column, area.y + y)
+      piece.store(column, y, word & span_bits(column, 0, piece.width))
+    }
+  }
+
+  piece
+}
+
 // Returns the x of each column that has any ink, from the left.
 internal fn Bitmap.inked_columns(self) -> List<Int> {
   var merged = Bitmap.new(@width, 1)

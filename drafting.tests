@@ -2,6 +2,7 @@
 // code that rasterizes layers or puts them together, so a slip there can't change it too.
 
 import ./bitmap { Bitmap }
+import ./cuts { Cut }
 import ./ground { Mark }
 import ./layer { Layer }
 import ./pebbles { Fill }
@@ -60,6 +61,17 @@ pub fn lines_of(layer: Layer, width: Int, height: Int, line_width: Int) -> List<
   }
 
   lines
+}
+
+// Returns the ink of some cuts, on a section of this size.
+pub fn lines_of_cuts(cuts: [Cut], width: Int, height: Int, line_width: Int) -> Bitmap {
+  var ink = Bitmap.new(width, height)
+  for Cut { kind, points } in cuts {
+    pen = if kind is :fault { 3 * line_width } else { line_width }
+    for (x, y) in traced(points + points.reversed(), width, height, pen) { ink.set(x, y) }
+  }
+
+  ink
 }
 
 // Puts a square pen on each corner, and on each edge at every pixel along its longer direction.

@@ -9,6 +9,7 @@ import ./anchors { anchors_in }
 import ./bitmap { Pixel }
 import ./callouts { Target, add_callouts, is_on_a_leader, spares }
 import ./clearance { Figure, narrower_gap_reaches_less, reach_when_moved }
+import ./cuts as cutting { Overlay, no_cuts }
 import ./ground
 import ./layer as layering { are_apart, follows_mix }
 import ./legend { Draft, are_alike }
@@ -35,6 +36,10 @@ pub type Portion = layering.Portion
 pub type Dip = layering.Dip
 pub type BadDip = layering.BadDip
 pub type Length = layering.Length
+pub type Cut = cutting.Cut
+pub type CutKind = cutting.CutKind
+pub type Cuts = cutting.Cuts
+pub type BadCut = cutting.BadCut
 pub type Style = sheet.Style
 pub type Mark = ground.Mark
 pub type Callout = callouts.Callout
@@ -76,14 +81,20 @@ Problem is Shown {
 }
 
 // Draws a section. The same arguments always give the same drawing.
-pub fn draw(width: Side, height: Side, layers: [Layer], style: Style = Style {}) -> Drawing
-    fails Problem {
+pub fn draw(
+  width: Side,
+  height: Side,
+  layers: [Layer],
+  style: Style = Style {},
+  cuts: Cuts = no_cuts,
+) -> Drawing fails Problem {
   spec page = Rect { x: 0, y: 0, width, height }
+  spec traced = Overlay.of(cuts, page, style.line_width)
 
   // Each layer gets what it would if there were no others.
   claim if succeeds {
     result.fills.size == layers.size and every at in 0..layers.size {
-      is_fill_of(result.fills[at], Tile.of(layers[at], page, style))
+      is_fill_of(result.fills[at], Tile.of(layers[at], page, style, traced))
     }
   }
 
@@ -101,7 +112,7 @@ pub fn draw(width: Side, height: Side, layers: [Layer], style: Style = Style {})
         are_shown(
           marks,
           layers[at],
-          Tile.of(layers[at], page, style),
+          Tile.of(layers[at], page, style, traced),
           result.section,
           result.callouts,
           style,
@@ -115,7 +126,7 @@ pub fn draw(width: Side, height: Side, layers: [Layer], style: Style = Style {})
     every at in 0..layers.size {
       every other in 0..layers.size {
         if other != at and result.fills[at] is :symbols(marks) {
-          are_clear_of(marks, layers[at], Tile.of(layers[other], page, style), style.gap)
+          are_clear_of(marks, layers[at], Tile.of(layers[other], page, style, traced), style.gap)
         }
       }
     }
@@ -124,7 +135,20 @@ pub fn draw(width: Side, height: Side, layers: [Layer], style: Style = Style {})
   // No line is broken.
   claim if succeeds {
     every at in 0..layers.size {
-      has_lines_of(result.section, Tile.of(layers[at], page, style))
+      has_lines_of(result.section, Tile.of(layers[at], page, style, traced))
+    }
+  }
+
+  // Each cut is drawn whole, and none has any ink within the gap of a symbol.
+  claim if succeeds {
+    every pixel: Pixel {
+      if traced.ink.has(pixel) { result.section.has(pixel) }
+    }
+  }
+
+  claim if succeeds {
+    every at in 0..layers.size {
+      if result.fills[at] is :symbols(marks) { avoid(marks, layers[at], traced.ink, style.gap) }
     }
   }
 
@@ -132,7 +156,7 @@ pub fn draw(width: Side, height: Side, layers: [Layer], style: Style = Style {})
   claim if succeeds {
     every callout in result.callouts {
       0 <= callout.layer < layers.size
-        and Tile.of(layers[callout.layer], page, style) is some(tile)
+        and Tile.of(layers[callout.layer], page, style, traced) is some(tile)
         and belongs_to(callout.dot(), tile)
     }
   }
@@ -140,7 +164,7 @@ pub fn draw(width: Side, height: Side, layers: [Layer], style: Style = Style {})
   // A layer has the callouts that its own tile calls for, with a dot in each blank piece.
   claim if succeeds {
     every at in 0..layers.size {
-      has_callouts(at, Tile.of(layers[at], page, style), result.callouts)
+      has_callouts(at, Tile.of(layers[at], page, style, traced), result.callouts)
         and if result.fills[at] is :callout(callout) {
           callout.layer == at and result.callouts.has(callout)
         }
@@ -156,10 +180,12 @@ pub fn draw(width: Side, height: Side, layers: [Layer], style: Style = Style {})
 
   view = Rect { x: 0, y: 0, width, height }
   var paper = Sheet.new(view), key = Draft.new(), targets = List<Target>()
-  job = Job { layers, view, style }
+  overlay = Overlay.of(cuts, view, style.line_width)
+  job = Job { layers, view, style, overlay }
   outcomes = job.lay_down(edit paper, edit key, edit targets)
+  paper.add_cuts(overlay)
 
-  // Callouts come last, since they have to keep clear of every layer.
+  // Callouts come last, since they have to keep clear of every layer and cut.
   spec (laid, known) = (paper, outcomes)
   (callouts, section) = add_callouts(paper, targets, style)
   proof picture_is_right(job, outcomes, laid, section, callouts)
@@ -276,6 +302,17 @@ spec fn are_clear_of(marks: [List<Mark>], layer: Layer, other: Tile?, gap: Int) 
   }
 }
 
+spec fn avoid(marks: [List<Mark>], layer: Layer, ink: Bitmap, gap: Int) -> Bool {
+  opaque
+  marks.size == layer.mix.size and every portion, list in marks {
+    every mark in list {
+      every pixel: Pixel {
+        not (mark.figure(layer.mix[portion].symbol).reaches(pixel, gap) and ink.has(pixel))
+      }
+    }
+  }
+}
+
 // Says that a pixel is between a layer's lines, or on one.
 spec fn belongs_to(pixel: Pixel, tile: Tile) -> Bool {
   tile.has(tile.region.inside, pixel) or tile.has(tile.region.boundary, pixel)
@@ -298,7 +335,7 @@ spec fn is_outcome_of(outcome: Outcome, tile: Tile?) -> Bool {
   outcome is :filled(marks) and marks == pattern.marks
 }
 
-data Job { layers: [Layer], view: Rect, style: Style }
+data Job { layers: [Layer], view: Rect, style: Style, overlay: read Overlay }
 
 // This many layers are drawn side by side, which limits how many tiles are in memory.
 const batch_size = 16
@@ -322,7 +359,7 @@ fn Job.lay_down(
   claim if succeeds { paper.is_sound() and @is_on(paper, @layers.size) }
   claim if succeeds {
     result.size == @layers.size and every at in 0..result.size {
-      is_outcome_of(result[at], Tile.of(@layers[at], @view, @style))
+      is_outcome_of(result[at], Tile.of(@layers[at], @view, @style, @overlay))
     }
   }
 
@@ -332,7 +369,7 @@ fn Job.lay_down(
 
     start = outcomes.size
     batch = @layers[start..].first_items(batch_size)
-    tiles = parallel.map(batch, layer => Tile.of(layer, @view, @style))
+    tiles = parallel.map(batch, layer => Tile.of(layer, @view, @style, @overlay))
     for offset, tile in tiles {
       invariant outcomes.size == start + offset
         and paper.is_sound()
@@ -340,7 +377,7 @@ fn Job.lay_down(
       invariant are_listed(outcomes, @layers, key) and are_lettered(targets, key)
       invariant @are_aimed(targets, start + offset) and have_first_targets(outcomes, targets)
       invariant every at in 0..outcomes.size {
-        is_outcome_of(outcomes[at], Tile.of(@layers[at], @view, @style))
+        is_outcome_of(outcomes[at], Tile.of(@layers[at], @view, @style, @overlay))
       }
 
       outcome = @add(tile, start + offset, edit paper, edit key, edit targets)
@@ -360,7 +397,7 @@ fn Job.add(
   edit targets: List<Target>,
 ) -> Outcome fails Problem {
   proved require paper.is_sound() and 0 <= at < @layers.size and @is_on(paper, at)
-  proved require identical(drawn, Tile.of(@layers[at], @view, @style))
+  proved require identical(drawn, Tile.of(@layers[at], @view, @style, @overlay))
   proved require key.is_for(@layers, at) and are_lettered(targets, key) and @are_aimed(targets, at)
   claim terminates
   claim if succeeds {

@@ -1,11 +1,11 @@
 import random
-import ./drafting { is_in_layer, marks_of, pixels_of }
+import ./drafting { is_in_layer, lines_of_cuts, marks_of, pixels_of }
 import ./pictures { pieces_of }
 import ./plain { between, box, dip_between, ring }
-import ./reading { has_pixel, unexcused_flaws }
+import ./reading { has_ink_near, has_pixel, unexcused_flaws }
 import ./scenes {
-  made_of, mosaic_height, mosaic_width, random_mosaic, random_layers, random_mix, scene_height,
-  scene_width, tangled_layers,
+  made_of, mosaic_height, mosaic_width, random_cuts, random_mosaic, random_layers, random_mix,
+  scene_height, scene_width, tangled_layers,
 }
 
 // Looks at the finished picture, a pixel at a time. Each symbol has to be all there and inside its
@@ -50,6 +50,29 @@ test "no symbol is clipped, and none touches anything" (seed: Int, gap: Few, lin
   layers = random_layers(seed)
   drawing = draw(scene_width, scene_height, layers, Style { gap, line_width })
   expect_whole_and_apart(layers, drawing, scene_width, scene_height, Style { gap, line_width })
+}
+
+test "cuts are drawn whole, and symbols keep the gap and a pixel more from them" (
+  seed: Int,
+  gap: Few,
+  line_width: Few,
+) {
+  set_time_limit(120s)
+  var rng = random.new(seed)
+  (layers, style) = (random_layers(seed), Style { gap, line_width })
+  cuts = random_cuts(layers, edit rng)
+  drawing = draw(scene_width, scene_height, layers, style, Cuts.new(cuts))
+  expect_whole_and_apart(layers, drawing, scene_width, scene_height, style)
+
+  lines = lines_of_cuts(cuts, scene_width, scene_height, line_width)
+  expect drawing.section.holds(lines, 0, 0)
+  for at, layer in layers {
+    for portion, marks in marks_of(drawing.fills[at]) {
+      for (x, y) in marks.flat_map(mark => pixels_of(layer.mix[portion].symbol, mark)) {
+        expect not has_ink_near(lines, x, y, gap + 1)
+      }
+    }
+  }
 }
 
 type Gap = Int where 1 <= it <= 8

@@ -17,7 +17,7 @@ internal fn Point.transposed(self) -> Point { Point { x: @y, y: @x } }
 // The pixels of one layer. Each bitmap covers `window`, which is a part of the section.
 pub data Region {
   window: Rect,
-  boundary: Bitmap,  // The lines around the layer and its holes.
+  boundary: Bitmap,  // The lines around the layer and its holes, and any cuts through it.
   inside: Bitmap,    // The pixels of the layer that those lines leave blank.
 }
 
@@ -51,13 +51,27 @@ pub fn rasterize(outline: [Point], holes: [List<Point>], view: Rect, line_width:
   Region { window, boundary, inside }
 }
 
+// Makes some ink, which is counted from the section's corner, into lines of the layer.
+pub fn Region.cut_by(edit self, ink: Bitmap) {
+  claim @window == old @window and if (old self).is_sound() { @is_sound() }
+  claim every pixel: Pixel {
+    is_cut = (old @inside).has(pixel) and ink.has(pixel.from(-@window.x, -@window.y))
+    if (old self).is_sound() {
+      @inside.has(pixel) == ((old @inside).has(pixel) and not is_cut)
+        and @boundary.has(pixel) == ((old @boundary).has(pixel) or is_cut)
+    }
+  }
+
+  @boundary.paint(@inside, 0, 0)
+  @inside.erase(ink.cropped(@window), 0, 0)
+  @boundary.erase(@inside, 0, 0)
+}
+
 // Returns where symbols and the gaps around them may go. Two neighbors seldom give their common
 // boundary the same vertices, so this leaves out a pixel that the neighbor's line may stray into.
 pub fn Region.room(self) -> Bitmap {
   claim result.is_sized_like(@inside)
-  claim every pixel: Pixel {
-    if result.has(pixel) { @inside.has(pixel) }
-  }
+  claim every pixel: Pixel { result.has(pixel) == @inside.surrounds(pixel) }
 
   @inside.shrunk()
 }
@@ -152,7 +166,7 @@ pub fn pixel_at(position: F64) -> Int {
 fn first_center_from(position: F64) -> Int { -pixel_at(0.5 - position) }
 
 // Draws lines with a square nib, on a bitmap that covers `window`.
-data Pen { window: Rect, view: Rect, width: Int }
+pub data Pen { window: Rect, view: Rect, width: Int }
 
 // The pixels that are within a ring's line, and those along with the line itself.
 data Footprint { inside: Bitmap, cover: Bitmap }
@@ -171,30 +185,33 @@ fn Pen.footprint(self, ring: [Point]) -> Footprint {
 fn Pen.trace(self, ring: [Point], edit lines: Bitmap) {
   claim lines.is_sized_like(old lines)
 
-  reach = @window.grown(@width)
-  each_edge(ring, (from, to) => {
-    @dab(from, edit lines)
-    if (to.x - from.x).abs() >= (to.y - from.y).abs() {
-      each_crossing(from, to, reach.x, reach.right(), (x, y) => {
-        @dab(Point { x: F64(x) + 0.5, y }, edit lines)
-      })
-    } else {
-      each_crossing(from.transposed(), to.transposed(), reach.y, reach.bottom(), (y, x) => {
-        @dab(Point { x, y: F64(y) + 0.5 }, edit lines)
-      })
-    }
-  })
+  each_edge(ring, (from, to) => @each_dab_up_to(from, to, dab => lines.fill(dab)))
 }
 
-fn Pen.dab(self, at: Point, edit lines: Bitmap) {
+// Visits each square that the nib inks along an open line, counted from the window's corner.
+pub fn Pen.each_dab_along(self, line: [Point], visit: fn(Rect)) {
+  for at in 1..line.size { @each_dab_up_to(line[at - 1], line[at], dab => visit(dab)) }
+  visit(@dab(line[line.size - 1]))
+}
+
+fn Pen.each_dab_up_to(self, from: Point, to: Point, visit: fn(Rect)) {
+  reach = @window.grown(@width)
+  visit(@dab(from))
+  if (to.x - from.x).abs() >= (to.y - from.y).abs() {
+    each_crossing(from, to, reach.x, reach.right(), (x, y) => {
+      visit(@dab(Point { x: F64(x) + 0.5, y }))
+    })
+  } else {
+    each_crossing(from.transposed(), to.transposed(), reach.y, reach.bottom(), (y, x) => {
+      visit(@dab(Point { x, y: F64(y) + 0.5 }))
+    })
+  }
+}
+
+fn Pen.dab(self, at: Point) -> Rect {
   // A line along the section's right or bottom edge would fall just outside it.
   x = pixel_at(at.x) - Int(at.x == F64(@view.right()))
   y = pixel_at(at.y) - Int(at.y == F64(@view.bottom()))
   back = @width / 2
-  lines.fill(Rect {
-    x: x - back - @window.x,
-    y: y - back - @window.y,
-    width: @width,
-    height: @width,
-  })
+  Rect { x: x - back - @window.x, y: y - back - @window.y, width: @width, height: @width }
 }

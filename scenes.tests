@@ -1,9 +1,10 @@
 // Sections for tests to draw.
 
 import random
+import ./cuts { Cut, CutKind }
 import ./layer { Layer, Portion }
 import ./pictures { plotted, speckled }
-import ./plain { between, box }
+import ./plain { between, box, ring }
 import ./region { Point }
 import ./sheet { Style }
 import ./symbol { Symbol }
@@ -11,6 +12,8 @@ import ./symbol { Symbol }
 pub fn made_of(name: Str, outline: [Point], symbol: Symbol) -> Layer {
   Layer { name, outline, mix: [Portion { symbol }] }
 }
+
+pub fn cut(kind: CutKind, points: [(Int, Int)]) -> Cut { Cut { kind, points: ring(points) } }
 
 pub fn magnified(symbol: Symbol, scale: Int) -> Symbol {
   Symbol { name, shape, kind } = symbol
@@ -177,4 +180,27 @@ fn odd_position(edit rng: random.Rng) -> F64 {
     2..=9 => F64(rng.below(5) * 25) + F64(rng.below(2)) / 2.0
     else => rng.float() * 140.0 - 20.0
   }
+}
+
+// Returns one to four cuts. Some follow part of a layer's outline, exactly or nearly, and the rest
+// go anywhere.
+pub fn random_cuts(layers: [Layer], edit rng: random.Rng) -> List<Cut> {
+  List.filled_by(1 + rng.below(4), _ => {
+    outline = layers[rng.below(layers.size)].outline
+    (dx, dy) = if rng.chance(0.5) {
+      (0.0, 0.0)
+    } else {
+      (rng.float() - 0.5, rng.float() * 4.0 - 2.0)
+    }
+
+    var points = if rng.chance(0.3) {
+      outline[rng.below(outline.size)..].first_items(2 + rng.below(30))
+        .map(point => Point { x: point.x + dx, y: point.y + dy })
+    } else {
+      copy odd_ring(edit rng).first_items(2 + rng.below(2))
+    }
+
+    if points.all(point => point == points[0]) { points.push(Point { x: 170.0, y: 61.3 }) }
+    Cut { kind: CutKind.all[rng.below(3)], points }
+  })
 }

@@ -1,6 +1,7 @@
 // Puts finished layers together, and refuses those that would spoil each other's symbols.
 
 import ./bitmap { Bitmap, Pixel, Rect }
+import ./cuts { Overlay }
 import ./layer { Layer, Length, Pattern }
 import ./lettering { tag }
 import ./pieces { Piece, pieces_in }
@@ -36,7 +37,8 @@ internal fn Style.clearance(self) -> Int { max(@gap, max(3 * @text_scale, 2 * @l
 // A leader that reaches the margin goes on at least this far to its tag.
 internal fn Style.least_tail(self) -> Int { 2 * @clearance() }
 
-// One layer, drawn by itself. `cover` and `room` are as in Region.
+// One layer, drawn by itself. `cover` and `room` are as in Region, but before any cuts, so that a
+// cut can't excuse an overlap.
 pub data Tile {
   region: Region,
   cover: Bitmap,
@@ -69,11 +71,17 @@ internal spec fn Tile.is_sound(self) -> Bool {
     and (every piece in @blank_pieces { piece.is_in(@region.inside) })
     and every pixel: Pixel {
       @cover.has(pixel) == (@region.inside.has(pixel) or @region.boundary.has(pixel))
-        and (if @room.has(pixel) { @region.inside.has(pixel) })
+        and (if @room.has(pixel) { @cover.has(pixel) })
         and (if @pattern is some(pattern) and pattern.ink.has(pixel) {
           pattern.bodies.has(pixel) and @room.has(pixel)
         })
     }
+}
+
+// Says that no cut has any ink between the tile's lines.
+internal spec fn Tile.is_cut_by(self, overlay: Overlay) -> Bool {
+  opaque
+  every pixel: Pixel { not (@has(@region.inside, pixel) and overlay.ink.has(pixel)) }
 }
 
 // Says that no pixel of the other layer, or of its lines, is in this one's room.
@@ -83,16 +91,25 @@ internal spec fn Tile.keeps_out(self, other: Tile) -> Bool {
 }
 
 // Returns none if the layer is out of view. It's given no other layer, so none can affect it.
-pub fn Tile.of(layer: Layer, view: Rect, style: Style) -> Tile? {
+pub fn Tile.of(layer: Layer, view: Rect, style: Style, overlay: Overlay = Overlay {}) -> Tile? {
   claim terminates
   claim if result is some(tile) { tile.is_sound() }
   claim if result is some(tile) and tile.pattern is some(pattern) {
     pattern.is_drawn(layer.mix, tile.room, tile.region.window, style.gap)
+      and pattern.is_drawn(layer.mix, tile.region.inside, tile.region.window, style.gap)
   }
 
-  region = try rasterize(layer.outline, layer.holes, view, style.line_width)
+  claim if result is some(tile) { tile.is_cut_by(overlay) }
+
+  var region = try rasterize(layer.outline, layer.holes, view, style.line_width)
   room = region.room()
-  pattern = layer.pattern(region, room, style.gap)
+  pattern = if overlay.ink.has_ink_in(region.window) {
+    region.cut_by(overlay.ink)
+    layer.pattern(region, region.room(), style.gap)
+  } else {
+    layer.pattern(region, room, style.gap)
+  }
+
   var blank_pieces = pieces_in(region.inside)
   blank_pieces.retain(piece => {
     piece.size() >= tag_area * style.text_scale * style.text_scale
@@ -102,8 +119,8 @@ pub fn Tile.of(layer: Layer, view: Rect, style: Style) -> Tile? {
   Tile { cover: region.cover(), pattern, region, room, blank_pieces }
 }
 
-// Each bitmap is the size of the section, and has the pixels of all the tiles so far. `extent`
-// reaches from the section's top left corner to the right and the bottom of those tiles.
+// Each bitmap is the size of the section, and has the pixels of all the tiles and cuts so far.
+// `extent` reaches from the section's top left corner to the right and the bottom of those.
 pub data Sheet {
   ink: Bitmap,
   cover: Bitmap,
@@ -119,14 +136,18 @@ internal spec fn Sheet.is_sound(self) -> Bool {
   }
 }
 
-// Says that the sheet has the tile, and that the only ink in the tile's room is its own.
+// Says that the sheet has the tile, and that the only ink in its room, between its lines, is its
+// own.
 internal spec fn Sheet.shows(self, tile: Tile) -> Bool {
   opaque
   every pixel: Pixel {
     is_symbol = tile.pattern is some(pattern) and tile.has(pattern.ink, pixel)
     (if tile.has(tile.cover, pixel) { @cover.has(pixel) })
       and (if tile.has(tile.region.boundary, pixel) { @ink.has(pixel) })
-      and (if tile.has(tile.room, pixel) { @room.has(pixel) and @ink.has(pixel) == is_symbol })
+      and (if tile.has(tile.room, pixel) { @room.has(pixel) })
+      and (if tile.has(tile.room, pixel) and tile.has(tile.region.inside, pixel) {
+        @ink.has(pixel) == is_symbol
+      })
       and (if is_symbol { @symbols.has(pixel) and @bodies.has(pixel) })
   }
 }
@@ -182,6 +203,23 @@ pub fn Sheet.add(edit self, tile: Tile) {
     @symbols.paint(pattern.ink, x, y)
     @bodies.paint(pattern.bodies, x, y)
   }
+}
+
+// Cuts go on after the last tile, since a tile would clash with one that's in its room.
+pub fn Sheet.add_cuts(edit self, overlay: Overlay) {
+  claim if (old self).is_sound() { @is_sound() }
+  claim every pixel: Pixel {
+    if overlay.ink.has(pixel) { @ink.has(pixel) }
+  }
+
+  claim every tile: Tile {
+    if (old self).shows(tile) and tile.is_cut_by(overlay) { @shows(tile) }
+  }
+
+  @extent.width = max(@extent.width, overlay.ink.width)
+  @extent.height = max(@extent.height, overlay.ink.height)
+  @ink.paint(overlay.ink, 0, 0)
+  @cover.paint(overlay.ink, 0, 0)
 }
 
 // Returns the ink without the symbols.

@@ -5,7 +5,7 @@ part of pebbles
 spec fn Job.tile(self, at: Int) -> Tile? {
   require 0 <= at < @layers.size
 
-  Tile.of(@layers[at], @view, @style)
+  Tile.of(@layers[at], @view, @style, @overlay)
 }
 
 // Says that the sheet shows the first `count` layers, and that none reaches into another's room.

@@ -1,0 +1,77 @@
+// Faults, erosion surfaces and limits, which are lines that cut the beds without bending them.
+
+import ./bitmap { Bitmap, Pixel, Rect }
+import ./region { Pen, Point }
+
+// `weight` is how many line widths it's drawn at.
+pub table CutKind | weight: Int {
+  fault           | 3
+  erosion         | 1
+  limit           | 1
+}
+
+// An open line through two or more points.
+pub data Cut { kind: CutKind, points: List<Point> }
+
+// Each number is a cut's position in the list, from 0.
+pub type BadCut = too_few_points(Int) | point_out_of_range(Int)
+
+BadCut is Shown {
+  fn text(self) -> Text {
+    match self {
+      :too_few_points(at) => "cut {at} has fewer than two different points"
+      :point_out_of_range(at) => "cut {at} has a coordinate that isn't from -1e12 to 1e12"
+    }
+  }
+}
+
+// The cuts of a section. They're kept in a standard order and direction, so that the caller's can't
+// affect the drawing.
+pub type Cuts { list: List<Cut> = [] }
+
+pub fn Cuts.new(cuts: [Cut]) -> Cuts fails BadCut {
+  var list = List<Cut>()
+  for at, cut in cuts {
+    if not cut.points.all(point => point.is_in_range()) { fail :point_out_of_range(at) }
+    var points = copy cut.points
+    points.dedup()
+    if points.size < 2 { fail :too_few_points(at) }
+    if coordinates(points.reversed()) < coordinates(points) { points.reverse() }
+    list.push(Cut { kind: cut.kind, points })
+  }
+
+  list.sort_by(cut => (Int(cut.kind), coordinates(cut.points)))
+  Cuts { list }
+}
+
+internal const no_cuts = Cuts {}
+
+fn coordinates(points: [Point]) -> List<(F64, F64)> { points.map(point => (point.x, point.y)) }
+
+// A section's cuts, drawn by themselves. Each bitmap starts at the section's top left corner, and
+// only reaches as far as its ink does.
+pub data Overlay { ink: Bitmap = Bitmap.new(0, 0) }
+
+pub fn Overlay.of(cuts: Cuts, view: Rect, line_width: Int) -> Overlay {
+  Overlay { ink: drawn(cuts.list, view, line_width) }
+}
+
+fn drawn(cuts: [Cut], view: Rect, line_width: Int) -> Bitmap {
+  var (width, height) = (0, 0)
+  for cut in cuts {
+    cut.each_dab(view, view, line_width, dab => {
+      (width, height) = (max(width, dab.right()), max(height, dab.bottom()))
+    })
+  }
+
+  var ink = Bitmap.new(width, height)
+  for cut in cuts { cut.each_dab(view, view, line_width, dab => ink.fill(dab)) }
+  ink
+}
+
+// Visits each dab of ink that the cut leaves in `window`, counted from that window's corner.
+fn Cut.each_dab(self, window: Rect, view: Rect, line_width: Int, visit: fn(Rect)) {
+  Pen { window, view, width: @kind.weight * line_width }.each_dab_along(@points, dab => {
+    if dab.intersection(Rect { ..window, x: 0, y: 0 }) is some(shown) { visit(shown) }
+  })
+}
