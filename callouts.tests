@@ -1,4 +1,5 @@
 import random
+import ./cuts { Cut, Cuts }
 import ./layer { Layer, Portion }
 import ./pebbles { Drawing, draw }
 import ./pictures { plotted }
@@ -6,8 +7,8 @@ import ./plain { box, distance_to_edge, is_inside, ring }
 import ./reading { flaws_in, unexcused_flaws }
 import ./region { Point }
 import ./scenes {
-  borehole, made_of, mosaic_height, mosaic_width, random_depths, random_layers, random_mosaic,
-  scene_height, scene_width, style_at, tangled_layers, warped,
+  borehole, cut, made_of, mosaic_height, mosaic_width, random_cuts, random_depths, random_layers,
+  random_mosaic, scene_height, scene_width, style_at, tangled_layers, warped,
 }
 import ./symbol { Symbol }
 
@@ -288,4 +289,49 @@ test "the callouts of a cluster of lenses can be followed unless one is crowded"
   set_time_limit(120s)
   var rng = random.new(seed)
   expect_clear_or_crowded(200, 160, random_lenses(edit rng), Style {})
+}
+
+test "a leader crosses a fault that's at a slant, though it's wider than other lines" {
+  // The lens is inside a diamond of faults, so each way out meets one at 45 degrees.
+  scale = each(1, 2)
+  cuts = [cut(:fault, [(100, 20), (160, 80), (100, 140), (40, 80), (100, 20)])]
+  layers = lenses_in_sand([box(110, 96, 120, 102)])
+  expect flaws_in(200, 160, layers, Style { line_width: scale }, cuts) == []
+}
+
+test "a leader doesn't run down a cut" {
+  // The cheapest way out would be straight down, on the cut or beside it.
+  cuts = [cut(each(:fault, :erosion, :limit), [(100, 86), (100, 160)])]
+  expect flaws_in(200, 160, lenses_in_sand([box(97, 80, 104, 86)]), cuts: cuts) == []
+}
+
+test "a tag keeps off the cuts that are beside the layers and below them" {
+  layers = borehole(60, [0, 40, 45, 90])
+  cuts = List.filled_by(14, at => cut(:limit, [(64 + 10 * at, 0), (64 + 10 * at, 200)]))
+    + List.filled_by(10, at => cut(:fault, [(0, 96 + 10 * at), (60, 96 + 10 * at)]))
+  expect flaws_in(200, 200, layers, cuts: cuts) == []
+}
+
+test "the dot of a parting isn't lost in a fault that crosses it" {
+  parting = made_of("Parting", box(0, 40, 100, 41), Symbol.clay())
+  x = each(40..60)
+  fault = cut(:fault, [(x - 40, 0), (x + 40, 80)])
+  [callout] = draw(100, 80, [parting], cuts: Cuts.new([fault])).callouts else panic("one callout")
+  expect (callout.x - x).abs() > 3
+}
+
+test "among any cuts, callouts can be followed unless one is said to be crowded" (
+  seed: Int,
+  gap: Few,
+  line_width: Few,
+) {
+  set_time_limit(120s)
+  var rng = random.new(seed)
+  style = Style { gap, line_width }
+  for layers in [random_layers(seed), borehole(60, random_depths(edit rng))] {
+    cuts = random_cuts(layers, edit rng)
+    drawing = draw(scene_width, scene_height, layers, style, Cuts.new(cuts))
+    expect_legible_tags(drawing, 1)
+    expect unexcused_flaws(drawing, scene_width, scene_height, layers, style, cuts) == []
+  }
 }

@@ -50,10 +50,13 @@ fn coordinates(points: [Point]) -> List<(F64, F64)> { points.map(point => (point
 
 // A section's cuts, drawn by themselves. Each bitmap starts at the section's top left corner, and
 // only reaches as far as its ink does.
-pub data Overlay { ink: Bitmap = Bitmap.new(0, 0) }
+pub data Overlay { ink: Bitmap = Bitmap.new(0, 0), faults: Bitmap = Bitmap.new(0, 0) }
 
 pub fn Overlay.of(cuts: Cuts, view: Rect, line_width: Int) -> Overlay {
-  Overlay { ink: drawn(cuts.list, view, line_width) }
+  Overlay {
+    ink: drawn(cuts.list, view, line_width),
+    faults: drawn(cuts.list.filter(cut => cut.kind is :fault), view, line_width),
+  }
 }
 
 fn drawn(cuts: [Cut], view: Rect, line_width: Int) -> Bitmap {

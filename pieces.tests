@@ -1,12 +1,13 @@
 import random
-import ./drafting { Underlay, is_in_layer, marks_of }
+import ./cuts { Cut, Cuts }
+import ./drafting { Underlay, is_in_layer, lines_of_cuts, marks_of }
 import ./layer { Layer }
 import ./pebbles { draw }
 import ./pictures { Height, Width, pieces_of, plotted, speckled }
 import ./plain { box, ring }
 import ./reading { flaws_in, unexcused_flaws }
 import ./region { Point }
-import ./scenes { made_of, random_mix, tangled_layers }
+import ./scenes { cut, made_of, random_cuts, random_mix, tangled_layers }
 import ./sheet { Style }
 import ./symbol { Symbol }
 
@@ -53,6 +54,16 @@ test "a thin arm stays blank while it's joined to the thick part of its layer" {
   expect marks_of(drawing.fills[0])[0].size == 27 and drawing.callouts.is_empty()
 }
 
+test "the thin piece that a fault cuts off a thick layer gets a callout" {
+  layers = [made_of("Gravel", wedge(400), Symbol.gravel())]
+  cuts = [cut(:fault, [(205, 0), (205, 200)])]
+  drawing = draw(400, 200, layers, cuts: Cuts.new(cuts))
+  marks = marks_of(drawing.fills[0])[0]
+  expect marks.size > 20 and marks.all(mark => mark.x < 205)
+  expect drawing.callouts.map(callout => (callout.letters, callout.x > 206)) == [("A", true)]
+  expect flaws_in(400, 200, layers, cuts: cuts) == []
+}
+
 test "each half of a seam that a dyke cuts gets a callout" {
   layers = cut_by_dyke(box(0, 100, 400, 106))
   drawing = draw(400, 200, layers)
@@ -94,11 +105,18 @@ test "a piece needs as many pixels as a tag has, at any scale" {
 }
 
 // Looks at each space between the lines of a layer that's drawn alone, a pixel at a time.
-fn expect_labeled_pieces(width: Int, height: Int, layer: Layer, style: Style) {
-  drawing = draw(width, height, [layer], style)
+fn expect_labeled_pieces(
+  width: Int,
+  height: Int,
+  layer: Layer,
+  style: Style,
+  cuts: List<Cut> = [],
+) {
+  drawing = draw(width, height, [layer], style, Cuts.new(cuts))
   if drawing.fills[0] is :out_of_view { return }
-  Underlay { lines, symbols, .. } =
+  var Underlay { lines, symbols, .. } =
     Underlay.of([layer], drawing.fills, width, height, style.line_width)
+  lines.paint(lines_of_cuts(cuts, width, height, style.line_width), 0, 0)
   spaces = plotted(width, height, (x, y) => is_in_layer(layer, x, y) and not lines.get(x, y))
   bare = pieces_of(spaces, joins_corners: false).filter(piece => {
     piece.size >= 169 * style.text_scale.pow(2) and not piece.any(((x, y)) => symbols.get(x, y))
@@ -110,7 +128,7 @@ fn expect_labeled_pieces(width: Int, height: Int, layer: Layer, style: Style) {
 
   expect drawing.callouts.size == max(bare.size, Int(symbols.ink_count() == 0))
   expect drawing.callouts.all(callout => callout.letters == "A")
-  expect unexcused_flaws(drawing, width, height, [layer], style) == []
+  expect unexcused_flaws(drawing, width, height, [layer], style, cuts) == []
 }
 
 // Returns a bed that swells, pinches out and leaves a section of 200 by 80, and has dykes in it.
@@ -139,4 +157,21 @@ test "each piece that's as large as a tag has either symbols or one dot" (
   expect_labeled_pieces(200, 80, broken_bed(edit rng), Style { text_scale })
   expect_labeled_pieces(200, 80, broken_bed(edit rng), style)
   expect_labeled_pieces(100, 100, tangled_layers(seed)[0], style)
+}
+
+test "a piece that a cut divides off has either symbols or one dot, if it's as large as a tag" (
+  seed: Int,
+  line_width: Few,
+  text_scale: Few,
+) {
+  set_time_limit(120s)
+  var rng = random.new(seed)
+  bed = broken_bed(edit rng)
+  expect_labeled_pieces(
+    200,
+    80,
+    bed,
+    Style { line_width, text_scale },
+    random_cuts([bed], edit rng),
+  )
 }

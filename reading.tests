@@ -1,7 +1,8 @@
 // Follows each callout through the finished picture, a pixel at a time, as its reader would.
 
 import ./bitmap { Bitmap, Rect }
-import ./drafting { Underlay, is_in_layer, lines_of }
+import ./cuts { Cut, Cuts }
+import ./drafting { Underlay, is_in_layer, lines_of, lines_of_cuts }
 import ./layer { Layer }
 import ./pebbles { Callout, Drawing }
 import ./pictures { ink_of, plotted }
@@ -15,6 +16,7 @@ data Step { x: Int, y: Int, dx: Int, dy: Int }
 data Page {
   picture: Bitmap,
   lines: Bitmap,
+  faults: Bitmap,
   symbols: Bitmap,
   bodies: Bitmap,
   added: Bitmap,
@@ -30,11 +32,20 @@ fn Leader.is_whole(self) -> Bool { not @courses.is_empty() }
 
 // Returns whatever would keep a reader from following each tag to its own dot, or make the caller
 // think that they couldn't.
-pub fn flaws_in(width: Int, height: Int, layers: [Layer], style: Style = Style {}) -> List<Text> {
-  drawing = pebbles.draw(width, height, layers, style) catch problem { return ["{problem}"] }
+pub fn flaws_in(
+  width: Int,
+  height: Int,
+  layers: [Layer],
+  style: Style = Style {},
+  cuts: List<Cut> = [],
+) -> List<Text> {
+  drawing = pebbles.draw(width, height, layers, style, Cuts.new(cuts)) catch problem {
+    return ["{problem}"]
+  }
+
   crowded = drawing.callouts.filter(callout => callout.is_crowded)
   hidden = drawing.callouts.filter(callout => callout.is_hidden)
-  unexcused_flaws(drawing, width, height, layers, style)
+  unexcused_flaws(drawing, width, height, layers, style, cuts)
     + crowded.map(callout => "{callout.letters} is crowded")
     + hidden.map(callout => "{callout.letters} is hidden")
 }
@@ -47,15 +58,19 @@ pub fn unexcused_flaws(
   height: Int,
   layers: [Layer],
   style: Style,
+  cuts: List<Cut> = [],
 ) -> List<Text> {
-  Underlay { lines, symbols, bodies } =
+  var Underlay { lines, symbols, bodies } =
     Underlay.of(layers, drawing.fills, width, height, style.line_width)
+  of_cuts = lines_of_cuts(cuts, width, height, style.line_width)
+  faults = lines_of_cuts(cuts.filter(cut => cut.kind is :fault), width, height, style.line_width)
+  lines.paint(of_cuts, 0, 0)
   picture = drawing.section
   added = plotted(picture.width, picture.height, (x, y) => {
     picture.get(x, y) and not lines.get(x, y) and not symbols.get(x, y)
   })
 
-  page = Page { picture, lines, symbols, bodies, added, style }
+  page = Page { picture, lines, faults, symbols, bodies, added, style }
   var flaws = List<Text>()
   if ink_of(lines).any(((x, y)) => not picture.get(x, y)) { flaws.push("a line is broken") }
   if ink_of(added).any(((x, y)) => page.is_by_symbol(x, y)) {
@@ -63,14 +78,17 @@ pub fn unexcused_flaws(
   }
 
   for callout in drawing.callouts {
-    if not is_well_inside(callout, layers[callout.layer], width, height, style) {
+    if not is_well_inside(callout, layers[callout.layer], of_cuts, style) {
       flaws.push("{callout.letters}'s dot isn't inside its layer")
     }
 
     if not page.has_dot(callout) { flaws.push("{callout.letters}'s dot is hidden") }
+    if of_cuts.has_ink_in(callout.tag.grown(1)) {
+      flaws.push("{callout.letters}'s tag is on a cut")
+    }
   }
 
-  corner = corner_of(layers, drawing, width, height)
+  corner = corner_of(layers, drawing, of_cuts)
   leaders = drawing.callouts.map(callout => page.leader_of(callout, corner, drawing))
   for at, leader in leaders {
     others = leaders[..at] + leaders[at + 1..]
@@ -174,7 +192,10 @@ fn Page.has_more_in_gaps_than(self, leaders: [Leader]) -> Bool {
 fn Page.flaws_of_clear(self, leader: Leader, others: [Leader]) -> List<Text> {
   (name, dot) = (leader.callout.letters, @dot_of(leader.callout))
   var flaws = List<Text>()
-  if not @only_crosses(leader.steps, @lines) { flaws.push("{name}'s leader runs along a line") }
+  if not @only_crosses(leader.steps, @lines, @faults) {
+    flaws.push("{name}'s leader runs along a line")
+  }
+
   if bends_in(leader.steps) > 3 { flaws.push("{name}'s leader has too many bends") }
 
   var clear = Bitmap.new(@picture.width, @picture.height), crowded = copy clear
@@ -234,7 +255,7 @@ fn Page.flaws_of_crowded(self, leader: Leader, others: [Leader], corner: (Int, I
 fn Page.crosses_lines_squarely(self, way: [Step]) -> Bool {
   @across(way[0]).x >= 0
     and @across(way[0]).y >= 0
-    and @only_crosses(way, @lines)
+    and @only_crosses(way, @lines, @faults)
     and way.map(step => @across(step)).split_where(cut => not @lines.has_ink_in(cut)).all(run => {
       run.is_empty()
         or run.any(cut => @lines.get(cut.x, cut.y))
@@ -242,9 +263,12 @@ fn Page.crosses_lines_squarely(self, way: [Step]) -> Bool {
     })
 }
 
-// Returns the pixel that's just to the right of all the layers in view, and just below them.
-fn corner_of(layers: [Layer], drawing: Drawing, width: Int, height: Int) -> (Int, Int) {
+// Returns the pixel that's just to the right of all the layers and cuts in view, and just below
+// them.
+fn corner_of(layers: [Layer], drawing: Drawing, of_cuts: Bitmap) -> (Int, Int) {
+  (width, height) = (Int(of_cuts.width), Int(of_cuts.height))
   var corner = (0, 0)
+  for (x, y) in ink_of(of_cuts) { corner = (max(corner.0, x + 1), max(corner.1, y + 1)) }
   for at, layer in layers {
     if drawing.fills[at] is :out_of_view { continue }
     for point in layer.outline {
@@ -278,8 +302,9 @@ fn Page.has_stray_ink(self, leaders: [Leader]) -> Bool {
 
 // A dot can only be on its layer's line if no stretch between the lines is longer than a dot
 // and a pixel more.
-fn is_well_inside(callout: Callout, layer: Layer, width: Int, height: Int, style: Style) -> Bool {
-  lines = Set.of(lines_of(layer, width, height, style.line_width))
+fn is_well_inside(callout: Callout, layer: Layer, of_cuts: Bitmap, style: Style) -> Bool {
+  (width, height) = (Int(of_cuts.width), Int(of_cuts.height))
+  lines = Set.of(lines_of(layer, width, height, style.line_width) + ink_of(of_cuts))
   if not lines.has((callout.x, callout.y)) { return is_in_layer(layer, callout.x, callout.y) }
   inside =
     ink_of(plotted(width, height, (x, y) => is_in_layer(layer, x, y) and not lines.has((x, y))))
@@ -386,10 +411,12 @@ fn turns_from(step: Step) -> List<Step> {
 }
 
 // Says whether the leader has none of this ink on or beside it, but where it crosses a line at
-// about 30 degrees or more.
-fn Page.only_crosses(self, leader: [Step], ink: Bitmap) -> Bool {
-  longest = 3 * @style.line_width + 2
-  leader.split_where(step => not ink.has_ink_in(@across(step))).all(run => run.size <= longest)
+// about 30 degrees or more. That takes longer at a fault, if the ink has those.
+fn Page.only_crosses(self, leader: [Step], ink: Bitmap, faults: Bitmap = Bitmap.new(0, 0)) -> Bool {
+  leader.split_where(step => not ink.has_ink_in(@across(step))).all(run => {
+    run.size <= 9 * @style.line_width + 2
+      and run.count(step => not faults.has_ink_in(@across(step))) <= 3 * @style.line_width + 2
+  })
 }
 
 // Returns a cut through the leader, with `beside` more pixels on each side.

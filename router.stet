@@ -19,7 +19,7 @@ pub table Heading | dx: Int | dy: Int | cost_per_pixel: Int {
 
 // What else makes a callout harder to read, each in pixels of leader.
 const hidden_pixel_cost = 3
-const pinched_anchor_cost = 200
+const poor_anchor_cost = 200
 const crossing_cost = 1 << 40
 const hidden_leader_cost = 1 << 50
 
@@ -393,8 +393,9 @@ pub fn meets(area: Rect, others: [Rect]) -> Bool {
   others.any(other => other.intersection(area) is not none)
 }
 
-// How many steps in a row have had a line on or beside them, and which sides it's been on.
-data Contact { steps: Int = 0, is_before: Bool = false, is_after: Bool = false }
+// How many steps in a row have had a line on or beside them, how many of those have had a fault,
+// and which sides it's been on.
+data Contact { steps: Int = 0, on_fault: Int = 0, is_before: Bool = false, is_after: Bool = false }
 
 // Says whether the leg's last step is clear, given its contact with lines up to there.
 fn Router.can_end(self, leg: Leg, edit contact: Contact) -> Bool {
@@ -413,15 +414,19 @@ fn Router.can_end(self, leg: Leg, edit contact: Contact) -> Bool {
   }
 
   contact.steps += 1
+  contact.on_fault += Int(@sheet.faults.has_ink_in(cut))
   contact.is_before = contact.is_before or @lines.has_ink_in(Rect { ..cut, width: 1, height: 1 })
   contact.is_after = contact.is_after
     or @lines.has_ink_in(Rect { x: cut.right() - 1, y: cut.bottom() - 1, width: 1, height: 1 })
 
-  // That's long enough to cross a line at about 30 degrees. Crossing a leader at the same time
-  // would make a blot.
-  contact.steps <= 3 * @style.line_width + 2
+  // Crossing a leader at the same time would make a blot.
+  contact.steps <= longest_crossing(@style.fault_width())
+    and contact.steps - contact.on_fault <= longest_crossing(@style.line_width)
     and not @crossable(leg.heading).has_ink_in(cut.grown(1))
 }
+
+// This is long enough to cross a line at about 30 degrees.
+fn longest_crossing(line_width: Int) -> Int { 3 * line_width + 2 }
 
 // Returns where the tag would be at the end of the leg, if that's blank and not in the margin.
 fn Router.place_for(self, tag: Bitmap, leg: Leg) -> Rect? {
@@ -451,10 +456,12 @@ fn Router.is_taken(self, area: Rect) -> Bool {
 
 // Returns the cost of all but the last leg.
 fn Router.cost_so_far(self, route: Route) -> Int {
-  Int(route.anchor.is_pinched and not @is_frugal) * pinched_anchor_cost * @style.text_scale
-    + route.earlier.sum(
-      leg => leg.length * leg.heading.cost_per_pixel + @cost_of_crossing(leg) + @cost_of_gaps(leg)
-    )
+  // A fault is wider than a dot, and would swallow it.
+  Anchor { x, y, is_pinched } = route.anchor
+  is_poor = is_pinched and not @is_frugal or @sheet.faults.has_ink_in(@style.dot_at(x, y))
+  Int(is_poor) * poor_anchor_cost * @style.text_scale + route.earlier.sum(
+    leg => leg.length * leg.heading.cost_per_pixel + @cost_of_crossing(leg) + @cost_of_gaps(leg)
+  )
 }
 
 fn Router.last_length_cost(self, route: Route, tag: Bitmap) -> Int {

@@ -1,7 +1,7 @@
 // Puts finished layers together, and refuses those that would spoil each other's symbols.
 
 import ./bitmap { Bitmap, Pixel, Rect }
-import ./cuts { Overlay }
+import ./cuts { CutKind, Overlay }
 import ./layer { Layer, Length, Pattern }
 import ./lettering { tag }
 import ./pieces { Piece, pieces_in }
@@ -15,6 +15,8 @@ pub data Style {
   // Letters are 7 pixels high, times this.
   text_scale: Length = 1,
 }
+
+internal fn Style.fault_width(self) -> Int { CutKind.fault.weight * @line_width }
 
 // These are the measures of a callout.
 internal fn Style.pen_at(self, x: Int, y: Int) -> Rect {
@@ -128,6 +130,9 @@ pub data Sheet {
   symbols: Bitmap,
   bodies: Bitmap,
   extent: Rect,
+
+  // The ink that belongs to faults, which is sized as in Overlay.
+  faults: Bitmap = Bitmap.new(0, 0),
 }
 
 internal spec fn Sheet.is_sound(self) -> Bool {
@@ -220,6 +225,7 @@ pub fn Sheet.add_cuts(edit self, overlay: Overlay) {
   @extent.height = max(@extent.height, overlay.ink.height)
   @ink.paint(overlay.ink, 0, 0)
   @cover.paint(overlay.ink, 0, 0)
+  @faults = overlay.faults
 }
 
 // Returns the ink without the symbols.
