@@ -59,6 +59,8 @@ pub fn Overlay.of(cuts: Cuts, view: Rect, line_width: Int) -> Overlay {
   }
 }
 
+pub fn Overlay.has_faults(self) -> Bool { @faults.width > 0 }
+
 fn drawn(cuts: [Cut], view: Rect, line_width: Int) -> Bitmap {
   var (width, height) = (0, 0)
   for cut in cuts {

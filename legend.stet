@@ -7,12 +7,13 @@ import ./region { Point }
 import ./shares { sum_of }
 import ./sheet { Style, Tile }
 
-// One row. Layers share a row if they have the same name, mix and spacing.
+// One row. Layers share a row if they have the same name, mix and spacing. The row for faults comes
+// last, and has no layers.
 pub data Entry {
   name: Text,
   layers: List<Int>,  // Their positions in the list that was drawn.
   letters: Text?,     // What their callouts say, if any has one.
-  swatch: Bitmap,     // A sample of their pattern, in a frame.
+  swatch: Bitmap,     // A sample of their pattern, in a frame, or else of a fault's line.
 }
 
 // `picture` shows all the entries. They're also given apart, for setting in a font of your own.
@@ -134,13 +135,20 @@ internal spec fn Draft.has_entries(self, entries: [Entry], layers: [Layer]) -> B
   }
 }
 
-pub fn Draft.finish(self, layers: [Layer], style: Style) -> Legend {
+internal spec fn Entry.is_for_faults(self) -> Bool {
+  @name == "Fault" and @layers.is_empty() and @letters is none
+}
+
+pub fn Draft.finish(self, layers: [Layer], has_faults: Bool, style: Style) -> Legend {
   claim terminates
-  claim @has_entries(result.entries, layers)
+  claim result.entries.size == @rows.size + Int(has_faults)
+    and @has_entries(result.entries[..@rows.size], layers)
+  claim if has_faults { result.entries[@rows.size].is_for_faults() }
 
   // The swatches look best if they're all as wide as each other.
-  width = @rows.map(row => swatch_size(layers[row.layers[0]], style).0).max() else 0
-  entries = @rows.map(row => {
+  width = @rows.map(row => swatch_size(layers[row.layers[0]], style).0).max()
+    else least_swatch_width * style.text_scale
+  var entries = @rows.map(row => {
     layer = layers[row.layers[0]]
     Entry {
       name: layer.name,
@@ -150,7 +158,14 @@ pub fn Draft.finish(self, layers: [Layer], style: Style) -> Legend {
     }
   })
 
+  if has_faults { entries.push(fault_entry(width, style)) }
   Legend { picture: lay_out(entries, layers, style), entries }
+}
+
+fn fault_entry(width: Int, style: Style) -> Entry {
+  var line = Bitmap.new(width, style.fault_width())
+  line.fill(Rect { x: 0, y: 0, width, height: line.height })
+  Entry { name: "Fault", layers: [], letters: none, swatch: line }
 }
 
 fn lay_out(entries: [Entry], layers: [Layer], style: Style) -> Bitmap {
@@ -166,7 +181,8 @@ fn lay_out(entries: [Entry], layers: [Layer], style: Style) -> Bitmap {
     columns = [
       widened(tags[at], tag_width),
       widened(entry.swatch, swatch_width),
-      caption(layers[entry.layers[0]], style),
+      entry.layers.first().map(first => caption(layers[first], style))
+        else lettered(entry.name, style.text_scale),
     ]
     lines.push(side_by_side(columns, space))
   }
@@ -174,10 +190,12 @@ fn lay_out(entries: [Entry], layers: [Layer], style: Style) -> Bitmap {
   stacked(lines, space)
 }
 
+const least_swatch_width = 72
+
 // Returns a width and a height that leave room for a few of the largest symbol.
 fn swatch_size(layer: Layer, style: Style) -> (Int, Int) {
   apart = max(layer.spacing, style.gap)
-  var width = 72 * style.text_scale, height = 36 * style.text_scale
+  var width = least_swatch_width * style.text_scale, height = 36 * style.text_scale
   for Portion { symbol, share } in layer.mix {
     if share == 0 { continue }
     width = max(width, (symbol.shape.width + apart) * 5 / 2)

@@ -1,8 +1,10 @@
+import ./cuts { CutKind, Cuts }
 import ./pebbles { draw }
 import ./pictures { pieces_of, plotted, speckled }
 import ./plain { box }
 import ./scenes {
-  made_of, mosaic_height, mosaic_width, random_mosaic, random_layers, scene_height, scene_width,
+  cut, made_of, mosaic_height, mosaic_width, random_mosaic, random_layers, scene_height,
+  scene_width,
 }
 import ./symbol { Symbol }
 
@@ -91,6 +93,31 @@ test "every layer in view is in the legend once, with the letters of its callout
       if entry.letters is some(letters) { expect shows(legend.picture, tag(letters, 1)) }
     }
   }
+}
+
+test "a legend ends with one row for all the faults, which has a sample of their line" {
+  (layers, scale) = ([made_of("Shale", box(0, 0, 200, 60), Symbol.shale())], each(1, 3))
+  style = Style { line_width: scale, text_scale: scale }
+  cuts = Cuts.new([cut(:fault, [(20, 70), (30, 99)]), cut(:fault, [(90, 70), (80, 99)])])
+  (legend, without) =
+    (draw(200, 99, layers, style, cuts).legend, draw(200, 99, layers, style).legend)
+  [shale, fault] = legend.entries else panic("two rows")
+  expect shale == without.entries[0]
+  expect fault.name == "Fault" and fault.layers.is_empty() and fault.letters is none
+  expect fault.swatch == speckled(shale.swatch.width, 3 * scale, 255, 0)
+
+  (picture, top) = (legend.picture, without.picture.height)
+  expect cut_out(picture, Rect { x: 0, y: 0, width: picture.width, height: top }) == without.picture
+  last = cut_out(picture, Rect { x: 0, y: top, width: picture.width, height: picture.height - top })
+  expect shows(last, fault.swatch) and shows(last, lettered("Fault", scale))
+}
+
+test "only a fault that has ink in the section gets a row, even if there are no layers" {
+  (kind, x) = (each(CutKind.all), each(-3..13))
+  drawing = draw(9, 9, [], cuts: Cuts.new([cut(kind, [(x, -5), (x, 50)])]))
+  is_shown = kind is :fault and drawing.section.ink_count() > 0
+  expect drawing.legend.entries.size == Int(is_shown)
+  expect (drawing.legend.picture.ink_count() > 0) == is_shown
 }
 
 fn legend_for(name: Str) -> Legend {

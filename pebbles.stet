@@ -171,9 +171,14 @@ pub fn draw(
     }
   }
 
-  // The legend lists each layer in view once, under its name and the letters of its callouts.
+  // The legend lists each layer in view once, under its name and the letters of its callouts. Its
+  // only other row is the last, and it has that just if a fault is in view.
   claim if succeeds {
-    is_key_to(result.legend.entries, layers, result.fills, result.callouts)
+    entries = result.legend.entries
+    rows = entries.size - Int(traced.has_faults())
+    rows >= 0
+      and is_key_to(entries[..rows], layers, result.fills, result.callouts)
+      and if traced.has_faults() { entries[rows].is_for_faults() }
   }
 
   for at, layer in layers { check(layer, at) }
@@ -191,8 +196,16 @@ pub fn draw(
   proof picture_is_right(job, outcomes, laid, section, callouts)
   proof callouts_are_right(job, targets, callouts)
   fills = fills_from(outcomes, callouts)
-  legend = key.finish(layers, style)
-  proof legend_is_right(layers, known, fills, targets, callouts, key, legend.entries)
+  legend = key.finish(layers, overlay.has_faults(), style)
+  proof legend_is_right(
+    layers,
+    known,
+    fills,
+    targets,
+    callouts,
+    key,
+    legend.entries[..legend.entries.size - Int(overlay.has_faults())],
+  )
   Drawing { section, legend, fills, callouts }
 }
 
