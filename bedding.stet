@@ -1,15 +1,17 @@
 // Works out which way the bedding runs at each place in a layer.
 //
 // It runs along the boundary above and the boundary below, and turns evenly from one to the other
-// in between. So a layer's vertical ends have no effect. Dips are in degrees clockwise, and two
+// in between. So a layer's vertical ends have no effect. A cut hides what's beyond it, and only
+// steers the marks that lie on top of an erosion surface. Dips are in degrees clockwise, and two
 // dips that differ by 180 are the same.
 
 import ./bitmap { Rect }
-import ./region { Point, each_crossing }
+import ./columns { Grid, column_width, middle_of }
+import ./cuts { Cut, Overlay }
+import ./region { Point, Region }
+import ./segment { Segment }
+import ./steering { Role, Vicinity }
 import ./symbol { Pose, Symbol }
-
-// The boundaries are sampled in columns of this many pixels.
-const column_width = 4
 
 // Edges that are shorter than this are mostly noise from tracing, so their dips are averaged.
 const smoothing_length = 12.0
@@ -21,7 +23,7 @@ const steepest_smoothed = 65.0
 // Marks are turned in steps of this many degrees, so that only a few poses have to be drawn.
 pub const turn_step = 3
 
-data Crossing { y: F64, dip: F64 }
+data Crossing { y: F64, dip: F64, role: Role }
 
 // Each column's crossings are in order from the top. If the layer is upright, x and y are swapped.
 pub type Bedding {
@@ -42,10 +44,48 @@ pub fn Bedding.new(
   window: Rect,
   is_upright: Bool,
 ) -> Bedding {
-  span = if is_upright { window.height } else { window.width }
-  var bedding = Bedding { columns: List.filled(span.ceil_div(column_width), []), is_upright }
-  bedding.add_ring(outline, window)
-  for hole in holes { bedding.add_ring(hole, window) }
+  Bedding.of_lines(outline, holes, [], Grid { window, is_upright }, Vicinity.empty())
+}
+
+// The region has to have the cuts' ink among its lines.
+pub fn Bedding.among_cuts(
+  outline: [Point],
+  holes: [List<Point>],
+  region: Region,
+  is_upright: Bool,
+  overlay: Overlay,
+) -> Bedding {
+  grid = Grid { window: region.window, is_upright }
+  cuts = overlay.cuts
+  if cuts.is_empty() {
+    return Bedding.new(outline, holes, region.window, is_upright)
+  }
+
+  Bedding.of_lines(outline, holes, cuts, grid, Vicinity.new(cuts, grid, overlay.line_width))
+}
+
+fn Bedding.of_lines(
+  outline: [Point],
+  holes: [List<Point>],
+  cuts: [Cut],
+  grid: Grid,
+  vicinity: Vicinity,
+) -> Bedding {
+  var bedding = Bedding {
+    columns: List.filled(grid.column_count(), []),
+    is_upright: grid.is_upright,
+  }
+
+  for cut in cuts {
+    // An open line is the first half of a ring that goes there and back.
+    ring = grid.placed(cut.points + cut.points.reversed())
+    bedding.add_edges(ring, cut.points.size - 1, Role.of(cut, grid), grid, vicinity)
+  }
+
+  bedding.add_edges(grid.placed(outline), outline.size, :boundary, grid, vicinity)
+  for hole in holes {
+    bedding.add_edges(grid.placed(hole), hole.size, :boundary, grid, vicinity)
+  }
 
   // Of two edges that start at one point, the one that dips more goes on below the other.
   for edit column in bedding.columns { column.sort_by(crossing => (crossing.y, crossing.dip)) }
@@ -53,24 +93,25 @@ pub fn Bedding.new(
   bedding
 }
 
-fn Bedding.add_ring(edit self, points: [Point], window: Rect) {
-  ring = points.map(point => {
-    moved = Point { x: point.x - F64(window.x), y: point.y - F64(window.y) }
-    if @is_upright { moved.transposed() } else { moved }
-  })
-
-  for at, from in ring {
-    to = ring[(at + 1) % ring.size]
+// Adds the first `count` edges of a ring.
+fn Bedding.add_edges(
+  edit self,
+  ring: [Point],
+  count: Int,
+  own: Role,
+  grid: Grid,
+  vicinity: Vicinity,
+) {
+  for at in 0..count {
     var dip: F64? = none
-    each_crossing(in_columns(from), in_columns(to), 0, @columns.size, (column, y) => {
+    grid.each_crossed(Segment { from: ring[at], to: ring[(at + 1) % ring.size] }, (column, y) => {
+      role = vicinity.role_at(own, column, Point { x: middle_of(column), y })
       known = dip else dip_of_edge(ring, at)
       dip = known
-      @columns[column].push(Crossing { y, dip: known })
+      @columns[column].push(Crossing { y, dip: known, role })
     })
   }
 }
-
-fn in_columns(point: Point) -> Point { Point { ..point, x: point.x / F64(column_width) } }
 
 // The edge starts at `ring[at]`, and isn't vertical.
 fn dip_of_edge(ring: [Point], at: Int) -> F64 {
@@ -128,6 +169,11 @@ fn Bedding.dip_in_column(self, x: Int, y: Int) -> F64? {
   if passed == 0 { return crossings.first()?.dip }
   above = crossings[passed - 1]
   below = crossings.get(passed) else return above.dip
+  if not above.role.steers_below {
+    return if below.role.steers_above { below.dip } else { 0.0 }
+  }
+
+  if not below.role.steers_above { return above.dip }
   normalized(
     above.dip + normalized(below.dip - above.dip) * (depth - above.y) / (below.y - above.y)
   )

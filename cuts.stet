@@ -50,10 +50,17 @@ fn coordinates(points: [Point]) -> List<(F64, F64)> { points.map(point => (point
 
 // A section's cuts, drawn by themselves. Each bitmap starts at the section's top left corner, and
 // only reaches as far as its ink does.
-pub data Overlay { ink: Bitmap = Bitmap.new(0, 0), faults: Bitmap = Bitmap.new(0, 0) }
+pub data Overlay {
+  cuts: List<Cut> = [],
+  line_width: Int = 1,
+  ink: Bitmap = Bitmap.new(0, 0),
+  faults: Bitmap = Bitmap.new(0, 0),
+}
 
 pub fn Overlay.of(cuts: Cuts, view: Rect, line_width: Int) -> Overlay {
   Overlay {
+    cuts: cuts.list,
+    line_width,
     ink: drawn(cuts.list, view, line_width),
     faults: drawn(cuts.list.filter(cut => cut.kind is :fault), view, line_width),
   }

@@ -1,10 +1,13 @@
 // Which way marks lie in a layer that has cuts, or a dip of its own.
 
-import ./drafting { marks_of }
-import ./layer { BadDip, Layer }
+import ./cuts { Cut, Cuts }
+import ./drafting { lines_of_cuts, marks_of, pixels_of }
+import ./ground { Mark }
+import ./layer { BadDip, Layer, Portion }
 import ./pebbles { Fill, draw }
 import ./plain { box, ring }
-import ./scenes { made_of }
+import ./reading { has_ink_near }
+import ./scenes { cut, made_of }
 import ./symbol { Pose, Symbol }
 
 // Returns each pose that the first symbol of a layer's mix has.
@@ -16,9 +19,14 @@ fn tapering_clay() -> Layer {
   made_of("Clay", ring([(0, 20), (300, 60), (300, 140), (0, 180)]), Symbol.clay())
 }
 
+fn limits_of_tapering_clay() -> List<Cut> {
+  [cut(:limit, [(0, 20), (300, 60)]), cut(:limit, [(0, 180), (300, 140)])]
+}
+
 test "a layer's own dip lays all of its marks straight, and leaves its legend as it was" {
   clay = Layer { ..tapering_clay(), is_upright: each(false, true) }
-  drawing = draw(300, 200, [clay.with_dip(-25.0)])
+  cuts = Cuts.new(limits_of_tapering_clay().first_items(each(0, 2)))
+  drawing = draw(300, 200, [clay.with_dip(-25.0)], cuts: cuts)
   expect poses_in(drawing.fills[0]) == straight_at(-24)
   expect drawing.legend.picture == draw(300, 200, [clay]).legend.picture
 }
@@ -34,4 +42,87 @@ test "a dip that's out of range or not a number is refused, and its layer named"
   clay = made_of("Clay", box(0, 100, 400, 200), Symbol.clay())
   degrees = each(91.0, -90.001, F64.nan(), F64.infinity())
   expect clay.with_dip(degrees) fails BadDip { name: "Clay", .. }
+}
+
+test "level beds stay level beside a fault, even one that's given a pixel to the side" {
+  layers = [
+    made_of("Clay", ring([(0, 0), (200, 0), (350, 300), (0, 300)]), Symbol.clay()),
+    made_of("Shale", ring([(200, 0), (600, 0), (600, 300), (350, 300)]), Symbol.shale()),
+  ]
+
+  shift = each(0, 1)
+  fault = cut(:fault, [(190 + shift, -20), (360 + shift, 320)])
+  drawing = draw(600, 300, layers, cuts: Cuts.new([fault]))
+  for fill in drawing.fills { expect poses_in(fill) == straight_at(0) }
+  expect drawing.section.holds(lines_of_cuts([fault], 600, 300, 1), 0, 0)
+  expect drawing.callouts.is_empty()
+  expect drawing.legend.entries.map(entry => entry.name) == ["Clay", "Shale", "Fault"]
+}
+
+const channel = [(80, 20), (130, 90), (230, 90), (280, 20)]
+
+test "a channel's floor steers the marks in the channel, and not those that it cuts into" {
+  layers = [
+    made_of("Clay", ring([(0, 20)] + channel + [(400, 20), (400, 200), (0, 200)]), Symbol.clay()),
+    made_of("Channel", ring(channel), Symbol.clay()),
+  ]
+
+  fills = draw(400, 200, layers, cuts: Cuts.new([cut(:erosion, channel)])).fills
+  expect poses_in(fills[0]) == straight_at(0)
+  marks = marks_of(fills[1])[0]
+  (left, right) = (marks.filter(mark => mark.x < 128), marks.filter(mark => mark.x >= 232))
+  expect left.size > 3 and left.all(mark => mark.pose.degrees > 0)
+  expect right.size > 3 and right.all(mark => mark.pose.degrees < 0)
+}
+
+test "each side of a fault through one layer has its own dip, and the counts are for both" {
+  outline =
+    ring([(0, 20), (160, 20), (170, 40), (400, 132), (400, 260), (250, 200), (240, 180), (0, 180)])
+  mix: List<Portion> = [
+    Portion { symbol: Symbol.clay(), share: 3 },
+    Portion { symbol: Symbol.sand() },
+  ]
+  fault = cut(:fault, [(150, 0), (300, 300)])
+  drawing = draw(400, 300, [Layer { name: "Sandy clay", outline, mix }], cuts: Cuts.new([fault]))
+  [dashes, dots] = marks_of(drawing.fills[0]) else panic("it's thick")
+  expect dashes.size > 200 and (4 * dots.size - (dots.size + dashes.size)).abs() < 4
+  for Mark { x, y, pose } in dashes {
+    expect pose == Pose { degrees: if x < 150 + y / 2 { 0 } else { 21 } }
+  }
+
+  line = lines_of_cuts([fault], 400, 300, 1)
+  expect drawing.section.holds(line, 0, 0)
+  ink = dashes.flat_map(mark => pixels_of(Symbol.clay(), mark))
+    + dots.flat_map(mark => pixels_of(Symbol.sand(), mark))
+  expect not ink.any(((x, y)) => has_ink_near(line, x, y, 2))
+}
+
+test "marks are level between two limits" {
+  fills = draw(300, 200, [tapering_clay()], cuts: Cuts.new(limits_of_tapering_clay())).fills
+  expect poses_in(fills[0]) == straight_at(0)
+}
+
+test "an erosion surface doesn't steer where it runs along a fault or a limit" {
+  clay = made_of("Clay", ring([(0, 20), (300, 20), (300, 140), (0, 180)]), Symbol.clay())
+  cuts = [cut(:erosion, [(0, 180), (300, 140)]), cut(each(:fault, :limit), [(0, 181), (300, 141)])]
+  expect poses_in(draw(300, 200, [clay], cuts: Cuts.new(cuts)).fills[0]) == straight_at(0)
+}
+
+test "a cut that's out of view stops a boundary from steering" {
+  clay = made_of("Clay", ring([(0, -300), (200, -100), (200, 80), (0, 80)]), Symbol.clay())
+  cuts = Cuts.new([cut(each(:fault, :erosion, :limit), [(-9, -50), (209, -20)])])
+  drawing = draw(200, 100, [clay], cuts: cuts)
+  expect poses_in(drawing.fills[0]) == straight_at(0) and drawing.legend.entries.size == 1
+}
+
+test "no cut steers an upright layer, whose last resort is upright" {
+  dyke = Layer {
+    ..made_of("Dyke", ring([(40, 0), (100, 0), (160, 200), (60, 200)]), Symbol.clay()),
+    is_upright: true,
+  }
+
+  (count, degrees) = each((1, 72), (2, 90))
+  walls = [cut(:erosion, [(40, 0), (60, 200)]), cut(:erosion, [(100, 0), (160, 200)])]
+  fills = draw(200, 200, [dyke], cuts: Cuts.new(walls.first_items(count))).fills
+  expect poses_in(fills[0]) == straight_at(degrees)
 }

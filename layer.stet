@@ -5,6 +5,7 @@ part proofs/layer
 import ./bedding { Bedding }
 import ./bitmap { Bitmap, Pixel, Rect }
 import ./clearance { Figure, apart_when_moved, reach_when_moved }
+import ./cuts { Overlay }
 import ./ground { Ground, Mark, Masks, drawn_is_apart_from_free }
 import ./region { Point, Region }
 import ./shares { apportion, are_in_proportion, sum_of }
@@ -110,14 +111,20 @@ internal spec fn Pattern.is_drawn(
 }
 
 // Returns none if the layer is too thin for its symbols.
-internal fn Layer.pattern(self, region: Region, room: Bitmap, gap: Length) -> Pattern? {
+internal fn Layer.pattern(
+  self,
+  region: Region,
+  room: Bitmap,
+  gap: Length,
+  overlay: Overlay = Overlay {},
+) -> Pattern? {
   require @mix.any(portion => portion.share > 0)
 
   claim terminates
   claim if result is some(pattern) { follows_mix(pattern.marks, self) }
   claim if result is some(pattern) { pattern.is_drawn(@mix, room, region.window, gap) }
 
-  bedding = @bedding(region)
+  bedding = @bedding(region, overlay)
   var stamps = @mix.map(portion => Stamps.new(portion.symbol, gap, @spacing))
   shares = @shares()
   order = @hardest_first()
@@ -179,11 +186,11 @@ internal fn Layer.pattern(self, region: Region, room: Bitmap, gap: Length) -> Pa
   }
 }
 
-fn Layer.bedding(self, region: Region) -> Bedding {
+fn Layer.bedding(self, region: Region, overlay: Overlay) -> Bedding {
   // Finding the bedding would be wasted on a layer that has no marks to turn.
   if @mix.all(portion => portion.symbol.kind is :scattered) { return Bedding.even(0.0) }
   if @dip is some(dip) { return Bedding.even(dip.degrees) }
-  Bedding.new(@outline, @holes, region.window, @is_upright)
+  Bedding.among_cuts(@outline, @holes, region, @is_upright, overlay)
 }
 
 // With under a quarter of the symbols that it should have, a layer would look blank.

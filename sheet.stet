@@ -107,9 +107,9 @@ pub fn Tile.of(layer: Layer, view: Rect, style: Style, overlay: Overlay = Overla
   room = region.room()
   pattern = if overlay.ink.has_ink_in(region.window) {
     region.cut_by(overlay.ink)
-    layer.pattern(region, region.room(), style.gap)
+    layer.pattern(region, region.room(), style.gap, overlay)
   } else {
-    layer.pattern(region, room, style.gap)
+    layer.pattern(region, room, style.gap, overlay)
   }
 
   var blank_pieces = pieces_in(region.inside)

@@ -1,0 +1,61 @@
+// Says which stretches of a layer's lines count as cuts, and so which marks they steer.
+
+import ./columns { Grid }
+import ./cuts { Cut }
+import ./region { Point }
+import ./segment { Segment }
+
+// What a line does to the marks above it and below it. Where lines run together, they all have the
+// role that's last in this table.
+pub table Role | steers_above: Bool | steers_below: Bool {
+  boundary     | true               | true
+  floor        | true               | false
+  barrier      | false              | false
+}
+
+pub fn Role.of(cut: Cut, grid: Grid) -> Role {
+  match cut.kind {
+    :erosion => if grid.is_upright { :barrier } else { :floor }
+    :fault | :limit => :barrier
+  }
+}
+
+fn Role.outranks(self, other: Role) -> Bool { Int(self) > Int(other) }
+
+// A line within this distance of a cut counts as the cut. The thousandth of a pixel keeps rounding
+// from deciding about one that's exactly a line width away.
+pub fn reach_for(line_width: Int) -> F64 { F64(line_width) + 0.001 }
+
+data Edge { segment: Segment, role: Role }
+
+// The edges of a layer's cuts, on its grid. Each column lists those that pass near it.
+pub type Vicinity { edges: List<Edge> = [], columns: List<List<u32>> = [], reach: F64 = 0.0 }
+
+pub fn Vicinity.empty() -> Vicinity { Vicinity {} }
+
+pub fn Vicinity.new(cuts: [Cut], grid: Grid, line_width: Int) -> Vicinity {
+  reach = reach_for(line_width)
+  var edges = List<Edge>(), columns = List.filled(grid.column_count(), List<u32>())
+  for cut in cuts {
+    points = grid.placed(cut.points)
+    for at in 1..points.size {
+      segment = Segment { from: points[at - 1], to: points[at] }
+      grid.each_near(segment, reach, column => columns[column].push(u32(edges.size)))
+      edges.push(Edge { segment, role: Role.of(cut, grid) })
+    }
+  }
+
+  Vicinity { edges, columns, reach }
+}
+
+// Says whether a segment near a column's middle comes within reach of a cut that outranks `role`.
+pub fn Vicinity.overrules(self, role: Role, column: Int, segment: Segment) -> Bool {
+  listed = @columns.get(column) else return false
+  listed.any(at => @edges[at].role.outranks(role) and @edges[at].segment.is_within(@reach, segment))
+}
+
+// Returns the role that a line has where it crosses a column's middle.
+pub fn Vicinity.role_at(self, own: Role, column: Int, point: Point) -> Role {
+  if own is :barrier or @overrules(:floor, column, Segment.at(point)) { return :barrier }
+  if @overrules(own, column, Segment.at(point)) { :floor } else { own }
+}
