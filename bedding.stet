@@ -10,6 +10,7 @@ import ./columns { Grid, column_width, middle_of }
 import ./cuts { Cut, Overlay }
 import ./region { Point, Region }
 import ./segment { Segment }
+import ./shafts { Shafts }
 import ./steering { Role, Vicinity }
 import ./symbol { Pose, Symbol }
 
@@ -30,6 +31,7 @@ pub type Bedding {
   columns: List<List<Crossing>>,
   pub readonly is_upright: Bool,
   even_dip: F64? = none,
+  shafts: Shafts? = none,  // Only a layer with cuts needs these.
 }
 
 // Returns bedding that has the same dip everywhere.
@@ -61,7 +63,11 @@ pub fn Bedding.among_cuts(
     return Bedding.new(outline, holes, region.window, is_upright)
   }
 
-  Bedding.of_lines(outline, holes, cuts, grid, Vicinity.new(cuts, grid, overlay.line_width))
+  vicinity = Vicinity.new(cuts, grid, overlay.line_width)
+  bedding = Bedding.of_lines(outline, holes, cuts, grid, vicinity)
+  shafts =
+    Shafts.new(region.inside, grid, (column, y) => bedding.dip_in_column(column, y) is not none)
+  Bedding { ..bedding, shafts }
 }
 
 fn Bedding.of_lines(
@@ -156,21 +162,40 @@ fn part_way(from: Point, to: Point, part: F64) -> Point {
 
 fn distance(a: Point, b: Point) -> F64 { (b.x - a.x).hypot(b.y - a.y) }
 
-// Returns a dip from -90 to 90, or none if the pixel is beyond an end of the layer.
-pub fn Bedding.dip_at(self, x: Int, y: Int) -> F64? {
-  if @even_dip is some(dip) { return dip }
-  if @is_upright { normalized(90.0 - try @dip_in_column(y, x)) } else { @dip_in_column(x, y) }
+// Returns a pixel's column, and how far down that it is.
+inline fn Bedding.locate(self, x: Int, y: Int) -> (Int, Int) {
+  (across, down) = if @is_upright { (y, x) } else { (x, y) }
+  (across.floor_div(column_width), down)
 }
 
-fn Bedding.dip_in_column(self, x: Int, y: Int) -> F64? {
-  crossings = try @columns.get(x.floor_div(column_width))
+// Pieces are only told apart in a layer that has cuts.
+fn Bedding.piece_at(self, x: Int, y: Int) -> Int? {
+  (column, row) = @locate(x, y)
+  (try @shafts).piece_at(column, row)
+}
+
+// Returns a dip from -90 to 90, or none if the pixel is beyond an end of the layer or nothing
+// steers it. Given a piece, it's that piece's dip, even at a pixel that's across a cut from it.
+pub fn Bedding.dip_at(self, x: Int, y: Int, piece: Int? = none) -> F64? {
+  if @even_dip is some(dip) { return dip }
+  var (column, row) = @locate(x, y)
+  if @shafts is some(shafts) {
+    (column, row) = try shafts.source_for(try piece, column, row)
+  }
+
+  dip = try @dip_in_column(column, row)
+  if @is_upright { normalized(90.0 - dip) } else { dip }
+}
+
+fn Bedding.dip_in_column(self, column: Int, y: Int) -> F64? {
+  crossings = try @columns.get(column)
   depth = F64(y) + 0.5
   passed = crossings.partition_point(crossing => crossing.y <= depth)
   if passed == 0 { return crossings.first()?.dip }
   above = crossings[passed - 1]
   below = crossings.get(passed) else return above.dip
   if not above.role.steers_below {
-    return if below.role.steers_above { below.dip } else { 0.0 }
+    return if below.role.steers_above { below.dip } else { none }
   }
 
   if not below.role.steers_above { return above.dip }
@@ -187,15 +212,16 @@ fn normalized(degrees: F64) -> F64 {
 // Returns the pose in which a mark that's centered on a pixel lies along the bedding. It's turned
 // by at most 90 degrees either way.
 pub fn Bedding.pose_at(self, symbol: Symbol, x: Int, y: Int) -> Pose {
-  // A mark can only be this close to a layer's end if it doesn't fit, so any pose will do.
-  middle = @dip_at(x, y) else return Pose {}
+  // Either nothing steers the piece, or the mark is too close to a line to fit in any pose.
+  piece = @piece_at(x, y)
+  middle = @dip_at(x, y, piece) else return Pose { degrees: if @is_upright { 90 } else { 0 } }
 
   steps = nearest(middle / F64(turn_step))
   quarter = F64(symbol.shape.width) / 4.0
   (cosine, sine) = directions[steps + 90 / turn_step]
   (dx, dy) = (nearest(quarter * cosine), nearest(quarter * sine))
-  first_bend = normalized((@dip_at(x - dx, y - dy) else middle) - middle)
-  second_bend = normalized(middle - (@dip_at(x + dx, y + dy) else middle))
+  first_bend = normalized((@dip_at(x - dx, y - dy, piece) else middle) - middle)
+  second_bend = normalized(middle - (@dip_at(x + dx, y + dy, piece) else middle))
 
   sag = nearest(smooth_bend(first_bend, second_bend).to_radians() * quarter)
   Pose { degrees: steps * turn_step, sag: sag.clamp(-symbol.max_sag(), symbol.max_sag()) }

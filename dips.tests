@@ -126,3 +126,38 @@ test "no cut steers an upright layer, whose last resort is upright" {
   fills = draw(200, 200, [dyke], cuts: Cuts.new(walls.first_items(count))).fills
   expect poses_in(fills[0]) == straight_at(degrees)
 }
+
+test "dipping beds keep their dip between the ground and a limit" {
+  layers = [
+    made_of("Shale", ring([(0, 20), (700, 20), (1150, 280), (450, 280)]), Symbol.shale()),
+    made_of("Clay", ring([(0, 20), (450, 280), (0, 280)]), Symbol.clay()),
+  ]
+
+  cuts = Cuts.new([cut(:erosion, [(0, 20), (900, 20)]), cut(:limit, [(0, 280), (1200, 280)])])
+  drawing = draw(900, 300, layers, cuts: cuts)
+  for fill in drawing.fills { expect poses_in(fill) == straight_at(30) }
+  expect marks_of(drawing.fills[0])[0].count(mark => 450 <= mark.x <= 700) > 100
+  expect drawing.legend.entries.size == 2
+}
+
+// Its top dips at 21 degrees up to x = 100 and at -21 from x = 300, and is a limit in between.
+fn sagging_clay() -> (Layer, List<Cut>) {
+  outline = ring([(0, 0), (100, 40), (300, 40), (400, 0), (400, 140), (0, 140)])
+  cuts = [cut(:limit, [(100, 40), (300, 40)]), cut(:limit, [(0, 140), (400, 140)])]
+  (made_of("Clay", outline, Symbol.clay()), cuts)
+}
+
+test "a mark that nothing steers takes its dip from the nearer side" {
+  (clay, cuts) = sagging_clay()
+  for Mark { x, pose, .. } in marks_of(draw(400, 140, [clay], cuts: Cuts.new(cuts)).fills[0])[0] {
+    expect pose == Pose { degrees: if x < 200 { 21 } else { -21 } }
+  }
+}
+
+test "no mark takes its dip from another piece, and a piece that nothing steers is level" {
+  (clay, limits) = sagging_clay()
+  cuts = Cuts.new(limits + [120, 170].map(x => cut(:fault, [(x, 0), (x, 140)])))
+  for Mark { x, pose, .. } in marks_of(draw(400, 140, [clay], cuts: cuts).fills[0])[0] {
+    expect pose == Pose { degrees: if x < 120 { 21 } else if x < 170 { 0 } else { -21 } }
+  }
+}
