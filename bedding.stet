@@ -63,7 +63,8 @@ pub fn Bedding.among_cuts(
     return Bedding.new(outline, holes, region.window, is_upright)
   }
 
-  vicinity = Vicinity.new(cuts, grid, overlay.line_width)
+  // Smoothing goes to the end of a short edge, and as far again.
+  vicinity = Vicinity.new(cuts, grid, overlay.line_width, leeway: 2.0 * smoothing_length)
   bedding = Bedding.of_lines(outline, holes, cuts, grid, vicinity)
   shafts =
     Shafts.new(region.inside, grid, (column, y) => bedding.dip_in_column(column, y) is not none)
@@ -84,8 +85,8 @@ fn Bedding.of_lines(
 
   for cut in cuts {
     // An open line is the first half of a ring that goes there and back.
-    ring = grid.placed(cut.points + cut.points.reversed())
-    bedding.add_edges(ring, cut.points.size - 1, Role.of(cut, grid), grid, vicinity)
+    line = grid.placed(bends_of(cut.points))
+    bedding.add_edges(line + line.reversed(), line.size - 1, Role.of(cut, grid), grid, vicinity)
   }
 
   bedding.add_edges(grid.placed(outline), outline.size, :boundary, grid, vicinity)
@@ -99,6 +100,18 @@ fn Bedding.of_lines(
   bedding
 }
 
+// Leaves out each vertex that's in line with those on either side. Otherwise a straight surface
+// with short edges would be averaged with where it turns away from the layer.
+fn bends_of(line: [Point]) -> List<Point> {
+  var bends: List<Point> = [line[0]]
+  for at in 1..line.size - 1 {
+    shortcut = Segment { from: bends[bends.size - 1], to: line[at + 1] }
+    if not shortcut.is_within(1e-9, Segment.at(line[at])) { bends.push(line[at]) }
+  }
+
+  bends + [line[line.size - 1]]
+}
+
 // Adds the first `count` edges of a ring.
 fn Bedding.add_edges(
   edit self,
@@ -109,33 +122,61 @@ fn Bedding.add_edges(
   vicinity: Vicinity,
 ) {
   for at in 0..count {
-    var dip: F64? = none
     grid.each_crossed(Segment { from: ring[at], to: ring[(at + 1) % ring.size] }, (column, y) => {
-      role = vicinity.role_at(own, column, Point { x: middle_of(column), y })
-      known = dip else dip_of_edge(ring, at)
-      dip = known
-      @columns[column].push(Crossing { y, dip: known, role })
+      here = Point { x: middle_of(column), y }
+      role = vicinity.role_at(own, column, here)
+      var dip = 0.0
+      if role is not :barrier {
+        chord = chord_of_edge(ring, at, here, step => vicinity.overrules(role, column, step))
+        dip = dip_along(chord.from, chord.to)
+        if role != own {
+          dip = dip_on_floor(chord, y, @columns[column], vicinity.reach) else dip
+        }
+      }
+
+      @columns[column].push(Crossing { y, dip, role })
     })
   }
 }
 
-// The edge starts at `ring[at]`, and isn't vertical.
-fn dip_of_edge(ring: [Point], at: Int) -> F64 {
+// Returns the dip of the erosion surface that a boundary runs along where it crosses a column at
+// `y`. That's none if it only meets one at an angle, as a bed does at the lip of a buried channel.
+fn dip_on_floor(chord: Segment, y: F64, crossings: [Crossing], reach: F64) -> F64? {
+  floor = try crossings.first_where(crossing => {
+    crossing.role is :floor and (crossing.y - y).abs() * crossing.dip.to_radians().cos() <= reach
+  })
+
+  // A chord that's within reach of the surface can at most go from one side of it to the other.
+  angle = (dip_along(chord.from, chord.to) - floor.dip).to_radians()
+  drift = distance(chord.from, chord.to) * angle.sin().abs()
+  if drift <= 2.0 * reach { floor.dip } else { none }
+}
+
+// Returns the line that gives an edge its dip at one point. The edge starts at `ring[at]`, and
+// isn't vertical. A short one is averaged with those beside it, but only up to a cut.
+fn chord_of_edge(ring: [Point], at: Int, here: Point, meets_cut: fn(Segment) -> Bool) -> Segment {
   next = (at + 1) % ring.size
   var (from, to) = (ring[at], ring[next])
   if distance(from, to) < smoothing_length {
     heading = (to.x - from.x).sign()
-    (from, to) = (walk(ring, at, -1, -heading), walk(ring, next, 1, heading))
+    if not meets_cut(Segment { from, to: here }) { from = walk(ring, at, -1, -heading, meets_cut) }
+    if not meets_cut(Segment { from: here, to }) { to = walk(ring, next, 1, heading, meets_cut) }
   }
 
-  dip_along(from, to)
+  Segment { from, to }
 }
 
 fn dip_along(a: Point, b: Point) -> F64 { ((b.y - a.y) / (b.x - a.x)).atan().to_degrees() }
 
 // Follows the ring a short way from one vertex, and returns the last point that got further in x.
 // It stops where the ring turns back, so that it doesn't go around the end of a thin layer.
-fn walk(ring: [Point], start: Int, step: Int, heading: F64) -> Point {
+fn walk(
+  ring: [Point],
+  start: Int,
+  step: Int,
+  heading: F64,
+  meets_cut: fn(Segment) -> Bool,
+) -> Point {
   var reached = ring[start], previous = ring[start], length = 0.0
   for count in 1..ring.size {
     point = ring[(start + count * step).floor_mod(ring.size)]
@@ -144,11 +185,13 @@ fn walk(ring: [Point], start: Int, step: Int, heading: F64) -> Point {
     // A step between two long edges has no vertex within reach to be averaged with.
     is_long = span >= smoothing_length
     if is_long and progress > 0.0 and dip_along(previous, point).abs() <= steepest_smoothed {
-      return part_way(previous, point, (smoothing_length - length) / span)
+      end = part_way(previous, point, (smoothing_length - length) / span)
+      return if meets_cut(Segment { from: previous, to: end }) { reached } else { end }
     }
 
     length += span
     if length > smoothing_length or progress < 0.0 { break }
+    if meets_cut(Segment { from: previous, to: point }) { break }
     if progress > 0.0 { reached = point }
     previous = point
   }

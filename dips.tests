@@ -1,13 +1,16 @@
 // Which way marks lie in a layer that has cuts, or a dip of its own.
 
-import ./cuts { Cut, Cuts }
+import random
+import ./cuts { Cut, CutKind, Cuts }
 import ./drafting { lines_of_cuts, marks_of, pixels_of }
 import ./ground { Mark }
 import ./layer { BadDip, Layer, Portion }
 import ./pebbles { Fill, draw }
 import ./plain { box, ring }
 import ./reading { has_ink_near }
+import ./region { Point }
 import ./scenes { cut, made_of }
+import ./sheet { Style }
 import ./symbol { Pose, Symbol }
 
 // Returns each pose that the first symbol of a layer's mix has.
@@ -160,4 +163,110 @@ test "no mark takes its dip from another piece, and a piece that nothing steers 
   for Mark { x, pose, .. } in marks_of(draw(400, 140, [clay], cuts: cuts).fills[0])[0] {
     expect pose == Pose { degrees: if x < 120 { 21 } else if x < 170 { 0 } else { -21 } }
   }
+}
+
+// Returns an open line with more vertices, so that no edge is longer than `step`.
+fn subdivided(line: [Point], step: Int) -> List<Point> {
+  var points: List<Point> = [line[0]]
+  for at, to in line[1..] {
+    from = line[at]
+    count = ((to.x - from.x).hypot(to.y - from.y) / F64(step)).ceil().to_int() else panic("finite")
+    for done in 1..=count { points.push(part_way(from, to, F64(done) / F64(count))) }
+  }
+
+  points
+}
+
+fn part_way(from: Point, to: Point, part: F64) -> Point {
+  Point { x: from.x + (to.x - from.x) * part, y: from.y + (to.y - from.y) * part }
+}
+
+test "a level bed stays level over the lips of a channel that it buries" {
+  (shift, depth, step) = (each(0..4), each(15, 70), each(1, 5, 400))
+  floor = ring([(80 + shift, 60), (130, 60 + depth), (230, 60 + depth), (280 + shift, 60)])
+  ground = subdivided(each(floor, ring([(0, 60)]) + floor + ring([(400, 60)])), each(3, 400))
+  cover = made_of("Cover", subdivided(box(0, 0, 400, 60).reversed(), step), Symbol.clay())
+  fills = draw(400, 140, [cover], cuts: Cuts.new([Cut { kind: :erosion, points: ground }])).fills
+  expect poses_in(fills[0]) == straight_at(0)
+}
+
+test "a base that wanders along an erosion surface steers at the surface's dip" {
+  step = each(4, 20, 50)
+  base = List.filled_by(200 / step + 1, at => {
+    Point {
+      x: F64(at * step),
+      y: 60.0 + 0.4 * F64(at * step) + if at % 2 == 0 { 0.9 } else { -0.9 },
+    }
+  })
+
+  clay = made_of("Clay", base + ring([(200, 0), (0, 0)]), Symbol.clay())
+  cuts = Cuts.new([cut(:erosion, [(-10, 56), (210, 144)]), cut(:erosion, [(0, 0), (200, 0)])])
+  expect poses_in(draw(200, 150, [clay], cuts: cuts).fills[0]) == straight_at(21)
+}
+
+test "short edges aren't averaged across a fault with a small throw" {
+  (throw, step, hade) = (each(0, 3, 9), each(1, 5, 11), each(0, 1))
+  top = [(0, 20), (100, 20), (100 + hade * throw, 20 + throw), (200 + hade * throw, 60 + throw)]
+  outline = subdivided(ring(top), step) + ring([(200 + hade * throw, 160), (0, 160)])
+  cuts = [
+    cut(:fault, [(100 - 20 * hade, 0), (100 + 140 * hade, 160)]),
+    cut(:limit, [(0, 160), (300, 160)]),
+  ]
+  fills = draw(220, 160, [made_of("Clay", outline, Symbol.clay())], cuts: Cuts.new(cuts)).fills
+  for Mark { x, y, pose } in marks_of(fills[0])[0] {
+    expect pose == Pose { degrees: if x < 100 + hade * (y - 20) { 0 } else { 21 } }
+  }
+}
+
+type Few = Int where 1 <= it <= 3
+
+test "a bed of one dip has straight marks at that dip, however its top and ends are cut" (
+  seed: Int,
+  line_width: Few,
+  gap: Few,
+  is_upright: Bool,
+) {
+  set_time_limit(120s)
+  var rng = random.new(seed)
+  (dip, step) = (3 * rng.below(21) - 30, [1, 3, 7, 11, 500][rng.below(5)])
+  slope = (F64(dip) + rng.float() * 2.8 - 1.4).to_radians().tan()
+
+  // Only the base steers. The rest of the outline is any jagged line, and is all along cuts.
+  base = [20.0 + rng.float() * 20.0, 160.0 + rng.float() * 20.0].map(x => Point {
+    x,
+    y: 150.0 + (x - 100.0) * slope,
+  })
+
+  peaks =
+    List.filled_by(5, at => Point { x: F64(at * 45) + rng.float() * 20.0, y: rng.float() * 70.0 })
+  var cuts =
+    [[base[0], peaks[0]], [peaks[4], base[1]]].map(ends => Cut { kind: :fault, points: ends })
+  cuts.push(Cut { kind: CutKind.all[rng.below(3)], points: subdivided(peaks, step) })
+  if not is_upright and rng.chance(0.5) {
+    cuts.push(Cut { kind: :erosion, points: subdivided(base, 1 + rng.below(20)) })
+  }
+
+  // These end in the bed or cut it through, and leave each piece with some of the base.
+  for x in [70.0, 130.0] {
+    top = Point { x: x + rng.float() * 40.0 - 20.0, y: -9.0 }
+    points = [top, part_way(top, Point { x, y: 220.0 }, rng.float() + 0.01)]
+    cuts.push(Cut { kind: if rng.chance(0.5) { :fault } else { :limit }, points })
+  }
+
+  (dx, dy) =
+    (F64(line_width) * (rng.float() * 1.4 - 0.7), F64(line_width) * (rng.float() * 1.4 - 0.7))
+  var outline = subdivided([base[0]] + peaks + [base[1], base[0]], step)
+    .map(point => Point { x: point.x + dx, y: point.y + dy })
+  if is_upright {
+    outline = outline.map(point => point.transposed())
+    for edit each_cut in cuts {
+      each_cut.points = each_cut.points.map(point => point.transposed())
+    }
+  }
+
+  symbol = if rng.chance(0.5) { Symbol.clay() } else { Symbol.shale() }
+  layer = Layer { ..made_of("Bed", outline, symbol), is_upright }
+  fill = draw(210, 210, [layer], Style { gap, line_width }, Cuts.new(cuts)).fills[0]
+  degrees = if not is_upright { dip } else if dip > 0 { 90 - dip } else { -90 - dip }
+  for pose in poses_in(fill) { expect pose.sag == 0 and (pose.degrees - degrees) % 180 == 0 }
 }

@@ -29,18 +29,23 @@ pub fn reach_for(line_width: Int) -> F64 { F64(line_width) + 0.001 }
 data Edge { segment: Segment, role: Role }
 
 // The edges of a layer's cuts, on its grid. Each column lists those that pass near it.
-pub type Vicinity { edges: List<Edge> = [], columns: List<List<u32>> = [], reach: F64 = 0.0 }
+pub type Vicinity {
+  edges: List<Edge> = [],
+  columns: List<List<u32>> = [],
+  pub readonly reach: F64 = 0.0,
+}
 
 pub fn Vicinity.empty() -> Vicinity { Vicinity {} }
 
-pub fn Vicinity.new(cuts: [Cut], grid: Grid, line_width: Int) -> Vicinity {
+// `leeway` is how far from a column's middle it will be asked about.
+pub fn Vicinity.new(cuts: [Cut], grid: Grid, line_width: Int, leeway: F64) -> Vicinity {
   reach = reach_for(line_width)
   var edges = List<Edge>(), columns = List.filled(grid.column_count(), List<u32>())
   for cut in cuts {
     points = grid.placed(cut.points)
     for at in 1..points.size {
       segment = Segment { from: points[at - 1], to: points[at] }
-      grid.each_near(segment, reach, column => columns[column].push(u32(edges.size)))
+      grid.each_near(segment, reach + leeway, column => columns[column].push(u32(edges.size)))
       edges.push(Edge { segment, role: Role.of(cut, grid) })
     }
   }
