@@ -7,6 +7,7 @@
 
 import ./bitmap { Rect }
 import ./columns { Grid, column_width, middle_of }
+import ./contact { cuts_that_reach }
 import ./cuts { Cut, Overlay }
 import ./region { Point, Region }
 import ./segment { Segment }
@@ -58,7 +59,7 @@ pub fn Bedding.among_cuts(
   overlay: Overlay,
 ) -> Bedding {
   grid = Grid { window: region.window, is_upright }
-  cuts = overlay.cuts
+  cuts = cuts_that_reach(outline, holes, region, grid, overlay)
   if cuts.is_empty() {
     return Bedding.new(outline, holes, region.window, is_upright)
   }

@@ -1,7 +1,7 @@
 // Faults, erosion surfaces and limits, which are lines that cut the beds without bending them.
 
 import ./bitmap { Bitmap, Pixel, Rect }
-import ./region { Pen, Point }
+import ./region { Pen, Point, bounds }
 
 // `weight` is how many line widths it's drawn at.
 pub table CutKind | weight: Int {
@@ -52,6 +52,8 @@ fn coordinates(points: [Point]) -> List<(F64, F64)> { points.map(point => (point
 // only reaches as far as its ink does.
 pub data Overlay {
   cuts: List<Cut> = [],
+  boxes: List<Rect> = [],  // Each has all that its cut could reach, in view or not.
+  view: Rect = Rect { x: 0, y: 0, width: 0, height: 0 },
   line_width: Int = 1,
   ink: Bitmap = Bitmap.new(0, 0),
   faults: Bitmap = Bitmap.new(0, 0),
@@ -60,6 +62,8 @@ pub data Overlay {
 pub fn Overlay.of(cuts: Cuts, view: Rect, line_width: Int) -> Overlay {
   Overlay {
     cuts: cuts.list,
+    boxes: cuts.list.map(cut => bounds(cut.points).grown((cut.kind.weight + 1) * line_width)),
+    view,
     line_width,
     ink: drawn(cuts.list, view, line_width),
     faults: drawn(cuts.list.filter(cut => cut.kind is :fault), view, line_width),
@@ -67,6 +71,21 @@ pub fn Overlay.of(cuts: Cuts, view: Rect, line_width: Int) -> Overlay {
 }
 
 pub fn Overlay.has_faults(self) -> Bool { @faults.width > 0 }
+
+// Returns the cuts that might reach a layer with these bounds.
+pub fn Overlay.cuts_around(self, area: Rect) -> List<Cut> {
+  List
+    .filled_by(@cuts.size, at => at)
+    .filter(at => @boxes[at].intersection(area) is not none)
+    .map(at => @cuts[at])
+}
+
+// Says whether a cut has ink on any pixel of a mask that covers `window`.
+pub fn Overlay.inks(self, cut: Cut, mask: Bitmap, window: Rect) -> Bool {
+  var is_inked = false
+  cut.each_dab(window, @view, @line_width, dab => { is_inked = is_inked or mask.has_ink_in(dab) })
+  is_inked
+}
 
 fn drawn(cuts: [Cut], view: Rect, line_width: Int) -> Bitmap {
   var (width, height) = (0, 0)

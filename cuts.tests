@@ -1,10 +1,13 @@
 import random
-import ./drafting { lines_of_cuts, marks_of, pixels_of }
+import ./drafting { is_in_layer, lines_of_cuts, marks_of, pixels_of }
 import ./layer { Layer }
 import ./pebbles { Drawing, draw }
-import ./plain { box, ring }
+import ./plain { between, box, distance_to_edge, ring }
+import ./pictures { ink_of }
 import ./reading { has_ink_near }
-import ./scenes { cut, made_of, random_cuts, tangled_layers }
+import ./scenes {
+  cut, made_of, random_cuts, random_layers, scene_height, scene_width, tangled_layers,
+}
 import ./sheet { Style }
 import ./symbol { Symbol }
 
@@ -68,4 +71,55 @@ test "an overlap is refused even if a cut's line would hide it" {
   layers = sand_on_clay() + [made_of("Seam", ring([(9, 50), (99, 50), (50, 50)]), Symbol.silt())]
   cuts = Cuts.new([cut(:fault, [(0, 50), (400, 50)])])
   expect draw(400, 200, layers, cuts: cuts) fails :overlap(0, 2)
+}
+
+test "the order of the cuts, and the direction of each, change nothing" (seed: Int) {
+  set_time_limit(120s)
+  var rng = random.new(seed)
+  layers = random_layers(seed)
+  var cuts = random_cuts(layers, edit rng) + random_cuts(layers, edit rng)
+  expected = draw(scene_width, scene_height, layers, cuts: Cuts.new(cuts))
+  rng.shuffle(edit cuts)
+  for edit line in cuts {
+    if rng.chance(0.5) { line.points.reverse() }
+  }
+
+  expect draw(scene_width, scene_height, layers, cuts: Cuts.new(cuts)) == expected
+}
+
+test "a fault inside a dyke moves no marks in the bed that the dyke cuts" {
+  // The bed's outline has short edges, and goes on through the dyke, where the fault crosses it.
+  tick = Symbol.new("Tick", Bitmap.from_art("#####"), :aligned)
+  outline =
+    between(300, 2, x => 40.0 + 30.0 * (x / 25.0).sin(), x => 140.0 + 30.0 * (x / 25.0).sin())
+  bed = Layer { ..made_of("Shale", outline, tick), holes: [box(140, -9, 170, 209)] }
+
+  others = [cut(:fault, [(20, 0), (60, 200)])].first_items(each(0, 1))
+  x = each(143, 155, 167)
+  expect draw(300, 200, [bed], cuts: Cuts.new(others + [cut(:fault, [(x, 0), (x, 200)])])).fills
+    == draw(300, 200, [bed], cuts: Cuts.new(others)).fills
+}
+
+test "a cut moves no symbols in a layer that's over a line width from its ink" (
+  seed: Int,
+  line_width: Few,
+) {
+  set_time_limit(120s)
+  var rng = random.new(seed)
+  (layers, style) = (random_layers(seed), Style { line_width })
+  others = random_cuts(layers, edit rng).first_items(rng.below(3))
+  before = draw(scene_width, scene_height, layers, style, Cuts.new(others)).fills
+
+  // It's all in view, so that its ink shows where it is.
+  points = List.filled_by(2, at => (10 + 70 * at + rng.below(70), 10 + rng.below(100)))
+  added = cut(CutKind.all[rng.below(3)], points)
+  ink = ink_of(lines_of_cuts([added], scene_width, scene_height, line_width))
+  after = draw(scene_width, scene_height, layers, style, Cuts.new(others + [added])).fills
+  for at, layer in layers {
+    is_near = ink.any(((x, y)) => {
+      is_in_layer(layer, x, y) or distance_to_edge(layer.outline, x, y) <= F64(line_width) + 0.5
+    })
+
+    expect is_near or marks_of(after[at]) == marks_of(before[at])
+  }
 }

@@ -115,7 +115,7 @@ fn enters(from: Point, to: Point, view: Rect) -> Bool {
   from == to or sides.any(side => side < 0.0) and sides.any(side => side > 0.0)
 }
 
-fn bounds(points: [Point]) -> Rect {
+pub fn bounds(points: [Point]) -> Rect {
   var low = points[0], high = points[0]
   for point in points {
     low = Point { x: min(low.x, point.x), y: min(low.y, point.y) }
