@@ -212,26 +212,16 @@ inline fn Bedding.locate(self, x: Int, y: Int) -> (Int, Int) {
   (across.floor_div(column_width), down)
 }
 
-// Pieces are only told apart in a layer that has cuts.
-fn Bedding.piece_at(self, x: Int, y: Int) -> Int? {
-  (column, row) = @locate(x, y)
-  (try @shafts).piece_at(column, row)
-}
+// Returns a dip from -90 to 90, or none if the pixel is beyond an end of the layer.
+pub fn Bedding.dip_at(self, x: Int, y: Int) -> F64? { @dip_in_place(@locate(x, y)) }
 
-// Returns a dip from -90 to 90, or none if the pixel is beyond an end of the layer or nothing
-// steers it. Given a piece, it's that piece's dip, even at a pixel that's across a cut from it.
-pub fn Bedding.dip_at(self, x: Int, y: Int, piece: Int? = none) -> F64? {
-  if @even_dip is some(dip) { return dip }
-  var (column, row) = @locate(x, y)
-  if @shafts is some(shafts) {
-    (column, row) = try shafts.source_for(try piece, column, row)
-  }
-
-  dip = try @dip_in_column(column, row)
+inline fn Bedding.dip_in_place(self, place: (Int, Int)) -> F64? {
+  dip = try @dip_in_column(place.0, place.1)
   if @is_upright { normalized(90.0 - dip) } else { dip }
 }
 
-fn Bedding.dip_in_column(self, column: Int, y: Int) -> F64? {
+// Returns none if nothing steers a mark there.
+inline fn Bedding.dip_in_column(self, column: Int, y: Int) -> F64? {
   crossings = try @columns.get(column)
   depth = F64(y) + 0.5
   passed = crossings.partition_point(crossing => crossing.y <= depth)
@@ -256,16 +246,32 @@ fn normalized(degrees: F64) -> F64 {
 // Returns the pose in which a mark that's centered on a pixel lies along the bedding. It's turned
 // by at most 90 degrees either way.
 pub fn Bedding.pose_at(self, symbol: Symbol, x: Int, y: Int) -> Pose {
-  // Either nothing steers the piece, or the mark is too close to a line to fit in any pose.
-  piece = @piece_at(x, y)
-  middle = @dip_at(x, y, piece) else return Pose { degrees: if @is_upright { 90 } else { 0 } }
+  if @even_dip is some(dip) {
+    return Pose { degrees: nearest(dip / F64(turn_step)) * turn_step }
+  }
 
+  // A mark can only be beyond its layer's end, or in no piece, if it doesn't fit in any pose.
+  shafts = @shafts
+    else return pose_along(symbol, x, y, (at_x, at_y) => @dip_at(at_x, at_y)) else Pose {}
+  piece = shafts.piece_at(@locate(x, y)) else return Pose {}
+
+  // Its ends only look at its own piece, so that it doesn't bend toward what's across a cut.
+  pose = pose_along(symbol, x, y, (at_x, at_y) => {
+    @dip_in_place(try shafts.source_for(piece, @locate(at_x, at_y)))
+  })
+
+  pose else Pose { degrees: if @is_upright { 90 } else { 0 } }
+}
+
+// Returns none if there's no dip at the mark's center.
+inline fn pose_along(symbol: Symbol, x: Int, y: Int, dip_at: fn(Int, Int) -> F64?) -> Pose? {
+  middle = try dip_at(x, y)
   steps = nearest(middle / F64(turn_step))
   quarter = F64(symbol.shape.width) / 4.0
   (cosine, sine) = directions[steps + 90 / turn_step]
   (dx, dy) = (nearest(quarter * cosine), nearest(quarter * sine))
-  first_bend = normalized((@dip_at(x - dx, y - dy, piece) else middle) - middle)
-  second_bend = normalized(middle - (@dip_at(x + dx, y + dy, piece) else middle))
+  first_bend = normalized((dip_at(x - dx, y - dy) else middle) - middle)
+  second_bend = normalized(middle - (dip_at(x + dx, y + dy) else middle))
 
   sag = nearest(smooth_bend(first_bend, second_bend).to_radians() * quarter)
   Pose { degrees: steps * turn_step, sag: sag.clamp(-symbol.max_sag(), symbol.max_sag()) }

@@ -79,16 +79,18 @@ fn Shafts.find_sources(edit self, piece_count: Int) {
   }
 }
 
-// Returns none if the column has a line at this row, or isn't in the layer there.
-pub fn Shafts.piece_at(self, column: Int, y: Int) -> Int? {
+// A place is a column and a row. Returns none if there's a line there, or it isn't in the layer.
+pub fn Shafts.piece_at(self, place: (Int, Int)) -> Int? {
+  (column, y) = place
   shafts = try @columns.get(column)
   shaft = try shafts.get(shafts.partition_point(shaft => shaft.bottom < y))
   if shaft.top <= y { shaft.piece } else { none }
 }
 
-// Returns the column and the row whose dip a piece has here. That's none if nothing steers the
+// Returns the place whose dip a piece has here. That's none if nothing steers the
 // piece, or if it isn't in this column.
-pub fn Shafts.source_for(self, piece: Int, column: Int, y: Int) -> (Int, Int)? {
+pub fn Shafts.source_for(self, piece: Int, place: (Int, Int)) -> (Int, Int)? {
+  (column, y) = place
   own = try @nearest(column, y, shaft => shaft.piece == piece)
   if own.is_steered { return (column, y.clamp(own.top, own.bottom)) }
   source = try own.source
