@@ -1,6 +1,6 @@
 // Times sections that fill an A0 sheet at 300 dpi.
 
-import pebbles { Bitmap, Layer, Point, Portion, Symbol }
+import pebbles { Bitmap, Cut, Cuts, Layer, Point, Portion, Symbol }
 
 const width = 14_043
 const height = 9_933
@@ -36,9 +36,21 @@ fn enlarged(symbol: Symbol, scale: Int) -> Symbol {
   Symbol.new(symbol.name, shape, symbol.kind)
 }
 
-fn time(name: Str, layers: [Layer]) {
+// Returns `count` faults across the whole sheet, and an erosion surface along the top of each
+// layer.
+fn cuts_through(layers: [Layer], count: Int) -> List<Cut> {
+  faults = List.filled_by(count, at => {
+    x = F64(at * width / count)
+    Cut { kind: :fault, points: [Point { x, y: 0.0 }, Point { x: x + 3000.0, y: F64(height) }] }
+  })
+
+  faults
+    + layers.map(layer => Cut { kind: :erosion, points: layer.outline[..layer.outline.size / 2] })
+}
+
+fn time(name: Str, layers: [Layer], cuts: List<Cut> = []) {
   start = Clock.monotonic()
-  drawing = pebbles.draw(width, height, layers)
+  drawing = pebbles.draw(width, height, layers, cuts: Cuts.new(cuts))
   elapsed = Clock.monotonic() - start
   symbols = drawing.fills.sum(fill => if fill is :symbols(marks) {
     marks.sum(list => list.size)
@@ -61,6 +73,11 @@ fn main() {
 
   large = till.map(portion => Portion { ..portion, symbol: enlarged(portion.symbol, 4) })
   time("40 layers", folded(40, 270.0, till, 8))
+  time(
+    "40 layers and 60 cuts",
+    folded(40, 270.0, till, 8),
+    cuts_through(folded(40, 270.0, till, 8), 20),
+  )
   time("one layer", folded(1, 10_800.0, till, 8))
   time("symbols four times as large", folded(40, 270.0, large, 24))
   time("more symbols than can fit", folded(40, 270.0, till, 1))
