@@ -58,6 +58,12 @@ proof fn picture_is_right(
     symbols_are_clear(outcomes[at], job.layers[at], job.tile(at), job.tile(other), gap)
   }
 
+  claim every at in 0..count {
+    if outcomes[at] is :filled(marks) { avoid(marks, job.layers[at], job.overlay.ink, gap) }
+  } by {
+    symbols_avoid_cuts(outcomes[at], job.layers[at], job.tile(at), job.overlay, gap)
+  }
+
   claim every at in 0..count { has_lines_of(section, job.tile(at)) }
 }
 
@@ -66,6 +72,7 @@ spec fn is_tile_for(drawn: Tile?, layer: Layer, gap: Int) -> Bool {
   tile.is_sound()
     and if tile.pattern is some(pattern) {
       pattern.is_drawn(layer.mix, tile.room, tile.region.window, gap)
+        and pattern.is_drawn(layer.mix, tile.region.inside, tile.region.window, gap)
     }
 }
 
@@ -82,7 +89,7 @@ proof fn figure_is_shown(
 
   require tile.is_sound(), paper.shows(tile), spares(section, paper, callouts, style)
   require tile.pattern is some(pattern) and local.is_clear_in(pattern.ink, gap)
-  require local.is_within(tile.room, gap)
+  require local.is_within(tile.room, gap), local.is_within(tile.region.inside, gap)
 
   claim is_shown(figure, tile, section, callouts, style)
 
@@ -90,6 +97,7 @@ proof fn figure_is_shown(
   prove every pixel: Pixel {
     if figure.reaches(pixel, gap) {
       tile.has(tile.room, pixel)
+        and tile.has(tile.region.inside, pixel)
         and paper.cover.has(pixel)
         and paper.ink.has(pixel) == figure.has(pixel)
     }
@@ -144,6 +152,37 @@ proof fn symbols_are_clear(outcome: Outcome, layer: Layer, drawn: Tile?, other: 
         every pixel: Pixel {
           if mark.figure(layer.mix[portion].symbol).reaches(pixel, gap) {
             tile.has(tile.room, pixel)
+          }
+        }
+      }
+    } by {
+      reach_when_moved(
+        mark.figure(layer.mix[portion].symbol),
+        tile.region.window.x,
+        tile.region.window.y,
+        gap,
+      )
+    }
+  }
+}
+
+proof fn symbols_avoid_cuts(
+  outcome: Outcome,
+  layer: Layer,
+  drawn: Tile?,
+  overlay: Overlay,
+  gap: Int,
+) {
+  require is_outcome_of(outcome, drawn), is_tile_for(drawn, layer, gap)
+  require if drawn is some(tile) { tile.is_cut_by(overlay) }
+  claim if outcome is :filled(marks) { avoid(marks, layer, overlay.ink, gap) }
+
+  if drawn is some(tile) and tile.pattern is some(pattern) {
+    prove every portion, list in pattern.marks {
+      every mark in list {
+        every pixel: Pixel {
+          if mark.figure(layer.mix[portion].symbol).reaches(pixel, gap) {
+            tile.has(tile.region.inside, pixel)
           }
         }
       }
