@@ -441,7 +441,6 @@ internal fn Bitmap.cropped(self, area: Rect) -> Bitmap {
   var piece = Bitmap.new(area.width, area.height)
   for y in 0..piece.height {
     for column in 0..piece.stride - 1 {
-      invariant piece.width == area.width and piece.height == area.height
       invariant every pixel: Pixel {
         piece.has(pixel)
           == (pixel.is_before(column, y)

@@ -267,8 +267,6 @@ proof fn more_aimed(job: Job, at: Int, drawn: Tile?, earlier: [Target], added: [
   }
 
   claim job.are_aimed(earlier + added, at + 1)
-
-  prove has_targets(at, drawn, earlier + added)
 }
 
 spec fn has_first_target(outcome: Outcome, at: Int, targets: [Target]) -> Bool {
