@@ -56,7 +56,8 @@
   depth in the nearest steered column of its piece, which is the left one if two are as near.
 - A boundary that runs along an erosion surface steers at the surface's dip. One that only meets it at
   an angle keeps its own, so a level bed stays level over the lip of a channel.
-- An erosion surface runs along a fault or a limit wherever it's within a line width of one.
+- An erosion surface runs along a fault or a limit wherever it's within a line width of one. A
+  boundary beside it still steers if it's further than that from them.
 - An edge of under 12 pixels, such as a step in a traced boundary or erosion surface, takes its dip
   from up to 12 pixels on each side too, but not from along a cut or beyond one.
 - A cut is in view if any of its ink is in the section, even if its middle is just outside. It isn't

@@ -320,18 +320,26 @@ test "the dot of a parting isn't lost in a fault that crosses it" {
   expect (callout.x - x).abs() > 3
 }
 
-test "among any cuts, callouts can be followed unless one is said to be crowded" (
-  seed: Int,
-  gap: Few,
-  line_width: Few,
-) {
-  set_time_limit(120s)
+fn expect_clear_among_cuts(seed: Int, style: Style) {
   var rng = random.new(seed)
-  style = Style { gap, line_width }
   for layers in [random_layers(seed), borehole(60, random_depths(edit rng))] {
     cuts = random_cuts(layers, edit rng)
     drawing = draw(scene_width, scene_height, layers, style, Cuts.new(cuts))
     expect_legible_tags(drawing, 1)
     expect unexcused_flaws(drawing, scene_width, scene_height, layers, style, cuts) == []
   }
+}
+
+test "among any cuts, callouts can be followed unless one is said to be crowded" (
+  seed: Int,
+  gap: Few,
+  line_width: Few,
+) {
+  set_time_limit(120s)
+  expect_clear_among_cuts(seed, Style { gap, line_width })
+}
+
+test "a leader isn't blamed for where a crowded one leads its reader" {
+  (seed, gap) = each((322, 2), (989, 3), (2870, 3), (5578, 2))
+  expect_clear_among_cuts(seed, Style { gap, line_width: 3 })
 }

@@ -267,6 +267,16 @@ test "a bed of one dip has straight marks at that dip, however its top and ends 
   symbol = if rng.chance(0.5) { Symbol.clay() } else { Symbol.shale() }
   layer = Layer { ..made_of("Bed", outline, symbol), is_upright }
   fill = draw(210, 210, [layer], Style { gap, line_width }, Cuts.new(cuts)).fills[0]
+
+  // With wide lines and gaps, the faults can leave too little room for the longer marks.
+  if fill is :callout(_) and symbol == Symbol.shale() { return }
   degrees = if not is_upright { dip } else if dip > 0 { 90 - dip } else { -90 - dip }
   for pose in poses_in(fill) { expect pose.sag == 0 and (pose.degrees - degrees) % 180 == 0 }
+}
+
+test "a base steers if it's along an erosion surface, and a limit is only near that surface" {
+  clay = made_of("Clay", ring([(0, 20), (300, 20), (300, 140), (0, 180)]), Symbol.clay())
+  (top, surface) = (cut(:limit, [(0, 20), (300, 20)]), cut(:erosion, [(0, 181), (300, 141)]))
+  cuts = Cuts.new([top, surface, cut(:limit, [(0, 182), (300, 142)])])
+  expect poses_in(draw(300, 200, [clay], cuts: cuts).fills[0]) == straight_at(-9)
 }

@@ -189,7 +189,24 @@ fn Page.has_more_in_gaps_than(self, leaders: [Leader]) -> Bool {
   ink_of(rest).any(((x, y)) => has_ink_near(@bodies, x, y, @style.gap))
 }
 
-fn Page.flaws_of_clear(self, leader: Leader, others: [Leader]) -> List<Text> {
+fn Page.flaws_of_clear(self, followed: Leader, others: [Leader]) -> List<Text> {
+  var clear = Bitmap.new(@picture.width, @picture.height), crowded = copy clear
+  for Leader { callout: other, areas, .. } in others {
+    if other.is_crowded {
+      for area in areas + [@dot_of(other)] { crowded.fill(area.grown(@style.line_width + 1)) }
+    } else {
+      for area in areas { clear.fill(area) }
+    }
+  }
+
+  // A reader who's lost at a crowded leader may wander anywhere, so then only the legs are judged.
+  is_spoiled = (followed.areas + [followed.callout.tag]).any(area => crowded.has_ink_in(area))
+  var leader = copy followed
+  if is_spoiled and not leader.is_whole() {
+    leader.steps.retain(step => followed.callout.legs.any(leg => has_pixel(leg, step.x, step.y)))
+    leader.areas = followed.callout.legs
+  }
+
   (name, dot) = (leader.callout.letters, @dot_of(leader.callout))
   var flaws = List<Text>()
   if not @only_crosses(leader.steps, @lines, @faults) {
@@ -198,24 +215,17 @@ fn Page.flaws_of_clear(self, leader: Leader, others: [Leader]) -> List<Text> {
 
   if bends_in(leader.steps) > 3 { flaws.push("{name}'s leader has too many bends") }
 
-  var clear = Bitmap.new(@picture.width, @picture.height), crowded = copy clear
-  for Leader { callout: other, areas, .. } in others {
+  for Leader { callout: other, .. } in others {
     if touches(leader.areas, other.tag) {
       flaws.push("{name}'s leader touches {other.letters}'s tag")
     }
 
-    if other.is_crowded {
-      for area in areas + [@dot_of(other)] { crowded.fill(area.grown(@style.line_width + 1)) }
-    } else {
-      for area in areas { clear.fill(area) }
-      if touches(leader.areas + [dot], @dot_of(other)) {
-        flaws.push("{name} touches {other.letters}'s dot")
-      }
+    if not other.is_crowded and touches(leader.areas + [dot], @dot_of(other)) {
+      flaws.push("{name} touches {other.letters}'s dot")
     }
   }
 
   if not @only_crosses(leader.steps, clear) { flaws.push("{name}'s leader runs along another") }
-  is_spoiled = (leader.areas + [leader.callout.tag]).any(area => crowded.has_ink_in(area))
   if not leader.is_whole() and not is_spoiled { flaws.push("{name}'s tag doesn't lead to its dot") }
   flaws
 }

@@ -30,6 +30,12 @@ fn Line.distance_to(self, x: F64, y: F64) -> F64 {
 
 data Model { lines: List<Line>, line_width: F64, is_upright: Bool }
 
+fn is_erosion(line: Line) -> Bool { line.kind is some(:erosion) }
+
+fn Model.cuts_at(self, x: F64, y: F64) -> List<Line> {
+  @lines.filter(line => line.kind is not none and line.distance_to(x, y) <= @line_width + 0.001)
+}
+
 // What a mark sees one way. `dip` is none if that doesn't steer it.
 data Sight { distance: F64, dip: F64? }
 
@@ -39,16 +45,14 @@ fn Model.look(self, x: F64, y: F64, way: F64) -> Sight {
     @lines.filter_map(line => (try line.depth_at(x), line)).filter(seen => (seen.0 - y) * way > 0.0)
   (depth, first) =
     ahead.min_by(seen => (seen.0 * way, seen.1.dip() * way)) else panic("it's in the layer")
-  cuts = @lines.filter(
-    line => line.kind is not none and line.distance_to(x, depth) <= @line_width + 0.001
-  )
-  is_on_floor =
-    way > 0.0 and not @is_upright and cuts.all(line => line.kind == some(CutKind.erosion))
+  cuts = @cuts_at(x, depth)
+  is_on_floor = way > 0.0 and not @is_upright and cuts.all(is_erosion)
   distance = (depth - y).abs()
   if not (cuts.is_empty() or is_on_floor) { return Sight { distance, dip: none } }
   followed = cuts.first_where(line => {
     first.kind is none
-      and line.depth_at(x) is not none
+      and line.depth_at(x) is some(y_of_cut)
+      and @cuts_at(x, y_of_cut).all(is_erosion)
       and first.length() * (first.dip() - line.dip()).to_radians().sin().abs() <= 2.0 * @line_width
   })
 
