@@ -16,15 +16,15 @@
 7. The legend shows every layer that's in the picture, with the same symbols and letters. It ends
    with a row for faults if any is in view.
 8. From the picture alone, I can follow each tag's leader to one dot, in the layer that the tag
-   names. A leader may cross a line or another leader, but doesn't run along either, or touch another
-   callout's tag or dot. The exception is the limit on crowding in README.md.
+   names. A leader may cross a line or another leader, but doesn't run along either, or touch
+   another callout's tag or dot. The exception is the limit on crowding in README.md.
 9. At least half of each leader shows, or I'm told that it doesn't, and no callout moves a symbol.
 10. Every piece of a layer that's as large as a tag has a symbol or a callout's dot in it.
 11. Whether a piece gets a callout doesn't depend on any other layer.
 12. Where all that steers a piece has one dip, its marks lie straight at that dip, to the nearest 3
     degrees, however the cuts run, unless the layer has its own.
-13. Adding, moving or removing a cut never moves symbols in a layer that's over a line width from its
-    ink.
+13. Adding, moving or removing a cut never moves symbols in a layer that's over a line width from
+    its ink.
 14. The order of the cuts, and the direction of each, change nothing.
 
 ## Other rules
@@ -49,13 +49,14 @@
 - If one symbol runs out of room, the layer gets fewer of them all, to keep the proportions.
 - A layer that's too thin has no symbols at all. One that pinches out is just blank at its tip.
 - A mark's dip goes evenly from that of the boundary above it to that of the one below, holes
-  included. Vertical ends are ignored, but a sloping end or dyke steers marks unless a cut runs along
-  it. With `is_upright`, the boundaries to the left and right are used instead, which also suits an
-  overturned hinge.
-- Marks look up and down in columns of 4 pixels. One that nothing steers takes the dip at the nearest
-  depth in the nearest steered column of its piece, which is the left one if two are as near.
-- A boundary that runs along an erosion surface steers at the surface's dip. One that only meets it at
-  an angle keeps its own, so a level bed stays level over the lip of a channel.
+  included. Vertical ends are ignored, but a sloping end or dyke steers marks unless a cut runs
+  along it. With `is_upright`, the boundaries to the left and right are used instead, which also
+  suits an overturned hinge.
+- Marks look up and down in columns of 4 pixels. One that nothing steers takes the dip at the
+  nearest depth in the nearest steered column of its piece, which is the left one if two are as
+  near.
+- A boundary that runs along an erosion surface steers at the surface's dip. One that only meets it
+  at an angle keeps its own, so a level bed stays level over the lip of a channel.
 - An erosion surface runs along a fault or a limit wherever it's within a line width of one. A
   boundary beside it still steers if it's further than that from them.
 - An edge of under 12 pixels, such as a step in a traced boundary or erosion surface, takes its dip
@@ -77,8 +78,8 @@
   degrees or more.
 - A piece that's left without a symbol by chance, as with a wide spacing, gets a callout too.
 - A dot's middle is between its layer's lines, unless the layer has no piece as large as a tag, and
-  hardly a dot's length of room. It always shows, though the dot's edge is cut away where it's within
-  the gap of a symbol.
+  hardly a dot's length of room. It always shows, though the dot's edge is cut away where it's
+  within the gap of a symbol.
 - Callouts can move, and their letters can change, when another layer is edited.
 - Layers with the same name, mix and spacing share a row of the legend and a letter. Rows are in the
   order of the layers, and letters run from A to Z and then from AA, in the order of the layers

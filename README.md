@@ -4,9 +4,9 @@ A Stet package that fills geological sections with symbols, such as ovals for gr
 and dashes for clay. You give it each layer's polygon and the proportions of its symbols, and it
 returns a one-bit section and a legend to match.
 
-Every symbol is whole, and touches nothing. Bedding marks turn and bend with their layer. A layer
-that's too thin gets a lettered callout, as does a blank piece of one, and editing one layer never
-moves the symbols in another.
+Every symbol is whole, and touches nothing. Bedding marks turn and bend with their layer, and
+faults and erosion surfaces cut them without bending them. A layer that's too thin gets a lettered
+callout, as does a blank piece of one, and editing one layer never moves the symbols in another.
 
 ## Using it
 
@@ -42,14 +42,16 @@ section, but mustn't overlap, so a lens needs a hole of the same shape in the la
 hole may reach outside its layer, so a dyke can be the same hole in each bed that it cuts. Moving a
 hole or a shared boundary edits each layer that has it, and rearranges their symbols.
 
-For a fuller picture, with folds, lenses, callouts and the legend, build the demo:
+For a fuller picture, with folds, lenses, cuts, callouts and the legend, build the demo:
 
     stet build demo/main.stet -o tmp/demo && tmp/demo > tmp/section.pbm
 
 | Name | What it's for |
 |-|-|
-| `draw(width, height, layers, style)` | Returns a `Drawing`, or fails with a `Problem` that names the layer. The style is optional. |
+| `draw(width, height, layers, style, cuts)` | Returns a `Drawing`, or fails with a `Problem` that names the layer. The style and the cuts are optional. |
 | `Layer` | `name`, `outline` and `mix`, and optionally `holes`, `spacing` (8 pixels), `seed`, and `is_upright` for a dyke. |
+| `layer.with_dip(degrees)` | Returns the layer with a dip of its own, or fails with a `BadDip` that has its name. |
+| `Cuts.new(list)` | Checks a list of `Cut`, or fails with a `BadCut` that has the bad one's position. |
 | `Symbol.new(name, bitmap, kind)` | Your own symbol, `:scattered` or `:aligned`. `gravel()`, `sand()`, `silt()`, `clay()` and `shale()` are ready made. |
 | `Style` | `gap` (2 pixels) is the least space between a symbol and anything but a leader. For print, raise it, `line_width` and `text_scale`, and use larger symbols. |
 | `Drawing` | `section`, `legend`, all the `callouts`, and `fills`, which has each layer's `:symbols` with their positions and poses, or else its first `:callout`, or `:out_of_view`. |
@@ -57,12 +59,69 @@ For a fuller picture, with folds, lenses, callouts and the legend, build the dem
 
 NOTES.md has the finer rules.
 
+## Cuts and dips
+
+Marks take every sloping or level edge for bedding, unless a cut runs along it. A cut is an open
+line through two or more points. It may cross layers and other cuts, or end anywhere, and it's drawn
+wherever it's in view. It shifts nothing, so you still give the outlines.
+
+```stet
+import geo/pebbles { Cut, Cuts, Layer, Point, Portion, Symbol }
+
+fn line(points: [(F64, F64)]) -> List<Point> { points.map(((x, y)) => Point { x, y }) }
+
+fn main() {
+  clay = Layer {
+    name: "Clay",
+    outline: line([(0.0, 20.0), (110.0, 20.0), (200.0, 200.0), (0.0, 200.0)]),
+    mix: [Portion { symbol: Symbol.clay() }],
+  }
+
+  shale = Layer {
+    name: "Shale",
+    outline: line([(110.0, 20.0), (400.0, 20.0), (400.0, 200.0), (200.0, 200.0)]),
+    mix: [Portion { symbol: Symbol.shale() }],
+  }
+
+  cuts = Cuts.new([
+    Cut { kind: :fault, points: line([(100.0, 0.0), (200.0, 200.0)]) },
+    Cut { kind: :erosion, points: line([(0.0, 20.0), (400.0, 20.0)]) },
+    Cut { kind: :limit, points: line([(0.0, 200.0), (400.0, 200.0)]) },
+  ])
+
+  drawing = pebbles.draw(400, 200, [clay, shale.with_dip(30.0)], cuts: cuts)
+  Stdout.write(drawing.section.to_pbm())
+}
+```
+
+| Kind | Its line | The marks that it steers |
+|-|-|-|
+| `:fault` | Three line widths | None. |
+| `:erosion`, such as the ground or a channel's floor | Ordinary | Those above it, except where it runs along a fault or a limit. |
+| `:limit`, such as the foot of what's known | Ordinary | None. |
+
+A mark looks up and down as far as the first boundary or cut, in view or not. Any stretch of a
+boundary that's within a line width of a cut counts as that cut, so they needn't share vertices.
+- If both ways steer, the mark's dip goes evenly between them. If one does, it follows that one.
+- If neither does, it takes its dip from the nearest column of its own piece where one does.
+- **If nothing steers a piece in any of its columns that are in view, its marks are level,** however
+  the rest of the layer dips. That can happen between two faults, or in a corner of the section. If
+  it's wrong, give the layer a dip.
+- An upright layer looks left and right, no cut steers it, and its last resort is upright.
+
+A layer's own dip is from -90 to 90 degrees, and is positive down to the right. All of its marks lie
+straight at that dip, to the nearest 3 degrees, whatever its boundaries and cuts.
+
+Symbols keep as clear of a cut as of a boundary, and proportions hold for the layer as a whole. A
+leader may cross a cut, and no tag touches one. If any fault is in view, the legend ends with a row
+for "Fault", whose entry has no `layers`.
+
 ## Callouts and crowding
 
-Holes, the section's edge and pinching out can split a layer into pieces. A piece is a space in view
-between the layer's own lines, whose pixels join side to side.
-- Each piece with no symbol gets one callout, if it has as many pixels as a tag of one letter. That's
-  169, times the square of `text_scale`.
+Holes, cuts, the section's edge and pinching out can split a layer into pieces. A piece is a space
+in view between the layer's own lines and any cuts, whose pixels join side to side.
+- Each piece with no symbol gets one callout, if it has as many pixels as a tag of one letter.
+  That's 169, times the square of `text_scale`.
 - A smaller piece stays blank, except that a layer with no symbols always has at least one callout.
 - A thin arm of a piece that has symbols stays blank, since the eye can follow it.
 
@@ -99,17 +158,17 @@ Past the limit, the section is still drawn, and every tag is whole. A callout th
 
 ## Lettering
 
-The legend's picture is lettered in capitals. It has all of printable ASCII, the degree sign, and the
-letters of Latin-1 with their accents, of which ß, µ, ª and º keep their own shapes. An en or em dash
-is drawn as a hyphen. Any other character is drawn as a solid block, and that includes an accent
-that's given as a separate character. `legend.entries` has the names as they were given, for setting
-in a font of your own.
+The legend's picture is lettered in capitals. It has all of printable ASCII, the degree sign, and
+the letters of Latin-1 with their accents, of which ß, µ, ª and º keep their own shapes. An en or em
+dash is drawn as a hyphen. Any other character is drawn as a solid block, and that includes an
+accent that's given as a separate character. `legend.entries` has the names as they were given, for
+setting in a font of your own.
 
 ## Speed
 
 bench/main.stet draws A0 sheets at 300 dpi, which have 139 million pixels. On four cores, 40 folded
-layers with 850,000 symbols take 0.6 s, and 1,000 thin ones that need 1,178 callouts take 7 s. Layers
-are drawn in parallel.
+layers with 850,000 symbols take 0.6 s, and 1,000 thin ones that need 1,178 callouts take 7 s. With
+20 faults and 40 erosion surfaces, the 40 layers take 0.8 s. Layers are drawn in parallel.
 
 A long run of thin beds makes a large picture, since their tags fan out both ways. A log of 1,000
 beds that are 5 pixels thick grows to 11,000 by 16,000 pixels, and one of 10,000 takes 2.2 GB
@@ -124,35 +183,43 @@ These are proved of every drawing that `draw` returns. The claims are at the top
   around it, except on the `legs` of a leader. Even those stay a line width away, or the gap if
   that's smaller. The gap is all inside the symbol's own layer, and has no other symbol, layer or
   line in it. No layer's line is broken.
+- The picture has all of each cut's ink, and none of that is within the gap of a symbol.
 - A layer with symbols has at least one, and each count in `fills` differs by less than one from its
   exact share of the layer's total. The placing tests its own counts on every call, and starts again
   with fewer symbols if they don't match.
-- A layer's symbols, their positions and their poses depend only on that layer, the section's size
-  and the style. So does how many callouts it gets, and which of its pieces get one.
+- A layer's symbols, their positions and their poses depend only on that layer, the section's size,
+  the style and the cuts. So does how many callouts it gets, and which of its pieces get one.
 - A layer in view that has no symbols has a callout. Each callout's `x` and `y` are in its layer or
   on that layer's line.
-- Each blank piece that was found has a callout's `x` and `y` in it, and a layer has as many callouts
-  as such pieces, or one if it has no symbols and no such piece. Finding them is only tested.
+- Each blank piece that was found has a callout's `x` and `y` in it, and a layer has as many
+  callouts as such pieces, or one if it has no symbols and no such piece. Finding them is only
+  tested.
 - Each layer in view is in just one of `legend.entries`, which has its name and its callouts'
   letters. Layers only share an entry if they have the same mix and spacing, and no two entries have
-  the same letters.
+  the same letters. The only other entry is a last one for "Fault", which is there just when a fault
+  was found to be in view. Finding that is only tested.
 
-It's also proved that testing, painting, erasing, filling and shrinking a bitmap by words does the
-right thing to each pixel, and that filling a layer, adding the callouts and making the legend can't
-go on for ever. That allows a panic, and three things are checked at run time, which only a bug could
-break: a symbol that fitted once fits again by itself, a swatch fits after at most 16 enlargements,
-and a dot's column or row has some of its layer in it. So are indexes and arithmetic.
+It's also proved that `with_dip` accepts just the dips from -90 to 90, that testing, painting,
+erasing, filling, cropping and shrinking a bitmap by words does the right thing to each pixel, and
+that filling a layer, adding the callouts and making the legend can't go on for ever. That allows a
+panic, and four things are checked at run time, which only a bug could break: a symbol that fitted
+once fits again by itself, a swatch fits after at most 16 enlargements, a dot's column or row has
+some of its layer in it, and a column that lends a dip has one. So are indexes and arithmetic.
 
-The proofs take a layer's pixels as the package rasterizes them, and a symbol's as `Symbol.posed`
-gives them. Those and the rest are only tested, mostly on generated sections of up to 50 layers,
-against plain code that works a pixel at a time:
-- A layer's pixels and lines are where its outline and holes say, and so is whether it's in view.
-- Marks follow the boundaries, and don't come apart when they're turned or bent.
+The proofs take the pixels of a layer or a cut as the package rasterizes them, and a symbol's as
+`Symbol.posed` gives them. Those and the rest are only tested, mostly on generated sections of up to
+50 layers, against plain code that works a pixel at a time:
+- A layer's pixels and lines are where its outline and holes say, and so is whether it's in view. A
+  cut's ink is where its points say.
+- Marks follow the boundaries, the cuts or their layer's own dip, and don't come apart when they're
+  turned or bent. Where all that steers a piece has one dip, they lie straight at it.
+- A cut moves no symbols in a layer that's over a line width from its ink, and the order and the
+  direction of the cuts change nothing.
 - Thin layers get no symbols, and thick ones do.
 - The pieces that get a callout are just those that have no symbol and are as large as a tag.
 - A callout's dot and tag show in the picture, and the tag's leader can be followed to that dot,
   unless the callout is crowded or a crowded one comes near it. Its `legs` are on that leader,
-  which is only broken where it has to be.
+  which is only broken where it has to be. No tag touches a cut.
 - A callout is hidden exactly when less than half of its leader shows. A lone one isn't hidden if
   half of the way straight down from its dot is clear.
 - A crowded callout has no clear, straight way from its dot to the right or downward, unless over 50
@@ -160,5 +227,6 @@ against plain code that works a pixel at a time:
 - The picture has no ink but lines, symbols and callouts, and none in a symbol's hollows.
 - Each row of the legend's picture has its own tag, swatch, name and symbols.
 - The characters that are lettered are those listed above, and different capitals look different.
-- Good layers are accepted, and bad or overlapping ones are refused, unless both are very thin.
+- Good layers and cuts are accepted, and bad ones are refused. So are layers that overlap, unless
+  both are very thin.
 - Bitmaps are read and written correctly as art, packed rows and PBM.

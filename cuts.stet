@@ -1,6 +1,6 @@
 // Faults, erosion surfaces and limits, which are lines that cut the beds without bending them.
 
-import ./bitmap { Bitmap, Pixel, Rect }
+import ./bitmap { Bitmap, Rect }
 import ./region { Pen, Point, bounds }
 
 // `weight` is how many line widths it's drawn at.

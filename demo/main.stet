@@ -1,6 +1,7 @@
-// Draws a river terrace on folded ground, and prints it with its legend as a PBM picture.
+// Draws a river terrace on folded and faulted ground, and prints it with its legend as a PBM
+// picture.
 
-import pebbles { Bitmap, Layer, Point, Portion, Symbol }
+import pebbles { Bitmap, Cut, Cuts, Layer, Point, Portion, Symbol }
 
 const width = 900
 const height = 480
@@ -9,19 +10,28 @@ const height = 480
 fn surface(x: F64) -> F64 { 50.0 + 14.0 * (x / 150.0).sin() + x / 40.0 }
 fn topsoil_base(x: F64) -> F64 { surface(x) + 6.0 }
 fn terrace_base(x: F64) -> F64 { 105.0 + 65.0 * (-((x - 560.0) / 190.0).powi(2)).exp() }
-fn sand_base(x: F64) -> F64 { 215.0 + 26.0 * (x / 95.0).sin() }
+
+fn sand_base(x: F64) -> F64 {
+  215.0 + 26.0 * (x / 95.0).sin() + 2.4 * (x - 760.0).clamp(0.0, 10.0)
+}
+
 fn clay_base(x: F64) -> F64 { 325.0 + 42.0 * (x / 95.0 + 0.3).sin() }
 fn seam_base(x: F64) -> F64 { clay_base(x) + 7.0 }
 
+// The fault runs along the step in the base of the sand, and dies out in the clay.
+fn fault(x: F64) -> F64 {
+  sand_base(760.0) + (sand_base(770.0) - sand_base(760.0)) * (x - 760.0) / 10.0
+}
+
+fn along(left: Int, right: Int, depth: fn(F64) -> F64) -> List<Point> {
+  var points = List<Point>()
+  for x in left..=right by 5 { points.push(Point { x: F64(x), y: depth(F64(x)) }) }
+  points
+}
+
 // Returns the outline of what's between two boundaries, from one x to another.
 fn between(left: Int, right: Int, top: fn(F64) -> F64, base: fn(F64) -> F64) -> List<Point> {
-  var upper = List<Point>(), lower = List<Point>()
-  for x in left..=right by 5 {
-    upper.push(Point { x: F64(x), y: top(F64(x)) })
-    lower.push(Point { x: F64(x), y: base(F64(x)) })
-  }
-
-  upper + lower.reversed()
+  along(left, right, top) + along(left, right, base).reversed()
 }
 
 fn lens(left: Int, right: Int, thickness: F64, middle: pure fn(F64) -> F64) -> List<Point> {
@@ -81,7 +91,14 @@ fn main() {
     },
   ]
 
-  drawing = pebbles.draw(width, height, layers)
+  cuts = Cuts.new([
+    Cut { kind: :erosion, points: along(0, width, surface) },
+    Cut { kind: :erosion, points: along(0, width, terrace_base) },
+    Cut { kind: :fault, points: along(717, 797, fault) },
+    Cut { kind: :limit, points: along(0, width, _ => F64(height)) },
+  ])
+
+  drawing = pebbles.draw(width, height, layers, cuts: cuts)
   (section, legend) = (drawing.section, drawing.legend.picture)
 
   margin = 20
