@@ -128,7 +128,11 @@ fn Bedding.add_edges(
       role = vicinity.role_at(own, column, here)
       var dip = 0.0
       if role is not :barrier {
-        chord = chord_of_edge(ring, at, here, step => vicinity.overrules(role, column, step))
+        rivals = vicinity.rivals_of(role, column, here)
+        chord = chord_of_edge(ring, at, here, step => {
+          rivals.any(rival => rival.is_within(vicinity.reach, step))
+        })
+
         dip = dip_along(chord.from, chord.to)
         if role != own {
           dip = dip_on_floor(chord, y, @columns[column], vicinity.reach) else dip

@@ -33,6 +33,7 @@ pub type Vicinity {
   edges: List<Edge> = [],
   columns: List<List<u32>> = [],
   pub readonly reach: F64 = 0.0,
+  leeway: F64 = 0.0,
 }
 
 pub fn Vicinity.empty() -> Vicinity { Vicinity {} }
@@ -50,17 +51,31 @@ pub fn Vicinity.new(cuts: [Cut], grid: Grid, line_width: Int, leeway: F64) -> Vi
     }
   }
 
-  Vicinity { edges, columns, reach }
-}
-
-// Says whether a segment near a column's middle comes within reach of a cut that outranks `role`.
-pub fn Vicinity.overrules(self, role: Role, column: Int, segment: Segment) -> Bool {
-  listed = @columns.get(column) else return false
-  listed.any(at => @edges[at].role.outranks(role) and @edges[at].segment.is_within(@reach, segment))
+  Vicinity { edges, columns, reach, leeway }
 }
 
 // Returns the role that a line has where it crosses a column's middle.
 pub fn Vicinity.role_at(self, own: Role, column: Int, point: Point) -> Role {
-  if own is :barrier or @overrules(:floor, column, Segment.at(point)) { return :barrier }
-  if @overrules(own, column, Segment.at(point)) { :floor } else { own }
+  listed = @columns.get(column) else return own
+  var role = own
+  for at in listed {
+    edge = @edges[at]
+    if edge.role.outranks(role) and edge.segment.is_within(@reach, Segment.at(point)) {
+      role = edge.role
+    }
+  }
+
+  role
+}
+
+// Returns the edges that could change a line's role, within the leeway of where it crosses a
+// column.
+pub fn Vicinity.rivals_of(self, role: Role, column: Int, point: Point) -> List<Segment> {
+  listed = @columns.get(column) else return []
+  listed.filter_map(at => {
+    edge = @edges[at]
+    is_rival =
+      edge.role.outranks(role) and edge.segment.is_within(@reach + @leeway, Segment.at(point))
+    if is_rival { some(edge.segment) } else { none }
+  })
 }
