@@ -176,6 +176,9 @@ and half a minute. Buried lenses that need callouts are slow too: 400 in a secti
 pixels square take 3 s, and 900 in one of 9,000 take 20 s. A hidden leader is only accepted after
 the other ways have been measured, which takes about 0.05 s for one that's 2,000 pixels long.
 
+A fault through thin beds buries pieces of them, as a dyke does. One across the 1,000 thin layers
+brings them to 2,132 callouts, which take about two minutes.
+
 ## What's proved and what's tested
 
 These are proved of every drawing that `draw` returns. The claims are at the top of that function.
