@@ -1,9 +1,14 @@
 # Notes
 
 ## Open questions
-1. **Is "within a line width of a cut" measured from the cut's middle, or from its ink?** Today it's
-   from the middle, by the style's line width. So a boundary that's 1.4 pixels from a fault's middle
-   still steers marks, though the fault's wider line hides it.
+1. **Should a layer with no code skip letters that are another layer's code?** The ticket letters
+   them in order from A, but with a code "A" or "a" on the sheet, one tag would then name two
+   unrelated layers, against rule 8. So today they skip each code that's in a tag on that sheet. A
+   code whose layers have no callout isn't skipped, though the report's text may use it.
+2. **May layers that differ in name, mix or spacing have the same code?** Today they may, as parts
+   of one unit. Each keeps its own row, and the tag doesn't say which of those rows is meant.
+3. **Are "pt1" and "PT1" the same code?** Today they aren't, so that each row can give its code as
+   it was written. Their layers get two rows, whose tags both read PT1.
 
 ## Rules that must always hold
 1. Every symbol is whole, and lies inside its own layer.
@@ -19,13 +24,17 @@
    names. A leader may cross a line or another leader, but doesn't run along either, or touch
    another callout's tag or dot. The exception is the limit on crowding in README.md.
 9. At least half of each leader shows, or I'm told that it doesn't, and no callout moves a symbol.
-10. Every piece of a layer that's as large as a tag has a symbol or a callout's dot in it.
+10. Every piece of a layer that's as large as a tag of one letter has a symbol or a callout's dot in
+    it.
 11. Whether a piece gets a callout doesn't depend on any other layer.
 12. Where all that steers a piece has one dip, its marks lie straight at that dip, to the nearest 3
     degrees, however the cuts run, unless the layer has its own.
 13. Adding, moving or removing a cut never moves symbols in a layer that's over a line width from
     its ink.
 14. The order of the cuts, and the direction of each, change nothing.
+15. A callout of a layer that has a code shows that code, whole, and nothing else.
+16. Giving, changing or removing a code moves no symbol, and doesn't change which pieces get a
+    callout.
 
 ## Other rules
 - Overlapping layers are refused, since one would clip or move the other's symbols. That's so even
@@ -80,10 +89,12 @@
 - A dot's middle is between its layer's lines, unless the layer has no piece as large as a tag, and
   hardly a dot's length of room. It always shows, though the dot's edge is cut away where it's
   within the gap of a symbol.
-- Callouts can move, and their letters can change, when another layer is edited.
-- Layers with the same name, mix and spacing share a row of the legend and a letter. Rows are in the
-  order of the layers, and letters run from A to Z and then from AA, in the order of the layers
-  that have callouts.
+- Callouts can move when any layer or its code is edited, and the letters of those with no code can
+  change.
+- Layers with the same name, mix and spacing share a row of the legend and its letters, if they have
+  the same code or none has one. Rows are in the order of the layers.
+- Letters run from A to Z and then from AA, in the order of the layers that have callouts and no
+  code.
 - A layer that's outside the section, or only touches its edge, has no line or callout, and isn't in
   the legend.
 - A line of the legend that has accents is taller, by 3 pixels each way times the text scale.

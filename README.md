@@ -102,6 +102,7 @@ fn main() {
 
 A mark looks up and down as far as the first boundary or cut, in view or not. Any stretch of a
 boundary that's within a line width of a cut counts as that cut, so they needn't share vertices.
+That's measured from the cut's middle, and not from the edge of its ink, even for a fault.
 - If both ways steer, the mark's dip goes evenly between them. If one does, it follows that one.
 - If neither does, it takes its dip from the nearest column of its own piece where one does.
 - **If nothing steers a piece in any of its columns that are in view, its marks are level,** however
