@@ -35,6 +35,9 @@ pub data Layer {
 
   // If there's one, all the marks lie straight at it. Set it by `with_dip`.
   dip: Dip? = none,
+
+  // If there's one, its callouts show that in place of letters. Set it by `with_code`.
+  code: Code? = none,
 }
 
 // It's from -90 to 90, and positive down to the right.
@@ -56,6 +59,34 @@ pub fn Layer.with_dip(take self, degrees: F64) -> Layer fails BadDip {
 
   if not (-90.0 <= degrees <= 90.0) { fail BadDip { name: @name, degrees } }
   Layer { ..self, dip: Dip { degrees } }
+}
+
+// One to four digits or letters from A to Z, as they were written.
+pub type Code { pub readonly text: Text }
+
+Code is Equal
+
+pub data BadCode { name: Text, code: Text }
+
+BadCode is Shown {
+  fn text(self) -> Text {
+    "layer {@name} has the code \"{@code}\", which isn't one to four digits or letters from A to Z"
+  }
+}
+
+// Returns the layer with a code for its tags, such as "PT1". That doesn't give it a callout.
+pub fn Layer.with_code(take self, code: Str) -> Layer fails BadCode {
+  claim succeeds == (1 <= code.size <= 4 and every byte in code.bytes {
+    byte is '0'..='9' | 'A'..='Z' | 'a'..='z'
+  })
+
+  claim if succeeds { result.code is some(own) and own.text == code }
+
+  if not (1 <= code.size <= 4 and code.bytes.all(byte => byte.is_digit() or byte.is_letter())) {
+    fail BadCode { name: @name, code }
+  }
+
+  Layer { ..self, code: Code { text: code } }
 }
 
 internal fn Layer.shares(self) -> List<u32> { @mix.map(portion => portion.share) }

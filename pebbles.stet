@@ -35,6 +35,8 @@ pub type Layer = layering.Layer
 pub type Portion = layering.Portion
 pub type Dip = layering.Dip
 pub type BadDip = layering.BadDip
+pub type Code = layering.Code
+pub type BadCode = layering.BadCode
 pub type Length = layering.Length
 pub type Cut = cutting.Cut
 pub type CutKind = cutting.CutKind
