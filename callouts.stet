@@ -13,8 +13,8 @@ import ./sheet { Sheet, Style }
 
 // The dot is at the pixel (x, y), which is in the layer. Its leader may bend on the way to the tag.
 pub data Callout {
-  layer: Int,  // Its position in the list that was drawn.
-  letters: Text,
+  layer: Int,     // Its position in the list that was drawn.
+  letters: Text,  // If the layer has a code, it's that, as it was written.
   x: Int,
   y: Int,
   tag: Rect,

@@ -1,27 +1,16 @@
 import random
 import ./cuts { Cut, Cuts }
 import ./layer { Layer, Portion }
-import ./pebbles { Drawing, draw }
+import ./pebbles { draw }
 import ./pictures { plotted }
 import ./plain { box, distance_to_edge, is_inside, ring }
-import ./reading { flaws_in, unexcused_flaws }
+import ./reading { expect_legible_tags, flaws_in, unexcused_flaws }
 import ./region { Point }
 import ./scenes {
   borehole, cut, made_of, mosaic_height, mosaic_width, random_cuts, random_depths, random_layers,
   random_mosaic, scene_height, scene_width, style_at, tangled_layers, warped,
 }
 import ./symbol { Symbol }
-
-// Each tag has to be whole, and clear of the others.
-fn expect_legible_tags(drawing: Drawing, scale: Int) {
-  callouts = drawing.callouts
-  for at, callout in callouts {
-    area = callout.tag
-    expect plotted(area.width, area.height, (x, y) => drawing.section.get(area.x + x, area.y + y))
-      == tag(callout.letters, scale)
-    expect callouts[..at].all(other => other.tag.grown(1).intersection(area) is none)
-  }
-}
 
 fn gravel(top: Int, bottom: Int) -> Layer {
   made_of("Gravel {top}", box(0, top, 400, bottom), Symbol.gravel())

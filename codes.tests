@@ -1,7 +1,15 @@
 // Layers that have a unit code, which their tags show in place of letters.
 
+import ./cuts { Cuts }
+import ./drafting { marks_of }
 import ./layer { BadCode, Layer }
-import ./scenes { borehole }
+import ./lettering { tag }
+import ./pebbles { Drawing, draw }
+import ./pictures { shows }
+import ./plain { box }
+import ./reading { expect_legible_tags, flaws_in }
+import ./scenes { borehole, cut, made_of }
+import ./symbol { Symbol }
 
 // Returns a log whose beds are named from "Bed 1".
 fn log_of(width: Int, depths: [Int]) -> List<Layer> {
@@ -25,3 +33,103 @@ test "a code that's empty, too long or has another character is refused, and its
 
 expect "{BadCode { name: "Bed 2", code: "P T" }}"
   == `layer Bed 2 has the code "P T", which isn't one to four digits or letters from A to Z`
+
+// Gives each layer its code, unless that's "-".
+fn coded(layers: [Layer], codes: [Str]) -> List<Layer> {
+  List.filled_by(layers.size, at => {
+    if codes[at] == "-" { copy layers[at] } else { layers[at].with_code(codes[at]) }
+  })
+}
+
+// Each of these has a "-" for a row with no tag.
+fn row_letters(drawing: Drawing) -> List<Text> {
+  drawing.legend.entries.map(entry => entry.letters else "-")
+}
+
+fn callout_letters(drawing: Drawing) -> List<Text> {
+  drawing.callouts.map(callout => callout.letters)
+}
+
+test "a code takes the place of a layer's letter, and of its turn, and moves no pebble" {
+  layers = coded(four_beds(), ["-", "PT1", "-", "-"])
+  (before, after) = (draw(100, 200, four_beds()), draw(100, 200, layers))
+  expect callout_letters(before) == ["A", "B"] and callout_letters(after) == ["PT1", "A"]
+  expect row_letters(after) == ["-", "PT1", "A", "-"]
+  expect after.fills.map(fill => marks_of(fill)) == before.fills.map(fill => marks_of(fill))
+
+  expect_legible_tags(after, 1)
+  expect flaws_in(100, 200, layers) == []
+  legend = after.legend.picture
+  expect shows(legend, tag("PT1", 1))
+    and shows(legend, tag("A", 1))
+    and not shows(legend, tag("B", 1))
+}
+
+test "a code is lettered in capitals, and the caller is told it as it was written" {
+  drawing = draw(100, 200, coded(four_beds(), ["-", "3b", "Qal2", "-"]))
+  expect callout_letters(drawing) == ["3b", "Qal2"]
+  expect row_letters(drawing) == ["-", "3b", "Qal2", "-"]
+  expect drawing.fills[2] is :callout(callout) and callout.letters == "Qal2"
+  expect drawing.callouts.map(callout => callout.tag.width) == [19, 31]
+  for capitals in ["3B", "QAL2"] {
+    expect shows(drawing.section, tag(capitals, 1))
+      and shows(drawing.legend.picture, tag(capitals, 1))
+  }
+}
+
+test "the code of a layer that has no callout changes nothing" {
+  expect draw(100, 200, coded(four_beds(), ["MG1", "-", "-", "-"])) == draw(100, 200, four_beds())
+}
+
+test "each half of a faulted seam shows the seam's code" {
+  seam = made_of("Seam", box(0, 100, 400, 106), Symbol.gravel()).with_code("S1")
+  fault = cut(:fault, [(205, 0), (205, 200)])
+  drawing = draw(400, 200, [seam], cuts: Cuts.new([fault]))
+  expect callout_letters(drawing) == ["S1", "S1"]
+  expect drawing.callouts[0].x < 205 < drawing.callouts[1].x
+  expect drawing.legend.entries.map(entry => entry.name) == ["Seam", "Fault"]
+  expect row_letters(drawing) == ["S1", "-"] and shows(drawing.legend.picture, tag("S1", 1))
+  expect_legible_tags(drawing, 1)
+  expect flaws_in(400, 200, [seam], cuts: [fault]) == []
+}
+
+fn two_lags(upper: Str, lower: Str) -> Drawing {
+  var beds = log_of(100, [0, 60, 66, 130, 136, 200])
+  for at in [1, 3] { beds[at].name = "Lag" }
+  draw(100, 200, coded(beds, ["-", upper, "-", lower, "-"]))
+}
+
+test "layers that are otherwise alike only share a row if they have the same code" {
+  same = two_lags("7", "7")
+  expect row_letters(same) == ["-", "7", "-", "-"] and same.legend.entries[1].layers == [1, 3]
+  expect callout_letters(same) == ["7", "7"]
+  expect row_letters(two_lags("7", "8")) == ["-", "7", "-", "8", "-"]
+  expect row_letters(two_lags("7", "-")) == ["-", "7", "-", "A", "-"]
+  expect callout_letters(two_lags("7", "-")) == ["7", "A"]
+}
+
+test "codes that only differ in case each have a row, which gives its own as it was written" {
+  expect row_letters(two_lags("pt1", "PT1")) == ["-", "pt1", "-", "PT1", "-"]
+}
+
+test "layers that aren't alike can have the same code, and keep their own rows" {
+  drawing = draw(100, 200, coded(four_beds(), ["PT1", "PT1", "PT1", "-"]))
+  expect row_letters(drawing) == ["-", "PT1", "PT1", "-"]
+  expect callout_letters(drawing) == ["PT1", "PT1"]
+}
+
+test "ten thin beds of a narrow log each show their own code, and none is crowded or hidden" {
+  beds = log_of(60, [0] + List.filled_by(11, at => 40 + 5 * at) + [130])
+  layers = List.filled_by(12, at => {
+    if 1 <= at <= 10 { beds[at].with_code("{1000 + at}") } else { copy beds[at] }
+  })
+
+  drawing = draw(60, 130, layers)
+  expect drawing.callouts.size == 10
+  for at, callout in drawing.callouts {
+    expect callout.letters == "{1001 + at}" and 40 + 5 * at < callout.y < 45 + 5 * at
+  }
+
+  expect_legible_tags(drawing, 1)
+  expect flaws_in(60, 130, layers) == []
+}

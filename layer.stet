@@ -76,9 +76,9 @@ BadCode is Shown {
 
 // Returns the layer with a code for its tags, such as "PT1". That doesn't give it a callout.
 pub fn Layer.with_code(take self, code: Str) -> Layer fails BadCode {
-  claim succeeds == (1 <= code.size <= 4 and every byte in code.bytes {
-    byte is '0'..='9' | 'A'..='Z' | 'a'..='z'
-  })
+  claim succeeds
+    == (1 <= code.size <= 4
+      and every byte in code.bytes { byte is '0'..='9' | 'A'..='Z' | 'a'..='z' })
 
   claim if succeeds { result.code is some(own) and own.text == code }
 

@@ -1,14 +1,14 @@
 // The key to a section, with a row for each material that's in view.
 
 import ./bitmap { Bitmap, Rect }
-import ./layer { Layer, Portion }
+import ./layer { Code, Layer, Portion }
 import ./lettering { lettered, letters_for, number_for, tag }
 import ./region { Point }
 import ./shares { sum_of }
 import ./sheet { Style, Tile }
 
-// One row. Layers share a row if they have the same name, mix and spacing. The row for faults comes
-// last, and has no layers.
+// One row. Layers share a row if they have the same name, mix, spacing and code. The row for faults
+// comes last, and has no layers.
 pub data Entry {
   name: Text,
   layers: List<Int>,  // Their positions in the list that was drawn.
@@ -21,11 +21,11 @@ pub data Legend { picture: Bitmap, entries: List<Entry> }
 
 // Says that two layers can share a row.
 internal spec fn are_alike(a: Layer, b: Layer) -> Bool {
-  a.name == b.name and a.mix == b.mix and a.spacing == b.spacing
+  a.name == b.name and a.mix == b.mix and a.spacing == b.spacing and a.code == b.code
 }
 
 // An entry that has no swatch yet.
-data Row { layers: List<Int>, letters: Text? = none }
+data Row { layers: List<Int>, code: Code?, letters: Text? = none }
 
 // Gathers the rows while a section is drawn.
 pub type Draft {
@@ -90,14 +90,14 @@ pub fn Draft.add(edit self, layers: [Layer], at: Int) -> Int {
   edit namesakes = @by_name.get_or_insert(layer.name, [])
   for row in namesakes {
     first = layers[@rows[row].layers[0]]
-    if first.mix == layer.mix and first.spacing == layer.spacing {
+    if first.code == layer.code and first.mix == layer.mix and first.spacing == layer.spacing {
       @rows[row].layers.push(at)
       return row
     }
   }
 
   namesakes.push(@rows.size)
-  @rows.push(Row { layers: [at] })
+  @rows.push(Row { layers: [at], code: layer.code })
   @rows.size - 1
 }
 
@@ -108,7 +108,7 @@ internal spec fn Draft.has_rows_of(self, other: Draft) -> Bool {
     and every at, row in @rows { row.layers == other.rows[at].layers }
 }
 
-// Returns a row's letters, and gives it the next ones if it has none yet.
+// Returns a row's letters, and if it has none yet, gives it its code or else the next ones.
 pub fn Draft.letter(edit self, row: Int) -> Text {
   claim @letters_of(row) == some(result)
   claim every other: Int {
@@ -119,6 +119,11 @@ pub fn Draft.letter(edit self, row: Int) -> Text {
   claim @has_rows_of(old self)
 
   if @rows[row].letters is some(letters) { return letters }
+  if @rows[row].code is some(code) {
+    @rows[row].letters = code.text
+    return code.text
+  }
+
   letters = letters_for(@letters_used)
   @letters_used += 1
   @rows[row].letters = letters

@@ -1,6 +1,6 @@
 import ./cuts { CutKind, Cuts }
 import ./pebbles { draw }
-import ./pictures { pieces_of, plotted, speckled }
+import ./pictures { pieces_of, plotted, shows, speckled }
 import ./plain { box }
 import ./scenes {
   cut, made_of, mosaic_height, mosaic_width, random_mosaic, random_layers, scene_height,
@@ -11,17 +11,6 @@ import ./symbol { Symbol }
 expect [(1, 3), (2, 3), (1, 100), (1, 101), (100, 101), (7, 7)].map(
   ((share, whole)) => percentage(share, whole)
 ) == ["33%", "67%", "1%", "<1%", ">99%", "100%"]
-
-// Says whether `part` is somewhere in the picture, with no extra ink in its box.
-fn shows(picture: Bitmap, part: Bitmap) -> Bool {
-  var blank = speckled(part.width, part.height, 255, 0)
-  blank.erase(part, 0, 0)
-  picture.height.any_below(
-    y => picture.width.any_below(
-      x => picture.holds(part, x, y) and not picture.overlaps(blank, x, y)
-    )
-  )
-}
 
 test "layers of one material share a row and a letter, and one that's out of view has none" {
   layers = [

@@ -43,6 +43,17 @@ pub fn plotted(width: Int, height: Int, is_ink: fn(Int, Int) -> Bool) -> Bitmap 
   picture
 }
 
+// Says whether `part` is somewhere in the picture, with no extra ink in its box.
+pub fn shows(picture: Bitmap, part: Bitmap) -> Bool {
+  var blank = speckled(part.width, part.height, 255, 0)
+  blank.erase(part, 0, 0)
+  picture.height.any_below(
+    y => picture.width.any_below(
+      x => picture.holds(part, x, y) and not picture.overlaps(blank, x, y)
+    )
+  )
+}
+
 // Splits the ink into groups of pixels that touch, side to side or else even at a corner.
 pub fn pieces_of(picture: Bitmap, joins_corners: Bool = true) -> List<List<(Int, Int)>> {
   var seen = Bitmap.new(picture.width, picture.height), pieces = List<List<(Int, Int)>>()

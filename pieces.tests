@@ -94,13 +94,13 @@ test "letters run in the order of the layers that have callouts, with or without
     == [(0, "A"), (1, "B"), (3, "C")]
 }
 
-test "a piece needs as many pixels as a tag has, at any scale" {
+test "a piece needs as many pixels as a tag of one letter has, at any scale and with any code" {
   (text_scale, pixels) = each((1, 168), (1, 169), (2, 675), (2, 676))
 
   // The arm has one row of pixels between its lines, and runs out of view.
   outline = ring([(0, 0), (60, 0), (60, 50), (999, 50), (999, 52), (0, 52)])
   layer = Layer { ..made_of("Gravel", outline, Symbol.gravel()), holes: [box(70, 0, 79, 60)] }
-  drawing = draw(80 + pixels, 60, [layer], Style { text_scale })
+  drawing = draw(80 + pixels, 60, [each(layer, layer.with_code("Qal2"))], Style { text_scale })
   expect drawing.callouts.size == Int(pixels is 169 | 676)
 }
 

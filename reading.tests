@@ -4,6 +4,7 @@ import ./bitmap { Bitmap, Rect }
 import ./cuts { Cut, Cuts }
 import ./drafting { Underlay, is_in_layer, lines_of, lines_of_cuts }
 import ./layer { Layer }
+import ./lettering
 import ./pebbles { Callout, Drawing }
 import ./pictures { ink_of, plotted }
 import ./sheet { Style }
@@ -29,6 +30,17 @@ data Page {
 data Leader { callout: Callout, steps: List<Step>, areas: List<Rect>, courses: List<List<Step>> }
 
 fn Leader.is_whole(self) -> Bool { not @courses.is_empty() }
+
+// Each tag has to be whole, and clear of the others.
+pub fn expect_legible_tags(drawing: Drawing, scale: Int) {
+  callouts = drawing.callouts
+  for at, callout in callouts {
+    area = callout.tag
+    expect plotted(area.width, area.height, (x, y) => drawing.section.get(area.x + x, area.y + y))
+      == lettering.tag(callout.letters, scale)
+    expect callouts[..at].all(other => other.tag.grown(1).intersection(area) is none)
+  }
+}
 
 // Returns whatever would keep a reader from following each tag to its own dot, or make the caller
 // think that they couldn't.
