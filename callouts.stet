@@ -31,8 +31,8 @@ pub data Callout {
 
 internal spec fn Callout.dot(self) -> Pixel { Pixel { x: @x, y: @y } }
 
-// What one callout has to point at.
-pub data Target { layer: Int, letters: Text, anchors: List<Anchor> }
+// What one callout has to point at. `row` is its layer's row in the legend.
+pub data Target { layer: Int, row: Int, anchors: List<Anchor> }
 
 // The part of a leader that's in the margin. It moves sideways by `shift`, just after its start.
 data Tail { leg: Leg, shift: Int }
@@ -40,9 +40,9 @@ data Tail { leg: Leg, shift: Int }
 data Plan { callout: Callout, tail: Tail? }
 
 // Says that a callout has a target's layer and letters, and that its dot is at one of the anchors.
-internal spec fn Callout.is_for(self, target: Target) -> Bool {
+internal spec fn Callout.is_for(self, target: Target, letters: Map<Int, Text>) -> Bool {
   @layer == target.layer
-    and @letters == target.letters
+    and letters.get(target.row) == some(@letters)
     and any anchor in target.anchors { anchor.x == @x and anchor.y == @y }
 }
 
@@ -69,15 +69,20 @@ internal spec fn spares(section: Bitmap, sheet: Sheet, callouts: [Callout], styl
 }
 
 // Returns a callout for each target, and the finished section. That's larger than the sheet if some
-// tags are outside it.
-pub fn add_callouts(take sheet: Sheet, targets: [Target], style: Style) -> (List<Callout>, Bitmap) {
+// tags are outside it. `letters` has what the tags of each row say.
+pub fn add_callouts(
+  take sheet: Sheet,
+  targets: [Target],
+  letters: Map<Int, Text>,
+  style: Style,
+) -> (List<Callout>, Bitmap) {
   claim terminates
   claim result.0.size == targets.size
-    and every at, target in targets { result.0[at].is_for(target) }
+    and every at, target in targets { result.0[at].is_for(target, letters) }
   claim if (old sheet).is_sound() { spares(result.1, old sheet, result.0, style) }
 
   if targets.is_empty() { return ([], take sheet.ink) }
-  plans = plan_all(sheet, targets, style)
+  plans = plan_all(sheet, targets, letters, style)
   (plans.map(plan => plan.callout), finish(sheet, plans, style))
 }
 
@@ -91,14 +96,14 @@ spec fn Tail.starts_at_margin(self, extent: Rect) -> Bool {
   Leg { ..@leg, length: 0 }.ends_at_margin(extent)
 }
 
-fn plan_all(sheet: Sheet, targets: [Target], style: Style) -> List<Plan> {
+fn plan_all(sheet: Sheet, targets: [Target], letters: Map<Int, Text>, style: Style) -> List<Plan> {
   claim result.size == targets.size
-    and every at, target in targets { result[at].callout.is_for(target) }
+    and every at, target in targets { result[at].callout.is_for(target, letters) }
   claim if sheet.is_sound() {
     every plan in result { plan.is_harmless(sheet, style) }
   }
 
-  tags = targets.map(target => tag(target.letters, style.text_scale))
+  tags = targets.map(target => tag(letters[target.row], style.text_scale))
   requests =
     List.filled_by(targets.size, at => Request { anchors: targets[at].anchors, tag: tags[at] })
   routes = find_routes(sheet, requests, style)
@@ -121,7 +126,7 @@ fn plan_all(sheet: Sheet, targets: [Target], style: Style) -> List<Plan> {
     crossed = inner_tags.filter(other => route.is_crowded and meets(other, [route.leg.area(style)]))
     callout = Callout {
       layer: targets[at].layer,
-      letters: targets[at].letters,
+      letters: letters[targets[at].row],
       x: route.anchor.x,
       y: route.anchor.y,
       tag: area,

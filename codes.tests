@@ -78,7 +78,8 @@ test "a code is lettered in capitals, and the caller is told it as it was writte
 }
 
 test "the code of a layer that has no callout changes nothing" {
-  expect draw(100, 200, coded(four_beds(), ["MG1", "-", "-", "-"])) == draw(100, 200, four_beds())
+  layers = coded(four_beds(), [each("MG1", "A"), "-", "-", "-"])
+  expect draw(100, 200, layers) == draw(100, 200, four_beds())
 }
 
 test "each half of a faulted seam shows the seam's code" {
@@ -132,4 +133,20 @@ test "ten thin beds of a narrow log each show their own code, and none is crowde
 
   expect_legible_tags(drawing, 1)
   expect flaws_in(60, 130, layers) == []
+}
+
+test "letters skip a code that's on the sheet, in either case, and above them or below" {
+  (beds, code) = (log_of(100, [0, 100, 106, 112, 118, 200]), each("A", "a"))
+  expect callout_letters(draw(100, 200, coded(beds, ["-", code, "-", "-", "-"])))
+    == [code, "B", "C"]
+  expect callout_letters(draw(100, 200, coded(beds, ["-", "-", "-", code, "-"])))
+    == ["B", "C", code]
+  expect callout_letters(draw(100, 200, coded(beds, ["-", "-", "b", code, "-"])))
+    == ["C", "b", code]
+}
+
+test "letters skip a code of two letters, when they get that far" {
+  beds = log_of(60, List.filled_by(29, at => 5 * at))
+  drawing = draw(60, 140, beds[..27] + [beds[27].with_code("Aa")])
+  expect callout_letters(drawing)[25..] == ["Z", "AB", "Aa"]
 }

@@ -2,7 +2,7 @@
 
 import ./bitmap { Bitmap, Rect }
 import ./layer { Code, Layer, Portion }
-import ./lettering { lettered, letters_for, number_for, tag }
+import ./lettering { lettered, letters_for, tag }
 import ./region { Point }
 import ./shares { sum_of }
 import ./sheet { Style, Tile }
@@ -24,29 +24,15 @@ internal spec fn are_alike(a: Layer, b: Layer) -> Bool {
   a.name == b.name and a.mix == b.mix and a.spacing == b.spacing and a.code == b.code
 }
 
-// An entry that has no swatch yet.
-data Row { layers: List<Int>, code: Code?, letters: Text? = none }
+// An entry that has no letters or swatch yet.
+data Row { layers: List<Int>, code: Code? }
 
 // Gathers the rows while a section is drawn.
-pub type Draft {
-  rows: List<Row> = [],
-  by_name: Map<Text, List<Int>> = Map(),
-  letters_used: Size = 0,
-}
-  claim every row in @rows {
-    if row.letters is some(letters) { number_for(letters.bytes) <= @letters_used }
-  }
-  claim every at, row in @rows {
-    every other in 0..at { row.letters is none or row.letters != @rows[other].letters }
-  }
+pub type Draft { rows: List<Row> = [], by_name: Map<Text, List<Int>> = Map() }
 
 // Says that a row lists the layer at this position.
 internal spec fn Draft.lists(self, row: Int, at: Int) -> Bool {
   0 <= row < @rows.size and @rows[row].layers.has(at)
-}
-
-internal spec fn Draft.letters_of(self, row: Int) -> Text? {
-  if 0 <= row < @rows.size { @rows[row].letters } else { none }
 }
 
 internal spec fn Draft.is_blank(self) -> Bool { @rows.is_empty() and @by_name.is_empty() }
@@ -59,7 +45,9 @@ internal spec fn Draft.is_for(self, layers: [Layer], count: Int) -> Bool {
       row.layers.size > 0 and every at in row.layers { 0 <= at < count }
     })
     and (every row in @rows {
-      every at in row.layers { are_alike(layers[at], layers[row.layers[0]]) }
+      every at in row.layers {
+        are_alike(layers[at], layers[row.layers[0]]) and layers[at].code == row.code
+      }
     })
     and every name, namesakes in @by_name {
       every row in namesakes {
@@ -84,8 +72,6 @@ pub fn Draft.add(edit self, layers: [Layer], at: Int) -> Int {
     }
   }
 
-  claim every row: Int { @letters_of(row) == (old self).letters_of(row) }
-
   layer = layers[at]
   edit namesakes = @by_name.get_or_insert(layer.name, [])
   for row in namesakes {
@@ -101,39 +87,33 @@ pub fn Draft.add(edit self, layers: [Layer], at: Int) -> Int {
   @rows.size - 1
 }
 
-// Says that only the letters differ.
-internal spec fn Draft.has_rows_of(self, other: Draft) -> Bool {
-  @rows.size == other.rows.size
-    and identical(@by_name, other.by_name)
-    and every at, row in @rows { row.layers == other.rows[at].layers }
-}
-
-// Returns a row's letters, and if it has none yet, gives it its code or else the next ones.
-pub fn Draft.letter(edit self, row: Int) -> Text {
-  claim @letters_of(row) == some(result)
-  claim every other: Int {
-    other == row or @letters_of(other) == (old self).letters_of(other)
+// Returns what the tag of each of these rows says. That's its code, or else the next letters that
+// can't be taken for the code of another of them.
+pub fn Draft.letters_of(self, tagged: [Int]) -> Map<Int, Text> {
+  codes = Set.of(tagged.filter_map(row => @rows[row].code.map(code => code.text.upper_ascii())))
+  var letters = Map<Int, Text>(), turn = 0
+  for row in tagged {
+    if @rows[row].code is some(code) {
+      letters[row] = code.text
+    } else if not letters.has(row) {
+      while codes.has(letters_for(turn)) { turn += 1 }
+      letters[row] = letters_for(turn)
+      turn += 1
+    }
   }
 
-  claim (old self).letters_of(row) is none or (old self).letters_of(row) == some(result)
-  claim @has_rows_of(old self)
-
-  if @rows[row].letters is some(letters) { return letters }
-  if @rows[row].code is some(code) {
-    @rows[row].letters = code.text
-    return code.text
-  }
-
-  letters = letters_for(@letters_used)
-  @letters_used += 1
-  @rows[row].letters = letters
   letters
 }
 
-internal spec fn Draft.has_entries(self, entries: [Entry], layers: [Layer]) -> Bool {
+internal spec fn Draft.has_entries(
+  self,
+  entries: [Entry],
+  layers: [Layer],
+  letters: Map<Int, Text>,
+) -> Bool {
   entries.size == @rows.size and every at, entry in entries {
     entry.layers == @rows[at].layers
-      and entry.letters == @rows[at].letters
+      and entry.letters == letters.get(at)
       and entry.layers.size > 0
       and 0 <= entry.layers[0] < layers.size
       and entry.name == layers[entry.layers[0]].name
@@ -144,21 +124,28 @@ internal spec fn Entry.is_for_faults(self) -> Bool {
   @name == "Fault" and @layers.is_empty() and @letters is none
 }
 
-pub fn Draft.finish(self, layers: [Layer], has_faults: Bool, style: Style) -> Legend {
+pub fn Draft.finish(
+  self,
+  layers: [Layer],
+  letters: Map<Int, Text>,
+  has_faults: Bool,
+  style: Style,
+) -> Legend {
   claim terminates
   claim result.entries.size == @rows.size + Int(has_faults)
-    and @has_entries(result.entries[..@rows.size], layers)
+    and @has_entries(result.entries[..@rows.size], layers, letters)
   claim if has_faults { result.entries[@rows.size].is_for_faults() }
 
   // The swatches look best if they're all as wide as each other.
   width = @rows.map(row => swatch_size(layers[row.layers[0]], style).0).max()
     else least_swatch_width * style.text_scale
-  var entries = @rows.map(row => {
+  var entries = List.filled_by(@rows.size, at => {
+    row = @rows[at]
     layer = layers[row.layers[0]]
     Entry {
       name: layer.name,
       layers: row.layers,
-      letters: row.letters,
+      letters: letters.get(at),
       swatch: swatch(layer, width, style),
     }
   })

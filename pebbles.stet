@@ -192,13 +192,15 @@ pub fn draw(
   outcomes = job.lay_down(edit paper, edit key, edit targets)
   paper.add_cuts(overlay)
 
-  // Callouts come last, since they have to keep clear of every layer and cut.
+  // Callouts come last, since they have to keep clear of every layer and cut, and their letters of
+  // every code that's shown.
   spec (laid, known) = (paper, outcomes)
-  (callouts, section) = add_callouts(paper, targets, style)
+  letters = key.letters_of(targets.map(target => target.row))
+  (callouts, section) = add_callouts(paper, targets, letters, style)
   proof picture_is_right(job, outcomes, laid, section, callouts)
-  proof callouts_are_right(job, targets, callouts)
+  proof callouts_are_right(job, targets, letters, callouts)
   fills = fills_from(outcomes, callouts)
-  legend = key.finish(layers, overlay.has_faults(), style)
+  legend = key.finish(layers, letters, overlay.has_faults(), style)
   proof legend_is_right(
     layers,
     known,
@@ -206,6 +208,7 @@ pub fn draw(
     targets,
     callouts,
     key,
+    letters,
     legend.entries[..legend.entries.size - Int(overlay.has_faults())],
   )
   Drawing { section, legend, fills, callouts }
@@ -363,9 +366,7 @@ fn Job.lay_down(
   edit targets: List<Target>,
 ) -> List<Outcome> fails Problem {
   proved require paper.is_sound() and key.is_blank() and targets.is_empty()
-  claim if succeeds {
-    are_listed(result, @layers, key) and are_lettered(targets, key)
-  }
+  claim if succeeds { are_listed(result, @layers, key) and have_rows(targets, key) }
 
   claim if succeeds {
     @are_aimed(targets, @layers.size) and have_first_targets(result, targets)
@@ -389,7 +390,7 @@ fn Job.lay_down(
       invariant outcomes.size == start + offset
         and paper.is_sound()
         and @is_on(paper, start + offset)
-      invariant are_listed(outcomes, @layers, key) and are_lettered(targets, key)
+      invariant are_listed(outcomes, @layers, key) and have_rows(targets, key)
       invariant @are_aimed(targets, start + offset) and have_first_targets(outcomes, targets)
       invariant every at in 0..outcomes.size {
         is_outcome_of(outcomes[at], Tile.of(@layers[at], @view, @style, @overlay))
@@ -413,7 +414,7 @@ fn Job.add(
 ) -> Outcome fails Problem {
   proved require paper.is_sound() and 0 <= at < @layers.size and @is_on(paper, at)
   proved require identical(drawn, Tile.of(@layers[at], @view, @style, @overlay))
-  proved require key.is_for(@layers, at) and are_lettered(targets, key) and @are_aimed(targets, at)
+  proved require key.is_for(@layers, at) and have_rows(targets, key) and @are_aimed(targets, at)
   claim terminates
   claim if succeeds {
     key.is_for(@layers, at + 1) and is_listing(result, at, old key, key)
@@ -424,7 +425,7 @@ fn Job.add(
     is_outcome_of(result, drawn) and has_first_target(result, at, targets)
   }
 
-  claim if succeeds { are_lettered(targets, key) and @are_aimed(targets, at + 1) }
+  claim if succeeds { have_rows(targets, key) and @are_aimed(targets, at + 1) }
   claim targets.size >= (old targets).size
     and every earlier, target in old targets { targets[earlier] == target }
 
@@ -434,11 +435,7 @@ fn Job.add(
   row = key.add(@layers, at)
   first = targets.size
   places = anchors_in(tile, at, @style.line_width)
-  if not places.is_empty() {
-    letters = key.letter(row)
-    targets += places.map(anchors => Target { layer: at, letters, anchors })
-  }
-
+  targets += places.map(anchors => Target { layer: at, row, anchors })
   proof more_aimed(self, at, drawn, old targets, targets[first..])
 
   pattern = tile.pattern else return :too_thin(first)

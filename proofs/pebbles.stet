@@ -219,13 +219,9 @@ spec fn is_listing(outcome: Outcome, at: Int, earlier: Draft, key: Draft) -> Boo
   }
 }
 
-// Says that each target has the letters of its layer's row.
-spec fn are_lettered(targets: [Target], key: Draft) -> Bool {
-  every target in targets {
-    any row: Int {
-      key.lists(row, target.layer) and key.letters_of(row) == some(target.letters)
-    }
-  }
+// Says that each target has its layer's row.
+spec fn have_rows(targets: [Target], key: Draft) -> Bool {
+  every target in targets { key.lists(target.row, target.layer) }
 }
 
 // Says that the targets are those of the first `count` layers.
@@ -277,12 +273,18 @@ spec fn have_first_targets(outcomes: [Outcome], targets: [Target]) -> Bool {
   every at, outcome in outcomes { has_first_target(outcome, at, targets) }
 }
 
-spec fn are_for(callouts: [Callout], targets: [Target]) -> Bool {
-  callouts.size == targets.size and every at, target in targets { callouts[at].is_for(target) }
+spec fn are_for(callouts: [Callout], targets: [Target], letters: Map<Int, Text>) -> Bool {
+  callouts.size == targets.size
+    and every at, target in targets { callouts[at].is_for(target, letters) }
 }
 
-proof fn callouts_are_right(job: Job, targets: [Target], callouts: [Callout]) {
-  require job.are_aimed(targets, job.layers.size), are_for(callouts, targets)
+proof fn callouts_are_right(
+  job: Job,
+  targets: [Target],
+  letters: Map<Int, Text>,
+  callouts: [Callout],
+) {
+  require job.are_aimed(targets, job.layers.size), are_for(callouts, targets, letters)
   claim every callout in callouts {
     0 <= callout.layer < job.layers.size
       and job.tile(callout.layer) is some(tile)
@@ -309,10 +311,13 @@ proof fn legend_is_right(
   targets: [Target],
   callouts: [Callout],
   key: Draft,
+  letters: Map<Int, Text>,
   entries: [Entry],
 ) {
   require outcomes.size == layers.size, are_listed(outcomes, layers, key)
   require fills.size == layers.size, are_fills_from(fills, outcomes, callouts)
-  require are_lettered(targets, key), are_for(callouts, targets), key.has_entries(entries, layers)
+  require have_rows(targets, key),
+    are_for(callouts, targets, letters),
+    key.has_entries(entries, layers, letters)
   claim is_key_to(entries, layers, fills, callouts)
 }
