@@ -182,8 +182,11 @@ fn line_up(
     (slot, leg, width, height) = (slots[order], routes[at].leg, tags[at].width, tags[at].height)
     (x, y) = leg.at(leg.length)
 
-    // A leader that would meet its tag near the middle looks better without a kink.
-    is_near = (slot.middle - entry).abs() <= tag_size / 4 - style.line_width / 2
+    // A leader that would meet its tag near the middle looks better without a kink. It mustn't
+    // miss a tag that's much narrower than the widest.
+    own_size = if is_level { height } else { width }
+    slack = min(tag_size / 4, (own_size - 1) / 2)
+    is_near = (slot.middle - entry).abs() <= slack - style.line_width / 2
     tail = Tail {
       leg: Leg { x, y, heading, length: slot.depth + style.least_tail() },
       shift: if is_near { 0 } else { slot.middle - entry },

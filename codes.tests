@@ -1,5 +1,6 @@
 // Layers that have a unit code, which their tags show in place of letters.
 
+import random
 import ./cuts { Cuts }
 import ./drafting { marks_of }
 import ./layer { BadCode, Layer }
@@ -7,8 +8,12 @@ import ./lettering { tag }
 import ./pebbles { Drawing, draw }
 import ./pictures { shows }
 import ./plain { box }
-import ./reading { expect_legible_tags, flaws_in }
-import ./scenes { borehole, cut, made_of }
+import ./reading { expect_legible_tags, flaws_in, unexcused_flaws }
+import ./scenes {
+  borehole, cut, made_of, mosaic_height, mosaic_width, random_cuts, random_depths, random_layers,
+  random_mosaic, scene_height, scene_width, style_at, warped, with_random_codes,
+}
+import ./sheet { Style }
 import ./symbol { Symbol }
 
 // Returns a log whose beds are named from "Bed 1".
@@ -149,4 +154,36 @@ test "letters skip a code of two letters, when they get that far" {
   beds = log_of(60, List.filled_by(29, at => 5 * at))
   drawing = draw(60, 140, beds[..27] + [beds[27].with_code("Aa")])
   expect callout_letters(drawing)[25..] == ["Z", "AB", "Aa"]
+}
+
+test "a leader meets its narrow tag below the section, however near a wide one is" {
+  (apart, scale) = (each(8..36), each(1, 2))
+  dykes = [40, 40 + apart].map(x => {
+    made_of("Dyke {x}", box(x * scale, 0, (x + 5) * scale, 40 * scale), Symbol.gravel())
+  })
+
+  layers = coded(dykes, each(["Qal2", "-"], ["7", "PT1"], ["-", "1001"]))
+  expect flaws_in((45 + apart) * scale, 40 * scale, layers, style_at(scale)) == []
+}
+
+type Few = Int where 1 <= it <= 3
+
+test "each callout of a log with any codes can be followed, either way up" (
+  seed: Int,
+  scale: Few,
+  paper: u8,
+  is_on_its_side: Bool,
+) {
+  set_time_limit(120s)
+  var rng = random.new(seed)
+  (width, depths) = (30 + rng.below(60), random_depths(edit rng))
+  var layers = with_random_codes(borehole(width, depths, scale), edit rng)
+  var size = (width * scale + paper, depths[depths.size - 1] * scale + paper)
+  if is_on_its_side {
+    layers = warped(layers, point => point.transposed())
+    size = (size.1, size.0)
+  }
+
+  expect_legible_tags(draw(size.0, size.1, layers, style_at(scale)), scale)
+  expect flaws_in(size.0, size.1, layers, style_at(scale)) == []
 }

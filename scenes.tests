@@ -204,3 +204,12 @@ pub fn random_cuts(layers: [Layer], edit rng: random.Rng) -> List<Cut> {
     Cut { kind: CutKind.all[rng.below(3)], points }
   })
 }
+
+// Gives about half of the layers a code of any length. Many are the same, or look like letters.
+pub fn with_random_codes(layers: [Layer], edit rng: random.Rng) -> List<Layer> {
+  layers.map(layer => {
+    if rng.chance(0.5) { return copy layer }
+    characters = List.filled_by(1 + rng.below(4), _ => Char("AaBbCW07"[rng.below(8)]))
+    layer.with_code(characters.map(character => "{character}").join(""))
+  })
+}
