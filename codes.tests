@@ -4,7 +4,7 @@ import random
 import ./cuts { Cuts }
 import ./drafting { marks_of }
 import ./layer { BadCode, Layer }
-import ./lettering { tag }
+import ./lettering { letters_for, tag }
 import ./pebbles { Drawing, draw }
 import ./pictures { shows }
 import ./plain { box }
@@ -186,4 +186,87 @@ test "each callout of a log with any codes can be followed, either way up" (
 
   expect_legible_tags(draw(size.0, size.1, layers, style_at(scale)), scale)
   expect flaws_in(size.0, size.1, layers, style_at(scale)) == []
+}
+
+// Reads the ticket's rules off a drawing, beside that of the same layers with no codes.
+fn expect_coded_by_the_rules(layers: [Layer], drawing: Drawing, plain: Drawing) {
+  expect drawing.fills.map(fill => marks_of(fill)) == plain.fills.map(fill => marks_of(fill))
+  expect drawing.callouts.map(callout => callout.layer)
+    == plain.callouts.map(callout => callout.layer)
+
+  var rows = List<List<Int>>()
+  for at, layer in layers {
+    if plain.fills[at] is :out_of_view { continue }
+    found = rows.find_where(row => {
+      first = layers[row[0]]
+      (first.name, first.mix, first.spacing, first.code)
+        == (layer.name, layer.mix, layer.spacing, layer.code)
+    })
+
+    if found is some(row) { rows[row].push(at) } else { rows.push([at]) }
+  }
+
+  codes = drawing.callouts.filter_map(callout => layers[callout.layer].code?.text.upper_ascii())
+  var unused =
+    List.filled_by(200, turn => letters_for(turn)).filter(letters => not codes.has(letters))
+  var tags: List<Text> = List.filled(rows.size, "-")
+  for callout in drawing.callouts {
+    row = rows.find_where(row => row.has(callout.layer)) else panic("it's in view")
+    if tags[row] == "-" {
+      tags[row] = layers[callout.layer].code?.text else unused.remove(0)
+    }
+
+    expect callout.letters == tags[row]
+  }
+
+  expect drawing.legend.entries[..rows.size].map(entry => entry.layers) == rows
+  expect row_letters(drawing)[..rows.size] == tags
+}
+
+test "any codes are shown whole and by the rules, and move no symbol, on a section of many layers" (
+  seed: Int,
+  text_scale: Few,
+) {
+  set_time_limit(120s)
+  var rng = random.new(seed)
+  (plain, style) = (random_mosaic(seed)[..17], Style { text_scale })
+  layers = with_random_codes(plain, edit rng)
+  drawing = draw(mosaic_width, mosaic_height, layers, style)
+  expect_coded_by_the_rules(layers, drawing, draw(mosaic_width, mosaic_height, plain, style))
+  expect_legible_tags(drawing, text_scale)
+}
+
+test "with any codes, cuts and style, callouts can be followed unless one is said to be crowded" (
+  seed: Int,
+  gap: Few,
+  line_width: Few,
+  text_scale: Few,
+) {
+  set_time_limit(120s)
+  var rng = random.new(seed)
+  (width, height, style) = (scene_width, scene_height, Style { gap, line_width, text_scale })
+  for plain in [random_layers(seed), borehole(60, random_depths(edit rng))] {
+    (layers, cuts) = (with_random_codes(plain, edit rng), random_cuts(plain, edit rng))
+    drawing = draw(width, height, layers, style, Cuts.new(cuts))
+    expect_coded_by_the_rules(layers, drawing, draw(width, height, plain, style, Cuts.new(cuts)))
+    expect_legible_tags(drawing, text_scale)
+    expect unexcused_flaws(drawing, width, height, layers, style, cuts) == []
+  }
+}
+
+test "a log has room for as many thin beds as the README says, whatever their codes" {
+  set_time_limit(120s)
+  (thickness, count) = each((2, 20), (3, 20), (4, 100))
+  var rng = random.new(thickness)
+  depths = [0] + List.filled_by(count + 1, at => 40 + at * thickness) + [80 + count * thickness]
+  layers = with_random_codes(borehole(60, depths), edit rng)
+  expect flaws_in(60, 80 + count * thickness, layers) == []
+}
+
+test "a code is whole even where its callout is crowded" {
+  beds = borehole(12, List.filled_by(101, at => 2 * at))
+  drawing = draw(12, 200, List.filled_by(100, at => beds[at].with_code("W{100 + at}")))
+  expect callout_letters(drawing) == List.filled_by(100, at => "W{100 + at}")
+  expect drawing.callouts.any(callout => callout.is_crowded)
+  expect_legible_tags(drawing, 1)
 }
