@@ -2,7 +2,7 @@
 
 import ./bitmap { Bitmap, Rect }
 import ./layer { Code, Layer, Portion }
-import ./lettering { lettered, letters_for, tag }
+import ./lettering { lettered, letters_for, number_for, tag }
 import ./region { Point }
 import ./shares { sum_of }
 import ./sheet { Style, Tile }
@@ -87,16 +87,47 @@ pub fn Draft.add(edit self, layers: [Layer], at: Int) -> Int {
   @rows.size - 1
 }
 
+// Says that a row with a code is tagged with that, and that any other's tag looks like no other.
+internal spec fn Draft.is_tagged_by(self, letters: Map<Int, Text>) -> Bool {
+  every row, own in letters {
+    0 <= row < @rows.size
+      and if @rows[row].code is some(code) {
+        own == code.text
+      } else {
+        every other, theirs in letters { other == row or own.upper_ascii() != theirs.upper_ascii() }
+      }
+  }
+}
+
 // Returns what the tag of each of these rows says. That's its code, or else the next letters that
 // can't be taken for the code of another of them.
 pub fn Draft.letters_of(self, tagged: [Int]) -> Map<Int, Text> {
+  claim terminates
+  claim @is_tagged_by(result)
+  claim every row: Int { result.has(row) == tagged.has(row) }
+
   codes = Set.of(tagged.filter_map(row => @rows[row].code.map(code => code.text.upper_ascii())))
   var letters = Map<Int, Text>(), turn = 0
-  for row in tagged {
+  for done, row in tagged {
+    invariant turn >= 0 and every other: Int { letters.has(other) == tagged[..done].has(other) }
+    invariant @is_tagged_by(letters)
+    invariant every other, own in letters {
+      if @rows[other].code is none {
+        own.upper_ascii() == own and number_for(own.bytes) <= turn and not codes.has(own)
+      } else {
+        codes.has(own.upper_ascii())
+      }
+    }
+
     if @rows[row].code is some(code) {
       letters[row] = code.text
     } else if not letters.has(row) {
-      while codes.has(letters_for(turn)) { turn += 1 }
+      while codes.has(letters_for(turn)) {
+        decreases codes.count(code => number_for(code.bytes) > turn)
+
+        turn += 1
+      }
+
       letters[row] = letters_for(turn)
       turn += 1
     }

@@ -149,10 +149,12 @@ pub fn tag(letters: Str, scale: Int) -> Bitmap {
 // Counts from 0 as A to Z, and then AA, AB and so on.
 pub fn letters_for(number: Size) -> Text {
   claim number_for(result.bytes) == number + 1
+  claim result.upper_ascii() == result
 
   var letters = "", left = number + 1
   while left > 0 {
     invariant left >= 0 and spelled(left) + letters.bytes == spelled(number + 1)
+    invariant every byte in letters.bytes { byte is 'A'..='Z' }
 
     letters = "{Char(u8('A' + (left - 1) % 26))}{letters}"
     left = (left - 1) / 26

@@ -173,6 +173,9 @@ pub fn draw(
     }
   }
 
+  // If a layer has a code, each of its callouts has that, as it was written.
+  claim if succeeds { have_codes(result.callouts, layers) }
+
   // The legend lists each layer in view once, under its name and the letters of its callouts. Its
   // only other row is the last, and it has that just if a fault is in view.
   claim if succeeds {
@@ -240,8 +243,16 @@ spec fn has_callouts(at: Int, drawn: Tile?, callouts: [Callout]) -> Bool {
   }
 }
 
-// Says that each layer in view is in one row of the legend, which has its name and any letters that
-// its callouts have. Layers only share a row if they're alike, and no two rows share letters.
+spec fn have_codes(callouts: [Callout], layers: [Layer]) -> Bool {
+  every callout in callouts {
+    0 <= callout.layer < layers.size
+      and if layers[callout.layer].code is some(code) { callout.letters == code.text }
+  }
+}
+
+// Says that each layer in view is in one row of the legend, which has its name and just the letters
+// that its callouts have. Layers only share a row if they're alike, and two rows' tags only read
+// the same if both are codes.
 spec fn is_key_to(entries: [Entry], layers: [Layer], fills: [Fill], callouts: [Callout]) -> Bool {
   opaque
   fills.size == layers.size
@@ -260,12 +271,25 @@ spec fn is_key_to(entries: [Entry], layers: [Layer], fills: [Fill], callouts: [C
           }
       }
     })
+    and (every entry in entries {
+      entry.letters is none or any callout in callouts { entry.layers.has(callout.layer) }
+    })
     and every row, entry in entries {
       every other in 0..row {
-        (entry.letters is none or entry.letters != entries[other].letters)
+        are_told_apart(entry, entries[other], layers)
           and every at in entry.layers { not entries[other].layers.has(at) }
       }
     }
+}
+
+spec fn are_told_apart(a: Entry, b: Entry, layers: [Layer]) -> Bool {
+  if a.letters is some(first) and b.letters is some(second) {
+    first.upper_ascii() != second.upper_ascii() or has_code(a, layers) and has_code(b, layers)
+  }
+}
+
+spec fn has_code(entry: Entry, layers: [Layer]) -> Bool {
+  every at in entry.layers { 0 <= at < layers.size and layers[at].code is not none }
 }
 
 spec fn is_fill_of(fill: Fill, tile: Tile?) -> Bool {

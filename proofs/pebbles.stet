@@ -319,5 +319,10 @@ proof fn legend_is_right(
   require have_rows(targets, key),
     are_for(callouts, targets, letters),
     key.has_entries(entries, layers, letters)
-  claim is_key_to(entries, layers, fills, callouts)
+  require key.is_tagged_by(letters),
+    every row, _ in letters {
+      any target in targets { target.row == row }
+    }
+
+  claim is_key_to(entries, layers, fills, callouts) and have_codes(callouts, layers)
 }
