@@ -2,7 +2,7 @@
 
 import ./bitmap { Bitmap, Pixel, Rect }
 import ./cuts { CutKind, Overlay }
-import ./layer { Layer, Length, Pattern }
+import ./layer { Code, Layer, Length, Pattern }
 import ./lettering { tag }
 import ./pieces { Piece, pieces_in }
 import ./region { Region, rasterize }
@@ -119,6 +119,20 @@ pub fn Tile.of(layer: Layer, view: Rect, style: Style, overlay: Overlay = Overla
   })
 
   Tile { cover: region.cover(), pattern, region, room, blank_pieces }
+}
+
+// A layer's symbols, and the pieces that get a callout, are the same with any code or none.
+pub proof fn code_changes_no_tile(
+  layer: Layer,
+  code: Code?,
+  view: Rect,
+  style: Style,
+  overlay: Overlay,
+) {
+  claim identical(
+    Tile.of(Layer { ..layer, code }, view, style, overlay),
+    Tile.of(layer, view, style, overlay),
+  )
 }
 
 // Each bitmap is the size of the section, and has the pixels of all the tiles and cuts so far.
