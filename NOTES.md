@@ -79,7 +79,7 @@
   a clearer callout.
 - Among the layers, a leader is level or upright, and only bends if it has no straight way out of
   which half shows. To the right of the layers and below them, tags are lined up, and leaders slant
-  to reach them.
+  to reach them. Those below are all spaced for the widest of them, so one long code spreads them.
 - A callout would sooner be hidden than crowded. A leader isn't lengthened to make half of it show,
   nor bent for that once most of it has been hidden. What's under another tag counts as hidden.
 - A leader has at least a pixel of blank on each side, except at its dot and at a crossing. A

@@ -42,7 +42,7 @@ section, but mustn't overlap, so a lens needs a hole of the same shape in the la
 hole may reach outside its layer, so a dyke can be the same hole in each bed that it cuts. Moving a
 hole or a shared boundary edits each layer that has it, and rearranges their symbols.
 
-For a fuller picture, with folds, lenses, cuts, callouts and the legend, build the demo:
+For a fuller picture, with folds, lenses, cuts, callouts, a code and the legend, build the demo:
 
     stet build demo/main.stet -o tmp/demo && tmp/demo > tmp/section.pbm
 
@@ -51,6 +51,7 @@ For a fuller picture, with folds, lenses, cuts, callouts and the legend, build t
 | `draw(width, height, layers, style, cuts)` | Returns a `Drawing`, or fails with a `Problem` that names the layer. The style and the cuts are optional. |
 | `Layer` | `name`, `outline` and `mix`, and optionally `holes`, `spacing` (8 pixels), `seed`, and `is_upright` for a dyke. |
 | `layer.with_dip(degrees)` | Returns the layer with a dip of its own, or fails with a `BadDip` that has its name. |
+| `layer.with_code(code)` | Returns the layer with a code for its tags, or fails with a `BadCode` that has its name. |
 | `Cuts.new(list)` | Checks a list of `Cut`, or fails with a `BadCut` that has the bad one's position. |
 | `Symbol.new(name, bitmap, kind)` | Your own symbol, `:scattered` or `:aligned`. `gravel()`, `sand()`, `silt()`, `clay()` and `shale()` are ready made. |
 | `Style` | `gap` (2 pixels) is the least space between a symbol and anything but a leader. For print, raise it, `line_width` and `text_scale`, and use larger symbols. |
@@ -157,6 +158,42 @@ every way, so there it sometimes misses one that exists.
 Past the limit, the section is still drawn, and every tag is whole. A callout that found no way has
 `is_crowded` set. Its leader goes straight out, and may run along a line or spoil other callouts.
 
+## Unit codes
+
+Tags are lettered from A on each sheet, so a unit's letter depends on which other beds are thin. To
+have it read the same on every sheet, give its layer a code.
+
+```stet
+import geo/pebbles { Layer, Point, Portion, Symbol }
+
+fn bed(name: Str, top: F64, base: F64, symbol: Symbol) -> Layer {
+  corners = [(0.0, top), (100.0, top), (100.0, base), (0.0, base)]
+  Layer { name, outline: corners.map(((x, y)) => Point { x, y }), mix: [Portion { symbol }] }
+}
+
+fn main() {
+  drawing = pebbles.draw(100, 200, [
+    bed("Sand", 0.0, 100.0, Symbol.sand()),
+    bed("Upper peat", 100.0, 106.0, Symbol.clay()).with_code("PT1"),  // Its tag reads PT1.
+    bed("Lag", 106.0, 112.0, Symbol.gravel()),                        // This one's reads A.
+    bed("Gravel", 112.0, 200.0, Symbol.gravel()),
+  ])
+
+  Stdout.write(drawing.section.to_pbm())
+}
+```
+
+A code has one to four characters, each a digit or a letter from A to Z, in either case. The layer's
+callouts and its row of the legend show it in capitals, in a tag that's as wide as it needs. The
+`letters` of a `Callout` or an `Entry` have it as you wrote it. To remove one, set `code` to `none`.
+- Layers with no code are lettered in order, from A, and one with a code doesn't take a turn. **They
+  skip any code that's in a tag on the sheet,** so beside a code of "A" or "a", they start from B.
+- Layers with the same name, mix and spacing share a row if they have the same code, written the
+  same way, or none has one. Layers that differ may have the same code, and keep their own rows.
+- A code doesn't bring a callout with it, and a row whose layers have no callout has no tag.
+- A code moves no symbol, and doesn't change which pieces get a callout. A wider tag may have to go
+  elsewhere, so callouts can move.
+
 ## Lettering
 
 The legend's picture is lettered in capitals. It has all of printable ASCII, the degree sign, and
@@ -192,23 +229,28 @@ These are proved of every drawing that `draw` returns. The claims are at the top
   exact share of the layer's total. The placing tests its own counts on every call, and starts again
   with fewer symbols if they don't match.
 - A layer's symbols, their positions and their poses depend only on that layer, the section's size,
-  the style and the cuts. So does how many callouts it gets, and which of its pieces get one.
+  the style and the cuts. So does how many callouts it gets, and which of its pieces get one. None
+  of that depends on its code.
 - A layer in view that has no symbols has a callout. Each callout's `x` and `y` are in its layer or
   on that layer's line.
 - Each blank piece that was found has a callout's `x` and `y` in it, and a layer has as many
   callouts as such pieces, or one if it has no symbols and no such piece. Finding them is only
   tested.
-- Each layer in view is in just one of `legend.entries`, which has its name and its callouts'
-  letters. Layers only share an entry if they have the same mix and spacing, and no two entries have
-  the same letters. The only other entry is a last one for "Fault", which is there just when a fault
-  was found to be in view. Finding that is only tested.
+- If a layer has a code, the `letters` of each of its callouts are that code, as it was written.
+  That the tag shows them whole is only tested.
+- Each layer in view is in just one of `legend.entries`, which has its name, and its callouts'
+  letters if any of the entry's layers has a callout, or else none. Layers only share an entry if
+  they have the same mix, spacing and code. Two entries' letters are only the same, even in
+  capitals, if both are codes. The only other entry is a last one for "Fault", which is there just
+  when a fault was found to be in view. Finding that is only tested.
 
-It's also proved that `with_dip` accepts just the dips from -90 to 90, that testing, painting,
-erasing, filling, cropping and shrinking a bitmap by words does the right thing to each pixel, and
-that filling a layer, adding the callouts and making the legend can't go on for ever. That allows a
-panic, and four things are checked at run time, which only a bug could break: a symbol that fitted
-once fits again by itself, a swatch fits after at most 16 enlargements, a dot's column or row has
-some of its layer in it, and a column that lends a dip has one. So are indexes and arithmetic.
+It's also proved that `with_dip` accepts just the dips from -90 to 90, that `with_code` accepts just
+the codes described above and keeps them as written, that testing, painting, erasing, filling,
+cropping and shrinking a bitmap by words does the right thing to each pixel, and that filling a
+layer, adding the callouts and making the legend can't go on for ever. That allows a panic, and four
+things are checked at run time, which only a bug could break: a symbol that fitted once fits again
+by itself, a swatch fits after at most 16 enlargements, a dot's column or row has some of its layer
+in it, and a column that lends a dip has one. So are indexes and arithmetic.
 
 The proofs take the pixels of a layer or a cut as the package rasterizes them, and a symbol's as
 `Symbol.posed` gives them. Those and the rest are only tested, mostly on generated sections of up to
@@ -220,7 +262,9 @@ The proofs take the pixels of a layer or a cut as the package rasterizes them, a
 - A cut moves no symbols in a layer that's over a line width from its ink, and the order and the
   direction of the cuts change nothing.
 - Thin layers get no symbols, and thick ones do.
-- The pieces that get a callout are just those that have no symbol and are as large as a tag.
+- The pieces that get a callout are just those that have no symbol and are as large as a tag of one
+  letter.
+- Layers that are alike do share a row, and those with no code are lettered in order.
 - A callout's dot and tag show in the picture, and the tag's leader can be followed to that dot,
   unless the callout is crowded or a crowded one comes near it. Its `legs` are on that leader,
   which is only broken where it has to be. No tag touches a cut.

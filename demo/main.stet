@@ -71,7 +71,7 @@ fn main() {
       holes: [peat_lens],
       mix: [parts(sand, 85), parts(silt, 15)],
     },
-    Layer { name: "Peat", outline: peat_lens, mix: [parts(peat, 1)] },
+    Layer { name: "Peat", outline: peat_lens, mix: [parts(peat, 1)] }.with_code("PT1"),
     Layer {
       name: "Sandy clay",
       outline: between(0, width, sand_base, clay_base),
