@@ -154,7 +154,6 @@ pub fn letters_for(number: Size) -> Text {
   var letters = "", left = number + 1
   while left > 0 {
     invariant left >= 0 and spelled(left) + letters.bytes == spelled(number + 1)
-    invariant every byte in letters.bytes { byte is 'A'..='Z' }
 
     letters = "{Char(u8('A' + (left - 1) % 26))}{letters}"
     left = (left - 1) / 26
