@@ -192,7 +192,8 @@ callouts and its row of the legend show it in capitals, in a tag that's as wide 
   same way, or none has one. Layers that differ may have the same code, and keep their own rows.
 - A code doesn't bring a callout with it, and a row whose layers have no callout has no tag.
 - A code moves no symbol, and doesn't change which pieces get a callout. A wider tag may have to go
-  elsewhere, so callouts can move.
+  elsewhere, so callouts can move. There's a known bug where all of a layer's pieces are smaller
+  than a tag: its one callout can move to another piece.
 
 ## Lettering
 
@@ -219,42 +220,50 @@ brings them to 2,132 callouts, which take about two minutes.
 
 ## What's proved and what's tested
 
-These are proved of every drawing that `draw` returns. The claims are at the top of that function.
-- The finished picture has every pixel of each symbol in `fills`, and no other ink within the gap
-  around it, except on the `legs` of a leader. Even those stay a line width away, or the gap if
-  that's smaller. The gap is all inside the symbol's own layer, and has no other symbol, layer or
-  line in it. No layer's line is broken.
-- The picture has all of each cut's ink, and none of that is within the gap of a symbol.
-- A layer with symbols has at least one, and each count in `fills` differs by less than one from its
-  exact share of the layer's total. The placing tests its own counts on every call, and starts again
-  with fewer symbols if they don't match.
-- A layer's symbols, their positions and their poses depend only on that layer, the section's size,
-  the style and the cuts. So does how many callouts it gets, and which of its pieces get one. None
-  of that depends on its code.
-- A layer in view that has no symbols has a callout. Each callout's `x` and `y` are in its layer or
-  on that layer's line.
-- Each blank piece that was found has a callout's `x` and `y` in it, and a layer has as many
-  callouts as such pieces, or one if it has no symbols and no such piece. Finding them is only
-  tested.
-- If a layer has a code, the `letters` of each of its callouts are that code, as it was written.
-  That the tag shows them whole is only tested.
-- Each layer in view is in just one of `legend.entries`, which has its name, and its callouts'
-  letters if any of the entry's layers has a callout, or else none. Layers only share an entry if
-  they have the same mix, spacing and code. Two entries' letters are only the same, even in
-  capitals, if both are codes. The only other entry is a last one for "Fault", which is there just
-  when a fault was found to be in view. Finding that is only tested.
+These are proved of every drawing that `draw` returns. Most of the claims are at the top of that
+function.
+- **Symbols are whole.** The picture has every pixel of each symbol in `fills`. The symbol and the
+  gap around it are inside its own layer.
+- **Symbols touch nothing.** No other symbol, layer, line or cut comes within the gap. Only a
+  leader's `legs` may, and they stay a line width away, or the gap if that's smaller.
+- **Lines are whole.** No layer's line is broken, and no cut's.
+- **Counts follow the proportions.** Each count in `fills` is less than one from its exact share of
+  the layer's total, so a rare symbol may not appear. The placing checks this on every call, and
+  starts again with fewer symbols if it has to.
+- **Editing one layer moves no symbol in another.** A layer's symbols, and how many callouts it
+  gets, depend only on that layer, the section's size, the style and the cuts. They don't depend on
+  its code.
+- **No layer is left blank.** Each layer in view has at least one symbol or a callout.
+- **Each blank piece that's as large as a tag gets one callout,** whatever the codes and the other
+  layers. Finding those pieces is only tested.
+- **A layer with no symbols and only smaller pieces gets just one callout.** Which piece gets it
+  isn't proved, and today a code or another layer can change that.
+- **A callout points at its own layer.** Its `x` and `y` are in that layer or on its line.
+- **A callout has its layer's code,** as it was written, in its `letters`.
+- **The legend lists each layer in view once,** in `legend.entries`, under its name. Layers only
+  share an entry if they have the same name, mix, spacing and code.
+- **An entry has the letters of its layers' callouts,** or none if they have no callout. Two
+  entries' letters only read the same if both are codes.
+- **The only other entry is a last one for "Fault",** which is there just when a fault is in view.
+  Finding whether one is in view is only tested.
 
-It's also proved that `with_dip` accepts just the dips from -90 to 90, that `with_code` accepts just
-the codes described above and keeps them as written, that testing, painting, erasing, filling,
-cropping and shrinking a bitmap by words does the right thing to each pixel, and that filling a
-layer, adding the callouts and making the legend can't go on for ever. That allows a panic, and four
-things are checked at run time, which only a bug could break: a symbol that fitted once fits again
-by itself, a swatch fits after at most 16 enlargements, a dot's column or row has some of its layer
-in it, and a column that lends a dip has one. So are indexes and arithmetic.
+These are proved too:
+- `with_dip` accepts just the dips from -90 to 90. `with_code` accepts just the codes described
+  above, and keeps them as written.
+- Testing, painting, erasing, filling, cropping and shrinking a bitmap a word at a time do the right
+  thing to each pixel.
+- Filling a layer, adding the callouts and making the legend can't go on for ever.
 
-The proofs take the pixels of a layer or a cut as the package rasterizes them, and a symbol's as
-`Symbol.posed` gives them. Those and the rest are only tested, mostly on generated sections of up to
-50 layers, against plain code that works a pixel at a time:
+The proofs have three limits:
+- They take the pixels of a layer or a cut as the package rasterizes them, and a symbol's as
+  `Symbol.posed` gives them.
+- They cover what's in `callouts` and `legend.entries`, and not that the dots, leaders, tags and
+  legend can be read in the pictures.
+- They don't rule out a panic. Indexes, arithmetic and a few assumptions are checked at run time.
+
+The rest is only tested, mostly on generated sections of up to 50 layers, against plain code that
+works a pixel at a time. REVIEWS.md has cases that the tests miss, where marks lie at the wrong dip
+or a dot can't be seen.
 - A layer's pixels and lines are where its outline and holes say, and so is whether it's in view. A
   cut's ink is where its points say.
 - Marks follow the boundaries, the cuts or their layer's own dip, and don't come apart when they're
@@ -264,6 +273,7 @@ The proofs take the pixels of a layer or a cut as the package rasterizes them, a
 - Thin layers get no symbols, and thick ones do.
 - The pieces that get a callout are just those that have no symbol and are as large as a tag of one
   letter.
+- Each tag shows its letters or its code whole, and `with_code` changes nothing else in a layer.
 - Layers that are alike do share a row, and those with no code are lettered in order.
 - A callout's dot and tag show in the picture, and the tag's leader can be followed to that dot,
   unless the callout is crowded or a crowded one comes near it. Its `legs` are on that leader,
