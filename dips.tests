@@ -1,4 +1,4 @@
-// Which way marks lie in a layer that has cuts, or a dip of its own.
+// Which way marks lie at a hinge, or in a layer that has cuts or a dip of its own.
 
 import random
 import ./cuts { Cut, CutKind, Cuts }
@@ -6,7 +6,7 @@ import ./drafting { lines_of_cuts, marks_of, pixels_of }
 import ./ground { Mark }
 import ./layer { BadDip, Layer, Portion }
 import ./pebbles { Fill, draw }
-import ./plain { box, ring }
+import ./plain { between, box, ring }
 import ./reading { has_ink_near }
 import ./region { Point }
 import ./scenes { cut, made_of }
@@ -17,6 +17,35 @@ import ./symbol { Pose, Symbol }
 fn poses_in(fill: Fill) -> List<Pose> { Set.of(marks_of(fill)[0].map(mark => mark.pose)).keys() }
 
 fn straight_at(degrees: Int) -> List<Pose> { [Pose { degrees }] }
+
+// Its limbs dip 50 degrees, and its hinge is 50 pixels further right at the base than at the top.
+const leaning_fold = [(0, 190), (150, 10), (350, 250), (350, 340), (200, 160), (0, 400)]
+
+test "marks pass through level across the hinge of a steep fold that leans" {
+  clay = made_of("Clay", ring(leaning_fold), Symbol.clay())
+  marks = marks_of(draw(350, 410, [clay]).fills[0])[0]
+  expect marks.all(mark => mark.pose.degrees.abs() <= 51)
+  at_hinge = marks.filter(mark => 160 <= mark.x <= 190 and 100 <= mark.y <= 130)
+  expect not at_hinge.is_empty() and at_hinge.all(mark => mark.pose.degrees.abs() <= 20)
+}
+
+test "marks pass through vertical across the hinge of an upright layer" {
+  outline = ring(leaning_fold).map(point => point.transposed())
+  clay = Layer { ..made_of("Clay", outline, Symbol.clay()), is_upright: true }
+  expect poses_in(draw(410, 350, [clay]).fills[0]).all(pose => pose.degrees.abs() >= 39)
+}
+
+test "no mark is steeper than the limbs of a smooth fold that leans" {
+  outline = between(
+    400,
+    5,
+    x => 90.0 - 80.0 * ((x - 160.0) / 50.0).cos(),
+    x => 300.0 - 80.0 * ((x - 240.0) / 50.0).cos(),
+  )
+
+  fills = draw(400, 400, [made_of("Clay", outline, Symbol.clay())]).fills
+  expect poses_in(fills[0]).all(pose => pose.degrees.abs() <= 60)
+}
 
 fn tapering_clay() -> Layer {
   made_of("Clay", ring([(0, 20), (300, 60), (300, 140), (0, 180)]), Symbol.clay())
