@@ -6,7 +6,7 @@ import ./drafting { lines_of_cuts, marks_of, pixels_of }
 import ./ground { Mark }
 import ./layer { BadDip, Layer, Portion }
 import ./pebbles { Fill, draw }
-import ./plain { between, box, ring }
+import ./plain { between, box, dip_between, ring }
 import ./reading { has_ink_near }
 import ./region { Point }
 import ./scenes { cut, made_of }
@@ -45,6 +45,27 @@ test "no mark is steeper than the limbs of a smooth fold that leans" {
 
   fills = draw(400, 400, [made_of("Clay", outline, Symbol.clay())]).fills
   expect poses_in(fills[0]).all(pose => pose.degrees.abs() <= 60)
+}
+
+test "a mark's dip goes evenly from its layer's top to its base, however steep and unlike they are" (
+  seed: Int,
+  is_upright: Bool,
+) {
+  set_time_limit(120s)
+  var rng = random.new(seed)
+
+  // Each edge dips by up to 81 degrees either way, and none is short enough to be smoothed.
+  top = List.filled_by(6, at => (at * 20, rng.below(130)))
+  base = List.filled_by(6, at => (100 - at * 20, 170 + rng.below(130)))
+  outline = ring(top + base)
+  drawn = outline.map(point => if is_upright { point.transposed() } else { point })
+  clay = Layer { ..made_of("Clay", drawn, Symbol.clay()), is_upright }
+  for Mark { x, y, pose } in marks_of(draw(300, 300, [clay]).fills[0])[0] {
+    (along, across) = if is_upright { (y, x) } else { (x, y) }
+    degrees = if is_upright { 90 - pose.degrees } else { pose.degrees }
+    dip = dip_between([outline], F64(along / 4 * 4 + 2), F64(across) + 0.5) else panic("inside")
+    expect (F64(degrees) - dip).to_radians().sin().abs() <= 1.501.to_radians()
+  }
 }
 
 fn tapering_clay() -> Layer {

@@ -64,8 +64,7 @@ fn Model.steered_dip(self, x: Int, y: Int) -> F64? {
   [up, down] = [-1.0, 1.0].map(way => @look(F64(x), F64(y) + 0.5, way)) else panic("two ways")
   above = up.dip else return down.dip
   below = down.dip else return above
-  turn = below - above - 180.0 * ((below - above) / 180.0).round()
-  above + turn * up.distance / (up.distance + down.distance)
+  (above * down.distance + below * up.distance) / (up.distance + down.distance)
 }
 
 // `places` has the column and the row of each place in the mark's piece where something steers.
