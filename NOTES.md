@@ -58,9 +58,9 @@
 - If one symbol runs out of room, the layer gets fewer of them all, to keep the proportions.
 - A layer that's too thin has no symbols at all. One that pinches out is just blank at its tip.
 - A mark's dip goes evenly from that of the boundary above it to that of the one below, holes
-  included. Vertical ends are ignored, but a sloping end or dyke steers marks unless a cut runs
-  along it. With `is_upright`, the boundaries to the left and right are used instead, which also
-  suits an overturned hinge.
+  included, by way of level. Vertical ends are ignored, but a sloping end or dyke steers marks
+  unless a cut runs along it. With `is_upright`, the boundaries to the left and right are used
+  instead, and it goes by way of vertical.
 - Marks look up and down in columns of 4 pixels. One that nothing steers takes the dip at the
   nearest depth in the nearest steered column of its piece, which is the left one if two are as
   near.

@@ -104,12 +104,15 @@ fn main() {
 A mark looks up and down as far as the first boundary or cut, in view or not. Any stretch of a
 boundary that's within a line width of a cut counts as that cut, so they needn't share vertices.
 That's measured from the cut's middle, and not from the edge of its ink, even for a fault.
-- If both ways steer, the mark's dip goes evenly between them. If one does, it follows that one.
+- If both ways steer, the mark's dip goes evenly between them, by way of level. If one does, it
+  follows that one.
 - If neither does, it takes its dip from the nearest column of its own piece where one does.
 - **If nothing steers a piece in any of its columns that are in view, its marks are level,** however
   the rest of the layer dips. That can happen between two faults, or in a corner of the section. If
   it's wrong, give the layer a dip.
-- An upright layer looks left and right, no cut steers it, and its last resort is upright.
+- An upright layer looks left and right, no cut steers it, and its last resort is upright. Its dips
+  go from one side's to the other's by way of vertical. **So an overturned hinge, or a bed that
+  wavers about vertical, needs an upright layer.**
 
 A layer's own dip is from -90 to 90 degrees, and is positive down to the right. All of its marks lie
 straight at that dip, to the nearest 3 degrees, whatever its boundaries and cuts.

@@ -237,9 +237,9 @@ inline fn Bedding.dip_in_column(self, column: Int, y: Int) -> F64? {
   }
 
   if not below.role.steers_above { return above.dip }
-  normalized(
-    above.dip + normalized(below.dip - above.dip) * (depth - above.y) / (below.y - above.y)
-  )
+
+  // This goes by way of level even where it's shorter by vertical, which would cut across a hinge.
+  above.dip + (below.dip - above.dip) * (depth - above.y) / (below.y - above.y)
 }
 
 // Brings an angle from -270 to 270 into -90 to 90, by adding or taking away a half turn.
