@@ -82,8 +82,8 @@ test "a code is lettered in capitals, and the caller is told it as it was writte
   }
 }
 
-test "the code of a layer that has no callout changes nothing" {
-  layers = coded(four_beds(), [each("MG1", "A"), "-", "-", "-"])
+test "the code of a layer that has no callout changes nothing, if no letters have to skip it" {
+  layers = coded(four_beds(), [each("MG1", "C"), "-", "-", "-"])
   expect draw(100, 200, layers) == draw(100, 200, four_beds())
 }
 
@@ -114,14 +114,31 @@ test "layers that are otherwise alike only share a row if they have the same cod
   expect callout_letters(two_lags("7", "-")) == ["7", "A"]
 }
 
-test "codes that only differ in case each have a row, which gives its own as it was written" {
-  expect row_letters(two_lags("pt1", "PT1")) == ["-", "pt1", "-", "PT1", "-"]
+test "two units with one code are refused, and both named" {
+  var beds = log_of(100, [0, 60, 66, 130, 136, 200])
+  (beds[1].name, beds[3].name) = ("Peat", "Shell lag")
+  expect draw(100, 200, coded(beds, ["-", "P1", "-", "P1", "-"])) fails :same_code(1, 3)
 }
 
-test "layers that aren't alike can have the same code, and keep their own rows" {
-  drawing = draw(100, 200, coded(four_beds(), ["PT1", "PT1", "PT1", "-"]))
-  expect row_letters(drawing) == ["-", "PT1", "PT1", "-"]
-  expect callout_letters(drawing) == ["PT1", "PT1"]
+test "layers that are alike are refused if their codes only differ in case" {
+  expect two_lags("Qa", "QA") fails :same_code(1, 3)
+  expect two_lags("Qa", "Qa").legend.entries[1].layers == [1, 3]
+}
+
+test "two units with one code are refused even if they're thick, or out of view" {
+  layers = coded(log_of(100, [0, 60, 66, 130, 136, 200]), ["G", "-", "G", "-", "-"])
+  expect draw(100, each(200, 50), layers) fails :same_code(0, 2)
+}
+
+test "letters skip a code that's in no tag, in either case" {
+  (code, first, second) = each(("A", "B", "C"), ("b", "A", "C"))
+  drawing = draw(100, 200, coded(four_beds(), [code, "-", "-", "-"]))
+  expect callout_letters(drawing) == [first, second]
+  expect row_letters(drawing) == ["-", first, second, "-"]
+}
+
+test "letters skip the code of a layer that's out of view" {
+  expect callout_letters(draw(100, 106, coded(four_beds(), ["-", "-", "-", "a"]))) == ["B"]
 }
 
 test "ten thin beds of a narrow log each show their own code, and none is crowded or hidden" {

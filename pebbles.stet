@@ -70,6 +70,7 @@ pub type Problem =
   | point_out_of_range(Int)
   | empty_mix(Int)
   | overlap(Int, Int)
+  | same_code(Int, Int)
 
 Problem is Shown {
   fn text(self) -> Text {
@@ -78,6 +79,10 @@ Problem is Shown {
       :point_out_of_range(at) => "layer {at} has a coordinate that isn't from -1e12 to 1e12"
       :empty_mix(at) => "layer {at} has no symbol with a share above 0"
       :overlap(first, second) => "layers {first} and {second} overlap. For a lens, cut a hole"
+      :same_code(first, second) => {
+        "layers {first} and {second} have codes that read the same, so they need the same name, "
+          + "mix and spacing, and the code written the same way"
+      }
     }
   }
 }

@@ -238,11 +238,12 @@ test "a layer that can't be drawn is named" {
 // Callers match on Problem, so one more case would stop their programs from building.
 fn layer_at_fault(problem: Problem) -> Int {
   match problem {
-    :too_few_points(at) | :point_out_of_range(at) | :empty_mix(at) | :overlap(_, at) => at
+    :too_few_points(at) | :point_out_of_range(at) | :empty_mix(at) => at
+    :overlap(_, at) | :same_code(_, at) => at
   }
 }
 
-test "a caller that handles each of the four problems has handled all that draw can fail with" {
+test "a caller that handles each of the five problems has handled all that draw can fail with" {
   _ = draw(9, 9, [made_of("Sand", [], Symbol.sand())]) catch problem {
     expect layer_at_fault(problem) == 0
     return
