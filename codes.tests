@@ -223,7 +223,7 @@ fn expect_coded_by_the_rules(layers: [Layer], drawing: Drawing, plain: Drawing) 
     if found is some(row) { rows[row].push(at) } else { rows.push([at]) }
   }
 
-  codes = drawing.callouts.filter_map(callout => layers[callout.layer].code?.text.upper_ascii())
+  codes = layers.filter_map(layer => layer.code?.text.upper_ascii())
   var unused =
     List.filled_by(200, turn => letters_for(turn)).filter(letters => not codes.has(letters))
   var tags: List<Text> = List.filled(rows.size, "-")
@@ -251,6 +251,45 @@ test "any codes are shown whole and by the rules, and move no symbol, on a secti
   drawing = draw(mosaic_width, mosaic_height, layers, style)
   expect_coded_by_the_rules(layers, drawing, draw(mosaic_width, mosaic_height, plain, style))
   expect_legible_tags(drawing, text_scale)
+}
+
+test "layers are refused just if two have codes that read the same, and can't share a row" (
+  seed: Int,
+) {
+  var rng = random.new(seed)
+
+  // Beds are thick or thin, and the lower ones may be out of view.
+  var layers = List<Layer>(), top = 0
+  for _ in 0..2 + rng.below(4) {
+    base = top + [6, 30][rng.below(2)]
+    symbol = if rng.chance(0.8) { Symbol.gravel() } else { Symbol.clay() }
+    bed = made_of(if rng.chance(0.8) { "Lag" } else { "Peat" }, box(0, top, 40, base), symbol)
+    layers.push(Layer { ..bed, spacing: 8 + Int(rng.chance(0.2)), seed: rng.below(9) })
+    top = base
+  }
+
+  codes = layers.map(_ => ["-", "-", "A", "a", "Qa", "QA", "7"][rng.below(7)])
+  var clashes = List<(Int, Int)>()
+  for second, b in layers {
+    for first, a in layers[..second] {
+      if codes[first] != "-"
+          and codes[first].equals_no_case_ascii(codes[second])
+          and (a.name, a.mix, a.spacing, codes[first])
+            != (b.name, b.mix, b.spacing, codes[second]) {
+        clashes.push((first, second))
+      }
+    }
+  }
+
+  drawing = draw(40, 60, coded(layers, codes)) catch problem {
+    expect problem is :same_code(first, second) and clashes.has((first, second))
+    return
+  }
+
+  expect clashes == []
+  expect_coded_by_the_rules(coded(layers, codes), drawing, draw(40, 60, layers))
+  tags = drawing.legend.entries.filter_map(entry => entry.letters?.upper_ascii())
+  expect Set.of(tags).size == tags.size
 }
 
 test "with any codes, cuts and style, callouts can be followed unless one is said to be crowded" (

@@ -24,6 +24,26 @@ internal spec fn are_alike(a: Layer, b: Layer) -> Bool {
   a.name == b.name and a.mix == b.mix and a.spacing == b.spacing and a.code == b.code
 }
 
+// Says that two layers' tags would read the same, though they can't share a row.
+internal spec fn have_clashing_codes(a: Layer, b: Layer) -> Bool {
+  a.code is some(first)
+    and b.code is some(second)
+    and first.text.upper_ascii() == second.text.upper_ascii()
+    and not are_alike(a, b)
+}
+
+internal spec fn have_own_codes(layers: [Layer]) -> Bool {
+  every a in layers {
+    every b in layers { not have_clashing_codes(a, b) }
+  }
+}
+
+internal spec fn is_no_code(letters: Str, layers: [Layer]) -> Bool {
+  every layer in layers {
+    if layer.code is some(code) { code.text.upper_ascii() != letters.upper_ascii() }
+  }
+}
+
 // An entry that has no letters or swatch yet.
 data Row { layers: List<Int>, code: Code? }
 

@@ -12,7 +12,7 @@ import ./clearance { Figure, narrower_gap_reaches_less, reach_when_moved }
 import ./cuts as cutting { Overlay, no_cuts }
 import ./ground
 import ./layer as layering { are_apart, follows_mix }
-import ./legend { Draft, are_alike }
+import ./legend { Draft, are_alike, have_clashing_codes, have_own_codes, is_no_code }
 import ./obstacles { is_far_from }
 import ./pieces { Piece }
 import ./region
@@ -178,8 +178,15 @@ pub fn draw(
     }
   }
 
-  // If a layer has a code, each of its callouts has that, as it was written.
+  // If a layer has a code, each of its callouts has that, as it was written. If it has none, their
+  // letters don't read as any layer's code.
   claim if succeeds { have_codes(result.callouts, layers) }
+
+  // Only layers that are alike have codes that read the same, and only others are refused for that.
+  claim if succeeds { have_own_codes(layers) }
+  claim if fails :same_code(first, second) {
+    0 <= first < second < layers.size and have_clashing_codes(layers[first], layers[second])
+  }
 
   // The legend lists each layer in view once, under its name and the letters of its callouts. Its
   // only other row is the last, and it has that just if a fault is in view.
@@ -251,13 +258,17 @@ spec fn has_callouts(at: Int, drawn: Tile?, callouts: [Callout]) -> Bool {
 spec fn have_codes(callouts: [Callout], layers: [Layer]) -> Bool {
   every callout in callouts {
     0 <= callout.layer < layers.size
-      and if layers[callout.layer].code is some(code) { callout.letters == code.text }
+      and if layers[callout.layer].code is some(code) {
+        callout.letters == code.text
+      } else {
+        is_no_code(callout.letters, layers)
+      }
   }
 }
 
 // Says that each layer in view is in one row of the legend, which has its name and just the letters
-// that its callouts have. Layers only share a row if they're alike, and two rows' tags only read
-// the same if both are codes.
+// that its callouts have. Layers only share a row if they're alike, and no two rows' tags read the
+// same.
 spec fn is_key_to(entries: [Entry], layers: [Layer], fills: [Fill], callouts: [Callout]) -> Bool {
   opaque
   fills.size == layers.size
@@ -281,20 +292,16 @@ spec fn is_key_to(entries: [Entry], layers: [Layer], fills: [Fill], callouts: [C
     })
     and every row, entry in entries {
       every other in 0..row {
-        are_told_apart(entry, entries[other], layers)
+        are_told_apart(entry, entries[other])
           and every at in entry.layers { not entries[other].layers.has(at) }
       }
     }
 }
 
-spec fn are_told_apart(a: Entry, b: Entry, layers: [Layer]) -> Bool {
+spec fn are_told_apart(a: Entry, b: Entry) -> Bool {
   if a.letters is some(first) and b.letters is some(second) {
-    first.upper_ascii() != second.upper_ascii() or has_code(a, layers) and has_code(b, layers)
+    first.upper_ascii() != second.upper_ascii()
   }
-}
-
-spec fn has_code(entry: Entry, layers: [Layer]) -> Bool {
-  every at in entry.layers { 0 <= at < layers.size and layers[at].code is not none }
 }
 
 spec fn is_fill_of(fill: Fill, tile: Tile?) -> Bool {

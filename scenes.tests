@@ -205,11 +205,28 @@ pub fn random_cuts(layers: [Layer], edit rng: random.Rng) -> List<Cut> {
   })
 }
 
-// Gives about half of the layers a code of any length. Many are the same, or look like letters.
+// Gives about half of the layers a code of any length. Many look like letters, and some layers that
+// are alike have the same one. No others read the same, since they'd be refused.
 pub fn with_random_codes(layers: [Layer], edit rng: random.Rng) -> List<Layer> {
-  layers.map(layer => {
-    if rng.chance(0.5) { return copy layer }
+  var coded = List<Layer>()
+  for layer in layers {
     characters = List.filled_by(1 + rng.below(4), _ => Char("AaBbCW07"[rng.below(8)]))
-    layer.with_code(characters.map(character => "{character}").join(""))
-  })
+    code = characters.map(character => "{character}").join("")
+    is_taken = coded.any(other => other.code?.text.upper_ascii() == some(code.upper_ascii()))
+    twin = coded.find_where(other => {
+      (other.name, other.mix, other.spacing) == (layer.name, layer.mix, layer.spacing)
+    })
+
+    coded.push(
+      if twin is some(at) and rng.chance(0.5) {
+        Layer { ..layer, code: coded[at].code }
+      } else if is_taken or rng.chance(0.5) {
+        copy layer
+      } else {
+        layer.with_code(code)
+      }
+    )
+  }
+
+  coded
 }
