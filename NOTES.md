@@ -1,14 +1,7 @@
 # Notes
 
 ## Open questions
-1. **Should a layer with no code skip letters that are another layer's code?** The ticket letters
-   them in order from A, but with a code "A" or "a" on the sheet, one tag would then name two
-   unrelated layers, against rule 8. So today they skip each code that's in a tag on that sheet. A
-   code whose layers have no callout isn't skipped, though the report's text may use it.
-2. **May layers that differ in name, mix or spacing have the same code?** Today they may, as parts
-   of one unit. Each keeps its own row, and the tag doesn't say which of those rows is meant.
-3. **Are "pt1" and "PT1" the same code?** Today they aren't, so that each row can give its code as
-   it was written. Their layers get two rows, whose tags both read PT1.
+None.
 
 ## Rules that must always hold
 1. Every symbol is whole, and lies inside its own layer.
@@ -35,6 +28,7 @@
 15. A callout of a layer that has a code shows that code, whole, and nothing else.
 16. Giving, changing or removing a code moves no symbol, and doesn't change which pieces get a
     callout.
+17. No two rows of the legend have tags that read the same.
 
 ## Other rules
 - Overlapping layers are refused, since one would clip or move the other's symbols. That's so even
@@ -90,7 +84,7 @@
   hardly a dot's length of room. It always shows, though the dot's edge is cut away where it's
   within the gap of a symbol.
 - Callouts can move when any layer or its code is edited, and the letters of those with no code can
-  change.
+  change. That's so even for a layer that has no callout, or is out of view.
 - Layers with the same name, mix and spacing share a row of the legend and its letters, if they have
   the same code or none has one. Rows are in the order of the layers.
 - Letters run from A to Z and then from AA, in the order of the layers that have callouts and no

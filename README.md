@@ -190,9 +190,12 @@ A code has one to four characters, each a digit or a letter from A to Z, in eith
 callouts and its row of the legend show it in capitals, in a tag that's as wide as it needs. The
 `letters` of a `Callout` or an `Entry` have it as you wrote it. To remove one, set `code` to `none`.
 - Layers with no code are lettered in order, from A, and one with a code doesn't take a turn. **They
-  skip any code that's in a tag on the sheet,** so beside a code of "A" or "a", they start from B.
+  skip every layer's code,** even one that's in no tag, so with a code of "A" or "a" anywhere in
+  the list, they start from B.
 - Layers with the same name, mix and spacing share a row if they have the same code, written the
-  same way, or none has one. Layers that differ may have the same code, and keep their own rows.
+  same way, or none has one.
+- **No other two layers may have codes that read the same in capitals,** whether they're thick or
+  thin, in view or not. `draw` fails with `:same_code`, which has the positions of both.
 - A code doesn't bring a callout with it, and a row whose layers have no callout has no tag.
 - A code moves no symbol, and doesn't change which pieces get a callout. A wider tag may have to go
   elsewhere, so callouts can move. There's a known bug where all of a layer's pieces are smaller
@@ -242,11 +245,14 @@ function.
 - **A layer with no symbols and only smaller pieces gets just one callout.** Which piece gets it
   isn't proved, and today a code or another layer can change that.
 - **A callout points at its own layer.** Its `x` and `y` are in that layer or on its line.
-- **A callout has its layer's code,** as it was written, in its `letters`.
+- **A callout has its layer's code,** as it was written, in its `letters`. If the layer has none,
+  they don't read as any layer's code.
 - **The legend lists each layer in view once,** in `legend.entries`, under its name. Layers only
   share an entry if they have the same name, mix, spacing and code.
-- **An entry has the letters of its layers' callouts,** or none if they have no callout. Two
-  entries' letters only read the same if both are codes.
+- **An entry has the letters of its layers' callouts,** or none if they have no callout.
+- **No two entries' letters read the same,** in capitals.
+- **Layers whose codes read the same are alike.** They have the same name, mix and spacing, and the
+  code is written the same way. When `draw` fails with `:same_code`, it names two that aren't.
 - **The only other entry is a last one for "Fault",** which is there just when a fault is in view.
   Finding whether one is in view is only tested.
 

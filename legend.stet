@@ -44,6 +44,38 @@ internal spec fn is_no_code(letters: Str, layers: [Layer]) -> Bool {
   }
 }
 
+fn can_share_row(a: Layer, b: Layer) -> Bool {
+  a.code == b.code and a.name == b.name and a.mix == b.mix and a.spacing == b.spacing
+}
+
+// Returns the positions of two layers that one tag would name, though they can't share a row.
+pub fn find_clashing_codes(layers: [Layer]) -> (Int, Int)? {
+  claim if result is some((first, second)) {
+    0 <= first < second < layers.size and have_clashing_codes(layers[first], layers[second])
+  } else {
+    have_own_codes(layers)
+  }
+
+  var owners = Map<Text, Int>()
+  for at, layer in layers {
+    invariant every capitals, owner in owners {
+      0 <= owner < at and layers[owner].code is some(code) and code.text.upper_ascii() == capitals
+    }
+
+    invariant every earlier in layers[..at] {
+      if earlier.code is some(code) {
+        owners.get(code.text.upper_ascii()) is some(owner) and are_alike(layers[owner], earlier)
+      }
+    }
+
+    code = layer.code else continue
+    owner = owners.get_or_insert(code.text.upper_ascii(), at)
+    if not can_share_row(layers[owner], layer) { return (owner, at) }
+  }
+
+  none
+}
+
 // An entry that has no letters or swatch yet.
 data Row { layers: List<Int>, code: Code? }
 
@@ -57,7 +89,8 @@ internal spec fn Draft.lists(self, row: Int, at: Int) -> Bool {
 
 internal spec fn Draft.is_blank(self) -> Bool { @rows.is_empty() and @by_name.is_empty() }
 
-// Says that each row has layers that are alike, from among the first `count`.
+// Says that each row has layers that are alike, from among the first `count`, and unlike those of
+// any other row.
 internal spec fn Draft.is_for(self, layers: [Layer], count: Int) -> Bool {
   opaque
   count <= layers.size
@@ -68,6 +101,14 @@ internal spec fn Draft.is_for(self, layers: [Layer], count: Int) -> Bool {
       every at in row.layers {
         are_alike(layers[at], layers[row.layers[0]]) and layers[at].code == row.code
       }
+    })
+    and (every at, row in @rows {
+      every other in 0..at {
+        not are_alike(layers[row.layers[0]], layers[@rows[other].layers[0]])
+      }
+    })
+    and (every at, row in @rows {
+      @by_name.get(layers[row.layers[0]].name) is some(namesakes) and namesakes.has(at)
     })
     and every name, namesakes in @by_name {
       every row in namesakes {
@@ -95,8 +136,7 @@ pub fn Draft.add(edit self, layers: [Layer], at: Int) -> Int {
   layer = layers[at]
   edit namesakes = @by_name.get_or_insert(layer.name, [])
   for row in namesakes {
-    first = layers[@rows[row].layers[0]]
-    if first.code == layer.code and first.mix == layer.mix and first.spacing == layer.spacing {
+    if can_share_row(layers[@rows[row].layers[0]], layer) {
       @rows[row].layers.push(at)
       return row
     }
@@ -107,30 +147,34 @@ pub fn Draft.add(edit self, layers: [Layer], at: Int) -> Int {
   @rows.size - 1
 }
 
-// Says that a row with a code is tagged with that, and that any other's tag looks like no other.
-internal spec fn Draft.is_tagged_by(self, letters: Map<Int, Text>) -> Bool {
+// Says that a row with a code is tagged with that, and that any other's tag looks like no other
+// tag, and no layer's code.
+internal spec fn Draft.is_tagged_by(self, letters: Map<Int, Text>, layers: [Layer]) -> Bool {
   every row, own in letters {
     0 <= row < @rows.size
       and if @rows[row].code is some(code) {
         own == code.text
       } else {
-        every other, theirs in letters { other == row or own.upper_ascii() != theirs.upper_ascii() }
+        is_no_code(own, layers) and every other, theirs in letters {
+          other == row or own.upper_ascii() != theirs.upper_ascii()
+        }
       }
   }
 }
 
 // Returns what the tag of each of these rows says. That's its code, or else the next letters that
-// can't be taken for the code of another of them.
-pub fn Draft.letters_of(self, tagged: [Int]) -> Map<Int, Text> {
+// can't be taken for any layer's code.
+pub fn Draft.letters_of(self, tagged: [Int], layers: [Layer]) -> Map<Int, Text> {
+  proved require @is_for(layers, layers.size)
   claim terminates
-  claim @is_tagged_by(result)
+  claim @is_tagged_by(result, layers)
   claim every row: Int { result.has(row) == tagged.has(row) }
 
-  codes = Set.of(tagged.filter_map(row => @rows[row].code.map(code => code.text.upper_ascii())))
+  codes = Set.of(layers.filter_map(layer => layer.code.map(code => code.text.upper_ascii())))
   var letters = Map<Int, Text>(), turn = 0
   for done, row in tagged {
     invariant turn >= 0 and every other: Int { letters.has(other) == tagged[..done].has(other) }
-    invariant @is_tagged_by(letters)
+    invariant @is_tagged_by(letters, layers)
     invariant every other, own in letters {
       if @rows[other].code is none {
         own.upper_ascii() == own and number_for(own.bytes) <= turn and not codes.has(own)

@@ -12,7 +12,9 @@ import ./clearance { Figure, narrower_gap_reaches_less, reach_when_moved }
 import ./cuts as cutting { Overlay, no_cuts }
 import ./ground
 import ./layer as layering { are_apart, follows_mix }
-import ./legend { Draft, are_alike, have_clashing_codes, have_own_codes, is_no_code }
+import ./legend {
+  Draft, are_alike, find_clashing_codes, have_clashing_codes, have_own_codes, is_no_code,
+}
 import ./obstacles { is_far_from }
 import ./pieces { Piece }
 import ./region
@@ -199,6 +201,7 @@ pub fn draw(
   }
 
   for at, layer in layers { check(layer, at) }
+  if find_clashing_codes(layers) is some((first, second)) { fail :same_code(first, second) }
 
   view = Rect { x: 0, y: 0, width, height }
   var paper = Sheet.new(view), key = Draft.new(), targets = List<Target>()
@@ -207,10 +210,9 @@ pub fn draw(
   outcomes = job.lay_down(edit paper, edit key, edit targets)
   paper.add_cuts(overlay)
 
-  // Callouts come last, since they have to keep clear of every layer and cut, and their letters of
-  // every code that's shown.
+  // Callouts come last, since they have to keep clear of every layer and cut.
   spec (laid, known) = (paper, outcomes)
-  letters = key.letters_of(targets.map(target => target.row))
+  letters = key.letters_of(targets.map(target => target.row), layers)
   (callouts, section) = add_callouts(paper, targets, letters, style)
   proof picture_is_right(job, outcomes, laid, section, callouts)
   proof callouts_are_right(job, targets, letters, callouts)

@@ -319,7 +319,8 @@ proof fn legend_is_right(
   require have_rows(targets, key),
     are_for(callouts, targets, letters),
     key.has_entries(entries, layers, letters)
-  require key.is_tagged_by(letters),
+  require have_own_codes(layers),
+    key.is_tagged_by(letters, layers),
     every row, _ in letters {
       any target in targets { target.row == row }
     }
