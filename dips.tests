@@ -240,6 +240,15 @@ test "a level bed stays level over the lips of a channel that it buries" {
   expect poses_in(fills[0]) == straight_at(0)
 }
 
+test "a level bed with a digitized base doesn't sag over the lips of a channel" {
+  (line_width, step, left, depth) = each((4, 10, 260, 150), (8, 20, 110, 150), (1, 20, 260, 120))
+  floor = ring([(60, 100), (left, depth), (600 - left, depth), (540, 100)])
+  outline = subdivided(ring([(0, 100), (600, 100)]), step) + ring([(600, 0), (0, 0)])
+  layers = [made_of("Clay", outline, Symbol.clay()), made_of("Channel", floor, Symbol.gravel())]
+  cuts = Cuts.new([Cut { kind: :erosion, points: floor }])
+  expect poses_in(draw(600, 200, layers, Style { line_width }, cuts).fills[0]) == straight_at(0)
+}
+
 test "a base that wanders along an erosion surface steers at the surface's dip" {
   step = each(4, 20, 50)
   base = List.filled_by(200 / step + 1, at => {
