@@ -249,6 +249,44 @@ test "a level bed with a digitized base doesn't sag over the lips of a channel" 
   expect poses_in(draw(600, 200, layers, Style { line_width }, cuts).fills[0]) == straight_at(0)
 }
 
+type Weight = Int where 1 <= it <= 8
+
+test "a straight base keeps its dip over any channel that it buries, however it's digitized" (
+  seed: Int,
+  line_width: Weight,
+  is_rough: Bool,
+) {
+  set_time_limit(120s)
+  var rng = random.new(seed)
+  (dip, width) = (3 * rng.below(15) - 21, 60 + rng.below(240))
+  slope = F64(dip).to_radians().tan()
+
+  // Each bank gets over a line width below the base before the bed ends, and may do so very slowly.
+  (left, right) = (rng.below(20), width - rng.below(20))
+  (deepest, depth) = (left + 1 + rng.below(right - left - 1), 2 * line_width + 1 + rng.below(40))
+  floor = [(left, 0), (deepest, depth), (right, 0)].map(((x, below)) => {
+    Point { x: F64(x), y: 190.0 + F64(x) * slope + F64(below) }
+  })
+
+  // The base may go either way and start anywhere, and a rough one is out by a twentieth of a
+  // pixel.
+  ends = [0.0, F64(width)].map(x => Point { x, y: 190.0 + x * slope })
+  base = subdivided(ends, 4 + rng.below([30, 300][rng.below(2)])).map(point => {
+    Point { ..point, y: point.y + if is_rough { rng.float() * 0.05 } else { 0.0 } }
+  })
+
+  var outline = base + ends.reversed().map(point => Point { ..point, y: point.y - 70.0 })
+  if rng.chance(0.5) { outline.reverse() }
+  start = rng.below(outline.size)
+  cover = made_of("Cover", outline[start..] + outline[..start], Symbol.clay())
+
+  // A rough base mustn't pass below the lips, or they'd be in the bed, and would steer it.
+  surface = floor.map(point => Point { ..point, y: point.y + if is_rough { 0.06 } else { 0.0 } })
+  cuts = Cuts.new([Cut { kind: :erosion, points: subdivided(surface, [5, 500][rng.below(2)]) }])
+  fill = draw(width, 310, [cover], Style { line_width }, cuts).fills[0]
+  expect poses_in(fill) == straight_at(dip)
+}
+
 test "a base that wanders along an erosion surface steers at the surface's dip" {
   step = each(4, 20, 50)
   base = List.filled_by(200 / step + 1, at => {
