@@ -59,7 +59,9 @@ None.
   nearest depth in the nearest steered column of its piece, which is the left one if two are as
   near.
 - A boundary that runs along an erosion surface steers at the surface's dip. One that only meets it
-  at an angle keeps its own, so a level bed stays level over the lip of a channel.
+  at an angle keeps its own, however many vertices it has, so a level bed stays level over the lip
+  of a channel. It's at an angle if it goes on straight, to within half a line width, until it has
+  drawn over a line width away.
 - An erosion surface runs along a fault or a limit wherever it's within a line width of one. A
   boundary beside it still steers if it's further than that from them.
 - An edge of under 12 pixels, such as a step in a traced boundary or erosion surface, takes its dip

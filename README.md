@@ -276,7 +276,8 @@ or a dot can't be seen.
 - A layer's pixels and lines are where its outline and holes say, and so is whether it's in view. A
   cut's ink is where its points say.
 - Marks follow the boundaries, the cuts or their layer's own dip, and don't come apart when they're
-  turned or bent. Where all that steers a piece has one dip, they lie straight at it.
+  turned or bent. Where all that steers a piece has one dip, they lie straight at it. A straight base
+  keeps its own dip over a buried channel, however many vertices it has.
 - A cut moves no symbols in a layer that's over a line width from its ink, and the order and the
   direction of the cuts change nothing.
 - Thin layers get no symbols, and thick ones do.

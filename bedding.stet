@@ -22,6 +22,10 @@ const smoothing_length = 12.0
 // short ones beside it.
 const steepest_smoothed = 65.0
 
+// A boundary and an erosion surface whose dips are closer than this are taken to be parallel. That
+// saves following a straight boundary to its ends from each column.
+const least_angle = 0.1
+
 // Marks are turned in steps of this many degrees, so that only a few poses have to be drawn.
 pub const turn_step = 3
 
@@ -125,36 +129,85 @@ fn Bedding.add_edges(
   for at in 0..count {
     grid.each_crossed(Segment { from: ring[at], to: ring[(at + 1) % ring.size] }, (column, y) => {
       here = Point { x: middle_of(column), y }
-      role = vicinity.role_at(own, column, here)
-      var dip = 0.0
-      if role is not :barrier {
-        rivals = vicinity.rivals_of(role, column, here)
+      var crossing = Crossing { y, dip: 0.0, role: vicinity.role_at(own, column, here) }
+      if crossing.role is not :barrier {
+        rivals = vicinity.rivals_of(crossing.role, column, here)
         chord = chord_of_edge(ring, at, here, step => {
           rivals.any(rival => rival.is_within(vicinity.reach, step))
         })
 
-        dip = dip_along(chord.from, chord.to)
-        if role != own {
-          dip = dip_on_floor(chord, y, @columns[column], vicinity.reach) else dip
+        crossing.dip = dip_along(chord.from, chord.to)
+        if crossing.role != own and floor_near(y, @columns[column], vicinity.reach) is some(floor) {
+          kept = Meeting { ring, at, here, floor, reach: vicinity.reach }.own_dip(chord)
+          crossing.dip = kept else floor.dip
+
+          // Rounding mustn't put the lip of a channel above the base that it starts on.
+          if kept is not none and y.is_near(floor.y, 1e-6) { crossing.y = floor.y }
         }
       }
 
-      @columns[column].push(Crossing { y, dip, role })
+      @columns[column].push(crossing)
     })
   }
 }
 
-// Returns the dip of the erosion surface that a boundary runs along where it crosses a column at
-// `y`. That's none if it only meets one at an angle, as a bed does at the lip of a buried channel.
-fn dip_on_floor(chord: Segment, y: F64, crossings: [Crossing], reach: F64) -> F64? {
-  floor = try crossings.first_where(crossing => {
+// Returns where an erosion surface crosses a column, if that's within reach of `y`.
+fn floor_near(y: F64, crossings: [Crossing], reach: F64) -> Crossing? {
+  crossings.first_where(crossing => {
     crossing.role is :floor and (crossing.y - y).abs() * crossing.dip.to_radians().cos() <= reach
   })
+}
 
-  // A chord that's within reach of the surface can at most go from one side of it to the other.
-  angle = (dip_along(chord.from, chord.to) - floor.dip).to_radians()
-  drift = distance(chord.from, chord.to) * angle.sin().abs()
-  if drift <= 2.0 * reach { floor.dip } else { none }
+// A boundary is within reach of an erosion surface at `here`, on the edge that starts at
+// `ring[at]`.
+data Meeting { ring: [Point], at: Int, here: Point, floor: Crossing, reach: F64 }
+
+// Returns the dip that the boundary keeps if it only meets the surface at an angle, as a bed does
+// at the lip of a buried channel. That's none if it runs along it. It's judged by all of its
+// straight stretch, so that more vertices make no difference.
+fn Meeting.own_dip(self, chord: Segment) -> F64? {
+  // Edges that are in line count as one, and a long one isn't averaged with a bank beside it.
+  exact = dip_along(@ring[@at], @ring[(@at + 1) % @ring.size])
+  if @parting_stretch(exact, tolerance: 1e-6) is some(edge)
+      and distance(edge.from, edge.to) >= smoothing_length {
+    return exact
+  }
+
+  // A line that's within reach of the surface can at most go from one side of it to the other.
+  dip = dip_along(chord.from, chord.to)
+  if drift(chord.from, chord.to, @floor.dip) > 2.0 * @reach { return dip }
+  @parting_stretch(dip, tolerance: @reach / 2.0).map(_ => dip)
+}
+
+// Returns the stretch of the boundary that stays near a straight line at this dip, if that draws
+// away from the surface's line and ends out of its reach.
+fn Meeting.parting_stretch(self, dip: F64, tolerance: F64) -> Segment? {
+  if dip.is_near(@floor.dip, least_angle) { return none }
+  (from, to) = (@straight_on(@at, -1, dip, tolerance), @straight_on(@at + 1, 1, dip, tolerance))
+  on_floor = Point { ..@here, y: @floor.y }
+  parts = drift(from, to, @floor.dip) > @reach
+    and [from, to].any(end => drift(on_floor, end, @floor.dip) > @reach)
+  if parts { Segment { from, to } } else { none }
+}
+
+// Follows the ring from one vertex until it turns back or leaves the line, and returns the last
+// point before that.
+fn Meeting.straight_on(self, start: Int, step: Int, dip: F64, tolerance: F64) -> Point {
+  heading = (@ring[(@at + 1) % @ring.size].x - @ring[@at].x) * F64(step)
+  var reached = @here
+  for count in 0..@ring.size {
+    point = @ring[(start + count * step).floor_mod(@ring.size)]
+    if (point.x - reached.x) * heading < 0.0 or drift(@here, point, dip) > tolerance { break }
+    reached = point
+  }
+
+  reached
+}
+
+// Returns how far one point is from the line that goes through another at this dip.
+fn drift(from: Point, to: Point, dip: F64) -> F64 {
+  angle = dip.to_radians()
+  ((to.y - from.y) * angle.cos() - (to.x - from.x) * angle.sin()).abs()
 }
 
 // Returns the line that gives an edge its dip at one point. The edge starts at `ring[at]`, and

@@ -249,6 +249,16 @@ test "a level bed with a digitized base doesn't sag over the lips of a channel" 
   expect poses_in(draw(600, 200, layers, Style { line_width }, cuts).fills[0]) == straight_at(0)
 }
 
+test "a level base stays level right up to the bank that it then runs along" {
+  (line_width, step) = (each(1, 4, 8), each(1, 5, 10, 500))
+  floor = ring([(0, 60), (240, 120), (360, 120), (600, 60)])
+  base = subdivided(ring([(0, 60), (120, 90), (480, 90), (600, 60)]), step)
+  clay = made_of("Clay", base + ring([(600, 0), (0, 0)]), Symbol.clay())
+  cuts = Cuts.new([Cut { kind: :erosion, points: floor }])
+  marks = marks_of(draw(600, 130, [clay], Style { line_width }, cuts).fills[0])[0]
+  expect marks.all(mark => mark.pose.degrees == 0 or not (120 <= mark.x < 480))
+}
+
 type Weight = Int where 1 <= it <= 8
 
 test "a straight base keeps its dip over any channel that it buries, however it's digitized" (
@@ -263,7 +273,7 @@ test "a straight base keeps its dip over any channel that it buries, however it'
 
   // Each bank gets over a line width below the base before the bed ends, and may do so very slowly.
   (left, right) = (rng.below(20), width - rng.below(20))
-  (deepest, depth) = (left + 1 + rng.below(right - left - 1), 2 * line_width + 1 + rng.below(40))
+  (deepest, depth) = (left + 1 + rng.below(right - left - 1), line_width + 2 + rng.below(40))
   floor = [(left, 0), (deepest, depth), (right, 0)].map(((x, below)) => {
     Point { x: F64(x), y: 190.0 + F64(x) * slope + F64(below) }
   })

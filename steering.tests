@@ -28,6 +28,11 @@ fn Line.distance_to(self, x: F64, y: F64) -> F64 {
   (x - @a.x - along * dx).hypot(y - @a.y - along * dy)
 }
 
+// Returns how far a point is to one side of the line, if that went on for ever.
+fn Line.height_of(self, point: Point) -> F64 {
+  ((@b.x - @a.x) * (point.y - @a.y) - (@b.y - @a.y) * (point.x - @a.x)) / @length()
+}
+
 data Model { lines: List<Line>, line_width: F64, is_upright: Bool }
 
 fn is_erosion(line: Line) -> Bool { line.kind is some(:erosion) }
@@ -53,10 +58,17 @@ fn Model.look(self, x: F64, y: F64, way: F64) -> Sight {
     first.kind is none
       and line.depth_at(x) is some(y_of_cut)
       and @cuts_at(x, y_of_cut).all(is_erosion)
-      and first.length() * (first.dip() - line.dip()).to_radians().sin().abs() <= 2.0 * @line_width
+      and @runs_along(first, line)
   })
 
   Sight { distance, dip: (followed else first).dip() }
+}
+
+// An edge only meets a surface if it draws away from it by over a line width, and ends further than
+// that from its line.
+fn Model.runs_along(self, edge: Line, surface: Line) -> Bool {
+  (a, b) = (surface.height_of(edge.a), surface.height_of(edge.b))
+  min((a - b).abs(), max(a.abs(), b.abs())) <= @line_width + 0.001
 }
 
 // `x` is the middle of a column, and `y` is a row of pixels.
