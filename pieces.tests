@@ -7,7 +7,7 @@ import ./pictures { Height, Width, pieces_of, plotted, speckled }
 import ./plain { box, ring }
 import ./reading { flaws_in, unexcused_flaws }
 import ./region { Point }
-import ./scenes { cut, made_of, random_cuts, random_mix, tangled_layers }
+import ./scenes { borehole, cut, made_of, random_cuts, random_mix, tangled_layers, warped }
 import ./sheet { Style }
 import ./symbol { Symbol }
 
@@ -102,6 +102,24 @@ test "a piece needs as many pixels as a tag of one letter has, at any scale and 
   layer = Layer { ..made_of("Gravel", outline, Symbol.gravel()), holes: [box(70, 0, 79, 60)] }
   drawing = draw(80 + pixels, 60, [each(layer, layer.with_code("Qal2"))], Style { text_scale })
   expect drawing.callouts.size == Int(pixels is 169 | 676)
+}
+
+test "a code doesn't move the one callout of a thin bed across a fault" {
+  var log = warped(borehole(60, [0, 40, 46, 100]), point => Point { ..point, x: point.x + 20.0 })
+  cuts = Cuts.new([cut(:fault, [(50, 0), (50, 100)])])
+  [plain] = draw(100, 100, log, cuts: cuts).callouts else panic("one callout")
+  log[1] = log[1].with_code("PT1")
+  [coded] = draw(100, 100, log, cuts: cuts).callouts else panic("one callout")
+  expect (plain.x < 50) == (coded.x < 50)
+}
+
+test "another layer doesn't move the one callout of a seam across a fault" {
+  seam = made_of("Seam", box(0, 40, 60, 46), Symbol.gravel())
+  below = made_of("Gravel", box(30, 46, 60, 100), Symbol.gravel())
+  cuts = Cuts.new([cut(:fault, [(30, 0), (30, 100)])])
+  [alone] = draw(60, 100, [seam], cuts: cuts).callouts else panic("one callout")
+  [beside] = draw(60, 100, [seam, below], cuts: cuts).callouts else panic("one callout")
+  expect (alone.x < 30) == (beside.x < 30)
 }
 
 // Looks at each space between the lines of a layer that's drawn alone, a pixel at a time.
