@@ -161,12 +161,13 @@ pub fn draw(
     }
   }
 
-  // A callout's dot is in its own layer, or on that layer's line.
+  // A callout's dot is in one of the pieces that its layer's own tile picks, or on that layer's line.
   claim if succeeds {
     every callout in result.callouts {
       0 <= callout.layer < layers.size
         and Tile.of(layers[callout.layer], page, style, traced) is some(tile)
         and belongs_to(callout.dot(), tile)
+        and tile.calls_for(callout.dot())
     }
   }
 

@@ -1,13 +1,15 @@
 import random
 import ./cuts { Cut, Cuts }
-import ./drafting { Underlay, is_in_layer, lines_of_cuts, marks_of }
+import ./drafting { Underlay, is_in_layer, lines_of, lines_of_cuts, marks_of }
 import ./layer { Layer }
 import ./pebbles { draw }
 import ./pictures { Height, Width, pieces_of, plotted, speckled }
 import ./plain { box, ring }
 import ./reading { flaws_in, unexcused_flaws }
 import ./region { Point }
-import ./scenes { borehole, cut, made_of, random_cuts, random_mix, tangled_layers, warped }
+import ./scenes {
+  borehole, cut, made_of, random_cuts, random_mix, tangled_layers, warped, with_random_codes,
+}
 import ./sheet { Style }
 import ./symbol { Symbol }
 
@@ -192,4 +194,49 @@ test "a piece that a cut divides off has either symbols or one dot, if it's as l
     Style { line_width, text_scale },
     random_cuts([bed], edit rng),
   )
+}
+
+// Returns the position of each piece of one layer that has a dot in it, and then for each of its
+// dots, how many of some upright faults are to the left.
+fn places_of_dots(
+  layers: [Layer],
+  at: Int,
+  faults: [Int],
+  pieces: [List<(Int, Int)>],
+  style: Style,
+) -> (List<Int>, List<Int>) {
+  cuts = Cuts.new(faults.map(x => cut(:fault, [(x, 0), (x, 140)])))
+  dots = draw(120, 140, layers, style, cuts).callouts.filter(callout => callout.layer == at)
+  (
+    dots.filter_map(dot => pieces.find_where(piece => piece.has((dot.x, dot.y)))),
+    dots.map(dot => faults.count(x => x < dot.x)),
+  )
+}
+
+test "no code and no other layer changes which pieces get a callout, however small they are" (
+  seed: Int,
+  line_width: Few,
+  text_scale: Few,
+) {
+  set_time_limit(120s)
+  var rng = random.new(seed)
+  (style, slope) = (Style { line_width, text_scale }, [0.0, rng.float() * 0.6][rng.below(2)])
+  (left, width) = (rng.below(30), 20 + rng.below(70))
+
+  // The thin bed may be all line, or have a piece at each step of its lines.
+  depths = [0, 40, 41 + rng.below(7), 90]
+  log = warped(borehole(width, depths), point => {
+    Point { x: point.x + F64(left), y: point.y + point.x * slope }
+  })
+
+  faults = List.filled_by(rng.below(4), _ => left + rng.below(width))
+  var lines = lines_of_cuts(faults.map(x => cut(:fault, [(x, 0), (x, 140)])), 120, 140, line_width)
+  for (x, y) in lines_of(log[1], 120, 140, line_width) { lines.set(x, y) }
+  spaces = plotted(120, 140, (x, y) => is_in_layer(log[1], x, y) and not lines.get(x, y))
+  pieces = pieces_of(spaces, joins_corners: false)
+
+  alone = places_of_dots([log[1]], 0, faults, pieces, style)
+  expect places_of_dots([log[1].with_code("PT1")], 0, faults, pieces, style) == alone
+  expect places_of_dots(log[1..], 0, faults, pieces, style) == alone
+  expect places_of_dots(with_random_codes(log, edit rng), 1, faults, pieces, style) == alone
 }

@@ -66,6 +66,11 @@ internal spec fn Tile.has_in(self, piece: Piece, pixel: Pixel) -> Bool {
   piece.has(pixel.from(@region.window.x, @region.window.y))
 }
 
+// Says that a dot here would be in one of the blank pieces, or else in no piece at all.
+internal spec fn Tile.calls_for(self, pixel: Pixel) -> Bool {
+  @has(@region.boundary, pixel) or any piece in @blank_pieces { @has_in(piece, pixel) }
+}
+
 // Says that the tile's bitmaps are nested as they should be.
 internal spec fn Tile.is_sound(self) -> Bool {
   opaque
