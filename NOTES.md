@@ -19,7 +19,8 @@ None.
 9. At least half of each leader shows, or I'm told that it doesn't, and no callout moves a symbol.
 10. Every piece of a layer that's as large as a tag of one letter has a symbol or a callout's dot in
     it.
-11. Whether a piece gets a callout doesn't depend on any other layer.
+11. Which pieces of a layer get a callout, however small they are, depends on no code and no other
+    layer.
 12. Where all that steers a piece has one dip, its marks lie straight at that dip, to the nearest 3
     degrees, however the cuts run, unless the layer has its own.
 13. Adding, moving or removing a cut never moves symbols in a layer that's over a line width from
@@ -82,6 +83,8 @@ None.
   crossing lasts at most three widths of the line that's crossed and two pixels, so it's at about 30
   degrees or more.
 - A piece that's left without a symbol by chance, as with a wide spacing, gets a callout too.
+- A layer with no symbols and only pieces smaller than a tag has its callout in one of the larger
+  ones. If it's all but solid line, the dot is on that, in one stretch between the faults.
 - A dot's middle is between its layer's lines, unless the layer has no piece as large as a tag, and
   hardly a dot's length of room. It always shows, though the dot's edge is cut away where it's
   within the gap of a symbol.

@@ -128,6 +128,7 @@ in view between the layer's own lines and any cuts, whose pixels join side to si
 - Each piece with no symbol gets one callout, if it has as many pixels as a tag of one letter.
   That's 169, times the square of `text_scale`.
 - A smaller piece stays blank, except that a layer with no symbols always has at least one callout.
+  Only that layer, the section's size, the style and the cuts decide which piece has it.
 - A thin arm of a piece that has symbols stays blank, since the eye can follow it.
 
 So a layer may have both symbols and callouts, or several callouts, which share its letters. Look
@@ -155,8 +156,9 @@ With lines of one pixel, on a log that's 60 wide:
   limit it depends on where the symbols lie, so a log of under twenty is sometimes crowded too.
 
 Heavier lines need more room in proportion. Tight clusters of tiny lenses, logs that are close side
-by side, and layers that are only a few pixels in view can also be crowded. The search doesn't try
-every way, so there it sometimes misses one that exists.
+by side, and layers that are only a few pixels in view can also be crowded. So can thin beds that
+their own lines or cuts break into tiny pieces, since a dot has to stay in one. The search doesn't
+try every way, so there it sometimes misses one that exists.
 
 Past the limit, the section is still drawn, and every tag is whole. A callout that found no way has
 `is_crowded` set. Its leader goes straight out, and may run along a line or spoil other callouts.
@@ -198,8 +200,7 @@ callouts and its row of the legend show it in capitals, in a tag that's as wide 
   thin, in view or not. `draw` fails with `:same_code`, which has the positions of both.
 - A code doesn't bring a callout with it, and a row whose layers have no callout has no tag.
 - A code moves no symbol, and doesn't change which pieces get a callout. A wider tag may have to go
-  elsewhere, so callouts can move. There's a known bug where all of a layer's pieces are smaller
-  than a tag: its one callout can move to another piece.
+  elsewhere, so a dot can move within its piece.
 
 ## Lettering
 
@@ -242,8 +243,8 @@ function.
 - **No layer is left blank.** Each layer in view has at least one symbol or a callout.
 - **Each blank piece that's as large as a tag gets one callout,** whatever the codes and the other
   layers. Finding those pieces is only tested.
-- **A layer with no symbols and only smaller pieces gets just one callout.** Which piece gets it
-  isn't proved, and today a code or another layer can change that.
+- **A layer with no symbols and only smaller pieces gets just one callout.**
+- **No code and no other layer changes which pieces have a dot in them,** however small they are.
 - **A callout points at its own layer.** Its `x` and `y` are in that layer or on its line.
 - **A callout has its layer's code,** as it was written, in its `letters`. If the layer has none,
   they don't read as any layer's code.
@@ -282,7 +283,7 @@ or a dot can't be seen.
   direction of the cuts change nothing.
 - Thin layers get no symbols, and thick ones do.
 - The pieces that get a callout are just those that have no symbol and are as large as a tag of one
-  letter.
+  letter. The dot of a bed that's all line stays on one side of a fault.
 - Each tag shows its letters or its code whole, and `with_code` changes nothing else in a layer.
 - Layers that are alike do share a row, and those with no code are lettered in order.
 - A callout's dot and tag show in the picture, and the tag's leader can be followed to that dot,

@@ -1,7 +1,8 @@
 // Chooses the places in a layer where its callouts' dots could go.
 
-import ./bitmap { Bitmap, Pixel }
-import ./sheet { Tile }
+import ./bitmap { Bitmap, Pixel, Rect }
+import ./pieces { Piece }
+import ./sheet { Sheet, Style, Tile }
 
 // A place that a leader could point at, and whether the layer has less room there than elsewhere.
 pub data Anchor { x: Int, y: Int, is_pinched: Bool }
@@ -10,55 +11,89 @@ const anchor_count = 24
 
 internal spec fn Anchor.pixel(self) -> Pixel { Pixel { x: @x, y: @y } }
 
-// Returns the anchors for each callout that a layer needs. Each `number` gives other places, so
-// that the leaders of a stack of thin layers can run side by side.
-pub fn anchors_in(tile: Tile, number: Int, line_width: Int) -> List<List<Anchor>> {
+// Everywhere that one callout's dot may go, counted from (left, top). That's a piece of its layer,
+// or else all of that layer's lines. Each `number` gives other anchors, so that the leaders of a
+// stack of thin layers can run side by side.
+pub data Site { pixels: Piece, left: Int, top: Int, is_line: Bool, number: Int }
+
+internal spec fn Site.has(self, pixel: Pixel) -> Bool { @pixels.has(pixel.from(@left, @top)) }
+
+internal spec fn Site.is_in(self, tile: Tile) -> Bool {
+  every pixel: Pixel {
+    if @has(pixel) { tile.has(tile.cover, pixel) and tile.calls_for(pixel) }
+  }
+}
+
+internal spec fn Site.is_for(self, piece: Piece, tile: Tile) -> Bool {
+  @pixels == piece and @left == tile.region.window.x and @top == tile.region.window.y
+}
+
+// Returns a site for each callout that a layer needs.
+pub fn sites_in(tile: Tile, number: Int) -> List<Site> {
   claim result.size == tile.callouts_due()
-  claim every at, piece in tile.blank_pieces {
-    every anchor in result[at] { tile.has_in(piece, anchor.pixel()) }
-  }
-
+  claim every at, piece in tile.blank_pieces { result[at].is_for(piece, tile) }
   claim if tile.is_sound() {
-    every anchors in result {
-      every anchor in anchors { tile.has(tile.cover, anchor.pixel()) }
-    }
+    every site in result { site.is_in(tile) }
   }
 
-  window = tile.region.window
+  Rect { x: left, y: top, .. } = tile.region.window
   if tile.pattern is none and tile.blank_pieces.is_empty() {
-    // A dot on a line could mean the layer on either side, but some layers are little else.
-    inside = Strip.of(tile.region.inside)
-    is_mostly_line = inside.places.size <= 2 * clear_inset(line_width)
-    strip = if is_mostly_line { Strip.of(tile.cover) } else { inside }
-    return [anchors_along(strip, window.x, window.y, is_mostly_line, number, line_width)]
+    return [Site { pixels: Piece.of(tile.region.boundary), left, top, is_line: true, number }]
   }
 
   List.filled_by(tile.blank_pieces.size, at => {
-    (shape, x, y) = tile.blank_pieces[at].plot()
-    anchors_along(Strip.of(shape), window.x + x, window.y + y, false, number + at, line_width)
+    Site { pixels: tile.blank_pieces[at], left, top, is_line: false, number: number + at }
   })
 }
 
-// A dot just clears the end of a strip when it's this far along.
-fn clear_inset(line_width: Int) -> Int { line_width + 1 }
+pub fn Site.anchors(self, sheet: Sheet, style: Style) -> List<Anchor> {
+  claim every anchor in result { @has(anchor.pixel()) }
 
-// Returns places all along a strip whose top left corner is at (left, top), from its middle
-// outward.
-fn anchors_along(
-  strip: Strip,
-  left: Int,
-  top: Int,
-  has_lines: Bool,
-  number: Int,
-  line_width: Int,
-) -> List<Anchor> {
-  claim every anchor in result { strip.shape.has_at(left, top, anchor.pixel()) }
+  (shape, x, y) = @pixels.plot()
+  area = Rect { x: @left + x, y: @top + y, width: shape.width, height: shape.height }
+  usual = if @is_line { one_stretch(shape, sheet.faults.cropped(area)) } else { shape }
+  @anchors_along(Strip.of(usual), area, style)
+}
 
-  // A dot looks better from `roomy`.
-  (clear, roomy) = (clear_inset(line_width), 5 * line_width)
+// Returns one stretch of a layer's lines, between its gaps and the faults, so that a dot on them
+// stays on one side of those. Of the longer stretches, the last is nearest to a margin.
+fn one_stretch(lines: Bitmap, faults: Bitmap) -> Bitmap {
+  claim every pixel: Pixel {
+    if result.has(pixel) { lines.has(pixel) }
+  }
+
+  var rest = copy lines
+  rest.erase(faults, 0, 0)
+  Strip { is_tall, places, .. } = Strip.of(rest)
+  stretches = List.filled_by(places.size, at => at).chunks_by(at => places[at] - at)
+  longest = stretches.map(stretch => stretch.size).max() else return copy lines
+  chosen = stretches.last_where(stretch => 2 * stretch.size >= longest) else panic("one is longest")
+
+  // Clear what's before it, and what's after it.
+  (width, height, start) = (Int(rest.width), Int(rest.height), places[chosen[0]])
+  for shift in [start - if is_tall { height } else { width }, start + chosen.size] {
+    rest.clear(
+      if is_tall {
+        Rect { x: 0, y: shift, width, height }
+      } else {
+        Rect { x: shift, y: 0, width, height }
+      }
+    )
+  }
+
+  rest
+}
+
+// Returns places all along a strip that covers `area`, from its middle outward.
+fn Site.anchors_along(self, strip: Strip, area: Rect, style: Style) -> List<Anchor> {
+  claim every anchor in result { strip.shape.has_at(area.x, area.y, anchor.pixel()) }
+
+  // A dot can't clear both ends of a very short strip, and looks better from further in.
   length = strip.places.size
-  (least_inset, good_inset) = (min(clear, (length - 1) / 2), min(roomy, (length - 1) / 2))
-  offset = number * 618 % 1000
+  least_inset =
+    min(if length > 2 * style.dot_inset() { style.dot_inset() } else { 1 }, (length - 1) / 2)
+  good_inset = min(5 * style.line_width, (length - 1) / 2)
+  offset = @number * 618 % 1000
   var picks = List.filled_by(anchor_count, at => {
     least_inset + (length - 2 * least_inset) * (at * 1000 + offset) / (anchor_count * 1000)
   })
@@ -70,10 +105,10 @@ fn anchors_along(
   thickest = runs.map(((start, end)) => end - start).max() else panic("there are picks")
   List.filled_by(picks.size, at => {
     (pick, (start, end)) = (picks[at], runs[at])
-    (x, y) = strip.middle_of(strip.places[pick], start, end, has_lines)
+    (x, y) = strip.middle_of(strip.places[pick], start, end, @is_line)
     Anchor {
-      x: left + x,
-      y: top + y,
+      x: area.x + x,
+      y: area.y + y,
       is_pinched: min(pick, length - 1 - pick) < good_inset or (end - start) * 3 < thickest * 2,
     }
   })

@@ -3,7 +3,7 @@
 // A callout never moves a symbol, since that would let one layer rearrange another. So its tag goes
 // where there's no layer, and its leader is broken wherever it would all but touch a symbol.
 
-import ./anchors { Anchor }
+import ./anchors { Site }
 import ./bitmap { Bitmap, Pixel, Rect }
 import ./lettering { tag }
 import ./margin { Margin }
@@ -32,18 +32,16 @@ pub data Callout {
 internal spec fn Callout.dot(self) -> Pixel { Pixel { x: @x, y: @y } }
 
 // What one callout has to point at. `row` is its layer's row in the legend.
-pub data Target { layer: Int, row: Int, anchors: List<Anchor> }
+pub data Target { layer: Int, row: Int, site: Site }
 
 // The part of a leader that's in the margin. It moves sideways by `shift`, just after its start.
 data Tail { leg: Leg, shift: Int }
 
 data Plan { callout: Callout, tail: Tail? }
 
-// Says that a callout has a target's layer and letters, and that its dot is at one of the anchors.
+// Says that a callout has a target's layer and letters, and that its dot is in its site.
 internal spec fn Callout.is_for(self, target: Target, letters: Map<Int, Text>) -> Bool {
-  @layer == target.layer
-    and letters.get(target.row) == some(@letters)
-    and any anchor in target.anchors { anchor.x == @x and anchor.y == @y }
+  @layer == target.layer and letters.get(target.row) == some(@letters) and target.site.has(@dot())
 }
 
 internal spec fn is_on_a_leader(callouts: [Callout], pixel: Pixel) -> Bool {
@@ -104,9 +102,10 @@ fn plan_all(sheet: Sheet, targets: [Target], letters: Map<Int, Text>, style: Sty
   }
 
   tags = targets.map(target => tag(letters[target.row], style.text_scale))
-  requests =
-    List.filled_by(targets.size, at => Request { anchors: targets[at].anchors, tag: tags[at] })
+  anchors = targets.map(target => target.site.anchors(sheet, style))
+  requests = List.filled_by(targets.size, at => Request { anchors: anchors[at], tag: tags[at] })
   routes = find_routes(sheet, requests, style)
+  prove every at, target in targets { target.site.has(routes[at].anchor.pixel()) }
 
   var in_margins = line_up(routes, tags, :right, sheet, style)
   for at, ending in line_up(routes, tags, :down, sheet, style) {

@@ -5,7 +5,7 @@ pub module
 part proofs/pebbles
 
 import parallel
-import ./anchors { anchors_in }
+import ./anchors { sites_in }
 import ./bitmap { Pixel }
 import ./callouts { Target, add_callouts, is_on_a_leader, spares }
 import ./clearance { Figure, narrower_gap_reaches_less, reach_when_moved }
@@ -16,7 +16,6 @@ import ./legend {
   Draft, are_alike, find_clashing_codes, have_clashing_codes, have_own_codes, is_no_code,
 }
 import ./obstacles { is_far_from }
-import ./pieces { Piece }
 import ./region
 import ./sheet { Sheet, Tile, find_clash }
 import ./symbol
@@ -161,7 +160,8 @@ pub fn draw(
     }
   }
 
-  // A callout's dot is in one of the pieces that its layer's own tile picks, or on that layer's line.
+  // A callout's dot is in one of the pieces that its layer's own tile picks, or on that layer's
+  // line.
   claim if succeeds {
     every callout in result.callouts {
       0 <= callout.layer < layers.size
@@ -473,8 +473,7 @@ fn Job.add(
   paper.add(tile)
   row = key.add(@layers, at)
   first = targets.size
-  places = anchors_in(tile, at, @style.line_width)
-  targets += places.map(anchors => Target { layer: at, row, anchors })
+  targets += sites_in(tile, at).map(site => Target { layer: at, row, site })
   proof more_aimed(self, at, drawn, old targets, targets[first..])
 
   pattern = tile.pattern else return :too_thin(first)

@@ -22,6 +22,13 @@ internal spec fn Piece.is_in(self, shape: Bitmap) -> Bool {
   every run in @runs { is_all_ink(run, shape) }
 }
 
+// Returns all of a shape's ink, whether it's joined or not.
+pub fn Piece.of(shape: Bitmap) -> Piece {
+  claim result.is_in(shape)
+
+  Piece { runs: runs_in(shape) }
+}
+
 pub fn Piece.size(self) -> Int { @runs.sum(run => run.width) }
 
 pub fn Piece.has_any(self, ink: Bitmap) -> Bool { @runs.any(run => ink.has_ink_in(run)) }

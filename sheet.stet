@@ -27,6 +27,9 @@ internal fn Style.dot_at(self, x: Int, y: Int) -> Rect {
   Rect { x, y, width: 1, height: 1 }.grown(@line_width)
 }
 
+// A dot just clears the end of a layer when it's this far along.
+internal fn Style.dot_inset(self) -> Int { @line_width + 1 }
+
 // The blank between a leader and a symbol.
 internal fn Style.leader_gap(self) -> Size { min(@line_width, @gap) }
 
@@ -47,11 +50,12 @@ pub data Tile {
   room: Bitmap,
   pattern: Pattern?,
 
-  // The pieces of the region's inside that have no symbol, and are at least as large as a tag.
+  // The pieces of the region's inside that get a callout. They have no symbol, and are at least as
+  // large as a tag, unless that would leave the layer with neither.
   blank_pieces: List<Piece> = [],
 }
 
-// A layer with no symbols needs one, even if all of its pieces are small.
+// A layer with no symbols needs one, even if it has to point at its line.
 internal spec fn Tile.callouts_due(self) -> Int { max(@blank_pieces.size, Int(@pattern is none)) }
 
 // The pixels in a tag of one letter, at a text scale of 1.
@@ -117,14 +121,40 @@ pub fn Tile.of(layer: Layer, view: Rect, style: Style, overlay: Overlay = Overla
     layer.pattern(region, room, style.gap, overlay)
   }
 
-  var blank_pieces = pieces_in(region.inside)
-  blank_pieces.retain(piece => {
-    piece.size() >= tag_area * style.text_scale * style.text_scale
-      and not (pattern is some(drawn) and piece.has_any(drawn.ink))
-  })
-
+  blank_pieces = pieces_to_label(region, pattern, style)
   Tile { cover: region.cover(), pattern, region, room, blank_pieces }
 }
+
+fn pieces_to_label(region: Region, pattern: Pattern?, style: Style) -> List<Piece> {
+  claim every piece in result { piece.is_in(region.inside) }
+
+  var pieces = pieces_in(region.inside)
+  least = tag_area * style.text_scale * style.text_scale
+  largest = pieces.map(piece => piece.size()).max() else return []
+  if pattern is not none or largest >= least {
+    pieces.retain(piece => {
+      piece.size() >= least and not (pattern is some(drawn) and piece.has_any(drawn.ink))
+    })
+
+    return pieces
+  }
+
+  if is_mostly_line(region, style) { return [] }
+
+  // Any of the larger ones will do. A dipping bed may have one at each step of its lines, so the
+  // choice goes by where the layer is, which keeps the dots of a stack of such beds apart.
+  pieces.retain(piece => 4 * piece.size() >= 3 * largest)
+  per_thousand = (region.window.y + region.window.right()) * 618 % 1000
+  [pieces[pieces.size * per_thousand / 1000]]
+}
+
+// A dot on a line could mean the layer on either side, but some layers are little else.
+fn is_mostly_line(region: Region, style: Style) -> Bool {
+  (open, ends) = (length_of(region.inside), 2 * style.dot_inset())
+  open <= ends and length_of(region.boundary) > open + ends
+}
+
+fn length_of(shape: Bitmap) -> Int { max(shape.inked_columns().size, shape.inked_rows().size) }
 
 // A layer's symbols, and the pieces that get a callout, are the same with any code or none.
 pub proof fn code_changes_no_tile(

@@ -236,11 +236,7 @@ spec fn Job.are_aimed(self, targets: [Target], count: Int) -> Bool {
 
 spec fn is_within(target: Target, drawn: Tile?) -> Bool {
   opaque
-  drawn is some(tile) and every anchor in target.anchors { belongs_to(anchor.pixel(), tile) }
-}
-
-spec fn is_aimed_at(target: Target, piece: Piece, tile: Tile) -> Bool {
-  every anchor in target.anchors { tile.has_in(piece, anchor.pixel()) }
+  drawn is some(tile) and target.site.is_in(tile)
 }
 
 spec fn has_targets(at: Int, drawn: Tile?, targets: [Target]) -> Bool {
@@ -248,7 +244,7 @@ spec fn has_targets(at: Int, drawn: Tile?, targets: [Target]) -> Bool {
   count = targets.count(target => target.layer == at)
   tile = drawn else return count == 0
   count == tile.callouts_due() and every piece in tile.blank_pieces {
-    any target in targets { target.layer == at and is_aimed_at(target, piece, tile) }
+    any target in targets { target.layer == at and target.site.is_for(piece, tile) }
   }
 }
 
@@ -257,7 +253,7 @@ proof fn more_aimed(job: Job, at: Int, drawn: Tile?, earlier: [Target], added: [
   require every target in added { target.layer == at and is_within(target, drawn) }
   require if drawn is some(tile) {
     added.size == tile.callouts_due()
-      and every index, piece in tile.blank_pieces { is_aimed_at(added[index], piece, tile) }
+      and every index, piece in tile.blank_pieces { added[index].site.is_for(piece, tile) }
   } else {
     added.size == 0
   }
@@ -289,6 +285,7 @@ proof fn callouts_are_right(
     0 <= callout.layer < job.layers.size
       and job.tile(callout.layer) is some(tile)
       and belongs_to(callout.dot(), tile)
+      and tile.calls_for(callout.dot())
   }
 
   claim every at in 0..job.layers.size { has_callouts(at, job.tile(at), callouts) }
