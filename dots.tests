@@ -1,13 +1,16 @@
 // Whether a callout's dot can be seen among the lines and cuts.
 
-import ./cuts { Cut, Cuts }
-import ./drafting { Underlay, lines_of_cuts }
+import random
+import ./bitmap { Rect }
+import ./cuts { Cut, CutKind, Cuts }
+import ./drafting { Underlay, lines_of, lines_of_cuts }
 import ./layer { Layer }
 import ./pebbles { Callout, draw }
 import ./pictures { ink_of, plotted }
-import ./plain { box }
-import ./reading { flaws_in }
-import ./scenes { borehole, cut, made_of }
+import ./plain { between, box }
+import ./reading { flaws_in, unexcused_flaws }
+import ./region { Point }
+import ./scenes { borehole, cut, made_of, warped }
 import ./sheet { Style }
 import ./symbol { Symbol }
 
@@ -73,4 +76,72 @@ test "the dot of a gouge stands out from its fault, and its leader leaves sidewa
   [(callout, stands_out)] = dots_in(200, 200, layers, line_width, cuts) else panic("one callout")
   expect stands_out and callout.legs[0].height == line_width
   expect flaws_in(200, 200, layers, Style { line_width }, cuts) == []
+}
+
+// Returns a stack of beds for a section of 100 by 100, of which most are all line or nearly, and
+// some cuts that run along those. It may dip, start at the top, have paper beside it, or be on its
+// side.
+fn random_band(edit rng: random.Rng, line_width: Int) -> (List<Layer>, List<Cut>) {
+  (width, slope) = ([100, 70][rng.below(2)], [0.0, rng.float() * 0.4][rng.below(2)])
+  var depths: List<F64> = [0.0], depth = [0.0, 30.0][rng.below(2)]
+  for _ in 0..2 + rng.below(5) {
+    if depth > 0.0 { depths.push(depth) }
+    depth += F64(line_width) * [1.0, 0.5 + rng.float() * 2.0, 4.0][rng.below(3)]
+  }
+
+  depths.push(depth + 40.0)
+  var layers = List.filled_by(depths.size - 1, at => {
+    outline = between(width, width, x => depths[at] + x * slope, x => depths[at + 1] + x * slope)
+    made_of("Bed {at}", outline, Symbol.gravel())
+  })
+
+  var cuts = List.filled_by(rng.below(3), _ => {
+    (points, shift) = (layers[rng.below(layers.size)].outline[..2], F64(rng.below(3) * line_width))
+    Cut {
+      kind: CutKind.all[rng.below(3)],
+      points: points.map(point => Point { ..point, y: point.y + shift }),
+    }
+  })
+
+  if rng.chance(0.5) {
+    layers = warped(layers, point => point.transposed())
+    for edit line in cuts { line.points = line.points.map(point => point.transposed()) }
+  }
+
+  (layers, cuts)
+}
+
+type Few = Int where 1 <= it <= 4
+
+test "among any thin beds and cuts, a dot stands out if it can, and is hidden if it doesn't" (
+  seed: Int,
+  line_width: Few,
+) {
+  set_time_limit(120s)
+  var rng = random.new(seed)
+  ((layers, cuts), style) = (random_band(edit rng, line_width), Style { line_width })
+  drawing = draw(100, 100, layers, style, Cuts.new(cuts))
+  expect unexcused_flaws(drawing, 100, 100, layers, style, cuts) == []
+
+  var lines = Underlay.of(layers, drawing.fills, 100, 100, line_width).lines
+  lines.paint(lines_of_cuts(cuts, 100, 100, line_width), 0, 0)
+  blank = plotted(100, 100, (x, y) => not lines.get(x, y))
+  for (callout, stands_out) in dots_in(100, 100, layers, line_width, cuts) {
+    own = lines_of(layers[callout.layer], 100, 100, line_width)
+    if stands_out or not own.has((callout.x, callout.y)) { continue }
+
+    // No place on its lines would show it, unless another callout is in the way.
+    places = own
+      .map(((x, y)) => Rect { x, y, width: 1, height: 1 }.grown(line_width))
+      .filter(dot => blank.has_ink_in(dot))
+    taken = drawing.callouts.filter(other => other != callout).flat_map(other => {
+      other.legs
+        + [other.tag, Rect { x: other.x, y: other.y, width: 1, height: 1 }.grown(line_width)]
+    })
+
+    expect places.is_empty()
+      or places.any(
+        dot => taken.any(area => dot.grown(line_width + 1).intersection(area) is not none)
+      )
+  }
 }

@@ -171,6 +171,13 @@ pub fn draw(
     }
   }
 
+  // A callout's dot has ink where no layer's line or cut has any, unless it's said to be hidden.
+  claim if succeeds {
+    every callout in result.callouts {
+      callout.is_hidden or stands_out(callout, result.section, layers, page, style, traced)
+    }
+  }
+
   // A layer has the callouts that its own tile calls for, with a dot in each blank piece.
   claim if succeeds {
     every at in 0..layers.size {
@@ -255,6 +262,28 @@ spec fn has_callouts(at: Int, drawn: Tile?, callouts: [Callout]) -> Bool {
   tile = drawn else return count == 0
   count == tile.callouts_due() and every piece in tile.blank_pieces {
     any callout in callouts { callout.layer == at and tile.has_in(piece, callout.dot()) }
+  }
+}
+
+spec fn stands_out(
+  callout: Callout,
+  section: Bitmap,
+  layers: [Layer],
+  page: Rect,
+  style: Style,
+  traced: Overlay,
+) -> Bool {
+  opaque
+  any pixel: Pixel {
+    (pixel.x - callout.x).abs() <= style.line_width
+      and (pixel.y - callout.y).abs() <= style.line_width
+      and section.has(pixel)
+      and not traced.ink.has(pixel)
+      and every at in 0..layers.size {
+        if Tile.of(layers[at], page, style, traced) is some(tile) {
+          not tile.has(tile.region.boundary, pixel)
+        }
+      }
   }
 }
 

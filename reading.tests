@@ -13,11 +13,14 @@ import ./sheet { Style }
 data Step { x: Int, y: Int, dx: Int, dy: Int }
 
 // `bodies` has the symbols with their hollows. `added` has the ink that's neither a line nor a
-// symbol.
+// symbol. `steep` has the parts of faults that a level leader can cross, and `flat` those that an
+// upright one can.
 data Page {
   picture: Bitmap,
   lines: Bitmap,
   faults: Bitmap,
+  steep: Bitmap,
+  flat: Bitmap,
   symbols: Bitmap,
   bodies: Bitmap,
   added: Bitmap,
@@ -82,7 +85,14 @@ pub fn unexcused_flaws(
     picture.get(x, y) and not lines.get(x, y) and not symbols.get(x, y)
   })
 
-  page = Page { picture, lines, faults, symbols, bodies, added, style }
+  edges = cuts.filter(cut => cut.kind is :fault).flat_map(cut => {
+    List.filled_by(cut.points.size - 1, at => Cut { ..cut, points: cut.points[at..at + 2] })
+  })
+
+  steep =
+    lines_of_cuts(edges.filter(edge => slope_of(edge) >= 0.5), width, height, style.line_width)
+  flat = lines_of_cuts(edges.filter(edge => slope_of(edge) <= 2.0), width, height, style.line_width)
+  page = Page { picture, lines, faults, steep, flat, symbols, bodies, added, style }
   var flaws = List<Text>()
   if ink_of(lines).any(((x, y)) => not picture.get(x, y)) { flaws.push("a line is broken") }
   if ink_of(added).any(((x, y)) => page.is_by_symbol(x, y)) {
@@ -94,7 +104,7 @@ pub fn unexcused_flaws(
       flaws.push("{callout.letters}'s dot isn't inside its layer")
     }
 
-    if not page.has_dot(callout) { flaws.push("{callout.letters}'s dot is hidden") }
+    if not page.has_dot(callout) { flaws.push("{callout.letters}'s dot isn't drawn") }
     if of_cuts.has_ink_in(callout.tag.grown(1)) {
       flaws.push("{callout.letters}'s tag is on a cut")
     }
@@ -112,7 +122,10 @@ pub fn unexcused_flaws(
 
     Callout { letters, is_hidden, .. } = leader.callout
     tags = others.map(other => other.callout.tag)
-    if leader.is_whole() and leader.courses.all(way => page.shows_half(way, tags) == is_hidden) {
+    if not page.shows_own_ink(page.dot_of(leader.callout)) {
+      if not is_hidden { flaws.push("{letters}'s dot is lost in the lines") }
+    } else if leader.is_whole()
+        and leader.courses.all(way => page.shows_half(way, tags) == is_hidden) {
       flaws.push("{letters} is wrong about whether half of its leader shows")
     }
 
@@ -127,6 +140,10 @@ pub fn unexcused_flaws(
   }
 
   flaws
+}
+
+fn slope_of(edge: Cut) -> F64 {
+  ((edge.points[1].y - edge.points[0].y) / (edge.points[1].x - edge.points[0].x)).abs()
 }
 
 fn Page.leader_of(self, callout: Callout, corner: (Int, Int), drawing: Drawing) -> Leader {
@@ -225,6 +242,10 @@ fn Page.flaws_of_clear(self, followed: Leader, others: [Leader]) -> List<Text> {
     flaws.push("{name}'s leader runs along a line")
   }
 
+  if @runs_along_fault(leader.steps, leader.callout) {
+    flaws.push("{name}'s leader runs along a fault")
+  }
+
   if bends_in(leader.steps) > 3 { flaws.push("{name}'s leader has too many bends") }
 
   for Leader { callout: other, .. } in others {
@@ -263,6 +284,7 @@ fn Page.flaws_of_crowded(self, leader: Leader, others: [Leader], corner: (Int, I
   has_way_out = ways_out(callout, corner).any(way => {
     (@pens_along(way) + [@dot_of(callout)]).all(area => not taken.has_ink_in(area.grown(berth)))
       and @crosses_lines_squarely(way)
+      and not @runs_along_fault(way, callout)
   })
 
   if has_way_out {
@@ -389,6 +411,16 @@ pub fn has_ink_near(ink: Bitmap, x: Int, y: Int, blank: Int) -> Bool {
 fn Page.has_dot(self, callout: Callout) -> Bool {
   @picture.get(callout.x, callout.y) and pixels_in(@dot_of(callout)).all(((x, y)) => {
     x < 0 or y < 0 or @picture.get(x, y) or has_ink_near(@bodies, x, y, @style.gap)
+  })
+}
+
+fn Page.shows_own_ink(self, dot: Rect) -> Bool { @added.has_ink_in(dot) }
+
+// Says whether a leader or its dot is anywhere against a fault that goes the same way as it does.
+fn Page.runs_along_fault(self, leader: [Step], callout: Callout) -> Bool {
+  leader.any(step => {
+    area = if (step.x, step.y) == (callout.x, callout.y) { @dot_of(callout) } else { @across(step) }
+    @faults.has_ink_in(area) and not (if step.dy == 0 { @steep } else { @flat }).has_ink_in(area)
   })
 }
 
