@@ -1,7 +1,12 @@
 # Notes
 
 ## Open questions
-None.
+1. **May a dot stand out past the end of a bed, at the section's edge?** The ticket has the beds
+   inside a solid band hidden, though a dot at a bed's very end would reach into the space that's
+   added at the right. So today a dot isn't moved there. It does go to a bed's end if the section
+   has blank paper beside that, or reach below the section from its lowest bed.
+2. **Should a dot be hidden, or crowded, if other callouts have taken the places that show it?**
+   Today it's hidden, since on top of another dot it would have no ink of its own, and spoil both.
 
 ## Rules that must always hold
 1. Every symbol is whole, and lies inside its own layer.
@@ -30,6 +35,7 @@ None.
 16. Giving, changing or removing a code moves no symbol, and doesn't change which pieces get a
     callout.
 17. No two rows of the legend have tags that read the same.
+18. Every callout's dot stands out from the lines and cuts, or I'm told that the callout is hidden.
 
 ## Other rules
 - Overlapping layers are refused, since one would clip or move the other's symbols. That's so even
@@ -84,10 +90,13 @@ None.
   degrees or more.
 - A piece that's left without a symbol by chance, as with a wide spacing, gets a callout too.
 - A layer with no symbols and only pieces smaller than a tag has its callout in one of the larger
-  ones. If it's all but solid line, the dot is on that, in one stretch between the faults.
+  ones. If it's all but solid line, the dot is on that. It keeps to one stretch between the faults,
+  unless it only stands out in another.
 - A dot's middle is between its layer's lines, unless the layer has no piece as large as a tag, and
-  hardly a dot's length of room. It always shows, though the dot's edge is cut away where it's
+  hardly a dot's length of room. It's always drawn, though the dot's edge is cut away where it's
   within the gap of a symbol.
+- One pixel of its own is enough for a dot to stand out. It doesn't leave its piece to do so, even if
+  a neighbor's line has strayed over all of that piece.
 - Callouts can move when any layer or its code is edited, and the letters of those with no code can
   change. That's so even for a layer that has no callout, or is out of view.
 - Layers with the same name, mix and spacing share a row of the legend and its letters, if they have

@@ -146,6 +146,14 @@ callout has `is_hidden` set, and keeps its other rules. That happens where the s
 the width of the lines, as with single pixels at a `spacing` of 1, or the ready-made sand with a
 `line_width` and a `gap` of 4. Wider spacing or thinner lines will cure it.
 
+A dot is a square of twice the line width and a pixel, and its middle is in its layer or on that
+layer's line. It has to stand out, with ink of its own where the lines and cuts leave a blank.
+**If no place would show it, the callout has `is_hidden` set too.** That happens to a bed that's
+inside a solid band of lines, as the middle one is of three beds that are each a line width thick,
+or to one that's under a fault's ink. It also happens if other callouts have taken the places that
+would show it, or another layer's line covers its piece. Thinner lines or a larger scale will cure
+it.
+
 There's always room for a tag, so the limit is on getting a leader out from among the layers. It
 needs a level or upright way with at most three bends, each in an open spot outside the symbols'
 gaps, and it has to stay a line width and a pixel away from other dots, tags and parallel leaders.
@@ -246,6 +254,8 @@ function.
 - **A layer with no symbols and only smaller pieces gets just one callout.**
 - **No code and no other layer changes which pieces have a dot in them,** however small they are.
 - **A callout points at its own layer.** Its `x` and `y` are in that layer or on its line.
+- **A dot stands out, or its callout is hidden.** The picture has ink in the dot's square where no
+  layer's line and no cut has any. That it's only hidden if it has to be is only tested.
 - **A callout has its layer's code,** as it was written, in its `letters`. If the layer has none,
   they don't read as any layer's code.
 - **The legend lists each layer in view once,** in `legend.entries`, under its name. Layers only
@@ -267,13 +277,12 @@ These are proved too:
 The proofs have three limits:
 - They take the pixels of a layer or a cut as the package rasterizes them, and a symbol's as
   `Symbol.posed` gives them.
-- They cover what's in `callouts` and `legend.entries`, and not that the dots, leaders, tags and
-  legend can be read in the pictures.
+- They cover what's in `callouts` and `legend.entries`, and not that the leaders, tags and legend
+  can be read in the pictures.
 - They don't rule out a panic. Indexes, arithmetic and a few assumptions are checked at run time.
 
 The rest is only tested, mostly on generated sections of up to 50 layers, against plain code that
-works a pixel at a time. REVIEWS.md has cases that the tests miss, where marks lie at the wrong dip
-or a dot can't be seen.
+works a pixel at a time. REVIEWS.md has two bugs that the tests miss, numbered 4 and 7.
 - A layer's pixels and lines are where its outline and holes say, and so is whether it's in view. A
   cut's ink is where its points say.
 - Marks follow the boundaries, the cuts or their layer's own dip, and don't come apart when they're
@@ -289,8 +298,9 @@ or a dot can't be seen.
 - A callout's dot and tag show in the picture, and the tag's leader can be followed to that dot,
   unless the callout is crowded or a crowded one comes near it. Its `legs` are on that leader,
   which is only broken where it has to be. No tag touches a cut.
-- A callout is hidden exactly when less than half of its leader shows. A lone one isn't hidden if
-  half of the way straight down from its dot is clear.
+- A callout is hidden exactly when its dot doesn't stand out, or less than half of its leader shows.
+  A dot on its layer's line stands out if it can anywhere on that line, unless another callout is in
+  the way. A lone leader isn't hidden if half of the way straight down from its dot is clear.
 - A crowded callout has no clear, straight way from its dot to the right or downward, unless over 50
   are crowded. How many are crowded is limited on a fixed set of 270 sections.
 - The picture has no ink but lines, symbols and callouts, and none in a symbol's hollows.

@@ -1,11 +1,17 @@
 // Chooses the places in a layer where its callouts' dots could go.
 
 import ./bitmap { Bitmap, Pixel, Rect }
+import ./obstacles { shows_dot }
 import ./pieces { Piece }
 import ./sheet { Sheet, Style, Tile }
 
-// A place that a leader could point at, and whether the layer has less room there than elsewhere.
-pub data Anchor { x: Int, y: Int, is_pinched: Bool }
+// A place that a leader could point at.
+pub data Anchor {
+  x: Int,
+  y: Int,
+  is_pinched: Bool,  // The layer has less room there than elsewhere.
+  is_lost: Bool,     // A dot there wouldn't stand out from the lines.
+}
 
 const anchor_count = 24
 
@@ -46,13 +52,53 @@ pub fn sites_in(tile: Tile, number: Int) -> List<Site> {
   })
 }
 
+// Returns places all along the site. If a dot would stand out anywhere in it, the first is one
+// such.
 pub fn Site.anchors(self, sheet: Sheet, style: Style) -> List<Anchor> {
   claim every anchor in result { @has(anchor.pixel()) }
 
   (shape, x, y) = @pixels.plot()
   area = Rect { x: @left + x, y: @top + y, width: shape.width, height: shape.height }
-  usual = if @is_line { one_stretch(shape, sheet.faults.cropped(area)) } else { shape }
-  @anchors_along(Strip.of(usual), area, style)
+  usual = if @is_line { one_stretch(shape, sheet.faults.cropped(area)) } else { copy shape }
+  strip = Strip.of(usual)
+  anchors = @anchors_along(strip, area, sheet, style)
+  if not anchors.any(anchor => anchor.is_lost) { return anchors }
+
+  lost = lost_in(area, strip.is_tall, sheet.ink, style.line_width)
+  var open = without(usual, lost)
+  if open.ink_count() == 0 { open = without(shape, lost) }
+  if open.ink_count() == 0 { return anchors }
+  (anchors + @anchors_along(Strip.of(open), area, sheet, style)).sorted_by(anchor => anchor.is_lost)
+}
+
+// Returns the pixels of an area on which a dot would cover no blank. It may reach past the
+// section's edge beside its layer, but past the layer's end it would only look like a blot on that
+// edge.
+fn lost_in(area: Rect, is_tall: Bool, ink: Bitmap, line_width: Int) -> Bitmap {
+  around = area.grown(line_width)
+  (right, bottom) = if is_tall {
+    (around.right(), Int(ink.height))
+  } else {
+    (Int(ink.width), around.bottom())
+  }
+
+  var blank = Bitmap.new(around.width, around.height), solid = copy blank
+  blank.fill(Rect { x: -around.x, y: -around.y, width: right, height: bottom })
+  blank.erase(ink.cropped(around), 0, 0)
+  solid.fill(Rect { ..around, x: 0, y: 0 })
+  solid.erase(blank, 0, 0)
+  for _ in 0..line_width { solid = solid.shrunk() }
+  solid.cropped(Rect { ..area, x: line_width, y: line_width })
+}
+
+fn without(shape: Bitmap, other: Bitmap) -> Bitmap {
+  claim every pixel: Pixel {
+    if result.has(pixel) { shape.has(pixel) }
+  }
+
+  var rest = copy shape
+  rest.erase(other, 0, 0)
+  rest
 }
 
 // Returns one stretch of a layer's lines, between its gaps and the faults, so that a dot on them
@@ -62,8 +108,7 @@ fn one_stretch(lines: Bitmap, faults: Bitmap) -> Bitmap {
     if result.has(pixel) { lines.has(pixel) }
   }
 
-  var rest = copy lines
-  rest.erase(faults, 0, 0)
+  var rest = without(lines, faults)
   Strip { is_tall, places, .. } = Strip.of(rest)
   stretches = List.filled_by(places.size, at => at).chunks_by(at => places[at] - at)
   longest = stretches.map(stretch => stretch.size).max() else return copy lines
@@ -85,7 +130,7 @@ fn one_stretch(lines: Bitmap, faults: Bitmap) -> Bitmap {
 }
 
 // Returns places all along a strip that covers `area`, from its middle outward.
-fn Site.anchors_along(self, strip: Strip, area: Rect, style: Style) -> List<Anchor> {
+fn Site.anchors_along(self, strip: Strip, area: Rect, sheet: Sheet, style: Style) -> List<Anchor> {
   claim every anchor in result { strip.shape.has_at(area.x, area.y, anchor.pixel()) }
 
   // A dot can't clear both ends of a very short strip, and looks better from further in.
@@ -110,6 +155,7 @@ fn Site.anchors_along(self, strip: Strip, area: Rect, style: Style) -> List<Anch
       x: area.x + x,
       y: area.y + y,
       is_pinched: min(pick, length - 1 - pick) < good_inset or (end - start) * 3 < thickest * 2,
+      is_lost: not shows_dot(sheet, area.x + x, area.y + y, style),
     }
   })
 }

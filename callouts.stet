@@ -7,7 +7,7 @@ import ./anchors { Site }
 import ./bitmap { Bitmap, Pixel, Rect }
 import ./lettering { tag }
 import ./margin { Margin }
-import ./obstacles { breaks_leader, is_far_from, is_within_gap }
+import ./obstacles { breaks_leader, is_far_from, is_within_gap, has_room_for_dot, shows_dot }
 import ./router { Heading, Leg, Request, Route, find_routes, is_mostly_hidden, is_place_for, meets }
 import ./sheet { Sheet, Style }
 
@@ -25,7 +25,8 @@ pub data Callout {
   // There was no clear way out, so the leader may run along a line or touch other callouts.
   is_crowded: Bool = false,
 
-  // No way out was found on which at least half of the leader shows.
+  // No place was found where the dot stands out from the lines and cuts, or no way out on which at
+  // least half of the leader shows.
   is_hidden: Bool = false,
 }
 
@@ -48,6 +49,13 @@ internal spec fn is_on_a_leader(callouts: [Callout], pixel: Pixel) -> Bool {
   opaque
   any callout in callouts {
     any leg in callout.legs { leg.has(pixel) }
+  }
+}
+
+// Says that a callout is hidden, or that the section has ink in its dot that the sheet hasn't.
+internal spec fn Callout.shows_or_tells(self, section: Bitmap, sheet: Sheet, style: Style) -> Bool {
+  @is_hidden or any pixel: Pixel {
+    style.dot_at(@x, @y).has(pixel) and section.has(pixel) and not sheet.ink.has(pixel)
   }
 }
 
@@ -78,6 +86,7 @@ pub fn add_callouts(
   claim result.0.size == targets.size
     and every at, target in targets { result.0[at].is_for(target, letters) }
   claim if (old sheet).is_sound() { spares(result.1, old sheet, result.0, style) }
+  claim every callout in result.0 { callout.shows_or_tells(result.1, old sheet, style) }
 
   if targets.is_empty() { return ([], take sheet.ink) }
   plans = plan_all(sheet, targets, letters, style)
@@ -99,6 +108,10 @@ fn plan_all(sheet: Sheet, targets: [Target], letters: Map<Int, Text>, style: Sty
     and every at, target in targets { result[at].callout.is_for(target, letters) }
   claim if sheet.is_sound() {
     every plan in result { plan.is_harmless(sheet, style) }
+  }
+
+  claim every plan in result {
+    plan.callout.is_hidden or has_room_for_dot(sheet, plan.callout.x, plan.callout.y, style)
   }
 
   tags = targets.map(target => tag(letters[target.row], style.text_scale))
@@ -131,7 +144,8 @@ fn plan_all(sheet: Sheet, targets: [Target], letters: Map<Int, Text>, style: Sty
       tag: area,
       legs: route.legs().map(leg => leg.area(style)),
       is_crowded: route.is_crowded,
-      is_hidden: is_mostly_hidden(route.legs(), tail_length, crossed, sheet, style),
+      is_hidden: not shows_dot(sheet, route.anchor.x, route.anchor.y, style)
+        or is_mostly_hidden(route.legs(), tail_length, crossed, sheet, style),
     }
 
     Plan { callout, tail: ending?.tail }
@@ -216,9 +230,15 @@ fn finish(take sheet: Sheet, plans: [Plan], style: Style) -> Bitmap {
   }
 
   claim if before.is_sound() { spares(result, before, callouts, style) }
+  claim every plan in plans { plan.callout.has_dot_in(result, before.bodies, style) }
 
   var (width, height) = (Int(sheet.ink.width), Int(sheet.ink.height))
-  for Plan { callout, .. } in plans {
+  for done, Plan { callout, .. } in plans {
+    invariant every plan in plans[..done] {
+      dot = style.dot_at(plan.callout.x, plan.callout.y)
+      dot.right() <= width and dot.bottom() <= height
+    }
+
     for area in [callout.tag, style.dot_at(callout.x, callout.y)] {
       (width, height) = (max(width, area.right()), max(height, area.bottom()))
     }
@@ -232,7 +252,6 @@ fn finish(take sheet: Sheet, plans: [Plan], style: Style) -> Bitmap {
   for Plan { callout, tail } in plans {
     invariant if before.is_sound() { spares(section, before, callouts, style) }
 
-    draw_behind(sheet.bodies, style.dot_at(callout.x, callout.y), style.gap, edit section)
     for leg in callout.legs { draw_leg(sheet, leg, style, edit section) }
 
     Tail { leg, shift } = tail else continue
@@ -254,7 +273,32 @@ fn finish(take sheet: Sheet, plans: [Plan], style: Style) -> Bitmap {
     section.paint(tag(letters, style.text_scale), area.x, area.y)
   }
 
+  // Dots come last, so that nothing can rub one out.
+  for done, Plan { callout, .. } in plans {
+    invariant if before.is_sound() { spares(section, before, callouts, style) }
+    invariant section.width == width and section.height == height
+    invariant every plan in plans[..done] { plan.callout.has_dot_in(section, before.bodies, style) }
+
+    draw_behind(sheet.bodies, style.dot_at(callout.x, callout.y), style.gap, edit section)
+  }
+
   section
+}
+
+// Says that all of an area is ink that's on the paper and outside the gap of every body.
+spec fn is_drawn_behind(section: Bitmap, area: Rect, bodies: Bitmap, gap: Int) -> Bool {
+  every pixel: Pixel {
+    if area.has(pixel) and section.spans(pixel) and is_far_from(bodies, pixel, gap) {
+      section.has(pixel)
+    }
+  }
+}
+
+spec fn Callout.has_dot_in(self, section: Bitmap, bodies: Bitmap, style: Style) -> Bool {
+  dot = style.dot_at(@x, @y)
+  dot.right() <= section.width
+    and dot.bottom() <= section.height
+    and is_drawn_behind(section, dot, bodies, style.gap)
 }
 
 // Says that ink was only added, and none within the gap of a body.
@@ -270,10 +314,21 @@ spec fn is_added_behind(section: Bitmap, earlier: Bitmap, bodies: Bitmap, gap: I
 
 // Inks the pixels of a rectangle that are outside the gap of every symbol.
 fn draw_behind(bodies: Bitmap, area: Rect, gap: Size, edit section: Bitmap) {
-  claim is_added_behind(section, old section, bodies, gap)
+  claim section.is_sized_like(old section) and is_added_behind(section, old section, bodies, gap)
+  claim is_drawn_behind(section, area, bodies, gap)
 
   for y in area.y..area.bottom() {
+    invariant is_drawn_behind(section, Rect { ..area, height: y - area.y }, bodies, gap)
+
     for x in area.x..area.right() {
+      invariant is_drawn_behind(section, Rect { ..area, height: y - area.y }, bodies, gap)
+      invariant is_drawn_behind(
+        section,
+        Rect { x: area.x, y, width: x - area.x, height: 1 },
+        bodies,
+        gap,
+      )
+
       pixel = Rect { x, y, width: 1, height: 1 }
       if not is_within_gap(bodies, pixel, gap) { section.fill(pixel) }
     }
@@ -281,6 +336,7 @@ fn draw_behind(bodies: Bitmap, area: Rect, gap: Size, edit section: Bitmap) {
 }
 
 fn draw_leg(sheet: Sheet, area: Rect, style: Style, edit section: Bitmap) {
+  claim section.is_sized_like(old section)
   claim every pixel: Pixel {
     if (old section).has(pixel) {
       section.has(pixel)

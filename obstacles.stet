@@ -1,4 +1,5 @@
-// Says where the symbols keep a callout from being drawn.
+// Says where the symbols keep a callout from being drawn, and the lines keep its dot from being
+// seen.
 
 import ./bitmap { Bitmap, Pixel, Rect }
 import ./clearance { is_near }
@@ -14,6 +15,34 @@ pub fn breaks_leader(sheet: Sheet, area: Rect, style: Style) -> Bool {
   sheet.bodies.has_ink_in(area) or is_within_gap(sheet.symbols, area, style.leader_gap())
 }
 
+// Says whether a dot here would have any ink of its own, where the sheet has none.
+pub fn shows_dot(sheet: Sheet, x: Int, y: Int, style: Style) -> Bool {
+  claim if result { has_room_for_dot(sheet, x, y, style) }
+
+  dot = style.dot_at(x, y)
+  for row in max(dot.y, 0)..dot.bottom() {
+    for column in max(dot.x, 0)..dot.right() {
+      pixel = Rect { x: column, y: row, width: 1, height: 1 }
+      if not sheet.ink.get(column, row) and not is_within_gap(sheet.bodies, pixel, style.gap) {
+        return true
+      }
+    }
+  }
+
+  false
+}
+
+// The picture can grow to the right and downward, but not the other ways.
+internal spec fn has_room_for_dot(sheet: Sheet, x: Int, y: Int, style: Style) -> Bool {
+  any pixel: Pixel {
+    style.dot_at(x, y).has(pixel)
+      and pixel.x >= 0
+      and pixel.y >= 0
+      and is_far_from(sheet.bodies, pixel, style.gap)
+      and not sheet.ink.has(pixel)
+  }
+}
+
 // Says that a pixel is more than the gap from all of the ink.
 internal spec fn is_far_from(ink: Bitmap, pixel: Pixel, gap: Int) -> Bool {
   opaque
@@ -24,6 +53,10 @@ internal spec fn is_far_from(ink: Bitmap, pixel: Pixel, gap: Int) -> Bool {
 pub fn is_within_gap(ink: Bitmap, area: Rect, gap: Size) -> Bool {
   claim result or every pixel: Pixel {
     if area.has(pixel) { is_far_from(ink, pixel, gap) }
+  }
+
+  claim if result and area.width == 1 and area.height == 1 {
+    not is_far_from(ink, Pixel { x: area.x, y: area.y }, gap)
   }
 
   if not ink.has_ink_in(area.grown(gap)) { return false }

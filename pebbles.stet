@@ -223,6 +223,7 @@ pub fn draw(
   letters = key.letters_of(targets.map(target => target.row), layers)
   (callouts, section) = add_callouts(paper, targets, letters, style)
   proof picture_is_right(job, outcomes, laid, section, callouts)
+  proof dots_stand_out(job, laid, section, callouts)
   proof callouts_are_right(job, targets, letters, callouts)
   fills = fills_from(outcomes, callouts)
   legend = key.finish(layers, letters, overlay.has_faults(), style)

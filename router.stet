@@ -209,9 +209,12 @@ fn Router.add(edit self, anchors: [Anchor], tag: Bitmap) -> Route {
   claim @sheet == old @sheet and result.serves(anchors, tag, @sheet)
 
   @held.clear(@place_to_hold(anchors))
-  route = @clearest(anchors, tag, most_bends)
-    else @over_held_places(anchors, tag)
-    else @last_resort(anchors)
+
+  // A dot only goes where it's lost if the other callouts have left it nowhere else.
+  can_show = anchors.any(anchor => not anchor.is_lost and @is_free(anchor))
+  usable = anchors.filter(anchor => not (can_show and anchor.is_lost))
+  route =
+    @clearest(usable, tag, most_bends) else @over_held_places(usable, tag) else @last_resort(usable)
   if route.is_crowded { @given_up += 1 }
   for leg in route.legs() {
     edit taken = if leg.heading.dx == 0 { @upright } else { @level }
@@ -233,9 +236,7 @@ fn Router.take_up(edit self, area: Rect) {
 fn Router.clearest(self, anchors: [Anchor], tag: Bitmap, bends: Int) -> Route? {
   claim if result is some(route) { route.serves(anchors, tag, @sheet) }
 
-  var starts = anchors
-    .filter(anchor => not @is_taken(@style.dot_at(anchor.x, anchor.y).grown(@style.leeway())))
-    .flat_map(anchor => straight_from(anchor))
+  var starts = anchors.filter(anchor => @is_free(anchor)).flat_map(anchor => straight_from(anchor))
   var fallback: Route? = none
   for _ in 0..=bends {
     invariant are_starts(starts, anchors)
@@ -454,10 +455,14 @@ fn Router.is_taken(self, area: Rect) -> Bool {
   @level.has_ink_in(area) or @upright.has_ink_in(area)
 }
 
+fn Router.is_free(self, anchor: Anchor) -> Bool {
+  not @is_taken(@style.dot_at(anchor.x, anchor.y).grown(@style.leeway()))
+}
+
 // Returns the cost of all but the last leg.
 fn Router.cost_so_far(self, route: Route) -> Int {
   // A fault is wider than a dot, and would swallow it.
-  Anchor { x, y, is_pinched } = route.anchor
+  Anchor { x, y, is_pinched, .. } = route.anchor
   is_poor = is_pinched and not @is_frugal or @sheet.faults.has_ink_in(@style.dot_at(x, y))
   Int(is_poor) * poor_anchor_cost * @style.text_scale + route.earlier.sum(
     leg => leg.length * leg.heading.cost_per_pixel + @cost_of_crossing(leg) + @cost_of_gaps(leg)

@@ -219,7 +219,7 @@ fn halo(sprite: Sprite, spans: [Span], margin: Int) -> Sprite {
 pub fn halo_reach(margin: Int, dy: Int) -> Int {
   claim every a: Pixel {
     every b: Pixel {
-      if is_near(a, b, margin) and b.y - a.y == dy { -result <= b.x - a.x <= result }
+      if b.y - a.y == dy { is_near(a, b, margin) == (-result <= b.x - a.x <= result) }
     }
   }
 

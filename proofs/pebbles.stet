@@ -291,6 +291,18 @@ proof fn callouts_are_right(
   claim every at in 0..job.layers.size { has_callouts(at, job.tile(at), callouts) }
 }
 
+proof fn dots_stand_out(job: Job, paper: Sheet, section: Bitmap, callouts: [Callout]) {
+  require job.is_on(paper, job.layers.size)
+  require every pixel: Pixel {
+    if job.overlay.ink.has(pixel) { paper.ink.has(pixel) }
+  }
+
+  require every callout in callouts { callout.shows_or_tells(section, paper, job.style) }
+  claim every callout in callouts {
+    callout.is_hidden or stands_out(callout, section, job.layers, job.view, job.style, job.overlay)
+  }
+}
+
 spec fn are_fills_from(fills: [Fill], outcomes: [Outcome], callouts: [Callout]) -> Bool {
   fills.size <= outcomes.size and every at, fill in fills {
     match outcomes[at] {
