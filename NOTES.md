@@ -87,7 +87,8 @@
   nor bent for that once most of it has been hidden. What's under another tag counts as hidden.
 - A leader has at least a pixel of blank on each side, except at its dot and at a crossing. A
   crossing lasts at most three widths of the line that's crossed and two pixels, so it's at about 30
-  degrees or more.
+  degrees or more. A leader and its dot don't touch a fault that's within 27 degrees of the way that
+  it goes, however briefly.
 - A piece that's left without a symbol by chance, as with a wide spacing, gets a callout too.
 - A layer with no symbols and only pieces smaller than a tag has its callout in one of the larger
   ones. If it's all but solid line, the dot is on that. It keeps to one stretch between the faults,

@@ -169,7 +169,8 @@ their own lines or cuts break into tiny pieces, since a dot has to stay in one. 
 try every way, so there it sometimes misses one that exists.
 
 Past the limit, the section is still drawn, and every tag is whole. A callout that found no way has
-`is_crowded` set. Its leader goes straight out, and may run along a line or spoil other callouts.
+`is_crowded` set. Its leader goes straight out, and may run along a line or a cut, or spoil other
+callouts.
 
 ## Unit codes
 

@@ -59,7 +59,7 @@ pub fn Site.anchors(self, sheet: Sheet, style: Style) -> List<Anchor> {
 
   (shape, x, y) = @pixels.plot()
   area = Rect { x: @left + x, y: @top + y, width: shape.width, height: shape.height }
-  usual = if @is_line { one_stretch(shape, sheet.faults.cropped(area)) } else { copy shape }
+  usual = if @is_line { one_stretch(shape, sheet.faults.ink.cropped(area)) } else { copy shape }
   strip = Strip.of(usual)
   anchors = @anchors_along(strip, area, sheet, style)
   if not anchors.any(anchor => anchor.is_lost) { return anchors }

@@ -56,7 +56,41 @@ pub data Overlay {
   view: Rect = Rect { x: 0, y: 0, width: 0, height: 0 },
   line_width: Int = 1,
   ink: Bitmap = Bitmap.new(0, 0),
-  faults: Bitmap = Bitmap.new(0, 0),
+  faults: Faults = Faults {},
+}
+
+// The ink of the faults. `steep` has the edges that a level leader can cross, and `flat` those that
+// an upright one can, so those in between are in both.
+pub data Faults {
+  ink: Bitmap = Bitmap.new(0, 0),
+  steep: Bitmap = Bitmap.new(0, 0),
+  flat: Bitmap = Bitmap.new(0, 0),
+}
+
+fn Faults.of(cuts: [Cut], view: Rect, line_width: Int) -> Faults {
+  faults = cuts.filter(cut => cut.kind is :fault)
+  edges = faults.flat_map(fault => {
+    List.filled_by(fault.points.size - 1, at => Cut {
+      kind: :fault,
+      points: fault.points[at..at + 2],
+    })
+  })
+
+  // A leader runs along an edge that it meets at under 1 in 2, which is 27 degrees.
+  Faults {
+    ink: drawn(faults, view, line_width),
+    steep: drawn(edges.filter(edge => 2.0 * edge.rise() >= edge.run()), view, line_width),
+    flat: drawn(edges.filter(edge => 2.0 * edge.run() >= edge.rise()), view, line_width),
+  }
+}
+
+fn Cut.run(self) -> F64 { (@points[1].x - @points[0].x).abs() }
+fn Cut.rise(self) -> F64 { (@points[1].y - @points[0].y).abs() }
+
+// Says whether an area has a fault in it, and none that a leader could cross.
+pub fn Faults.run_along(self, area: Rect, is_level: Bool) -> Bool {
+  @ink.has_ink_in(area)
+    and not (if is_level { @steep.has_ink_in(area) } else { @flat.has_ink_in(area) })
 }
 
 pub fn Overlay.of(cuts: Cuts, view: Rect, line_width: Int) -> Overlay {
@@ -66,11 +100,11 @@ pub fn Overlay.of(cuts: Cuts, view: Rect, line_width: Int) -> Overlay {
     view,
     line_width,
     ink: drawn(cuts.list, view, line_width),
-    faults: drawn(cuts.list.filter(cut => cut.kind is :fault), view, line_width),
+    faults: Faults.of(cuts.list, view, line_width),
   }
 }
 
-pub fn Overlay.has_faults(self) -> Bool { @faults.width > 0 }
+pub fn Overlay.has_faults(self) -> Bool { @faults.ink.width > 0 }
 
 // Returns the cuts that might reach a layer with these bounds.
 pub fn Overlay.cuts_around(self, area: Rect) -> List<Cut> {

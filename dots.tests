@@ -7,7 +7,7 @@ import ./drafting { Underlay, lines_of, lines_of_cuts }
 import ./layer { Layer }
 import ./pebbles { Callout, draw }
 import ./pictures { ink_of, plotted }
-import ./plain { between, box }
+import ./plain { between, box, ring }
 import ./reading { flaws_in, unexcused_flaws }
 import ./region { Point }
 import ./scenes { borehole, cut, made_of, warped }
@@ -143,5 +143,26 @@ test "among any thin beds and cuts, a dot stands out if it can, and is hidden if
       or places.any(
         dot => taken.any(area => dot.grown(line_width + 1).intersection(area) is not none)
       )
+  }
+}
+
+test "the dot of a gouge of any width stands out, and its leader leaves it sideways" {
+  (line_width, lean) = (each(1, 2, 4), each(0, 30))
+  (half, is_on_its_side) = (each(1..4) * line_width, each(false, true))
+  var layers = [(0, 60 - half), (60 - half, 60 + half), (60 + half, 120)].map(((left, right)) => {
+    outline = ring([(left, 0), (right, 0), (right + lean, 120), (left + lean, 120)])
+    made_of("Bed {left}", outline, Symbol.gravel())
+  })
+
+  var fault = cut(:fault, [(60, 0), (60 + lean, 120)])
+  if is_on_its_side {
+    layers = warped(layers, point => point.transposed())
+    fault.points = fault.points.map(point => point.transposed())
+  }
+
+  for (callout, stands_out) in dots_in(150, 150, layers, line_width, [fault]) {
+    expect stands_out and not callout.is_hidden and not callout.is_crowded
+    leg = callout.legs[0]
+    expect line_width == if is_on_its_side { leg.width } else { leg.height }
   }
 }

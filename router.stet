@@ -237,6 +237,7 @@ fn Router.clearest(self, anchors: [Anchor], tag: Bitmap, bends: Int) -> Route? {
   claim if result is some(route) { route.serves(anchors, tag, @sheet) }
 
   var starts = anchors.filter(anchor => @is_free(anchor)).flat_map(anchor => straight_from(anchor))
+  starts.retain(start => not @sets_off_along_fault(start.leg))
   var fallback: Route? = none
   for _ in 0..=bends {
     invariant are_starts(starts, anchors)
@@ -271,6 +272,11 @@ fn Router.clearest(self, anchors: [Anchor], tag: Bitmap, bends: Int) -> Route? {
   }
 
   fallback
+}
+
+// A layer's line may be all that's between the leader and a fault that its dot is against.
+fn Router.sets_off_along_fault(self, leg: Leg) -> Bool {
+  @sheet.faults.run_along(@style.dot_at(leg.x, leg.y), is_level: leg.heading.dy == 0)
 }
 
 // Returns the ways to go on, from the last open place before a leg is blocked.
@@ -414,8 +420,9 @@ fn Router.can_end(self, leg: Leg, edit contact: Contact) -> Bool {
     return not was_grazed
   }
 
+  if @sheet.faults.run_along(cut, is_level: leg.heading.dy == 0) { return false }
   contact.steps += 1
-  contact.on_fault += Int(@sheet.faults.has_ink_in(cut))
+  contact.on_fault += Int(@sheet.faults.ink.has_ink_in(cut))
   contact.is_before = contact.is_before or @lines.has_ink_in(Rect { ..cut, width: 1, height: 1 })
   contact.is_after = contact.is_after
     or @lines.has_ink_in(Rect { x: cut.right() - 1, y: cut.bottom() - 1, width: 1, height: 1 })
@@ -463,8 +470,9 @@ fn Router.is_free(self, anchor: Anchor) -> Bool {
 fn Router.cost_so_far(self, route: Route) -> Int {
   // A fault is wider than a dot, and would swallow it.
   Anchor { x, y, is_pinched, .. } = route.anchor
-  is_poor = is_pinched and not @is_frugal or @sheet.faults.has_ink_in(@style.dot_at(x, y))
-  Int(is_poor) * poor_anchor_cost * @style.text_scale + route.earlier.sum(
+  flaws =
+    Int(is_pinched and not @is_frugal) + Int(@sheet.faults.ink.has_ink_in(@style.dot_at(x, y)))
+  flaws * poor_anchor_cost * @style.text_scale + route.earlier.sum(
     leg => leg.length * leg.heading.cost_per_pixel + @cost_of_crossing(leg) + @cost_of_gaps(leg)
   )
 }

@@ -1,7 +1,7 @@
 // Puts finished layers together, and refuses those that would spoil each other's symbols.
 
 import ./bitmap { Bitmap, Pixel, Rect }
-import ./cuts { CutKind, Overlay }
+import ./cuts { CutKind, Faults, Overlay }
 import ./layer { Code, Layer, Length, Pattern }
 import ./lettering { tag }
 import ./pieces { Piece, pieces_in }
@@ -179,9 +179,7 @@ pub data Sheet {
   symbols: Bitmap,
   bodies: Bitmap,
   extent: Rect,
-
-  // The ink that belongs to faults, which is sized as in Overlay.
-  faults: Bitmap = Bitmap.new(0, 0),
+  faults: Faults = Faults {},  // These are sized as in Overlay.
 }
 
 internal spec fn Sheet.is_sound(self) -> Bool {
