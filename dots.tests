@@ -64,6 +64,16 @@ test "the callouts of beds inside a solid band are hidden, and those at its face
   expect dots.map(dot => dot.0.is_hidden) == [false, true, true, true, false]
 }
 
+test "a dot that only shows at its bed's end goes there, even if another callout came first" {
+  log = borehole(100, [0, 40, 41, 42, 43, 100])
+  expect dots_in(160, 100, log, 1).map(dot => dot.1) == [true, true, true]
+  expect flaws_in(160, 100, log) == []
+
+  // Here the top bed's leader would leave by that end. There's only room for one dot on it.
+  dots = dots_in(160, 100, borehole(100, [0, 40, 41, 42, 43, 44, 45, 100]), 1)
+  expect dots.count(dot => dot.1) == 3 and dots.all(dot => dot.0.is_hidden != dot.1)
+}
+
 test "the dot of a gouge stands out from its fault, and its leader leaves sideways" {
   (left, right, line_width) = each((98, 102, 1), (92, 108, 4))
   layers = [

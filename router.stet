@@ -73,6 +73,9 @@ pub data Route {
   tag: Rect? = none,
   is_crowded: Bool = false,
 
+  // Its dot is lost, because other callouts have taken the places where it would show.
+  is_displaced: Bool = false,
+
   // It may have crowded out a later callout, so it should go earlier next time.
   is_over_held_place: Bool = false,
 }
@@ -121,7 +124,7 @@ internal spec fn serve_all(routes: [Route], requests: [Request], sheet: Sheet) -
 // Each attempt takes about as long as the first, and later ones seldom help.
 const attempts = 6
 
-// If a second attempt leaves more callouts crowded than this, another order won't clear them.
+// If a second attempt leaves more setbacks than this, another order won't clear them.
 const most_worth_retrying = 8
 
 // Once an attempt has given up on this many callouts, a second search for each only doubles its
@@ -131,7 +134,8 @@ const most_worth_a_second_search = 50
 // A leader with more bends than this would be hard to follow.
 const most_bends = 3
 
-// Returns a route for each request. If some are crowded out, it starts again with those first.
+// Returns a route for each request. If some are crowded out, or lose the places where their dots
+// would show, it starts again with those first.
 pub fn find_routes(sheet: Sheet, requests: [Request], style: Style) -> List<Route> {
   claim serve_all(result, requests, sheet)
 
@@ -151,16 +155,25 @@ pub fn find_routes(sheet: Sheet, requests: [Request], style: Style) -> List<Rout
     }
 
     routes = List.filled_by(requests.size, at => found[at])
-    if attempt == 0 or crowded_count(routes) < crowded_count(best) { best = routes }
-    left = crowded_count(best)
+    if attempt == 0 or setbacks(routes) < setbacks(best) { best = routes }
+    (crowded, displaced) = setbacks(best)
+    left = crowded + displaced
     if left == 0 or attempt > 0 and left > most_worth_retrying { break }
-    order.sort_by(at => not (routes[at].is_crowded or routes[at].is_over_held_place))
+    order.sort_by(
+      at => not (routes[at].is_crowded or routes[at].is_displaced or routes[at].is_over_held_place)
+    )
   }
 
   best
 }
 
-fn crowded_count(routes: [Route]) -> Int { routes.count(route => route.is_crowded) }
+// Returns how many routes are crowded, and how many others are displaced, which is less bad.
+fn setbacks(routes: [Route]) -> (Int, Int) {
+  (
+    routes.count(route => route.is_crowded),
+    routes.count(route => route.is_displaced and not route.is_crowded),
+  )
+}
 
 data Router {
   sheet: read Sheet,
@@ -213,8 +226,9 @@ fn Router.add(edit self, anchors: [Anchor], tag: Bitmap) -> Route {
   // A dot only goes where it's lost if the other callouts have left it nowhere else.
   can_show = anchors.any(anchor => not anchor.is_lost and @is_free(anchor))
   usable = anchors.filter(anchor => not (can_show and anchor.is_lost))
-  route =
+  var route =
     @clearest(usable, tag, most_bends) else @over_held_places(usable, tag) else @last_resort(usable)
+  route.is_displaced = route.anchor.is_lost and anchors.any(anchor => not anchor.is_lost)
   if route.is_crowded { @given_up += 1 }
   for leg in route.legs() {
     edit taken = if leg.heading.dx == 0 { @upright } else { @level }
