@@ -199,6 +199,12 @@ fn Meeting.straight_on(self, start: Int, step: Int, dip: F64, tolerance: F64) ->
     point = @ring[(start + count * step).floor_mod(@ring.size)]
     if (point.x - reached.x) * heading < 0.0 or drift(@here, point, dip) > tolerance { break }
     reached = point
+
+    // By now it has plainly parted from the surface, so there's no need to go on.
+    if drift(@here, point, @floor.dip) > 3.0 * @reach
+        and distance(@here, point) >= smoothing_length {
+      break
+    }
   }
 
   reached
