@@ -59,6 +59,34 @@ pub data Overlay {
   faults: Faults = Faults {},
 }
 
+pub fn Overlay.of(cuts: Cuts, view: Rect, line_width: Int) -> Overlay {
+  Overlay {
+    cuts: cuts.list,
+    boxes: cuts.list.map(cut => bounds(cut.points).grown((cut.kind.weight + 1) * line_width)),
+    view,
+    line_width,
+    ink: drawn(cuts.list, view, line_width),
+    faults: Faults.of(cuts.list, view, line_width),
+  }
+}
+
+pub fn Overlay.has_faults(self) -> Bool { @faults.ink.width > 0 }
+
+// Returns the cuts that might reach a layer with these bounds.
+pub fn Overlay.cuts_around(self, area: Rect) -> List<Cut> {
+  List
+    .filled_by(@cuts.size, at => at)
+    .filter(at => @boxes[at].intersection(area) is not none)
+    .map(at => @cuts[at])
+}
+
+// Says whether a cut has ink on any pixel of a mask that covers `window`.
+pub fn Overlay.inks(self, cut: Cut, mask: Bitmap, window: Rect) -> Bool {
+  var is_inked = false
+  cut.each_dab(window, @view, @line_width, dab => { is_inked = is_inked or mask.has_ink_in(dab) })
+  is_inked
+}
+
 // The ink of the faults. `steep` has the edges that a level leader can cross, and `flat` those that
 // an upright one can, so those in between are in both.
 pub data Faults {
@@ -91,34 +119,6 @@ fn Cut.rise(self) -> F64 { (@points[1].y - @points[0].y).abs() }
 pub fn Faults.run_along(self, area: Rect, is_level: Bool) -> Bool {
   @ink.has_ink_in(area)
     and not (if is_level { @steep.has_ink_in(area) } else { @flat.has_ink_in(area) })
-}
-
-pub fn Overlay.of(cuts: Cuts, view: Rect, line_width: Int) -> Overlay {
-  Overlay {
-    cuts: cuts.list,
-    boxes: cuts.list.map(cut => bounds(cut.points).grown((cut.kind.weight + 1) * line_width)),
-    view,
-    line_width,
-    ink: drawn(cuts.list, view, line_width),
-    faults: Faults.of(cuts.list, view, line_width),
-  }
-}
-
-pub fn Overlay.has_faults(self) -> Bool { @faults.ink.width > 0 }
-
-// Returns the cuts that might reach a layer with these bounds.
-pub fn Overlay.cuts_around(self, area: Rect) -> List<Cut> {
-  List
-    .filled_by(@cuts.size, at => at)
-    .filter(at => @boxes[at].intersection(area) is not none)
-    .map(at => @cuts[at])
-}
-
-// Says whether a cut has ink on any pixel of a mask that covers `window`.
-pub fn Overlay.inks(self, cut: Cut, mask: Bitmap, window: Rect) -> Bool {
-  var is_inked = false
-  cut.each_dab(window, @view, @line_width, dab => { is_inked = is_inked or mask.has_ink_in(dab) })
-  is_inked
 }
 
 fn drawn(cuts: [Cut], view: Rect, line_width: Int) -> Bitmap {
