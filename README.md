@@ -106,6 +106,8 @@ boundary that's within a line width of a cut counts as that cut, so they needn't
 That's measured from the cut's middle, and not from the edge of its ink, even for a fault.
 - If both ways steer, the mark's dip goes evenly between them, by way of level. If one does, it
   follows that one.
+- A straight base that only meets an erosion surface at an angle keeps its own dip, however many
+  vertices it has. One that slopes and is traced in whole pixels may still waver there.
 - If neither does, it takes its dip from the nearest column of its own piece where one does.
 - **If nothing steers a piece in any of its columns that are in view, its marks are level,** however
   the rest of the layer dips. That can happen between two faults, or in a corner of the section. If
@@ -293,7 +295,7 @@ works a pixel at a time. REVIEWS.md has two bugs that the tests miss, numbered 4
   direction of the cuts change nothing.
 - Thin layers get no symbols, and thick ones do.
 - The pieces that get a callout are just those that have no symbol and are as large as a tag of one
-  letter. The dot of a bed that's all line stays on one side of a fault.
+  letter. The dot of a bed that's all line stays on one side of a fault, if it can stand out there.
 - Each tag shows its letters or its code whole, and `with_code` changes nothing else in a layer.
 - Layers that are alike do share a row, and those with no code are lettered in order.
 - A callout's dot and tag show in the picture, and the tag's leader can be followed to that dot,

@@ -1,5 +1,7 @@
 # Reviews
 
+Bugs 1, 2, 3, 5 and 6 have since been mended, and the two points on codes settled. The rest stand.
+
 ## 2027-01-09, at fc413fb
 
 I read all of the code, and called it from a program that isn't committed.
