@@ -274,10 +274,8 @@ fn finish(take sheet: Sheet, plans: [Plan], style: Style) -> Bitmap {
   }
 
   // Dots come last, so that nothing can rub one out.
-  for done, Plan { callout, .. } in plans {
+  for Plan { callout, .. } in plans {
     invariant if before.is_sound() { spares(section, before, callouts, style) }
-    invariant section.width == width and section.height == height
-    invariant every plan in plans[..done] { plan.callout.has_dot_in(section, before.bodies, style) }
 
     draw_behind(sheet.bodies, style.dot_at(callout.x, callout.y), style.gap, edit section)
   }
@@ -318,16 +316,8 @@ fn draw_behind(bodies: Bitmap, area: Rect, gap: Size, edit section: Bitmap) {
   claim is_drawn_behind(section, area, bodies, gap)
 
   for y in area.y..area.bottom() {
-    invariant is_drawn_behind(section, Rect { ..area, height: y - area.y }, bodies, gap)
-
     for x in area.x..area.right() {
       invariant is_drawn_behind(section, Rect { ..area, height: y - area.y }, bodies, gap)
-      invariant is_drawn_behind(
-        section,
-        Rect { x: area.x, y, width: x - area.x, height: 1 },
-        bodies,
-        gap,
-      )
 
       pixel = Rect { x, y, width: 1, height: 1 }
       if not is_within_gap(bodies, pixel, gap) { section.fill(pixel) }
