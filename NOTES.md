@@ -96,8 +96,8 @@
 - A dot's middle is between its layer's lines, unless the layer has no piece as large as a tag, and
   hardly a dot's length of room. It's always drawn, though the dot's edge is cut away where it's
   within the gap of a symbol.
-- One pixel of its own is enough for a dot to stand out. It doesn't leave its piece to do so, even if
-  a neighbor's line has strayed over all of that piece.
+- One pixel of its own is enough for a dot to stand out. It doesn't leave its piece to do so, even
+  if a neighbor's line has strayed over all of that piece.
 - Callouts can move when any layer or its code is edited, and the letters of those with no code can
   change. That's so even for a layer that has no callout, or is out of view.
 - Layers with the same name, mix and spacing share a row of the legend and its letters, if they have

@@ -255,7 +255,8 @@ function.
 - **Each blank piece that's as large as a tag gets one callout,** whatever the codes and the other
   layers. Finding those pieces is only tested.
 - **A layer with no symbols and only smaller pieces gets just one callout.**
-- **No code and no other layer changes which pieces have a dot in them,** however small they are.
+- **No code and no other layer changes which of a layer's pieces get its dots,** however small they
+  are. Telling one piece from another is only tested.
 - **A callout points at its own layer.** Its `x` and `y` are in that layer or on its line.
 - **A dot stands out, or its callout is hidden.** The picture has ink in the dot's square where no
   layer's line and no cut has any. That it's only hidden if it has to be is only tested.
@@ -289,13 +290,14 @@ works a pixel at a time. REVIEWS.md has two bugs that the tests miss, numbered 4
 - A layer's pixels and lines are where its outline and holes say, and so is whether it's in view. A
   cut's ink is where its points say.
 - Marks follow the boundaries, the cuts or their layer's own dip, and don't come apart when they're
-  turned or bent. Where all that steers a piece has one dip, they lie straight at it. A straight base
-  keeps its own dip over a buried channel, however many vertices it has.
+  turned or bent. Where all that steers a piece has one dip, they lie straight at it. A straight
+  base keeps its own dip over a buried channel, however many vertices it has.
 - A cut moves no symbols in a layer that's over a line width from its ink, and the order and the
   direction of the cuts change nothing.
 - Thin layers get no symbols, and thick ones do.
 - The pieces that get a callout are just those that have no symbol and are as large as a tag of one
-  letter. The dot of a bed that's all line stays on one side of a fault, if it can stand out there.
+  letter, or else one place in a layer with no symbols. The dot of a bed that's all line stays on
+  one side of a fault, if it can stand out there.
 - Each tag shows its letters or its code whole, and `with_code` changes nothing else in a layer.
 - Layers that are alike do share a row, and those with no code are lettered in order.
 - A callout's dot and tag show in the picture, and the tag's leader can be followed to that dot,
