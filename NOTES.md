@@ -1,41 +1,28 @@
 # Notes
 
-## Open questions
-1. **May a dot stand out past the end of a bed, at the section's edge?** The ticket has the beds
-   inside a solid band hidden, though a dot at a bed's very end would reach into the space that's
-   added at the right. So today a dot isn't moved there. It does go to a bed's end if the section
-   has blank paper beside that, or reach below the section from its lowest bed.
-2. **Should a dot be hidden, or crowded, if other callouts have taken the places that show it?**
-   Today it's hidden, since on top of another dot it would have no ink of its own, and spoil both.
-
 ## Rules that must always hold
 1. Every symbol is whole, and lies inside its own layer.
 2. No symbol touches another symbol, a boundary or a callout, or comes within the gap of a cut.
 3. A layer's count of each symbol is within one of the proportion that I asked for.
-4. A layer that's too thin for its symbols gets a lettered callout, and is never just left blank.
-5. When I edit, add, remove or reorder a layer, the symbols in the others stay where they were.
-6. Bedding marks follow the top and the base of their layer, except where those are cuts, or the
-   layer has its own dip.
-7. The legend shows every layer that's in the picture, with the same symbols and letters. It ends
-   with a row for faults if any is in view.
-8. From the picture alone, I can follow each tag's leader to one dot, in the layer that the tag
-   names. A leader may cross a line or another leader, but doesn't run along either, or touch
-   another callout's tag or dot. The exception is the limit on crowding in README.md.
-9. At least half of each leader shows, or I'm told that it doesn't, and no callout moves a symbol.
-10. Every piece of a layer that's as large as a tag of one letter has a symbol or a callout's dot in
-    it.
-11. Which pieces of a layer get a callout, however small they are, depends on no code and no other
-    layer.
-12. Where all that steers a piece has one dip, its marks lie straight at that dip, to the nearest 3
-    degrees, however the cuts run, unless the layer has its own.
-13. Adding, moving or removing a cut never moves symbols in a layer that's over a line width from
-    its ink.
-14. The order of the cuts, and the direction of each, change nothing.
-15. A callout of a layer that has a code shows that code, whole, and nothing else.
-16. Giving, changing or removing a code moves no symbol, and doesn't change which pieces get a
-    callout.
-17. No two rows of the legend have tags that read the same.
-18. Every callout's dot stands out from the lines and cuts, or I'm told that the callout is hidden.
+4. Nothing is just left blank. A layer that's too thin for its symbols gets a lettered callout, and
+   every piece of a layer that's as large as a tag of one letter has a symbol or a callout's dot in
+   it.
+5. Where a layer's symbols are, and which of its pieces get a callout, however small they are,
+   depend on no code, no callout and no other layer. So they stay as they were when I edit, add,
+   remove or reorder the other layers, or give, change or remove a code.
+6. Adding, moving or removing a cut never moves symbols in a layer that's over a line width from
+   its ink. The order of the cuts, and the direction of each, change nothing.
+7. Unless a layer has its own dip, its bedding marks follow its top and its base, except where those
+   are cuts. Where all that steers a piece has one dip, its marks lie straight at that dip, to the
+   nearest 3 degrees, however the cuts run.
+8. The legend shows every layer that's in the picture, with the same symbols and letters, and no two
+   of its rows have tags that read the same. It ends with a row for faults if any is in view.
+9. A callout of a layer that has a code shows that code, whole, and nothing else.
+10. From the picture alone, I can follow each tag's leader to one dot, in the layer that the tag
+    names. A leader may cross a line or another leader, but doesn't run along either, or touch
+    another callout's tag or dot. The exception is the limit on crowding in README.md.
+11. Every callout's dot stands out from the lines and cuts, and at least half of its leader shows,
+    or else I'm told that the callout is hidden.
 
 ## Other rules
 - Overlapping layers are refused, since one would clip or move the other's symbols. That's so even
@@ -98,6 +85,8 @@
   within the gap of a symbol.
 - One pixel of its own is enough for a dot to stand out. It doesn't leave its piece to do so, even
   if a neighbor's line has strayed over all of that piece.
+- To stand out, a dot may go to a bed's end if the section has blank paper beside that, or reach
+  below the section from its lowest bed. It isn't pushed past a bed's end at the section's edge.
 - Callouts can move when any layer or its code is edited, and the letters of those with no code can
   change. That's so even for a layer that has no callout, or is out of view.
 - Layers with the same name, mix and spacing share a row of the legend and its letters, if they have
