@@ -67,6 +67,17 @@ test "a cut that can't be drawn is named" {
   expect Cuts.new([good, bad]) fails :point_out_of_range(1)
 }
 
+fn refusal_of(bad: Cut) -> Text {
+  _ = Cuts.new([bad]) catch problem { return "{problem}" }
+  panic("it was accepted")
+}
+
+test "the range of a cut's points is checked before they're counted" {
+  expect refusal_of(Cut { kind: :fault, points: [Point { x: F64.nan(), y: 9.0 }] })
+    == "cut 0 has a coordinate that isn't from -1e12 to 1e12"
+  expect refusal_of(cut(:fault, [(9, 9), (9, 9)])) == "cut 0 has fewer than two different points"
+}
+
 test "an overlap is refused even if a cut's line would hide it" {
   layers = sand_on_clay() + [made_of("Seam", ring([(9, 50), (99, 50), (50, 50)]), Symbol.silt())]
   cuts = Cuts.new([cut(:fault, [(0, 50), (400, 50)])])

@@ -91,10 +91,25 @@ test "any dip from -90 to 90 is followed to the nearest 3 degrees" {
   expect pose.sag == 0 and pose.degrees % 3 == 0 and (10 * pose.degrees - tenths).abs() < 15
 }
 
+test "a dip that's halfway between two steps goes to the even one" {
+  (dip, degrees) = each((1.5, 0), (-1.5, 0), (4.5, 6), (7.5, 6), (-4.5, -6))
+  clay = made_of("Clay", box(0, 0, 100, 100), Symbol.clay()).with_dip(dip)
+  expect poses_in(draw(100, 100, [clay]).fills[0]) == straight_at(degrees)
+}
+
 test "a dip that's out of range or not a number is refused, and its layer named" {
   clay = made_of("Clay", box(0, 100, 400, 200), Symbol.clay())
   degrees = each(91.0, -90.001, F64.nan(), F64.infinity())
   expect clay.with_dip(degrees) fails BadDip { name: "Clay", .. }
+}
+
+test "the message for a bad dip has the layer's name and the dip" {
+  _ = made_of("Clay", box(0, 0, 100, 100), Symbol.clay()).with_dip(91.0) catch problem {
+    expect "{problem}" == "layer Clay has a dip of 91, which isn't from -90 to 90"
+    return
+  }
+
+  panic("it was accepted")
 }
 
 test "level beds stay level beside a fault, even one that's given a pixel to the side" {

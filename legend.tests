@@ -1,7 +1,7 @@
 import ./cuts { CutKind, Cuts }
 import ./pebbles { draw }
 import ./pictures { pieces_of, plotted, shows, speckled }
-import ./plain { box }
+import ./plain { box, ring }
 import ./scenes {
   cut, made_of, mosaic_height, mosaic_width, random_mosaic, random_layers, scene_height,
   scene_width,
@@ -26,6 +26,33 @@ test "layers of one material share a row and a letter, and one that's out of vie
   expect entries.map(entry => "{entry.name} {entry.layers} {entry.letters else "-"}")
     == ["Gravel [0, 2] B", "Clay [1, 3] A", "Clay [4] -"]
   expect entries.all(entry => entry.swatch.width == entries[0].swatch.width)
+}
+
+test "the same proportions, written two ways, have a row each" {
+  layers = [(20, 3, 1), (60, 75, 25)].map(((top, gravel, sand)) => Layer {
+    name: "Till",
+    outline: box(0, top, 100, top + 6),
+    mix: [
+      Portion { symbol: Symbol.gravel(), share: u32(gravel) },
+      Portion { symbol: Symbol.sand(), share: u32(sand) },
+    ],
+  })
+
+  entries = draw(100, 100, layers).legend.entries
+  expect entries.map(entry => "{entry.layers} {entry.letters else "-"}") == ["[0] A", "[1] B"]
+}
+
+test "a unit with no thickness in view still gets a row and a callout" {
+  drawing = draw(200, 150, [
+    made_of("Sand", box(0, 0, 200, 70), Symbol.sand()),
+    made_of("Clay", ring([(-100, 40), (-50, 70), (200, 70), (-100, 70)]), Symbol.clay()),
+    made_of("Gravel", box(0, 70, 200, 150), Symbol.gravel()),
+  ])
+
+  expect drawing.legend.entries.map(entry => entry.name) == ["Sand", "Clay", "Gravel"]
+  [callout] = drawing.callouts else panic("one callout")
+  expect callout.layer == 1 and callout.letters == "A" and callout.y == 70
+  expect not callout.is_hidden and not callout.is_crowded
 }
 
 test "a swatch has the layer's symbols in proportion, and the caption has even a rare one" {

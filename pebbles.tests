@@ -235,6 +235,34 @@ test "a layer that can't be drawn is named" {
   ]) fails :point_out_of_range(0)
 }
 
+// Returns what the caller is told about some layers that can't be drawn.
+fn refusal_of(layers: [Layer]) -> Text {
+  _ = draw(60, 60, layers) catch problem { return "{problem}" }
+  panic("they were drawn")
+}
+
+test "a bad layer is reported before a clash of codes, and that before an overlap" {
+  sand = made_of("Sand", box(0, 0, 60, 60), Symbol.sand())
+  (upper, lower) = (Layer { ..sand, name: "Upper" }, Layer { ..sand, name: "Lower" })
+  expect refusal_of([upper, lower]) == "layers 0 and 1 overlap. For a lens, cut a hole"
+
+  coded = [upper.with_code("S"), lower.with_code("s")]
+  expect refusal_of(coded)
+    == "layers 0 and 1 have codes that read the same, so they need the same name, mix and spacing, "
+      + "and the code written the same way"
+
+  empty = Layer { ..sand, mix: [Portion { symbol: Symbol.sand(), share: 0 }] }
+  expect refusal_of(coded + [empty]) == "layer 2 has no symbol with a share above 0"
+}
+
+test "an outline's points are counted before their range is checked" {
+  two = [Point { x: 0.0, y: 0.0 }, Point { x: F64.nan(), y: 9.0 }]
+  expect refusal_of([made_of("Sand", two, Symbol.sand())])
+    == "layer 0 has an outline or a hole with fewer than three points"
+  expect refusal_of([made_of("Sand", two + ring([(0, 9)]), Symbol.sand())])
+    == "layer 0 has a coordinate that isn't from -1e12 to 1e12"
+}
+
 // Callers match on Problem, so one more case would stop their programs from building.
 fn layer_at_fault(problem: Problem) -> Int {
   match problem {

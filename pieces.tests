@@ -1,7 +1,7 @@
 import random
 import ./cuts { Cut, Cuts }
 import ./drafting { Underlay, is_in_layer, lines_of, lines_of_cuts, marks_of }
-import ./layer { Layer }
+import ./layer { Layer, Portion }
 import ./pebbles { draw }
 import ./pictures { Height, Width, pieces_of, plotted, speckled }
 import ./plain { box, ring }
@@ -66,6 +66,24 @@ test "the thin piece that a fault cuts off a thick layer gets a callout" {
   expect flaws_in(400, 200, layers, cuts: cuts) == []
 }
 
+test "a faulted wedge is drawn the same, however its outline, its fault and its mix are written" {
+  gravel = made_of("Gravel", wedge(400), Symbol.gravel())
+  fault = cut(:fault, [(205, 0), (205, 200)])
+  cuts = Cuts.new([fault])
+  drawing = draw(400, 200, [gravel], cuts: cuts)
+  expect drawing.callouts.size == 1
+  for outline in [gravel.outline.reversed(), gravel.outline + [gravel.outline[0]]] {
+    expect draw(400, 200, [Layer { ..gravel, outline }], cuts: cuts) == drawing
+  }
+
+  expect draw(400, 200, [gravel], cuts: Cuts.new([fault, fault])) == drawing
+
+  mix = gravel.mix + [Portion { symbol: Symbol.shale(), share: 0 }]
+  with_shale = draw(400, 200, [Layer { ..gravel, mix }], cuts: cuts)
+  expect with_shale.section == drawing.section and with_shale.callouts == drawing.callouts
+  expect with_shale.legend.picture == drawing.legend.picture
+}
+
 test "each half of a seam that a dyke cuts gets a callout" {
   layers = cut_by_dyke(box(0, 100, 400, 106))
   drawing = draw(400, 200, layers)
@@ -87,6 +105,13 @@ test "a layer that pinches out gets a callout where it comes back" {
 test "a cut-off piece that's smaller than a tag gets no callout" {
   drawing = draw(240, 200, cut_by_dyke(wedge(240)))
   expect marks_of(drawing.fills[0])[0].size == 23 and drawing.callouts.is_empty()
+}
+
+test "a seam of exactly 2 pixels that dips gently gets a callout at each step of its lines" {
+  (thickness, count) = each((2, 9), (3, 1))
+  outline = ring([(0, 40), (1800, 49), (1800, 49 + thickness), (0, 40 + thickness)])
+  callouts = draw(1800, 100, [made_of("Seam", outline, Symbol.gravel())]).callouts
+  expect callouts.size == count and callouts.all(callout => callout.letters == "A")
 }
 
 test "letters run in the order of the layers that have callouts, with or without symbols" {
