@@ -41,6 +41,10 @@ internal fn Rect.intersection(self, other: Rect) -> Rect? {
   if width > 0 and height > 0 { Rect { x, y, width, height } } else { none }
 }
 
+internal fn Rect.meets_any(self, others: [Rect]) -> Bool {
+  others.any(other => other.intersection(self) is not none)
+}
+
 // Each pixel is ink or blank. x runs to the right, and y runs down.
 //
 // A word's lowest bit is its leftmost pixel, and bits past the width are always 0. Each row ends

@@ -7,8 +7,11 @@ import ./anchors { Site }
 import ./bitmap { Bitmap, Pixel, Rect }
 import ./lettering { tag }
 import ./margin { Margin }
-import ./obstacles { breaks_leader, is_far_from, is_within_gap, has_room_for_dot, shows_dot }
-import ./router { Heading, Leg, Request, Route, find_routes, is_mostly_hidden, is_place_for, meets }
+import ./obstacles {
+  breaks_leader, has_room_for_dot, is_far_from, is_mostly_hidden, is_within_gap, shows_dot,
+}
+import ./route { Heading, Leg, Route, is_place_for }
+import ./router { Request, find_routes }
 import ./sheet { Sheet, Style }
 
 // The dot is at the pixel (x, y), which is in the layer. Its leader may bend on the way to the tag.
@@ -135,7 +138,8 @@ fn plan_all(sheet: Sheet, targets: [Target], letters: Map<Int, Text>, style: Sty
     tail_length = ending?.tail.leg.length else 0
 
     // Only a crowded leader goes under a tag, and it has just one leg.
-    crossed = inner_tags.filter(other => route.is_crowded and meets(other, [route.leg.area(style)]))
+    crossed =
+      inner_tags.filter(other => route.is_crowded and other.meets_any([route.leg.area(style)]))
     callout = Callout {
       layer: targets[at].layer,
       letters: letters[targets[at].row],
@@ -176,7 +180,7 @@ fn line_up(
 
   claim are_in_margins(result, tags, sheet)
 
-  is_level = heading is :right
+  is_level = heading.is_level
   length = if is_level { sheet.extent.height } else { sheet.extent.width }
   var arrivals = List<(Int, Int)>(), tag_size = 0
   for at, Route { leg, tag: area, .. } in routes {

@@ -3,6 +3,7 @@
 
 import ./bitmap { Bitmap, Pixel, Rect }
 import ./clearance { is_near }
+import ./route { Leg }
 import ./sheet { Sheet, Style }
 import ./stamps { halo_reach }
 
@@ -13,6 +14,27 @@ pub fn breaks_leader(sheet: Sheet, area: Rect, style: Style) -> Bool {
   }
 
   sheet.bodies.has_ink_in(area) or is_within_gap(sheet.symbols, area, style.leader_gap())
+}
+
+// Says whether less than half of a leader's length would show at its full width, for the symbols
+// and these tags. Its tail is in the margin, where it all shows.
+pub fn is_mostly_hidden(
+  legs: [Leg],
+  tail_length: Int,
+  tags: [Rect],
+  sheet: Sheet,
+  style: Style,
+) -> Bool {
+  var may_hide = (legs.sum(leg => leg.length) + tail_length) / 2
+  for leg in legs {
+    for length in 0..leg.length {
+      slice = Leg { ..leg, length }.slice(0, style)
+      if breaks_leader(sheet, slice, style) or slice.meets_any(tags) { may_hide -= 1 }
+      if may_hide < 0 { return true }
+    }
+  }
+
+  false
 }
 
 // Says whether a dot here would have any ink of its own, where the sheet has none.

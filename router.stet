@@ -1,20 +1,15 @@
 // Finds each leader a way out from among the layers, that keeps clear of the other callouts and
 // only meets a line to cross it. If it can, it finds one where at least half of the leader shows.
-//
-// A way ends at a blank place for the tag, or at the margin to the right of the layers or below
-// them. The margin always has room, so its tags are placed afterward.
 
 import ./anchors { Anchor }
-import ./bitmap { Bitmap, Pixel, Rect }
-import ./obstacles { breaks_leader }
+import ./bitmap { Bitmap, Rect }
+import ./obstacles { is_mostly_hidden }
+import ./route { Heading, Leg, Route, is_place_for, straight_from }
 import ./sheet { Sheet, Style }
 
 // A level leader is easily taken for bedding, so its length counts for more.
-pub table Heading | dx: Int | dy: Int | cost_per_pixel: Int {
-  up              | 0       | -1      | 1
-  down            | 0       | 1       | 1
-  right           | 1       | 0       | 3
-  left            | -1      | 0       | 3
+fn cost_per_pixel(heading: Heading) -> Int {
+  if heading.is_level { 3 } else { 1 }
 }
 
 // What else makes a callout harder to read, each in pixels of leader.
@@ -23,95 +18,8 @@ const poor_anchor_cost = 200
 const crossing_cost = 1 << 40
 const hidden_leader_cost = 1 << 50
 
-// A straight part of a leader, which starts at the pixel (x, y).
-pub data Leg { x: Int, y: Int, heading: Heading, length: Int = 0 }
-
-// Returns the pixel that's this far along.
-pub fn Leg.at(self, step: Int) -> (Int, Int) { (@x + @heading.dx * step, @y + @heading.dy * step) }
-
-// Returns what the pen passes over.
-pub fn Leg.area(self, style: Style) -> Rect {
-  (end_x, end_y) = @at(@length)
-  pen = style.pen_at(min(@x, end_x), min(@y, end_y))
-  Rect { ..pen, width: pen.width + (end_x - @x).abs(), height: pen.height + (end_y - @y).abs() }
-}
-
-// Returns a cut through the leg's end, with `beside` more pixels on each side.
-fn Leg.across(self, beside: Int, style: Style) -> Rect {
-  (x, y) = @at(@length)
-  around = style.pen_at(x, y).grown(beside)
-  if @heading.dx == 0 { Rect { ..around, y, height: 1 } } else { Rect { ..around, x, width: 1 } }
-}
-
-// Says whether less than half of a leader's length would show at its full width, for the symbols
-// and these tags. Its tail is in the margin, where it all shows.
-pub fn is_mostly_hidden(
-  legs: [Leg],
-  tail_length: Int,
-  tags: [Rect],
-  sheet: Sheet,
-  style: Style,
-) -> Bool {
-  var may_hide = (legs.sum(leg => leg.length) + tail_length) / 2
-  for leg in legs {
-    for length in 0..leg.length {
-      cut = Leg { ..leg, length }.across(0, style)
-      if breaks_leader(sheet, cut, style) or meets(cut, tags) { may_hide -= 1 }
-      if may_hide < 0 { return true }
-    }
-  }
-
-  false
-}
-
-// `leg` is the last one, and `earlier` has any before it, from the dot. If there's no tag yet, the
-// route ends at the margin.
-pub data Route {
-  anchor: Anchor,
-  earlier: List<Leg> = [],
-  leg: Leg,
-  tag: Rect? = none,
-  is_crowded: Bool = false,
-
-  // Its dot is lost, because other callouts have taken the places where it would show.
-  is_displaced: Bool = false,
-
-  // It may have crowded out a later callout, so it should go earlier next time.
-  is_over_held_place: Bool = false,
-}
-
-// Says that a route starts at one of the anchors, and ends where its tag would cover no layer.
-internal spec fn Route.serves(self, anchors: [Anchor], tag: Bitmap, sheet: Sheet) -> Bool {
-  anchors.has(@anchor)
-    and if @tag is some(area) {
-      is_place_for(tag, area, sheet)
-    } else {
-      @leg.ends_at_margin(sheet.extent)
-    }
-}
-
-internal spec fn is_place_for(tag: Bitmap, area: Rect, sheet: Sheet) -> Bool {
-  opaque
-  area.width == tag.width
-    and area.height == tag.height
-    and every pixel: Pixel { not (area.has(pixel) and sheet.cover.has(pixel)) }
-}
-
-internal spec fn Leg.ends_at_margin(self, extent: Rect) -> Bool {
-  @heading is :right and @x + @length == extent.x + extent.width
-    or @heading is :down and @y + @length == extent.y + extent.height
-}
-
 spec fn are_starts(routes: [Route], anchors: [Anchor]) -> Bool {
   every route in routes { anchors.has(route.anchor) and route.tag is none }
-}
-
-pub fn Route.legs(self) -> List<Leg> { @earlier + [@leg] }
-
-fn straight_from(anchor: Anchor) -> List<Route> {
-  claim every route in result { route.anchor == anchor and route.tag is none }
-
-  Heading.all.map(heading => Route { anchor, leg: Leg { x: anchor.x, y: anchor.y, heading } })
 }
 
 pub data Request { anchors: [Anchor], tag: Bitmap }
@@ -210,11 +118,11 @@ fn Router.place_to_hold(self, anchors: [Anchor]) -> Rect {
 }
 
 fn Router.in_the_way(self, heading: Heading) -> read Bitmap {
-  if heading.dx == 0 { @upright } else { @level }
+  if heading.is_level { @level } else { @upright }
 }
 
 fn Router.crossable(self, heading: Heading) -> read Bitmap {
-  if heading.dx == 0 { @level } else { @upright }
+  if heading.is_level { @upright } else { @level }
 }
 
 // Chooses the clearest way for a tag like this one, and keeps later ones off it.
@@ -231,7 +139,7 @@ fn Router.add(edit self, anchors: [Anchor], tag: Bitmap) -> Route {
   route.is_displaced = route.anchor.is_lost and anchors.any(anchor => not anchor.is_lost)
   if route.is_crowded { @given_up += 1 }
   for leg in route.legs() {
-    edit taken = if leg.heading.dx == 0 { @upright } else { @level }
+    edit taken = if leg.heading.is_level { @level } else { @upright }
     taken.fill(leg.area(@style))
   }
 
@@ -259,7 +167,8 @@ fn Router.clearest(self, anchors: [Anchor], tag: Bitmap, bends: Int) -> Route? {
     // Finding a short way early saves following the others far.
     var priced = starts.map(start => (@cost_so_far(start), start))
     priced.sort_by(((cost, start)) => {
-      @to_margin(start.leg).map(whole => cost + @margin_cost(whole, tag)) else Int.max_value()
+      start.leg.to_margin(@sheet.extent).map(whole => cost + @margin_cost(whole, tag))
+        else Int.max_value()
     })
 
     var best: Route? = none
@@ -290,7 +199,7 @@ fn Router.clearest(self, anchors: [Anchor], tag: Bitmap, bends: Int) -> Route? {
 
 // A layer's line may be all that's between the leader and a fault that its dot is against.
 fn Router.sets_off_along_fault(self, leg: Leg) -> Bool {
-  @sheet.faults.run_along(@style.dot_at(leg.x, leg.y), is_level: leg.heading.dy == 0)
+  @sheet.faults.run_along(@style.dot_at(leg.x, leg.y), leg.heading.is_level)
 }
 
 // Returns the ways to go on, from the last open place before a leg is blocked.
@@ -298,7 +207,8 @@ fn Router.turns_from(self, route: Route, must_show: Bool) -> List<Route> {
   claim every turn in result { turn.anchor == route.anchor and turn.tag is none }
 
   // One that's headed up or left is blocked by the picture's edge, if not before.
-  whole = @to_margin(route.leg) else Leg { ..route.leg, length: max(route.leg.x, route.leg.y) }
+  whole = route.leg.to_margin(@sheet.extent)
+    else Leg { ..route.leg, length: max(route.leg.x, route.leg.y) }
   var leg = Leg { ..whole, length: @clear_length(Route { ..route, leg: whole }) }
   while not @can_bend(leg) {
     if leg.length <= 0 { return [] }
@@ -309,7 +219,7 @@ fn Router.turns_from(self, route: Route, must_show: Bool) -> List<Route> {
   earlier = route.earlier + [leg]
   if must_show and is_mostly_hidden(earlier, 0, [], @sheet, @style) { return [] }
   (x, y) = leg.at(leg.length)
-  Heading.all.filter(heading => (heading.dx == 0) != (leg.heading.dx == 0)).map(heading => {
+  Heading.all.filter(heading => heading.is_level != leg.heading.is_level).map(heading => {
     Route { anchor: route.anchor, earlier, leg: Leg { x, y, heading } }
   })
 }
@@ -345,7 +255,7 @@ fn Router.last_resort(self, anchors: [Anchor]) -> Route {
     and result.leg.ends_at_margin(@sheet.extent)
 
   routes = anchors.flat_map(anchor => straight_from(anchor)).filter_map(route => {
-    Route { ..route, leg: try @to_margin(route.leg), is_crowded: true }
+    Route { ..route, leg: try route.leg.to_margin(@sheet.extent), is_crowded: true }
   })
 
   // Measuring what shows is slow, so that's only done for a way that would otherwise be the best.
@@ -362,30 +272,19 @@ fn Router.last_resort(self, anchors: [Anchor]) -> Route {
   routes.get(best) else panic("there's a margin to the right of every anchor")
 }
 
-// Returns the leg as long as it would have to be to reach the margin, if it's headed there.
-fn Router.to_margin(self, leg: Leg) -> Leg? {
-  claim if result is some(whole) { whole.ends_at_margin(@sheet.extent) }
-
-  match leg.heading {
-    :right => Leg { ..leg, length: @sheet.extent.right() - leg.x }
-    :down => Leg { ..leg, length: @sheet.extent.bottom() - leg.y }
-    :up | :left => none
-  }
-}
-
 // Lengthens the last leg until it reaches a place for the tag or the margin, whatever is in its
 // way. Returns none if it never would, or would cost more than `limit`.
 fn Router.extended(self, start: Route, tag: Bitmap, limit: Int) -> Route? {
   claim if result is some(route) and start.tag is none { route.serves([start.anchor], tag, @sheet) }
 
-  whole = @to_margin(start.leg)
+  whole = start.leg.to_margin(@sheet.extent)
   own = start.surroundings(@style)
   var leg = Leg { ..start.leg, length: max(tag.height, @style.clearance()) }
   loop {
     if whole is some(last) and leg.length >= last.length { return Route { ..start, leg: last } }
     (x, y) = leg.at(leg.length)
-    if x < 0 or y < 0 or leg.length * leg.heading.cost_per_pixel >= limit { return none }
-    if @place_for(tag, leg) is some(area) and not meets(area, own) {
+    if x < 0 or y < 0 or leg.length * cost_per_pixel(leg.heading) >= limit { return none }
+    if @place_for(tag, leg) is some(area) and not area.meets_any(own) {
       return Route { ..start, leg, tag: area }
     }
 
@@ -399,19 +298,11 @@ fn Router.clear_length(self, route: Route) -> Int {
   own = route.surroundings(@style).first_items(max(route.earlier.size - 1, 0))
   var leg = Leg { ..route.leg, length: 0 }, contact = Contact {}
   while leg.length <= route.leg.length {
-    if not @can_end(leg, edit contact) or meets(leg.across(0, @style), own) { break }
+    if not @can_end(leg, edit contact) or leg.slice(0, @style).meets_any(own) { break }
     leg.length += 1
   }
 
   leg.length - 1
-}
-
-fn Route.surroundings(self, style: Style) -> List<Rect> {
-  @earlier.map(leg => leg.area(style).grown(style.clearance()))
-}
-
-pub fn meets(area: Rect, others: [Rect]) -> Bool {
-  others.any(other => other.intersection(area) is not none)
 }
 
 // How many steps in a row have had a line on or beside them, how many of those have had a fault,
@@ -420,13 +311,13 @@ data Contact { steps: Int = 0, on_fault: Int = 0, is_before: Bool = false, is_af
 
 // Says whether the leg's last step is clear, given its contact with lines up to there.
 fn Router.can_end(self, leg: Leg, edit contact: Contact) -> Bool {
-  berth = leg.across(@style.leeway(), @style)
+  berth = leg.slice(@style.leeway(), @style)
   if @in_the_way(leg.heading).has_ink_in(berth) or @held.has_ink_in(berth) { return false }
 
   // The picture can't grow upward or to the left, to give a leader its blank sides.
-  cut = leg.across(1, @style)
-  if cut.x < 0 or cut.y < 0 { return false }
-  if not @lines.has_ink_in(cut) {
+  slice = leg.slice(1, @style)
+  if slice.x < 0 or slice.y < 0 { return false }
+  if not @lines.has_ink_in(slice) {
     // A line that was only on one side was grazed and not crossed, unless the dot is against it.
     is_at_dot = leg.length - contact.steps <= @style.line_width + 1
     was_grazed = contact.steps > 0 and not (contact.is_before and contact.is_after or is_at_dot)
@@ -434,17 +325,17 @@ fn Router.can_end(self, leg: Leg, edit contact: Contact) -> Bool {
     return not was_grazed
   }
 
-  if @sheet.faults.run_along(cut, is_level: leg.heading.dy == 0) { return false }
+  if @sheet.faults.run_along(slice, leg.heading.is_level) { return false }
   contact.steps += 1
-  contact.on_fault += Int(@sheet.faults.ink.has_ink_in(cut))
-  contact.is_before = contact.is_before or @lines.has_ink_in(Rect { ..cut, width: 1, height: 1 })
+  contact.on_fault += Int(@sheet.faults.ink.has_ink_in(slice))
+  contact.is_before = contact.is_before or @lines.has_ink_in(Rect { ..slice, width: 1, height: 1 })
   contact.is_after = contact.is_after
-    or @lines.has_ink_in(Rect { x: cut.right() - 1, y: cut.bottom() - 1, width: 1, height: 1 })
+    or @lines.has_ink_in(Rect { x: slice.right() - 1, y: slice.bottom() - 1, width: 1, height: 1 })
 
   // Crossing a leader at the same time would make a blot.
   contact.steps <= longest_crossing(@style.fault_width())
     and contact.steps - contact.on_fault <= longest_crossing(@style.line_width)
-    and not @crossable(leg.heading).has_ink_in(cut.grown(1))
+    and not @crossable(leg.heading).has_ink_in(slice.grown(1))
 }
 
 // This is long enough to cross a line at about 30 degrees.
@@ -487,13 +378,13 @@ fn Router.cost_so_far(self, route: Route) -> Int {
   flaws =
     Int(is_pinched and not @is_frugal) + Int(@sheet.faults.ink.has_ink_in(@style.dot_at(x, y)))
   flaws * poor_anchor_cost * @style.text_scale + route.earlier.sum(
-    leg => leg.length * leg.heading.cost_per_pixel + @cost_of_crossing(leg) + @cost_of_gaps(leg)
+    leg => leg.length * cost_per_pixel(leg.heading) + @cost_of_crossing(leg) + @cost_of_gaps(leg)
   )
 }
 
 fn Router.last_length_cost(self, route: Route, tag: Bitmap) -> Int {
   leg = route.leg
-  if route.tag is none { @margin_cost(leg, tag) } else { leg.length * leg.heading.cost_per_pixel }
+  if route.tag is none { @margin_cost(leg, tag) } else { leg.length * cost_per_pixel(leg.heading) }
 }
 
 fn Router.cost_of_crossing(self, leg: Leg) -> Int {
@@ -506,8 +397,8 @@ fn Router.cost_of_gaps(self, leg: Leg) -> Int {
   stride = 2 * @style.gap
   var hidden = 0
   for sample in 0..=leg.length / stride {
-    cut = Leg { ..leg, length: sample * stride }.across(0, @style)
-    if @sheet.bodies.has_ink_in(cut.grown(@style.gap)) { hidden += stride }
+    slice = Leg { ..leg, length: sample * stride }.slice(0, @style)
+    if @sheet.bodies.has_ink_in(slice.grown(@style.gap)) { hidden += stride }
   }
 
   hidden * hidden_pixel_cost
@@ -521,5 +412,5 @@ fn Router.hides(self, route: Route) -> Bool {
 
 // A leg that reaches the margin goes on a little further. It's no better for being very short.
 fn Router.margin_cost(self, leg: Leg, tag: Bitmap) -> Int {
-  max(leg.length + @style.least_tail(), tag.height) * leg.heading.cost_per_pixel
+  max(leg.length + @style.least_tail(), tag.height) * cost_per_pixel(leg.heading)
 }
