@@ -9,8 +9,9 @@ import ./sheet { Sheet, Style, Tile }
 pub data Anchor {
   x: Int,
   y: Int,
-  is_pinched: Bool,  // The layer has less room there than elsewhere.
-  is_lost: Bool,     // A dot there wouldn't stand out from the lines.
+  is_pinched: Bool,   // The layer has less room there than elsewhere.
+  is_on_fault: Bool,  // A fault is wider than a dot, and would swallow some of it.
+  is_lost: Bool,      // A dot there wouldn't stand out from the lines.
 }
 
 const anchor_count = 24
@@ -155,6 +156,7 @@ fn Site.anchors_along(self, strip: Strip, area: Rect, sheet: Sheet, style: Style
       x: area.x + x,
       y: area.y + y,
       is_pinched: min(pick, length - 1 - pick) < good_inset or (end - start) * 3 < thickest * 2,
+      is_on_fault: sheet.faults.ink.has_ink_in(style.dot_at(area.x + x, area.y + y)),
       is_lost: not shows_dot(sheet, area.x + x, area.y + y, style),
     }
   })

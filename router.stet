@@ -5,19 +5,12 @@ import ./anchors { Anchor }
 import ./bitmap { Bitmap, Rect }
 import ./board { Board }
 import ./obstacles { is_mostly_hidden }
-import ./route { Heading, Leg, Route, is_place_for, straight_from }
+import ./prices { Prices, length_costing }
+import ./route { Heading, Leg, Route, straight_from }
 import ./sheet { Sheet, Style }
 import ./steps { can_bend, can_set_off, clear_length }
+import ./tagging { extended }
 
-// A level leader is easily taken for bedding, so its length counts for more.
-fn cost_per_pixel(heading: Heading) -> Int {
-  if heading.is_level { 3 } else { 1 }
-}
-
-// What else makes a callout harder to read, each in pixels of leader.
-const hidden_pixel_cost = 3
-const poor_anchor_cost = 200
-const crossing_cost = 1 << 40
 const hidden_leader_cost = 1 << 50
 
 spec fn are_starts(routes: [Route], anchors: [Anchor]) -> Bool {
@@ -129,6 +122,7 @@ fn Router.add(edit self, anchors: [Anchor], tag: Bitmap) -> Route {
 fn Router.clearest(self, anchors: [Anchor], tag: Bitmap, bends: Int) -> Route? {
   claim if result is some(route) { route.serves(anchors, tag, @board.sheet) }
 
+  prices = Prices { board: @board, tag, minds_pinches: not @is_frugal }
   var starts =
     anchors.filter(anchor => @board.is_free(anchor)).flat_map(anchor => straight_from(anchor))
   starts.retain(start => can_set_off(start.leg, @board))
@@ -137,26 +131,27 @@ fn Router.clearest(self, anchors: [Anchor], tag: Bitmap, bends: Int) -> Route? {
     invariant are_starts(starts, anchors)
 
     // Finding a short way early saves following the others far.
-    var priced = starts.map(start => (@cost_so_far(start), start))
+    var priced = starts.map(start => (prices.so_far(start), start))
     priced.sort_by(((cost, start)) => {
-      start.leg.to_margin(@board.sheet.extent).map(whole => cost + @margin_cost(whole, tag))
+      start.leg.to_margin(@board.sheet.extent).map(whole => cost + prices.into_margin(whole))
         else Int.max_value()
     })
 
     var best: Route? = none
     var limit = if fallback is none { Int.max_value() } else { hidden_leader_cost }
     for (base_cost, start) in priced {
-      route = @extended(start, tag, limit - base_cost) else continue
+      too_long = length_costing(limit - base_cost, start.leg.heading)
+      route = extended(start, tag, too_long, @board) else continue
 
       // These go from the quickest test to the slowest.
-      var cost = base_cost + @last_length_cost(route, tag)
+      var cost = base_cost + prices.of_last_length(route)
       if cost >= limit
           or @board.in_the_way(route.leg.heading).has_ink_in(route.leg.area(@board.style)) {
         continue
       }
 
-      cost += @cost_of_crossing(route.leg)
-      if cost < limit { cost += @cost_of_gaps(route.leg) }
+      cost += prices.of_crossing(route.leg)
+      if cost < limit { cost += prices.of_gaps(route.leg) }
       if cost >= limit or clear_length(route, @board, @held) < route.leg.length { continue }
       if @hides(route) { cost += hidden_leader_cost }
       if cost < limit { (best, limit) = (route, cost) }
@@ -229,90 +224,8 @@ fn Router.last_resort(self, anchors: [Anchor]) -> Route {
   routes.get(best) else panic("there's a margin to the right of every anchor")
 }
 
-// Lengthens the last leg until it reaches a place for the tag or the margin, whatever is in its
-// way. Returns none if it never would, or would cost more than `limit`.
-fn Router.extended(self, start: Route, tag: Bitmap, limit: Int) -> Route? {
-  claim if result is some(route) and start.tag is none {
-    route.serves([start.anchor], tag, @board.sheet)
-  }
-
-  whole = start.leg.to_margin(@board.sheet.extent)
-  own = start.surroundings(@board.style)
-  var leg = Leg { ..start.leg, length: max(tag.height, @board.style.clearance()) }
-  loop {
-    if whole is some(last) and leg.length >= last.length { return Route { ..start, leg: last } }
-    (x, y) = leg.at(leg.length)
-    if x < 0 or y < 0 or leg.length * cost_per_pixel(leg.heading) >= limit { return none }
-    if @place_for(tag, leg) is some(area) and not area.meets_any(own) {
-      return Route { ..start, leg, tag: area }
-    }
-
-    leg.length += @board.style.clearance()
-  }
-}
-
-// Returns where the tag would be at the end of the leg, if that's blank and not in the margin.
-fn Router.place_for(self, tag: Bitmap, leg: Leg) -> Rect? {
-  claim if result is some(area) { is_place_for(tag, area, @board.sheet) }
-
-  (end_x, end_y) = leg.at(leg.length)
-  if @board.sheet.cover.get(end_x, end_y) { return none }
-
-  // A tag beside the top or the left edge slides along it, to stay in the picture.
-  (centered_x, centered_y) = (max(end_x - tag.width / 2, 0), max(end_y - tag.height / 2, 0))
-  (x, y) = match leg.heading {
-    :up => (centered_x, end_y - tag.height + 1)
-    :down => (centered_x, end_y)
-    :right => (end_x, centered_y)
-    :left => (end_x - tag.width + 1, centered_y)
-  }
-
-  area = Rect { x, y, width: tag.width, height: tag.height }
-  if area.intersection(@board.sheet.extent) != area { return none }
-  around = area.grown(@board.style.clearance())
-  if @board.sheet.cover.has_ink_in(around) or @board.is_taken(around) { none } else { area }
-}
-
-// Returns the cost of all but the last leg.
-fn Router.cost_so_far(self, route: Route) -> Int {
-  // A fault is wider than a dot, and would swallow it.
-  Anchor { x, y, is_pinched, .. } = route.anchor
-  flaws = Int(is_pinched and not @is_frugal)
-    + Int(@board.sheet.faults.ink.has_ink_in(@board.style.dot_at(x, y)))
-  flaws * poor_anchor_cost * @board.style.text_scale + route.earlier.sum(
-    leg => leg.length * cost_per_pixel(leg.heading) + @cost_of_crossing(leg) + @cost_of_gaps(leg)
-  )
-}
-
-fn Router.last_length_cost(self, route: Route, tag: Bitmap) -> Int {
-  leg = route.leg
-  if route.tag is none { @margin_cost(leg, tag) } else { leg.length * cost_per_pixel(leg.heading) }
-}
-
-fn Router.cost_of_crossing(self, leg: Leg) -> Int {
-  if @board.crossable(leg.heading).has_ink_in(leg.area(@board.style)) { crossing_cost } else { 0 }
-}
-
-// Estimates the cost of the parts of a leg that are in the gaps of symbols, where it's broken or
-// hard to pick out. Each is longer than the stride, so none is missed.
-fn Router.cost_of_gaps(self, leg: Leg) -> Int {
-  stride = 2 * @board.style.gap
-  var hidden = 0
-  for sample in 0..=leg.length / stride {
-    slice = Leg { ..leg, length: sample * stride }.slice(0, @board.style)
-    if @board.sheet.bodies.has_ink_in(slice.grown(@board.style.gap)) { hidden += stride }
-  }
-
-  hidden * hidden_pixel_cost
-}
-
 // It isn't known yet how long a leader's tail will be, so this allows for the shortest.
 fn Router.hides(self, route: Route) -> Bool {
   tail_length = if route.tag is none { @board.style.least_tail() } else { 0 }
   is_mostly_hidden(route.legs(), tail_length, [], @board.sheet, @board.style)
-}
-
-// A leg that reaches the margin goes on a little further. It's no better for being very short.
-fn Router.margin_cost(self, leg: Leg, tag: Bitmap) -> Int {
-  max(leg.length + @board.style.least_tail(), tag.height) * cost_per_pixel(leg.heading)
 }
