@@ -58,12 +58,6 @@ pub data Route {
   leg: Leg,
   tag: Rect? = none,
   is_crowded: Bool = false,
-
-  // Its dot is lost, because other callouts have taken the places where it would show.
-  is_displaced: Bool = false,
-
-  // It may have crowded out a later callout, so it should go earlier next time.
-  is_over_held_place: Bool = false,
 }
 
 // Says that a route starts at one of the anchors, and ends where its tag would cover no layer.
