@@ -3,7 +3,9 @@
 import ./bitmap { Bitmap, Pixel, Rect }
 import ./obstacles { shows_dot }
 import ./pieces { Piece }
-import ./sheet { Sheet, Style, Tile }
+import ./sheet { Sheet }
+import ./style { Style }
+import ./tile { Tile }
 
 // A place that a leader could point at.
 pub data Anchor {

@@ -3,7 +3,8 @@
 import ./anchors { Anchor }
 import ./bitmap { Bitmap, Rect }
 import ./route { Heading, Route }
-import ./sheet { Sheet, Style }
+import ./sheet { Sheet }
+import ./style { Style }
 
 pub type Board {
   pub readonly sheet: read Sheet,

@@ -12,7 +12,8 @@ import ./obstacles {
 }
 import ./route { Heading, Leg, Route, is_place_for }
 import ./router { Request, find_routes }
-import ./sheet { Sheet, Style }
+import ./sheet { Sheet }
+import ./style { Style }
 
 // The dot is at the pixel (x, y), which is in the layer. Its leader may bend on the way to the tag.
 pub data Callout {

@@ -13,7 +13,7 @@ import ./scenes {
   borehole, cut, made_of, mosaic_height, mosaic_width, random_cuts, random_depths, random_layers,
   random_mosaic, scene_height, scene_width, style_at, warped, with_random_codes,
 }
-import ./sheet { Style }
+import ./style { Style }
 import ./symbol { Symbol }
 
 // Returns a log whose beds are named from "Bed 1".

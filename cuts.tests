@@ -2,13 +2,13 @@ import random
 import ./drafting { is_in_layer, lines_of_cuts, marks_of, pixels_of }
 import ./layer { Layer }
 import ./pebbles { Drawing, draw }
-import ./plain { between, box, distance_to_edge, ring }
 import ./pictures { ink_of }
+import ./plain { between, box, distance_to_edge, ring }
 import ./reading { has_ink_near }
 import ./scenes {
   cut, made_of, random_cuts, random_layers, scene_height, scene_width, tangled_layers,
 }
-import ./sheet { Style }
+import ./style { Style }
 import ./symbol { Symbol }
 
 test "a fault is three lines wide, and the other kinds are one, even where there's no layer" {

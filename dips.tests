@@ -10,7 +10,7 @@ import ./plain { between, box, dip_between, ring }
 import ./reading { has_ink_near }
 import ./region { Point }
 import ./scenes { cut, made_of }
-import ./sheet { Style }
+import ./style { Style }
 import ./symbol { Pose, Symbol }
 
 // Returns each pose that the first symbol of a layer's mix has.

@@ -11,7 +11,7 @@ import ./plain { between, box, ring }
 import ./reading { flaws_in, unexcused_flaws }
 import ./region { Point }
 import ./scenes { borehole, cut, made_of, warped }
-import ./sheet { Style }
+import ./style { Style }
 import ./symbol { Symbol }
 
 // Returns each callout, and whether its dot has ink where the lines and cuts leave a blank.

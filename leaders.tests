@@ -10,7 +10,7 @@ import ./pictures { ink_of, plotted }
 import ./plain { box, ring }
 import ./reading { flaws_in, has_ink_near, unexcused_flaws }
 import ./scenes { made_of, magnified, random_mix }
-import ./sheet { Style }
+import ./style { Style }
 import ./symbol { Symbol }
 
 // Returns sand that's 300 square with a thin lens in its middle, all `scale` times as large.

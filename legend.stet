@@ -5,7 +5,8 @@ import ./layer { Code, Layer, Portion }
 import ./lettering { lettered, letters_for, number_for, tag }
 import ./region { Point }
 import ./shares { sum_of }
-import ./sheet { Style, Tile }
+import ./style { Style }
+import ./tile { Tile }
 
 // One row. Layers share a row if they have the same name, mix, spacing and code. The row for faults
 // comes last, and has no layers.

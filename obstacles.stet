@@ -4,8 +4,9 @@
 import ./bitmap { Bitmap, Pixel, Rect }
 import ./clearance { is_near }
 import ./route { Leg }
-import ./sheet { Sheet, Style }
+import ./sheet { Sheet }
 import ./stamps { halo_reach }
+import ./style { Style }
 
 // Says whether a leader would have to leave any of the area blank, for a symbol or its hollows.
 pub fn breaks_leader(sheet: Sheet, area: Rect, style: Style) -> Bool {

@@ -17,8 +17,10 @@ import ./legend {
 }
 import ./obstacles { is_far_from }
 import ./region
-import ./sheet { Sheet, Tile, find_clash }
+import ./sheet { Sheet, find_clash }
+import ./style
 import ./symbol
+import ./tile { Tile }
 
 pub type Bitmap = bitmap.Bitmap
 pub type Extent = bitmap.Extent
@@ -43,7 +45,7 @@ pub type Cut = cutting.Cut
 pub type CutKind = cutting.CutKind
 pub type Cuts = cutting.Cuts
 pub type BadCut = cutting.BadCut
-pub type Style = sheet.Style
+pub type Style = style.Style
 pub type Mark = ground.Mark
 pub type Callout = callouts.Callout
 pub type Legend = legend.Legend

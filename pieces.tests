@@ -10,7 +10,7 @@ import ./region { Point }
 import ./scenes {
   borehole, cut, made_of, random_cuts, random_mix, tangled_layers, warped, with_random_codes,
 }
-import ./sheet { Style }
+import ./style { Style }
 import ./symbol { Symbol }
 
 test "pieces are found by runs as they would be by pixels" (

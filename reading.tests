@@ -7,7 +7,7 @@ import ./layer { Layer }
 import ./lettering
 import ./pebbles { Callout, Drawing }
 import ./pictures { ink_of, plotted }
-import ./sheet { Style }
+import ./style { Style }
 
 // The middle of the pen at one point of a leader, and the way that it was moving.
 data Step { x: Int, y: Int, dx: Int, dy: Int }

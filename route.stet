@@ -5,7 +5,8 @@
 
 import ./anchors { Anchor }
 import ./bitmap { Bitmap, Pixel, Rect }
-import ./sheet { Sheet, Style }
+import ./sheet { Sheet }
+import ./style { Style }
 
 pub table Heading | dx: Int | dy: Int | is_level: Bool {
   up              | 0       | -1      | false

@@ -5,7 +5,8 @@ import ./bitmap { Bitmap, Rect }
 import ./board { Board }
 import ./route { Route }
 import ./search { Search }
-import ./sheet { Sheet, Style }
+import ./sheet { Sheet }
+import ./style { Style }
 
 pub data Request { anchors: [Anchor], tag: Bitmap }
 

@@ -6,7 +6,7 @@ import ./layer { Layer, Portion }
 import ./pictures { plotted, speckled }
 import ./plain { between, box, ring }
 import ./region { Point }
-import ./sheet { Style }
+import ./style { Style }
 import ./symbol { Symbol }
 
 pub fn made_of(name: Str, outline: [Point], symbol: Symbol) -> Layer {

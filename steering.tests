@@ -8,7 +8,7 @@ import ./pebbles { draw }
 import ./pictures { pieces_of, plotted }
 import ./plain { ring }
 import ./scenes { cut, made_of }
-import ./sheet { Style }
+import ./style { Style }
 import ./symbol { Symbol }
 
 // One edge of a boundary, or else of a cut.

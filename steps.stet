@@ -4,7 +4,7 @@
 import ./bitmap { Bitmap, Rect }
 import ./board { Board }
 import ./route { Leg, Route }
-import ./sheet { Style }
+import ./style { Style }
 
 // A layer's line may be all that's between the leader and a fault that its dot is against, so the
 // first leg is judged by all of the dot.

@@ -174,7 +174,7 @@ proof fn symbols_avoid_cuts(
   gap: Int,
 ) {
   require is_outcome_of(outcome, drawn), is_tile_for(drawn, layer, gap)
-  require if drawn is some(tile) { tile.is_cut_by(overlay) }
+  require if drawn is some(tile) { tile.is_clear_of(overlay) }
   claim if outcome is :filled(marks) { avoid(marks, layer, overlay.ink, gap) }
 
   if drawn is some(tile) and tile.pattern is some(pattern) {
