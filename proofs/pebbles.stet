@@ -8,6 +8,12 @@ spec fn Job.tile(self, at: Int) -> Tile? {
   Tile.of(@layers[at], @view, @style, @overlay)
 }
 
+spec fn is_outcome_of(outcome: Outcome, tile: Tile?) -> Bool {
+  drawn = tile else return outcome is :out_of_view
+  pattern = drawn.pattern else return outcome is :too_thin(_)
+  outcome is :filled(marks) and marks == pattern.marks
+}
+
 // Says that the sheet shows the first `count` layers, and that none reaches into another's room.
 spec fn Job.is_on(self, paper: Sheet, count: Int) -> Bool {
   opaque
@@ -204,7 +210,7 @@ spec fn are_listed(outcomes: [Outcome], layers: [Layer], key: Draft) -> Bool {
 }
 
 spec fn is_listed(outcome: Outcome, at: Int, key: Draft) -> Bool {
-  (outcome is not :hidden) == (any row: Int { key.lists(row, at) }) and every row: Int {
+  (outcome is not :out_of_view) == (any row: Int { key.lists(row, at) }) and every row: Int {
     every other: Int {
       if key.lists(row, at) and key.lists(other, at) { row == other }
     }
@@ -308,7 +314,7 @@ spec fn are_fills_from(fills: [Fill], outcomes: [Outcome], callouts: [Callout]) 
     match outcomes[at] {
       :filled(marks) => fill is :symbols(own) and own == marks
       :too_thin(first) => fill is :callout(callout) and callouts.get(first) == some(callout)
-      :hidden => fill is :out_of_view
+      :out_of_view => fill is :out_of_view
     }
   }
 }
