@@ -3,7 +3,9 @@
 import ./bitmap { Bitmap, Pixel, Rect }
 import ./obstacles { shows_dot }
 import ./pieces { Piece }
+import ./pixels { PixelSet }
 import ./sheet { Sheet }
+import ./spread { spread }
 import ./style { Style }
 import ./tile { Tile }
 
@@ -23,7 +25,7 @@ internal spec fn Anchor.pixel(self) -> Pixel { Pixel { x: @x, y: @y } }
 // Everywhere that one callout's dot may go, counted from (left, top). That's a piece of its layer,
 // or else all of that layer's lines. Each `number` gives other anchors, so that the leaders of a
 // stack of thin layers can run side by side.
-pub data Site { pixels: Piece, left: Int, top: Int, is_line: Bool, number: Int }
+pub data Site { pixels: PixelSet, left: Int, top: Int, is_line: Bool, number: Int }
 
 internal spec fn Site.has(self, pixel: Pixel) -> Bool { @pixels.has(pixel.from(@left, @top)) }
 
@@ -34,25 +36,25 @@ internal spec fn Site.is_in(self, tile: Tile) -> Bool {
 }
 
 internal spec fn Site.is_for(self, piece: Piece, tile: Tile) -> Bool {
-  @pixels == piece and @left == tile.region.window.x and @top == tile.region.window.y
+  @pixels == piece.pixels and @left == tile.region.window.x and @top == tile.region.window.y
 }
 
 // Returns a site for each callout that a layer needs.
 pub fn sites_in(tile: Tile, number: Int) -> List<Site> {
+  proved require tile.is_sound()
   claim result.size == tile.callouts_due()
-  claim every at, piece in tile.blank_pieces { result[at].is_for(piece, tile) }
-  claim if tile.is_sound() {
-    every site in result { site.is_in(tile) }
-  }
+  claim every at, piece in tile.blank_pieces() { result[at].is_for(piece, tile) }
+  claim every site in result { site.is_in(tile) }
 
   Rect { x: left, y: top, .. } = tile.region.window
-  if tile.pattern is none and tile.blank_pieces.is_empty() {
-    return [Site { pixels: Piece.of(tile.region.boundary), left, top, is_line: true, number }]
+  match tile.labels {
+    :in_pieces(pieces) => List.filled_by(pieces.size, at => {
+      Site { pixels: pieces[at].pixels, left, top, is_line: false, number: number + at }
+    })
+    :on_line => [
+      Site { pixels: PixelSet.of(tile.region.boundary), left, top, is_line: true, number },
+    ]
   }
-
-  List.filled_by(tile.blank_pieces.size, at => {
-    Site { pixels: tile.blank_pieces[at], left, top, is_line: false, number: number + at }
-  })
 }
 
 // Returns places all along the site. If a dot would stand out anywhere in it, the first is one
@@ -141,7 +143,7 @@ fn Site.anchors_along(self, strip: Strip, area: Rect, sheet: Sheet, style: Style
   least_inset =
     min(if length > 2 * style.dot_inset() { style.dot_inset() } else { 1 }, (length - 1) / 2)
   good_inset = min(5 * style.line_width, (length - 1) / 2)
-  offset = @number * 618 % 1000
+  offset = spread(@number, 1000)
   var picks = List.filled_by(anchor_count, at => {
     least_inset + (length - 2 * least_inset) * (at * 1000 + offset) / (anchor_count * 1000)
   })

@@ -21,7 +21,7 @@ test "pieces are found by runs as they would be by pixels" (
 ) {
   shape = speckled(width, height * 3, density, seed)
   found = pieces_in(shape).map(piece => {
-    piece.runs.flat_map(run => List.filled_by(run.width, at => (run.x + at, run.y)))
+    piece.pixels.runs.flat_map(run => List.filled_by(run.width, at => (run.x + at, run.y)))
   })
 
   expect found

@@ -6,7 +6,7 @@ spec fn has_callouts(at: Int, drawn: Tile?, callouts: [Callout]) -> Bool {
   opaque
   count = callouts.count(callout => callout.layer == at)
   tile = drawn else return count == 0
-  count == tile.callouts_due() and every piece in tile.blank_pieces {
+  count == tile.callouts_due() and every piece in tile.blank_pieces() {
     any callout in callouts { callout.layer == at and tile.has_in(piece, callout.dot()) }
   }
 }

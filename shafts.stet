@@ -24,8 +24,8 @@ pub type Shafts { columns: List<List<Shaft>> }
 pub fn Shafts.new(inside: Bitmap, grid: Grid, is_steered: fn(Int, Int) -> Bool) -> Shafts {
   pieces = pieces_in(inside)
   var shafts = Shafts { columns: List.filled(grid.column_count(), []) }
-  for piece, Piece { runs } in pieces {
-    for run in runs {
+  for piece, Piece { pixels } in pieces {
+    for run in pixels.runs {
       // A column's middle is between two pixels, and a line that crosses it may only ink one.
       if not grid.is_upright {
         for column in first_column_after(run.x)..first_column_after(run.right() - 1) {

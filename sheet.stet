@@ -125,7 +125,8 @@ pub fn find_clash(layers: [Layer], tile: Tile, view: Rect, style: Style) -> Int 
   alone.add(tile)
   found = layers.find_where(layer => {
     region = rasterize(layer.outline, layer.holes, view, style.line_width) else return false
-    alone.clashes_with(Tile { cover: region.cover(), room: region.room(), pattern: none, region })
+    (cover, room) = (region.cover(), region.room())
+    alone.clashes_with(Tile { region, cover, room, pattern: none, labels: :on_line })
   })
 
   found else panic("the sheet only has these layers")

@@ -249,7 +249,7 @@ spec fn has_targets(at: Int, drawn: Tile?, targets: [Target]) -> Bool {
   opaque
   count = targets.count(target => target.layer == at)
   tile = drawn else return count == 0
-  count == tile.callouts_due() and every piece in tile.blank_pieces {
+  count == tile.callouts_due() and every piece in tile.blank_pieces() {
     any target in targets { target.layer == at and target.site.is_for(piece, tile) }
   }
 }
@@ -259,7 +259,7 @@ proof fn more_aimed(job: Job, at: Int, drawn: Tile?, earlier: [Target], added: [
   require every target in added { target.layer == at and is_within(target, drawn) }
   require if drawn is some(tile) {
     added.size == tile.callouts_due()
-      and every index, piece in tile.blank_pieces { added[index].site.is_for(piece, tile) }
+      and every index, piece in tile.blank_pieces() { added[index].site.is_for(piece, tile) }
   } else {
     added.size == 0
   }
