@@ -1,11 +1,12 @@
 // Chooses the places in a layer where its callouts' dots could go.
 
 import ./bitmap { Bitmap, Pixel, Rect }
-import ./obstacles { shows_dot }
+import ./dots { poor_places_in, shows_dot }
 import ./pieces { Piece }
 import ./pixels { PixelSet }
 import ./sheet { Sheet }
 import ./spread { spread }
+import ./strip { Strip }
 import ./style { Style }
 import ./tile { Tile }
 
@@ -57,53 +58,41 @@ pub fn sites_in(tile: Tile, number: Int) -> List<Site> {
   }
 }
 
-// Returns places all along the site. If a dot would stand out anywhere in it, the first is one
-// such.
+// Returns places all along the site, with those where a dot is lost at the end. It looks in these
+// parts, in this order:
+// 1. The usual part of the site, which is all of a piece, or one stretch of a line.
+// 2. If a dot is lost at any of those, whatever is left of that part without its poor places.
+// 3. If nothing is, what's left of the whole site, so a dot only changes its stretch to be seen.
 pub fn Site.anchors(self, sheet: Sheet, style: Style) -> List<Anchor> {
   claim every anchor in result { @has(anchor.pixel()) }
 
-  (shape, x, y) = @pixels.plot()
-  area = Rect { x: @left + x, y: @top + y, width: shape.width, height: shape.height }
-  usual = if @is_line { one_stretch(shape, sheet.faults.ink.cropped(area)) } else { copy shape }
+  (whole, x, y) = @pixels.plot()
+  area = Rect { x: @left + x, y: @top + y, width: whole.width, height: whole.height }
+  usual = if @is_line { one_stretch(whole, sheet.faults.ink.cropped(area)) } else { copy whole }
   strip = Strip.of(usual)
   anchors = @anchors_along(strip, area, sheet, style)
   if not anchors.any(anchor => anchor.is_lost) { return anchors }
 
-  lost = lost_in(area, strip.is_tall, sheet.ink, style.line_width)
-  var open = without(usual, lost)
-  if open.ink_count() == 0 { open = without(shape, lost) }
-  if open.ink_count() == 0 { return anchors }
+  poor = poor_places_in(area, strip.is_tall, sheet.ink, style.line_width)
+  open = without(usual, poor) else without(whole, poor) else return anchors
+
+  // The lost ones are kept, last, in case other callouts take all the rest.
   (anchors + @anchors_along(Strip.of(open), area, sheet, style)).sorted_by(anchor => anchor.is_lost)
 }
 
-// Returns the pixels of an area on which a dot would cover no blank. It may reach past the
-// section's edge beside its layer, but past the layer's end it would only look like a blot on that
-// edge.
-fn lost_in(area: Rect, is_tall: Bool, ink: Bitmap, line_width: Int) -> Bitmap {
-  around = area.grown(line_width)
-  (right, bottom) = if is_tall {
-    (around.right(), Int(ink.height))
-  } else {
-    (Int(ink.width), around.bottom())
-  }
-
-  var blank = Bitmap.new(around.width, around.height), solid = copy blank
-  blank.fill(Rect { x: -around.x, y: -around.y, width: right, height: bottom })
-  blank.erase(ink.cropped(around), 0, 0)
-  solid.fill(Rect { ..around, x: 0, y: 0 })
-  solid.erase(blank, 0, 0)
-  for _ in 0..line_width { solid = solid.shrunk() }
-  solid.cropped(Rect { ..area, x: line_width, y: line_width })
-}
-
-fn without(shape: Bitmap, other: Bitmap) -> Bitmap {
+// Returns what's left of a shape when another is rubbed out, if anything is.
+fn without(shape: Bitmap, other: Bitmap) -> Bitmap? {
   claim every pixel: Pixel {
-    if result.has(pixel) { shape.has(pixel) }
+    if result is some(rest) and rest.has(pixel) { shape.has(pixel) }
   }
 
   var rest = copy shape
   rest.erase(other, 0, 0)
-  rest
+  if rest.has_ink_in(Rect { x: 0, y: 0, width: rest.width, height: rest.height }) {
+    rest
+  } else {
+    none
+  }
 }
 
 // Returns one stretch of a layer's lines, between its gaps and the faults, so that a dot on them
@@ -113,25 +102,13 @@ fn one_stretch(lines: Bitmap, faults: Bitmap) -> Bitmap {
     if result.has(pixel) { lines.has(pixel) }
   }
 
-  var rest = without(lines, faults)
-  Strip { is_tall, places, .. } = Strip.of(rest)
-  stretches = List.filled_by(places.size, at => at).chunks_by(at => places[at] - at)
-  longest = stretches.map(stretch => stretch.size).max() else return copy lines
-  chosen = stretches.last_where(stretch => 2 * stretch.size >= longest) else panic("one is longest")
-
-  // Clear what's before it, and what's after it.
-  (width, height, start) = (Int(rest.width), Int(rest.height), places[chosen[0]])
-  for shift in [start - if is_tall { height } else { width }, start + chosen.size] {
-    rest.clear(
-      if is_tall {
-        Rect { x: 0, y: shift, width, height }
-      } else {
-        Rect { x: shift, y: 0, width, height }
-      }
-    )
-  }
-
-  rest
+  rest = without(lines, faults) else return copy lines
+  strip = Strip.of(rest)
+  stretches = strip.stretches()
+  longest = stretches.map(stretch => stretch.length()).max() else panic("it has ink")
+  chosen =
+    stretches.last_where(stretch => 2 * stretch.length() >= longest) else panic("one is longest")
+  strip.only(chosen)
 }
 
 // Returns places all along a strip that covers `area`, from its middle outward.
@@ -155,77 +132,14 @@ fn Site.anchors_along(self, strip: Strip, area: Rect, sheet: Sheet, style: Style
   thickest = runs.map(((start, end)) => end - start).max() else panic("there are picks")
   List.filled_by(picks.size, at => {
     (pick, (start, end)) = (picks[at], runs[at])
-    (x, y) = strip.middle_of(strip.places[pick], start, end, @is_line)
+    middle = strip.middle_of(strip.places[pick], start, end, @is_line)
+    (x, y) = (area.x + middle.0, area.y + middle.1)
     Anchor {
-      x: area.x + x,
-      y: area.y + y,
+      x,
+      y,
       is_pinched: min(pick, length - 1 - pick) < good_inset or (end - start) * 3 < thickest * 2,
-      is_on_fault: sheet.faults.ink.has_ink_in(style.dot_at(area.x + x, area.y + y)),
-      is_lost: not shows_dot(sheet, area.x + x, area.y + y, style),
+      is_on_fault: sheet.faults.ink.has_ink_in(style.dot_at(x, y)),
+      is_lost: not shows_dot(sheet, x, y, style),
     }
   })
-}
-
-// A shape that's measured along its length. `places` has its columns, or its rows if it's tall.
-data Strip { shape: read Bitmap, is_tall: Bool, places: List<Int> }
-
-fn Strip.of(shape: Bitmap) -> Strip {
-  claim result.shape == shape
-
-  (columns, rows) = (shape.inked_columns(), shape.inked_rows())
-  is_tall = rows.size > columns.size
-  Strip { shape, is_tall, places: if is_tall { rows } else { columns } }
-}
-
-fn Strip.pixel(self, along: Int, across: Int) -> (Int, Int) {
-  if @is_tall { (across, along) } else { (along, across) }
-}
-
-fn Strip.has(self, along: Int, across: Int) -> Bool {
-  (x, y) = @pixel(along, across)
-  @shape.get(x, y)
-}
-
-spec fn Strip.is_run(self, along: Int, start: Int, end: Int) -> Bool {
-  opaque
-  0 <= start < end and every across in start..end { @is_ink(along, across) }
-}
-
-spec fn Strip.is_ink(self, along: Int, across: Int) -> Bool {
-  if @is_tall {
-    @shape.has(Pixel { x: across, y: along })
-  } else {
-    @shape.has(Pixel { x: along, y: across })
-  }
-}
-
-fn Strip.middle_of(self, along: Int, start: Int, end: Int, has_lines: Bool) -> (Int, Int) {
-  claim if @is_run(along, start, end) { @shape.has(Pixel { x: result.0, y: result.1 }) }
-
-  // The line at a layer's base is drawn just outside it.
-  across = (start + end - Int(has_lines)) / 2
-  @pixel(along, across)
-}
-
-// Returns where the first run of ink across one of the places starts and ends.
-fn Strip.first_run_at(self, along: Int) -> (Int, Int) {
-  claim @is_run(along, result.0, result.1)
-
-  breadth = if @is_tall { @shape.width } else { @shape.height }
-  var start = 0
-  while not @has(along, start) {
-    decreases breadth - start
-
-    start += 1
-    if start >= breadth { panic("each of the places has ink") }
-  }
-
-  var end = start
-  while @has(along, end) {
-    decreases breadth - end
-
-    end += 1
-  }
-
-  (start, end)
 }

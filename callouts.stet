@@ -5,11 +5,10 @@
 
 import ./anchors { Site }
 import ./bitmap { Bitmap, Pixel, Rect }
+import ./dots { has_room_for_dot, shows_dot }
 import ./lettering { tag }
 import ./margin { Margin }
-import ./obstacles {
-  breaks_leader, has_room_for_dot, is_far_from, is_mostly_hidden, is_within_gap, shows_dot,
-}
+import ./obstacles { breaks_leader, is_far_from, is_mostly_hidden, is_within_gap }
 import ./route { Heading, Leg, Route, is_place_for }
 import ./router { Request, find_routes }
 import ./sheet { Sheet }

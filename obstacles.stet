@@ -1,5 +1,4 @@
-// Says where the symbols keep a callout from being drawn, and the lines keep its dot from being
-// seen.
+// Says where the symbols keep a callout from being drawn.
 
 import ./bitmap { Bitmap, Pixel, Rect }
 import ./clearance { is_near }
@@ -36,34 +35,6 @@ pub fn is_mostly_hidden(
   }
 
   false
-}
-
-// Says whether a dot here would have any ink of its own, where the sheet has none.
-pub fn shows_dot(sheet: Sheet, x: Int, y: Int, style: Style) -> Bool {
-  claim if result { has_room_for_dot(sheet, x, y, style) }
-
-  dot = style.dot_at(x, y)
-  for row in max(dot.y, 0)..dot.bottom() {
-    for column in max(dot.x, 0)..dot.right() {
-      pixel = Rect { x: column, y: row, width: 1, height: 1 }
-      if not sheet.ink.get(column, row) and not is_within_gap(sheet.bodies, pixel, style.gap) {
-        return true
-      }
-    }
-  }
-
-  false
-}
-
-// The picture can grow to the right and downward, but not the other ways.
-internal spec fn has_room_for_dot(sheet: Sheet, x: Int, y: Int, style: Style) -> Bool {
-  any pixel: Pixel {
-    style.dot_at(x, y).has(pixel)
-      and pixel.x >= 0
-      and pixel.y >= 0
-      and is_far_from(sheet.bodies, pixel, style.gap)
-      and not sheet.ink.has(pixel)
-  }
 }
 
 // Says that a pixel is more than the gap from all of the ink.
