@@ -9,22 +9,14 @@ import ./bitmap { Rect }
 import ./columns { Grid, column_width, middle_of }
 import ./contact { cuts_that_reach }
 import ./cuts { Cut, Overlay }
+import ./lips { Meeting, rounding_error }
 import ./region { Point, Region }
+import ./rings { RingEdge }
 import ./segment { Segment }
 import ./shafts { Shafts }
+import ./smoothing { bends_of, chord_of, smoothing_length }
 import ./steering { Role, Vicinity }
 import ./symbol { Pose, Symbol }
-
-// Edges that are shorter than this are mostly noise from tracing, so their dips are averaged.
-const smoothing_length = 12.0
-
-// A long edge that's steeper than this is taken for an end or a fault, and isn't averaged with the
-// short ones beside it.
-const steepest_smoothed = 65.0
-
-// A boundary and an erosion surface whose dips are closer than this are taken to be parallel. That
-// saves following a straight boundary to its ends from each column.
-const least_angle = 0.1
 
 // Marks are turned in steps of this many degrees, so that only a few poses have to be drawn.
 pub const turn_step = 3
@@ -105,18 +97,6 @@ fn Bedding.of_lines(
   bedding
 }
 
-// Leaves out each vertex that's in line with those on either side. Otherwise a straight surface
-// with short edges would be averaged with where it turns away from the layer.
-fn bends_of(line: [Point]) -> List<Point> {
-  var bends: List<Point> = [line[0]]
-  for at in 1..line.size - 1 {
-    shortcut = Segment { from: bends[bends.size - 1], to: line[at + 1] }
-    if not shortcut.is_within(1e-9, Segment.at(line[at])) { bends.push(line[at]) }
-  }
-
-  bends + [line[line.size - 1]]
-}
-
 // Adds the first `count` edges of a ring.
 fn Bedding.add_edges(
   edit self,
@@ -127,28 +107,53 @@ fn Bedding.add_edges(
   vicinity: Vicinity,
 ) {
   for at in 0..count {
-    grid.each_crossed(Segment { from: ring[at], to: ring[(at + 1) % ring.size] }, (column, y) => {
-      here = Point { x: middle_of(column), y }
-      var crossing = Crossing { y, dip: 0.0, role: vicinity.role_at(own, column, here) }
-      if crossing.role is not :barrier {
-        rivals = vicinity.rivals_of(crossing.role, column, here)
-        chord = chord_of_edge(ring, at, here, step => {
-          rivals.any(rival => rival.is_within(vicinity.reach, step))
-        })
-
-        crossing.dip = dip_along(chord.from, chord.to)
-        if crossing.role != own and floor_near(y, @columns[column], vicinity.reach) is some(floor) {
-          kept = Meeting { ring, at, here, floor, reach: vicinity.reach }.own_dip(chord)
-          crossing.dip = kept else floor.dip
-
-          // Rounding mustn't put the lip of a channel above the base that it starts on.
-          if kept is not none and y.is_near(floor.y, 1e-6) { crossing.y = floor.y }
-        }
-      }
-
+    edge = RingEdge { ring, at }
+    grid.each_crossed(edge.segment(), (column, y) => {
+      crossing = Crossing.of(edge, own, column, y, @columns[column], vicinity)
       @columns[column].push(crossing)
     })
   }
+}
+
+// Works out how an edge steers where it crosses a column. `earlier` has the column's crossings so
+// far, and those of the cuts come first.
+fn Crossing.of(
+  edge: RingEdge,
+  own: Role,
+  column: Int,
+  y: F64,
+  earlier: [Crossing],
+  vicinity: Vicinity,
+) -> Crossing {
+  here = Point { x: middle_of(column), y }
+  role = vicinity.role_at(own, column, here)
+  if role is :barrier { return Crossing { y, dip: 0.0, role } }
+
+  rivals = vicinity.rivals_of(role, column, here)
+  chord = chord_of(edge, here, step => rivals.any(rival => rival.is_within(vicinity.reach, step)))
+
+  // The only other role that a line can take on is a floor's, when a boundary comes near one.
+  if role != own and floor_near(y, earlier, vicinity.reach) is some(floor) {
+    return Crossing.at_floor(edge, here, chord, floor, vicinity.reach)
+  }
+
+  Crossing { y, dip: chord.dip(), role }
+}
+
+// Returns the crossing of a boundary that's within reach of an erosion surface.
+fn Crossing.at_floor(
+  edge: RingEdge,
+  here: Point,
+  chord: Segment,
+  floor: Crossing,
+  reach: F64,
+) -> Crossing {
+  meeting = Meeting { edge, here, floor_y: floor.y, floor_dip: floor.dip, reach }
+  dip = meeting.own_dip(chord) else return Crossing { ..floor, y: here.y }
+
+  // Rounding mustn't put the lip of a channel above the base that it starts on.
+  y = if here.y.is_near(floor.y, rounding_error) { floor.y } else { here.y }
+  Crossing { y, dip, role: :floor }
 }
 
 // Returns where an erosion surface crosses a column, if that's within reach of `y`.
@@ -157,117 +162,6 @@ fn floor_near(y: F64, crossings: [Crossing], reach: F64) -> Crossing? {
     crossing.role is :floor and (crossing.y - y).abs() * crossing.dip.to_radians().cos() <= reach
   })
 }
-
-// A boundary is within reach of an erosion surface at `here`, on the edge that starts at
-// `ring[at]`.
-data Meeting { ring: [Point], at: Int, here: Point, floor: Crossing, reach: F64 }
-
-// Returns the dip that the boundary keeps if it only meets the surface at an angle, as a bed does
-// at the lip of a buried channel. That's none if it runs along it. It's judged by all of its
-// straight stretch, so that more vertices make no difference.
-fn Meeting.own_dip(self, chord: Segment) -> F64? {
-  // Edges that are in line count as one, and a long one isn't averaged with a bank beside it.
-  exact = dip_along(@ring[@at], @ring[(@at + 1) % @ring.size])
-  if @parting_stretch(exact, tolerance: 1e-6) is some(edge)
-      and distance(edge.from, edge.to) >= smoothing_length {
-    return exact
-  }
-
-  // A line that's within reach of the surface can at most go from one side of it to the other.
-  dip = dip_along(chord.from, chord.to)
-  if drift(chord.from, chord.to, @floor.dip) > 2.0 * @reach { return dip }
-  @parting_stretch(dip, tolerance: @reach / 2.0).map(_ => dip)
-}
-
-// Returns the stretch of the boundary that stays near a straight line at this dip, if that draws
-// away from the surface's line and ends out of its reach.
-fn Meeting.parting_stretch(self, dip: F64, tolerance: F64) -> Segment? {
-  if dip.is_near(@floor.dip, least_angle) { return none }
-  (from, to) = (@straight_on(@at, -1, dip, tolerance), @straight_on(@at + 1, 1, dip, tolerance))
-  on_floor = Point { ..@here, y: @floor.y }
-  parts = drift(from, to, @floor.dip) > @reach
-    and [from, to].any(end => drift(on_floor, end, @floor.dip) > @reach)
-  if parts { Segment { from, to } } else { none }
-}
-
-// Follows the ring from one vertex until it turns back or leaves the line, and returns the last
-// point before that.
-fn Meeting.straight_on(self, start: Int, step: Int, dip: F64, tolerance: F64) -> Point {
-  heading = (@ring[(@at + 1) % @ring.size].x - @ring[@at].x) * F64(step)
-  var reached = @here
-  for count in 0..@ring.size {
-    point = @ring[(start + count * step).floor_mod(@ring.size)]
-    if (point.x - reached.x) * heading < 0.0 or drift(@here, point, dip) > tolerance { break }
-    reached = point
-
-    // By now it has plainly parted from the surface, so there's no need to go on.
-    if drift(@here, point, @floor.dip) > 3.0 * @reach
-        and distance(@here, point) >= smoothing_length {
-      break
-    }
-  }
-
-  reached
-}
-
-// Returns how far one point is from the line that goes through another at this dip.
-fn drift(from: Point, to: Point, dip: F64) -> F64 {
-  angle = dip.to_radians()
-  ((to.y - from.y) * angle.cos() - (to.x - from.x) * angle.sin()).abs()
-}
-
-// Returns the line that gives an edge its dip at one point. The edge starts at `ring[at]`, and
-// isn't vertical. A short one is averaged with those beside it, but only up to a cut.
-fn chord_of_edge(ring: [Point], at: Int, here: Point, meets_cut: fn(Segment) -> Bool) -> Segment {
-  next = (at + 1) % ring.size
-  var (from, to) = (ring[at], ring[next])
-  if distance(from, to) < smoothing_length {
-    heading = (to.x - from.x).sign()
-    if not meets_cut(Segment { from, to: here }) { from = walk(ring, at, -1, -heading, meets_cut) }
-    if not meets_cut(Segment { from: here, to }) { to = walk(ring, next, 1, heading, meets_cut) }
-  }
-
-  Segment { from, to }
-}
-
-fn dip_along(a: Point, b: Point) -> F64 { ((b.y - a.y) / (b.x - a.x)).atan().to_degrees() }
-
-// Follows the ring a short way from one vertex, and returns the last point that got further in x.
-// It stops where the ring turns back, so that it doesn't go around the end of a thin layer.
-fn walk(
-  ring: [Point],
-  start: Int,
-  step: Int,
-  heading: F64,
-  meets_cut: fn(Segment) -> Bool,
-) -> Point {
-  var reached = ring[start], previous = ring[start], length = 0.0
-  for count in 1..ring.size {
-    point = ring[(start + count * step).floor_mod(ring.size)]
-    (span, progress) = (distance(previous, point), (point.x - previous.x) * heading)
-
-    // A step between two long edges has no vertex within reach to be averaged with.
-    is_long = span >= smoothing_length
-    if is_long and progress > 0.0 and dip_along(previous, point).abs() <= steepest_smoothed {
-      end = part_way(previous, point, (smoothing_length - length) / span)
-      return if meets_cut(Segment { from: previous, to: end }) { reached } else { end }
-    }
-
-    length += span
-    if length > smoothing_length or progress < 0.0 { break }
-    if meets_cut(Segment { from: previous, to: point }) { break }
-    if progress > 0.0 { reached = point }
-    previous = point
-  }
-
-  reached
-}
-
-fn part_way(from: Point, to: Point, part: F64) -> Point {
-  Point { x: from.x + (to.x - from.x) * part, y: from.y + (to.y - from.y) * part }
-}
-
-fn distance(a: Point, b: Point) -> F64 { (b.x - a.x).hypot(b.y - a.y) }
 
 // Returns a pixel's column, and how far down that it is.
 inline fn Bedding.locate(self, x: Int, y: Int) -> (Int, Int) {

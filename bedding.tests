@@ -105,9 +105,3 @@ test "a mark stays straight where a fault meets the top of its layer" {
   bedding = bedding_of(ring([(0, 0), (200, 0), (280, 150), (0, 150)]))
   for x in 180..200 { expect bedding.pose_at(Symbol.shale(), x, 40) == Pose {} }
 }
-
-test "a straight line loses its middle vertices, and a corner that's given twice is kept" {
-  [a, b, c, d] = ring([(0, 0), (5, 1), (10, 2), (10, 9)]) else panic("four")
-  again = Point { ..c, x: c.x + 1e-12 }
-  expect bends_of([a, b, c, again, d]) == [a, again, d]
-}

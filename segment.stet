@@ -1,4 +1,4 @@
-// Says whether two straight lines come near each other.
+// Measures a straight line, and says whether two come near each other.
 
 import ./region { Point }
 
@@ -6,6 +6,28 @@ import ./region { Point }
 pub data Segment { from: Point, to: Point }
 
 pub fn Segment.at(point: Point) -> Segment { Segment { from: point, to: point } }
+
+// How far it goes to the right.
+pub fn Segment.run(self) -> F64 { @to.x - @from.x }
+
+pub fn Segment.length(self) -> F64 { @run().hypot(@to.y - @from.y) }
+
+// It's in degrees clockwise, from -90 to 90.
+pub fn Segment.dip(self) -> F64 { ((@to.y - @from.y) / @run()).atan().to_degrees() }
+
+// Returns how far its end is from the line that goes through its start at this dip.
+pub fn Segment.drift(self, dip: F64) -> F64 {
+  angle = dip.to_radians()
+  ((@to.y - @from.y) * angle.cos() - @run() * angle.sin()).abs()
+}
+
+// Returns the first part of it, where 1 is the whole.
+pub fn Segment.shortened(self, part: F64) -> Segment {
+  Segment {
+    ..self,
+    to: Point { x: @from.x + @run() * part, y: @from.y + (@to.y - @from.y) * part },
+  }
+}
 
 pub fn Segment.is_within(self, reach: F64, other: Segment) -> Bool {
   if @is_beyond(reach, other) or other.is_beyond(reach, self) { return false }
