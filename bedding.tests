@@ -5,7 +5,7 @@ const window = Rect { x: 0, y: 0, width: 400, height: 400 }
 fn bedding_of(outline: [Point]) -> Bedding { Bedding.new(outline, [], window, false) }
 
 fn Bedding.has_dip(self, x: Int, y: Int, degrees: F64, within: F64 = 0.5) -> Bool {
-  @dip_at(x, y) is some(dip) and dip.is_near(degrees, within)
+  self is :uncut(crossings) and crossings.dip_at(x, y) is some(dip) and dip.is_near(degrees, within)
 }
 
 test "a borehole's column is bedded flat, right up to its sides" {
@@ -62,7 +62,7 @@ test "a traced boundary gives its dip at any slope, with every pixel's vertex or
   traced = between(400, 1, x => (x * slope).round(), x => (x * slope).round() + 60.0)
   bedding = bedding_of(each(traced, corners_of(traced), corners_of(traced).reversed()))
   for x in 20..380 {
-    expect bedding.has_dip(x, nearest(F64(x) * slope) + 30, degrees, 5.0)
+    expect bedding.has_dip(x, round_to_even(F64(x) * slope) + 30, degrees, 5.0)
   }
 }
 

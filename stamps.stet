@@ -78,7 +78,7 @@ pub fn Stamps.choose(edit self, bedding: Bedding, x: Int, y: Int) -> Int {
 pub fn Stamps.roomy_extent(self, bedding: Bedding) -> Rect {
   margin = @margins[Int(Margin.roomy)]
   (along, across) = (@symbol.shape.width + margin, @symbol.shape.height + margin)
-  if @symbol.kind is :aligned and bedding.is_upright {
+  if @symbol.kind is :aligned and bedding.is_upright() {
     Rect { x: 0, y: 0, width: across, height: along }
   } else {
     Rect { x: 0, y: 0, width: along, height: across }

@@ -84,7 +84,7 @@ fn Warp.new(shape: Bitmap, pose: Pose) -> Warp {
 fn Warp.forward(self, x: Int, y: Int) -> Pixel {
   along = F64(x) - @center_x
   across = F64(y) - @center_y - @curvature * along * along
-  (nearest(along * @cosine - across * @sine), nearest(along * @sine + across * @cosine))
+  (round_outward(along * @cosine - across * @sine), round_outward(along * @sine + across * @cosine))
 }
 
 fn Warp.backward(self, offset: Pixel) -> (F64, F64) {
@@ -94,7 +94,8 @@ fn Warp.backward(self, offset: Pixel) -> (F64, F64) {
   (along + @center_x, across + @center_y + @curvature * along * along)
 }
 
-fn nearest(position: F64) -> Int { whole(position.round()) }
+// A position that's halfway between two pixels goes to the one that's further from the center.
+fn round_outward(position: F64) -> Int { whole(position.round()) }
 
 fn whole(position: F64) -> Int { position.to_int() else panic("a warped pixel is finite") }
 
