@@ -122,7 +122,7 @@ internal proof fn near_when_moved(a: Pixel, b: Pixel, x: Int, y: Int, gap: Int) 
   claim is_near(a.from(x, y), b.from(x, y), gap) == is_near(a, b, gap)
 }
 
-internal proof fn wider_halo_will_do(halo: Sprite, sprite: Sprite, margin: Int) {
-  require is_halo_of(halo, sprite, margin)
-  claim every gap in 0..=margin { is_halo_of(halo, sprite, gap) }
+internal proof fn wider_halo_will_do(halo: Sprite, sprite: Sprite, padding: Int) {
+  require is_halo_of(halo, sprite, padding)
+  claim every gap in 0..=padding { is_halo_of(halo, sprite, gap) }
 }

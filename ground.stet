@@ -4,7 +4,7 @@ import random
 import ./bedding { Bedding }
 import ./bitmap { Bitmap, Pixel, Rect }
 import ./clearance { Figure, apart_both_ways, halo_has_reach }
-import ./stamps { Margin, Stamps }
+import ./stamps { Padding, Stamps }
 import ./symbol { Pose, Symbol }
 
 // One symbol in the picture. (x, y) is the pixel that its sprite's center is on.
@@ -134,8 +134,8 @@ pub fn Ground.place(edit self, edit stamps: Stamps, count: Int) -> List<Mark> {
   marks
 }
 
-// How many places are tried in a cell with each margin, before going on to the next.
-table tries(margin: Margin) -> Int {
+// How many places are tried in a cell with each padding, before going on to the next.
+table tries(padding: Padding) -> Int {
   :roomy => 10
   :snug  => 12
   :least => 8
@@ -217,20 +217,20 @@ fn Ground.guess_in(edit self, edit stamps: Stamps, squares: [Corner], side: Int)
     @masks() == (old self).masks()
   }
 
-  for margin in Margin.all {
-    for _ in 0..tries(margin) {
+  for padding in Padding.all {
+    for _ in 0..tries(padding) {
       bits = @rng.next()
       square = squares[pick(bits >> 40, squares.size)]
       (x, y) = (Int(square.x) + pick(bits, side), Int(square.y) + pick(bits >> 20, side))
-      if @free.get(x, y) and @try_at(edit stamps, x, y, margin) is some(mark) { return mark }
+      if @free.get(x, y) and @try_at(edit stamps, x, y, padding) is some(mark) { return mark }
     }
   }
 
   none
 }
 
-// Draws the symbol at a pixel, if it has this margin there. Nothing else draws a symbol.
-fn Ground.try_at(edit self, edit stamps: Stamps, x: Int, y: Int, margin: Margin) -> Mark? {
+// Draws the symbol at a pixel, if it has this padding there. Nothing else draws a symbol.
+fn Ground.try_at(edit self, edit stamps: Stamps, x: Int, y: Int, padding: Padding) -> Mark? {
   proved require @masks().are_sound()
   claim stamps.symbol == old stamps.symbol and stamps.gap == old stamps.gap
   claim if result is some(mark) {
@@ -241,7 +241,7 @@ fn Ground.try_at(edit self, edit stamps: Stamps, x: Int, y: Int, margin: Margin)
 
   chosen = stamps.choose(@bedding, x, y)
   stamp = stamps.made[chosen]
-  halo = stamp.halos[Int(margin)]
+  halo = stamp.halos[Int(padding)]
   if not @free.holds(halo.ink, x - halo.center_x, y - halo.center_y) { return none }
 
   proof unfold stamp.is_of(stamps.symbol, stamps.gap)
@@ -252,10 +252,10 @@ fn Ground.try_at(edit self, edit stamps: Stamps, x: Int, y: Int, margin: Margin)
   Mark { x, y, pose: stamp.pose }
 }
 
-// A tile is one word wide.
-const tile_height = 16
+// A block is one word wide.
+const block_height = 16
 
-// Tries every free pixel, until it has drawn `count` marks. Tiles take turns in a random order, so
+// Tries every free pixel, until it has drawn `count` marks. Blocks take turns in a random order, so
 // that the symbols don't gather at one end.
 fn Ground.search(edit self, edit stamps: Stamps, count: Int) -> List<Mark> {
   proved require @masks().are_sound()
@@ -264,26 +264,26 @@ fn Ground.search(edit self, edit stamps: Stamps, count: Int) -> List<Mark> {
   claim stamps.symbol == old stamps.symbol and stamps.gap == old stamps.gap
   claim @masks().added(result, stamps.symbol, stamps.gap, (old self).masks())
 
-  var tiles = List<Corner>()
-  for y in 0..@free.height by tile_height {
+  var blocks = List<Corner>()
+  for y in 0..@free.height by block_height {
     for x in 0..@free.width by 64 {
-      if @free.has_ink_in(Rect { x, y, width: 64, height: tile_height }) {
-        tiles.push(Corner { x: u32(x), y: u32(y) })
+      if @free.has_ink_in(Rect { x, y, width: 64, height: block_height }) {
+        blocks.push(Corner { x: u32(x), y: u32(y) })
       }
     }
   }
 
-  @rng.shuffle(edit tiles)
+  @rng.shuffle(edit blocks)
   var marks = List<Mark>()
-  while not tiles.is_empty() {
-    decreases (count - marks.size, tiles.size)
+  while not blocks.is_empty() {
+    decreases (count - marks.size, blocks.size)
     invariant marks.size < count
     invariant @masks().added(marks, stamps.symbol, stamps.gap, (old self).masks())
 
     var unfinished = List<Corner>()
-    for tile in tiles {
+    for block in blocks {
       spec before = @masks()
-      mark = @search_in(edit stamps, tile) else continue
+      mark = @search_in(edit stamps, block) else continue
       proof more_added(
         (old self).masks(),
         marks,
@@ -295,16 +295,16 @@ fn Ground.search(edit self, edit stamps: Stamps, count: Int) -> List<Mark> {
       )
       marks.push(mark)
       if marks.size == count { return marks }
-      unfinished.push(tile)
+      unfinished.push(block)
     }
 
-    tiles = unfinished
+    blocks = unfinished
   }
 
   marks
 }
 
-fn Ground.search_in(edit self, edit stamps: Stamps, tile: Corner) -> Mark? {
+fn Ground.search_in(edit self, edit stamps: Stamps, block: Corner) -> Mark? {
   proved require @masks().are_sound()
   claim stamps.symbol == old stamps.symbol and stamps.gap == old stamps.gap
   claim if result is some(mark) {
@@ -316,13 +316,13 @@ fn Ground.search_in(edit self, edit stamps: Stamps, tile: Corner) -> Mark? {
   // A pixel that's in the way at one place is usually in the way at the next, and is far quicker to
   // test than a whole halo.
   var obstacle: (Int, Int)? = none
-  for y in Int(tile.y)..Int(tile.y) + tile_height {
-    var centers = @free.word_at(tile.x, y)
+  for y in Int(block.y)..Int(block.y) + block_height {
+    var centers = @free.word_at(block.x, y)
     while centers != 0 {
-      x = Int(tile.x) + centers.trailing_zeros()
+      x = Int(block.x) + centers.trailing_zeros()
       centers &= centers - 1
       chosen = stamps.choose(@bedding, x, y)
-      halo = stamps.made[chosen].halos[Int(Margin.least)]
+      halo = stamps.made[chosen].halos[Int(Padding.least)]
       (left, top) = (x - halo.center_x, y - halo.center_y)
       if obstacle is some(pixel) and halo.ink.get(pixel.0 - left, pixel.1 - top) { continue }
       if not @free.encloses(halo.ink, left, top) { continue }

@@ -74,7 +74,7 @@ test "a turned mark is placed if it fits anywhere, whatever the seed" (seed: Int
   var ground = Ground.new(room, bedding, seed), stamps = Stamps.new(Symbol.clay(), 1, 8)
   fits = ink_of(room).any(((x, y)) => {
     chosen = stamps.choose(bedding, x, y)
-    halo = stamps.made[chosen].halos[Int(Margin.least)]
+    halo = stamps.made[chosen].halos[Int(Padding.least)]
     ink_of(halo.ink).all(((dx, dy)) => room.get(x + dx - halo.center_x, y + dy - halo.center_y))
   })
 

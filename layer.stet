@@ -247,12 +247,12 @@ fn Layer.symbols_due(self, area: Int, gap: Length) -> Size {
   (F64(area) / allowance).to_int() else panic("it's less than the area")
 }
 
-// Each symbol is allowed its own box, and a margin on two sides of that.
-fn Layer.area_per_symbol(self, margin: Length) -> F64 {
-  boxes = @mean((width, height) => (width + margin) * (height + margin))
+// Each symbol is allowed its own box, and padding on two sides of that.
+fn Layer.area_per_symbol(self, padding: Length) -> F64 {
+  boxes = @mean((width, height) => (width + padding) * (height + padding))
 
   // Wide symbols and tall ones get in each other's way, so together they need more than that.
-  max(boxes, @mean((width, _) => width + margin) * @mean((_, height) => height + margin))
+  max(boxes, @mean((width, _) => width + padding) * @mean((_, height) => height + padding))
 }
 
 // Small symbols can go between large ones, but would leave no room for them if they went first. A

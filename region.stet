@@ -40,9 +40,9 @@ pub fn rasterize(outline: [Point], holes: [List<Point>], view: Rect, line_width:
   // A hole only takes pixels away, so its line is left just where the layer is beside it.
   for hole in holes {
     area = bounds(hole).grown(line_width).intersection(window) else continue
-    cut = Pen { window: area, view, width: line_width }.footprint(hole)
-    inside.erase(cut.cover, area.x - window.x, area.y - window.y)
-    cover.erase(cut.inside, area.x - window.x, area.y - window.y)
+    gone = Pen { window: area, view, width: line_width }.footprint(hole)
+    inside.erase(gone.cover, area.x - window.x, area.y - window.y)
+    cover.erase(gone.inside, area.x - window.x, area.y - window.y)
   }
 
   if not cover.has_ink_in(Rect { ..window, x: 0, y: 0 }) { return none }

@@ -6,7 +6,7 @@ import ./clearance { has_offset, is_halo_of, is_near, near_when_moved, wider_hal
 import ./symbol { Pose, Sprite, Symbol }
 
 // A symbol is first tried with plenty of room around it, which spreads the symbols evenly.
-pub type Margin = roomy | snug | least
+pub type Padding = roomy | snug | least
 
 pub data Stamp {
   pose: Pose,
@@ -16,7 +16,7 @@ pub data Stamp {
   // includes the center.
   body: Sprite,
 
-  // For each margin, the body and the pixels around it.
+  // For each padding, the body and the pixels around it.
   halos: List<Sprite>,
 }
 
@@ -34,11 +34,11 @@ internal spec fn Stamp.is_of(self, symbol: Symbol, gap: Int) -> Bool {
 pub type Stamps {
   pub readonly symbol: Symbol,
   pub readonly gap: Int,
-  margins: List<Int>,
+  paddings: List<Int>,
   slots: List<u32?>,
   pub readonly made: List<Stamp>,
 }
-  claim @gap >= 1 and every margin in @margins { margin >= @gap }
+  claim @gap >= 1 and every padding in @paddings { padding >= @gap }
   claim every stamp in @made { stamp.is_of(@symbol, @gap) }
 
 const turn_count = 180 / turn_step + 1
@@ -49,13 +49,13 @@ pub fn Stamps.new(symbol: Symbol, gap: Int, spacing: Int) -> Stamps {
   claim result.symbol == symbol and result.gap == gap
 
   pose_count = if symbol.kind is :aligned { turn_count * (2 * symbol.max_sag() + 1) } else { 1 }
-  margins = Margin.all.map(margin => match margin {
+  paddings = Padding.all.map(padding => match padding {
     :roomy => max(spacing * 3 / 4, gap)
     :snug => max(spacing / 2, gap)
     :least => gap
   })
 
-  Stamps { symbol, gap, margins, slots: List.filled(pose_count, none), made: [] }
+  Stamps { symbol, gap, paddings, slots: List.filled(pose_count, none), made: [] }
 }
 
 // Returns the position in `made` of the stamp to use at a pixel.
@@ -70,14 +70,14 @@ pub fn Stamps.choose(edit self, bedding: Bedding, x: Int, y: Int) -> Int {
 
   if @slots[slot] is some(known) { return known }
   @slots[slot] = u32(@made.size)
-  @made.push(make_stamp(@symbol, pose, @margins))
+  @made.push(make_stamp(@symbol, pose, @paddings))
   @made.size - 1
 }
 
-// Returns the box of the symbol and its widest margin on two sides, as it lies in level bedding.
+// Returns the box of the symbol and its widest padding on two sides, as it lies in level bedding.
 pub fn Stamps.roomy_extent(self, bedding: Bedding) -> Rect {
-  margin = @margins[Int(Margin.roomy)]
-  (along, across) = (@symbol.shape.width + margin, @symbol.shape.height + margin)
+  padding = @paddings[Int(Padding.roomy)]
+  (along, across) = (@symbol.shape.width + padding, @symbol.shape.height + padding)
   if @symbol.kind is :aligned and bedding.is_upright() {
     Rect { x: 0, y: 0, width: across, height: along }
   } else {
@@ -85,19 +85,19 @@ pub fn Stamps.roomy_extent(self, bedding: Bedding) -> Rect {
   }
 }
 
-fn make_stamp(symbol: Symbol, pose: Pose, margins: [Int]) -> Stamp {
-  proved require every margin in margins { margin >= 0 }
+fn make_stamp(symbol: Symbol, pose: Pose, paddings: [Int]) -> Stamp {
+  proved require every padding in paddings { padding >= 0 }
   claim every gap: Size {
-    if every margin in margins { margin >= gap } { result.is_of(symbol, gap) }
+    if every padding in paddings { padding >= gap } { result.is_of(symbol, gap) }
   }
 
   ink = symbol.sprite_in(pose) else panic("a pose's sag is clamped")
   spans = body_spans(Sprite { ..ink, ink: with_columns_filled(ink.ink) })
-  halos = margins.map(margin => halo(ink, spans, margin))
-  prove every at in 0..margins.size {
-    every gap in 0..=margins[at] { is_halo_of(halos[at], ink, gap) }
+  halos = paddings.map(padding => halo(ink, spans, padding))
+  prove every at in 0..paddings.size {
+    every gap in 0..=paddings[at] { is_halo_of(halos[at], ink, gap) }
   } by {
-    wider_halo_will_do(halos[at], ink, margins[at])
+    wider_halo_will_do(halos[at], ink, paddings[at])
   }
 
   Stamp { pose, ink, body: halo(ink, spans, 0), halos }
@@ -166,62 +166,62 @@ fn body_spans(sprite: Sprite) -> List<Span> {
   spans
 }
 
-// Returns the pixels that are less than `margin` + 1 from the body, center to center.
-fn halo(sprite: Sprite, spans: [Span], margin: Int) -> Sprite {
-  proved require margin >= 0 and spans.size == sprite.ink.height and spans_cover(spans, sprite.ink)
-  claim is_halo_of(result, sprite, margin)
-  claim if margin == 0 {
+// Returns the pixels that are less than `padding` + 1 from the body, center to center.
+fn halo(sprite: Sprite, spans: [Span], padding: Int) -> Sprite {
+  proved require padding >= 0 and spans.size == sprite.ink.height and spans_cover(spans, sprite.ink)
+  claim is_halo_of(result, sprite, padding)
+  claim if padding == 0 {
     every pixel: Pixel {
       if sprite.ink.has(pixel) { result.ink.has(pixel) }
     }
   }
 
-  var ink = Bitmap.new(sprite.ink.width + 2 * margin, sprite.ink.height + 2 * margin)
-  for dy in -margin..margin + 1 {
+  var ink = Bitmap.new(sprite.ink.width + 2 * padding, sprite.ink.height + 2 * padding)
+  for dy in -padding..padding + 1 {
     invariant every own: Pixel {
       every pixel: Pixel {
-        if sprite.ink.has(own) and is_near(own, pixel, margin) and pixel.y - own.y < dy {
-          ink.has_at(-margin, -margin, pixel)
+        if sprite.ink.has(own) and is_near(own, pixel, padding) and pixel.y - own.y < dy {
+          ink.has_at(-padding, -padding, pixel)
         }
       }
     }
 
-    reach = halo_reach(margin, dy)
+    reach = halo_reach(padding, dy)
     for y, span in spans {
       invariant every own: Pixel {
         every pixel: Pixel {
           if sprite.ink.has(own)
-              and is_near(own, pixel, margin)
+              and is_near(own, pixel, padding)
               and (pixel.y - own.y < dy or pixel.y - own.y == dy and own.y < y) {
-            ink.has_at(-margin, -margin, pixel)
+            ink.has_at(-padding, -padding, pixel)
           }
         }
       }
 
       width = span.last - span.first + 1 + 2 * reach
-      ink.fill(Rect { x: margin + span.first - reach, y: margin + y + dy, width, height: 1 })
+      ink.fill(Rect { x: padding + span.first - reach, y: padding + y + dy, width, height: 1 })
     }
   }
 
-  grown = Sprite { ink, center_x: sprite.center_x + margin, center_y: sprite.center_y + margin }
+  grown = Sprite { ink, center_x: sprite.center_x + padding, center_y: sprite.center_y + padding }
   prove every own: Pixel {
     every pixel: Pixel {
-      if has_offset(sprite, own) and is_near(own, pixel, margin) { has_offset(grown, pixel) }
+      if has_offset(sprite, own) and is_near(own, pixel, padding) { has_offset(grown, pixel) }
     }
   } by {
-    near_when_moved(own, pixel, -sprite.center_x, -sprite.center_y, margin)
+    near_when_moved(own, pixel, -sprite.center_x, -sprite.center_y, padding)
   }
 
   grown
 }
 
 // Returns how far a pixel's halo goes to each side, in the row that's `dy` below it.
-pub fn halo_reach(margin: Int, dy: Int) -> Int {
+pub fn halo_reach(padding: Int, dy: Int) -> Int {
   claim every a: Pixel {
     every b: Pixel {
-      if b.y - a.y == dy { is_near(a, b, margin) == (-result <= b.x - a.x <= result) }
+      if b.y - a.y == dy { is_near(a, b, padding) == (-result <= b.x - a.x <= result) }
     }
   }
 
-  ((margin + 1) * (margin + 1) - dy * dy - 1).isqrt()
+  ((padding + 1) * (padding + 1) - dy * dy - 1).isqrt()
 }

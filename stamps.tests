@@ -12,24 +12,24 @@ type Side = Int where 1 <= it <= 9
 test "a halo is everything near the body, which covers the ink and the center" (
   width: Side,
   height: Side,
-  margin: Side,
+  padding: Side,
   degrees: i8,
   seed: Int,
 ) {
   symbol = Symbol.new("Test", speckled(width, height, 60, seed)) catch _ { return }
-  stamp = make_stamp(symbol, Pose { degrees }, [margin])
+  stamp = make_stamp(symbol, Pose { degrees }, [padding])
   body = stamp.body
   expect body.ink.holds(stamp.ink.ink, 0, 0) and body.ink.get(body.center_x, body.center_y)
 
   pixels = ink_of(body.ink)
-  near = plotted(body.ink.width + 2 * margin, body.ink.height + 2 * margin, (x, y) => {
+  near = plotted(body.ink.width + 2 * padding, body.ink.height + 2 * padding, (x, y) => {
     pixels.any(
-      ((px, py)) => (px + margin - x).pow(2) + (py + margin - y).pow(2) < (margin + 1).pow(2)
+      ((px, py)) => (px + padding - x).pow(2) + (py + padding - y).pow(2) < (padding + 1).pow(2)
     )
   })
 
   expect stamp.halos[0]
-    == Sprite { ink: near, center_x: body.center_x + margin, center_y: body.center_y + margin }
+    == Sprite { ink: near, center_x: body.center_x + padding, center_y: body.center_y + padding }
 }
 
 test "a body has each pixel that's between two of its symbol's, whichever way the hollow opens" (

@@ -8,7 +8,7 @@ import ./bitmap { Bitmap }
 // turned and bent to follow the bedding.
 pub type Kind = scattered | aligned
 
-// `shape` has ink, and no blank margin.
+// `shape` has ink, and no blank border.
 pub type Symbol { pub readonly name: Text, pub readonly shape: Bitmap, pub readonly kind: Kind }
 
 Symbol is Equal
@@ -19,7 +19,7 @@ BlankSymbol is Shown {
   fn text(self) -> Text { "the symbol for {@name} has no ink" }
 }
 
-// `name` is the material's name in the legend. Any blank margin around `shape` is dropped.
+// `name` is the material's name in the legend. Any blank border around `shape` is dropped.
 pub fn Symbol.new(name: Str, shape: Bitmap, kind: Kind = :scattered) -> Symbol fails BlankSymbol {
   pixels = ink_pixels(shape)
   if pixels.is_empty() { fail BlankSymbol { name } }
@@ -40,7 +40,7 @@ pub fn Symbol.posed(self, pose: Pose) -> Sprite {
   require -@max_sag() <= pose.sag <= @max_sag()
 
   warp = Warp.new(@shape, pose)
-  var pixels = List<Pixel>()
+  var pixels = List<Position>()
   for (x, y) in ink_pixels(@shape) {
     here = warp.forward(x, y)
     pixels.push(here)
@@ -64,7 +64,8 @@ internal fn Symbol.sprite_in(self, pose: Pose) -> Sprite? {
   if -@max_sag() <= pose.sag <= @max_sag() { @posed(pose) } else { none }
 }
 
-type Pixel = (Int, Int)
+// A pixel's x and y.
+type Position = (Int, Int)
 
 // Maps a symbol's pixels to their offsets from its center in some pose.
 data Warp { center_x: F64, center_y: F64, curvature: F64, sine: F64, cosine: F64 }
@@ -81,13 +82,13 @@ fn Warp.new(shape: Bitmap, pose: Pose) -> Warp {
   }
 }
 
-fn Warp.forward(self, x: Int, y: Int) -> Pixel {
+fn Warp.forward(self, x: Int, y: Int) -> Position {
   along = F64(x) - @center_x
   across = F64(y) - @center_y - @curvature * along * along
   (round_outward(along * @cosine - across * @sine), round_outward(along * @sine + across * @cosine))
 }
 
-fn Warp.backward(self, offset: Pixel) -> (F64, F64) {
+fn Warp.backward(self, offset: Position) -> (F64, F64) {
   (x, y) = (F64(offset.0), F64(offset.1))
   along = x * @cosine + y * @sine
   across = y * @cosine - x * @sine
@@ -106,7 +107,7 @@ fn is_solid_at(shape: Bitmap, position: (F64, F64)) -> Bool {
 }
 
 // Adds the pixels between two others, if those don't touch.
-fn bridge(from: Pixel, to: Pixel, edit pixels: List<Pixel>) {
+fn bridge(from: Position, to: Position, edit pixels: List<Position>) {
   (dx, dy) = (to.0 - from.0, to.1 - from.1)
   steps = max(dx.abs(), dy.abs())
   for step in 1..steps {
@@ -114,8 +115,8 @@ fn bridge(from: Pixel, to: Pixel, edit pixels: List<Pixel>) {
   }
 }
 
-fn ink_pixels(shape: Bitmap) -> List<Pixel> {
-  var pixels = List<Pixel>()
+fn ink_pixels(shape: Bitmap) -> List<Position> {
+  var pixels = List<Position>()
   for y in 0..shape.height {
     for x in 0..shape.width {
       if shape.get(x, y) { pixels.push((x, y)) }
@@ -126,7 +127,7 @@ fn ink_pixels(shape: Bitmap) -> List<Pixel> {
 }
 
 // Returns the smallest bitmap that shows the pixels, and the position of its top left corner.
-fn plot(pixels: [Pixel], also_enclosing: Pixel? = none) -> (Bitmap, Pixel) {
+fn plot(pixels: [Position], also_enclosing: Position? = none) -> (Bitmap, Position) {
   var low = also_enclosing else pixels[0], high = low
   for (x, y) in pixels {
     low = (min(low.0, x), min(low.1, y))
