@@ -74,8 +74,8 @@ fn Crossings.add_edges(
   vicinity: Vicinity,
 ) {
   for at in 0..count {
-    edge = RingEdge { ring, at }
-    grid.each_crossed(edge.segment(), (column, y) => {
+    edge = RingEdge.new(ring, at)
+    grid.each_crossed(edge.segment, (column, y) => {
       crossing = Crossing.of(edge, own, column, y, @columns[column], vicinity)
       @columns[column].push(crossing)
     })

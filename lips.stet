@@ -31,7 +31,7 @@ fn Meeting.tracing_error(self) -> F64 { @reach / 2.0 }
 // of its straight stretch, so that more vertices make no difference. `chord` is the edge, smoothed.
 pub fn Meeting.own_dip(self, chord: Segment) -> F64? {
   // Edges that are in line count as one, and a long one isn't averaged with a bank beside it.
-  exact = @edge.segment().dip()
+  exact = @edge.segment.dip()
   if @parting_stretch(exact, rounding_error) is some(stretch)
       and stretch.length() >= smoothing_length {
     return exact

@@ -2,8 +2,8 @@ import ./plain { box }
 
 test "a ring is followed either way from an edge, once round or until that's enough" {
   ring = box(0, 0, 9, 5)
-  edge = RingEdge { ring, at: 3 }
-  expect edge.segment() == Segment { from: ring[3], to: ring[0] }
+  edge = RingEdge.new(ring, 3)
+  expect edge.segment == Segment { from: ring[3], to: ring[0] }
 
   (way, order) = each((Way.forward, [0, 1, 2, 3]), (Way.backward, [3, 2, 1, 0]))
   wanted = each(1..5)

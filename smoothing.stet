@@ -29,7 +29,7 @@ pub fn bends_of(line: [Point]) -> List<Point> {
 // Returns the line that gives an edge its dip at one point. The edge isn't vertical. A short one is
 // averaged with those beside it, but only up to a cut.
 pub fn chord_of(edge: RingEdge, here: Point, meets_cut: fn(Segment) -> Bool) -> Segment {
-  var chord = edge.segment()
+  var chord = edge.segment
   if chord.length() >= smoothing_length { return chord }
   if not meets_cut(Segment { ..chord, to: here }) {
     chord.from = smoothed_end(edge, :backward, meets_cut)
