@@ -4,6 +4,7 @@ import ./layer { Layer, Portion }
 import ./pebbles { draw }
 import ./pictures { plotted }
 import ./plain { box, distance_to_edge, is_inside, ring }
+import ./ranges { UpToThree }
 import ./reading { expect_legible_tags, flaws_in, unexcused_flaws }
 import ./region { Point }
 import ./scenes {
@@ -209,9 +210,10 @@ test "a callout isn't cut in half by the edge of the picture" {
   expect_clear_or_crowded(100, 100, tangled_layers(4725)[..1], Style { line_width: 3 })
 }
 
-type Few = Int where 1 <= it <= 3
-
-test "a layer in view has symbols, or else a tag that points at it" (seed: Int, text_scale: Few) {
+test "a layer in view has symbols, or else a tag that points at it" (
+  seed: Int,
+  text_scale: UpToThree,
+) {
   layers = random_layers(seed)
   drawing = draw(scene_width, scene_height, layers, Style { text_scale })
   expect_clear_or_crowded(scene_width, scene_height, layers, Style { text_scale })
@@ -231,7 +233,7 @@ test "a layer in view has symbols, or else a tag that points at it" (seed: Int, 
 
 test "each callout of a log can be followed, either way up, and with or without paper around it" (
   seed: Int,
-  scale: Few,
+  scale: UpToThree,
   paper: u8,
   is_on_its_side: Bool,
 ) {
@@ -249,7 +251,7 @@ test "each callout of a log can be followed, either way up, and with or without 
   expect flaws_in(size.0, size.1, layers, style_at(scale)) == []
 }
 
-test "each callout of a log can be followed, however its beds dip" (seed: Int, scale: Few) {
+test "each callout of a log can be followed, however its beds dip" (seed: Int, scale: UpToThree) {
   set_time_limit(120s)
   var rng = random.new(seed)
   (dip, depths) = (rng.below(81) - 40, random_depths(edit rng))
@@ -263,9 +265,9 @@ test "each callout of a log can be followed, however its beds dip" (seed: Int, s
 
 test "in any style, callouts can be followed unless one is said to be crowded" (
   seed: Int,
-  gap: Few,
-  line_width: Few,
-  text_scale: Few,
+  gap: UpToThree,
+  line_width: UpToThree,
+  text_scale: UpToThree,
 ) {
   set_time_limit(120s)
   var rng = random.new(seed)
@@ -321,8 +323,8 @@ fn expect_clear_among_cuts(seed: Int, style: Style) {
 
 test "among any cuts, callouts can be followed unless one is said to be crowded" (
   seed: Int,
-  gap: Few,
-  line_width: Few,
+  gap: UpToThree,
+  line_width: UpToThree,
 ) {
   set_time_limit(120s)
   expect_clear_among_cuts(seed, Style { gap, line_width })

@@ -8,6 +8,7 @@ import ./lettering { letters_for, tag }
 import ./pebbles { Drawing, draw }
 import ./pictures { shows }
 import ./plain { box }
+import ./ranges { UpToThree }
 import ./reading { expect_legible_tags, flaws_in, unexcused_flaws }
 import ./scenes {
   borehole, cut, made_of, mosaic_height, mosaic_width, random_cuts, random_depths, random_layers,
@@ -16,14 +17,8 @@ import ./scenes {
 import ./style { Style }
 import ./symbol { Symbol }
 
-// Returns a log whose beds are named from "Bed 1".
-fn log_of(width: Int, depths: [Int]) -> List<Layer> {
-  beds = borehole(width, depths)
-  List.filled_by(beds.size, at => Layer { ..beds[at], name: "Bed {at + 1}" })
-}
-
 // Only its second and third beds are thin.
-fn four_beds() -> List<Layer> { log_of(100, [0, 100, 106, 112, 200]) }
+fn four_beds() -> List<Layer> { borehole(100, [0, 100, 106, 112, 200]) }
 
 test "a code is kept as it was written, and changes nothing else in its layer" {
   (bed, code) = (four_beds()[1], each("7", "3b", "PT1", "Qal2", "09az", "AZ"))
@@ -33,7 +28,7 @@ test "a code is kept as it was written, and changes nothing else in its layer" {
 
 test "a code that's empty, too long or has another character is refused, and its layer named" {
   code = each("", "SAND1", "P T", "Lö", "A-1", "PT1\n", "/", ":", "@", "[", "`", "\{", "٣")
-  expect four_beds()[1].with_code(code) fails BadCode { name: "Bed 2", .. }
+  expect four_beds()[1].with_code(code) fails BadCode { name: "Bed 1", .. }
 }
 
 expect "{BadCode { name: "Bed 2", code: "P T" }}"
@@ -100,7 +95,7 @@ test "each half of a faulted seam shows the seam's code" {
 }
 
 fn two_lags(upper: Str, lower: Str) -> Drawing {
-  var beds = log_of(100, [0, 60, 66, 130, 136, 200])
+  var beds = borehole(100, [0, 60, 66, 130, 136, 200])
   for at in [1, 3] { beds[at].name = "Lag" }
   draw(100, 200, coded(beds, ["-", upper, "-", lower, "-"]))
 }
@@ -115,7 +110,7 @@ test "layers that are otherwise alike only share a row if they have the same cod
 }
 
 test "two units with one code are refused, and both named" {
-  var beds = log_of(100, [0, 60, 66, 130, 136, 200])
+  var beds = borehole(100, [0, 60, 66, 130, 136, 200])
   (beds[1].name, beds[3].name) = ("Peat", "Shell lag")
   expect draw(100, 200, coded(beds, ["-", "P1", "-", "P1", "-"])) fails :same_code(1, 3)
 }
@@ -126,7 +121,7 @@ test "layers that are alike are refused if their codes only differ in case" {
 }
 
 test "two units with one code are refused even if they're thick, or out of view" {
-  layers = coded(log_of(100, [0, 60, 66, 130, 136, 200]), ["G", "-", "G", "-", "-"])
+  layers = coded(borehole(100, [0, 60, 66, 130, 136, 200]), ["G", "-", "G", "-", "-"])
   expect draw(100, each(200, 50), layers) fails :same_code(0, 2)
 }
 
@@ -142,7 +137,7 @@ test "letters skip the code of a layer that's out of view" {
 }
 
 test "ten thin beds of a narrow log each show their own code, and none is crowded or hidden" {
-  beds = log_of(60, [0] + List.filled_by(11, at => 40 + 5 * at) + [130])
+  beds = borehole(60, [0] + List.filled_by(11, at => 40 + 5 * at) + [130])
   layers = List.filled_by(12, at => {
     if 1 <= at <= 10 { beds[at].with_code("{1000 + at}") } else { copy beds[at] }
   })
@@ -158,7 +153,7 @@ test "ten thin beds of a narrow log each show their own code, and none is crowde
 }
 
 test "letters skip a code that's on the sheet, in either case, and above them or below" {
-  (beds, code) = (log_of(100, [0, 100, 106, 112, 118, 200]), each("A", "a"))
+  (beds, code) = (borehole(100, [0, 100, 106, 112, 118, 200]), each("A", "a"))
   expect callout_letters(draw(100, 200, coded(beds, ["-", code, "-", "-", "-"])))
     == [code, "B", "C"]
   expect callout_letters(draw(100, 200, coded(beds, ["-", "-", "-", code, "-"])))
@@ -168,7 +163,7 @@ test "letters skip a code that's on the sheet, in either case, and above them or
 }
 
 test "letters skip a code of two letters, when they get that far" {
-  beds = log_of(60, List.filled_by(29, at => 5 * at))
+  beds = borehole(60, List.filled_by(29, at => 5 * at))
   drawing = draw(60, 140, beds[..27] + [beds[27].with_code("Aa")])
   expect callout_letters(drawing)[25..] == ["Z", "AB", "Aa"]
 }
@@ -183,11 +178,9 @@ test "a leader meets its narrow tag below the section, however near a wide one i
   expect flaws_in((45 + apart) * scale, 40 * scale, layers, style_at(scale)) == []
 }
 
-type Few = Int where 1 <= it <= 3
-
 test "each callout of a log with any codes can be followed, either way up" (
   seed: Int,
-  scale: Few,
+  scale: UpToThree,
   paper: u8,
   is_on_its_side: Bool,
 ) {
@@ -205,7 +198,8 @@ test "each callout of a log with any codes can be followed, either way up" (
   expect flaws_in(size.0, size.1, layers, style_at(scale)) == []
 }
 
-// Reads the ticket's rules off a drawing, beside that of the same layers with no codes.
+// Compares a drawing with that of the same layers with no codes. It has the same symbols and
+// callouts, and its rows and their tags are worked out here the slow way.
 fn expect_coded_by_the_rules(layers: [Layer], drawing: Drawing, plain: Drawing) {
   expect drawing.fills.map(fill => marks_of(fill)) == plain.fills.map(fill => marks_of(fill))
   expect drawing.callouts.map(callout => callout.layer)
@@ -242,7 +236,7 @@ fn expect_coded_by_the_rules(layers: [Layer], drawing: Drawing, plain: Drawing) 
 
 test "any codes are shown whole and by the rules, and move no symbol, on a section of many layers" (
   seed: Int,
-  text_scale: Few,
+  text_scale: UpToThree,
 ) {
   set_time_limit(120s)
   var rng = random.new(seed)
@@ -294,9 +288,9 @@ test "layers are refused just if two have codes that read the same, and can't sh
 
 test "with any codes, cuts and style, callouts can be followed unless one is said to be crowded" (
   seed: Int,
-  gap: Few,
-  line_width: Few,
-  text_scale: Few,
+  gap: UpToThree,
+  line_width: UpToThree,
+  text_scale: UpToThree,
 ) {
   set_time_limit(120s)
   var rng = random.new(seed)

@@ -4,6 +4,7 @@ import ./layer { Layer }
 import ./pebbles { Drawing, draw }
 import ./pictures { ink_of }
 import ./plain { between, box, distance_to_edge, ring }
+import ./ranges { UpToThree }
 import ./reading { has_ink_near }
 import ./scenes {
   cut, made_of, random_cuts, random_layers, scene_height, scene_width, tangled_layers,
@@ -25,9 +26,10 @@ test "a fault is three lines wide, and the other kinds are one, even where there
     """
 }
 
-type Few = Int where 1 <= it <= 3
-
-test "any cuts have the ink that a plain pen gives, and no more" (seed: Int, line_width: Few) {
+test "any cuts have the ink that a plain pen gives, and no more" (
+  seed: Int,
+  line_width: UpToThree,
+) {
   var rng = random.new(seed)
   cuts = random_cuts(tangled_layers(seed), edit rng)
   expect draw(100, 75, [], Style { line_width }, Cuts.new(cuts)).section
@@ -113,7 +115,7 @@ test "a fault inside a dyke moves no marks in the bed that the dyke cuts" {
 
 test "a cut moves no symbols in a layer that's over a line width from its ink" (
   seed: Int,
-  line_width: Few,
+  line_width: UpToThree,
 ) {
   set_time_limit(120s)
   var rng = random.new(seed)

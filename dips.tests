@@ -7,6 +7,7 @@ import ./ground { Mark }
 import ./layer { BadDip, Layer, Portion }
 import ./pebbles { Fill, draw }
 import ./plain { between, box, dip_between, ring }
+import ./ranges { UpToEight, UpToThree }
 import ./reading { has_ink_near }
 import ./region { Point }
 import ./scenes { cut, made_of }
@@ -274,11 +275,9 @@ test "a level base stays level right up to the bank that it then runs along" {
   expect marks.all(mark => mark.pose.degrees == 0 or not (120 <= mark.x < 480))
 }
 
-type Weight = Int where 1 <= it <= 8
-
 test "a straight base keeps its dip over any channel that it buries, however it's digitized" (
   seed: Int,
-  line_width: Weight,
+  line_width: UpToEight,
   is_rough: Bool,
 ) {
   set_time_limit(120s)
@@ -340,12 +339,10 @@ test "short edges aren't averaged across a fault with a small throw" {
   }
 }
 
-type Few = Int where 1 <= it <= 3
-
 test "a bed of one dip has straight marks at that dip, however its top and ends are cut" (
   seed: Int,
-  line_width: Few,
-  gap: Few,
+  line_width: UpToThree,
+  gap: UpToThree,
   is_upright: Bool,
 ) {
   set_time_limit(120s)

@@ -8,6 +8,7 @@ import ./layer { Layer }
 import ./pebbles { Callout, draw }
 import ./pictures { ink_of, plotted }
 import ./plain { between, box, ring }
+import ./ranges { UpToFour }
 import ./reading { flaws_in, unexcused_flaws }
 import ./region { Point }
 import ./scenes { borehole, cut, made_of, warped }
@@ -121,11 +122,9 @@ fn random_band(edit rng: random.Rng, line_width: Int) -> (List<Layer>, List<Cut>
   (layers, cuts)
 }
 
-type Few = Int where 1 <= it <= 4
-
 test "among any thin beds and cuts, a dot stands out if it can, and is hidden if it doesn't" (
   seed: Int,
-  line_width: Few,
+  line_width: UpToFour,
 ) {
   set_time_limit(120s)
   var rng = random.new(seed)

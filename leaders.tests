@@ -6,8 +6,9 @@ import ./drafting { Underlay, marks_of }
 import ./layer { Layer }
 import ./lettering { tag }
 import ./pebbles { draw }
-import ./pictures { ink_of, plotted }
+import ./pictures { excerpt, ink_of }
 import ./plain { box, ring }
+import ./ranges { UpToEight, UpToFour }
 import ./reading { flaws_in, has_ink_near, unexcused_flaws }
 import ./scenes { made_of, magnified, random_mix }
 import ./style { Style }
@@ -57,10 +58,7 @@ test "a callout says that it's hidden if the symbols leave no way for its leader
   drawing = draw(900, 900, layers, Style { gap: 1 })
   [callout] = drawing.callouts else panic("one callout")
   expect callout.is_hidden and not callout.is_crowded
-
-  area = callout.tag
-  expect plotted(area.width, area.height, (x, y) => drawing.section.get(area.x + x, area.y + y))
-    == tag("A", 1)
+  expect excerpt(drawing.section, callout.tag) == tag("A", 1)
 }
 
 test "a leader bends if symbols would hide it on every straight way out" {
@@ -78,14 +76,11 @@ test "a leader bends if symbols would hide it on every straight way out" {
   expect draw(400, 400, layers, Style { gap: 1 }).callouts[0].legs.size > 1
 }
 
-type Few = Int where 1 <= it <= 4
-type Gap = Int where 1 <= it <= 8
-
 test "half of a leader shows among any symbols, unless it can't and the callout says so" (
   seed: Int,
-  gap: Gap,
-  line_width: Few,
-  spacing: Gap,
+  gap: UpToEight,
+  line_width: UpToFour,
+  spacing: UpToEight,
 ) {
   set_time_limit(120s)
   var rng = random.new(seed)
@@ -109,7 +104,7 @@ test "half of a leader shows among any symbols, unless it can't and the callout 
       Rect { x: callout.x - line_width / 2, y: callout.y + step, width: line_width, height: 1 }
     })
 
-    broken = down.count(cut => bodies.has_ink_in(cut.grown(min(line_width, gap))))
+    broken = down.count(slice => bodies.has_ink_in(slice.grown(min(line_width, gap))))
     expect 2 * broken > down.size or callout.is_crowded
   }
 }

@@ -1,9 +1,10 @@
 import ./cuts { CutKind, Cuts }
 import ./pebbles { draw }
-import ./pictures { pieces_of, plotted, shows, speckled }
+import ./pictures { excerpt, pieces_of, shows, speckled }
 import ./plain { box, ring }
+import ./ranges { UpToThree }
 import ./scenes {
-  cut, made_of, mosaic_height, mosaic_width, random_mosaic, random_layers, scene_height,
+  cut, made_of, mosaic_height, mosaic_width, random_layers, random_mosaic, scene_height,
   scene_width,
 }
 import ./symbol { Symbol }
@@ -123,8 +124,8 @@ test "a legend ends with one row for all the faults, which has a sample of their
   expect fault.swatch == speckled(shale.swatch.width, 3 * scale, 255, 0)
 
   (picture, top) = (legend.picture, without.picture.height)
-  expect cut_out(picture, Rect { x: 0, y: 0, width: picture.width, height: top }) == without.picture
-  last = cut_out(picture, Rect { x: 0, y: top, width: picture.width, height: picture.height - top })
+  expect excerpt(picture, Rect { x: 0, y: 0, width: picture.width, height: top }) == without.picture
+  last = excerpt(picture, Rect { x: 0, y: top, width: picture.width, height: picture.height - top })
   expect shows(last, fault.swatch) and shows(last, lettered("Fault", scale))
 }
 
@@ -159,29 +160,23 @@ test "a name in Cyrillic is a mark for each letter, and its entry has it as it w
   expect legend.entries[0].name == "Глина"
 }
 
-fn cut_out(picture: Bitmap, area: Rect) -> Bitmap {
-  plotted(area.width, area.height, (x, y) => picture.get(area.x + x, area.y + y))
-}
-
 // Returns where a swatch is, at or below `top`.
 fn find_swatch(picture: Bitmap, sample: Bitmap, top: Int) -> Rect? {
   for y in top..picture.height {
     for x in 0..picture.width {
       area = Rect { x, y, width: sample.width, height: sample.height }
-      if picture.holds(sample, x, y) and cut_out(picture, area) == sample { return area }
+      if picture.holds(sample, x, y) and excerpt(picture, area) == sample { return area }
     }
   }
 
   none
 }
 
-type Few = Int where 1 <= it <= 3
-
 test "each row of the legend shows its own layers' letters, pattern, name and symbols" (
   seed: Int,
-  gap: Few,
-  line_width: Few,
-  text_scale: Few,
+  gap: UpToThree,
+  line_width: UpToThree,
+  text_scale: UpToThree,
 ) {
   set_time_limit(120s)
   (layers, style) = (random_mosaic(seed)[..8], Style { gap, line_width, text_scale })
@@ -196,14 +191,14 @@ test "each row of the legend shows its own layers' letters, pattern, name and sy
 
     area = find_swatch(picture, sample, top) else panic("the rows are in order")
     top = area.bottom()
-    left = cut_out(picture, Rect { ..area, x: 0, width: area.x })
+    left = excerpt(picture, Rect { ..area, x: 0, width: area.x })
     expect if letters is some(text) {
       shows(left, tag(text, text_scale))
     } else {
       left.ink_count() == 0
     }
 
-    right = cut_out(picture, Rect { ..area, x: area.right(), width: picture.width - area.right() })
+    right = excerpt(picture, Rect { ..area, x: area.right(), width: picture.width - area.right() })
     expect shows(right, lettered(name, text_scale))
     for Portion { symbol, share } in mix {
       expect share == 0

@@ -2,9 +2,10 @@ import random
 import ./drafting { is_in_layer, lines_of_cuts, marks_of, pixels_of }
 import ./pictures { pieces_of }
 import ./plain { between, box, dip_between, ring }
+import ./ranges { UpToEight, UpToThree }
 import ./reading { has_ink_near, has_pixel, unexcused_flaws }
 import ./scenes {
-  made_of, mosaic_height, mosaic_width, random_cuts, random_mosaic, random_layers, random_mix,
+  made_of, mosaic_height, mosaic_width, random_cuts, random_layers, random_mix, random_mosaic,
   scene_height, scene_width, tangled_layers,
 }
 
@@ -43,9 +44,11 @@ fn expect_whole_and_apart(
   }
 }
 
-type Few = Int where 1 <= it <= 3
-
-test "no symbol is clipped, and none touches anything" (seed: Int, gap: Few, line_width: Few) {
+test "no symbol is clipped, and none touches anything" (
+  seed: Int,
+  gap: UpToThree,
+  line_width: UpToThree,
+) {
   set_time_limit(120s)
   layers = random_layers(seed)
   drawing = draw(scene_width, scene_height, layers, Style { gap, line_width })
@@ -54,8 +57,8 @@ test "no symbol is clipped, and none touches anything" (seed: Int, gap: Few, lin
 
 test "cuts are drawn whole, and symbols keep the gap and a pixel more from them" (
   seed: Int,
-  gap: Few,
-  line_width: Few,
+  gap: UpToThree,
+  line_width: UpToThree,
 ) {
   set_time_limit(120s)
   var rng = random.new(seed)
@@ -75,13 +78,11 @@ test "cuts are drawn whole, and symbols keep the gap and a pixel more from them"
   }
 }
 
-type Gap = Int where 1 <= it <= 8
-
 test "a section of many layers keeps every rule, in any style" (
   seed: Int,
-  gap: Gap,
-  line_width: Few,
-  text_scale: Few,
+  gap: UpToEight,
+  line_width: UpToThree,
+  text_scale: UpToThree,
 ) {
   set_time_limit(120s)
   (layers, style) = (random_mosaic(seed), Style { gap, line_width, text_scale })
@@ -92,9 +93,9 @@ test "a section of many layers keeps every rule, in any style" (
 
 test "each of many layers has the symbols and as many callouts as it has alone, in any style" (
   seed: Int,
-  gap: Gap,
-  line_width: Few,
-  text_scale: Few,
+  gap: UpToEight,
+  line_width: UpToThree,
+  text_scale: UpToThree,
 ) {
   set_time_limit(120s)
   (layers, style) = (random_mosaic(seed), Style { gap, line_width, text_scale })
@@ -116,7 +117,7 @@ test "an overlap is refused, and both layers named, whichever batches they're in
 }
 
 test "the picture has the proportions that were asked for, when its pieces are counted" (
-  gravel: Few,
+  gravel: UpToThree,
   sand: u8,
   silt: u8,
   thickness: u8,
@@ -142,9 +143,9 @@ test "the picture has the proportions that were asked for, when its pieces are c
 test "editing, removing or reordering layers leaves the others as they were" (
   seed: Int,
   choice: u8,
-  gap: Few,
-  line_width: Few,
-  text_scale: Few,
+  gap: UpToThree,
+  line_width: UpToThree,
+  text_scale: UpToThree,
 ) {
   set_time_limit(120s)
   style = Style { gap, line_width, text_scale }
@@ -362,8 +363,8 @@ test "marks follow their layer and its lens, among other symbols, anywhere and e
 
 test "tangled outlines and stray holes are drawn by the rules, or refused as overlaps" (
   seed: Int,
-  gap: Few,
-  line_width: Few,
+  gap: UpToThree,
+  line_width: UpToThree,
 ) {
   set_time_limit(120s)
   layers = tangled_layers(seed)

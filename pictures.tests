@@ -1,7 +1,7 @@
 // Helpers that make and read pictures a pixel at a time, for tests.
 
 import random
-import ./bitmap { Bitmap }
+import ./bitmap { Bitmap, Rect }
 
 // Wide enough for three words.
 pub type Width = Int where 0 <= it <= 140
@@ -41,6 +41,10 @@ pub fn plotted(width: Int, height: Int, is_ink: fn(Int, Int) -> Bool) -> Bitmap 
   }
 
   picture
+}
+
+pub fn excerpt(picture: Bitmap, area: Rect) -> Bitmap {
+  plotted(area.width, area.height, (x, y) => picture.get(area.x + x, area.y + y))
 }
 
 // Says whether `part` is somewhere in the picture, with no extra ink in its box.

@@ -5,6 +5,7 @@ import ./layer { Layer, Portion }
 import ./pebbles { draw }
 import ./pictures { Height, Width, pieces_of, plotted, speckled }
 import ./plain { box, ring }
+import ./ranges { UpToEight, UpToTwo }
 import ./reading { flaws_in, unexcused_flaws }
 import ./region { Point }
 import ./scenes {
@@ -188,13 +189,10 @@ fn broken_bed(edit rng: random.Rng) -> Layer {
   Layer { name: "Bed", outline: ring(top + base.reversed()), holes, mix: random_mix(edit rng) }
 }
 
-type Few = Int where 1 <= it <= 2
-type Weight = Int where 1 <= it <= 8
-
 test "each piece that's as large as a tag has either symbols or one dot" (
   seed: Int,
-  line_width: Weight,
-  text_scale: Few,
+  line_width: UpToEight,
+  text_scale: UpToTwo,
 ) {
   set_time_limit(120s)
   var rng = random.new(seed)
@@ -206,8 +204,8 @@ test "each piece that's as large as a tag has either symbols or one dot" (
 
 test "a piece that a cut divides off has either symbols or one dot, if it's as large as a tag" (
   seed: Int,
-  line_width: Few,
-  text_scale: Few,
+  line_width: UpToTwo,
+  text_scale: UpToTwo,
 ) {
   set_time_limit(120s)
   var rng = random.new(seed)
@@ -240,8 +238,8 @@ fn places_of_dots(
 
 test "no code and no other layer changes which pieces get a callout, however small they are" (
   seed: Int,
-  line_width: Few,
-  text_scale: Few,
+  line_width: UpToTwo,
+  text_scale: UpToTwo,
 ) {
   set_time_limit(120s)
   var rng = random.new(seed)

@@ -6,7 +6,7 @@ import ./drafting { Underlay, is_in_layer, lines_of, lines_of_cuts }
 import ./layer { Layer }
 import ./lettering
 import ./pebbles { Callout, Drawing }
-import ./pictures { ink_of, plotted }
+import ./pictures { excerpt, ink_of, plotted }
 import ./style { Style }
 
 // The middle of the pen at one point of a leader, and the way that it was moving.
@@ -39,8 +39,7 @@ pub fn expect_legible_tags(drawing: Drawing, scale: Int) {
   callouts = drawing.callouts
   for at, callout in callouts {
     area = callout.tag
-    expect plotted(area.width, area.height, (x, y) => drawing.section.get(area.x + x, area.y + y))
-      == lettering.tag(callout.letters, scale)
+    expect excerpt(drawing.section, area) == lettering.tag(callout.letters, scale)
     expect callouts[..at].all(other => other.tag.grown(1).intersection(area) is none)
   }
 }
@@ -300,11 +299,14 @@ fn Page.crosses_lines_squarely(self, way: [Step]) -> Bool {
   @across(way[0]).x >= 0
     and @across(way[0]).y >= 0
     and @only_crosses(way, @lines, @faults)
-    and way.map(step => @across(step)).split_where(cut => not @lines.has_ink_in(cut)).all(run => {
-      run.is_empty()
-        or run.any(cut => @lines.get(cut.x, cut.y))
-          and run.any(cut => @lines.get(cut.right() - 1, cut.bottom() - 1))
-    })
+    and way
+      .map(step => @across(step))
+      .split_where(slice => not @lines.has_ink_in(slice))
+      .all(run => {
+        run.is_empty()
+          or run.any(slice => @lines.get(slice.x, slice.y))
+            and run.any(slice => @lines.get(slice.right() - 1, slice.bottom() - 1))
+      })
 }
 
 // Returns the pixel that's just to the right of all the layers and cuts in view, and just below
@@ -473,7 +475,7 @@ fn Page.only_crosses(self, leader: [Step], ink: Bitmap, faults: Bitmap = Bitmap.
   })
 }
 
-// Returns a cut through the leader, with `beside` more pixels on each side.
+// Returns a slice across the leader, with `beside` more pixels on each side.
 fn Page.across(self, step: Step, beside: Int = 1) -> Rect {
   around = @pen_at(step.x, step.y).grown(beside)
   if step.dy == 0 {

@@ -7,6 +7,7 @@ import ./layer { Layer }
 import ./pebbles { draw }
 import ./pictures { pieces_of, plotted }
 import ./plain { ring }
+import ./ranges { UpToThree }
 import ./scenes { cut, made_of }
 import ./style { Style }
 import ./symbol { Symbol }
@@ -90,11 +91,9 @@ fn Model.dip(self, x: Int, y: Int, places: [(Int, Int)]) -> F64 {
 
 const side = 120
 
-type Few = Int where 1 <= it <= 3
-
 test "marks among any cuts have the dips that a slow reading of the rules gives" (
   seed: Int,
-  line_width: Few,
+  line_width: UpToThree,
   is_upright: Bool,
 ) {
   set_time_limit(120s)
