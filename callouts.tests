@@ -1,5 +1,5 @@
 import random
-import ./cuts { Cut, Cuts }
+import ./cuts { Cuts }
 import ./layer { Layer, Portion }
 import ./pebbles { draw }
 import ./pictures { plotted }
@@ -8,8 +8,8 @@ import ./ranges { UpToThree }
 import ./reading { expect_legible_tags, flaws_in, unexcused_flaws }
 import ./region { Point }
 import ./scenes {
-  borehole, cut, made_of, mosaic_height, mosaic_width, random_cuts, random_depths, random_layers,
-  random_mosaic, scene_height, scene_width, style_at, tangled_layers, warped,
+  Scene, borehole, cut, made_of, mosaic_height, mosaic_width, random_cuts, random_depths,
+  random_layers, random_mosaic, scene_height, scene_width, style_at, tangled_layers, warped,
 }
 import ./symbol { Symbol }
 
@@ -63,9 +63,9 @@ test "each of a stack of laminae gets a tag of its own" {
 
 // The beds at these positions have to get the letters from A, and callouts that can be followed.
 fn expect_clear_log(width: Int, depths: [Int], thin: [Int], scale: Int = 1) {
-  (layers, style) = (borehole(width, depths, scale), style_at(scale))
   height = depths[depths.size - 1]
-  drawing = draw(width * scale, height * scale, layers, style)
+  scene = Scene(width * scale, height * scale, borehole(width, depths, scale), style_at(scale))
+  drawing = scene.draw()
   callouts = drawing.callouts
   expect callouts.size == thin.size
   for at, bed in thin {
@@ -74,7 +74,7 @@ fn expect_clear_log(width: Int, depths: [Int], thin: [Int], scale: Int = 1) {
   }
 
   expect_legible_tags(drawing, scale)
-  expect flaws_in(width * scale, height * scale, layers, style) == []
+  expect flaws_in(scene) == []
 }
 
 test "ten thin beds of a narrow log each have a leader of their own" {
@@ -118,7 +118,7 @@ fn random_lenses(edit rng: random.Rng) -> List<Layer> {
 test "a leader bends around the lenses that are below it and beside it" {
   corners = [(20, 20), (60, 20), (20, 60), (60, 60)]
   layers = lenses_in_sand(corners.map(((x, y)) => box(x, y, x + 6, y + 6)))
-  expect flaws_in(200, 160, layers) == []
+  expect flaws_in(Scene(200, 160, layers)) == []
 }
 
 test "a leader leaves a place for the dot of each lens that it passes" {
@@ -127,7 +127,7 @@ test "a leader leaves a place for the dot of each lens that it passes" {
     box(x, y, x + 6, y + 6)
   })
 
-  expect flaws_in(200, 160, lenses_in_sand(holes)) == []
+  expect flaws_in(Scene(200, 160, lenses_in_sand(holes))) == []
 }
 
 test "a leader doesn't run down the side from a bed whose lines only part at its end" {
@@ -135,24 +135,25 @@ test "a leader doesn't run down the side from a bed whose lines only part at its
   below = ring([(0, 33), (4, 31), (60, 30), (60, 200), (0, 200)])
   layers =
     [box(0, 0, 60, 30), wedge, below].map(outline => made_of("Bed", outline, Symbol.gravel()))
-  expect flaws_in(60, 200, layers) == []
+  expect flaws_in(Scene(60, 200, layers)) == []
 }
 
 test "the dots of narrow dykes are at different depths, so that they don't touch" {
   layers = warped(borehole(200, [0, 40, 44, 49, 53]), point => point.transposed())
-  expect flaws_in(53, 200, layers) == []
+  expect flaws_in(Scene(53, 200, layers)) == []
 }
 
 test "a log has room for as many thin beds as the README says" {
   (thickness, count) = if each(true, false) { (each(2, 3), each(1..21)) } else { (each(4, 5), 100) }
   depths = [0] + List.filled_by(count + 1, at => 40 + at * thickness) + [80 + count * thickness]
-  expect flaws_in(60, 80 + count * thickness, borehole(60, depths)) == []
+  expect flaws_in(Scene(60, 80 + count * thickness, borehole(60, depths))) == []
 }
 
 test "a log of silt that only just has room isn't crowded" {
   depths = [0] + List.filled_by(20, at => 40 + 2 * at) + [98]
   mix: List<Portion> = [Portion { symbol: Symbol.silt() }]
-  expect flaws_in(60, 98, borehole(60, depths).map(bed => Layer { ..bed, mix, seed: 4 })) == []
+  expect flaws_in(Scene(60, 98, borehole(60, depths).map(bed => Layer { ..bed, mix, seed: 4 })))
+    == []
 }
 
 test "beds too crowded for clear leaders still get their tags, and are said to be crowded" {
@@ -162,16 +163,14 @@ test "beds too crowded for clear leaders still get their tags, and are said to b
 }
 
 // Nothing excuses a tag that isn't whole. Returns how many callouts are crowded.
-fn checked_crowding(width: Int, height: Int, layers: [Layer], style: Style) -> Int {
-  drawing = draw(width, height, layers, style)
-  expect_legible_tags(drawing, style.text_scale)
-  expect unexcused_flaws(drawing, width, height, layers, style) == []
+fn checked_crowding(scene: Scene) -> Int {
+  drawing = scene.draw()
+  expect_legible_tags(drawing, scene.style.text_scale)
+  expect unexcused_flaws(scene, drawing) == []
   drawing.callouts.count(callout => callout.is_crowded)
 }
 
-fn expect_clear_or_crowded(width: Int, height: Int, layers: [Layer], style: Style) {
-  _ = checked_crowding(width, height, layers, style)
-}
+fn expect_clear_or_crowded(scene: Scene) { _ = checked_crowding(scene) }
 
 test "no more callouts are given up as crowded than have been so far" {
   set_time_limit(120s)
@@ -179,9 +178,9 @@ test "no more callouts are given up as crowded than have been so far" {
   for seed in 0..90 {
     var rng = random.new(seed)
     style = Style { line_width: 1 + seed % 3, gap: 1 + seed / 3 % 3, text_scale: 1 + seed / 9 % 3 }
-    logs[seed % 3] += checked_crowding(60, 300, borehole(60, random_depths(edit rng)), style)
-    tangles += checked_crowding(100, 100, tangled_layers(seed)[..1], style)
-    clusters += checked_crowding(200, 160, random_lenses(edit rng), style)
+    logs[seed % 3] += checked_crowding(Scene(60, 300, borehole(60, random_depths(edit rng)), style))
+    tangles += checked_crowding(Scene(100, 100, tangled_layers(seed)[..1], style))
+    clusters += checked_crowding(Scene(200, 160, random_lenses(edit rng), style))
   }
 
   // The logs are counted by the width of their lines. Lower these if the search gets better.
@@ -191,33 +190,33 @@ test "no more callouts are given up as crowded than have been so far" {
 
 test "a place that was held for another dot doesn't make a callout crowded" {
   style = Style { gap: 6, line_width: 3 }
-  expect_clear_or_crowded(mosaic_width, mosaic_height, random_mosaic(3), style)
+  expect_clear_or_crowded(Scene(mosaic_width, mosaic_height, random_mosaic(3), style))
 }
 
 test "a lens's dot shows, however wide the gaps around the symbols near it" {
   layers = lenses_in_sand([box(98, 78, 102, 82)])
   host = Layer { ..layers[0], seed: each(0..20), spacing: 1 }
-  expect flaws_in(200, 160, [host, layers[1]], Style { gap: each(6, 12, 24) }) == []
+  expect flaws_in(Scene(200, 160, [host, layers[1]], Style { gap: each(6, 12, 24) })) == []
 }
 
 test "folded sections have room for their callouts" {
-  expect flaws_in(scene_width, scene_height, random_layers(each(0..300))) == []
+  expect flaws_in(Scene(scene_width, scene_height, random_layers(each(0..300)))) == []
 }
 
 test "a callout isn't cut in half by the edge of the picture" {
   style = Style { line_width: 2, text_scale: 2 }
-  expect_clear_or_crowded(scene_width, scene_height, random_layers(each(4387, 5998)), style)
-  expect_clear_or_crowded(100, 100, tangled_layers(4725)[..1], Style { line_width: 3 })
+  expect_clear_or_crowded(Scene(scene_width, scene_height, random_layers(each(4387, 5998)), style))
+  expect_clear_or_crowded(Scene(100, 100, tangled_layers(4725)[..1], Style { line_width: 3 }))
 }
 
 test "a layer in view has symbols, or else a tag that points at it" (
   seed: Int,
   text_scale: UpToThree,
 ) {
-  layers = random_layers(seed)
-  drawing = draw(scene_width, scene_height, layers, Style { text_scale })
-  expect_clear_or_crowded(scene_width, scene_height, layers, Style { text_scale })
-  for at, layer in layers {
+  scene = Scene(scene_width, scene_height, random_layers(seed), Style { text_scale })
+  drawing = scene.draw()
+  expect_clear_or_crowded(scene)
+  for at, layer in scene.layers {
     match drawing.fills[at] {
       :symbols(marks) => expect marks.any(list => not list.is_empty())
       :out_of_view => {
@@ -248,7 +247,7 @@ test "each callout of a log can be followed, either way up, and with or without 
     size = (size.1, size.0)
   }
 
-  expect flaws_in(size.0, size.1, layers, style_at(scale)) == []
+  expect flaws_in(Scene(size.0, size.1, layers, style_at(scale))) == []
 }
 
 test "each callout of a log can be followed, however its beds dip" (seed: Int, scale: UpToThree) {
@@ -260,7 +259,7 @@ test "each callout of a log can be followed, however its beds dip" (seed: Int, s
   })
 
   height = depths[depths.size - 1] + dip.abs()
-  expect flaws_in(60 * scale, height * scale, layers, style_at(scale)) == []
+  expect flaws_in(Scene(60 * scale, height * scale, layers, style_at(scale))) == []
 }
 
 test "in any style, callouts can be followed unless one is said to be crowded" (
@@ -272,14 +271,14 @@ test "in any style, callouts can be followed unless one is said to be crowded" (
   set_time_limit(120s)
   var rng = random.new(seed)
   style = Style { gap, line_width, text_scale }
-  expect_clear_or_crowded(100, 100, tangled_layers(seed)[..1], style)
-  expect_clear_or_crowded(60, 300, borehole(60, random_depths(edit rng)), style)
+  expect_clear_or_crowded(Scene(100, 100, tangled_layers(seed)[..1], style))
+  expect_clear_or_crowded(Scene(60, 300, borehole(60, random_depths(edit rng)), style))
 }
 
 test "the callouts of a cluster of lenses can be followed unless one is crowded" (seed: Int) {
   set_time_limit(120s)
   var rng = random.new(seed)
-  expect_clear_or_crowded(200, 160, random_lenses(edit rng), Style {})
+  expect_clear_or_crowded(Scene(200, 160, random_lenses(edit rng), Style {}))
 }
 
 test "a leader crosses a fault that's at a slant, though it's wider than other lines" {
@@ -287,20 +286,20 @@ test "a leader crosses a fault that's at a slant, though it's wider than other l
   scale = each(1, 2)
   cuts = [cut(:fault, [(100, 20), (160, 80), (100, 140), (40, 80), (100, 20)])]
   layers = lenses_in_sand([box(110, 96, 120, 102)])
-  expect flaws_in(200, 160, layers, Style { line_width: scale }, cuts) == []
+  expect flaws_in(Scene(200, 160, layers, Style { line_width: scale }, cuts)) == []
 }
 
 test "a leader doesn't run down a cut" {
   // The cheapest way out would be straight down, on the cut or beside it.
   cuts = [cut(each(:fault, :erosion, :limit), [(100, 86), (100, 160)])]
-  expect flaws_in(200, 160, lenses_in_sand([box(97, 80, 104, 86)]), cuts: cuts) == []
+  expect flaws_in(Scene(200, 160, lenses_in_sand([box(97, 80, 104, 86)]), cuts: cuts)) == []
 }
 
 test "a tag keeps off the cuts that are beside the layers and below them" {
   layers = borehole(60, [0, 40, 45, 90])
   cuts = List.filled_by(14, at => cut(:limit, [(64 + 10 * at, 0), (64 + 10 * at, 200)]))
     + List.filled_by(10, at => cut(:fault, [(0, 96 + 10 * at), (60, 96 + 10 * at)]))
-  expect flaws_in(200, 200, layers, cuts: cuts) == []
+  expect flaws_in(Scene(200, 200, layers, cuts: cuts)) == []
 }
 
 test "the dot of a parting isn't lost in a fault that crosses it" {
@@ -315,9 +314,7 @@ fn expect_clear_among_cuts(seed: Int, style: Style) {
   var rng = random.new(seed)
   for layers in [random_layers(seed), borehole(60, random_depths(edit rng))] {
     cuts = random_cuts(layers, edit rng)
-    drawing = draw(scene_width, scene_height, layers, style, Cuts.new(cuts))
-    expect_legible_tags(drawing, 1)
-    expect unexcused_flaws(drawing, scene_width, scene_height, layers, style, cuts) == []
+    expect_clear_or_crowded(Scene(scene_width, scene_height, layers, style, cuts))
   }
 }
 

@@ -11,8 +11,8 @@ import ./plain { box }
 import ./ranges { UpToThree }
 import ./reading { expect_legible_tags, flaws_in, unexcused_flaws }
 import ./scenes {
-  borehole, cut, made_of, mosaic_height, mosaic_width, random_cuts, random_depths, random_layers,
-  random_mosaic, scene_height, scene_width, style_at, warped, with_random_codes,
+  Scene, borehole, cut, made_of, mosaic_height, mosaic_width, random_cuts, random_depths,
+  random_layers, random_mosaic, scene_height, scene_width, style_at, warped, with_random_codes,
 }
 import ./style { Style }
 import ./symbol { Symbol }
@@ -58,7 +58,7 @@ test "a code takes the place of a layer's letter, and of its turn, and moves no 
   expect after.fills.map(fill => marks_of(fill)) == before.fills.map(fill => marks_of(fill))
 
   expect_legible_tags(after, 1)
-  expect flaws_in(100, 200, layers) == []
+  expect flaws_in(Scene(100, 200, layers)) == []
   legend = after.legend.picture
   expect shows(legend, tag("PT1", 1))
     and shows(legend, tag("A", 1))
@@ -91,7 +91,7 @@ test "each half of a faulted seam shows the seam's code" {
   expect drawing.legend.entries.map(entry => entry.name) == ["Seam", "Fault"]
   expect row_letters(drawing) == ["S1", "-"] and shows(drawing.legend.picture, tag("S1", 1))
   expect_legible_tags(drawing, 1)
-  expect flaws_in(400, 200, [seam], cuts: [fault]) == []
+  expect flaws_in(Scene(400, 200, [seam], cuts: [fault])) == []
 }
 
 fn two_lags(upper: Str, lower: Str) -> Drawing {
@@ -149,7 +149,7 @@ test "ten thin beds of a narrow log each show their own code, and none is crowde
   }
 
   expect_legible_tags(drawing, 1)
-  expect flaws_in(60, 130, layers) == []
+  expect flaws_in(Scene(60, 130, layers)) == []
 }
 
 test "letters skip a code that's on the sheet, in either case, and above them or below" {
@@ -175,7 +175,7 @@ test "a leader meets its narrow tag below the section, however near a wide one i
   })
 
   layers = coded(dykes, each(["Qal2", "-"], ["7", "PT1"], ["-", "1001"]))
-  expect flaws_in((45 + apart) * scale, 40 * scale, layers, style_at(scale)) == []
+  expect flaws_in(Scene((45 + apart) * scale, 40 * scale, layers, style_at(scale))) == []
 }
 
 test "each callout of a log with any codes can be followed, either way up" (
@@ -195,7 +195,7 @@ test "each callout of a log with any codes can be followed, either way up" (
   }
 
   expect_legible_tags(draw(size.0, size.1, layers, style_at(scale)), scale)
-  expect flaws_in(size.0, size.1, layers, style_at(scale)) == []
+  expect flaws_in(Scene(size.0, size.1, layers, style_at(scale))) == []
 }
 
 // Compares a drawing with that of the same layers with no codes. It has the same symbols and
@@ -294,13 +294,14 @@ test "with any codes, cuts and style, callouts can be followed unless one is sai
 ) {
   set_time_limit(120s)
   var rng = random.new(seed)
-  (width, height, style) = (scene_width, scene_height, Style { gap, line_width, text_scale })
+  style = Style { gap, line_width, text_scale }
   for plain in [random_layers(seed), borehole(60, random_depths(edit rng))] {
     (layers, cuts) = (with_random_codes(plain, edit rng), random_cuts(plain, edit rng))
-    drawing = draw(width, height, layers, style, Cuts.new(cuts))
-    expect_coded_by_the_rules(layers, drawing, draw(width, height, plain, style, Cuts.new(cuts)))
+    scene = Scene(scene_width, scene_height, layers, style, cuts)
+    drawing = scene.draw()
+    expect_coded_by_the_rules(layers, drawing, Scene { ..scene, layers: plain }.draw())
     expect_legible_tags(drawing, text_scale)
-    expect unexcused_flaws(drawing, width, height, layers, style, cuts) == []
+    expect unexcused_flaws(scene, drawing) == []
   }
 }
 
@@ -310,7 +311,7 @@ test "a log has room for as many thin beds as the README says, whatever their co
   var rng = random.new(thickness)
   depths = [0] + List.filled_by(count + 1, at => 40 + at * thickness) + [80 + count * thickness]
   layers = with_random_codes(borehole(60, depths), edit rng)
-  expect flaws_in(60, 80 + count * thickness, layers) == []
+  expect flaws_in(Scene(60, 80 + count * thickness, layers)) == []
 }
 
 test "a code is whole even where its callout is crowded" {

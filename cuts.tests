@@ -1,13 +1,13 @@
 import random
 import ./drafting { is_in_layer, lines_of_cuts, marks_of, pixels_of }
 import ./layer { Layer }
-import ./pebbles { Drawing, draw }
+import ./pebbles { draw }
 import ./pictures { ink_of }
 import ./plain { between, box, distance_to_edge, ring }
 import ./ranges { UpToThree }
 import ./reading { has_ink_near }
 import ./scenes {
-  cut, made_of, random_cuts, random_layers, scene_height, scene_width, tangled_layers,
+  Scene, cut, made_of, random_cuts, random_layers, scene_height, scene_width, tangled_layers,
 }
 import ./style { Style }
 import ./symbol { Symbol }
@@ -32,8 +32,8 @@ test "any cuts have the ink that a plain pen gives, and no more" (
 ) {
   var rng = random.new(seed)
   cuts = random_cuts(tangled_layers(seed), edit rng)
-  expect draw(100, 75, [], Style { line_width }, Cuts.new(cuts)).section
-    == lines_of_cuts(cuts, 100, 75, line_width)
+  scene = Scene(100, 75, [], Style { line_width }, cuts)
+  expect scene.draw().section == lines_of_cuts(scene)
 }
 
 fn sand_on_clay() -> List<Layer> {
@@ -44,9 +44,8 @@ fn sand_on_clay() -> List<Layer> {
 }
 
 test "a fault that ends in the sand keeps the grains off it, and leaves the clay as it was" {
-  fault = cut(:fault, [(100, 0), (140, 80)])
-  drawing = draw(400, 200, sand_on_clay(), cuts: Cuts.new([fault]))
-  line = lines_of_cuts([fault], 400, 200, 1)
+  scene = Scene(400, 200, sand_on_clay(), cuts: [cut(:fault, [(100, 0), (140, 80)])])
+  (drawing, line) = (scene.draw(), lines_of_cuts(scene))
   grains = marks_of(drawing.fills[0])[0].flat_map(mark => pixels_of(Symbol.sand(), mark))
   expect grains.size > 1000 and not grains.any(((x, y)) => has_ink_near(line, x, y, 2))
   expect drawing.callouts.is_empty()
@@ -126,7 +125,7 @@ test "a cut moves no symbols in a layer that's over a line width from its ink" (
   // It's all in view, so that its ink shows where it is.
   points = List.filled_by(2, at => (10 + 70 * at + rng.below(70), 10 + rng.below(100)))
   added = cut(CutKind.all[rng.below(3)], points)
-  ink = ink_of(lines_of_cuts([added], scene_width, scene_height, line_width))
+  ink = ink_of(lines_of_cuts(Scene(scene_width, scene_height, [], style, [added])))
   after = draw(scene_width, scene_height, layers, style, Cuts.new(others + [added])).fills
   for at, layer in layers {
     is_near = ink.any(((x, y)) => {

@@ -10,7 +10,7 @@ import ./plain { between, box, dip_between, ring }
 import ./ranges { UpToEight, UpToThree }
 import ./reading { has_ink_near }
 import ./region { Point }
-import ./scenes { cut, made_of }
+import ./scenes { Scene, cut, made_of }
 import ./style { Style }
 import ./symbol { Pose, Symbol }
 
@@ -121,9 +121,10 @@ test "level beds stay level beside a fault, even one that's given a pixel to the
 
   shift = each(0, 1)
   fault = cut(:fault, [(190 + shift, -20), (360 + shift, 320)])
-  drawing = draw(600, 300, layers, cuts: Cuts.new([fault]))
+  scene = Scene(600, 300, layers, cuts: [fault])
+  drawing = scene.draw()
   for fill in drawing.fills { expect poses_in(fill) == straight_at(0) }
-  expect drawing.section.holds(lines_of_cuts([fault], 600, 300, 1), 0, 0)
+  expect drawing.section.holds(lines_of_cuts(scene), 0, 0)
   expect drawing.callouts.is_empty()
   expect drawing.legend.entries.map(entry => entry.name) == ["Clay", "Shale", "Fault"]
 }
@@ -152,14 +153,15 @@ test "each side of a fault through one layer has its own dip, and the counts are
     Portion { symbol: Symbol.sand() },
   ]
   fault = cut(:fault, [(150, 0), (300, 300)])
-  drawing = draw(400, 300, [Layer { name: "Sandy clay", outline, mix }], cuts: Cuts.new([fault]))
+  scene = Scene(400, 300, [Layer { name: "Sandy clay", outline, mix }], cuts: [fault])
+  drawing = scene.draw()
   [dashes, dots] = marks_of(drawing.fills[0]) else panic("it's thick")
   expect dashes.size > 200 and (4 * dots.size - (dots.size + dashes.size)).abs() < 4
   for Mark { x, y, pose } in dashes {
     expect pose == Pose { degrees: if x < 150 + y / 2 { 0 } else { 21 } }
   }
 
-  line = lines_of_cuts([fault], 400, 300, 1)
+  line = lines_of_cuts(scene)
   expect drawing.section.holds(line, 0, 0)
   ink = dashes.flat_map(mark => pixels_of(Symbol.clay(), mark))
     + dots.flat_map(mark => pixels_of(Symbol.sand(), mark))

@@ -2,30 +2,22 @@
 
 import random
 import ./bitmap { Rect }
-import ./cuts { Cut, CutKind, Cuts }
-import ./drafting { Underlay, lines_of, lines_of_cuts }
-import ./layer { Layer }
-import ./pebbles { Callout, draw }
+import ./cuts { Cut, CutKind }
+import ./drafting { Underlay, lines_of }
+import ./pebbles { Callout }
 import ./pictures { ink_of, plotted }
 import ./plain { between, box, ring }
 import ./ranges { UpToFour }
 import ./reading { flaws_in, unexcused_flaws }
 import ./region { Point }
-import ./scenes { borehole, cut, made_of, warped }
+import ./scenes { Scene, borehole, cut, made_of, warped }
 import ./style { Style }
 import ./symbol { Symbol }
 
 // Returns each callout, and whether its dot has ink where the lines and cuts leave a blank.
-fn dots_in(
-  width: Int,
-  height: Int,
-  layers: [Layer],
-  line_width: Int,
-  cuts: List<Cut> = [],
-) -> List<(Callout, Bool)> {
-  drawing = draw(width, height, layers, Style { line_width }, Cuts.new(cuts))
-  var lines = Underlay.of(layers, drawing.fills, width, height, line_width).lines
-  lines.paint(lines_of_cuts(cuts, width, height, line_width), 0, 0)
+fn dots_in(scene: Scene) -> List<(Callout, Bool)> {
+  (drawing, line_width) = (scene.draw(), Int(scene.style.line_width))
+  lines = Underlay.of(scene, drawing.fills).lines
   drawing.callouts.map(callout => {
     (left, top, side) = (callout.x - line_width, callout.y - line_width, 2 * line_width + 1)
     own = plotted(side, side, (x, y) => {
@@ -37,9 +29,9 @@ fn dots_in(
 }
 
 fn expect_plain_dots(width: Int, depths: [Int], line_width: Int, count: Int) {
-  (height, log) = (depths[depths.size - 1], borehole(width, depths))
-  expect dots_in(width, height, log, line_width).map(dot => dot.1) == List.filled(count, true)
-  expect flaws_in(width, height, log, Style { line_width }) == []
+  scene = Scene(width, depths[depths.size - 1], borehole(width, depths), Style { line_width })
+  expect dots_in(scene).map(dot => dot.1) == List.filled(count, true)
+  expect flaws_in(scene) == []
 }
 
 test "the dot of thin topsoil stands out from the section's top line" {
@@ -50,8 +42,9 @@ test "the dot of thin topsoil stands out from the section's top line" {
     }
   }
 
-  expect dots_in(100, 100, log, 1) is [(_, true)]
-  expect flaws_in(100, 100, log) == []
+  scene = Scene(100, 100, log)
+  expect dots_in(scene) is [(_, true)]
+  expect flaws_in(scene) == []
 }
 
 test "the dots of two beds that are all line stand out, above them and below" {
@@ -60,18 +53,18 @@ test "the dots of two beds that are all line stand out, above them and below" {
 }
 
 test "the callouts of beds inside a solid band are hidden, and those at its faces aren't" {
-  dots = dots_in(100, 100, borehole(100, [0, 40, 41, 42, 43, 44, 45, 100]), 1)
+  dots = dots_in(Scene(100, 100, borehole(100, [0, 40, 41, 42, 43, 44, 45, 100])))
   expect dots.map(dot => dot.1) == [true, false, false, false, true]
   expect dots.map(dot => dot.0.is_hidden) == [false, true, true, true, false]
 }
 
 test "a dot that only shows at its bed's end goes there, even if another callout came first" {
-  log = borehole(100, [0, 40, 41, 42, 43, 100])
-  expect dots_in(160, 100, log, 1).map(dot => dot.1) == [true, true, true]
-  expect flaws_in(160, 100, log) == []
+  scene = Scene(160, 100, borehole(100, [0, 40, 41, 42, 43, 100]))
+  expect dots_in(scene).map(dot => dot.1) == [true, true, true]
+  expect flaws_in(scene) == []
 
   // Here the top bed's leader would leave by that end. There's only room for one dot on it.
-  dots = dots_in(160, 100, borehole(100, [0, 40, 41, 42, 43, 44, 45, 100]), 1)
+  dots = dots_in(Scene(160, 100, borehole(100, [0, 40, 41, 42, 43, 44, 45, 100])))
   expect dots.count(dot => dot.1) == 3 and dots.all(dot => dot.0.is_hidden != dot.1)
 }
 
@@ -83,16 +76,16 @@ test "the dot of a gouge stands out from its fault, and its leader leaves sidewa
     made_of("Sand", box(right, 0, 200, 200), Symbol.sand()),
   ]
 
-  cuts = [cut(:fault, [(100, 0), (100, 200)])]
-  [(callout, stands_out)] = dots_in(200, 200, layers, line_width, cuts) else panic("one callout")
+  scene = Scene(200, 200, layers, Style { line_width }, [cut(:fault, [(100, 0), (100, 200)])])
+  [(callout, stands_out)] = dots_in(scene) else panic("one callout")
   expect stands_out and callout.legs[0].height == line_width
-  expect flaws_in(200, 200, layers, Style { line_width }, cuts) == []
+  expect flaws_in(scene) == []
 }
 
-// Returns a stack of beds for a section of 100 by 100, of which most are all line or nearly, and
+// Returns a stack of beds, of which most are all line or nearly, and
 // some cuts that run along those. It may dip, start at the top, have paper beside it, or be on its
 // side.
-fn random_band(edit rng: random.Rng, line_width: Int) -> (List<Layer>, List<Cut>) {
+fn random_band(edit rng: random.Rng, line_width: Int) -> Scene {
   (width, slope) = ([100, 70][rng.below(2)], [0.0, rng.float() * 0.4][rng.below(2)])
   var depths: List<F64> = [0.0], depth = [0.0, 30.0][rng.below(2)]
   for _ in 0..2 + rng.below(5) {
@@ -119,7 +112,7 @@ fn random_band(edit rng: random.Rng, line_width: Int) -> (List<Layer>, List<Cut>
     for edit line in cuts { line.points = line.points.map(point => point.transposed()) }
   }
 
-  (layers, cuts)
+  Scene(100, 100, layers, Style { line_width }, cuts)
 }
 
 test "among any thin beds and cuts, a dot stands out if it can, and is hidden if it doesn't" (
@@ -128,15 +121,14 @@ test "among any thin beds and cuts, a dot stands out if it can, and is hidden if
 ) {
   set_time_limit(120s)
   var rng = random.new(seed)
-  ((layers, cuts), style) = (random_band(edit rng, line_width), Style { line_width })
-  drawing = draw(100, 100, layers, style, Cuts.new(cuts))
-  expect unexcused_flaws(drawing, 100, 100, layers, style, cuts) == []
+  scene = random_band(edit rng, line_width)
+  drawing = scene.draw()
+  expect unexcused_flaws(scene, drawing) == []
 
-  var lines = Underlay.of(layers, drawing.fills, 100, 100, line_width).lines
-  lines.paint(lines_of_cuts(cuts, 100, 100, line_width), 0, 0)
+  lines = Underlay.of(scene, drawing.fills).lines
   blank = plotted(100, 100, (x, y) => not lines.get(x, y))
-  for (callout, stands_out) in dots_in(100, 100, layers, line_width, cuts) {
-    own = lines_of(layers[callout.layer], 100, 100, line_width)
+  for (callout, stands_out) in dots_in(scene) {
+    own = lines_of(scene.layers[callout.layer], scene)
     if stands_out or not own.has((callout.x, callout.y)) { continue }
 
     // No place on its lines would show it, unless another callout is in the way.
@@ -169,7 +161,7 @@ test "the dot of a gouge of any width stands out, and its leader leaves it sidew
     fault.points = fault.points.map(point => point.transposed())
   }
 
-  for (callout, stands_out) in dots_in(150, 150, layers, line_width, [fault]) {
+  for (callout, stands_out) in dots_in(Scene(150, 150, layers, Style { line_width }, [fault])) {
     expect stands_out and not callout.is_hidden and not callout.is_crowded
     leg = callout.legs[0]
     expect line_width == if is_on_its_side { leg.width } else { leg.height }

@@ -6,9 +6,10 @@ import ./cuts { Cut }
 import ./ground { Mark }
 import ./layer { Layer }
 import ./pebbles { Fill }
-import ./pictures { ink_of }
+import ./pictures { ink_of, plotted }
 import ./plain { is_inside }
 import ./region { Point }
+import ./scenes { Scene }
 import ./symbol { Symbol }
 
 pub fn marks_of(fill: Fill) -> List<List<Mark>> {
@@ -50,8 +51,9 @@ pub fn is_in_layer(layer: Layer, x: Int, y: Int) -> Bool {
   is_inside(layer.outline, x, y) and not layer.holes.any(hole => is_inside(hole, x, y))
 }
 
-// Returns a layer's lines, on a section of this size. None goes outside the outline or into a hole.
-pub fn lines_of(layer: Layer, width: Int, height: Int, line_width: Int) -> List<(Int, Int)> {
+// Returns a layer's lines in a scene. None goes outside the outline or into a hole.
+pub fn lines_of(layer: Layer, scene: Scene) -> List<(Int, Int)> {
+  (width, height, line_width) = (scene.width, scene.height, Int(scene.style.line_width))
   of_holes = layer.holes.map(hole => traced(hole, width, height, line_width))
   var lines = traced(layer.outline, width, height, line_width)
     + of_holes.flat_map(line => line.filter(((x, y)) => is_inside(layer.outline, x, y)))
@@ -63,10 +65,10 @@ pub fn lines_of(layer: Layer, width: Int, height: Int, line_width: Int) -> List<
   lines
 }
 
-// Returns the ink of some cuts, on a section of this size.
-pub fn lines_of_cuts(cuts: [Cut], width: Int, height: Int, line_width: Int) -> Bitmap {
+pub fn lines_of_cuts(scene: Scene) -> Bitmap {
+  (width, height, line_width) = (scene.width, scene.height, Int(scene.style.line_width))
   var ink = Bitmap.new(width, height)
-  for Cut { kind, points } in cuts {
+  for Cut { kind, points } in scene.cuts {
     pen = if kind is :fault { 3 * line_width } else { line_width }
     for (x, y) in traced(points + points.reversed(), width, height, pen) { ink.set(x, y) }
   }
@@ -112,21 +114,15 @@ fn pixel_for(position: F64, size: Int) -> Int {
   if position == F64(size) { size - 1 } else { position.floor().to_int() else panic("in range") }
 }
 
-// What a section should have before any callout is added.
+// What a section should have before any callout is added. `lines` has the cuts too.
 pub data Underlay { lines: Bitmap, symbols: Bitmap, bodies: Bitmap }
 
-pub fn Underlay.of(
-  layers: [Layer],
-  fills: [Fill],
-  width: Int,
-  height: Int,
-  line_width: Int,
-) -> Underlay {
-  blank = Bitmap.new(width, height)
-  var underlay = Underlay { lines: blank, symbols: blank, bodies: blank }
-  for at, layer in layers {
+pub fn Underlay.of(scene: Scene, fills: [Fill]) -> Underlay {
+  blank = Bitmap.new(scene.width, scene.height)
+  var underlay = Underlay { lines: lines_of_cuts(scene), symbols: blank, bodies: blank }
+  for at, layer in scene.layers {
     if fills[at] is :out_of_view { continue }
-    for (x, y) in lines_of(layer, width, height, line_width) { underlay.lines.set(x, y) }
+    for (x, y) in lines_of(layer, scene) { underlay.lines.set(x, y) }
     for portion, marks in marks_of(fills[at]) {
       for mark in marks {
         for (x, y) in pixels_of(layer.mix[portion].symbol, mark) { underlay.symbols.set(x, y) }
@@ -139,4 +135,9 @@ pub fn Underlay.of(
   }
 
   underlay
+}
+
+// Returns the pixels of a layer that no line or cut is on.
+pub fn Underlay.spaces_in(self, layer: Layer) -> Bitmap {
+  plotted(@lines.width, @lines.height, (x, y) => is_in_layer(layer, x, y) and not @lines.get(x, y))
 }

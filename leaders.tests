@@ -10,7 +10,7 @@ import ./pictures { excerpt, ink_of }
 import ./plain { box, ring }
 import ./ranges { UpToEight, UpToFour }
 import ./reading { flaws_in, has_ink_near, unexcused_flaws }
-import ./scenes { made_of, magnified, random_mix }
+import ./scenes { Scene, made_of, magnified, random_mix }
 import ./style { Style }
 import ./symbol { Symbol }
 
@@ -26,14 +26,15 @@ fn buried_lens(scale: Int) -> List<Layer> {
 
 test "most of a leader shows through sand with a wide gap, on a screen and in print" {
   (scale, gap) = each((1, 4), (1, 8), (3, 12))
-  (layers, side) = (buried_lens(scale), 300 * scale)
-  drawing = draw(side, side, layers, Style { gap, line_width: scale, text_scale: scale })
+  side = 300 * scale
+  scene = Scene(side, side, buried_lens(scale), Style { gap, line_width: scale, text_scale: scale })
+  drawing = scene.draw()
   [callout] = drawing.callouts else panic("one callout")
   expect callout.letters == "A"
     and not (callout.is_crowded or callout.is_hidden)
     and callout.tag.y > side
 
-  Underlay { lines, symbols, .. } = Underlay.of(layers, drawing.fills, side, side, scale)
+  Underlay { lines, symbols, .. } = Underlay.of(scene, drawing.fills)
   way = List.filled_by(side - callout.y, step => callout.y + step)
   shown = way.count(y => drawing.section.get(callout.x, y) and not symbols.get(callout.x, y))
   expect 2 * shown >= way.size
@@ -72,8 +73,9 @@ test "a leader bends if symbols would hide it on every straight way out" {
     made_of("Lens", lens, Symbol.gravel()),
   ]
 
-  expect flaws_in(400, 400, layers, Style { gap: 1 }) == []
-  expect draw(400, 400, layers, Style { gap: 1 }).callouts[0].legs.size > 1
+  scene = Scene(400, 400, layers, Style { gap: 1 })
+  expect flaws_in(scene) == []
+  expect scene.draw().callouts[0].legs.size > 1
 }
 
 test "half of a leader shows among any symbols, unless it can't and the callout says so" (
@@ -92,13 +94,13 @@ test "half of a leader shows among any symbols, unless it can't and the callout 
     made_of("Lens", lens, Symbol.gravel()),
   ]
 
-  style = Style { gap, line_width }
-  drawing = draw(side, side, layers, style)
-  expect unexcused_flaws(drawing, side, side, layers, style) == []
+  scene = Scene(side, side, layers, Style { gap, line_width })
+  drawing = scene.draw()
+  expect unexcused_flaws(scene, drawing) == []
 
   // It mustn't give up while half of the way straight down from its dot is well clear of the
   // symbols.
-  bodies = Underlay.of(layers, drawing.fills, side, side, line_width).bodies
+  bodies = Underlay.of(scene, drawing.fills).bodies
   for callout in drawing.callouts.filter(callout => callout.is_hidden) {
     down = List.filled_by(side - callout.y, step => {
       Rect { x: callout.x - line_width / 2, y: callout.y + step, width: line_width, height: 1 }

@@ -5,19 +5,14 @@ import ./plain { between, box, dip_between, ring }
 import ./ranges { UpToEight, UpToThree }
 import ./reading { has_ink_near, has_pixel, unexcused_flaws }
 import ./scenes {
-  made_of, mosaic_height, mosaic_width, random_cuts, random_layers, random_mix, random_mosaic,
-  scene_height, scene_width, tangled_layers,
+  Scene, made_of, mosaic_height, mosaic_width, random_cuts, random_layers, random_mix,
+  random_mosaic, scene_height, scene_width, tangled_layers,
 }
 
 // Looks at the finished picture, a pixel at a time. Each symbol has to be all there and inside its
 // layer, with no other ink within the gap but a leader, and that at least a line width away.
-fn expect_whole_and_apart(
-  layers: [Layer],
-  drawing: Drawing,
-  width: Int,
-  height: Int,
-  style: Style = Style {},
-) {
+fn expect_whole_and_apart(scene: Scene, drawing: Drawing) {
+  Scene { width, height, layers, style, .. } = scene
   (gap, legs) = (Int(style.gap), drawing.callouts.flat_map(callout => callout.legs))
   var taken = Set<(Int, Int)>()
   for at, layer in layers {
@@ -50,9 +45,8 @@ test "no symbol is clipped, and none touches anything" (
   line_width: UpToThree,
 ) {
   set_time_limit(120s)
-  layers = random_layers(seed)
-  drawing = draw(scene_width, scene_height, layers, Style { gap, line_width })
-  expect_whole_and_apart(layers, drawing, scene_width, scene_height, Style { gap, line_width })
+  scene = Scene(scene_width, scene_height, random_layers(seed), Style { gap, line_width })
+  expect_whole_and_apart(scene, scene.draw())
 }
 
 test "cuts are drawn whole, and symbols keep the gap and a pixel more from them" (
@@ -63,11 +57,11 @@ test "cuts are drawn whole, and symbols keep the gap and a pixel more from them"
   set_time_limit(120s)
   var rng = random.new(seed)
   (layers, style) = (random_layers(seed), Style { gap, line_width })
-  cuts = random_cuts(layers, edit rng)
-  drawing = draw(scene_width, scene_height, layers, style, Cuts.new(cuts))
-  expect_whole_and_apart(layers, drawing, scene_width, scene_height, style)
+  scene = Scene(scene_width, scene_height, layers, style, random_cuts(layers, edit rng))
+  drawing = scene.draw()
+  expect_whole_and_apart(scene, drawing)
 
-  lines = lines_of_cuts(cuts, scene_width, scene_height, line_width)
+  lines = lines_of_cuts(scene)
   expect drawing.section.holds(lines, 0, 0)
   for at, layer in layers {
     for portion, marks in marks_of(drawing.fills[at]) {
@@ -85,10 +79,11 @@ test "a section of many layers keeps every rule, in any style" (
   text_scale: UpToThree,
 ) {
   set_time_limit(120s)
-  (layers, style) = (random_mosaic(seed), Style { gap, line_width, text_scale })
-  drawing = draw(mosaic_width, mosaic_height, layers, style)
-  expect_whole_and_apart(layers, drawing, mosaic_width, mosaic_height, style)
-  expect unexcused_flaws(drawing, mosaic_width, mosaic_height, layers, style) == []
+  style = Style { gap, line_width, text_scale }
+  scene = Scene(mosaic_width, mosaic_height, random_mosaic(seed), style)
+  drawing = scene.draw()
+  expect_whole_and_apart(scene, drawing)
+  expect unexcused_flaws(scene, drawing) == []
 }
 
 test "each of many layers has the symbols and as many callouts as it has alone, in any style" (
@@ -188,10 +183,10 @@ test "a lens needs a hole in the layer around it" {
   expect draw(160, 120, [apart, clay, lens]) fails :overlap(1, 2)
   expect draw(160, 120, [lens, apart, clay]) fails :overlap(0, 2)
 
-  layers = [Layer { ..clay, holes: [outline] }, lens]
-  drawing = draw(160, 120, layers)
+  scene = Scene(160, 120, [Layer { ..clay, holes: [outline] }, lens])
+  drawing = scene.draw()
   expect drawing.fills.all(fill => fill is :symbols(_))
-  expect_whole_and_apart(layers, drawing, 160, 120)
+  expect_whole_and_apart(scene, drawing)
 }
 
 test "a dyke can cut through a lens and the layer around it" {
@@ -202,9 +197,10 @@ test "a dyke can cut through a lens and the layer around it" {
     made_of("Dyke", dyke, Symbol.gravel()),
   ]
 
-  drawing = draw(300, 200, layers)
+  scene = Scene(300, 200, layers)
+  drawing = scene.draw()
   expect drawing.fills.all(fill => fill is :symbols(_))
-  expect_whole_and_apart(layers, drawing, 300, 200)
+  expect_whole_and_apart(scene, drawing)
 }
 
 test "a pit that's cut from above the ground leaves no line in the sky" {
@@ -306,8 +302,9 @@ test "the marks in a drawing lie along a fold, and curve with it" {
   outline =
     between(600, 3, x => 90.0 + 40.0 * (x / 60.0).sin(), x => 190.0 + 40.0 * (x / 60.0).sin())
   symbol = each(Symbol.clay(), Symbol.shale())
-  drawing = draw(600, 240, [made_of("Fold", outline, symbol)])
-  expect_whole_and_apart([made_of("Fold", outline, symbol)], drawing, 600, 240)
+  scene = Scene(600, 240, [made_of("Fold", outline, symbol)])
+  drawing = scene.draw()
+  expect_whole_and_apart(scene, drawing)
   marks = marks_of(drawing.fills[0])[0]
   expect marks.size > 100
 
@@ -367,11 +364,11 @@ test "tangled outlines and stray holes are drawn by the rules, or refused as ove
   line_width: UpToThree,
 ) {
   set_time_limit(120s)
-  layers = tangled_layers(seed)
-  drawing = draw(100, 100, layers, Style { gap, line_width }) catch problem {
+  scene = Scene(100, 100, tangled_layers(seed), Style { gap, line_width })
+  drawing = scene.draw() catch problem {
     expect problem == :overlap(0, 1)
     return
   }
 
-  expect_whole_and_apart(layers, drawing, 100, 100, Style { gap, line_width })
+  expect_whole_and_apart(scene, drawing)
 }

@@ -1,15 +1,15 @@
 import random
-import ./cuts { Cut, Cuts }
-import ./drafting { Underlay, is_in_layer, lines_of, lines_of_cuts, marks_of }
+import ./cuts { Cuts }
+import ./drafting { Underlay, marks_of }
 import ./layer { Layer, Portion }
 import ./pebbles { draw }
-import ./pictures { Height, Width, pieces_of, plotted, speckled }
+import ./pictures { Height, Width, pieces_of, speckled }
 import ./plain { box, ring }
 import ./ranges { UpToEight, UpToTwo }
 import ./reading { flaws_in, unexcused_flaws }
 import ./region { Point }
 import ./scenes {
-  borehole, cut, made_of, random_cuts, random_mix, tangled_layers, warped, with_random_codes,
+  Scene, borehole, cut, made_of, random_cuts, random_mix, tangled_layers, warped, with_random_codes,
 }
 import ./style { Style }
 import ./symbol { Symbol }
@@ -49,7 +49,7 @@ test "the thin piece that a dyke cuts off a thick layer gets a callout" {
   expect marks_of(drawing.fills[0])[0].size == 26
   expect drawing.callouts.map(callout => (callout.letters, callout.x > 220)) == [("A", true)]
   expect drawing.legend.entries.map(entry => entry.letters else "-") == ["A", "-"]
-  expect flaws_in(400, 200, layers) == []
+  expect flaws_in(Scene(400, 200, layers)) == []
 }
 
 test "a thin arm stays blank while it's joined to the thick part of its layer" {
@@ -64,7 +64,7 @@ test "the thin piece that a fault cuts off a thick layer gets a callout" {
   marks = marks_of(drawing.fills[0])[0]
   expect marks.size > 20 and marks.all(mark => mark.x < 205)
   expect drawing.callouts.map(callout => (callout.letters, callout.x > 206)) == [("A", true)]
-  expect flaws_in(400, 200, layers, cuts: cuts) == []
+  expect flaws_in(Scene(400, 200, layers, cuts: cuts)) == []
 }
 
 test "a faulted wedge is drawn the same, however its outline, its fault and its mix are written" {
@@ -91,7 +91,7 @@ test "each half of a seam that a dyke cuts gets a callout" {
   expect drawing.callouts.map(callout => callout.letters) == ["A", "A"]
   expect drawing.callouts[0].x < 190 and drawing.callouts[1].x > 220
   expect drawing.legend.entries.map(entry => entry.name) == ["Gravel", "Dyke"]
-  expect flaws_in(400, 200, layers) == []
+  expect flaws_in(Scene(400, 200, layers)) == []
 }
 
 test "a layer that pinches out gets a callout where it comes back" {
@@ -100,7 +100,7 @@ test "a layer that pinches out gets a callout where it comes back" {
   drawing = draw(400, 200, layers)
   expect marks_of(drawing.fills[0])[0].size == 19
   expect drawing.callouts.map(callout => (callout.letters, callout.x > 250)) == [("A", true)]
-  expect flaws_in(400, 200, layers) == []
+  expect flaws_in(Scene(400, 200, layers)) == []
 }
 
 test "a cut-off piece that's smaller than a tag gets no callout" {
@@ -151,21 +151,14 @@ test "another layer doesn't move the one callout of a seam across a fault" {
 }
 
 // Looks at each space between the lines of a layer that's drawn alone, a pixel at a time.
-fn expect_labeled_pieces(
-  width: Int,
-  height: Int,
-  layer: Layer,
-  style: Style,
-  cuts: List<Cut> = [],
-) {
-  drawing = draw(width, height, [layer], style, Cuts.new(cuts))
+fn expect_labeled_pieces(scene: Scene) {
+  [layer] = scene.layers else panic("one layer")
+  drawing = scene.draw()
   if drawing.fills[0] is :out_of_view { return }
-  var Underlay { lines, symbols, .. } =
-    Underlay.of([layer], drawing.fills, width, height, style.line_width)
-  lines.paint(lines_of_cuts(cuts, width, height, style.line_width), 0, 0)
-  spaces = plotted(width, height, (x, y) => is_in_layer(layer, x, y) and not lines.get(x, y))
-  bare = pieces_of(spaces, joins_corners: false).filter(piece => {
-    piece.size >= 169 * style.text_scale.pow(2) and not piece.any(((x, y)) => symbols.get(x, y))
+  underlay = Underlay.of(scene, drawing.fills)
+  (symbols, least) = (underlay.symbols, 169 * scene.style.text_scale.pow(2))
+  bare = pieces_of(underlay.spaces_in(layer), joins_corners: false).filter(piece => {
+    piece.size >= least and not piece.any(((x, y)) => symbols.get(x, y))
   })
 
   for piece in bare {
@@ -174,7 +167,7 @@ fn expect_labeled_pieces(
 
   expect drawing.callouts.size == max(bare.size, Int(symbols.ink_count() == 0))
   expect drawing.callouts.all(callout => callout.letters == "A")
-  expect unexcused_flaws(drawing, width, height, [layer], style, cuts) == []
+  expect unexcused_flaws(scene, drawing) == []
 }
 
 // Returns a bed that swells, pinches out and leaves a section of 200 by 80, and has dykes in it.
@@ -197,9 +190,9 @@ test "each piece that's as large as a tag has either symbols or one dot" (
   set_time_limit(120s)
   var rng = random.new(seed)
   style = Style { line_width, text_scale }
-  expect_labeled_pieces(200, 80, broken_bed(edit rng), Style { text_scale })
-  expect_labeled_pieces(200, 80, broken_bed(edit rng), style)
-  expect_labeled_pieces(100, 100, tangled_layers(seed)[0], style)
+  expect_labeled_pieces(Scene(200, 80, [broken_bed(edit rng)], Style { text_scale }))
+  expect_labeled_pieces(Scene(200, 80, [broken_bed(edit rng)], style))
+  expect_labeled_pieces(Scene(100, 100, tangled_layers(seed)[..1], style))
 }
 
 test "a piece that a cut divides off has either symbols or one dot, if it's as large as a tag" (
@@ -210,29 +203,17 @@ test "a piece that a cut divides off has either symbols or one dot, if it's as l
   set_time_limit(120s)
   var rng = random.new(seed)
   bed = broken_bed(edit rng)
-  expect_labeled_pieces(
-    200,
-    80,
-    bed,
-    Style { line_width, text_scale },
-    random_cuts([bed], edit rng),
-  )
+  cuts = random_cuts([bed], edit rng)
+  expect_labeled_pieces(Scene(200, 80, [bed], Style { line_width, text_scale }, cuts))
 }
 
 // Returns the position of each piece of one layer that has a dot in it, and then for each of its
-// dots, how many of some upright faults are to the left.
-fn places_of_dots(
-  layers: [Layer],
-  at: Int,
-  faults: [Int],
-  pieces: [List<(Int, Int)>],
-  style: Style,
-) -> (List<Int>, List<Int>) {
-  cuts = Cuts.new(faults.map(x => cut(:fault, [(x, 0), (x, 140)])))
-  dots = draw(120, 140, layers, style, cuts).callouts.filter(callout => callout.layer == at)
+// dots, how many of the cuts are to the left. Those have to be upright.
+fn places_of_dots(scene: Scene, at: Int, pieces: [List<(Int, Int)>]) -> (List<Int>, List<Int>) {
+  dots = scene.draw().callouts.filter(callout => callout.layer == at)
   (
     dots.filter_map(dot => pieces.find_where(piece => piece.has((dot.x, dot.y)))),
-    dots.map(dot => faults.count(x => x < dot.x)),
+    dots.map(dot => scene.cuts.count(fault => fault.points[0].x < F64(dot.x))),
   )
 }
 
@@ -253,13 +234,13 @@ test "no code and no other layer changes which pieces get a callout, however sma
   })
 
   faults = List.filled_by(rng.below(4), _ => left + rng.below(width))
-  var lines = lines_of_cuts(faults.map(x => cut(:fault, [(x, 0), (x, 140)])), 120, 140, line_width)
-  for (x, y) in lines_of(log[1], 120, 140, line_width) { lines.set(x, y) }
-  spaces = plotted(120, 140, (x, y) => is_in_layer(log[1], x, y) and not lines.get(x, y))
+  scene = Scene(120, 140, [log[1]], style, faults.map(x => cut(:fault, [(x, 0), (x, 140)])))
+  spaces = Underlay.of(scene, scene.draw().fills).spaces_in(log[1])
   pieces = pieces_of(spaces, joins_corners: false)
 
-  alone = places_of_dots([log[1]], 0, faults, pieces, style)
-  expect places_of_dots([log[1].with_code("PT1")], 0, faults, pieces, style) == alone
-  expect places_of_dots(log[1..], 0, faults, pieces, style) == alone
-  expect places_of_dots(with_random_codes(log, edit rng), 1, faults, pieces, style) == alone
+  alone = places_of_dots(scene, 0, pieces)
+  expect places_of_dots(Scene { ..scene, layers: [log[1].with_code("PT1")] }, 0, pieces) == alone
+  expect places_of_dots(Scene { ..scene, layers: log[1..] }, 0, pieces) == alone
+  coded = with_random_codes(log, edit rng)
+  expect places_of_dots(Scene { ..scene, layers: coded }, 1, pieces) == alone
 }

@@ -1,12 +1,13 @@
 // Follows each callout through the finished picture, a pixel at a time, as its reader would.
 
 import ./bitmap { Bitmap, Rect }
-import ./cuts { Cut, Cuts }
+import ./cuts { Cut }
 import ./drafting { Underlay, is_in_layer, lines_of, lines_of_cuts }
 import ./layer { Layer }
 import ./lettering
 import ./pebbles { Callout, Drawing }
 import ./pictures { excerpt, ink_of, plotted }
+import ./scenes { Scene }
 import ./style { Style }
 
 // The middle of the pen at one point of a leader, and the way that it was moving.
@@ -18,6 +19,7 @@ data Step { x: Int, y: Int, dx: Int, dy: Int }
 data Page {
   picture: Bitmap,
   lines: Bitmap,
+  cuts: Bitmap,
   faults: Bitmap,
   steep: Bitmap,
   flat: Bitmap,
@@ -25,6 +27,36 @@ data Page {
   bodies: Bitmap,
   added: Bitmap,
   style: Style,
+}
+
+fn Page.of(scene: Scene, drawing: Drawing) -> Page {
+  Underlay { lines, symbols, bodies } = Underlay.of(scene, drawing.fills)
+  picture = drawing.section
+  added = plotted(picture.width, picture.height, (x, y) => {
+    picture.get(x, y) and not lines.get(x, y) and not symbols.get(x, y)
+  })
+
+  faults = scene.cuts.filter(cut => cut.kind is :fault)
+  edges = faults.flat_map(cut => {
+    List.filled_by(cut.points.size - 1, at => Cut { ..cut, points: cut.points[at..at + 2] })
+  })
+
+  Page {
+    picture,
+    lines,
+    cuts: lines_of_cuts(scene),
+    faults: lines_of_cuts(Scene { ..scene, cuts: faults }),
+    steep: lines_of_cuts(Scene { ..scene, cuts: edges.filter(edge => slope_of(edge) >= 0.5) }),
+    flat: lines_of_cuts(Scene { ..scene, cuts: edges.filter(edge => slope_of(edge) <= 2.0) }),
+    symbols,
+    bodies,
+    added,
+    style: scene.style,
+  }
+}
+
+fn slope_of(edge: Cut) -> F64 {
+  ((edge.points[1].y - edge.points[0].y) / (edge.points[1].x - edge.points[0].x)).abs()
 }
 
 // As much of a callout's leader as a reader could follow from its tag, and what that covers. If the
@@ -46,103 +78,80 @@ pub fn expect_legible_tags(drawing: Drawing, scale: Int) {
 
 // Returns whatever would keep a reader from following each tag to its own dot, or make the caller
 // think that they couldn't.
-pub fn flaws_in(
-  width: Int,
-  height: Int,
-  layers: [Layer],
-  style: Style = Style {},
-  cuts: List<Cut> = [],
-) -> List<Text> {
-  drawing = pebbles.draw(width, height, layers, style, Cuts.new(cuts)) catch problem {
-    return ["{problem}"]
-  }
-
+pub fn flaws_in(scene: Scene) -> List<Text> {
+  drawing = scene.draw() catch problem { return ["{problem}"] }
   crowded = drawing.callouts.filter(callout => callout.is_crowded)
   hidden = drawing.callouts.filter(callout => callout.is_hidden)
-  unexcused_flaws(drawing, width, height, layers, style, cuts)
+  unexcused_flaws(scene, drawing)
     + crowded.map(callout => "{callout.letters} is crowded")
     + hidden.map(callout => "{callout.letters} is hidden")
 }
 
 // A crowded callout is only excused if something is in its way, and only excuses another leader
 // that it comes near.
-pub fn unexcused_flaws(
-  drawing: Drawing,
-  width: Int,
-  height: Int,
-  layers: [Layer],
-  style: Style,
-  cuts: List<Cut> = [],
-) -> List<Text> {
-  var Underlay { lines, symbols, bodies } =
-    Underlay.of(layers, drawing.fills, width, height, style.line_width)
-  of_cuts = lines_of_cuts(cuts, width, height, style.line_width)
-  faults = lines_of_cuts(cuts.filter(cut => cut.kind is :fault), width, height, style.line_width)
-  lines.paint(of_cuts, 0, 0)
-  picture = drawing.section
-  added = plotted(picture.width, picture.height, (x, y) => {
-    picture.get(x, y) and not lines.get(x, y) and not symbols.get(x, y)
-  })
-
-  edges = cuts.filter(cut => cut.kind is :fault).flat_map(cut => {
-    List.filled_by(cut.points.size - 1, at => Cut { ..cut, points: cut.points[at..at + 2] })
-  })
-
-  steep =
-    lines_of_cuts(edges.filter(edge => slope_of(edge) >= 0.5), width, height, style.line_width)
-  flat = lines_of_cuts(edges.filter(edge => slope_of(edge) <= 2.0), width, height, style.line_width)
-  page = Page { picture, lines, faults, steep, flat, symbols, bodies, added, style }
-  var flaws = List<Text>()
-  if ink_of(lines).any(((x, y)) => not picture.get(x, y)) { flaws.push("a line is broken") }
-  if ink_of(added).any(((x, y)) => page.is_by_symbol(x, y)) {
-    flaws.push("a callout touches a symbol")
-  }
-
-  for callout in drawing.callouts {
-    if not is_well_inside(callout, layers[callout.layer], of_cuts, style) {
-      flaws.push("{callout.letters}'s dot isn't inside its layer")
-    }
-
-    if not page.has_dot(callout) { flaws.push("{callout.letters}'s dot isn't drawn") }
-    if of_cuts.has_ink_in(callout.tag.grown(1)) {
-      flaws.push("{callout.letters}'s tag is on a cut")
-    }
-  }
-
-  corner = corner_of(layers, drawing, of_cuts)
+pub fn unexcused_flaws(scene: Scene, drawing: Drawing) -> List<Text> {
+  page = Page.of(scene, drawing)
+  corner = corner_of(scene.layers, drawing, page.cuts)
   leaders = drawing.callouts.map(callout => page.leader_of(callout, corner, drawing))
+  var flaws = page.flaws_of_ink(leaders)
   for at, leader in leaders {
     others = leaders[..at] + leaders[at + 1..]
+    flaws += page.flaws_of_ends(leader.callout, scene)
+    flaws += page.flaws_of_report(leader, others)
     flaws += if leader.callout.is_crowded {
       page.flaws_of_crowded(leader, others, corner)
     } else {
       page.flaws_of_clear(leader, others)
     }
-
-    Callout { letters, is_hidden, .. } = leader.callout
-    tags = others.map(other => other.callout.tag)
-    if not page.shows_own_ink(page.dot_of(leader.callout)) {
-      if not is_hidden { flaws.push("{letters}'s dot is lost in the lines") }
-    } else if leader.is_whole()
-        and leader.courses.all(way => page.shows_half(way, tags) == is_hidden) {
-      flaws.push("{letters} is wrong about whether half of its leader shows")
-    }
-
-    if leader.is_whole() and not leader.courses.any(way => page.has_legs(way, leader.callout)) {
-      flaws.push("{letters}'s legs aren't where its leader is")
-    }
-  }
-
-  if leaders.all(leader => leader.is_whole()) {
-    if page.has_stray_ink(leaders) { flaws.push("there's stray ink") }
-    if page.has_more_in_gaps_than(leaders) { flaws.push("a dot or a tag is in a symbol's gap") }
   }
 
   flaws
 }
 
-fn slope_of(edge: Cut) -> F64 {
-  ((edge.points[1].y - edge.points[0].y) / (edge.points[1].x - edge.points[0].x)).abs()
+// Checks that the picture has all of its lines, and no ink that it shouldn't.
+fn Page.flaws_of_ink(self, leaders: [Leader]) -> List<Text> {
+  var flaws = List<Text>()
+  if ink_of(@lines).any(((x, y)) => not @picture.get(x, y)) { flaws.push("a line is broken") }
+  if ink_of(@added).any(((x, y)) => @is_by_symbol(x, y)) {
+    flaws.push("a callout touches a symbol")
+  }
+
+  if leaders.all(leader => leader.is_whole()) {
+    if @has_stray_ink(leaders) { flaws.push("there's stray ink") }
+    if @has_more_in_gaps_than(leaders) { flaws.push("a dot or a tag is in a symbol's gap") }
+  }
+
+  flaws
+}
+
+// Checks a callout's dot and its tag.
+fn Page.flaws_of_ends(self, callout: Callout, scene: Scene) -> List<Text> {
+  var flaws = List<Text>()
+  if not @is_well_inside(callout, scene) {
+    flaws.push("{callout.letters}'s dot isn't inside its layer")
+  }
+
+  if not @has_dot(callout) { flaws.push("{callout.letters}'s dot isn't drawn") }
+  if @cuts.has_ink_in(callout.tag.grown(1)) { flaws.push("{callout.letters}'s tag is on a cut") }
+  flaws
+}
+
+// Checks what the caller is told: whether a callout is hidden, and where its legs are.
+fn Page.flaws_of_report(self, leader: Leader, others: [Leader]) -> List<Text> {
+  Callout { letters, is_hidden, .. } = leader.callout
+  tags = others.map(other => other.callout.tag)
+  var flaws = List<Text>()
+  if not @shows_own_ink(@dot_of(leader.callout)) {
+    if not is_hidden { flaws.push("{letters}'s dot is lost in the lines") }
+  } else if leader.is_whole() and leader.courses.all(way => @shows_half(way, tags) == is_hidden) {
+    flaws.push("{letters} is wrong about whether half of its leader shows")
+  }
+
+  if leader.is_whole() and not leader.courses.any(way => @has_legs(way, leader.callout)) {
+    flaws.push("{letters}'s legs aren't where its leader is")
+  }
+
+  flaws
 }
 
 fn Page.leader_of(self, callout: Callout, corner: (Int, Int), drawing: Drawing) -> Leader {
@@ -348,14 +357,14 @@ fn Page.has_stray_ink(self, leaders: [Leader]) -> Bool {
 
 // A dot can only be on its layer's line if no stretch between the lines is longer than a dot
 // and a pixel more.
-fn is_well_inside(callout: Callout, layer: Layer, of_cuts: Bitmap, style: Style) -> Bool {
-  (width, height) = (Int(of_cuts.width), Int(of_cuts.height))
-  lines = Set.of(lines_of(layer, width, height, style.line_width) + ink_of(of_cuts))
+fn Page.is_well_inside(self, callout: Callout, scene: Scene) -> Bool {
+  (layer, width, height) = (scene.layers[callout.layer], scene.width, scene.height)
+  lines = Set.of(lines_of(layer, scene) + ink_of(@cuts))
   if not lines.has((callout.x, callout.y)) { return is_in_layer(layer, callout.x, callout.y) }
   inside =
     ink_of(plotted(width, height, (x, y) => is_in_layer(layer, x, y) and not lines.has((x, y))))
   length = max(Set.of(inside.map(pixel => pixel.0)).size, Set.of(inside.map(pixel => pixel.1)).size)
-  length <= 2 * style.line_width + 2
+  length <= 2 * @style.line_width + 2
 }
 
 fn square(x: Int, y: Int) -> Rect { Rect { x, y, width: 1, height: 1 } }

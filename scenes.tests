@@ -1,13 +1,32 @@
 // Sections for tests to draw.
 
 import random
-import ./cuts { Cut, CutKind }
+import ./cuts { Cut, CutKind, Cuts }
 import ./layer { Layer, Portion }
+import ./pebbles { Drawing, Problem }
 import ./pictures { plotted, speckled }
 import ./plain { between, box, ring }
 import ./region { Point }
 import ./style { Style }
 import ./symbol { Symbol }
+
+// All that `draw` is given.
+pub data Scene { width: Int, height: Int, layers: List<Layer>, style: Style, cuts: List<Cut> }
+
+pub fn Scene.new(
+  width: Int,
+  height: Int,
+  layers: [Layer],
+  style: Style = Style {},
+  cuts: List<Cut> = [],
+) -> Scene {
+  Scene { width, height, layers, style, cuts }
+}
+
+pub fn Scene.draw(self) -> Drawing fails Problem {
+  cuts = Cuts.new(@cuts) catch _ { panic("a scene's cuts are good") }
+  pebbles.draw(@width, @height, @layers, @style, cuts)
+}
 
 pub fn made_of(name: Str, outline: [Point], symbol: Symbol) -> Layer {
   Layer { name, outline, mix: [Portion { symbol }] }

@@ -1,14 +1,13 @@
 // Compares the marks in a drawing with a slow reading of the rules for cuts.
 
 import random
-import ./cuts { CutKind, Cuts }
-import ./drafting { Underlay, is_in_layer, lines_of_cuts, marks_of }
+import ./cuts { CutKind }
+import ./drafting { Underlay, marks_of }
 import ./layer { Layer }
-import ./pebbles { draw }
 import ./pictures { pieces_of, plotted }
 import ./plain { ring }
 import ./ranges { UpToThree }
-import ./scenes { cut, made_of }
+import ./scenes { Scene, cut, made_of }
 import ./style { Style }
 import ./symbol { Symbol }
 
@@ -129,13 +128,10 @@ test "marks among any cuts have the dips that a slow reading of the rules gives"
   }
 
   given = cuts.map(line => Cut { ..line, points: mirrored(line.points, is_upright) })
-  fills = draw(side, side, [layer], Style { line_width }, Cuts.new(given)).fills
-  var ink = Underlay.of([layer], fills, side, side, line_width).lines
-  ink.paint(lines_of_cuts(given, side, side, line_width), 0, 0)
-  open = plotted(side, side, (across, down) => {
-    (x, y) = if is_upright { (down, across) } else { (across, down) }
-    is_in_layer(layer, x, y) and not ink.get(x, y)
-  })
+  scene = Scene(side, side, [layer], Style { line_width }, given)
+  fills = scene.draw().fills
+  spaces = Underlay.of(scene, fills).spaces_in(layer)
+  open = plotted(side, side, (x, y) => if is_upright { spaces.get(y, x) } else { spaces.get(x, y) })
 
   for piece in pieces_of(open, joins_corners: false) {
     pixels = Set.of(piece)
