@@ -139,8 +139,8 @@ test "a leader doesn't run down the side from a bed whose lines only part at its
 }
 
 test "the dots of narrow dykes are at different depths, so that they don't touch" {
-  layers = warped(borehole(200, [0, 40, 44, 49, 53]), point => point.transposed())
-  expect flaws_in(Scene(53, 200, layers)) == []
+  log = Scene(200, 53, borehole(200, [0, 40, 44, 49, 53]))
+  expect flaws_in(log.turned(is_on_its_side: true)) == []
 }
 
 test "a log has room for as many thin beds as the README says" {
@@ -240,14 +240,9 @@ test "each callout of a log can be followed, either way up, and with or without 
   var rng = random.new(seed)
   (width, depths) = (30 + rng.below(60), random_depths(edit rng))
   height = depths[depths.size - 1]
-  var layers = borehole(width, depths, scale)
-  var size = (width * scale + paper, height * scale + paper)
-  if is_on_its_side {
-    layers = warped(layers, point => point.transposed())
-    size = (size.1, size.0)
-  }
-
-  expect flaws_in(Scene(size.0, size.1, layers, style_at(scale))) == []
+  layers = borehole(width, depths, scale)
+  log = Scene(width * scale + paper, height * scale + paper, layers, style_at(scale))
+  expect flaws_in(log.turned(is_on_its_side)) == []
 }
 
 test "each callout of a log can be followed, however its beds dip" (seed: Int, scale: UpToThree) {

@@ -12,7 +12,7 @@ import ./ranges { UpToThree }
 import ./reading { expect_legible_tags, flaws_in, unexcused_flaws }
 import ./scenes {
   Scene, borehole, cut, made_of, mosaic_height, mosaic_width, random_cuts, random_depths,
-  random_layers, random_mosaic, scene_height, scene_width, style_at, warped, with_random_codes,
+  random_layers, random_mosaic, scene_height, scene_width, style_at, with_random_codes,
 }
 import ./style { Style }
 import ./symbol { Symbol }
@@ -187,15 +187,12 @@ test "each callout of a log with any codes can be followed, either way up" (
   set_time_limit(120s)
   var rng = random.new(seed)
   (width, depths) = (30 + rng.below(60), random_depths(edit rng))
-  var layers = with_random_codes(borehole(width, depths, scale), edit rng)
-  var size = (width * scale + paper, depths[depths.size - 1] * scale + paper)
-  if is_on_its_side {
-    layers = warped(layers, point => point.transposed())
-    size = (size.1, size.0)
-  }
-
-  expect_legible_tags(draw(size.0, size.1, layers, style_at(scale)), scale)
-  expect flaws_in(Scene(size.0, size.1, layers, style_at(scale))) == []
+  layers = with_random_codes(borehole(width, depths, scale), edit rng)
+  height = depths[depths.size - 1]
+  log = Scene(width * scale + paper, height * scale + paper, layers, style_at(scale))
+  scene = log.turned(is_on_its_side)
+  expect_legible_tags(scene.draw(), scale)
+  expect flaws_in(scene) == []
 }
 
 // Compares a drawing with that of the same layers with no codes. It has the same symbols and

@@ -10,7 +10,7 @@ import ./plain { between, box, dip_between, ring }
 import ./ranges { UpToEight, UpToThree }
 import ./reading { has_ink_near }
 import ./region { Point }
-import ./scenes { Scene, cut, made_of }
+import ./scenes { Scene, cut, made_of, turned_back }
 import ./style { Style }
 import ./symbol { Pose, Symbol }
 
@@ -31,9 +31,9 @@ test "marks pass through level across the hinge of a steep fold that leans" {
 }
 
 test "marks pass through vertical across the hinge of an upright layer" {
-  outline = ring(leaning_fold).map(point => point.transposed())
-  clay = Layer { ..made_of("Clay", outline, Symbol.clay()), is_upright: true }
-  expect poses_in(draw(410, 350, [clay]).fills[0]).all(pose => pose.degrees.abs() >= 39)
+  clay = made_of("Clay", ring(leaning_fold), Symbol.clay())
+  scene = Scene(350, 410, [clay]).turned(is_on_its_side: true)
+  expect poses_in(scene.draw().fills[0]).all(pose => pose.degrees.abs() >= 39)
 }
 
 test "no mark is steeper than the limbs of a smooth fold that leans" {
@@ -59,11 +59,9 @@ test "a mark's dip goes evenly from its layer's top to its base, however steep a
   top = List.filled_by(6, at => (at * 20, rng.below(130)))
   base = List.filled_by(6, at => (100 - at * 20, 170 + rng.below(130)))
   outline = ring(top + base)
-  drawn = outline.map(point => if is_upright { point.transposed() } else { point })
-  clay = Layer { ..made_of("Clay", drawn, Symbol.clay()), is_upright }
-  for Mark { x, y, pose } in marks_of(draw(300, 300, [clay]).fills[0])[0] {
-    (along, across) = if is_upright { (y, x) } else { (x, y) }
-    degrees = if is_upright { 90 - pose.degrees } else { pose.degrees }
+  scene = Scene(300, 300, [made_of("Clay", outline, Symbol.clay())]).turned(is_upright)
+  for mark in marks_of(scene.draw().fills[0])[0] {
+    (along, across, degrees) = turned_back(mark, is_upright)
     dip = dip_between([outline], F64(along / 4 * 4 + 2), F64(across) + 0.5) else panic("inside")
     expect (F64(degrees) - dip).to_radians().sin().abs() <= 1.501.to_radians()
   }
@@ -376,18 +374,11 @@ test "a bed of one dip has straight marks at that dip, however its top and ends 
 
   (dx, dy) =
     (F64(line_width) * (rng.float() * 1.4 - 0.7), F64(line_width) * (rng.float() * 1.4 - 0.7))
-  var outline = subdivided([base[0]] + peaks + [base[1], base[0]], step)
+  outline = subdivided([base[0]] + peaks + [base[1], base[0]], step)
     .map(point => Point { x: point.x + dx, y: point.y + dy })
-  if is_upright {
-    outline = outline.map(point => point.transposed())
-    for edit each_cut in cuts {
-      each_cut.points = each_cut.points.map(point => point.transposed())
-    }
-  }
-
   symbol = if rng.chance(0.5) { Symbol.clay() } else { Symbol.shale() }
-  layer = Layer { ..made_of("Bed", outline, symbol), is_upright }
-  fill = draw(210, 210, [layer], Style { gap, line_width }, Cuts.new(cuts)).fills[0]
+  scene = Scene(210, 210, [made_of("Bed", outline, symbol)], Style { gap, line_width }, cuts)
+  fill = scene.turned(is_upright).draw().fills[0]
 
   // With wide lines and gaps, the faults can leave too little room for the longer marks.
   if fill is :callout(_) and symbol == Symbol.shale() { return }

@@ -10,7 +10,7 @@ import ./plain { between, box, ring }
 import ./ranges { UpToFour }
 import ./reading { flaws_in, unexcused_flaws }
 import ./region { Point }
-import ./scenes { Scene, borehole, cut, made_of, warped }
+import ./scenes { Scene, borehole, cut, made_of }
 import ./style { Style }
 import ./symbol { Symbol }
 
@@ -94,12 +94,12 @@ fn random_band(edit rng: random.Rng, line_width: Int) -> Scene {
   }
 
   depths.push(depth + 40.0)
-  var layers = List.filled_by(depths.size - 1, at => {
+  layers = List.filled_by(depths.size - 1, at => {
     outline = between(width, width, x => depths[at] + x * slope, x => depths[at + 1] + x * slope)
     made_of("Bed {at}", outline, Symbol.gravel())
   })
 
-  var cuts = List.filled_by(rng.below(3), _ => {
+  cuts = List.filled_by(rng.below(3), _ => {
     (points, shift) = (layers[rng.below(layers.size)].outline[..2], F64(rng.below(3) * line_width))
     Cut {
       kind: CutKind.all[rng.below(3)],
@@ -107,12 +107,7 @@ fn random_band(edit rng: random.Rng, line_width: Int) -> Scene {
     }
   })
 
-  if rng.chance(0.5) {
-    layers = warped(layers, point => point.transposed())
-    for edit line in cuts { line.points = line.points.map(point => point.transposed()) }
-  }
-
-  Scene(100, 100, layers, Style { line_width }, cuts)
+  Scene(100, 100, layers, Style { line_width }, cuts).turned(is_on_its_side: rng.chance(0.5))
 }
 
 test "among any thin beds and cuts, a dot stands out if it can, and is hidden if it doesn't" (
@@ -150,18 +145,13 @@ test "among any thin beds and cuts, a dot stands out if it can, and is hidden if
 test "the dot of a gouge of any width stands out, and its leader leaves it sideways" {
   (line_width, lean) = (each(1, 2, 4), each(0, 30))
   (half, is_on_its_side) = (each(1..4) * line_width, each(false, true))
-  var layers = [(0, 60 - half), (60 - half, 60 + half), (60 + half, 120)].map(((left, right)) => {
+  layers = [(0, 60 - half), (60 - half, 60 + half), (60 + half, 120)].map(((left, right)) => {
     outline = ring([(left, 0), (right, 0), (right + lean, 120), (left + lean, 120)])
     made_of("Bed {left}", outline, Symbol.gravel())
   })
 
-  var fault = cut(:fault, [(60, 0), (60 + lean, 120)])
-  if is_on_its_side {
-    layers = warped(layers, point => point.transposed())
-    fault.points = fault.points.map(point => point.transposed())
-  }
-
-  for (callout, stands_out) in dots_in(Scene(150, 150, layers, Style { line_width }, [fault])) {
+  scene = Scene(150, 150, layers, Style { line_width }, [cut(:fault, [(60, 0), (60 + lean, 120)])])
+  for (callout, stands_out) in dots_in(scene.turned(is_on_its_side)) {
     expect stands_out and not callout.is_hidden and not callout.is_crowded
     leg = callout.legs[0]
     expect line_width == if is_on_its_side { leg.width } else { leg.height }

@@ -6,7 +6,7 @@ import ./ranges { UpToEight, UpToThree }
 import ./reading { has_ink_near, has_pixel, unexcused_flaws }
 import ./scenes {
   Scene, made_of, mosaic_height, mosaic_width, random_cuts, random_layers, random_mix,
-  random_mosaic, scene_height, scene_width, tangled_layers,
+  random_mosaic, scene_height, scene_width, tangled_layers, turned_back,
 }
 
 // Looks at the finished picture, a pixel at a time. Each symbol has to be all there and inside its
@@ -337,19 +337,14 @@ test "marks follow their layer and its lens, among other symbols, anywhere and e
   lower = List.filled_by(6, at => (left + 200 - at * 40, top + 120 + rng.below(30)))
   lens = [(left + 50, top + 80), (left + 100, top + 55), (left + 150, top + 80)]
   rings = [ring(upper + lower), ring(lens)]
-  drawn =
-    rings.map(points => points.map(point => if is_upright { point.transposed() } else { point }))
   mix: List<Portion> = [Portion { symbol: Symbol.sand() }, Portion { symbol: Symbol.clay() }]
-  layer = Layer { name: "Clay", outline: drawn[0], holes: [drawn[1]], mix, is_upright }
+  layer = Layer { name: "Clay", outline: rings[0], holes: [rings[1]], mix }
+  scene = Scene(280, 280, [layer]).turned(is_upright)
 
-  [dots, dashes] = marks_of(draw(280, 280, [layer]).fills[0]) else panic("it's thick")
+  [dots, dashes] = marks_of(scene.draw().fills[0]) else panic("it's thick")
   expect dots.all(mark => mark.pose == Pose {}) and dashes.size > 20
-  for Mark { x, y, pose } in dashes {
-    (along, across, degrees) = if is_upright {
-      (y, x, 90 - pose.degrees)
-    } else {
-      (x, y, pose.degrees)
-    }
+  for mark in dashes {
+    (along, across, degrees) = turned_back(mark, is_upright)
 
     // The dip may be taken from up to 2 pixels to one side, and is rounded to a step of 3 degrees.
     dips =

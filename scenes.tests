@@ -2,6 +2,7 @@
 
 import random
 import ./cuts { Cut, CutKind, Cuts }
+import ./ground { Mark }
 import ./layer { Layer, Portion }
 import ./pebbles { Drawing, Problem }
 import ./pictures { plotted, speckled }
@@ -26,6 +27,28 @@ pub fn Scene.new(
 pub fn Scene.draw(self) -> Drawing fails Problem {
   cuts = Cuts.new(@cuts) catch _ { panic("a scene's cuts are good") }
   pebbles.draw(@width, @height, @layers, @style, cuts)
+}
+
+// If `is_on_its_side`, this swaps x and y everywhere, and so makes a level layer an upright one.
+pub fn Scene.turned(self, is_on_its_side: Bool) -> Scene {
+  if not is_on_its_side { return copy self }
+  layers = @layers.map(layer => Layer {
+    ..layer,
+    outline: transposed(layer.outline),
+    holes: layer.holes.map(hole => transposed(hole)),
+    is_upright: not layer.is_upright,
+  })
+
+  cuts = @cuts.map(line => Cut { ..line, points: transposed(line.points) })
+  Scene { width: @height, height: @width, layers, style: @style, cuts }
+}
+
+fn transposed(points: [Point]) -> List<Point> { points.map(point => point.transposed()) }
+
+// Returns where a mark of a turned scene would be, and at what dip, if it hadn't been turned.
+pub fn turned_back(mark: Mark, is_on_its_side: Bool) -> (Int, Int, Int) {
+  Mark { x, y, pose } = mark
+  if is_on_its_side { (y, x, 90 - pose.degrees) } else { (x, y, pose.degrees) }
 }
 
 pub fn made_of(name: Str, outline: [Point], symbol: Symbol) -> Layer {

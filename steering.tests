@@ -7,7 +7,7 @@ import ./layer { Layer }
 import ./pictures { pieces_of, plotted }
 import ./plain { ring }
 import ./ranges { UpToThree }
-import ./scenes { Scene, cut, made_of }
+import ./scenes { Scene, cut, made_of, turned_back }
 import ./style { Style }
 import ./symbol { Symbol }
 
@@ -119,18 +119,10 @@ test "marks among any cuts have the dips that a slow reading of the rules gives"
   model = Model { lines, line_width: F64(line_width), is_upright }
 
   // The model is always the right way up, and an upright layer is its mirror image.
-  holes = rings[1..].map(hole => mirrored(hole, is_upright))
-  layer = Layer {
-    ..made_of("Clay", mirrored(rings[0], is_upright), Symbol.clay()),
-    holes,
-    is_upright,
-    spacing: 3,
-  }
-
-  given = cuts.map(line => Cut { ..line, points: mirrored(line.points, is_upright) })
-  scene = Scene(side, side, [layer], Style { line_width }, given)
+  clay = Layer { ..made_of("Clay", rings[0], Symbol.clay()), holes: rings[1..], spacing: 3 }
+  scene = Scene(side, side, [clay], Style { line_width }, cuts).turned(is_upright)
   fills = scene.draw().fills
-  spaces = Underlay.of(scene, fills).spaces_in(layer)
+  spaces = Underlay.of(scene, fills).spaces_in(scene.layers[0])
   open = plotted(side, side, (x, y) => if is_upright { spaces.get(y, x) } else { spaces.get(x, y) })
 
   for piece in pieces_of(open, joins_corners: false) {
@@ -140,9 +132,8 @@ test "marks among any cuts have the dips that a slow reading of the rules gives"
     })
 
     for mark in marks_of(fills[0]).flat_map(marks => marks) {
-      (x, y) = if is_upright { (mark.y, mark.x) } else { (mark.x, mark.y) }
+      (x, y, degrees) = turned_back(mark, is_upright)
       if not pixels.has((x, y)) { continue }
-      degrees = if is_upright { 90 - mark.pose.degrees } else { mark.pose.degrees }
       expect (F64(degrees) - model.dip(x, y, places)).to_radians().sin().abs() <= 1.501.to_radians()
     }
   }
@@ -150,8 +141,4 @@ test "marks among any cuts have the dips that a slow reading of the rules gives"
 
 fn edges_of(points: [Point], kind: CutKind?) -> List<Line> {
   List.filled_by(points.size - 1, at => Line { a: points[at], b: points[at + 1], kind })
-}
-
-fn mirrored(points: [Point], is_upright: Bool) -> List<Point> {
-  points.map(point => if is_upright { point.transposed() } else { point })
 }
