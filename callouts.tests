@@ -9,7 +9,8 @@ import ./reading { expect_legible_tags, flaws_in, unexcused_flaws }
 import ./region { Point }
 import ./scenes {
   Scene, borehole, cut, made_of, mosaic_height, mosaic_width, random_cuts, random_depths,
-  random_layers, random_mosaic, scene_height, scene_width, style_at, tangled_layers, warped,
+  random_layers, random_log, random_mosaic, scene_height, scene_width, style_at, tangled_layers,
+  thin_beds, warped,
 }
 import ./symbol { Symbol }
 
@@ -145,8 +146,7 @@ test "the dots of narrow dykes are at different depths, so that they don't touch
 
 test "a log has room for as many thin beds as the README says" {
   (thickness, count) = if each(true, false) { (each(2, 3), each(1..21)) } else { (each(4, 5), 100) }
-  depths = [0] + List.filled_by(count + 1, at => 40 + at * thickness) + [80 + count * thickness]
-  expect flaws_in(Scene(60, 80 + count * thickness, borehole(60, depths))) == []
+  expect flaws_in(thin_beds(thickness, count)) == []
 }
 
 test "a log of silt that only just has room isn't crowded" {
@@ -238,11 +238,7 @@ test "each callout of a log can be followed, either way up, and with or without 
 ) {
   set_time_limit(120s)
   var rng = random.new(seed)
-  (width, depths) = (30 + rng.below(60), random_depths(edit rng))
-  height = depths[depths.size - 1]
-  layers = borehole(width, depths, scale)
-  log = Scene(width * scale + paper, height * scale + paper, layers, style_at(scale))
-  expect flaws_in(log.turned(is_on_its_side)) == []
+  expect flaws_in(random_log(edit rng, scale, paper).turned(is_on_its_side)) == []
 }
 
 test "each callout of a log can be followed, however its beds dip" (seed: Int, scale: UpToThree) {

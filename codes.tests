@@ -12,7 +12,8 @@ import ./ranges { UpToThree }
 import ./reading { expect_legible_tags, flaws_in, unexcused_flaws }
 import ./scenes {
   Scene, borehole, cut, made_of, mosaic_height, mosaic_width, random_cuts, random_depths,
-  random_layers, random_mosaic, scene_height, scene_width, style_at, with_random_codes,
+  random_layers, random_log, random_mosaic, scene_height, scene_width, style_at, thin_beds,
+  with_random_codes,
 }
 import ./style { Style }
 import ./symbol { Symbol }
@@ -186,11 +187,8 @@ test "each callout of a log with any codes can be followed, either way up" (
 ) {
   set_time_limit(120s)
   var rng = random.new(seed)
-  (width, depths) = (30 + rng.below(60), random_depths(edit rng))
-  layers = with_random_codes(borehole(width, depths, scale), edit rng)
-  height = depths[depths.size - 1]
-  log = Scene(width * scale + paper, height * scale + paper, layers, style_at(scale))
-  scene = log.turned(is_on_its_side)
+  var scene = random_log(edit rng, scale, paper).turned(is_on_its_side)
+  scene.layers = with_random_codes(scene.layers, edit rng)
   expect_legible_tags(scene.draw(), scale)
   expect flaws_in(scene) == []
 }
@@ -305,10 +303,9 @@ test "with any codes, cuts and style, callouts can be followed unless one is sai
 test "a log has room for as many thin beds as the README says, whatever their codes" {
   set_time_limit(120s)
   (thickness, count) = each((2, 20), (3, 20), (4, 100))
-  var rng = random.new(thickness)
-  depths = [0] + List.filled_by(count + 1, at => 40 + at * thickness) + [80 + count * thickness]
-  layers = with_random_codes(borehole(60, depths), edit rng)
-  expect flaws_in(Scene(60, 80 + count * thickness, layers)) == []
+  var scene = thin_beds(thickness, count), rng = random.new(thickness)
+  scene.layers = with_random_codes(scene.layers, edit rng)
+  expect flaws_in(scene) == []
 }
 
 test "a code is whole even where its callout is crowded" {

@@ -95,6 +95,20 @@ pub fn random_depths(edit rng: random.Rng) -> List<Int> {
   depths
 }
 
+// Returns a log of any width, with this much blank paper beside it and below it.
+pub fn random_log(edit rng: random.Rng, scale: Int, paper: Int) -> Scene {
+  (width, depths) = (30 + rng.below(60), random_depths(edit rng))
+  (layers, height) = (borehole(width, depths, scale), depths[depths.size - 1])
+  Scene(width * scale + paper, height * scale + paper, layers, style_at(scale))
+}
+
+// Returns a log that's 60 wide, with a run of thin beds between two thick ones.
+pub fn thin_beds(thickness: Int, count: Int) -> Scene {
+  height = 80 + count * thickness
+  depths = [0] + List.filled_by(count + 1, at => 40 + at * thickness) + [height]
+  Scene(60, height, borehole(60, depths))
+}
+
 pub const scene_width = 160
 pub const scene_height = 120
 
