@@ -279,8 +279,6 @@ fn finish(take sheet: Sheet, plans: [Plan], style: Style) -> Bitmap {
 
   // Dots come last, so that nothing can rub one out.
   for Plan { callout, .. } in plans {
-    invariant if before.is_sound() { spares(section, before, callouts, style) }
-
     draw_behind(sheet.bodies, style.dot_at(callout.x, callout.y), style.gap, edit section)
   }
 

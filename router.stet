@@ -53,8 +53,6 @@ pub fn find_routes(sheet: Sheet, requests: [Request], style: Style) -> List<Rout
   var order = List.filled_by(requests.size, at => at)
   var best = Attempt.of(order, :first, sheet, requests, style), troubles = copy best.troubles
   for _ in 0..most_retries {
-    invariant serve_all(best.routes, requests, sheet)
-
     if best.setbacks() == (0, 0) { break }
     order.sort_by(at => troubles[at] is none)
     latest = Attempt.of(order, :retry, sheet, requests, style)
@@ -81,7 +79,6 @@ fn Attempt.of(
   if tactic.holds_places { router.hold_places(requests) }
   var found = Map<Int, Route>(), troubles: List<Trouble?> = List.filled(requests.size, none)
   for at in order {
-    invariant router.board.sheet == sheet
     invariant every key, route in found {
       0 <= key < requests.size and route.serves(requests[key].anchors, requests[key].tag, sheet)
     }

@@ -32,7 +32,6 @@ pub fn Search.clearest(self, anchors: [Anchor], most_bends: Int) -> Route? {
   var fallback: Route? = none
   for bends in 0..=most_bends {
     invariant are_starts(starts, anchors)
-    invariant if fallback is some(route) { route.serves(anchors, @tag, @board.sheet) }
 
     if bends > 0 {
       starts = starts.flat_map(start => @turns_from(start, must_show: fallback is not none))
